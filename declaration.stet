@@ -1,0 +1,60 @@
+// The states that an object can be in, and the legal transitions between them.
+
+import graph
+
+pub type Lifecycle {
+  pub readonly starts: List<Text>,
+  // Each state, and the states that can come directly after it.
+  successors: Map<Text, List<Text>>,
+}
+
+pub type DeclarationError = no_start | unreachable(Text)
+
+DeclarationError is Shown {
+  fn text(self) -> Text {
+    match self {
+      :no_start => "a lifecycle needs a state to start in"
+      :unreachable(state) => "no transitions lead from a start to \"{state}\""
+    }
+  }
+}
+
+// Declares a lifecycle. An object begins in one of `starts`, and each transition is `(from, to)`.
+pub fn Lifecycle.new(starts: [Text], transitions: [(Text, Text)]) -> Lifecycle
+    fails DeclarationError {
+  if starts.is_empty() { fail DeclarationError.no_start }
+
+  var successors = Map<Text, List<Text>>()
+  for state in starts { successors[state] = [] }
+  for (from, to) in transitions {
+    successors.get_or_insert(from, []).push_unique(to)
+    if not successors.has(to) { successors[to] = [] }
+  }
+
+  // A state that can't be reached is usually misspelled, and any notice of it would be a conflict.
+  lifecycle = Lifecycle { starts, successors }
+  reached = lifecycle.reached_from(starts, avoided: none)
+  for state, _ in lifecycle.successors {
+    if not reached.has(state) { fail DeclarationError.unreachable(state) }
+  }
+
+  lifecycle
+}
+
+// Whether an object can move directly from one state to the other.
+pub fn Lifecycle.allows(self, from: Str, to: Str) -> Bool {
+  @successors.get(from) is some(states) and states.has(to)
+}
+
+// The states that can come directly after this one. An undeclared state has none.
+internal fn Lifecycle.next_states(self, state: Str) -> List<Text> {
+  if @successors.get(state) is some(states) { states } else { [] }
+}
+
+// These states and all that they lead to, on routes that never touch the avoided state.
+internal fn Lifecycle.reached_from(self, states: [Text], avoided: Text?) -> Set<Text> {
+  graph.reachable(
+    states.filter(state => state != avoided),
+    state => @next_states(state).filter(next => next != avoided),
+  )
+}

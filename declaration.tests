@@ -1,0 +1,18 @@
+test "a lifecycle allows just the transitions that were declared" {
+  doors = Lifecycle.new(["shut"], [("shut", "open"), ("open", "shut"), ("shut", "locked")])
+  expect doors.allows("shut", "open") and doors.allows("open", "shut")
+  expect not doors.allows("open", "locked") and not doors.allows("shut", "shut")
+  expect not doors.allows("ajar", "shut")
+}
+
+test "a lifecycle needs a start" { expect Lifecycle.new([], [("shut", "open")]) fails :no_start }
+
+test "a misspelled state is refused, since nothing leads to it" {
+  expect Lifecycle.new(["shut"], [("shut", "open"), ("opne", "shut")]) fails :unreachable("opne")
+}
+
+test "a search goes around the state that it avoids" {
+  forked = Lifecycle.new(["a"], [("a", "b"), ("a", "c"), ("b", "d"), ("c", "d"), ("b", "e")])
+  expect forked.reached_from(["a"], "b").keys() == ["a", "c", "d"]
+  expect forked.reached_from(["a"], "a").is_empty()
+}
