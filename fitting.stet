@@ -1,0 +1,63 @@
+// Decides whether any legal path takes some steps in a given order.
+//
+// Paths can loop, so there's no end to them, but none has to be tried. A path never returns to a
+// group of mutually reachable states once it has left, and while it's inside one it can take that
+// group's transitions in any order and as often as it likes. So steps fit one path exactly when
+// each is possible and every two of them fit.
+
+import ./declaration { Lifecycle }
+
+// A visit to a state, which came directly after `previous` if that's known.
+pub data Step { previous: Text? = none, state: Text }
+
+// What a path has to do: take every step, and for each pair of indexes in `orders`, take the first
+// step at some point that's no later than one where it takes the second.
+pub data Outline { steps: List<Step>, orders: List<(Size, Size)> = [] }
+
+// Whether both could describe the same visit.
+pub fn Step.can_coincide(self, other: Step) -> Bool {
+  @state == other.state
+    and (@previous is none or other.previous is none or @previous == other.previous)
+}
+
+// Where a path can go, if it may have to stay out of one state.
+pub type Routes {
+  from_start: Set<Text>,
+  // For the state of each step, all the states that are one or more transitions further on.
+  onward: Map<Text, Set<Text>>,
+}
+
+pub fn Routes.new(lifecycle: Lifecycle, steps: [Step], avoided: Text? = none) -> Routes {
+  var onward = Map<Text, Set<Text>>()
+  for step in steps {
+    if not onward.has(step.state) {
+      onward[step.state] = lifecycle.reached_from(lifecycle.next_states(step.state), avoided)
+    }
+  }
+
+  Routes { from_start: lifecycle.reached_from(lifecycle.starts, avoided), onward }
+}
+
+fn Routes.can_take(self, lifecycle: Lifecycle, step: Step) -> Bool {
+  if not @from_start.has(step.state) { return false }
+  previous = step.previous else return true
+  @from_start.has(previous) and lifecycle.allows(previous, step.state)
+}
+
+// Whether a path that takes `first` can take `second` then or later. Both have to be among the
+// steps that these routes were made for.
+pub fn Routes.can_follow(self, first: Step, second: Step) -> Bool {
+  if first.can_coincide(second) { return true }
+  onward = @onward[first.state]
+  previous = second.previous else return onward.has(second.state)
+  previous == first.state or onward.has(previous)
+}
+
+// Whether some legal path does all that the outline says, without touching the avoided state.
+pub fn fits(lifecycle: Lifecycle, outline: Outline, avoided: Text? = none) -> Bool {
+  steps = outline.steps
+  routes = Routes.new(lifecycle, steps, avoided)
+  steps.all(step => routes.can_take(lifecycle, step))
+    and steps.all(a => steps.all(b => routes.can_follow(a, b) or routes.can_follow(b, a)))
+    and outline.orders.all(((first, second)) => routes.can_follow(steps[first], steps[second]))
+}

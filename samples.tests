@@ -1,0 +1,18 @@
+// Lifecycles that several tests use.
+
+import ./declaration { Lifecycle }
+
+// A job can pause any number of times, and can be canceled before it starts or while it's paused.
+pub fn jobs() -> Lifecycle {
+  Lifecycle.new(
+    ["queued"],
+    [
+      ("queued", "started"),
+      ("queued", "canceled"),
+      ("started", "paused"),
+      ("started", "finished"),
+      ("paused", "started"),
+      ("paused", "canceled"),
+    ],
+  )
+}
