@@ -16,3 +16,5 @@ pub fn jobs() -> Lifecycle {
     ],
   )
 }
+
+pub fn second(n: Int) -> Moment { Moment.from_seconds(n) }
