@@ -6,23 +6,35 @@ pub type Lifecycle {
   pub readonly starts: List<Text>,
   // Each state, and the states that can come directly after it.
   successors: Map<Text, List<Text>>,
+  pub readonly timing: Timing,
 }
 
-pub type DeclarationError = no_start | unreachable(Text)
+pub data Timing {
+  // How far the source's clocks can disagree. Two notices' times only give an order if they differ
+  // by more than this.
+  clock_skew: Duration = 0s,
+}
+
+pub type DeclarationError = no_start | unreachable(Text) | negative_duration
 
 DeclarationError is Shown {
   fn text(self) -> Text {
     match self {
       :no_start => "a lifecycle needs a state to start in"
       :unreachable(state) => "no transitions lead from a start to \"{state}\""
+      :negative_duration => "a duration in the timing is negative"
     }
   }
 }
 
 // Declares a lifecycle. An object begins in one of `starts`, and each transition is `(from, to)`.
-pub fn Lifecycle.new(starts: [Text], transitions: [(Text, Text)]) -> Lifecycle
-    fails DeclarationError {
+pub fn Lifecycle.new(
+  starts: [Text],
+  transitions: [(Text, Text)],
+  take timing: Timing = Timing {},
+) -> Lifecycle fails DeclarationError {
   if starts.is_empty() { fail DeclarationError.no_start }
+  if timing.clock_skew < 0s { fail DeclarationError.negative_duration }
 
   var successors = Map<Text, List<Text>>()
   for state in starts { successors[state] = [] }
@@ -32,7 +44,7 @@ pub fn Lifecycle.new(starts: [Text], transitions: [(Text, Text)]) -> Lifecycle
   }
 
   // A state that can't be reached is usually misspelled, and any notice of it would be a conflict.
-  lifecycle = Lifecycle { starts, successors }
+  lifecycle = Lifecycle { starts, successors, timing }
   reached = lifecycle.reached_from(starts, avoided: none)
   for state, _ in lifecycle.successors {
     if not reached.has(state) { fail DeclarationError.unreachable(state) }

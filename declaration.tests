@@ -16,3 +16,7 @@ test "a search goes around the state that it avoids" {
   expect forked.reached_from(["a"], "b").keys() == ["a", "c", "d"]
   expect forked.reached_from(["a"], "a").is_empty()
 }
+
+test "a negative duration is refused" {
+  expect Lifecycle.new(["a"], [], Timing { clock_skew: -1s }) fails :negative_duration
+}

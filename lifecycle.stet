@@ -2,7 +2,17 @@
 
 pub module
 
+import ./assessment
 import ./declaration
+import ./notice
+import ./tracker
 
 pub type Lifecycle = declaration.Lifecycle
+pub type Timing = declaration.Timing
 pub type DeclarationError = declaration.DeclarationError
+
+pub type Notice = notice.Notice
+
+pub type Tracker = tracker.Tracker
+pub type Update = tracker.Update
+pub type Status = assessment.Status

@@ -12,3 +12,16 @@ pub data Notice {
   // A moment when the object was in this state, by the source's clock. Equal times give no order.
   time: Moment? = none,
 }
+
+// Sorts notices by what they say, so that nothing worked out from the list depends on the order
+// that they arrived in.
+internal fn in_standard_order(notices: [Notice]) -> List<Notice> {
+  notices.sorted_by(
+    notice => (listed(notice.sequence), listed(notice.time), notice.state, listed(notice.previous))
+  )
+}
+
+// Lists can be compared by `<`, and optionals can't.
+fn listed<T: Copy + Owned>(value: T?) -> List<T> {
+  if value is some(present) { [present] } else { [] }
+}

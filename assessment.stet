@@ -1,0 +1,40 @@
+// What a set of notices says about an object.
+
+import ./declaration { Lifecycle }
+import ./fitting { Routes, fits }
+import ./notice { Notice }
+import ./ordering { Ordering, order, step_of }
+
+// The latest state that the notices show. The object may have moved on since.
+pub type Status =
+  // There are no notices yet.
+  | unheard
+  | known(Text)
+  // The notices fit paths that end in each of these states, which are sorted by name.
+  | one_of(List<Text>)
+  // The notices fit no legal path.
+  | conflict
+
+pub fn status_of(lifecycle: Lifecycle, notices: [Notice]) -> Status {
+  if notices.is_empty() { return :unheard }
+  found = fit(lifecycle, notices) else return :conflict
+  var states = latest(lifecycle, notices, found).map(at => notices[at].state).sorted()
+  states.dedup()
+  if states is [state] { :known(state) } else { :one_of(states) }
+}
+
+// Returns the notices' ordering, or none if they fit no legal path.
+fn fit(lifecycle: Lifecycle, notices: [Notice]) -> Ordering? {
+  found = try order(notices, lifecycle.timing.clock_skew)
+  if fits(lifecycle, found.outline) { found } else { none }
+}
+
+// The indexes of the notices that neither the evidence nor the transitions put before another.
+fn latest(lifecycle: Lifecycle, notices: [Notice], found: Ordering) -> List<Size> {
+  steps = found.outline.steps
+  routes = Routes.new(lifecycle, steps)
+  closing = Set.of(steps.filter(last => steps.all(step => routes.can_follow(step, last))))
+  found.endings
+    .filter(group => group.all(at => closing.has(step_of(notices[at]))))
+    .flat_map(group => group)
+}

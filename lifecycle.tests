@@ -1,0 +1,37 @@
+import ./samples { jobs, second }
+
+fn bare(state: Str) -> Notice { Notice { state } }
+fn numbered(state: Str, sequence: Int) -> Notice { Notice { state, sequence } }
+fn timed(state: Str, seconds: Int) -> Notice { Notice { state, time: second(seconds) } }
+
+fn tracker_after(notices: [Notice]) -> Tracker {
+  var tracker = Tracker.new()
+  for notice in notices { _ = tracker.receive(jobs(), notice) }
+  tracker
+}
+
+fn status_after(notices: [Notice]) -> Status { tracker_after(notices).status(jobs()) }
+
+test "a late notice doesn't move the status back" {
+  expect status_after([]) == :unheard
+  expect status_after([bare("finished"), bare("paused"), bare("queued")]) == :known("finished")
+}
+
+test "in a loop, it takes evidence to tell which state is the latest" {
+  expect status_after([bare("started"), bare("paused")]) == :one_of(["paused", "started"])
+  expect status_after([numbered("started", 3), numbered("paused", 2)]) == :known("started")
+  expect status_after([timed("paused", 9), timed("started", 8)]) == :known("paused")
+  expect status_after([timed("paused", 9), timed("started", 9)]) == :one_of(["paused", "started"])
+}
+
+test "a previous state can show that a notice is of the first start" {
+  first_start = Notice { state: "started", previous: "queued" }
+  expect status_after([bare("paused"), first_start]) == :known("paused")
+}
+
+test "notices that fit no path are a conflict" {
+  expect status_after([bare("finished"), bare("canceled")]) is :conflict
+  expect status_after([timed("finished", 1), timed("started", 2)]) is :conflict
+  expect status_after([numbered("started", 1), numbered("paused", 1)]) is :conflict
+  expect status_after([bare("exploded")]) is :conflict
+}
