@@ -1,0 +1,108 @@
+// Compares the package with the model, on random lifecycles and notices.
+
+import lifecycle { Lifecycle, Notice, Status, Timing, Tracker }
+import random { Rng }
+import ./model { World, histories }
+
+const names: List<Text> = ["a", "b", "c", "d", "e"]
+
+fn pick<T: Copy + Owned>(edit rng: Rng, items: [T]) -> T { items[rng.below(items.size)] }
+
+// Every state can be reached, and the extra transitions make forks, loops and self-loops.
+fn random_world(edit rng: Rng) -> World {
+  var states = copy names[..2 + rng.below(names.size - 1)]
+  rng.shuffle(edit states)
+  var starts: List<Text> = [states[0]], transitions = List<(Text, Text)>()
+  if rng.below(4) == 0 { starts.push(pick(edit rng, states)) }
+  for at in 1..states.size { transitions.push((pick(edit rng, states[..at]), states[at])) }
+  for _ in 0..rng.below(6) {
+    transitions.push((pick(edit rng, states), pick(edit rng, states)))
+  }
+
+  World { starts, transitions, clock_skew: 1s * rng.below(2) }
+}
+
+fn declare(world: World) -> Lifecycle {
+  Lifecycle.new(world.starts, world.transitions, Timing { clock_skew: world.clock_skew })
+}
+
+fn random_path(edit rng: Rng, world: World, longest: Int) -> List<Text> {
+  var path: List<Text> = [pick(edit rng, world.starts)]
+  while path.size < longest {
+    ways_on = world.transitions.filter(((from, _)) => from == path[path.size - 1])
+    if ways_on.is_empty() { break }
+    path.push(pick(edit rng, ways_on).1)
+  }
+
+  path
+}
+
+// A true notice of one visit, with some of the evidence.
+fn notice_of(edit rng: Rng, path: [Text], at: Int) -> Notice {
+  var notice = Notice { state: path[at] }
+  if at > 0 and rng.below(3) == 0 { notice.previous = path[at - 1] }
+  if rng.below(2) == 0 { notice.sequence = 2 * at + rng.below(2) }
+  if rng.below(2) == 0 { notice.time = Moment.from_seconds(at + rng.below(2)) }
+  notice
+}
+
+// Most are true of one path, so that they often fit, but any field may be false.
+fn random_notices(edit rng: Rng, world: World) -> List<Notice> {
+  path = random_path(edit rng, world, 8)
+  List.filled_by(1 + rng.below(6), _ => {
+    var notice = notice_of(edit rng, path, rng.below(path.size))
+    match rng.below(20) {
+      0 => notice.state = pick(edit rng, names)
+      1 => notice.previous = pick(edit rng, names)
+      2 => notice.sequence = rng.below(8)
+      3 => notice.time = Moment.from_seconds(rng.below(8))
+      4 | 5 => {
+        other = random_path(edit rng, world, 8)
+        notice = notice_of(edit rng, other, rng.below(other.size))
+      }
+      else => {}
+    }
+
+    notice
+  })
+}
+
+fn expect_as_modeled(world: World, notices: [Notice], status: Status) {
+  paths = histories(world, notices)
+  endings = Set.of(paths.map(path => path.last)).keys().sorted()
+  match endings {
+    [] => expect status is :conflict
+    [state] => expect status == :known(state)
+    else => expect status == :one_of(endings)
+  }
+}
+
+test "after each notice, the tracker agrees with the model" (seed: u64) {
+  var rng = random.new(seed)
+  for _ in 0..10 {
+    world = random_world(edit rng)
+    rules = declare(world)
+    notices = random_notices(edit rng, world)
+    var tracker = Tracker.new()
+    for at, notice in notices {
+      update = tracker.receive(rules, notice)
+      expect_as_modeled(world, notices[..at + 1], update.status)
+    }
+  }
+}
+
+test "shuffling and repeating the notices changes nothing" (seed: u64) {
+  var rng = random.new(seed)
+  for _ in 0..10 {
+    world = random_world(edit rng)
+    rules = declare(world)
+    notices = random_notices(edit rng, world)
+    var shuffled = notices + notices.filter(_ => rng.below(2) == 0)
+    rng.shuffle(edit shuffled)
+
+    var first = Tracker.new(), second = Tracker.new()
+    for notice in notices { _ = first.receive(rules, notice) }
+    for notice in shuffled { _ = second.receive(rules, notice) }
+    expect first.status(rules) == second.status(rules)
+  }
+}

@@ -1,0 +1,69 @@
+// A slow, plain version of the spec. It follows every legal path, and tries every way to lay the
+// notices along it. It calls nothing of the package's.
+
+import lifecycle { Notice }
+
+pub data World { starts: List<Text>, transitions: List<(Text, Text)>, clock_skew: Duration }
+
+// A path that accounts for all the notices, and stops at the last of them.
+pub data History { last: Text, visited: List<Text> }
+
+// All that matters about the path so far. `placed` has a bit for each notice that's accounted for.
+data Walk { previous: Text?, state: Text, visited: List<Text>, placed: Int }
+
+pub fn histories(world: World, notices: [Notice]) -> List<History> {
+  everything = (1 << notices.size) - 1
+  var found = List<History>(), seen = Set<Walk>()
+  var pending =
+    world.starts.map(state => Walk { previous: none, state, visited: [state], placed: 0 })
+
+  while pending.pop() is some(walk) {
+    if not seen.add(walk) { continue }
+    for placed in placements(world, notices, walk) {
+      if placed == everything {
+        found.push(History { last: walk.state, visited: walk.visited })
+        continue
+      }
+
+      for (from, to) in world.transitions {
+        if from != walk.state { continue }
+        var visited = copy walk.visited
+        visited.push_unique(to)
+        pending.push(Walk { previous: from, state: to, visited: visited.sorted(), placed })
+      }
+    }
+  }
+
+  found
+}
+
+// Each value that `placed` can have once some more notices, or none, are put at the walk's end.
+fn placements(world: World, notices: [Notice], walk: Walk) -> List<Int> {
+  var choices: List<Int> = [walk.placed]
+  for at, notice in notices {
+    describes_visit =
+      notice.state == walk.state and (notice.previous is none or notice.previous == walk.previous)
+    if describes_visit and not has_bit(walk.placed, at) {
+      choices.append(choices.map(placed => placed | (1 << at)))
+    }
+  }
+
+  choices.filter(placed => keeps_order(world, notices, placed))
+}
+
+// Whether no notice has been placed while one that can't be later is still waiting.
+fn keeps_order(world: World, notices: [Notice], placed: Int) -> Bool {
+  for i, waiting in notices {
+    for j, done in notices {
+      if has_bit(placed, i) or not has_bit(placed, j) { continue }
+      if waiting.sequence is some(a) and done.sequence is some(b) and a <= b { return false }
+      if waiting.time is some(a) and done.time is some(b) and b - a > world.clock_skew {
+        return false
+      }
+    }
+  }
+
+  true
+}
+
+fn has_bit(bits: Int, at: Int) -> Bool { ((bits >> at) & 1) == 1 }
