@@ -2,6 +2,7 @@
 
 import ./declaration { Lifecycle }
 import ./fitting { Routes, fits }
+import ./inference { forced_states }
 import ./notice { Notice }
 import ./ordering { Ordering, order, step_of }
 
@@ -15,12 +16,25 @@ pub type Status =
   // The notices fit no legal path.
   | conflict
 
-pub fn status_of(lifecycle: Lifecycle, notices: [Notice]) -> Status {
-  if notices.is_empty() { return :unheard }
-  found = fit(lifecycle, notices) else return :conflict
+// A state that the object has certainly been in. It's inferred if no notice is of that state.
+pub data Milestone { state: Text, is_inferred: Bool }
+
+pub data Assessment { status: Status, milestones: List<Milestone> = [] }
+
+pub fn assess(lifecycle: Lifecycle, notices: [Notice]) -> Assessment {
+  if notices.is_empty() { return Assessment { status: :unheard } }
+
+  // With no path at all, every state would count as being on all of them.
+  found = fit(lifecycle, notices) else return Assessment { status: :conflict }
+
   var states = latest(lifecycle, notices, found).map(at => notices[at].state).sorted()
   states.dedup()
-  if states is [state] { :known(state) } else { :one_of(states) }
+  milestones = forced_states(lifecycle, found.outline).map(state => Milestone {
+    state,
+    is_inferred: not found.outline.steps.any(step => step.state == state),
+  })
+
+  Assessment { status: if states is [state] { :known(state) } else { :one_of(states) }, milestones }
 }
 
 // Returns the notices' ordering, or none if they fit no legal path.

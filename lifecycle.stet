@@ -16,3 +16,4 @@ pub type Notice = notice.Notice
 pub type Tracker = tracker.Tracker
 pub type Update = tracker.Update
 pub type Status = assessment.Status
+pub type Milestone = assessment.Milestone

@@ -35,3 +35,21 @@ test "notices that fit no path are a conflict" {
   expect status_after([numbered("started", 1), numbered("paused", 1)]) is :conflict
   expect status_after([bare("exploded")]) is :conflict
 }
+
+fn reported(state: Str) -> Milestone { Milestone { state, is_inferred: false } }
+fn inferred(state: Str) -> Milestone { Milestone { state, is_inferred: true } }
+
+test "each milestone is announced once, even when its own notice comes later" {
+  var tracker = Tracker.new()
+  first = tracker.receive(jobs(), bare("finished"))
+  expect first.milestones == [inferred("queued"), inferred("started"), reported("finished")]
+  expect tracker.receive(jobs(), bare("finished")).milestones == []
+  expect tracker.receive(jobs(), bare("started")).milestones == []
+  expect tracker.receive(jobs(), numbered("paused", 3)).milestones == [reported("paused")]
+  expect tracker.receive(jobs(), numbered("paused", 5)).milestones == []
+}
+
+test "nothing is announced during a conflict" {
+  var tracker = tracker_after([bare("canceled")])
+  expect tracker.receive(jobs(), bare("finished")).milestones == []
+}

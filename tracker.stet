@@ -1,22 +1,44 @@
-// What has been heard about one object.
+// What has been heard about one object, and what has been announced about it.
 
-import ./assessment { Status, status_of }
+import ./assessment { Assessment, Milestone, Status, assess }
 import ./declaration { Lifecycle }
 import ./notice { Notice, in_standard_order }
 
 // Follows one object. It doesn't hold its lifecycle, so that many trackers can share one.
-pub type Tracker { notices: Set<Notice> }
+pub type Tracker { notices: Set<Notice>, announced: Set<Text> }
 
-pub data Update { status: Status }
+pub data Update {
+  status: Status,
+  // The milestones that no earlier update had, in an order that they could have been reached in.
+  milestones: List<Milestone>,
+}
 
-pub fn Tracker.new() -> Tracker { Tracker { notices: Set() } }
+pub fn Tracker.new() -> Tracker { Tracker { notices: Set(), announced: Set() } }
 
 // Takes in a notice, and says where the object now stands.
 pub fn Tracker.receive(edit self, lifecycle: Lifecycle, notice: Notice) -> Update {
   @notices.add(notice)
-  Update { status: @status(lifecycle) }
+  assessment = @assess(lifecycle)
+  Update { status: assessment.status, milestones: announce(edit @announced, assessment.milestones) }
 }
 
-pub fn Tracker.status(self, lifecycle: Lifecycle) -> Status {
-  status_of(lifecycle, in_standard_order(@notices.keys()))
+pub fn Tracker.status(self, lifecycle: Lifecycle) -> Status { @assess(lifecycle).status }
+
+// All the milestones that the notices establish, announced or not. A conflict establishes none.
+pub fn Tracker.milestones(self, lifecycle: Lifecycle) -> List<Milestone> {
+  @assess(lifecycle).milestones
+}
+
+fn Tracker.assess(self, lifecycle: Lifecycle) -> Assessment {
+  assess(lifecycle, in_standard_order(@notices.keys()))
+}
+
+// Returns the milestones that haven't been announced, and records that they now have.
+fn announce(edit announced: Set<Text>, milestones: [Milestone]) -> List<Milestone> {
+  var fresh = List<Milestone>()
+  for milestone in milestones {
+    if announced.add(milestone.state) { fresh.push(milestone) }
+  }
+
+  fresh
 }

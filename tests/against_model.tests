@@ -1,6 +1,6 @@
 // Compares the package with the model, on random lifecycles and notices.
 
-import lifecycle { Lifecycle, Notice, Status, Timing, Tracker }
+import lifecycle { Lifecycle, Milestone, Notice, Timing, Tracker }
 import random { Rng }
 import ./model { World, histories }
 
@@ -67,7 +67,9 @@ fn random_notices(edit rng: Rng, world: World) -> List<Notice> {
   })
 }
 
-fn expect_as_modeled(world: World, notices: [Notice], status: Status) {
+fn expect_as_modeled(world: World, notices: [Notice], tracker: Tracker) {
+  rules = declare(world)
+  status = tracker.status(rules)
   paths = histories(world, notices)
   endings = Set.of(paths.map(path => path.last)).keys().sorted()
   match endings {
@@ -75,6 +77,13 @@ fn expect_as_modeled(world: World, notices: [Notice], status: Status) {
     [state] => expect status == :known(state)
     else => expect status == :one_of(endings)
   }
+
+  certain = names.filter(state => not paths.is_empty() and paths.all(p => p.visited.has(state)))
+  milestones = tracker.milestones(rules)
+  expect milestones.sorted_by(milestone => milestone.state) == certain.map(state => Milestone {
+    state,
+    is_inferred: not notices.any(notice => notice.state == state),
+  })
 }
 
 test "after each notice, the tracker agrees with the model" (seed: u64) {
@@ -83,10 +92,13 @@ test "after each notice, the tracker agrees with the model" (seed: u64) {
     world = random_world(edit rng)
     rules = declare(world)
     notices = random_notices(edit rng, world)
-    var tracker = Tracker.new()
+    var tracker = Tracker.new(), announced = List<Text>()
     for at, notice in notices {
       update = tracker.receive(rules, notice)
-      expect_as_modeled(world, notices[..at + 1], update.status)
+      expect_as_modeled(world, notices[..at + 1], tracker)
+      expect update.status == tracker.status(rules)
+      expect update.milestones == tracker.milestones(rules).filter(m => not announced.has(m.state))
+      announced.append(update.milestones.map(milestone => milestone.state))
     }
   }
 }
@@ -104,5 +116,6 @@ test "shuffling and repeating the notices changes nothing" (seed: u64) {
     for notice in notices { _ = first.receive(rules, notice) }
     for notice in shuffled { _ = second.receive(rules, notice) }
     expect first.status(rules) == second.status(rules)
+    expect first.milestones(rules) == second.milestones(rules)
   }
 }
