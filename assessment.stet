@@ -13,8 +13,8 @@ pub type Status =
   | known(Text)
   // The notices fit paths that end in each of these states, which are sorted by name.
   | one_of(List<Text>)
-  // The notices fit no legal path.
-  | conflict
+  // These notices fit no legal path together, and would if any one of them were left out.
+  | conflict(List<Notice>)
 
 // A state that the object has certainly been in. It's inferred if no notice is of that state.
 pub data Milestone { state: Text, is_inferred: Bool }
@@ -25,7 +25,8 @@ pub fn assess(lifecycle: Lifecycle, notices: [Notice]) -> Assessment {
   if notices.is_empty() { return Assessment { status: :unheard } }
 
   // With no path at all, every state would count as being on all of them.
-  found = fit(lifecycle, notices) else return Assessment { status: :conflict }
+  found = fit(lifecycle, notices)
+    else return Assessment { status: :conflict(culprits(lifecycle, notices)) }
 
   var states = latest(lifecycle, notices, found).map(at => notices[at].state).sorted()
   states.dedup()
@@ -41,6 +42,24 @@ pub fn assess(lifecycle: Lifecycle, notices: [Notice]) -> Assessment {
 fn fit(lifecycle: Lifecycle, notices: [Notice]) -> Ordering? {
   found = try order(notices, lifecycle.timing.clock_skew)
   if fits(lifecycle, found.outline) { found } else { none }
+}
+
+// Narrows notices that fit no path down to some that still don't, with none to spare.
+fn culprits(lifecycle: Lifecycle, notices: [Notice]) -> List<Notice> {
+  // Together, `needed` and the first `suspects` notices always fit no path.
+  var needed = List<Notice>(), suspects = notices.size
+  while fit(lifecycle, needed) is not none {
+    decreases suspects
+
+    // A notice never mends a conflict, so halving finds the first one that completes it.
+    suspects = List
+      .filled_by(suspects - 1, at => at)
+      .partition_point(at => { fit(lifecycle, needed + notices[..at + 1]) is not none })
+
+    needed.push(notices[suspects])
+  }
+
+  needed.reversed()
 }
 
 // The indexes of the notices that neither the evidence nor the transitions put before another.

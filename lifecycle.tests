@@ -30,10 +30,10 @@ test "a previous state can show that a notice is of the first start" {
 }
 
 test "notices that fit no path are a conflict" {
-  expect status_after([bare("finished"), bare("canceled")]) is :conflict
-  expect status_after([timed("finished", 1), timed("started", 2)]) is :conflict
-  expect status_after([numbered("started", 1), numbered("paused", 1)]) is :conflict
-  expect status_after([bare("exploded")]) is :conflict
+  expect status_after([bare("finished"), bare("canceled")]) is :conflict(_)
+  expect status_after([timed("finished", 1), timed("started", 2)]) is :conflict(_)
+  expect status_after([numbered("started", 1), numbered("paused", 1)]) is :conflict(_)
+  expect status_after([bare("exploded")]) is :conflict(_)
 }
 
 fn reported(state: Str) -> Milestone { Milestone { state, is_inferred: false } }
@@ -52,4 +52,31 @@ test "each milestone is announced once, even when its own notice comes later" {
 test "nothing is announced during a conflict" {
   var tracker = tracker_after([bare("canceled")])
   expect tracker.receive(jobs(), bare("finished")).milestones == []
+}
+
+test "a conflict names only the notices that clash" {
+  notices = [timed("queued", 1), timed("finished", 3), bare("paused"), timed("started", 4)]
+  expect status_after(notices) == :conflict([notices[1], notices[3]])
+  expect status_after([bare("queued"), bare("exploded")]) == :conflict([bare("exploded")])
+}
+
+test "dismissing a notice ends its conflict, and releases the milestones that it held up" {
+  var tracker = tracker_after([bare("canceled"), bare("finished")])
+  update = tracker.dismiss(jobs(), bare("canceled"))
+  expect update.status == :known("finished")
+  expect update.milestones == [inferred("started"), reported("finished")]
+  expect tracker.receive(jobs(), bare("canceled")).status == :known("finished")
+}
+
+test "a notice can be dismissed before it arrives" {
+  var tracker = Tracker.new()
+  _ = tracker.dismiss(jobs(), bare("canceled"))
+  expect tracker.receive(jobs(), bare("canceled")).status == :unheard
+}
+
+test "a milestone that loses its support and regains it isn't announced again" {
+  var tracker = tracker_after([bare("started")])
+  _ = tracker.dismiss(jobs(), bare("started"))
+  expect tracker.milestones(jobs()) == []
+  expect tracker.receive(jobs(), bare("paused")).milestones == [reported("paused")]
 }

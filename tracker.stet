@@ -5,7 +5,10 @@ import ./declaration { Lifecycle }
 import ./notice { Notice, in_standard_order }
 
 // Follows one object. It doesn't hold its lifecycle, so that many trackers can share one.
-pub type Tracker { notices: Set<Notice>, announced: Set<Text> }
+pub type Tracker { notices: Map<Notice, Standing>, announced: Set<Text> }
+
+// A dismissed notice is kept, so that delivering it again doesn't bring it back.
+type Standing = believed | dismissed
 
 pub data Update {
   status: Status,
@@ -13,11 +16,22 @@ pub data Update {
   milestones: List<Milestone>,
 }
 
-pub fn Tracker.new() -> Tracker { Tracker { notices: Set(), announced: Set() } }
+pub fn Tracker.new() -> Tracker { Tracker { notices: Map(), announced: Set() } }
 
 // Takes in a notice, and says where the object now stands.
 pub fn Tracker.receive(edit self, lifecycle: Lifecycle, notice: Notice) -> Update {
-  @notices.add(notice)
+  if not @notices.has(notice) { @notices[notice] = :believed }
+  @update(lifecycle)
+}
+
+// Stops believing a notice, now and whenever it's delivered again. This is how a conflict ends. A
+// milestone that was announced on its word isn't announced a second time.
+pub fn Tracker.dismiss(edit self, lifecycle: Lifecycle, notice: Notice) -> Update {
+  @notices[notice] = :dismissed
+  @update(lifecycle)
+}
+
+fn Tracker.update(edit self, lifecycle: Lifecycle) -> Update {
   assessment = @assess(lifecycle)
   Update { status: assessment.status, milestones: announce(edit @announced, assessment.milestones) }
 }
@@ -30,7 +44,8 @@ pub fn Tracker.milestones(self, lifecycle: Lifecycle) -> List<Milestone> {
 }
 
 fn Tracker.assess(self, lifecycle: Lifecycle) -> Assessment {
-  assess(lifecycle, in_standard_order(@notices.keys()))
+  believed = @notices.filter((_, standing) => standing is :believed).keys()
+  assess(lifecycle, in_standard_order(believed))
 }
 
 // Returns the milestones that haven't been announced, and records that they now have.

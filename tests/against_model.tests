@@ -73,7 +73,13 @@ fn expect_as_modeled(world: World, notices: [Notice], tracker: Tracker) {
   paths = histories(world, notices)
   endings = Set.of(paths.map(path => path.last)).keys().sorted()
   match endings {
-    [] => expect status is :conflict
+    [] => {
+      :conflict(culprits) = status else panic("no path fits, but the status is {status}")
+      expect culprits.all(notice => notices.has(notice)) and histories(world, culprits).is_empty()
+      for spared in culprits {
+        expect not histories(world, culprits.filter(notice => notice != spared)).is_empty()
+      }
+    }
     [state] => expect status == :known(state)
     else => expect status == :one_of(endings)
   }
