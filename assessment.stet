@@ -3,7 +3,7 @@
 import ./declaration { Lifecycle }
 import ./fitting { Routes, fits }
 import ./inference { forced_states }
-import ./notice { Notice }
+import ./notice { Clue, Notice }
 import ./ordering { Ordering, order, step_of }
 
 // The latest state that the notices show. The object may have moved on since.
@@ -21,14 +21,14 @@ pub data Milestone { state: Text, is_inferred: Bool }
 
 pub data Assessment { status: Status, milestones: List<Milestone> = [] }
 
-pub fn assess(lifecycle: Lifecycle, notices: [Notice]) -> Assessment {
-  if notices.is_empty() { return Assessment { status: :unheard } }
+internal fn assess(lifecycle: Lifecycle, clues: [Clue]) -> Assessment {
+  if clues.is_empty() { return Assessment { status: :unheard } }
 
   // With no path at all, every state would count as being on all of them.
-  found = fit(lifecycle, notices)
-    else return Assessment { status: :conflict(culprits(lifecycle, notices)) }
+  found = fit(lifecycle, clues)
+    else return Assessment { status: :conflict(culprits(lifecycle, clues)) }
 
-  var states = latest(lifecycle, notices, found).map(at => notices[at].state).sorted()
+  var states = latest(lifecycle, clues, found).map(at => clues[at].notice.state).sorted()
   states.dedup()
   milestones = forced_states(lifecycle, found.outline).map(state => Milestone {
     state,
@@ -39,35 +39,35 @@ pub fn assess(lifecycle: Lifecycle, notices: [Notice]) -> Assessment {
 }
 
 // Returns the notices' ordering, or none if they fit no legal path.
-fn fit(lifecycle: Lifecycle, notices: [Notice]) -> Ordering? {
-  found = try order(notices, lifecycle.timing.clock_skew)
+fn fit(lifecycle: Lifecycle, clues: [Clue]) -> Ordering? {
+  found = try order(clues, lifecycle.timing.clock_skew)
   if fits(lifecycle, found.outline) { found } else { none }
 }
 
 // Narrows notices that fit no path down to some that still don't, with none to spare.
-fn culprits(lifecycle: Lifecycle, notices: [Notice]) -> List<Notice> {
+fn culprits(lifecycle: Lifecycle, clues: [Clue]) -> List<Notice> {
   // Together, `needed` and the first `suspects` notices always fit no path.
-  var needed = List<Notice>(), suspects = notices.size
+  var needed = List<Clue>(), suspects = clues.size
   while fit(lifecycle, needed) is not none {
     decreases suspects
 
     // A notice never mends a conflict, so halving finds the first one that completes it.
     suspects = List
       .filled_by(suspects - 1, at => at)
-      .partition_point(at => { fit(lifecycle, needed + notices[..at + 1]) is not none })
+      .partition_point(at => { fit(lifecycle, needed + clues[..at + 1]) is not none })
 
-    needed.push(notices[suspects])
+    needed.push(clues[suspects])
   }
 
-  needed.reversed()
+  needed.reversed().map(clue => clue.notice)
 }
 
 // The indexes of the notices that neither the evidence nor the transitions put before another.
-fn latest(lifecycle: Lifecycle, notices: [Notice], found: Ordering) -> List<Size> {
+fn latest(lifecycle: Lifecycle, clues: [Clue], found: Ordering) -> List<Size> {
   steps = found.outline.steps
   routes = Routes.new(lifecycle, steps)
   closing = Set.of(steps.filter(last => steps.all(step => routes.can_follow(step, last))))
   found.endings
-    .filter(group => group.all(at => closing.has(step_of(notices[at]))))
+    .filter(group => group.all(at => closing.has(step_of(clues[at].notice))))
     .flat_map(group => group)
 }

@@ -12,8 +12,10 @@ pub type Timing = declaration.Timing
 pub type DeclarationError = declaration.DeclarationError
 
 pub type Notice = notice.Notice
+pub type Question = notice.Question
 
 pub type Tracker = tracker.Tracker
 pub type Update = tracker.Update
+pub type UnknownQuestion = tracker.UnknownQuestion
 pub type Status = assessment.Status
 pub type Milestone = assessment.Milestone

@@ -80,3 +80,34 @@ test "a milestone that loses its support and regains it isn't announced again" {
   expect tracker.milestones(jobs()) == []
   expect tracker.receive(jobs(), bare("paused")).milestones == [reported("paused")]
 }
+
+test "the source's answer comes after the notices that were in hand" {
+  var tracker = tracker_after([bare("started"), bare("paused")])
+  answer = Notice { state: "started", answers: tracker.question() }
+  expect tracker.receive(jobs(), answer).status == :known("started")
+  expect tracker.receive(jobs(), bare("paused")).status == :known("started")
+
+  another_pause = Notice { state: "paused", id: "event 7" }
+  expect tracker.receive(jobs(), another_pause).status == :one_of(["paused", "started"])
+}
+
+test "a notice that overtakes a slow answer isn't overruled by it" {
+  var tracker = tracker_after([bare("queued")])
+  answer = Notice { state: "started", answers: tracker.question() }
+  _ = tracker.receive(jobs(), bare("finished"))
+  expect tracker.receive(jobs(), answer).status == :known("finished")
+}
+
+test "an answer that goes backward is a conflict" {
+  var tracker = tracker_after([bare("finished")])
+  stale = Notice { state: "started", answers: tracker.question() }
+  expect tracker.receive(jobs(), stale).status == :conflict([bare("finished"), stale])
+  expect tracker.dismiss(jobs(), stale).status == :known("finished")
+}
+
+test "an answer to a question about notices that haven't arrived is refused" {
+  answer = Notice { state: "paused", answers: tracker_after([bare("started")]).question() }
+  var tracker = Tracker.new()
+  expect tracker.receive(jobs(), answer) fails UnknownQuestion {}
+  expect tracker.status(jobs()) == :unheard
+}

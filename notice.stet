@@ -11,13 +11,36 @@ pub data Notice {
   sequence: Int? = none,
   // A moment when the object was in this state, by the source's clock. Equal times give no order.
   time: Moment? = none,
+  // The source's name for the event. It gives no order, but tells apart notices that are otherwise
+  // alike, such as those of two pauses.
+  id: Text? = none,
+  // Set this if the notice is the source's reply to a direct question. It then comes after every
+  // notice that the tracker had when the question was made.
+  answers: Question? = none,
 }
+
+// Stands for the moment just before the source was asked. It counts the notices that the tracker
+// had then, and so doesn't depend on any clock.
+pub type Question { internal heard: Size }
+
+Question is Equal
+
+// A notice, with the number of others that arrived before it. That's only given if it puts the
+// notice before some answer, since the order of arrival is no evidence of anything else.
+internal data Clue { notice: Notice, arrival: Size? = none }
 
 // Sorts notices by what they say, so that nothing worked out from the list depends on the order
 // that they arrived in.
 internal fn in_standard_order(notices: [Notice]) -> List<Notice> {
   notices.sorted_by(
-    notice => (listed(notice.sequence), listed(notice.time), notice.state, listed(notice.previous))
+    notice => (
+      listed(notice.sequence),
+      listed(notice.time),
+      notice.state,
+      listed(notice.previous),
+      listed(notice.id),
+      listed(notice.answers?.heard),
+    )
   )
 }
 

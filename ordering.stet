@@ -2,7 +2,7 @@
 
 import graph
 import ./fitting { Outline, Step }
-import ./notice { Notice }
+import ./notice { Clue, Notice }
 
 pub data Ordering {
   // Has each step once, however many notices describe it.
@@ -15,16 +15,16 @@ pub data Ordering {
 pub fn step_of(notice: Notice) -> Step { Step { previous: notice.previous, state: notice.state } }
 
 // Returns none if the evidence ties notices to the same visit, and they disagree about it.
-pub fn order(notices: [Notice], clock_skew: Duration) -> Ordering? {
-  links = link(notices, clock_skew)
+internal fn order(clues: [Clue], clock_skew: Duration) -> Ordering? {
+  links = link(clues, clock_skew)
 
   // Notices on a cycle are each no later than the other, so they describe the same visit.
   components = links.strongly_connected_components()
   var endings = List<List<Size>>()
   for component in 0..components.count {
     nodes = components.members(component)
-    group: List<Size> = nodes.filter(node => node < notices.size).map(node => Size(node))
-    if not is_one_visit(notices, group) { return none }
+    group: List<Size> = nodes.filter(node => node < clues.size).map(node => Size(node))
+    if not is_one_visit(clues, group) { return none }
 
     is_ending = nodes.all(node => {
       links.successors(node).all(next => components.labels[next] == component)
@@ -33,18 +33,18 @@ pub fn order(notices: [Notice], clock_skew: Duration) -> Ordering? {
     if is_ending { endings.push(group) }
   }
 
-  Ordering { outline: outline(notices, links), endings }
+  Ordering { outline: outline(clues, links), endings }
 }
 
-fn is_one_visit(notices: [Notice], group: [Size]) -> Bool {
+fn is_one_visit(clues: [Clue], group: [Size]) -> Bool {
   if group.size < 2 { return true }
-  steps = Set.of(group.map(at => step_of(notices[at])))
+  steps = Set.of(group.map(at => step_of(clues[at].notice)))
   steps.all(a => steps.all(b => a.can_coincide(b)))
 }
 
-fn outline(notices: [Notice], links: graph.Graph) -> Outline {
+fn outline(clues: [Clue], links: graph.Graph) -> Outline {
   var by_step = Map<Step, List<Int>>()
-  for at, notice in notices { by_step.get_or_insert(step_of(notice), []).push(at) }
+  for at, clue in clues { by_step.get_or_insert(step_of(clue.notice), []).push(at) }
 
   groups = by_step.values()
   var orders = List<(Size, Size)>()
@@ -60,14 +60,18 @@ fn outline(notices: [Notice], links: graph.Graph) -> Outline {
 
 // Returns a graph whose first nodes are the notices, and in which one leads to another exactly when
 // the evidence puts it no later. That includes chains which mix several kinds of evidence.
-fn link(notices: [Notice], clock_skew: Duration) -> graph.Graph {
-  var links = Links { node_count: notices.size }
+fn link(clues: [Clue], clock_skew: Duration) -> graph.Graph {
+  var links = Links { node_count: clues.size }
 
-  sequences = marks(notices, notice => notice.sequence)
+  sequences = marks(clues, clue => clue.notice.sequence)
   links.add_scale(sequences, sequences, (a, b) => a <= b)
 
-  times = marks(notices, notice => notice.time)
+  times = marks(clues, clue => clue.notice.time)
   links.add_scale(times, times, (a, b) => a + clock_skew < b)
+
+  arrivals = marks(clues, clue => clue.arrival)
+  questions = marks(clues, clue => clue.notice.answers?.heard)
+  links.add_scale(arrivals, questions, (arrival, heard) => arrival < heard)
 
   graph.Graph.from_edges(links.node_count, links.edges) else panic("a graph holds 2^30 links")
 }
@@ -75,10 +79,10 @@ fn link(notices: [Notice], clock_skew: Duration) -> graph.Graph {
 // Where the notice with this index stands on a scale, such as the source's clock.
 data Mark<T> { notice: Size, value: T }
 
-fn marks<T: Plain>(notices: [Notice], value_of: fn(Notice) -> T?) -> List<Mark<T>> {
+fn marks<T: Plain>(clues: [Clue], value_of: fn(Clue) -> T?) -> List<Mark<T>> {
   var found = List<Mark<T>>()
-  for at, notice in notices {
-    if value_of(notice) is some(value) { found.push(Mark { notice: at, value }) }
+  for at, clue in clues {
+    if value_of(clue) is some(value) { found.push(Mark { notice: at, value }) }
   }
 
   found

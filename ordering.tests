@@ -1,15 +1,17 @@
 import ./samples { second }
 
+fn clues(notices: [Notice]) -> List<Clue> { notices.map(notice => Clue { notice }) }
+
 // Lists each pair of states that the evidence orders, as "a<b".
 fn orders(notices: [Notice], clock_skew: Duration = 0s) -> List<Text>? {
-  found = (try order(notices, clock_skew)).outline
+  found = (try order(clues(notices), clock_skew)).outline
   found.orders.map(((a, b)) => "{found.steps[a].state}<{found.steps[b].state}")
 }
 
 test "notices without a common scale have no order" {
   notices = [Notice { state: "a", sequence: 1 }, Notice { state: "b", time: second(2) }]
   expect orders(notices) == []
-  expect order(notices, 0s)?.endings.map(groups => groups.sorted()) == [[0], [1]]
+  expect order(clues(notices), 0s)?.endings.map(groups => groups.sorted()) == [[0], [1]]
 }
 
 test "an order carries over from one scale to another" {
@@ -20,7 +22,7 @@ test "an order carries over from one scale to another" {
   ]
 
   expect orders(notices) == ["a<b", "a<c", "b<c"]
-  expect order(notices, 0s)?.endings == [[2]]
+  expect order(clues(notices), 0s)?.endings == [[2]]
 }
 
 test "times give an order only if they differ by more than the skew" {

@@ -1,6 +1,6 @@
 // Compares the package with the model, on random lifecycles and notices.
 
-import lifecycle { Lifecycle, Milestone, Notice, Timing, Tracker }
+import lifecycle { Lifecycle, Milestone, Notice, Question, Timing, Tracker }
 import random { Rng }
 import ./model { World, histories }
 
@@ -123,5 +123,39 @@ test "shuffling and repeating the notices changes nothing" (seed: u64) {
     for notice in shuffled { _ = second.receive(rules, notice) }
     expect first.status(rules) == second.status(rules)
     expect first.milestones(rules) == second.milestones(rules)
+  }
+}
+
+test "it agrees with the model when questions overlap and notices are dismissed" (seed: u64) {
+  var rng = random.new(seed)
+  for _ in 0..10 {
+    var world = random_world(edit rng)
+    rules = declare(world)
+    var tracker = Tracker.new(), received = List<Notice>(), dismissed = List<Notice>()
+    var asked = List<(Question, List<Notice>)>()
+    for drawn in random_notices(edit rng, world) {
+      var notice = copy drawn
+      asked.push((tracker.question(), received))
+      if rng.below(3) == 0 {
+        (question, in_hand) = pick(edit rng, asked)
+        notice.answers = question
+        world.asked_after[notice] = in_hand
+      }
+
+      _ = tracker.receive(rules, notice)
+      received.push_unique(notice)
+      if rng.below(6) == 0 {
+        unwanted = pick(edit rng, received)
+        _ = tracker.dismiss(rules, unwanted)
+        dismissed.push(unwanted)
+      }
+
+      believed = received.filter(each_one => not dismissed.has(each_one))
+      if believed.is_empty() {
+        expect tracker.status(rules) == :unheard
+      } else {
+        expect_as_modeled(world, believed, tracker)
+      }
+    }
   }
 }

@@ -3,7 +3,13 @@
 
 import lifecycle { Notice }
 
-pub data World { starts: List<Text>, transitions: List<(Text, Text)>, clock_skew: Duration }
+pub data World {
+  starts: List<Text>,
+  transitions: List<(Text, Text)>,
+  clock_skew: Duration,
+  // For each of the source's answers, the notices that were in hand when it was asked.
+  asked_after: Map<Notice, List<Notice>> = Map(),
+}
 
 // A path that accounts for all the notices, and stops at the last of them.
 pub data History { last: Text, visited: List<Text> }
@@ -57,6 +63,7 @@ fn keeps_order(world: World, notices: [Notice], placed: Int) -> Bool {
     for j, done in notices {
       if has_bit(placed, i) or not has_bit(placed, j) { continue }
       if waiting.sequence is some(a) and done.sequence is some(b) and a <= b { return false }
+      if world.asked_after.get(done) is some(earlier) and earlier.has(waiting) { return false }
       if waiting.time is some(a) and done.time is some(b) and b - a > world.clock_skew {
         return false
       }
