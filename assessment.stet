@@ -19,7 +19,12 @@ pub type Status =
 // A state that the object has certainly been in. It's inferred if no notice is of that state.
 pub data Milestone { state: Text, is_inferred: Bool }
 
-pub data Assessment { status: Status, milestones: List<Milestone> = [] }
+pub data Assessment {
+  status: Status,
+  milestones: List<Milestone> = [],
+  // The notices that the status comes from.
+  newest: List<Notice> = [],
+}
 
 internal fn assess(lifecycle: Lifecycle, clues: [Clue]) -> Assessment {
   if clues.is_empty() { return Assessment { status: :unheard } }
@@ -28,14 +33,15 @@ internal fn assess(lifecycle: Lifecycle, clues: [Clue]) -> Assessment {
   found = fit(lifecycle, clues)
     else return Assessment { status: :conflict(culprits(lifecycle, clues)) }
 
-  var states = latest(lifecycle, clues, found).map(at => clues[at].notice.state).sorted()
-  states.dedup()
+  newest = latest(lifecycle, clues, found).map(at => clues[at].notice)
+  states = Set.of(newest.map(notice => notice.state)).keys().sorted()
   milestones = forced_states(lifecycle, found.outline).map(state => Milestone {
     state,
     is_inferred: not found.outline.steps.any(step => step.state == state),
   })
 
-  Assessment { status: if states is [state] { :known(state) } else { :one_of(states) }, milestones }
+  status: Status = if states is [state] { :known(state) } else { :one_of(states) }
+  Assessment { status, milestones, newest }
 }
 
 // Returns the notices' ordering, or none if they fit no legal path.

@@ -13,15 +13,23 @@ pub data Timing {
   // How far the source's clocks can disagree. Two notices' times only give an order if they differ
   // by more than this.
   clock_skew: Duration = 0s,
+  // How long an object can go without news before the source should be asked.
+  patience: Duration = 15m,
+  // The same, for states that need a different time.
+  patience_in: Map<Text, Duration> = Map(),
+  // States that an object could leave, but in which silence is normal, as "paid" is if it can only
+  // lead to "refunded".
+  resting: List<Text> = [],
 }
 
-pub type DeclarationError = no_start | unreachable(Text) | negative_duration
+pub type DeclarationError = no_start | unreachable(Text) | undeclared(Text) | negative_duration
 
 DeclarationError is Shown {
   fn text(self) -> Text {
     match self {
       :no_start => "a lifecycle needs a state to start in"
       :unreachable(state) => "no transitions lead from a start to \"{state}\""
+      :undeclared(state) => "the timing names \"{state}\", which isn't a state"
       :negative_duration => "a duration in the timing is negative"
     }
   }
@@ -34,13 +42,18 @@ pub fn Lifecycle.new(
   take timing: Timing = Timing {},
 ) -> Lifecycle fails DeclarationError {
   if starts.is_empty() { fail DeclarationError.no_start }
-  if timing.clock_skew < 0s { fail DeclarationError.negative_duration }
 
   var successors = Map<Text, List<Text>>()
   for state in starts { successors[state] = [] }
   for (from, to) in transitions {
     successors.get_or_insert(from, []).push_unique(to)
     if not successors.has(to) { successors[to] = [] }
+  }
+
+  durations = timing.patience_in.values() + [timing.patience, timing.clock_skew]
+  if durations.any(duration => duration < 0s) { fail DeclarationError.negative_duration }
+  for state in timing.patience_in.keys() + timing.resting {
+    if not successors.has(state) { fail DeclarationError.undeclared(state) }
   }
 
   // A state that can't be reached is usually misspelled, and any notice of it would be a conflict.
@@ -56,6 +69,11 @@ pub fn Lifecycle.new(
 // Whether an object can move directly from one state to the other.
 pub fn Lifecycle.allows(self, from: Str, to: Str) -> Bool {
   @successors.get(from) is some(states) and states.has(to)
+}
+
+// Whether no transition leads from this state to another.
+pub fn Lifecycle.is_final(self, state: Str) -> Bool {
+  @next_states(state).all(next => next == state)
 }
 
 // The states that can come directly after this one. An undeclared state has none.

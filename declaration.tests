@@ -19,4 +19,13 @@ test "a search goes around the state that it avoids" {
 
 test "a negative duration is refused" {
   expect Lifecycle.new(["a"], [], Timing { clock_skew: -1s }) fails :negative_duration
+  expect Lifecycle.new(["a"], [], Timing { patience: -1s }) fails :negative_duration
+  patience_in = Map<Text, Duration>.of_pairs([("a", -1s)])
+  expect Lifecycle.new(["a"], [], Timing { patience_in }) fails :negative_duration
+}
+
+test "the timing can only name declared states" {
+  expect Lifecycle.new(["a"], [], Timing { resting: ["b"] }) fails :undeclared("b")
+  patience_in = Map<Text, Duration>.of_pairs([("b", 1s)])
+  expect Lifecycle.new(["a"], [], Timing { patience_in }) fails :undeclared("b")
 }

@@ -2,6 +2,7 @@
 
 pub module
 
+import ./advice
 import ./assessment
 import ./declaration
 import ./notice
@@ -19,3 +20,5 @@ pub type Update = tracker.Update
 pub type UnknownQuestion = tracker.UnknownQuestion
 pub type Status = assessment.Status
 pub type Milestone = assessment.Milestone
+pub type Advice = advice.Advice
+pub type Reason = advice.Reason

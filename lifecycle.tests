@@ -1,12 +1,14 @@
 import ./samples { jobs, second }
 
+const start = Moment.epoch()
+
 fn bare(state: Str) -> Notice { Notice { state } }
 fn numbered(state: Str, sequence: Int) -> Notice { Notice { state, sequence } }
 fn timed(state: Str, seconds: Int) -> Notice { Notice { state, time: second(seconds) } }
 
 fn tracker_after(notices: [Notice]) -> Tracker {
-  var tracker = Tracker.new()
-  for notice in notices { _ = tracker.receive(jobs(), notice) }
+  var tracker = Tracker.new(start)
+  for notice in notices { _ = tracker.receive(jobs(), notice, start) }
   tracker
 }
 
@@ -40,18 +42,18 @@ fn reported(state: Str) -> Milestone { Milestone { state, is_inferred: false } }
 fn inferred(state: Str) -> Milestone { Milestone { state, is_inferred: true } }
 
 test "each milestone is announced once, even when its own notice comes later" {
-  var tracker = Tracker.new()
-  first = tracker.receive(jobs(), bare("finished"))
+  var tracker = Tracker.new(start)
+  first = tracker.receive(jobs(), bare("finished"), start)
   expect first.milestones == [inferred("queued"), inferred("started"), reported("finished")]
-  expect tracker.receive(jobs(), bare("finished")).milestones == []
-  expect tracker.receive(jobs(), bare("started")).milestones == []
-  expect tracker.receive(jobs(), numbered("paused", 3)).milestones == [reported("paused")]
-  expect tracker.receive(jobs(), numbered("paused", 5)).milestones == []
+  expect tracker.receive(jobs(), bare("finished"), start).milestones == []
+  expect tracker.receive(jobs(), bare("started"), start).milestones == []
+  expect tracker.receive(jobs(), numbered("paused", 3), start).milestones == [reported("paused")]
+  expect tracker.receive(jobs(), numbered("paused", 5), start).milestones == []
 }
 
 test "nothing is announced during a conflict" {
   var tracker = tracker_after([bare("canceled")])
-  expect tracker.receive(jobs(), bare("finished")).milestones == []
+  expect tracker.receive(jobs(), bare("finished"), start).milestones == []
 }
 
 test "a conflict names only the notices that clash" {
@@ -62,52 +64,107 @@ test "a conflict names only the notices that clash" {
 
 test "dismissing a notice ends its conflict, and releases the milestones that it held up" {
   var tracker = tracker_after([bare("canceled"), bare("finished")])
-  update = tracker.dismiss(jobs(), bare("canceled"))
+  update = tracker.dismiss(jobs(), bare("canceled"), start)
   expect update.status == :known("finished")
   expect update.milestones == [inferred("started"), reported("finished")]
-  expect tracker.receive(jobs(), bare("canceled")).status == :known("finished")
+  expect tracker.receive(jobs(), bare("canceled"), start).status == :known("finished")
 }
 
 test "a notice can be dismissed before it arrives" {
-  var tracker = Tracker.new()
-  _ = tracker.dismiss(jobs(), bare("canceled"))
-  expect tracker.receive(jobs(), bare("canceled")).status == :unheard
+  var tracker = Tracker.new(start)
+  _ = tracker.dismiss(jobs(), bare("canceled"), start)
+  expect tracker.receive(jobs(), bare("canceled"), start).status == :unheard
 }
 
 test "a milestone that loses its support and regains it isn't announced again" {
   var tracker = tracker_after([bare("started")])
-  _ = tracker.dismiss(jobs(), bare("started"))
+  _ = tracker.dismiss(jobs(), bare("started"), start)
   expect tracker.milestones(jobs()) == []
-  expect tracker.receive(jobs(), bare("paused")).milestones == [reported("paused")]
+  expect tracker.receive(jobs(), bare("paused"), start).milestones == [reported("paused")]
 }
 
 test "the source's answer comes after the notices that were in hand" {
   var tracker = tracker_after([bare("started"), bare("paused")])
   answer = Notice { state: "started", answers: tracker.question() }
-  expect tracker.receive(jobs(), answer).status == :known("started")
-  expect tracker.receive(jobs(), bare("paused")).status == :known("started")
+  expect tracker.receive(jobs(), answer, start).status == :known("started")
+  expect tracker.receive(jobs(), bare("paused"), start).status == :known("started")
 
   another_pause = Notice { state: "paused", id: "event 7" }
-  expect tracker.receive(jobs(), another_pause).status == :one_of(["paused", "started"])
+  expect tracker.receive(jobs(), another_pause, start).status == :one_of(["paused", "started"])
 }
 
 test "a notice that overtakes a slow answer isn't overruled by it" {
   var tracker = tracker_after([bare("queued")])
   answer = Notice { state: "started", answers: tracker.question() }
-  _ = tracker.receive(jobs(), bare("finished"))
-  expect tracker.receive(jobs(), answer).status == :known("finished")
+  _ = tracker.receive(jobs(), bare("finished"), start)
+  expect tracker.receive(jobs(), answer, start).status == :known("finished")
 }
 
 test "an answer that goes backward is a conflict" {
   var tracker = tracker_after([bare("finished")])
   stale = Notice { state: "started", answers: tracker.question() }
-  expect tracker.receive(jobs(), stale).status == :conflict([bare("finished"), stale])
-  expect tracker.dismiss(jobs(), stale).status == :known("finished")
+  expect tracker.receive(jobs(), stale, start).status == :conflict([bare("finished"), stale])
+  expect tracker.dismiss(jobs(), stale, start).status == :known("finished")
 }
 
 test "an answer to a question about notices that haven't arrived is refused" {
   answer = Notice { state: "paused", answers: tracker_after([bare("started")]).question() }
-  var tracker = Tracker.new()
-  expect tracker.receive(jobs(), answer) fails UnknownQuestion {}
+  var tracker = Tracker.new(start)
+  expect tracker.receive(jobs(), answer, start) fails UnknownQuestion {}
   expect tracker.status(jobs()) == :unheard
+}
+
+test "the source should be asked once the notices stop, or if they never start" {
+  var tracker = Tracker.new(start)
+  expect tracker.advice(jobs(), start) == :wait_until(start + 15m)
+  expect tracker.advice(jobs(), start + 15m) == :ask_now(:overdue)
+  expect tracker.receive(jobs(), bare("started"), start + 10m).advice == :wait_until(start + 25m)
+  expect tracker.advice(jobs(), start + 25m) == :ask_now(:overdue)
+}
+
+test "a repeat or a straggler doesn't put off asking, and fresh news does" {
+  var tracker = tracker_after([timed("started", 5)])
+  for old_news in [timed("started", 5), timed("started", 4), timed("paused", 3), bare("queued")] {
+    expect tracker.receive(jobs(), old_news, start + 9m).advice == :wait_until(start + 15m)
+  }
+
+  expect tracker.receive(jobs(), timed("started", 6), start + 9m).advice == :wait_until(start + 24m)
+}
+
+test "each answer that nothing has changed starts the wait again" {
+  var tracker = tracker_after([bare("started")])
+  for now in [start + 1h, start + 2h] {
+    expect tracker.advice(jobs(), now) == :ask_now(:overdue)
+    answer = Notice { state: "started", answers: tracker.question() }
+    expect tracker.receive(jobs(), answer, now).advice == :wait_until(now + 15m)
+  }
+}
+
+test "a state can have its own patience, or need no asking" {
+  rules = jobs(Timing { patience_in: Map.of_pairs([("started", 2h)]), resting: ["paused"] })
+  expect tracker_after([bare("queued")]).advice(rules, start) == :wait_until(start + 15m)
+  expect tracker_after([bare("started")]).advice(rules, start) == :wait_until(start + 2h)
+  expect tracker_after([bare("paused")]).advice(rules, start + 999h) == :no_need
+  expect tracker_after([bare("finished")]).advice(rules, start + 999h) == :no_need
+}
+
+test "a state that only leads to itself is final" {
+  rules = Lifecycle.new(["open"], [("open", "shut"), ("shut", "shut")])
+  expect tracker_after([bare("shut")]).advice(rules, start) == :no_need
+}
+
+test "an ambiguous status is worth asking about at once" {
+  tracker = tracker_after([bare("started"), bare("paused")])
+  expect tracker.advice(jobs(), start) == :ask_now(:ambiguous)
+}
+
+test "a conflict is worth asking about once" {
+  var tracker = tracker_after([bare("finished")])
+  too_early = Notice { state: "finished", answers: tracker.question() }
+  expect tracker.receive(jobs(), bare("canceled"), start).advice == :ask_now(:conflict)
+  expect tracker.receive(jobs(), too_early, start).advice == :ask_now(:conflict)
+
+  answer = Notice { state: "finished", answers: tracker.question() }
+  expect tracker.receive(jobs(), answer, start).advice == :needs_review
+  expect tracker.dismiss(jobs(), bare("canceled"), start).advice == :no_need
 }

@@ -1,9 +1,9 @@
 // Lifecycles that several tests use.
 
-import ./declaration { Lifecycle }
+import ./declaration { Lifecycle, Timing }
 
 // A job can pause any number of times, and can be canceled before it starts or while it's paused.
-pub fn jobs() -> Lifecycle {
+pub fn jobs(timing: Timing = Timing {}) -> Lifecycle {
   Lifecycle.new(
     ["queued"],
     [
@@ -14,6 +14,7 @@ pub fn jobs() -> Lifecycle {
       ("paused", "started"),
       ("paused", "canceled"),
     ],
+    timing,
   )
 }
 

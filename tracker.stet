@@ -1,23 +1,26 @@
 // What has been heard about one object, and what has been announced about it.
 
+import ./advice { Advice, advise }
 import ./assessment { Assessment, Milestone, Status, assess }
 import ./declaration { Lifecycle }
 import ./notice { Clue, Notice, Question, in_standard_order }
 
 // Follows one object. It doesn't hold its lifecycle, so that many trackers can share one.
 pub type Tracker {
+  created: Moment,
   // In the order that they first arrived. None is ever removed, since a Question counts them.
   notices: Map<Notice, Standing>,
   announced: Set<Text>,
 }
 
 // A dismissed notice is kept, so that delivering it again doesn't bring it back.
-type Standing = believed | dismissed
+type Standing = believed(since: Moment) | dismissed
 
 pub data Update {
   status: Status,
   // The milestones that no earlier update had, in an order that they could have been reached in.
   milestones: List<Milestone>,
+  advice: Advice,
 }
 
 // A notice answers a question that this tracker can't have made.
@@ -27,32 +30,30 @@ UnknownQuestion is Shown {
   fn text(self) -> Text { "the notice answers a question from another tracker" }
 }
 
-pub fn Tracker.new() -> Tracker { Tracker { notices: Map(), announced: Set() } }
+// Wherever a tracker takes `now`, that's your own clock, and only the advice depends on it.
+pub fn Tracker.new(now: Moment) -> Tracker {
+  Tracker { created: now, notices: Map(), announced: Set() }
+}
 
 // Takes in a notice, and says where the object now stands.
-pub fn Tracker.receive(edit self, lifecycle: Lifecycle, notice: Notice) -> Update
+pub fn Tracker.receive(edit self, lifecycle: Lifecycle, notice: Notice, now: Moment) -> Update
     fails UnknownQuestion {
   // Such an answer would be put after notices that haven't arrived yet.
   if notice.answers is some(question) and question.heard > @notices.size { fail UnknownQuestion {} }
 
-  if not @notices.has(notice) { @notices[notice] = :believed }
-  @update(lifecycle)
+  if not @notices.has(notice) { @notices[notice] = :believed(since: now) }
+  @update(lifecycle, now)
 }
 
 // Stops believing a notice, now and whenever it's delivered again. This is how a conflict ends. A
 // milestone that was announced on its word isn't announced a second time.
-pub fn Tracker.dismiss(edit self, lifecycle: Lifecycle, notice: Notice) -> Update {
+pub fn Tracker.dismiss(edit self, lifecycle: Lifecycle, notice: Notice, now: Moment) -> Update {
   @notices[notice] = :dismissed
-  @update(lifecycle)
+  @update(lifecycle, now)
 }
 
 // Call this just before you ask the source, and put the result in its reply's `answers`.
 pub fn Tracker.question(self) -> Question { Question { heard: @notices.size } }
-
-fn Tracker.update(edit self, lifecycle: Lifecycle) -> Update {
-  assessment = @assess(lifecycle)
-  Update { status: assessment.status, milestones: announce(edit @announced, assessment.milestones) }
-}
 
 pub fn Tracker.status(self, lifecycle: Lifecycle) -> Status { @assess(lifecycle).status }
 
@@ -61,22 +62,15 @@ pub fn Tracker.milestones(self, lifecycle: Lifecycle) -> List<Milestone> {
   @assess(lifecycle).milestones
 }
 
-fn Tracker.assess(self, lifecycle: Lifecycle) -> Assessment { assess(lifecycle, @clues()) }
-
-fn Tracker.clues(self) -> List<Clue> {
-  believed = in_standard_order(@notices.filter((_, standing) => standing is :believed).keys())
-  questions = believed.filter_map(notice => notice.answers)
-  newest =
-    questions.max_by(question => question.heard) else return believed.map(notice => Clue { notice })
-  believed.map(notice => {
-    arrival = @arrival(notice)
-    Clue { notice, arrival: if arrival < newest.heard { arrival } else { none } }
-  })
+pub fn Tracker.advice(self, lifecycle: Lifecycle, now: Moment) -> Advice {
+  @advise(lifecycle, @assess(lifecycle), now)
 }
 
-// How many notices arrived before this one.
-fn Tracker.arrival(self, notice: Notice) -> Size {
-  @notices.position(notice) else panic("the notice is one of this tracker's")
+fn Tracker.update(edit self, lifecycle: Lifecycle, now: Moment) -> Update {
+  assessment = @assess(lifecycle)
+  advice = @advise(lifecycle, assessment, now)
+  milestones = announce(edit @announced, assessment.milestones)
+  Update { status: assessment.status, milestones, advice }
 }
 
 // Returns the milestones that haven't been announced, and records that they now have.
@@ -87,4 +81,43 @@ fn announce(edit announced: Set<Text>, milestones: [Milestone]) -> List<Mileston
   }
 
   fresh
+}
+
+fn Tracker.assess(self, lifecycle: Lifecycle) -> Assessment { assess(lifecycle, @clues()) }
+
+fn Tracker.believed(self) -> List<Notice> {
+  @notices.filter((_, standing) => standing is :believed(_)).keys()
+}
+
+fn Tracker.clues(self) -> List<Clue> {
+  believed = in_standard_order(@believed())
+  most_heard = believed.filter_map(notice => notice.answers?.heard).max()
+    else return believed.map(notice => Clue { notice })
+  believed.map(notice => {
+    arrival = @arrival(notice)
+    Clue { notice, arrival: if arrival < most_heard { arrival } else { none } }
+  })
+}
+
+// How many notices arrived before this one.
+fn Tracker.arrival(self, notice: Notice) -> Size {
+  @notices.position(notice) else panic("the notice is one of this tracker's")
+}
+
+fn Tracker.advise(self, lifecycle: Lifecycle, assessment: Assessment, now: Moment) -> Advice {
+  // A repeat or a straggler says nothing about the present, so it doesn't put off asking.
+  arrivals = assessment.newest.filter_map(notice => {
+    if @notices[notice] is :believed(since) { since } else { none }
+  })
+
+  is_answered = assessment.status is :conflict(culprits) and @has_answer_after(culprits)
+  advise(lifecycle, assessment.status, arrivals.max() else @created, is_answered, now)
+}
+
+// Whether there's an answer whose question came after all of these notices, apart from itself.
+fn Tracker.has_answer_after(self, notices: [Notice]) -> Bool {
+  @believed().any(answer => {
+    answer.answers is some(question)
+      and notices.all(notice => notice == answer or @arrival(notice) < question.heard)
+  })
 }

@@ -4,6 +4,7 @@ import lifecycle { Lifecycle, Milestone, Notice, Question, Timing, Tracker }
 import random { Rng }
 import ./model { World, histories }
 
+const start = Moment.epoch()
 const names: List<Text> = ["a", "b", "c", "d", "e"]
 
 fn pick<T: Copy + Owned>(edit rng: Rng, items: [T]) -> T { items[rng.below(items.size)] }
@@ -98,9 +99,9 @@ test "after each notice, the tracker agrees with the model" (seed: u64) {
     world = random_world(edit rng)
     rules = declare(world)
     notices = random_notices(edit rng, world)
-    var tracker = Tracker.new(), announced = List<Text>()
+    var tracker = Tracker.new(start), announced = List<Text>()
     for at, notice in notices {
-      update = tracker.receive(rules, notice)
+      update = tracker.receive(rules, notice, start)
       expect_as_modeled(world, notices[..at + 1], tracker)
       expect update.status == tracker.status(rules)
       expect update.milestones == tracker.milestones(rules).filter(m => not announced.has(m.state))
@@ -118,9 +119,9 @@ test "shuffling and repeating the notices changes nothing" (seed: u64) {
     var shuffled = notices + notices.filter(_ => rng.below(2) == 0)
     rng.shuffle(edit shuffled)
 
-    var first = Tracker.new(), second = Tracker.new()
-    for notice in notices { _ = first.receive(rules, notice) }
-    for notice in shuffled { _ = second.receive(rules, notice) }
+    var first = Tracker.new(start), second = Tracker.new(start)
+    for notice in notices { _ = first.receive(rules, notice, start) }
+    for notice in shuffled { _ = second.receive(rules, notice, start) }
     expect first.status(rules) == second.status(rules)
     expect first.milestones(rules) == second.milestones(rules)
   }
@@ -131,7 +132,7 @@ test "it agrees with the model when questions overlap and notices are dismissed"
   for _ in 0..10 {
     var world = random_world(edit rng)
     rules = declare(world)
-    var tracker = Tracker.new(), received = List<Notice>(), dismissed = List<Notice>()
+    var tracker = Tracker.new(start), received = List<Notice>(), dismissed = List<Notice>()
     var asked = List<(Question, List<Notice>)>()
     for drawn in random_notices(edit rng, world) {
       var notice = copy drawn
@@ -142,11 +143,11 @@ test "it agrees with the model when questions overlap and notices are dismissed"
         world.asked_after[notice] = in_hand
       }
 
-      _ = tracker.receive(rules, notice)
+      _ = tracker.receive(rules, notice, start)
       received.push_unique(notice)
       if rng.below(6) == 0 {
         unwanted = pick(edit rng, received)
-        _ = tracker.dismiss(rules, unwanted)
+        _ = tracker.dismiss(rules, unwanted, start)
         dismissed.push(unwanted)
       }
 

@@ -1,0 +1,37 @@
+// When to ask the source directly.
+
+import ./assessment { Status }
+import ./declaration { Lifecycle }
+
+pub type Advice =
+  // The object can't change state again, or is in one that it may rest in.
+  | no_need
+  // Ask then, unless a notice changes the advice first.
+  | wait_until(Moment)
+  | ask_now(Reason)
+  // The source has been asked since the conflict arose, so only dismissing a notice can help.
+  | needs_review
+
+pub type Reason = overdue | ambiguous | conflict
+
+// `last_news` is when the status was last confirmed. `is_answered` says, of a conflict, that the
+// source has answered a question that was made after its notices arrived.
+pub fn advise(
+  lifecycle: Lifecycle,
+  status: Status,
+  last_news: Moment,
+  is_answered: Bool,
+  now: Moment,
+) -> Advice {
+  timing = lifecycle.timing
+  patience = match status {
+    :unheard => timing.patience
+    :known(state) if lifecycle.is_final(state) or timing.resting.has(state) => return :no_need
+    :known(state) => timing.patience_in.get(state) else timing.patience
+    :one_of(_) => return :ask_now(:ambiguous)
+    :conflict(_) => return if is_answered { :needs_review } else { :ask_now(:conflict) }
+  }
+
+  deadline = last_news + patience
+  if now < deadline { :wait_until(deadline) } else { :ask_now(:overdue) }
+}
