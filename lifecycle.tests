@@ -1,3 +1,4 @@
+import json
 import ./samples { jobs, second }
 
 const start = Moment.epoch()
@@ -167,4 +168,25 @@ test "a conflict is worth asking about once" {
   answer = Notice { state: "finished", answers: tracker.question() }
   expect tracker.receive(jobs(), answer, start).advice == :needs_review
   expect tracker.dismiss(jobs(), bare("canceled"), start).advice == :no_need
+}
+
+test "a saved tracker carries on where it left off" {
+  var before = tracker_after([bare("started"), bare("paused"), bare("canceled")])
+  _ = before.dismiss(jobs(), bare("canceled"), start)
+  question = json.decode<Question>(json.encode(before.question()))
+
+  var after = json.decode<Tracker>(json.encode(before))
+  expect after.receive(jobs(), bare("canceled"), start).status == :one_of(["paused", "started"])
+  expect after.receive(jobs(), Notice { state: "started", answers: question }, start)
+    == Update { status: :known("started"), milestones: [], advice: :wait_until(start + 15m) }
+}
+
+test "any notice is still a repeat after its tracker is saved" (notice: Notice, now: Moment) {
+  plain = Notice { ..notice, answers: none }
+  var before = Tracker.new(now)
+  first = before.receive(jobs(), plain, now)
+
+  var after = json.decode<Tracker>(json.encode(before))
+  expect after.receive(jobs(), plain, now) == Update { ..first, milestones: [] }
+  expect after.question() == before.question()
 }

@@ -1,8 +1,10 @@
 // What an outside service tells us.
 
+import json { Json }
+
 // Says that the object was in a state. The other fields are optional evidence of when. Two notices
 // that are equal in every field are the same notice, delivered twice.
-pub data Notice {
+pub data Notice is Json {
   state: Text,
   // The state that came directly before.
   previous: Text? = none,
@@ -24,6 +26,7 @@ pub data Notice {
 pub type Question { internal heard: Size }
 
 Question is Equal
+pub Question is Json
 
 // A notice, with the number of others that arrived before it. That's only given if it puts the
 // notice before some answer, since the order of arrival is no evidence of anything else.

@@ -1,5 +1,6 @@
 // What has been heard about one object, and what has been announced about it.
 
+import json { Json }
 import ./advice { Advice, advise }
 import ./assessment { Assessment, Milestone, Status, assess }
 import ./declaration { Lifecycle }
@@ -12,6 +13,9 @@ pub type Tracker {
   notices: Map<Notice, Standing>,
   announced: Set<Text>,
 }
+
+// Save a tracker to keep its promises across restarts.
+pub Tracker is Json { is_saved = true }
 
 // A dismissed notice is kept, so that delivering it again doesn't bring it back.
 type Standing = believed(since: Moment) | dismissed
