@@ -42,10 +42,26 @@ pub fn Tracker.new(now: Moment) -> Tracker {
 // Takes in a notice, and says where the object now stands.
 pub fn Tracker.receive(edit self, lifecycle: Lifecycle, notice: Notice, now: Moment) -> Update
     fails UnknownQuestion {
-  // Such an answer would be put after notices that haven't arrived yet.
-  if notice.answers is some(question) and question.heard > @notices.size { fail UnknownQuestion {} }
+  @receive_all(lifecycle, [notice], now)
+}
 
-  if not @notices.has(notice) { @notices[notice] = :believed(since: now) }
+// Takes in several notices, or none, and fits them to a path just once. If it fails, it has taken
+// in none of them.
+pub fn Tracker.receive_all(
+  edit self,
+  lifecycle: Lifecycle,
+  notices: [Notice],
+  now: Moment,
+) -> Update fails UnknownQuestion {
+  // Such an answer would be put after notices that haven't arrived yet.
+  if notices.any(notice => notice.answers is some(question) and question.heard > @notices.size) {
+    fail UnknownQuestion {}
+  }
+
+  for notice in notices {
+    if not @notices.has(notice) { @notices[notice] = :believed(since: now) }
+  }
+
   @update(lifecycle, now)
 }
 

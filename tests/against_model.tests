@@ -122,6 +122,9 @@ test "shuffling and repeating the notices changes nothing" (seed: u64) {
     var first = Tracker.new(start), second = Tracker.new(start)
     for notice in notices { _ = first.receive(rules, notice, start) }
     for notice in shuffled { _ = second.receive(rules, notice, start) }
+    var batched = Tracker.new(start)
+    update = batched.receive_all(rules, shuffled, start)
+    expect update.status == first.status(rules) and update.milestones == first.milestones(rules)
     expect first.status(rules) == second.status(rules)
     expect first.milestones(rules) == second.milestones(rules)
   }

@@ -1,0 +1,73 @@
+// Runs a long history and a large lifecycle through the built package.
+
+import lifecycle { Lifecycle, Notice, Tracker }
+import random
+
+const start = Moment.epoch()
+
+fn jobs() -> Lifecycle {
+  Lifecycle.new(["queued"], [("queued", "started"), ("started", "paused"), ("paused", "started")])
+}
+
+// A job's notices as it starts and pauses this many times, shuffled.
+fn pauses(count: Int) -> List<Notice> {
+  var notices = List.filled_by(2 * count, at => Notice {
+    state: if at % 2 == 0 { "started" } else { "paused" },
+    sequence: at,
+    time: start + 1s * at,
+  })
+
+  var rng = random.new(1)
+  rng.shuffle(edit notices)
+  notices
+}
+
+fn one_at_a_time() -> Bool {
+  rules = jobs()
+  var tracker = Tracker.new(start), announced = 0
+  for notice in pauses(500) {
+    announced += tracker.receive(rules, notice, start).milestones.size
+  }
+
+  announced == 3 and tracker.status(rules) == :known("paused")
+}
+
+fn in_a_batch() -> Bool {
+  var tracker = Tracker.new(start)
+  tracker.receive_all(jobs(), pauses(50_000), start).status == :known("paused")
+}
+
+fn with_a_conflict() -> Bool {
+  var tracker = Tracker.new(start)
+  false_notice = Notice { state: "queued", sequence: 90_000 }
+  status = tracker.receive_all(jobs(), pauses(50_000) + [false_notice], start).status
+  status is :conflict(culprits) and culprits.size == 2 and culprits.has(false_notice)
+}
+
+// The states form a ring, and there's a notice of every other one.
+fn many_states() -> Bool {
+  count = 200
+  transitions = List.filled_by(count, at => ("s{at}", "s{(at + 1) % count}"))
+  rules = Lifecycle.new(["s0"], transitions)
+  notices = List.filled_by(count / 2, at => Notice { state: "s{2 * at + 1}", sequence: at })
+  var tracker = Tracker.new(start)
+  tracker.receive_all(rules, notices, start).milestones.size == count
+}
+
+fn timed<E>(name: Str, run: fn() -> Bool fails E) -> Bool fails E {
+  began = Clock.monotonic()
+  is_right = run()
+  Console.print("{name}: {if is_right { "right" } else { "WRONG" }} in {Clock.monotonic() - began}")
+  is_right
+}
+
+fn main() -> u8 {
+  results = [
+    timed("1,000 notices, one at a time", () => one_at_a_time()),
+    timed("100,000 notices in a batch", () => in_a_batch()),
+    timed("a conflict among 100,000 notices", () => with_a_conflict()),
+    timed("200 states", () => many_states()),
+  ]
+
+  if results.has(false) { 1 } else { 0 }
+}
