@@ -23,6 +23,17 @@ pub fn advise(
   is_answered: Bool,
   now: Moment,
 ) -> Advice {
+  // An object that could still move is never left alone, unless its state was declared as resting.
+  claim if result is :no_need {
+    status is :known(state)
+      and (lifecycle.timing.resting.has(state) or every next: Text {
+        if lifecycle.allows(state, next) { next == state }
+      })
+  }
+
+  claim if result is :wait_until(deadline) { now < deadline }
+  claim if status is :one_of(_) | :conflict(_) { result is :ask_now(_) | :needs_review }
+
   timing = lifecycle.timing
   patience = match status {
     :unheard => timing.patience

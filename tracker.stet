@@ -42,6 +42,12 @@ pub fn Tracker.new(now: Moment) -> Tracker {
 // Takes in a notice, and says where the object now stands.
 pub fn Tracker.receive(edit self, lifecycle: Lifecycle, notice: Notice, now: Moment) -> Update
     fails UnknownQuestion {
+  claim if succeeds {
+    announces_once(result.milestones, old @announced, @announced)
+  }
+
+  claim if fails { identical(self, old self) }
+
   @receive_all(lifecycle, [notice], now)
 }
 
@@ -53,6 +59,12 @@ pub fn Tracker.receive_all(
   notices: [Notice],
   now: Moment,
 ) -> Update fails UnknownQuestion {
+  claim if succeeds {
+    announces_once(result.milestones, old @announced, @announced)
+  }
+
+  claim if fails { identical(self, old self) }
+
   // Such an answer would be put after notices that haven't arrived yet.
   if notices.any(notice => notice.answers is some(question) and question.heard > @notices.size) {
     fail UnknownQuestion {}
@@ -68,6 +80,8 @@ pub fn Tracker.receive_all(
 // Stops believing a notice, now and whenever it's delivered again. This is how a conflict ends. A
 // milestone that was announced on its word isn't announced a second time.
 pub fn Tracker.dismiss(edit self, lifecycle: Lifecycle, notice: Notice, now: Moment) -> Update {
+  claim announces_once(result.milestones, old @announced, @announced)
+
   @notices[notice] = :dismissed
   @update(lifecycle, now)
 }
@@ -87,6 +101,8 @@ pub fn Tracker.advice(self, lifecycle: Lifecycle, now: Moment) -> Advice {
 }
 
 fn Tracker.update(edit self, lifecycle: Lifecycle, now: Moment) -> Update {
+  claim announces_once(result.milestones, old @announced, @announced)
+
   assessment = @assess(lifecycle)
   advice = @advise(lifecycle, assessment, now)
   milestones = announce(edit @announced, assessment.milestones)
@@ -95,12 +111,29 @@ fn Tracker.update(edit self, lifecycle: Lifecycle, now: Moment) -> Update {
 
 // Returns the milestones that haven't been announced, and records that they now have.
 fn announce(edit announced: Set<Text>, milestones: [Milestone]) -> List<Milestone> {
+  claim announces_once(result, old announced, announced)
+  claim every milestone in result { milestones.has(milestone) }
+  claim every milestone in milestones { announced.has(milestone.state) }
+
   var fresh = List<Milestone>()
   for milestone in milestones {
+    invariant announces_once(fresh, old announced, announced)
+
     if announced.add(milestone.state) { fresh.push(milestone) }
   }
 
   fresh
+}
+
+// Whether the milestones are all different and new, and are just what has been added to the record.
+spec fn announces_once(milestones: [Milestone], before: Set<Text>, after: Set<Text>) -> Bool {
+  (every i, milestone in milestones {
+    not before.has(milestone.state) and every j in 0..i { milestones[j].state != milestone.state }
+  })
+    and every state: Text {
+      after.has(state)
+        == (before.has(state) or any milestone in milestones { milestone.state == state })
+    }
 }
 
 fn Tracker.assess(self, lifecycle: Lifecycle) -> Assessment { assess(lifecycle, @clues()) }
