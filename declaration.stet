@@ -83,8 +83,27 @@ internal fn Lifecycle.next_states(self, state: Str) -> List<Text> {
 
 // These states and all that they lead to, on routes that never touch the avoided state.
 internal fn Lifecycle.reached_from(self, states: [Text], avoided: Text?) -> Set<Text> {
+  claim every state in states { state == avoided or result.has(state) }
+  claim @is_closed(result, avoided)
+
   graph.reachable(
     states.filter(state => state != avoided),
     state => @next_states(state).filter(next => next != avoided),
   )
+}
+
+// Whether no transition leads out of these states, except to the avoided one.
+internal spec fn Lifecycle.is_closed(self, states: Set<Text>, avoided: Text?) -> Bool {
+  every from: Text {
+    every to: Text {
+      if states.has(from) and @allows(from, to) and to != avoided { states.has(to) }
+    }
+  }
+}
+
+// Whether an object could go through exactly these states, from its beginning.
+pub spec fn Lifecycle.is_path(self, path: [Text]) -> Bool {
+  path.size > 0
+    and @starts.has(path[0])
+    and every at in 1..path.size { @allows(path[at - 1], path[at]) }
 }

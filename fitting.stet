@@ -5,6 +5,8 @@
 // group's transitions in any order and as often as it likes. So steps fit one path exactly when
 // each is possible and every two of them fit.
 
+part proofs/fitting
+
 import ./declaration { Lifecycle }
 
 // A visit to a state, which came directly after `previous` if that's known.
@@ -28,8 +30,13 @@ pub type Routes {
 }
 
 pub fn Routes.new(lifecycle: Lifecycle, steps: [Step], avoided: Text? = none) -> Routes {
+  claim result.covers(lifecycle, steps, avoided)
+
   var onward = Map<Text, Set<Text>>()
-  for step in steps {
+  for at, step in steps {
+    invariant every done in steps[..at] { onward.has(done.state) }
+    invariant every state, reached in onward { covers_onward(lifecycle, state, reached, avoided) }
+
     if not onward.has(step.state) {
       onward[step.state] = lifecycle.reached_from(lifecycle.next_states(step.state), avoided)
     }
@@ -55,9 +62,52 @@ pub fn Routes.can_follow(self, first: Step, second: Step) -> Bool {
 
 // Whether some legal path does all that the outline says, without touching the avoided state.
 pub fn fits(lifecycle: Lifecycle, outline: Outline, avoided: Text? = none) -> Bool {
+  // It never overlooks a path, however long.
+  claim every path: List<Text> {
+    if lifecycle.is_path(path) and follows(path, outline) and avoids(path, avoided) { result }
+  }
+
   steps = outline.steps
   routes = Routes.new(lifecycle, steps, avoided)
+  prove every path: List<Text> {
+    if lifecycle.is_path(path) and follows(path, outline) and avoids(path, avoided) {
+      routes.admits(lifecycle, outline)
+    }
+  } by {
+    path_is_admitted(lifecycle, outline, avoided, routes, path)
+  }
+
   steps.all(step => routes.can_take(lifecycle, step))
     and steps.all(a => steps.all(b => routes.can_follow(a, b) or routes.can_follow(b, a)))
     and outline.orders.all(((first, second)) => routes.can_follow(steps[first], steps[second]))
+}
+
+// Whether the path takes this step at this position.
+pub spec fn takes(path: [Text], at: Int, step: Step) -> Bool {
+  0 <= at < path.size
+    and path[at] == step.state
+    and if step.previous is some(previous) { at > 0 and path[at - 1] == previous }
+}
+
+pub spec fn takes_in_order(path: [Text], first: Step, second: Step) -> Bool {
+  any j in 0..path.size {
+    takes(path, j, second) and any i in 0..=j { takes(path, i, first) }
+  }
+}
+
+// Whether the path does all that the outline says.
+pub spec fn follows(path: [Text], outline: Outline) -> Bool {
+  steps = outline.steps
+  (every step in steps {
+    any at in 0..path.size { takes(path, at, step) }
+  })
+    and every pair in outline.orders {
+      pair.0 < steps.size
+        and pair.1 < steps.size
+        and takes_in_order(path, steps[pair.0], steps[pair.1])
+    }
+}
+
+pub spec fn avoids(path: [Text], avoided: Text?) -> Bool {
+  every state in path { state != avoided }
 }

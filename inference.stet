@@ -1,18 +1,28 @@
 // Finds the states that an object must have passed through.
 
 import ./declaration { Lifecycle }
-import ./fitting { Outline, Step, fits }
+import ./fitting { Outline, Step, fits, follows }
 
 // The states that are on every legal path that fits the outline, which at least one has to. They
 // come in the order that one such path first reaches them.
 pub fn forced_states(lifecycle: Lifecycle, outline: Outline) -> List<Text> {
+  claim every state in result { is_on_every_path(lifecycle, outline, state) }
+
   // A state that's on every path is on this one, so no other needs to be tried.
   candidates = Set.of(sample_path(lifecycle, outline.steps)).keys()
   candidates.filter(state => is_forced(lifecycle, outline, state))
 }
 
 fn is_forced(lifecycle: Lifecycle, outline: Outline, state: Text) -> Bool {
+  claim if result { is_on_every_path(lifecycle, outline, state) }
+
   outline.steps.any(step => step.state == state) or not fits(lifecycle, outline, avoided: state)
+}
+
+pub spec fn is_on_every_path(lifecycle: Lifecycle, outline: Outline, state: Text) -> Bool {
+  every path: List<Text> {
+    if lifecycle.is_path(path) and follows(path, outline) { path.has(state) }
+  }
 }
 
 // Returns a legal path that takes the steps, which have to fit one. Wherever it could take two of
