@@ -1,5 +1,7 @@
 // What an outside service tells us.
 
+part proofs/notice
+
 import json { Json }
 
 // Says that the object was in a state. The other fields are optional evidence of when. Two notices
@@ -35,15 +37,17 @@ internal data Clue { notice: Notice, arrival: Size? = none }
 // Sorts notices by what they say, so that nothing worked out from the list depends on the order
 // that they arrived in.
 internal fn in_standard_order(notices: [Notice]) -> List<Notice> {
-  notices.sorted_by(
-    notice => (
-      listed(notice.sequence),
-      listed(notice.time),
-      notice.state,
-      listed(notice.previous),
-      listed(notice.id),
-      listed(notice.answers?.heard),
-    )
+  notices.sorted_by(notice => sort_key(notice))
+}
+
+fn sort_key(notice: Notice) -> (List<Int>, List<Moment>, Text, List<Text>, List<Text>, List<Size>) {
+  (
+    listed(notice.sequence),
+    listed(notice.time),
+    notice.state,
+    listed(notice.previous),
+    listed(notice.id),
+    listed(notice.answers?.heard),
   )
 }
 

@@ -1,10 +1,12 @@
 // What has been heard about one object, and what has been announced about it.
 
+part proofs/tracker
+
 import json { Json }
 import ./advice { Advice, advise }
 import ./assessment { Assessment, Milestone, Status, assess }
 import ./declaration { Lifecycle }
-import ./notice { Clue, Notice, Question, in_standard_order }
+import ./notice { Clue, Notice, Question, in_standard_order, one_standard_order }
 
 // Follows one object. It doesn't hold its lifecycle, so that many trackers can share one.
 pub type Tracker {
@@ -47,6 +49,7 @@ pub fn Tracker.receive(edit self, lifecycle: Lifecycle, notice: Notice, now: Mom
   }
 
   claim if fails { identical(self, old self) }
+  claim if succeeds { @has_added(old self, [notice]) }
 
   @receive_all(lifecycle, [notice], now)
 }
@@ -64,6 +67,7 @@ pub fn Tracker.receive_all(
   }
 
   claim if fails { identical(self, old self) }
+  claim if succeeds { @has_added(old self, notices) }
 
   // Such an answer would be put after notices that haven't arrived yet.
   if notices.any(notice => notice.answers is some(question) and question.heard > @notices.size) {
@@ -143,14 +147,20 @@ fn Tracker.believed(self) -> List<Notice> {
 }
 
 fn Tracker.clues(self) -> List<Clue> {
+  claim if every notice in @believed() { notice.answers is none } {
+    result == without_arrivals(in_standard_order(@believed()))
+  }
+
   believed = in_standard_order(@believed())
   most_heard = believed.filter_map(notice => notice.answers?.heard).max()
-    else return believed.map(notice => Clue { notice })
+    else return without_arrivals(believed)
   believed.map(notice => {
     arrival = @arrival(notice)
     Clue { notice, arrival: if arrival < most_heard { arrival } else { none } }
   })
 }
+
+fn without_arrivals(notices: [Notice]) -> List<Clue> { notices.map(notice => Clue { notice }) }
 
 // How many notices arrived before this one.
 fn Tracker.arrival(self, notice: Notice) -> Size {
@@ -173,4 +183,21 @@ fn Tracker.has_answer_after(self, notices: [Notice]) -> Bool {
     answer.answers is some(question)
       and notices.all(notice => notice == answer or @arrival(notice) < question.heard)
   })
+}
+
+pub spec fn Tracker.believes(self, notice: Notice) -> Bool {
+  @notices.get(notice) is some(:believed(_))
+}
+
+pub spec fn Tracker.has_dismissed(self, notice: Notice) -> Bool {
+  @notices.get(notice) is some(:dismissed)
+}
+
+// Whether it believes just what it did before and these notices, apart from any it had dismissed.
+spec fn Tracker.has_added(self, before: Tracker, notices: [Notice]) -> Bool {
+  every notice: Notice {
+    @has_dismissed(notice) == before.has_dismissed(notice)
+      and @believes(notice)
+        == (before.believes(notice) or (notices.has(notice) and not before.has_dismissed(notice)))
+  }
 }
