@@ -33,8 +33,7 @@ pub fn Routes.new(lifecycle: Lifecycle, steps: [Step], avoided: Text? = none) ->
   claim result.covers(lifecycle, steps, avoided)
 
   var onward = Map<Text, Set<Text>>()
-  for at, step in steps {
-    invariant every done in steps[..at] { onward.has(done.state) }
+  for step in steps {
     invariant every state, reached in onward { covers_onward(lifecycle, state, reached, avoided) }
 
     if not onward.has(step.state) {

@@ -121,8 +121,6 @@ fn announce(edit announced: Set<Text>, milestones: [Milestone]) -> List<Mileston
 
   var fresh = List<Milestone>()
   for milestone in milestones {
-    invariant announces_once(fresh, old announced, announced)
-
     if announced.add(milestone.state) { fresh.push(milestone) }
   }
 

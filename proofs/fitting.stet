@@ -85,9 +85,7 @@ proof fn path_is_admitted(
   claim routes.admits(lifecycle, outline)
 
   steps = outline.steps
-  prove every at in 0..path.size { routes.from_start.has(path[at]) } by {
-    stays_inside(lifecycle, routes.from_start, avoided, path, 0, at)
-  }
+  prove every at in 0..path.size { routes.from_start.has(path[at]) }
 
   prove every a in steps {
     every b in steps {

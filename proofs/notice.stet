@@ -31,8 +31,9 @@ internal proof fn one_standard_order(a: [Notice], b: [Notice]) {
   require every notice in a { b.has(notice) }, every notice in b { a.has(notice) }
   claim in_standard_order(a) == in_standard_order(b)
 
+  // Both lists come out strictly sorted, and they have the same members.
   keys_rise(a)
-  keys_rise(b)
+  keys_rise(b)  // The prover can find this half by itself.
   same_members_sorted(
     in_standard_order(a),
     in_standard_order(b),
