@@ -32,6 +32,7 @@ pub fn advise(
   }
 
   claim if result is :wait_until(deadline) { now < deadline }
+  claim (result is :needs_review) == (status is :conflict(_) and is_answered)
   claim if status is :one_of(_) | :conflict(_) { result is :ask_now(_) | :needs_review }
 
   timing = lifecycle.timing

@@ -50,6 +50,7 @@ pub fn Tracker.receive(edit self, lifecycle: Lifecycle, notice: Notice, now: Mom
 
   claim if fails { identical(self, old self) }
   claim if succeeds { @has_added(old self, [notice]) }
+  claim if notice.answers is none { succeeds }
 
   @receive_all(lifecycle, [notice], now)
 }
@@ -68,6 +69,7 @@ pub fn Tracker.receive_all(
 
   claim if fails { identical(self, old self) }
   claim if succeeds { @has_added(old self, notices) }
+  claim if every notice in notices { notice.answers is none } { succeeds }
 
   // Such an answer would be put after notices that haven't arrived yet.
   if notices.any(notice => notice.answers is some(question) and question.heard > @notices.size) {
@@ -85,6 +87,10 @@ pub fn Tracker.receive_all(
 // milestone that was announced on its word isn't announced a second time.
 pub fn Tracker.dismiss(edit self, lifecycle: Lifecycle, notice: Notice, now: Moment) -> Update {
   claim announces_once(result.milestones, old @announced, @announced)
+  claim @has_dismissed(notice)
+  claim every other: Notice {
+    other == notice or @believes(other) == (old self).believes(other)
+  }
 
   @notices[notice] = :dismissed
   @update(lifecycle, now)

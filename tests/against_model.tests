@@ -163,3 +163,25 @@ test "it agrees with the model when questions overlap and notices are dismissed"
     }
   }
 }
+
+// This needs no model, so its histories can be much longer.
+test "true notices never lead to a false report, whichever are lost or repeated" (seed: u64) {
+  var rng = random.new(seed)
+  world = random_world(edit rng)
+  rules = declare(world)
+  path = random_path(edit rng, world, 40)
+  var tracker = Tracker.new(start), furthest = 0
+  for _ in 0..30 {
+    at = rng.below(path.size)
+    furthest = max(furthest, at)
+    update = tracker.receive(rules, notice_of(edit rng, path, at), start)
+    expect update.milestones.all(milestone => path[..furthest + 1].has(milestone.state))
+
+    state = path[furthest]
+    expect update.status == :known(state)
+      or (update.status is :one_of(states) and states.has(state))
+    if world.transitions.any(((from, to)) => from == state and to != state) {
+      expect tracker.advice(rules, start + 15m) is :ask_now(_)
+    }
+  }
+}
