@@ -58,10 +58,8 @@ fn culprits(lifecycle: Lifecycle, clues: [Clue]) -> List<Notice> {
     decreases suspects
 
     // A notice never mends a conflict, so halving finds the first one that completes it.
-    suspects = List
-      .filled_by(suspects - 1, at => at)
-      .partition_point(at => { fit(lifecycle, needed + clues[..at + 1]) is not none })
-
+    sizes = List.filled_by(suspects - 1, at => at + 1)
+    suspects = sizes.partition_point(size => fit(lifecycle, clues[..size] + needed) is not none)
     needed.push(clues[suspects])
   }
 

@@ -49,6 +49,7 @@ fn outline(clues: [Clue], links: graph.Graph) -> Outline {
   groups = by_step.values()
   var orders = List<(Size, Size)>()
   for first, group in groups {
+    // allow(slow-guard): checking the group costs less than the search does.
     is_later = links.reached(group)
     for second, others in groups {
       if second != first and others.any(at => is_later[at]) { orders.push((first, second)) }
