@@ -59,7 +59,8 @@ fn culprits(lifecycle: Lifecycle, clues: [Clue]) -> List<Notice> {
 
     // A notice never mends a conflict, so halving finds the first one that completes it.
     sizes = List.filled_by(suspects - 1, at => at + 1)
-    suspects = sizes.partition_point(size => fit(lifecycle, clues[..size] + needed) is not none)
+    suspects =
+      sizes.partition_point(size => fit(lifecycle, clues[..size] + copy needed) is not none)
     needed.push(clues[suspects])
   }
 
