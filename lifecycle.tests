@@ -32,6 +32,11 @@ test "a previous state can show that a notice is of the first start" {
   expect status_after([bare("paused"), first_start]) == :known("paused")
 }
 
+test "a notice that shares the first start's sequence number is of the first start too" {
+  first_start = Notice { state: "started", previous: "queued", sequence: 2 }
+  expect status_after([bare("paused"), numbered("started", 2), first_start]) == :known("paused")
+}
+
 test "notices that fit no path are a conflict" {
   expect status_after([bare("finished"), bare("canceled")]) is :conflict(_)
   expect status_after([timed("finished", 1), timed("started", 2)]) is :conflict(_)

@@ -173,8 +173,9 @@ fn Tracker.arrival(self, notice: Notice) -> Size {
 
 fn Tracker.advise(self, lifecycle: Lifecycle, assessment: Assessment, now: Moment) -> Advice {
   // A repeat or a straggler says nothing about the present, so it doesn't put off asking.
-  arrivals = assessment.newest.filter_map(notice => {
-    if @notices[notice] is :believed(since) { since } else { none }
+  arrivals = assessment.newest.map(notice => {
+    :believed(since) = @notices[notice] else panic("a status comes from believed notices")
+    since
   })
 
   is_answered = assessment.status is :conflict(culprits) and @has_answer_after(culprits)
