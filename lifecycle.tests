@@ -196,3 +196,7 @@ test "any notice is still a repeat after its tracker is saved" (notice: Notice, 
   expect after.receive(jobs(), plain, now) == Update { ..first, milestones: [] }
   expect after.question() == before.question()
 }
+
+test "a question can be printed" {
+  expect "{tracker_after([bare("started")]).question()}" == "question after 1 notice"
+}

@@ -30,6 +30,11 @@ pub type Question { internal heard: Size }
 Question is Equal
 pub Question is Json
 
+// This also lets other packages print a Notice, a Status or an Update.
+Question is Shown {
+  fn text(self) -> Text { "question after {@heard.with_noun("notice", "notices")}" }
+}
+
 // A notice, with the number of others that arrived before it. That's only given if it puts the
 // notice before some answer, since the order of arrival is no evidence of anything else.
 internal data Clue { notice: Notice, arrival: Size? = none }
