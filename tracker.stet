@@ -38,6 +38,10 @@ UnknownQuestion is Shown {
 
 // Wherever a tracker takes `now`, that's your own clock, and only the advice depends on it.
 pub fn Tracker.new(now: Moment) -> Tracker {
+  claim every notice: Notice {
+    not result.believes(notice) and not result.has_dismissed(notice)
+  }
+
   Tracker { created: now, notices: Map(), announced: Set() }
 }
 
@@ -89,7 +93,9 @@ pub fn Tracker.dismiss(edit self, lifecycle: Lifecycle, notice: Notice, now: Mom
   claim announces_once(result.milestones, old @announced, @announced)
   claim @has_dismissed(notice)
   claim every other: Notice {
-    other == notice or @believes(other) == (old self).believes(other)
+    other == notice
+      or (@believes(other) == (old self).believes(other)
+        and @has_dismissed(other) == (old self).has_dismissed(other))
   }
 
   @notices[notice] = :dismissed
