@@ -16,6 +16,18 @@ pub type Status =
   // These notices fit no legal path together, and would if any one of them were left out.
   | conflict(List<Notice>)
 
+// An installed package's variant can't be printed by its parts if they hold text.
+Status is Shown {
+  fn text(self) -> Text {
+    match self {
+      :unheard => "not heard from"
+      :known(state) => state
+      :one_of(states) => states.join(" or ")
+      :conflict(notices) => "in conflict over {notices.map(notice => notice.state).join(" and ")}"
+    }
+  }
+}
+
 // A state that the object has certainly been in. It's inferred if no notice is of that state.
 pub data Milestone { state: Text, is_inferred: Bool }
 

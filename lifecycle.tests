@@ -200,3 +200,12 @@ test "any notice is still a repeat after its tracker is saved" (notice: Notice, 
 test "a question can be printed" {
   expect "{tracker_after([bare("started")]).question()}" == "question after 1 notice"
 }
+
+test "a status prints as words" {
+  expect "{status_after([])}" == "not heard from"
+  expect "{status_after([bare("started")])}" == "started"
+  expect "{status_after([bare("started"), bare("paused")])}" == "paused or started"
+
+  conflict = status_after([bare("finished"), bare("canceled")])
+  expect "{conflict}" == "in conflict over canceled and finished"
+}

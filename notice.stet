@@ -30,7 +30,6 @@ pub type Question { internal heard: Size }
 Question is Equal
 pub Question is Json
 
-// This also lets other packages print a Notice, a Status or an Update.
 Question is Shown {
   fn text(self) -> Text { "question after {@heard.with_noun("notice", "notices")}" }
 }

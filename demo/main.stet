@@ -13,13 +13,6 @@ fn declare_jobs() -> Lifecycle {
 fn ask_source() -> Text { "finished" }
 
 fn show(event: Str, update: Update, now: Moment) {
-  status = match update.status {
-    :unheard => "not heard from"
-    :known(state) => state
-    :one_of(states) => states.join(" or ")
-    :conflict(notices) => "in conflict over {notices.map(notice => notice.state).join(" and ")}"
-  }
-
   advice = match update.advice {
     :no_need => "no need to ask"
     :wait_until(deadline) => "ask in {deadline - now}"
@@ -27,7 +20,7 @@ fn show(event: Str, update: Update, now: Moment) {
     :needs_review => "a notice has to be dismissed"
   }
 
-  Console.print("{event}: the job is {status}, {advice}")
+  Console.print("{event}: the job is {update.status}, {advice}")
   for milestone in update.milestones {
     Console.print(
       "  reached {milestone.state}{if milestone.is_inferred { " (inferred)" } else { "" }}"
