@@ -129,6 +129,24 @@ test "the source should be asked once the notices stop, or if they never start" 
   expect tracker.advice(jobs(), start + 25m) == :ask_now(:overdue)
 }
 
+test "the first wait starts when the tracker is made" {
+  today = second(1_800_000_000)
+  expect Tracker.new(today).advice(jobs(), today) == :wait_until(today + 15m)
+}
+
+test "a declared patience applies both before the first notice and after it" {
+  rules = jobs(Timing { patience: 2h })
+  var tracker = Tracker.new(start)
+  expect tracker.advice(rules, start + 1h) == :wait_until(start + 2h)
+  expect tracker.receive(rules, bare("started"), start + 1h).advice == :wait_until(start + 3h)
+}
+
+test "if several notices could be the latest, the wait starts with the last to arrive" {
+  var tracker = tracker_after([numbered("started", 2)])
+  expect tracker.receive(jobs(), bare("started"), start + 5m).advice == :wait_until(start + 20m)
+  expect tracker.receive(jobs(), timed("started", 1), start + 9m).advice == :wait_until(start + 24m)
+}
+
 test "a repeat or a straggler doesn't put off asking, and fresh news does" {
   var tracker = tracker_after([timed("started", 5)])
   for old_news in [timed("started", 5), timed("started", 4), timed("paused", 3), bare("queued")] {
@@ -174,6 +192,19 @@ test "a conflict is worth asking about once" {
   answer = Notice { state: "finished", answers: tracker.question() }
   expect tracker.receive(jobs(), answer, start).advice == :needs_review
   expect tracker.dismiss(jobs(), bare("canceled"), start).advice == :no_need
+}
+
+test "a conflict is worth asking about again if the answer is dismissed" {
+  var tracker = tracker_after([bare("finished"), bare("canceled")])
+  answer = Notice { state: "finished", answers: tracker.question() }
+  expect tracker.receive(jobs(), answer, start).advice == :needs_review
+  expect tracker.dismiss(jobs(), answer, start).advice == :ask_now(:conflict)
+}
+
+test "an answer that causes a conflict needs review at once" {
+  var tracker = tracker_after([bare("finished")])
+  stale = Notice { state: "started", answers: tracker.question() }
+  expect tracker.receive(jobs(), stale, start).advice == :needs_review
 }
 
 test "a saved tracker carries on where it left off" {

@@ -1,8 +1,8 @@
 // Compares the package with the model, on random lifecycles and notices.
 
-import lifecycle { Lifecycle, Milestone, Notice, Question, Timing, Tracker }
+import lifecycle { Advice, Lifecycle, Milestone, Notice, Question, Status, Timing, Tracker }
 import random { Rng }
-import ./model { World, histories }
+import ./model { World, could_be_latest, histories }
 
 const start = Moment.epoch()
 const names: List<Text> = ["a", "b", "c", "d", "e"]
@@ -159,6 +159,97 @@ test "it agrees with the model when questions overlap and notices are dismissed"
         expect tracker.status(rules) == :unheard
       } else {
         expect_as_modeled(world, believed, tracker)
+      }
+    }
+  }
+}
+
+// What a caller could have written down about its own calls.
+data Diary {
+  created: Moment,
+  first_heard: Map<Notice, Moment> = Map(),
+  dismissed: List<Notice> = [],
+}
+
+fn modeled_advice(
+  world: World,
+  timing: Timing,
+  diary: Diary,
+  status: Status,
+  now: Moment,
+) -> Advice {
+  believed = diary.first_heard.keys().filter(notice => not diary.dismissed.has(notice))
+  deadlines: List<Moment> = match status {
+    :unheard => [diary.created + timing.patience]
+    :known(state) => {
+      can_move = world.transitions.any(((from, to)) => from == state and to != state)
+      if timing.resting.has(state) or not can_move { return :no_need }
+      patience = timing.patience_in.get(state) else timing.patience
+      could_be_latest(world, believed).map(notice => diary.first_heard[notice] + patience)
+    }
+    :one_of(_) => return :ask_now(:ambiguous)
+    :conflict(culprits) => {
+      for answer, in_hand in world.asked_after {
+        known_by_then = Set.of(in_hand + [answer])
+        if believed.has(answer) and culprits.all(notice => known_by_then.has(notice)) {
+          return :needs_review
+        }
+      }
+
+      return :ask_now(:conflict)
+    }
+  }
+
+  if deadlines.sorted().last() is some(last) and now < last { return :wait_until(last) }
+  :ask_now(:overdue)
+}
+
+fn random_timing(edit rng: Rng, world: World) -> Timing {
+  var timing = Timing { clock_skew: world.clock_skew, patience: 1m * rng.below(30) }
+  for (_, state) in world.transitions {
+    if rng.below(4) == 0 { timing.patience_in[state] = 1m * rng.below(30) }
+    if rng.below(12) == 0 { timing.resting.push(state) }
+  }
+
+  timing
+}
+
+test "after each call, the advice agrees with the model" (seed: u64) {
+  var rng = random.new(seed)
+  for _ in 0..10 {
+    var world = random_world(edit rng)
+    timing = random_timing(edit rng, world)
+    rules = Lifecycle.new(world.starts, world.transitions, timing)
+    var now = start + 1h * (rng.below(1_000_000) - 100_000)
+    var tracker = Tracker.new(now), diary = Diary { created: now }
+    var asked = List<(Question, List<Notice>)>()
+    expect tracker.advice(rules, now) == modeled_advice(world, timing, diary, :unheard, now)
+
+    notices = random_notices(edit rng, world)
+    for _ in notices {
+      now += 1m * (rng.below(10) - 2)  // The caller's clock can be set back.
+      var notice = pick(edit rng, notices)
+      asked.push((tracker.question(), diary.first_heard.keys()))
+      if rng.below(3) == 0 {
+        (question, in_hand) = pick(edit rng, asked)
+        notice.answers = question
+        world.asked_after[notice] = in_hand
+      }
+
+      var update = tracker.receive(rules, notice, now)
+      if not diary.first_heard.has(notice) { diary.first_heard[notice] = now }
+      expect update.advice == modeled_advice(world, timing, diary, update.status, now)
+      if rng.below(4) == 0 {
+        unwanted = pick(edit rng, diary.first_heard.keys())
+        update = tracker.dismiss(rules, unwanted, now)
+        diary.dismissed.push(unwanted)
+        expect update.advice == modeled_advice(world, timing, diary, update.status, now)
+      }
+
+      expect tracker.advice(rules, now) == update.advice
+      if update.advice is :wait_until(deadline) {
+        expect tracker.advice(rules, deadline - 1us) == update.advice
+        expect tracker.advice(rules, deadline) == :ask_now(:overdue)
       }
     }
   }

@@ -11,8 +11,9 @@ pub data World {
   asked_after: Map<Notice, List<Notice>> = Map(),
 }
 
-// A path that accounts for all the notices, and stops at the last of them.
-pub data History { last: Text, visited: List<Text> }
+// A path that accounts for all the notices, and stops at the last of them. `at_end` has a bit for
+// each notice that's placed there.
+pub data History { last: Text, visited: List<Text>, at_end: Int }
 
 // All that matters about the path so far. `placed` has a bit for each notice that's accounted for.
 data Walk { previous: Text?, state: Text, visited: List<Text>, placed: Int }
@@ -27,7 +28,12 @@ pub fn histories(world: World, notices: [Notice]) -> List<History> {
     if not seen.add(walk) { continue }
     for placed in placements(world, notices, walk) {
       if placed == everything {
-        found.push(History { last: walk.state, visited: walk.visited })
+        found.push(History {
+          last: walk.state,
+          visited: walk.visited,
+          at_end: placed - walk.placed,
+        })
+
         continue
       }
 
@@ -62,15 +68,36 @@ fn keeps_order(world: World, notices: [Notice], placed: Int) -> Bool {
   for i, waiting in notices {
     for j, done in notices {
       if has_bit(placed, i) or not has_bit(placed, j) { continue }
-      if waiting.sequence is some(a) and done.sequence is some(b) and a <= b { return false }
-      if world.asked_after.get(done) is some(earlier) and earlier.has(waiting) { return false }
-      if waiting.time is some(a) and done.time is some(b) and b - a > world.clock_skew {
-        return false
-      }
+      if is_no_later(world, waiting, done) { return false }
     }
   }
 
   true
+}
+
+fn is_no_later(world: World, first: Notice, second: Notice) -> Bool {
+  (first.sequence is some(a) and second.sequence is some(b) and a <= b)
+    or (world.asked_after.get(second) is some(earlier) and earlier.has(first))
+    or (first.time is some(a) and second.time is some(b) and b - a > world.clock_skew)
+}
+
+// The notices that some path ends with, apart from those that the evidence puts before another.
+pub fn could_be_latest(world: World, notices: [Notice]) -> List<Notice> {
+  all = List.filled_by(notices.size, at => at)
+  var leads = notices.map(a => notices.map(b => is_no_later(world, a, b)))
+  for via in all {
+    for i in all {
+      for j in all {
+        if leads[i][via] and leads[via][j] { leads[i][j] = true }
+      }
+    }
+  }
+
+  paths = histories(world, notices)
+  all
+    .filter(i => paths.any(path => has_bit(path.at_end, i)))
+    .filter(i => all.all(j => leads[j][i] or not leads[i][j]))
+    .map(i => notices[i])
 }
 
 fn has_bit(bits: Int, at: Int) -> Bool { ((bits >> at) & 1) == 1 }
