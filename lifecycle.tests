@@ -57,6 +57,25 @@ test "each milestone is announced once, even when its own notice comes later" {
   expect tracker.receive(jobs(), numbered("paused", 5), start).milestones == []
 }
 
+test "the milestones before a long loop, in it and after it come in the order of the path" {
+  rules = Lifecycle.new(
+    ["new"],
+    [
+      ("new", "ready"),
+      ("ready", "wash"),
+      ("wash", "rinse"),
+      ("rinse", "spin"),
+      ("spin", "wash"),
+      ("spin", "done"),
+    ],
+  )
+
+  var tracker = Tracker.new(start)
+  notices = [bare("spin"), bare("done"), bare("wash"), bare("rinse")]
+  expect tracker.receive_all(rules, notices, start).milestones.map(milestone => milestone.state)
+    == ["new", "ready", "wash", "rinse", "spin", "done"]
+}
+
 test "nothing is announced during a conflict" {
   var tracker = tracker_after([bare("canceled")])
   expect tracker.receive(jobs(), bare("finished"), start).milestones == []

@@ -5,18 +5,19 @@ import random { Rng }
 import ./model { World, could_be_latest, histories }
 
 const start = Moment.epoch()
-const names: List<Text> = ["a", "b", "c", "d", "e"]
+const names: List<Text> = ["a", "b", "c", "d", "e", "f", "g", "h", "i"]
+const usual_states = 5
 
 fn pick<T: Copy + Owned>(edit rng: Rng, items: [T]) -> T { items[rng.below(items.size)] }
 
 // Every state can be reached, and the extra transitions make forks, loops and self-loops.
-fn random_world(edit rng: Rng) -> World {
-  var states = copy names[..2 + rng.below(names.size - 1)]
+fn random_world(edit rng: Rng, most_states: Size = usual_states) -> World {
+  var states = copy names[..2 + rng.below(most_states - 1)]
   rng.shuffle(edit states)
   var starts: List<Text> = [states[0]], transitions = List<(Text, Text)>()
   if rng.below(4) == 0 { starts.push(pick(edit rng, states)) }
   for at in 1..states.size { transitions.push((pick(edit rng, states[..at]), states[at])) }
-  for _ in 0..rng.below(6) {
+  for _ in 0..rng.below(most_states + 1) {
     transitions.push((pick(edit rng, states), pick(edit rng, states)))
   }
 
@@ -53,8 +54,8 @@ fn random_notices(edit rng: Rng, world: World) -> List<Notice> {
   List.filled_by(1 + rng.below(6), _ => {
     var notice = notice_of(edit rng, path, rng.below(path.size))
     match rng.below(20) {
-      0 => notice.state = pick(edit rng, names)
-      1 => notice.previous = pick(edit rng, names)
+      0 => notice.state = pick(edit rng, names[..usual_states])
+      1 => notice.previous = pick(edit rng, names[..usual_states])
       2 => notice.sequence = rng.below(8)
       3 => notice.time = Moment.from_seconds(rng.below(8))
       4 | 5 => {
@@ -91,6 +92,10 @@ fn expect_as_modeled(world: World, notices: [Notice], tracker: Tracker) {
     state,
     is_inferred: not notices.any(notice => notice.state == state),
   })
+
+  if not paths.is_empty() {
+    expect not histories(world, notices, milestones.map(milestone => milestone.state)).is_empty()
+  }
 }
 
 test "after each notice, the tracker agrees with the model" (seed: u64) {
@@ -107,6 +112,17 @@ test "after each notice, the tracker agrees with the model" (seed: u64) {
       expect update.milestones == tracker.milestones(rules).filter(m => not announced.has(m.state))
       announced.append(update.milestones.map(milestone => milestone.state))
     }
+  }
+}
+
+test "it agrees with the model on larger lifecycles" (seed: u64) {
+  var rng = random.new(seed)
+  for _ in 0..5 {
+    world = random_world(edit rng, most_states: names.size)
+    notices = random_notices(edit rng, world)
+    var tracker = Tracker.new(start)
+    _ = tracker.receive_all(declare(world), notices, start)
+    expect_as_modeled(world, notices, tracker)
   }
 }
 

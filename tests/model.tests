@@ -18,14 +18,17 @@ pub data History { last: Text, visited: List<Text>, at_end: Int }
 // All that matters about the path so far. `placed` has a bit for each notice that's accounted for.
 data Walk { previous: Text?, state: Text, visited: List<Text>, placed: Int }
 
-pub fn histories(world: World, notices: [Notice]) -> List<History> {
+// Leaves out the paths that reach one of `in_order` before those that are listed ahead of it.
+pub fn histories(world: World, notices: [Notice], in_order: [Text] = []) -> List<History> {
   everything = (1 << notices.size) - 1
   var found = List<History>(), seen = Set<Walk>()
   var pending =
     world.starts.map(state => Walk { previous: none, state, visited: [state], placed: 0 })
 
   while pending.pop() is some(walk) {
-    if not seen.add(walk) { continue }
+    is_early = in_order.find(walk.state) is some(rank)
+      and in_order[..rank].any(state => not walk.visited.has(state))
+    if is_early or not seen.add(walk) { continue }
     for placed in placements(world, notices, walk) {
       if placed == everything {
         found.push(History {
