@@ -1,5 +1,7 @@
 // The states that an object can be in, and the legal transitions between them.
 
+part proofs/declaration
+
 import graph
 
 pub type Lifecycle {
@@ -41,11 +43,28 @@ pub fn Lifecycle.new(
   transitions: [(Text, Text)],
   take timing: Timing = Timing {},
 ) -> Lifecycle fails DeclarationError {
+  // The lifecycle is just what was declared.
+  claim if succeeds { result.starts == starts and identical(result.timing, timing) }
+  claim if succeeds {
+    every from: Text {
+      every to: Text {
+        result.has_transition(from, to) == transitions.has((from, to))
+      }
+    }
+  }
+
   if starts.is_empty() { fail DeclarationError.no_start }
 
   var successors = Map<Text, List<Text>>()
-  for state in starts { successors[state] = [] }
-  for (from, to) in transitions {
+  for state in starts {
+    invariant every _, states in successors { states.is_empty() }
+
+    successors[state] = []
+  }
+
+  for done, (from, to) in transitions {
+    invariant lists_just(successors, transitions[..done])
+
     successors.get_or_insert(from, []).push_unique(to)
     if not successors.has(to) { successors[to] = [] }
   }
@@ -68,11 +87,22 @@ pub fn Lifecycle.new(
 
 // Whether an object can move directly from one state to the other.
 pub fn Lifecycle.allows(self, from: Str, to: Str) -> Bool {
+  claim result == @has_transition(from, to)
+
+  @successors.get(from) is some(states) and states.has(to)
+}
+
+// The same, for claims, whose texts have no limit on their size.
+pub spec fn Lifecycle.has_transition(self, from: Text, to: Text) -> Bool {
+  opaque
+
   @successors.get(from) is some(states) and states.has(to)
 }
 
 // Whether no transition leads from this state to another.
 pub fn Lifecycle.is_final(self, state: Str) -> Bool {
+  claim result == every next: Text { next == state or not @allows(state, next) }
+
   @next_states(state).all(next => next == state)
 }
 
@@ -85,18 +115,24 @@ internal fn Lifecycle.next_states(self, state: Str) -> List<Text> {
 internal fn Lifecycle.reached_from(self, states: [Text], avoided: Text?) -> Set<Text> {
   claim every state in states { state == avoided or result.has(state) }
   claim @is_closed(result, avoided)
+  claim every to: Text {
+    result.has(to) == any from in states { @connects(from, to, avoided) }
+  }
 
-  graph.reachable(
+  reached = graph.reachable(
     states.filter(state => state != avoided),
     state => @next_states(state).filter(next => next != avoided),
   )
+
+  proof search_is_exact(self, states, avoided, reached)
+  reached
 }
 
 // Whether no transition leads out of these states, except to the avoided one.
 internal spec fn Lifecycle.is_closed(self, states: Set<Text>, avoided: Text?) -> Bool {
   every from: Text {
     every to: Text {
-      if states.has(from) and @allows(from, to) and to != avoided { states.has(to) }
+      if states.has(from) and @has_transition(from, to) and to != avoided { states.has(to) }
     }
   }
 }
@@ -105,5 +141,26 @@ internal spec fn Lifecycle.is_closed(self, states: Set<Text>, avoided: Text?) ->
 pub spec fn Lifecycle.is_path(self, path: [Text]) -> Bool {
   path.size > 0
     and @starts.has(path[0])
-    and every at in 1..path.size { @allows(path[at - 1], path[at]) }
+    and every at in 1..path.size { @has_transition(path[at - 1], path[at]) }
+}
+
+// Lets a claim speak of a list of states with no limit on its length.
+pub spec data Walk { states: List<Text> }
+
+// Whether each of these states can come directly after the one before, and none is the avoided one.
+pub spec fn Lifecycle.is_route(self, route: [Text], avoided: Text?) -> Bool {
+  route.size > 0
+    and (every state in route { state != avoided })
+    and every at in 1..route.size { @has_transition(route[at - 1], route[at]) }
+}
+
+// Whether a route goes from one state to the other. It may have no transitions.
+pub spec fn Lifecycle.connects(self, from: Text, to: Text, avoided: Text?) -> Bool {
+  opaque
+
+  any walk: Walk {
+    @is_route(walk.states, avoided)
+      and walk.states[0] == from
+      and walk.states[walk.states.size - 1] == to
+  }
 }
