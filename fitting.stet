@@ -7,7 +7,7 @@
 
 part proofs/fitting
 
-import ./declaration { Lifecycle }
+import ./declaration { Lifecycle, Walk, route_connects, routes_join }
 
 // A visit to a state, which came directly after `previous` if that's known.
 pub data Step { previous: Text? = none, state: Text }
@@ -30,11 +30,13 @@ pub type Routes {
 }
 
 pub fn Routes.new(lifecycle: Lifecycle, steps: [Step], avoided: Text? = none) -> Routes {
-  claim result.covers(lifecycle, steps, avoided)
+  spec terrain = Terrain { lifecycle, avoided }
+
+  claim result.are_exact(terrain, steps)
 
   var onward = Map<Text, Set<Text>>()
   for step in steps {
-    invariant every state, reached in onward { covers_onward(lifecycle, state, reached, avoided) }
+    invariant every state, reached in onward { terrain.is_onward_set(state, reached) }
 
     if not onward.has(step.state) {
       onward[step.state] = lifecycle.reached_from(lifecycle.next_states(step.state), avoided)
@@ -61,24 +63,24 @@ pub fn Routes.can_follow(self, first: Step, second: Step) -> Bool {
 
 // Whether some legal path does all that the outline says, without touching the avoided state.
 pub fn fits(lifecycle: Lifecycle, outline: Outline, avoided: Text? = none) -> Bool {
+  spec terrain = Terrain { lifecycle, avoided }
+
   // It never overlooks a path, however long.
   claim every path: List<Text> {
     if lifecycle.is_path(path) and follows(path, outline) and avoids(path, avoided) { result }
+  } by {
+    path_is_admitted(terrain, outline, path)
   }
 
   steps = outline.steps
   routes = Routes.new(lifecycle, steps, avoided)
-  prove every path: List<Text> {
-    if lifecycle.is_path(path) and follows(path, outline) and avoids(path, avoided) {
-      routes.admits(lifecycle, outline)
-    }
-  } by {
-    path_is_admitted(lifecycle, outline, avoided, routes, path)
-  }
+  proof routes_decide(terrain, routes, steps)
 
-  steps.all(step => routes.can_take(lifecycle, step))
+  is_admitted = steps.all(step => routes.can_take(lifecycle, step))
     and steps.all(a => steps.all(b => routes.can_follow(a, b) or routes.can_follow(b, a)))
     and outline.orders.all(((first, second)) => routes.can_follow(steps[first], steps[second]))
+  prove is_admitted == terrain.admits(outline)
+  is_admitted
 }
 
 // Whether the path takes this step at this position.
