@@ -5,7 +5,7 @@
 // group's transitions in any order and as often as it likes. So steps fit one path exactly when
 // each is possible and every two of them fit.
 
-part proofs/fitting
+part proofs/fitting, proofs/puzzle
 
 import ./declaration { Lifecycle, Walk, route_connects, routes_join }
 
@@ -70,6 +70,19 @@ pub fn fits(lifecycle: Lifecycle, outline: Outline, avoided: Text? = none) -> Bo
     if lifecycle.is_path(path) and follows(path, outline) and avoids(path, avoided) { result }
   } by {
     path_is_admitted(terrain, outline, path)
+  }
+
+  claim result == terrain.admits(outline)
+
+  // Nor does it say that there's a path when there's none.
+  claim if result and outline.steps.size > 0 {
+    any walk: Walk {
+      lifecycle.is_path(walk.states)
+        and follows(walk.states, outline)
+        and avoids(walk.states, avoided)
+    }
+  } by {
+    admitted_outline_has_path(terrain, outline)
   }
 
   steps = outline.steps
