@@ -66,10 +66,14 @@ pub fn fits(lifecycle: Lifecycle, outline: Outline, avoided: Text? = none) -> Bo
   spec terrain = Terrain { lifecycle, avoided }
 
   // It never overlooks a path, however long.
-  claim every path: List<Text> {
-    if lifecycle.is_path(path) and follows(path, outline) and avoids(path, avoided) { result }
+  claim every walk: Walk {
+    if lifecycle.is_path(walk.states)
+        and follows(walk.states, outline)
+        and avoids(walk.states, avoided) {
+      result
+    }
   } by {
-    path_is_admitted(terrain, outline, path)
+    path_is_admitted(terrain, outline, walk.states)
   }
 
   claim result == terrain.admits(outline)

@@ -22,7 +22,7 @@ internal spec fn Terrain.can_take(self, step: Step) -> Bool {
   any walk: Walk { @is_path(walk.states) and ends_with(walk.states, step) }
 }
 
-spec fn Terrain.is_way(self, route: [Text], from: Text, step: Step) -> Bool {
+internal spec fn Terrain.is_way(self, route: [Text], from: Text, step: Step) -> Bool {
   route.size > 1 and @is_route(route) and route[0] == from and ends_with(route, step)
 }
 
