@@ -2,6 +2,7 @@
 
 import graph
 import ./fitting { Outline, Step }
+import ./links { Foothold, Links, Numbering }
 import ./notice { Clue, Notice }
 
 pub data Ordering {
@@ -16,7 +17,7 @@ pub fn step_of(notice: Notice) -> Step { Step { previous: notice.previous, state
 
 // Returns none if the evidence ties notices to the same visit, and they disagree about it.
 internal fn order(clues: [Clue], clock_skew: Duration) -> Ordering? {
-  links = link(clues, clock_skew)
+  links = link(clues, clock_skew).to_graph()
 
   // Notices on a cycle are each no later than the other, so they describe the same visit.
   components = links.strongly_connected_components()
@@ -59,59 +60,129 @@ fn outline(clues: [Clue], links: graph.Graph) -> Outline {
   Outline { steps: by_step.keys(), orders }
 }
 
-// Returns a graph whose first nodes are the notices, and in which one leads to another exactly when
-// the evidence puts it no later. That includes chains which mix several kinds of evidence.
-fn link(clues: [Clue], clock_skew: Duration) -> graph.Graph {
-  var links = Links { node_count: clues.size }
+// Whether the evidence on these two notices puts the first no later than the second.
+internal spec fn is_no_later(first: Clue, second: Clue, clock_skew: Duration) -> Bool {
+  opaque
 
-  sequences = marks(clues, clue => clue.notice.sequence)
-  links.add_scale(sequences, sequences, (a, b) => a <= b)
+  (first.notice.sequence is some(a) and second.notice.sequence is some(b) and a <= b)
+    or (first.notice.time is some(a) and second.notice.time is some(b) and a + clock_skew < b)
+    or (first.arrival is some(a) and second.notice.answers?.heard is some(b) and a < b)
+}
 
-  times = marks(clues, clue => clue.notice.time)
-  links.add_scale(times, times, (a, b) => a + clock_skew < b)
+internal spec fn keeps_evidence(numbering: Numbering, clues: [Clue], clock_skew: Duration) -> Bool {
+  every i, first in clues {
+    every j, second in clues {
+      if is_no_later(first, second, clock_skew) { numbering.at(i) <= numbering.at(j) }
+    }
+  }
+}
 
-  arrivals = marks(clues, clue => clue.arrival)
-  questions = marks(clues, clue => clue.notice.answers?.heard)
-  links.add_scale(arrivals, questions, (arrival, heard) => arrival < heard)
+// Returns a graph in which one notice leads to another exactly when the evidence puts it no later.
+// That includes chains which mix several kinds of evidence.
+fn link(clues: [Clue], clock_skew: Duration) -> Links {
+  claim result.notice_count == clues.size
+  claim every numbering: Numbering {
+    result.allow(numbering) == keeps_evidence(numbering, clues, clock_skew)
+  }
 
-  graph.Graph.from_edges(links.node_count, links.edges) else panic("a graph holds 2^30 links")
+  var links = Links.new(clues.size)
+
+  sequences = clues.map(clue => clue.notice.sequence)
+  add_scale(edit links, sequences, sequences, (a, b) => a <= b)
+
+  times = clues.map(clue => clue.notice.time)
+  add_scale(edit links, times, times, (a, b) => a + clock_skew < b)
+
+  arrivals = clues.map(clue => clue.arrival)
+  questions = clues.map(clue => clue.notice.answers?.heard)
+  add_scale(edit links, arrivals, questions, (arrival, heard) => arrival < heard)
+
+  links
 }
 
 // Where the notice with this index stands on a scale, such as the source's clock.
 data Mark<T> { notice: Size, value: T }
 
-fn marks<T: Plain>(clues: [Clue], value_of: fn(Clue) -> T?) -> List<Mark<T>> {
+fn marks<T: Plain>(values: [T?]) -> List<Mark<T>> {
+  claim every mark in result {
+    mark.notice < values.size and values[mark.notice] == mark.value
+  }
+
+  claim every at, value in values {
+    value is none or any mark in result { mark.notice == at }
+  }
+
   var found = List<Mark<T>>()
-  for at, clue in clues {
-    if value_of(clue) is some(value) { found.push(Mark { notice: at, value }) }
+  for at, value in values {
+    if value is some(present) { found.push(Mark { notice: at, value: present }) }
   }
 
   found
 }
 
-type Links { node_count: Size, edges: List<(Int, Int)> = [] }
-
-// Makes each notice in `earlier` lead to all those in `later` that it precedes. If it precedes a
-// value, it has to precede all higher ones.
-//
-// An edge for each pair would take quadratic space. So this adds a ladder of extra nodes, with a
-// rung for each of `later` in rising order, and each of `earlier` has one edge onto it.
-fn Links.add_scale<T: Ordered + Plain>(
-  edit self,
-  earlier: [Mark<T>],
-  later: [Mark<T>],
+// Makes one notice lead to another if its value in `earlier` precedes the other's in `later`. If it
+// precedes a value, it has to precede all higher ones.
+fn add_scale<T: Ordered + Plain>(
+  edit links: Links,
+  earlier: [T?],
+  later: [T?],
   precedes: fn(T, T) -> Bool,
 ) {
-  rungs = later.sorted_by(mark => mark.value)
-  bottom = @node_count
-  @node_count += rungs.size
-  for height, mark in rungs {
-    @edges.push((bottom + height, mark.notice))
-    if height > 0 { @edges.push((bottom + height - 1, bottom + height)) }
+  proved require earlier.size == links.notice_count, later.size == links.notice_count
+  claim links.notice_count == old links.notice_count
+  claim every numbering: Numbering {
+    links.allow(numbering)
+      == ((old links).allow(numbering) and keeps_scale(numbering, earlier, later, precedes))
   }
 
-  for mark in earlier {
-    height = rungs.partition_point(rung => not precedes(mark.value, rung.value))
-    if height < rungs.size { @edges.push((mark.notice, bottom + height)) }
+  rising = marks(later).sorted_by(mark => mark.value)
+  climbers = marks(earlier)
+  rungs: List<Size> = rising.map(mark => mark.notice)
+  footholds = climbers.map(mark => Foothold {
+    notice: mark.notice,
+    height: first_preceded(rising, mark.value, precedes),
+  })
+
+  prove every mark in rising {
+    mark.notice < later.size and later[mark.notice] == mark.value
+  }
+
+  prove every at, value in later {
+    value is none or any mark in rising { mark.notice == at }
+  }
+
+  prove every numbering: Numbering {
+    numbering.climbs(rungs, footholds) == keeps_scale(numbering, earlier, later, precedes)
+  }
+
+  links.add_ladder(rungs, footholds)
+}
+
+fn first_preceded<T: Ordered + Plain>(
+  rising: [Mark<T>],
+  value: T,
+  precedes: fn(T, T) -> Bool,
+) -> Size {
+  proved require every j in 0..rising.size {
+    every i in 0..j { rising[i].value <= rising[j].value }
+  }
+
+  claim every at, mark in rising { precedes(value, mark.value) == (at >= result) }
+
+  rising.partition_point(mark => not precedes(value, mark.value))
+}
+
+spec fn keeps_scale<T: Plain>(
+  numbering: Numbering,
+  earlier: [T?],
+  later: [T?],
+  precedes: fn(T, T) -> Bool,
+) -> Bool {
+  every i, first in earlier {
+    every j, second in later {
+      if first is some(a) and second is some(b) and precedes(a, b) {
+        numbering.at(i) <= numbering.at(j)
+      }
+    }
   }
 }
