@@ -103,7 +103,9 @@ pub spec fn Lifecycle.has_transition(self, from: Text, to: Text) -> Bool {
 pub fn Lifecycle.is_final(self, state: Str) -> Bool {
   claim result == every next: Text { next == state or not @allows(state, next) }
 
-  @next_states(state).all(next => next == state)
+  onward = @next_states(state)
+  prove every next in onward { @allows(state, next) }
+  onward.all(next => next == state)
 }
 
 // The states that can come directly after this one. An undeclared state has none.

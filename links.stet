@@ -5,8 +5,6 @@
 
 part proofs/links
 
-import graph
-
 // A number for each node, or for each notice.
 internal spec data Numbering { values: List<Int> }
 
@@ -18,7 +16,7 @@ internal spec fn Numbering.at(self, node: Int) -> Int {
   @values.get(node) else 0
 }
 
-spec fn Numbering.keeps(self, edges: [(Int, Int)]) -> Bool {
+internal spec fn Numbering.keeps(self, edges: [(Int, Int)]) -> Bool {
   every edge in edges { @at(edge.0) <= @at(edge.1) }
 }
 
@@ -93,8 +91,4 @@ fn ladder_edges(bottom: Size, rungs: [Size], footholds: [Foothold]) -> List<(Int
   }
 
   edges
-}
-
-internal fn Links.to_graph(self) -> graph.Graph {
-  graph.Graph.from_edges(@node_count, @edges) else panic("a graph holds 2^30 links")
 }

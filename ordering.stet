@@ -1,6 +1,6 @@
 // Works out what the evidence on some notices says about their order, whatever the lifecycle.
 
-import graph
+import ./chains { Chains }
 import ./fitting { Outline, Step }
 import ./links { Foothold, Links, Numbering }
 import ./notice { Clue, Notice }
@@ -17,24 +17,13 @@ pub fn step_of(notice: Notice) -> Step { Step { previous: notice.previous, state
 
 // Returns none if the evidence ties notices to the same visit, and they disagree about it.
 internal fn order(clues: [Clue], clock_skew: Duration) -> Ordering? {
-  links = link(clues, clock_skew).to_graph()
+  chains = Chains.new(link(clues, clock_skew))
 
-  // Notices on a cycle are each no later than the other, so they describe the same visit.
-  components = links.strongly_connected_components()
-  var endings = List<List<Size>>()
-  for component in 0..components.count {
-    nodes = components.members(component)
-    group: List<Size> = nodes.filter(node => node < clues.size).map(node => Size(node))
-    if not is_one_visit(clues, group) { return none }
-
-    is_ending = nodes.all(node => {
-      links.successors(node).all(next => components.labels[next] == component)
-    })
-
-    if is_ending { endings.push(group) }
-  }
-
-  Ordering { outline: outline(clues, links), endings }
+  // Notices that are each no later than the other describe the same visit.
+  ties = chains.ties()
+  if not ties.all(tie => is_one_visit(clues, tie.notices)) { return none }
+  endings = ties.filter(tie => tie.is_ending).map(tie => tie.notices)
+  Ordering { outline: outline(clues, chains), endings }
 }
 
 fn is_one_visit(clues: [Clue], group: [Size]) -> Bool {
@@ -43,15 +32,22 @@ fn is_one_visit(clues: [Clue], group: [Size]) -> Bool {
   steps.all(a => steps.all(b => a.can_coincide(b)))
 }
 
-fn outline(clues: [Clue], links: graph.Graph) -> Outline {
+fn outline(clues: [Clue], chains: Chains) -> Outline {
+  proved require chains.links.notice_count == clues.size
+
   var by_step = Map<Step, List<Int>>()
-  for at, clue in clues { by_step.get_or_insert(step_of(clue.notice), []).push(at) }
+  for at, clue in clues {
+    invariant every _, group in by_step {
+      every member in group { 0 <= member < at }
+    }
+
+    by_step.get_or_insert(step_of(clue.notice), []).push(at)
+  }
 
   groups = by_step.values()
   var orders = List<(Size, Size)>()
   for first, group in groups {
-    // allow(slow-guard): checking the group costs less than the search does.
-    is_later = links.reached(group)
+    is_later = chains.from_any(group)
     for second, others in groups {
       if second != first and others.any(at => is_later[at]) { orders.push((first, second)) }
     }

@@ -6,7 +6,7 @@ spec fn has_edge(edges: [(Int, Int)], from: Int, to: Int) -> Bool {
   any edge in edges { edge.0 == from and edge.1 == to }
 }
 
-spec fn has_edge_to_notice(edges: [(Int, Int)], from: Int, notice_count: Int) -> Bool {
+internal spec fn has_edge_to_notice(edges: [(Int, Int)], from: Int, notice_count: Int) -> Bool {
   any edge in edges { edge.0 == from and edge.1 < notice_count }
 }
 

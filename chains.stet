@@ -1,0 +1,152 @@
+// Follows chains of links, to find which notices are later than which, and which are tied.
+
+part proofs/chains
+
+import graph { Graph }
+import ./links { Links, Numbering, has_edge_to_notice }
+
+internal type Chains { pub readonly links: Links, graph: Graph }
+  claim holds(@graph, @links.node_count, @links.edges)
+
+internal fn Chains.new(take links: Links) -> Chains {
+  claim result.links == links
+
+  built = build(links.node_count, links.edges)
+  Chains { links, graph: built }
+}
+
+// Whether a chain of links puts one notice no later than the other.
+internal spec fn is_chained(links: Links, first: Int, second: Int) -> Bool {
+  opaque
+
+  every numbering: Numbering {
+    if links.allow(numbering) { numbering.at(first) <= numbering.at(second) }
+  }
+}
+
+// Has a flag for each notice, which is set if one of these is no later than it.
+internal fn Chains.from_any(self, notices: [Int]) -> List<Bool> {
+  proved require every notice in notices { 0 <= notice < @links.notice_count }
+  claim result.size >= @links.notice_count
+  claim every later in 0..@links.notice_count {
+    result[later] == any notice in notices { is_chained(@links, notice, later) }
+  }
+
+  proof chains_are_routes(@links)
+  reached(@graph, proof_only(@links.edges), notices)
+}
+
+fn build(node_count: Size, edges: [(Int, Int)]) -> Graph {
+  claim holds(result, node_count, edges)
+
+  Graph.from_edges(node_count, edges) else panic("a graph holds 2^30 links")
+}
+
+fn reached(built: Graph, edges: ProofOnly<List<(Int, Int)>>, starts: [Int]) -> List<Bool> {
+  proved require holds(built, built.node_count, edges)
+  claim result.size == built.node_count
+  claim every node, is_reached in result {
+    is_reached == any start in starts { leads(edges, start, node) }
+  }
+
+  var is_marked = List.filled(built.node_count, false)
+
+  // allow(slow-guard): checking the starts costs less than the search does.
+  found = built.mark_reached(edit is_marked, starts, (_, _) => true)
+  spec nodes = found.map(node => Int(node))
+  prove every node, is_reached in is_marked { is_reached == nodes.has(node) }
+  prove is_search(edges, starts, nodes)
+  prove is_closed(edges, is_marked)
+  proof search_is_exact(edges, starts, nodes, is_marked)
+  is_marked
+}
+
+// Notices that are each no later than the others. It's an ending if no other notice is later.
+internal data Tie { notices: List<Size>, is_ending: Bool }
+
+internal spec fn Tie.is_true_of(self, links: Links) -> Bool {
+  every a in @notices {
+    a < links.notice_count
+      and (every b in 0..links.notice_count {
+        (any member in @notices { member == b })
+          == (is_chained(links, a, b) and is_chained(links, b, a))
+      })
+      and @is_ending == every b in 0..links.notice_count {
+        is_chained(links, b, a) or not is_chained(links, a, b)
+      }
+  }
+}
+
+// Every notice is in one of these, even if it's alone there. Some have no notices.
+internal fn Chains.ties(self) -> List<Tie> {
+  claim every tie in result { tie.is_true_of(@links) }
+  claim every notice in 0..@links.notice_count {
+    any tie in result {
+      any member in tie.notices { member == notice }
+    }
+  }
+
+  (labels, count) = components(@graph, @links.edges)
+  has_exit = exits(@links.edges, labels, count)
+  var ties = has_exit.map(can_leave => Tie { notices: [], is_ending: not can_leave })
+  for notice in 0..@links.notice_count {
+    invariant are_gathered(ties, labels, has_exit, notice)
+
+    ties[labels[notice]].notices.push(notice)
+  }
+
+  proof ties_are_true(@links, labels, has_exit, ties)
+  ties
+}
+
+// For each component, whether an edge leaves it.
+fn exits(edges: [(Int, Int)], labels: [Int], count: Size) -> List<Bool> {
+  claim result.size == count
+  claim every label, has_exit in result {
+    has_exit == any edge in edges { leaves(edge, labels, label) }
+  }
+
+  var has_exit = List.filled(count, false)
+  for done, (from, to) in edges {
+    invariant every label, flag in has_exit {
+      flag == any at in 0..done { leaves(edges[at], labels, label) }
+    }
+
+    if labels[from] != labels[to] { has_exit[labels[from]] = true }
+  }
+
+  has_exit
+}
+
+// Labels each node with its strongly connected component, and counts the components.
+fn components(built: Graph, edges: [(Int, Int)]) -> (List<Int>, Size) {
+  claim result.0.size == built.node_count and are_components(edges, result.0, result.1)
+
+  // The library doesn't prove this search, so its answer is checked.
+  found = built.strongly_connected_components()
+  labels = found.labels.map(label => Int(label))
+  roots = List.filled_by(found.count, label => Int(found.members(label)[0]))
+  if not check_components(edges, labels, roots) { panic("the library finds a graph's components") }
+  (labels, roots.size)
+}
+
+// Labels are right if no edge leads to a higher one, and if each node can get to and from its
+// label's root without meeting another label.
+fn check_components(edges: [(Int, Int)], labels: [Int], roots: [Int]) -> Bool {
+  claim if result { are_components(edges, labels, roots.size) }
+
+  if edges.any(((from, to)) => labels[from] < labels[to]) { return false }
+  for label, root in roots {
+    if labels[root] != label { return false }
+  }
+
+  inner = edges.filter(((from, to)) => labels[from] == labels[to])
+  flipped = inner.map(((from, to)) => (to, from))
+  from_roots = reached(build(labels.size, inner), proof_only(inner), roots)
+  to_roots = reached(build(labels.size, flipped), proof_only(flipped), roots)
+  if from_roots.has(false) or to_roots.has(false) { return false }
+
+  prove every node in 0..labels.size { from_roots[node] and to_roots[node] }
+  proof check_is_enough(edges, inner, flipped, labels, roots)
+  true
+}
