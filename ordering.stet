@@ -1,6 +1,8 @@
 // Works out what the evidence on some notices says about their order, whatever the lifecycle.
 
-import ./chains { Chains }
+part proofs/ordering
+
+import ./chains { Chains, Tie, is_chained }
 import ./fitting { Outline, Step }
 import ./links { Foothold, Links, Numbering }
 import ./notice { Clue, Notice }
@@ -17,43 +19,100 @@ pub fn step_of(notice: Notice) -> Step { Step { previous: notice.previous, state
 
 // Returns none if the evidence ties notices to the same visit, and they disagree about it.
 internal fn order(clues: [Clue], clock_skew: Duration) -> Ordering? {
+  spec evidence = Evidence { clues, clock_skew }
+
+  claim (result is not none) == evidence.ties_agree()
+  claim if result is some(found) {
+    evidence.is_outlined_by(found.outline) and evidence.has_endings(found.endings)
+  }
+
   chains = Chains.new(link(clues, clock_skew))
+  prove evidence.is_linked_by(chains.links)
 
   // Notices that are each no later than the other describe the same visit.
   ties = chains.ties()
+  proof ties_are_exact(evidence, chains.links, ties)
   if not ties.all(tie => is_one_visit(clues, tie.notices)) { return none }
   endings = ties.filter(tie => tie.is_ending).map(tie => tie.notices)
+  prove evidence.has_endings(endings) by {
+    prove every group in endings {
+      any tie in ties { tie.is_ending and tie.notices == group }
+    }
+
+    prove every tie in ties {
+      if tie.is_ending { endings.has(tie.notices) }
+    }
+
+    endings_are_exact(evidence, chains.links, ties, endings)
+  }
+
   Ordering { outline: outline(clues, chains), endings }
 }
 
 fn is_one_visit(clues: [Clue], group: [Size]) -> Bool {
+  claim result == all_coincide(clues, group)
+
   if group.size < 2 { return true }
   steps = Set.of(group.map(at => step_of(clues[at].notice)))
+  prove every at in group { steps.has(step_at(clues, at)) }
+  prove every step in steps {
+    any at in group { step == step_at(clues, at) }
+  }
+
   steps.all(a => steps.all(b => a.can_coincide(b)))
 }
 
 fn outline(clues: [Clue], chains: Chains) -> Outline {
   proved require chains.links.notice_count == clues.size
+  claim has_just_steps(clues, result.steps)
+  claim every pair in result.orders { is_order(clues, chains.links, result.steps, pair.0, pair.1) }
+  claim every first in 0..result.steps.size {
+    has_orders_from(clues, chains.links, result.steps, result.orders, first)
+  }
+
+  (steps, groups) = grouped_by_step(clues)
+  var orders = List<(Size, Size)>()
+  for first, group in groups {
+    invariant every pair in orders { is_order(clues, chains.links, steps, pair.0, pair.1) }
+    invariant every done in 0..first { has_orders_from(clues, chains.links, steps, orders, done) }
+
+    is_later = chains.from_any(group)
+    proof search_finds_orders(clues, chains.links, steps, groups, first, is_later)
+    for second, others in groups {
+      invariant every pair in orders { is_order(clues, chains.links, steps, pair.0, pair.1) }
+      invariant every done in 0..first { has_orders_from(clues, chains.links, steps, orders, done) }
+      invariant every done in 0..second {
+        done == first
+          or has_pair(orders, first, done)
+          or not is_order(clues, chains.links, steps, first, done)
+      }
+
+      if second != first and others.any(at => is_later[at]) { orders.push((first, second)) }
+    }
+  }
+
+  Outline { steps, orders }
+}
+
+// Returns each step once, and for each, the indexes of the notices that describe it.
+fn grouped_by_step(clues: [Clue]) -> (List<Step>, List<List<Int>>) {
+  claim are_grouped(clues, result.0, result.1)
 
   var by_step = Map<Step, List<Int>>()
   for at, clue in clues {
-    invariant every _, group in by_step {
-      every member in group { 0 <= member < at }
+    invariant every step, group in by_step {
+      group.size > 0
+        and every member in group { 0 <= member < at and step_at(clues, member) == step }
+    }
+
+    invariant every done in 0..at {
+      by_step.get(step_at(clues, done)) is some(group) and group.has(done)
     }
 
     by_step.get_or_insert(step_of(clue.notice), []).push(at)
   }
 
-  groups = by_step.values()
-  var orders = List<(Size, Size)>()
-  for first, group in groups {
-    is_later = chains.from_any(group)
-    for second, others in groups {
-      if second != first and others.any(at => is_later[at]) { orders.push((first, second)) }
-    }
-  }
-
-  Outline { steps: by_step.keys(), orders }
+  (by_step.keys(), by_step.values())
 }
 
 // Whether the evidence on these two notices puts the first no later than the second.
