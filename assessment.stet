@@ -1,10 +1,17 @@
 // What a set of notices says about an object.
 
-import ./declaration { Lifecycle }
-import ./fitting { Routes, fits }
+part proofs/assessment
+
+import ./declaration { Lifecycle, Walk }
+import ./fitting {
+  Layout, Outline, Puzzle, Routes, Terrain, avoids, fits, follows, latest_can_be_last,
+  latest_exists, path_is_admitted, takes, takes_in_order,
+}
+import ./history { History, fit_a_path, is_no_later }
 import ./inference { forced_states }
+import ./links { Numbering }
 import ./notice { Clue, Notice }
-import ./ordering { Ordering, order, step_of }
+import ./ordering { Evidence, Ordering, has_pair, keeps_evidence, order, step_at, step_of }
 
 // The latest state that the notices show. The object may have moved on since.
 pub type Status =
@@ -58,7 +65,12 @@ internal fn assess(lifecycle: Lifecycle, clues: [Clue]) -> Assessment {
 
 // Returns the notices' ordering, or none if they fit no legal path.
 fn fit(lifecycle: Lifecycle, clues: [Clue]) -> Ordering? {
+  claim if are_distinct(clues) { (result is not none) == fit_a_path(lifecycle, clues) }
+  claim if result is some(ordering) { is_fitted(lifecycle, clues, ordering) }
+
+  proof fitting_ties_agree(lifecycle, clues)
   found = try order(clues, lifecycle.timing.clock_skew)
+  proof outline_decides(lifecycle, clues, found.outline)
   if fits(lifecycle, found.outline) { found } else { none }
 }
 

@@ -10,6 +10,7 @@ pub type Lifecycle {
   successors: Map<Text, List<Text>>,
   pub readonly timing: Timing,
 }
+  claim @starts.size > 0
 
 pub data Timing {
   // How far the source's clocks can disagree. Two notices' times only give an order if they differ

@@ -4,6 +4,7 @@ part proofs/ordering
 
 import ./chains { Chains, Tie, is_chained }
 import ./fitting { Outline, Step }
+import ./history { is_no_later }
 import ./links { Foothold, Links, Numbering }
 import ./notice { Clue, Notice }
 
@@ -113,15 +114,6 @@ fn grouped_by_step(clues: [Clue]) -> (List<Step>, List<List<Int>>) {
   }
 
   (by_step.keys(), by_step.values())
-}
-
-// Whether the evidence on these two notices puts the first no later than the second.
-internal spec fn is_no_later(first: Clue, second: Clue, clock_skew: Duration) -> Bool {
-  opaque
-
-  (first.notice.sequence is some(a) and second.notice.sequence is some(b) and a <= b)
-    or (first.notice.time is some(a) and second.notice.time is some(b) and a + clock_skew < b)
-    or (first.arrival is some(a) and second.notice.answers?.heard is some(b) and a < b)
 }
 
 internal spec fn keeps_evidence(numbering: Numbering, clues: [Clue], clock_skew: Duration) -> Bool {

@@ -1,0 +1,58 @@
+// What it means for notices to fit a legal path. None of this runs. The claims about a status and
+// its milestones are stated in these terms, so they share nothing with the code that they judge.
+
+import ./declaration { Lifecycle }
+import ./notice { Clue, Notice }
+
+// The states that an object went through, and for each notice, the position there of the visit that
+// it describes. There's no limit on a path's length.
+internal spec data History { path: List<Text>, notices: List<Notice>, positions: List<Int> }
+
+internal spec fn History.position(self, notice: Notice) -> Int {
+  opaque
+
+  at = @notices.find(notice) else return -1
+  @positions.get(at) else -1
+}
+
+// Whether the notice is true of its visit.
+internal spec fn History.shows(self, notice: Notice) -> Bool {
+  at = @position(notice)
+  0 <= at < @path.size
+    and @path[at] == notice.state
+    and if notice.previous is some(previous) { at > 0 and @path[at - 1] == previous }
+}
+
+// Whether the evidence on these two notices puts the first no later than the second.
+internal spec fn is_no_later(first: Clue, second: Clue, clock_skew: Duration) -> Bool {
+  opaque
+
+  (first.notice.sequence is some(a) and second.notice.sequence is some(b) and a <= b)
+    or (first.notice.time is some(a) and second.notice.time is some(b) and a + clock_skew < b)
+    or (first.arrival is some(a) and second.notice.answers?.heard is some(b) and a < b)
+}
+
+internal spec fn History.keeps_order(self, clues: [Clue], clock_skew: Duration) -> Bool {
+  every first in clues {
+    every second in clues {
+      if is_no_later(first, second, clock_skew) {
+        @position(first.notice) <= @position(second.notice)
+      }
+    }
+  }
+}
+
+// Whether the path is legal, and has all these notices along it, in an order that they allow.
+internal spec fn History.explains(self, lifecycle: Lifecycle, clues: [Clue]) -> Bool {
+  opaque
+
+  lifecycle.is_path(@path)
+    and (every clue in clues { @shows(clue.notice) })
+    and @keeps_order(clues, lifecycle.timing.clock_skew)
+}
+
+internal spec fn fit_a_path(lifecycle: Lifecycle, clues: [Clue]) -> Bool {
+  opaque
+
+  any history: History { history.explains(lifecycle, clues) }
+}
