@@ -1,13 +1,13 @@
 // What a set of notices says about an object.
 
-part proofs/assessment
+part proofs/assessment, proofs/culprits
 
 import ./declaration { Lifecycle, Walk }
 import ./fitting {
   Layout, Outline, Puzzle, Routes, Terrain, avoids, fits, follows, latest_can_be_last,
   latest_exists, path_is_admitted, takes, takes_in_order,
 }
-import ./history { History, fit_a_path, is_no_later }
+import ./history { History, are_culprits, fit_a_path, given_by, is_no_later }
 import ./inference { forced_states }
 import ./links { Numbering }
 import ./notice { Clue, Notice }
@@ -46,6 +46,8 @@ pub data Assessment {
 }
 
 internal fn assess(lifecycle: Lifecycle, clues: [Clue]) -> Assessment {
+  proved require are_distinct(clues)
+
   if clues.is_empty() { return Assessment { status: :unheard } }
 
   // With no path at all, every state would count as being on all of them.
@@ -76,19 +78,49 @@ fn fit(lifecycle: Lifecycle, clues: [Clue]) -> Ordering? {
 
 // Narrows notices that fit no path down to some that still don't, with none to spare.
 fn culprits(lifecycle: Lifecycle, clues: [Clue]) -> List<Notice> {
+  proved require are_distinct(clues), not fit_a_path(lifecycle, clues)
+  claim are_culprits(lifecycle, clues, result)
+
   // Together, `needed` and the first `suspects` notices always fit no path.
   var needed = List<Clue>(), suspects = clues.size
+  proof search_begins(lifecycle, clues)
   while fit(lifecycle, needed) is not none {
+    invariant 0 <= suspects <= clues.size, is_narrowed(lifecycle, clues, suspects, needed)
+    invariant are_distinct(needed)
     decreases suspects
 
-    // A notice never mends a conflict, so halving finds the first one that completes it.
-    sizes = List.filled_by(suspects - 1, at => at + 1)
-    suspects =
-      sizes.partition_point(size => fit(lifecycle, clues[..size] + copy needed) is not none)
+    proof trials_are_distinct(lifecycle, clues, suspects, needed)
+    found = first_to_clash(lifecycle, clues, suspects, needed)
+    proof search_narrows(lifecycle, clues, suspects, needed, found)
+    suspects = found
     needed.push(clues[suspects])
   }
 
-  needed.reversed().map(clue => clue.notice)
+  notices = needed.reversed().map(clue => clue.notice)
+  proof search_ends(lifecycle, clues, suspects, needed, notices)
+  notices
+}
+
+// The index of the suspect that completes a conflict with those before it and the needed notices.
+// A notice never mends a conflict, so halving finds it.
+fn first_to_clash(lifecycle: Lifecycle, clues: [Clue], suspects: Size, needed: [Clue]) -> Size {
+  proved require 0 < suspects <= clues.size
+  proved require every size in 0..=suspects { are_distinct(clues[..size] + needed) }
+  claim result < suspects
+  claim result == 0 or fit_a_path(lifecycle, clues[..result] + needed)
+  claim result + 1 == suspects or not fit_a_path(lifecycle, clues[..result + 1] + needed)
+
+  var low = 0, high = suspects
+  while high - low > 1 {
+    invariant 0 <= low < high <= suspects
+    invariant low == 0 or fit_a_path(lifecycle, clues[..low] + needed)
+    invariant high == suspects or not fit_a_path(lifecycle, clues[..high] + needed)
+
+    middle = (low + high) / 2
+    if fit(lifecycle, clues[..middle] + copy needed) is none { high = middle } else { low = middle }
+  }
+
+  low
 }
 
 // The indexes of the notices that neither the evidence nor the transitions put before another.

@@ -56,3 +56,26 @@ internal spec fn fit_a_path(lifecycle: Lifecycle, clues: [Clue]) -> Bool {
 
   any history: History { history.explains(lifecycle, clues) }
 }
+
+// The clues that these notices give.
+internal spec fn given_by(clues: [Clue], notices: [Notice]) -> List<Clue> {
+  opaque
+
+  claim every clue in result { clues.has(clue) and notices.has(clue.notice) }
+  claim every clue in clues { result.has(clue) or not notices.has(clue.notice) }
+
+  clues.filter(clue => notices.has(clue.notice))
+}
+
+// Whether these are among the notices, and fit no path together, but would without any one of them.
+internal spec fn are_culprits(lifecycle: Lifecycle, clues: [Clue], notices: [Notice]) -> Bool {
+  opaque
+
+  (every notice in notices {
+    any clue in clues { clue.notice == notice }
+  })
+    and not fit_a_path(lifecycle, given_by(clues, notices))
+    and every spared in notices {
+      fit_a_path(lifecycle, given_by(clues, notices.filter(notice => notice != spared)))
+    }
+}

@@ -4,7 +4,7 @@ part proofs/tracker
 
 import json { Json }
 import ./advice { Advice, advise }
-import ./assessment { Assessment, Milestone, Status, assess }
+import ./assessment { Assessment, Milestone, Status, are_distinct, assess }
 import ./declaration { Lifecycle }
 import ./notice { Clue, Notice, Question, in_standard_order, one_standard_order }
 
@@ -157,6 +157,7 @@ fn Tracker.believed(self) -> List<Notice> {
 }
 
 fn Tracker.clues(self) -> List<Clue> {
+  claim are_distinct(result)
   claim if every notice in @believed() { notice.answers is none } {
     result == without_arrivals(in_standard_order(@believed()))
   }
