@@ -1,17 +1,23 @@
 // What a set of notices says about an object.
 
-part proofs/assessment, proofs/culprits
+part proofs/assessment, proofs/culprits, proofs/latest
 
 import ./declaration { Lifecycle, Walk }
 import ./fitting {
-  Layout, Outline, Puzzle, Routes, Terrain, avoids, fits, follows, latest_can_be_last,
-  latest_exists, path_is_admitted, takes, takes_in_order,
+  Layout, Outline, Puzzle, Routes, Step, Terrain, ending_exists, later_step_can_follow,
+  routes_decide, avoids, fits, follows, latest_can_be_last, latest_exists, path_is_admitted, takes,
+  takes_in_order,
 }
-import ./history { History, are_culprits, fit_a_path, given_by, is_no_later }
+import ./history {
+  History, are_culprits, can_be_last, can_be_newest, can_end_in, is_ordered, fit_a_path, given_by,
+  is_no_later,
+}
 import ./inference { forced_states }
 import ./links { Numbering }
 import ./notice { Clue, Notice }
-import ./ordering { Evidence, Ordering, has_pair, keeps_evidence, order, step_at, step_of }
+import ./ordering {
+  Evidence, Ordering, has_index, has_pair, keeps_evidence, order, step_at, step_of,
+}
 
 // The latest state that the notices show. The object may have moved on since.
 pub type Status =
@@ -35,6 +41,20 @@ Status is Shown {
   }
 }
 
+// Whether this is the status of just these notices.
+internal spec fn Status.is_true_of(self, lifecycle: Lifecycle, clues: [Clue]) -> Bool {
+  opaque
+
+  match self {
+    :unheard => clues.is_empty()
+    :known(state) => every other: Text { can_end_in(lifecycle, clues, other) == (other == state) }
+    :one_of(states) => states.size > 1
+      and (every at in 1..states.size { states[at - 1] < states[at] })
+      and every state: Text { can_end_in(lifecycle, clues, state) == states.has(state) }
+    :conflict(notices) => are_culprits(lifecycle, clues, notices)
+  }
+}
+
 // A state that the object has certainly been in. It's inferred if no notice is of that state.
 pub data Milestone { state: Text, is_inferred: Bool }
 
@@ -47,22 +67,39 @@ pub data Assessment {
 
 internal fn assess(lifecycle: Lifecycle, clues: [Clue]) -> Assessment {
   proved require are_distinct(clues)
+  claim result.status.is_true_of(lifecycle, clues)
+  claim (result.status is :conflict(_)) == not fit_a_path(lifecycle, clues)
+  claim every notice: Notice {
+    result.newest.has(notice) == can_be_newest(lifecycle, clues, notice)
+  }
 
+  proof empty_or_conflicting(lifecycle, clues)
   if clues.is_empty() { return Assessment { status: :unheard } }
 
   // With no path at all, every state would count as being on all of them.
   found = fit(lifecycle, clues)
     else return Assessment { status: :conflict(culprits(lifecycle, clues)) }
 
-  newest = latest(lifecycle, clues, found).map(at => clues[at].notice)
-  states = Set.of(newest.map(notice => notice.state)).keys().sorted()
+  newest = newest_notices(lifecycle, clues, found)
+  states = sorted_states(newest)
+  proof newest_give_the_status(lifecycle, clues, found, newest, states)
   milestones = forced_states(lifecycle, found.outline).map(state => Milestone {
     state,
     is_inferred: not found.outline.steps.any(step => step.state == state),
   })
 
   status: Status = if states is [state] { :known(state) } else { :one_of(states) }
+  prove status.is_true_of(lifecycle, clues)
   Assessment { status, milestones, newest }
+}
+
+fn sorted_states(notices: [Notice]) -> List<Text> {
+  claim every at in 1..result.size { result[at - 1] < result[at] }
+  claim every state: Text {
+    result.has(state) == any notice in notices { notice.state == state }
+  }
+
+  Set.of(notices.map(notice => notice.state)).keys().sorted()
 }
 
 // Returns the notices' ordering, or none if they fit no legal path.
@@ -123,12 +160,55 @@ fn first_to_clash(lifecycle: Lifecycle, clues: [Clue], suspects: Size, needed: [
   low
 }
 
-// The indexes of the notices that neither the evidence nor the transitions put before another.
-fn latest(lifecycle: Lifecycle, clues: [Clue], found: Ordering) -> List<Size> {
-  steps = found.outline.steps
+// The notices that neither the evidence nor the transitions put before another.
+fn newest_notices(lifecycle: Lifecycle, clues: [Clue], found: Ordering) -> List<Notice> {
+  proved require are_distinct(clues), is_fitted(lifecycle, clues, found)
+  claim every notice: Notice {
+    result.has(notice) == can_be_newest(lifecycle, clues, notice)
+  }
+
+  closing = closing_steps(lifecycle, found.outline.steps)
+  prove every group in found.endings {
+    every at in group { at < clues.size }
+  }
+
+  groups = found.endings.filter(group => group.all(at => closing.has(step_of(clues[at].notice))))
+  prove every group in groups {
+    found.endings.has(group) and all_close(clues, closing, group)
+  }
+
+  prove every group in found.endings {
+    if all_close(clues, closing, group) { groups.has(group) }
+  }
+
+  indexes = groups.flat_map(group => group)
+  prove every at in indexes {
+    any group in groups { has_index(group, at) }
+  }
+
+  prove every group in groups {
+    every at in group { has_index(indexes, at) }
+  }
+
+  proof closing_groups_are_latest(lifecycle, clues, found, closing, groups, indexes)
+  proof latest_are_newest(lifecycle, clues, found)
+  notices = indexes.map(at => clues[at].notice)
+  prove every notice in notices { can_be_newest(lifecycle, clues, notice) }
+  prove every at, clue in clues {
+    if has_index(indexes, at) { notices.has(clue.notice) }
+  }
+
+  notices
+}
+
+// The steps that can follow all the others.
+fn closing_steps(lifecycle: Lifecycle, steps: [Step]) -> Set<Step> {
+  spec terrain = Terrain { lifecycle, avoided: none }
+
+  proved require every step in steps { terrain.can_take(step) }
+  claim are_closing(terrain, steps, result)
+
   routes = Routes.new(lifecycle, steps)
-  closing = Set.of(steps.filter(last => steps.all(step => routes.can_follow(step, last))))
-  found.endings
-    .filter(group => group.all(at => closing.has(step_of(clues[at].notice))))
-    .flat_map(group => group)
+  proof routes_decide(terrain, routes, steps)
+  Set.of(steps.filter(last => steps.all(step => routes.can_follow(step, last))))
 }

@@ -79,3 +79,49 @@ internal spec fn are_culprits(lifecycle: Lifecycle, clues: [Clue], notices: [Not
       fit_a_path(lifecycle, given_by(clues, notices.filter(notice => notice != spared)))
     }
 }
+
+// Whether some path that explains the notices stops at this one.
+internal spec fn can_be_last(lifecycle: Lifecycle, clues: [Clue], notice: Notice) -> Bool {
+  opaque
+
+  any history: History {
+    history.explains(lifecycle, clues) and history.position(notice) == history.path.size - 1
+  }
+}
+
+internal spec fn can_end_in(lifecycle: Lifecycle, clues: [Clue], state: Text) -> Bool {
+  opaque
+
+  any clue in clues {
+    clue.notice.state == state and can_be_last(lifecycle, clues, clue.notice)
+  }
+}
+
+// Whether the evidence puts one notice no later than the other, directly or by way of more notices.
+internal spec fn is_ordered(
+  clues: [Clue],
+  clock_skew: Duration,
+  first: Notice,
+  second: Notice,
+) -> Bool {
+  opaque
+
+  every history: History {
+    if history.keeps_order(clues, clock_skew) {
+      history.position(first) <= history.position(second)
+    }
+  }
+}
+
+// Whether this is one of the notices, and can be last, and no evidence puts it before another.
+internal spec fn can_be_newest(lifecycle: Lifecycle, clues: [Clue], notice: Notice) -> Bool {
+  opaque
+
+  skew = lifecycle.timing.clock_skew
+  (any clue in clues { clue.notice == notice })
+    and can_be_last(lifecycle, clues, notice)
+    and every other in clues {
+      is_ordered(clues, skew, other.notice, notice)
+        or not is_ordered(clues, skew, notice, other.notice)
+    }
+}
