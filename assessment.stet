@@ -1,6 +1,6 @@
 // What a set of notices says about an object.
 
-part proofs/assessment, proofs/culprits, proofs/latest
+part proofs/assessment, proofs/culprits, proofs/latest, proofs/milestones
 
 import ./declaration { Lifecycle, Walk }
 import ./fitting {
@@ -10,9 +10,9 @@ import ./fitting {
 }
 import ./history {
   History, are_culprits, can_be_last, can_be_newest, can_end_in, is_ordered, fit_a_path, given_by,
-  is_no_later,
+  is_certain, is_no_later, is_visit, suits_in_pairs,
 }
-import ./inference { forced_states }
+import ./inference { forced_states, is_on_every_path, reaches_in_order }
 import ./links { Numbering }
 import ./notice { Clue, Notice }
 import ./ordering {
@@ -58,6 +58,31 @@ internal spec fn Status.is_true_of(self, lifecycle: Lifecycle, clues: [Clue]) ->
 // A state that the object has certainly been in. It's inferred if no notice is of that state.
 pub data Milestone { state: Text, is_inferred: Bool }
 
+// Whether each is certain, and rightly marked, and they're in an order that a path reaches them in.
+internal spec fn are_true_milestones(
+  lifecycle: Lifecycle,
+  clues: [Clue],
+  milestones: [Milestone],
+) -> Bool {
+  opaque
+
+  (every milestone in milestones {
+    is_certain(lifecycle, clues, milestone.state)
+      and milestone.is_inferred == every clue in clues { clue.notice.state != milestone.state }
+  })
+    and (milestones.is_empty() or any walk: Walk {
+      suits_in_pairs(lifecycle, clues, walk.states) and are_in_order(walk.states, milestones)
+    })
+}
+
+internal spec fn are_in_order(path: [Text], milestones: [Milestone]) -> Bool {
+  reaches_in_order(path, milestones.map(milestone => milestone.state))
+}
+
+internal spec fn has_state(milestones: [Milestone], state: Text) -> Bool {
+  any milestone in milestones { milestone.state == state }
+}
+
 pub data Assessment {
   status: Status,
   milestones: List<Milestone> = [],
@@ -69,6 +94,11 @@ internal fn assess(lifecycle: Lifecycle, clues: [Clue]) -> Assessment {
   proved require are_distinct(clues)
   claim result.status.is_true_of(lifecycle, clues)
   claim (result.status is :conflict(_)) == not fit_a_path(lifecycle, clues)
+  claim are_true_milestones(lifecycle, clues, result.milestones)
+  claim every state: Text {
+    has_state(result.milestones, state) == is_certain(lifecycle, clues, state)
+  }
+
   claim every notice: Notice {
     result.newest.has(notice) == can_be_newest(lifecycle, clues, notice)
   }
@@ -83,14 +113,42 @@ internal fn assess(lifecycle: Lifecycle, clues: [Clue]) -> Assessment {
   newest = newest_notices(lifecycle, clues, found)
   states = sorted_states(newest)
   proof newest_give_the_status(lifecycle, clues, found, newest, states)
-  milestones = forced_states(lifecycle, found.outline).map(state => Milestone {
+  milestones = certain_milestones(lifecycle, proof_only(clues), found)
+  status: Status = if states is [state] { :known(state) } else { :one_of(states) }
+  prove status.is_true_of(lifecycle, clues)
+  Assessment { status, milestones, newest }
+}
+
+fn certain_milestones(
+  lifecycle: Lifecycle,
+  clues: ProofOnly<List<Clue>>,
+  found: Ordering,
+) -> List<Milestone> {
+  proved require are_distinct(clues), clues.size > 0, is_fitted(lifecycle, clues, found)
+  claim are_true_milestones(lifecycle, clues, result)
+  claim every state: Text {
+    has_state(result, state) == is_certain(lifecycle, clues, state)
+  }
+
+  proof forced_states_are_certain(lifecycle, clues, found)
+  states = forced_states(lifecycle, found.outline)
+  milestones = states.map(state => Milestone {
     state,
     is_inferred: not found.outline.steps.any(step => step.state == state),
   })
 
-  status: Status = if states is [state] { :known(state) } else { :one_of(states) }
-  prove status.is_true_of(lifecycle, clues)
-  Assessment { status, milestones, newest }
+  prove milestones.map(milestone => milestone.state) == states
+  prove every state in states { has_state(milestones, state) }
+  prove every milestone in milestones {
+    is_certain(lifecycle, clues, milestone.state)
+      and milestone.is_inferred == every clue in clues { clue.notice.state != milestone.state }
+  }
+
+  prove any walk: Walk {
+    suits_in_pairs(lifecycle, clues, walk.states) and are_in_order(walk.states, milestones)
+  }
+
+  milestones
 }
 
 fn sorted_states(notices: [Notice]) -> List<Text> {

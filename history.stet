@@ -15,12 +15,15 @@ internal spec fn History.position(self, notice: Notice) -> Int {
   @positions.get(at) else -1
 }
 
-// Whether the notice is true of its visit.
+// Whether the notice is true of the path's visit at this position.
+internal spec fn is_visit(path: [Text], at: Int, notice: Notice) -> Bool {
+  0 <= at < path.size
+    and path[at] == notice.state
+    and if notice.previous is some(previous) { at > 0 and path[at - 1] == previous }
+}
+
 internal spec fn History.shows(self, notice: Notice) -> Bool {
-  at = @position(notice)
-  0 <= at < @path.size
-    and @path[at] == notice.state
-    and if notice.previous is some(previous) { at > 0 and @path[at - 1] == previous }
+  is_visit(@path, @position(notice), notice)
 }
 
 // Whether the evidence on these two notices puts the first no later than the second.
@@ -124,4 +127,29 @@ internal spec fn can_be_newest(lifecycle: Lifecycle, clues: [Clue], notice: Noti
       is_ordered(clues, skew, other.notice, notice)
         or not is_ordered(clues, skew, notice, other.notice)
     }
+}
+
+// Whether there are notices, and paths that explain them, and every one of those has this state.
+internal spec fn is_certain(lifecycle: Lifecycle, clues: [Clue], state: Text) -> Bool {
+  opaque
+
+  clues.size > 0 and fit_a_path(lifecycle, clues) and every history: History {
+    if history.explains(lifecycle, clues) { history.path.has(state) }
+  }
+}
+
+// Whether this legal path has each notice, and has in order any two that the evidence orders. It
+// may need more laps of a loop to keep all those orders at once.
+internal spec fn suits_in_pairs(lifecycle: Lifecycle, clues: [Clue], path: [Text]) -> Bool {
+  opaque
+
+  lifecycle.is_path(path) and every first in clues {
+    (any at in 0..path.size { is_visit(path, at, first.notice) }) and every second in clues {
+      if is_no_later(first, second, lifecycle.timing.clock_skew) {
+        any j in 0..path.size {
+          is_visit(path, j, second.notice) and any i in 0..=j { is_visit(path, i, first.notice) }
+        }
+      }
+    }
+  }
 }
