@@ -1,6 +1,6 @@
 // What a set of notices says about an object.
 
-part proofs/assessment, proofs/culprits, proofs/latest, proofs/milestones
+part proofs/assessment, proofs/culprits, proofs/latest, proofs/milestones, proofs/same_evidence
 
 import ./declaration { Lifecycle, Walk }
 import ./fitting {
@@ -90,18 +90,21 @@ pub data Assessment {
   newest: List<Notice> = [],
 }
 
+internal spec fn Assessment.is_true_of(self, lifecycle: Lifecycle, clues: [Clue]) -> Bool {
+  @status.is_true_of(lifecycle, clues)
+    and (@status is :conflict(_)) == (not fit_a_path(lifecycle, clues))
+    and are_true_milestones(lifecycle, clues, @milestones)
+    and (every state: Text {
+      has_state(@milestones, state) == is_certain(lifecycle, clues, state)
+    })
+    and every notice: Notice {
+      @newest.has(notice) == can_be_newest(lifecycle, clues, notice)
+    }
+}
+
 internal fn assess(lifecycle: Lifecycle, clues: [Clue]) -> Assessment {
   proved require are_distinct(clues)
-  claim result.status.is_true_of(lifecycle, clues)
-  claim (result.status is :conflict(_)) == not fit_a_path(lifecycle, clues)
-  claim are_true_milestones(lifecycle, clues, result.milestones)
-  claim every state: Text {
-    has_state(result.milestones, state) == is_certain(lifecycle, clues, state)
-  }
-
-  claim every notice: Notice {
-    result.newest.has(notice) == can_be_newest(lifecycle, clues, notice)
-  }
+  claim result.is_true_of(lifecycle, clues)
 
   proof empty_or_conflicting(lifecycle, clues)
   if clues.is_empty() { return Assessment { status: :unheard } }

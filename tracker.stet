@@ -4,8 +4,12 @@ part proofs/tracker
 
 import json { Json }
 import ./advice { Advice, advise }
-import ./assessment { Assessment, Milestone, Status, are_distinct, assess }
-import ./declaration { Lifecycle }
+import ./assessment {
+  Assessment, Milestone, Status, are_distinct, are_in_order, are_true_milestones, assess, covers,
+  has_notice, has_state, same_assessment, say_the_same,
+}
+import ./declaration { Lifecycle, Walk }
+import ./history { fit_a_path, is_certain, is_no_later }
 import ./notice { Clue, Notice, Question, in_standard_order, one_standard_order }
 
 // Follows one object. It doesn't hold its lifecycle, so that many trackers can share one.
@@ -38,6 +42,7 @@ UnknownQuestion is Shown {
 
 // Wherever a tracker takes `now`, that's your own clock, and only the advice depends on it.
 pub fn Tracker.new(now: Moment) -> Tracker {
+  claim result.announced.is_empty()
   claim every notice: Notice {
     not result.believes(notice) and not result.has_dismissed(notice)
   }
@@ -48,6 +53,7 @@ pub fn Tracker.new(now: Moment) -> Tracker {
 // Takes in a notice, and says where the object now stands.
 pub fn Tracker.receive(edit self, lifecycle: Lifecycle, notice: Notice, now: Moment) -> Update
     fails UnknownQuestion {
+  claim if succeeds { @is_reported_by(result, lifecycle) }
   claim if succeeds {
     announces_once(result.milestones, old @announced, @announced)
   }
@@ -67,6 +73,7 @@ pub fn Tracker.receive_all(
   notices: [Notice],
   now: Moment,
 ) -> Update fails UnknownQuestion {
+  claim if succeeds { @is_reported_by(result, lifecycle) }
   claim if succeeds {
     announces_once(result.milestones, old @announced, @announced)
   }
@@ -90,6 +97,7 @@ pub fn Tracker.receive_all(
 // Stops believing a notice, now and whenever it's delivered again. This is how a conflict ends. A
 // milestone that was announced on its word isn't announced a second time.
 pub fn Tracker.dismiss(edit self, lifecycle: Lifecycle, notice: Notice, now: Moment) -> Update {
+  claim @is_reported_by(result, lifecycle)
   claim announces_once(result.milestones, old @announced, @announced)
   claim @has_dismissed(notice)
   claim every other: Notice {
@@ -105,10 +113,20 @@ pub fn Tracker.dismiss(edit self, lifecycle: Lifecycle, notice: Notice, now: Mom
 // Call this just before you ask the source, and put the result in its reply's `answers`.
 pub fn Tracker.question(self) -> Question { Question { heard: @notices.size } }
 
-pub fn Tracker.status(self, lifecycle: Lifecycle) -> Status { @assess(lifecycle).status }
+pub fn Tracker.status(self, lifecycle: Lifecycle) -> Status {
+  claim result.is_true_of(lifecycle, @evidence())
+  claim (result is :conflict(_)) == not fit_a_path(lifecycle, @evidence())
+
+  @assess(lifecycle).status
+}
 
 // All the milestones that the notices establish, announced or not. A conflict establishes none.
 pub fn Tracker.milestones(self, lifecycle: Lifecycle) -> List<Milestone> {
+  claim are_true_milestones(lifecycle, @evidence(), result)
+  claim every state: Text {
+    has_state(result, state) == is_certain(lifecycle, @evidence(), state)
+  }
+
   @assess(lifecycle).milestones
 }
 
@@ -117,11 +135,13 @@ pub fn Tracker.advice(self, lifecycle: Lifecycle, now: Moment) -> Advice {
 }
 
 fn Tracker.update(edit self, lifecycle: Lifecycle, now: Moment) -> Update {
+  claim @is_reported_by(result, lifecycle)
   claim announces_once(result.milestones, old @announced, @announced)
 
   assessment = @assess(lifecycle)
   advice = @advise(lifecycle, assessment, now)
   milestones = announce(edit @announced, assessment.milestones)
+  proof fewer_milestones_are_true(lifecycle, @evidence(), assessment.milestones, milestones)
   Update { status: assessment.status, milestones, advice }
 }
 
@@ -129,10 +149,17 @@ fn Tracker.update(edit self, lifecycle: Lifecycle, now: Moment) -> Update {
 fn announce(edit announced: Set<Text>, milestones: [Milestone]) -> List<Milestone> {
   claim announces_once(result, old announced, announced)
   claim every milestone in result { milestones.has(milestone) }
+  claim is_in_order_of(result, milestones)
   claim every milestone in milestones { announced.has(milestone.state) }
 
   var fresh = List<Milestone>()
-  for milestone in milestones {
+  for done, milestone in milestones {
+    invariant every earlier in fresh {
+      any at in 0..done { milestones[at] == earlier }
+    }
+
+    invariant is_in_order_of(fresh, milestones)
+
     if announced.add(milestone.state) { fresh.push(milestone) }
   }
 
@@ -150,14 +177,24 @@ spec fn announces_once(milestones: [Milestone], before: Set<Text>, after: Set<Te
     }
 }
 
-fn Tracker.assess(self, lifecycle: Lifecycle) -> Assessment { assess(lifecycle, @clues()) }
+fn Tracker.assess(self, lifecycle: Lifecycle) -> Assessment {
+  claim result.is_true_of(lifecycle, @evidence())
+
+  clues = @clues()
+  assessment = assess(lifecycle, clues)
+  proof clues_say_the_same(self, lifecycle, clues)
+  proof same_assessment(lifecycle, clues, @evidence(), assessment)
+  assessment
+}
 
 fn Tracker.believed(self) -> List<Notice> {
+  claim every notice: Notice { result.has(notice) == @believes(notice) }
+
   @notices.filter((_, standing) => standing is :believed(_)).keys()
 }
 
 fn Tracker.clues(self) -> List<Clue> {
-  claim are_distinct(result)
+  claim are_distinct(result) and @has_clues(result)
   claim if every notice in @believed() { notice.answers is none } {
     result == without_arrivals(in_standard_order(@believed()))
   }
@@ -203,6 +240,34 @@ pub spec fn Tracker.believes(self, notice: Notice) -> Bool {
 
 pub spec fn Tracker.has_dismissed(self, notice: Notice) -> Bool {
   @notices.get(notice) is some(:dismissed)
+}
+
+// The notices that it believes, each with the number of others that arrived before it.
+spec fn Tracker.evidence(self) -> List<Clue> { evidence_in(@notices) }
+
+spec fn evidence_in(notices: Map<Notice, Standing>) -> List<Clue> {
+  opaque
+
+  claim every clue in result {
+    notices.get(clue.notice) is some(:believed(_)) and clue.arrival == notices.position(clue.notice)
+  }
+
+  claim every notice, standing in notices { standing is :dismissed or has_notice(result, notice) }
+
+  notices.entry_list()
+    .filter(entry => entry.value is :believed(_))
+    .map(entry => Clue { notice: entry.key, arrival: notices.position(entry.key) })
+}
+
+// Whether the update is true of the notices that it believes, and has left nothing unannounced.
+spec fn Tracker.is_reported_by(self, update: Update, lifecycle: Lifecycle) -> Bool {
+  evidence = @evidence()
+  update.status.is_true_of(lifecycle, evidence)
+    and (update.status is :conflict(_)) == (not fit_a_path(lifecycle, evidence))
+    and are_true_milestones(lifecycle, evidence, update.milestones)
+    and every state: Text {
+      @announced.has(state) or not is_certain(lifecycle, evidence, state)
+    }
 }
 
 // Whether it believes just what it did before and these notices, apart from any it had dismissed.

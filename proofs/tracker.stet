@@ -1,9 +1,9 @@
-// A law about two trackers. It's a function that makes the calls, and is only here for its proof.
+// Why a tracker's reports are true of the notices that it believes, however those arrived.
 
 part of tracker
 
 // Trackers that believe the same notices agree, however those arrived. Answers are left out, since
-// an answer says which notices came before its question.
+// an answer says which notices came before its question. This function is only here for its proof.
 pub fn arrival_order_is_ignored(lifecycle: Lifecycle, a: Tracker, b: Tracker) -> Bool {
   proved require every notice: Notice { a.believes(notice) == b.believes(notice) }
   proved require every notice: Notice {
@@ -21,4 +21,72 @@ pub fn arrival_order_is_ignored(lifecycle: Lifecycle, a: Tracker, b: Tracker) ->
   prove identical(from_first, from_second)
 
   a.status(lifecycle) == b.status(lifecycle) and a.milestones(lifecycle) == b.milestones(lifecycle)
+}
+
+// Whether there's a clue for just the believed notices, with each arrival that an answer needs.
+spec fn Tracker.has_clues(self, clues: [Clue]) -> Bool {
+  opaque
+
+  (every notice: Notice { has_notice(clues, notice) == @believes(notice) })
+    and every clue in clues {
+      position = @notices.position(clue.notice)
+      clue.arrival == position
+        or (clue.arrival is none and every other in clues {
+          if position is some(at) and other.notice.answers is some(question) {
+            at >= question.heard
+          }
+        })
+    }
+}
+
+proof fn clues_say_the_same(tracker: Tracker, lifecycle: Lifecycle, clues: [Clue]) {
+  require tracker.has_clues(clues)
+  claim say_the_same(lifecycle, clues, tracker.evidence())
+
+  (full, skew) = (tracker.evidence(), lifecycle.timing.clock_skew)
+  prove every clue in full { has_notice(clues, clue.notice) }
+  prove every clue in clues {
+    tracker.believes(clue.notice) and has_notice(full, clue.notice)
+  }
+
+  prove every a in clues {
+    every b in clues {
+      every c in full {
+        every d in full {
+          if a.notice == c.notice and b.notice == d.notice {
+            is_no_later(a, b, skew) == is_no_later(c, d, skew)
+          }
+        }
+      }
+    }
+  }
+
+  prove covers(clues, full, skew)
+}
+
+spec fn is_in_order_of(few: [Milestone], all: [Milestone]) -> Bool {
+  every j in 0..few.size {
+    every i in 0..j {
+      any b in 0..all.size {
+        all[b] == few[j] and any a in 0..b { all[a] == few[i] }
+      }
+    }
+  }
+}
+
+proof fn fewer_milestones_are_true(
+  lifecycle: Lifecycle,
+  clues: [Clue],
+  all: [Milestone],
+  fewer: [Milestone],
+) {
+  require are_true_milestones(lifecycle, clues, all)
+  require every milestone in fewer { all.has(milestone) }, is_in_order_of(fewer, all)
+  claim are_true_milestones(lifecycle, clues, fewer)
+
+  prove every walk: Walk {
+    if are_in_order(walk.states, all) { are_in_order(walk.states, fewer) }
+  }
+
+  if fewer.size > 0 { prove all.has(fewer[0]) }
 }
