@@ -23,6 +23,8 @@ pub fn advise(
   is_answered: Bool,
   now: Moment,
 ) -> Advice {
+  claim result.suits(lifecycle, status, last_news, is_answered, now)
+
   // An object that could still move is never left alone, unless its state was declared as resting.
   claim if result is :no_need {
     status is :known(state)
@@ -46,4 +48,34 @@ pub fn advise(
 
   deadline = last_news + patience
   if now < deadline { :wait_until(deadline) } else { :ask_now(:overdue) }
+}
+
+internal spec fn Advice.suits(
+  self,
+  lifecycle: Lifecycle,
+  status: Status,
+  last_news: Moment,
+  is_answered: Bool,
+  now: Moment,
+) -> Bool {
+  timing = lifecycle.timing
+  match status {
+    :unheard => @keeps_deadline(last_news + timing.patience, now)
+    :known(state) if may_rest_in(lifecycle, state) => self is :no_need
+    :known(state) if timing.patience_in.has(state) =>
+      @keeps_deadline(last_news + timing.patience_in[state], now)
+    :known(_) => @keeps_deadline(last_news + timing.patience, now)
+    :one_of(_) => self is :ask_now(:ambiguous)
+    :conflict(_) if is_answered => self is :needs_review
+    :conflict(_) => self is :ask_now(:conflict)
+  }
+}
+
+spec fn Advice.keeps_deadline(self, deadline: Moment, now: Moment) -> Bool {
+  if now >= deadline { self is :ask_now(:overdue) } else { self == :wait_until(deadline) }
+}
+
+internal spec fn may_rest_in(lifecycle: Lifecycle, state: Text) -> Bool {
+  lifecycle.timing.resting.has(state)
+    or every next: Text { next == state or not lifecycle.has_transition(state, next) }
 }

@@ -3,13 +3,13 @@
 part proofs/tracker
 
 import json { Json }
-import ./advice { Advice, advise }
+import ./advice { Advice, advise, may_rest_in }
 import ./assessment {
   Assessment, Milestone, Status, are_distinct, are_in_order, are_true_milestones, assess, covers,
   has_notice, has_state, same_assessment, say_the_same,
 }
 import ./declaration { Lifecycle, Walk }
-import ./history { fit_a_path, is_certain, is_no_later }
+import ./history { can_be_newest, can_end_in, fit_a_path, is_certain, is_no_later }
 import ./notice { Clue, Notice, Question, in_standard_order, one_standard_order }
 
 // Follows one object. It doesn't hold its lifecycle, so that many trackers can share one.
@@ -42,7 +42,7 @@ UnknownQuestion is Shown {
 
 // Wherever a tracker takes `now`, that's your own clock, and only the advice depends on it.
 pub fn Tracker.new(now: Moment) -> Tracker {
-  claim result.announced.is_empty()
+  claim result.created == now and result.announced.is_empty()
   claim every notice: Notice {
     not result.believes(notice) and not result.has_dismissed(notice)
   }
@@ -53,14 +53,14 @@ pub fn Tracker.new(now: Moment) -> Tracker {
 // Takes in a notice, and says where the object now stands.
 pub fn Tracker.receive(edit self, lifecycle: Lifecycle, notice: Notice, now: Moment) -> Update
     fails UnknownQuestion {
-  claim if succeeds { @is_reported_by(result, lifecycle) }
+  claim if succeeds { @is_reported_by(result, lifecycle, now) }
   claim if succeeds {
     announces_once(result.milestones, old @announced, @announced)
   }
 
   claim if fails { identical(self, old self) }
-  claim if succeeds { @has_added(old self, [notice]) }
-  claim if notice.answers is none { succeeds }
+  claim if succeeds { @has_added(old self, [notice]) and @remembers(old self, now) }
+  claim succeeds == (old self).can_take(notice)
 
   @receive_all(lifecycle, [notice], now)
 }
@@ -73,14 +73,14 @@ pub fn Tracker.receive_all(
   notices: [Notice],
   now: Moment,
 ) -> Update fails UnknownQuestion {
-  claim if succeeds { @is_reported_by(result, lifecycle) }
+  claim if succeeds { @is_reported_by(result, lifecycle, now) }
   claim if succeeds {
     announces_once(result.milestones, old @announced, @announced)
   }
 
   claim if fails { identical(self, old self) }
-  claim if succeeds { @has_added(old self, notices) }
-  claim if every notice in notices { notice.answers is none } { succeeds }
+  claim if succeeds { @has_added(old self, notices) and @remembers(old self, now) }
+  claim succeeds == every notice in notices { (old self).can_take(notice) }
 
   // Such an answer would be put after notices that haven't arrived yet.
   if notices.any(notice => notice.answers is some(question) and question.heard > @notices.size) {
@@ -97,9 +97,9 @@ pub fn Tracker.receive_all(
 // Stops believing a notice, now and whenever it's delivered again. This is how a conflict ends. A
 // milestone that was announced on its word isn't announced a second time.
 pub fn Tracker.dismiss(edit self, lifecycle: Lifecycle, notice: Notice, now: Moment) -> Update {
-  claim @is_reported_by(result, lifecycle)
+  claim @is_reported_by(result, lifecycle, now)
   claim announces_once(result.milestones, old @announced, @announced)
-  claim @has_dismissed(notice)
+  claim @has_dismissed(notice) and @remembers(old self, now)
   claim every other: Notice {
     other == notice
       or (@believes(other) == (old self).believes(other)
@@ -111,7 +111,12 @@ pub fn Tracker.dismiss(edit self, lifecycle: Lifecycle, notice: Notice, now: Mom
 }
 
 // Call this just before you ask the source, and put the result in its reply's `answers`.
-pub fn Tracker.question(self) -> Question { Question { heard: @notices.size } }
+pub fn Tracker.question(self) -> Question {
+  claim every notice: Notice { @had_before(notice, result) == @notices.has(notice) }
+  claim result.heard == @notices.size
+
+  Question { heard: @notices.size }
+}
 
 pub fn Tracker.status(self, lifecycle: Lifecycle) -> Status {
   claim result.is_true_of(lifecycle, @evidence())
@@ -131,11 +136,20 @@ pub fn Tracker.milestones(self, lifecycle: Lifecycle) -> List<Milestone> {
 }
 
 pub fn Tracker.advice(self, lifecycle: Lifecycle, now: Moment) -> Advice {
+  claim @has_advice(result, lifecycle, @status(lifecycle), now)
+
+  // An object is only left alone if it may rest wherever the notices could have left it.
+  claim if result is :no_need {
+    fit_a_path(lifecycle, @evidence()) and every state: Text {
+      if can_end_in(lifecycle, @evidence(), state) { may_rest_in(lifecycle, state) }
+    }
+  }
+
   @advise(lifecycle, @assess(lifecycle), now)
 }
 
 fn Tracker.update(edit self, lifecycle: Lifecycle, now: Moment) -> Update {
-  claim @is_reported_by(result, lifecycle)
+  claim @is_reported_by(result, lifecycle, now)
   claim announces_once(result.milestones, old @announced, @announced)
 
   assessment = @assess(lifecycle)
@@ -216,6 +230,9 @@ fn Tracker.arrival(self, notice: Notice) -> Size {
 }
 
 fn Tracker.advise(self, lifecycle: Lifecycle, assessment: Assessment, now: Moment) -> Advice {
+  proved require assessment.is_true_of(lifecycle, @evidence())
+  claim @has_advice(result, lifecycle, assessment.status, now)
+
   // A repeat or a straggler says nothing about the present, so it doesn't put off asking.
   arrivals = assessment.newest.map(notice => {
     :believed(since) = @notices[notice] else panic("a status comes from believed notices")
@@ -223,11 +240,16 @@ fn Tracker.advise(self, lifecycle: Lifecycle, assessment: Assessment, now: Momen
   })
 
   is_answered = assessment.status is :conflict(culprits) and @has_answer_after(culprits)
-  advise(lifecycle, assessment.status, arrivals.max() else @created, is_answered, now)
+  last_news = arrivals.max() else @created
+  prove every at, notice in assessment.newest { @heard_at(notice) == arrivals[at] }
+  prove @is_last_news(lifecycle, last_news)
+  advise(lifecycle, assessment.status, last_news, is_answered, now)
 }
 
 // Whether there's an answer whose question came after all of these notices, apart from itself.
 fn Tracker.has_answer_after(self, notices: [Notice]) -> Bool {
+  claim result == @has_answered(notices)
+
   @believed().any(answer => {
     answer.answers is some(question)
       and notices.all(notice => notice == answer or @arrival(notice) < question.heard)
@@ -260,14 +282,81 @@ spec fn evidence_in(notices: Map<Notice, Standing>) -> List<Clue> {
 }
 
 // Whether the update is true of the notices that it believes, and has left nothing unannounced.
-spec fn Tracker.is_reported_by(self, update: Update, lifecycle: Lifecycle) -> Bool {
+spec fn Tracker.is_reported_by(self, update: Update, lifecycle: Lifecycle, now: Moment) -> Bool {
   evidence = @evidence()
   update.status.is_true_of(lifecycle, evidence)
     and (update.status is :conflict(_)) == (not fit_a_path(lifecycle, evidence))
+    and @has_advice(update.advice, lifecycle, update.status, now)
     and are_true_milestones(lifecycle, evidence, update.milestones)
     and every state: Text {
       @announced.has(state) or not is_certain(lifecycle, evidence, state)
     }
+}
+
+spec fn Tracker.has_advice(
+  self,
+  advice: Advice,
+  lifecycle: Lifecycle,
+  status: Status,
+  now: Moment,
+) -> Bool {
+  is_answered = status is :conflict(culprits) and @has_answered(culprits)
+  any last_news: Moment {
+    @is_last_news(lifecycle, last_news)
+      and advice.suits(lifecycle, status, last_news, is_answered, now)
+  }
+}
+
+// Whether this is the latest arrival among the notices that can be the newest. If there are none,
+// it has to be when the tracker was made.
+spec fn Tracker.is_last_news(self, lifecycle: Lifecycle, moment: Moment) -> Bool {
+  evidence = @evidence()
+  if every notice: Notice { not can_be_newest(lifecycle, evidence, notice) } {
+    return moment == @created
+  }
+
+  (any notice: Notice {
+    can_be_newest(lifecycle, evidence, notice) and @heard_at(notice) == moment
+  })
+    and every notice: Notice {
+      if can_be_newest(lifecycle, evidence, notice) {
+        @heard_at(notice) is some(since) and since <= moment
+      }
+    }
+}
+
+// Whether it believes an answer that was asked for once all the others of these had arrived.
+spec fn Tracker.has_answered(self, notices: [Notice]) -> Bool {
+  any answer: Notice {
+    @believes(answer)
+      and answer.answers is some(question)
+      and every notice in notices { notice == answer or @had_before(notice, question) }
+  }
+}
+
+spec fn Tracker.had_before(self, notice: Notice, question: Question) -> Bool {
+  @notices.position(notice) is some(at) and at < question.heard
+}
+
+// When a notice that it believes first arrived.
+spec fn Tracker.heard_at(self, notice: Notice) -> Moment? {
+  if @notices.get(notice) is some(:believed(since)) { since } else { none }
+}
+
+// Whether the notice is no answer, or answers a question that this tracker could have made.
+spec fn Tracker.can_take(self, notice: Notice) -> Bool {
+  if notice.answers is some(question) { question.heard <= @notices.size }
+}
+
+// Whether earlier notices have kept their places and times, and any new ones come after them, now.
+spec fn Tracker.remembers(self, before: Tracker, now: Moment) -> Bool {
+  @created == before.created and @notices.size >= before.notices.size and every notice: Notice {
+    (if before.notices.has(notice) {
+      @notices.position(notice) == before.notices.position(notice)
+    } else {
+      if @notices.position(notice) is some(at) { at >= before.notices.size }
+    }) and if @believes(notice) { @heard_at(notice) == (before.heard_at(notice) else now) }
+  }
 }
 
 // Whether it believes just what it did before and these notices, apart from any it had dismissed.
