@@ -1,6 +1,6 @@
 // What has been heard about one object, and what has been announced about it.
 
-part proofs/tracker
+part promises, proofs/tracker
 
 import json { Json }
 import ./advice { Advice, advise, may_rest_in }
@@ -136,7 +136,7 @@ pub fn Tracker.milestones(self, lifecycle: Lifecycle) -> List<Milestone> {
 }
 
 pub fn Tracker.advice(self, lifecycle: Lifecycle, now: Moment) -> Advice {
-  claim @has_advice(result, lifecycle, @status(lifecycle), now)
+  claim if @status(lifecycle) returns status { @has_advice(result, lifecycle, status, now) }
 
   // An object is only left alone if it may rest wherever the notices could have left it.
   claim if result is :no_need {
@@ -178,17 +178,6 @@ fn announce(edit announced: Set<Text>, milestones: [Milestone]) -> List<Mileston
   }
 
   fresh
-}
-
-// Whether the milestones are all different and new, and are just what has been added to the record.
-spec fn announces_once(milestones: [Milestone], before: Set<Text>, after: Set<Text>) -> Bool {
-  (every i, milestone in milestones {
-    not before.has(milestone.state) and every j in 0..i { milestones[j].state != milestone.state }
-  })
-    and every state: Text {
-      after.has(state)
-        == (before.has(state) or any milestone in milestones { milestone.state == state })
-    }
 }
 
 fn Tracker.assess(self, lifecycle: Lifecycle) -> Assessment {
@@ -254,116 +243,4 @@ fn Tracker.has_answer_after(self, notices: [Notice]) -> Bool {
     answer.answers is some(question)
       and notices.all(notice => notice == answer or @arrival(notice) < question.heard)
   })
-}
-
-pub spec fn Tracker.believes(self, notice: Notice) -> Bool {
-  @notices.get(notice) is some(:believed(_))
-}
-
-pub spec fn Tracker.has_dismissed(self, notice: Notice) -> Bool {
-  @notices.get(notice) is some(:dismissed)
-}
-
-// The notices that it believes, each with the number of others that arrived before it.
-spec fn Tracker.evidence(self) -> List<Clue> { evidence_in(@notices) }
-
-spec fn evidence_in(notices: Map<Notice, Standing>) -> List<Clue> {
-  opaque
-
-  claim every clue in result {
-    notices.get(clue.notice) is some(:believed(_)) and clue.arrival == notices.position(clue.notice)
-  }
-
-  claim every notice, standing in notices { standing is :dismissed or has_notice(result, notice) }
-
-  notices.entry_list()
-    .filter(entry => entry.value is :believed(_))
-    .map(entry => Clue { notice: entry.key, arrival: notices.position(entry.key) })
-}
-
-// Whether the update is true of the notices that it believes, and has left nothing unannounced.
-spec fn Tracker.is_reported_by(self, update: Update, lifecycle: Lifecycle, now: Moment) -> Bool {
-  evidence = @evidence()
-  update.status.is_true_of(lifecycle, evidence)
-    and (update.status is :conflict(_)) == (not fit_a_path(lifecycle, evidence))
-    and @has_advice(update.advice, lifecycle, update.status, now)
-    and are_true_milestones(lifecycle, evidence, update.milestones)
-    and every state: Text {
-      @announced.has(state) or not is_certain(lifecycle, evidence, state)
-    }
-}
-
-spec fn Tracker.has_advice(
-  self,
-  advice: Advice,
-  lifecycle: Lifecycle,
-  status: Status,
-  now: Moment,
-) -> Bool {
-  is_answered = status is :conflict(culprits) and @has_answered(culprits)
-  any last_news: Moment {
-    @is_last_news(lifecycle, last_news)
-      and advice.suits(lifecycle, status, last_news, is_answered, now)
-  }
-}
-
-// Whether this is the latest arrival among the notices that can be the newest. If there are none,
-// it has to be when the tracker was made.
-spec fn Tracker.is_last_news(self, lifecycle: Lifecycle, moment: Moment) -> Bool {
-  evidence = @evidence()
-  if every notice: Notice { not can_be_newest(lifecycle, evidence, notice) } {
-    return moment == @created
-  }
-
-  (any notice: Notice {
-    can_be_newest(lifecycle, evidence, notice) and @heard_at(notice) == moment
-  })
-    and every notice: Notice {
-      if can_be_newest(lifecycle, evidence, notice) {
-        @heard_at(notice) is some(since) and since <= moment
-      }
-    }
-}
-
-// Whether it believes an answer that was asked for once all the others of these had arrived.
-spec fn Tracker.has_answered(self, notices: [Notice]) -> Bool {
-  any answer: Notice {
-    @believes(answer)
-      and answer.answers is some(question)
-      and every notice in notices { notice == answer or @had_before(notice, question) }
-  }
-}
-
-spec fn Tracker.had_before(self, notice: Notice, question: Question) -> Bool {
-  @notices.position(notice) is some(at) and at < question.heard
-}
-
-// When a notice that it believes first arrived.
-spec fn Tracker.heard_at(self, notice: Notice) -> Moment? {
-  if @notices.get(notice) is some(:believed(since)) { since } else { none }
-}
-
-// Whether the notice is no answer, or answers a question that this tracker could have made.
-spec fn Tracker.can_take(self, notice: Notice) -> Bool {
-  if notice.answers is some(question) { question.heard <= @notices.size }
-}
-
-// Whether earlier notices have kept their places and times, and any new ones come after them, now.
-spec fn Tracker.remembers(self, before: Tracker, now: Moment) -> Bool {
-  @created == before.created and @notices.size >= before.notices.size and every notice: Notice {
-    (if before.notices.has(notice) {
-      @notices.position(notice) == before.notices.position(notice)
-    } else {
-      if @notices.position(notice) is some(at) { at >= before.notices.size }
-    }) and if @believes(notice) { @heard_at(notice) == (before.heard_at(notice) else now) }
-  }
-}
-
-// Whether it believes just what it did before and these notices, apart from any it had dismissed.
-spec fn Tracker.has_added(self, before: Tracker, notices: [Notice]) -> Bool {
-  every notice: Notice {
-    @has_dismissed(notice) == before.has_dismissed(notice)
-      and @believes(notice)
-        == (before.believes(notice) or (notices.has(notice) and not before.has_dismissed(notice)))
-  }
 }
