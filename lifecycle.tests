@@ -160,6 +160,14 @@ test "a declared patience applies both before the first notice and after it" {
   expect tracker.receive(rules, bare("started"), start + 1h).advice == :wait_until(start + 3h)
 }
 
+test "a patience that outlasts the calendar means waiting, and not an overflow" {
+  rules = jobs(Timing { patience: Duration.from_ms(Int.max_value()) })
+  far = second(500_000_000_000)
+  var tracker = Tracker.new(far)
+  expect tracker.advice(rules, far) is :wait_until(_)
+  expect tracker.receive(rules, bare("started"), far).advice is :wait_until(_)
+}
+
 test "if several notices could be the latest, the wait starts with the last to arrive" {
   var tracker = tracker_after([numbered("started", 2)])
   expect tracker.receive(jobs(), bare("started"), start + 5m).advice == :wait_until(start + 20m)

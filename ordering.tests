@@ -32,6 +32,12 @@ test "times give an order only if they differ by more than the skew" {
   expect orders([notices[0], Notice { state: "b", time: second(1) }]) == []
 }
 
+test "a skew that outlasts the calendar leaves any two times unordered" {
+  far = 500_000_000_000
+  notices = [Notice { state: "a", time: second(-far) }, Notice { state: "b", time: second(far) }]
+  expect orders(notices, clock_skew: Duration.from_ms(Int.max_value())) == []
+}
+
 test "notices with one sequence number have to agree" {
   first = Notice { state: "b", previous: "a", sequence: 1 }
   expect orders([first, Notice { state: "b", sequence: 1 }]) is not none

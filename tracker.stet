@@ -19,6 +19,10 @@ pub type Tracker {
   notices: Map<Notice, Standing>,
   announced: Set<Text>,
 }
+  // No method forgets what was announced, including any that's added later.
+  claim every method {
+    every state in (old self).announced { @announced.has(state) }
+  }
 
 // Save a tracker to keep its promises across restarts.
 pub Tracker is Json { is_saved = true }

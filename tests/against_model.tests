@@ -1,5 +1,6 @@
 // Compares the package with the model, on random lifecycles and notices.
 
+import json
 import lifecycle { Advice, Lifecycle, Milestone, Notice, Question, Status, Timing, Tracker }
 import random { Rng }
 import ./model { World, could_be_latest, histories }
@@ -267,6 +268,31 @@ test "after each call, the advice agrees with the model" (seed: u64) {
         expect tracker.advice(rules, deadline - 1us) == update.advice
         expect tracker.advice(rules, deadline) == :ask_now(:overdue)
       }
+    }
+  }
+}
+
+test "a tracker that's saved after every call reports what one in memory does" (seed: u64) {
+  var rng = random.new(seed)
+  for _ in 0..10 {
+    world = random_world(edit rng)
+    rules = declare(world)
+    var now = start + 1us * rng.below(1 << 51)
+    var kept = Tracker.new(now), saved = json.encode(kept), asked = List<Question>()
+    for drawn in random_notices(edit rng, world) {
+      var restored = json.decode<Tracker>(saved), notice = copy drawn
+      now += 1us * rng.below(600_000_000)
+      expect restored.advice(rules, now) == kept.advice(rules, now)
+      expect restored.question() == kept.question()
+
+      asked.push(kept.question())
+      if rng.below(3) == 0 { notice.answers = pick(edit rng, asked) }
+      expect restored.receive(rules, notice, now) == kept.receive(rules, notice, now)
+      if rng.below(6) == 0 {
+        expect restored.dismiss(rules, notice, now) == kept.dismiss(rules, notice, now)
+      }
+
+      saved = json.encode(restored)
     }
   }
 }
