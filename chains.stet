@@ -142,11 +142,37 @@ fn check_components(edges: [(Int, Int)], labels: [Int], roots: [Int]) -> Bool {
 
   inner = edges.filter(((from, to)) => labels[from] == labels[to])
   flipped = inner.map(((from, to)) => (to, from))
-  from_roots = reached(build(labels.size, inner), proof_only(inner), roots)
-  to_roots = reached(build(labels.size, flipped), proof_only(flipped), roots)
-  if from_roots.has(false) or to_roots.has(false) { return false }
+  if not reach_all(labels.size, inner, roots) or not reach_all(labels.size, flipped, roots) {
+    return false
+  }
 
-  prove every node in 0..labels.size { from_roots[node] and to_roots[node] }
   proof check_is_enough(edges, inner, flipped, labels, roots)
   true
+}
+
+fn reach_all(node_count: Size, edges: [(Int, Int)], roots: [Int]) -> Bool {
+  claim if result {
+    every node in 0..node_count {
+      any root in roots { leads(edges, root, node) }
+    }
+  }
+
+  // Most nodes are at most one edge from a root, and then there's no need to build a graph.
+  var is_near = List.filled(node_count, false)
+  for root in roots {
+    invariant is_near.size == node_count, are_led_to(edges, roots, is_near)
+
+    is_near[root] = true
+  }
+
+  for (from, to) in edges {
+    invariant is_near.size == node_count, are_led_to(edges, roots, is_near)
+
+    prove leads(edges, from, to)
+    if is_near[from] { is_near[to] = true }
+  }
+
+  if not is_near.has(false) { return true }
+  is_reached = reached(build(node_count, edges), proof_only(edges), roots)
+  not is_reached.has(false)
 }

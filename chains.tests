@@ -8,3 +8,7 @@ test "the check rejects a cycle that's split, and nodes that are joined without 
   expect not check_components(lasso, [0, 0, 0], [each(0, 2)])
   expect not check_components(lasso, [0, 0, 0], [0, 2])
 }
+
+test "the check follows a cycle whose edges are listed out of order" {
+  expect check_components([(2, 3), (1, 2), (3, 0), (0, 1)], [0, 0, 0, 0], [each(0..4)])
+}

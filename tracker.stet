@@ -10,7 +10,7 @@ import ./assessment {
 }
 import ./declaration { Lifecycle, Walk }
 import ./history { can_be_newest, can_end_in, fit_a_path, is_certain, is_no_later }
-import ./notice { Clue, Notice, Question, in_standard_order, one_standard_order }
+import ./notice { Clue, Notice, Question, has_no_repeats, in_standard_order, one_standard_order }
 
 // Follows one object. It doesn't hold its lifecycle, so that many trackers can share one.
 pub type Tracker {
@@ -196,8 +196,9 @@ fn Tracker.assess(self, lifecycle: Lifecycle) -> Assessment {
 
 fn Tracker.believed(self) -> List<Notice> {
   claim every notice: Notice { result.has(notice) == @believes(notice) }
+  claim has_no_repeats(result)
 
-  @notices.filter((_, standing) => standing is :believed(_)).keys()
+  @notices.filter_map((notice, standing) => if standing is :believed(_) { notice } else { none })
 }
 
 fn Tracker.clues(self) -> List<Clue> {
@@ -207,6 +208,7 @@ fn Tracker.clues(self) -> List<Clue> {
   }
 
   believed = in_standard_order(@believed())
+  prove has_no_repeats(believed)
   most_heard = believed.filter_map(notice => notice.answers?.heard).max()
     else return without_arrivals(believed)
   believed.map(notice => {

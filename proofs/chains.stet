@@ -81,6 +81,14 @@ spec fn are_components(edges: [(Int, Int)], labels: [Int], count: Int) -> Bool {
   }
 }
 
+spec fn are_led_to(edges: [(Int, Int)], roots: [Int], is_marked: [Bool]) -> Bool {
+  every node, flag in is_marked {
+    if flag {
+      any root in roots { leads(edges, root, node) }
+    }
+  }
+}
+
 proof fn labels_fall(edges: [(Int, Int)], labels: [Int], from: Int, to: Int) {
   require every edge in edges {
     is_inside(edge, labels.size) and labels[edge.0] >= labels[edge.1]
