@@ -4,13 +4,13 @@ part proofs/assessment, proofs/culprits, proofs/latest, proofs/milestones, proof
 
 import ./declaration { Lifecycle, Walk }
 import ./fitting {
-  Layout, Outline, Puzzle, Routes, Step, Terrain, ending_exists, later_step_can_follow,
-  routes_decide, avoids, fits, follows, latest_can_be_last, latest_exists, path_is_admitted, takes,
+  Layout, Outline, Puzzle, Routes, Step, Terrain, avoids, ending_exists, fits, follows,
+  later_step_can_follow, latest_can_be_last, latest_exists, path_is_admitted, routes_decide, takes,
   takes_in_order,
 }
 import ./history {
-  History, are_culprits, can_be_last, can_be_newest, can_end_in, is_ordered, fit_a_path, given_by,
-  is_certain, is_no_later, is_visit, suits_in_pairs,
+  History, are_culprits, can_be_last, can_be_newest, can_end_in, fit_a_path, given_by, is_certain,
+  is_no_later, is_ordered, is_visit, suits_in_pairs,
 }
 import ./inference { forced_states, is_on_every_path, reaches_in_order }
 import ./links { Numbering }
@@ -118,7 +118,6 @@ internal fn assess(lifecycle: Lifecycle, clues: [Clue]) -> Assessment {
   proof newest_give_the_status(lifecycle, clues, found, newest, states)
   milestones = certain_milestones(lifecycle, proof_only(clues), found)
   status: Status = if states is [state] { :known(state) } else { :one_of(states) }
-  prove status.is_true_of(lifecycle, clues)
   Assessment { status, milestones, newest }
 }
 
@@ -141,16 +140,6 @@ fn certain_milestones(
   })
 
   prove milestones.map(milestone => milestone.state) == states
-  prove every state in states { has_state(milestones, state) }
-  prove every milestone in milestones {
-    is_certain(lifecycle, clues, milestone.state)
-      and milestone.is_inferred == every clue in clues { clue.notice.state != milestone.state }
-  }
-
-  prove any walk: Walk {
-    suits_in_pairs(lifecycle, clues, walk.states) and are_in_order(walk.states, milestones)
-  }
-
   milestones
 }
 
@@ -181,13 +170,11 @@ fn culprits(lifecycle: Lifecycle, clues: [Clue]) -> List<Notice> {
 
   // Together, `needed` and the first `suspects` notices always fit no path.
   var needed = List<Clue>(), suspects = clues.size
-  proof search_begins(lifecycle, clues)
   while fit(lifecycle, needed) is not none {
     invariant 0 <= suspects <= clues.size, is_narrowed(lifecycle, clues, suspects, needed)
     invariant are_distinct(needed)
     decreases suspects
 
-    proof trials_are_distinct(lifecycle, clues, suspects, needed)
     found = first_to_clash(lifecycle, clues, suspects, needed)
     proof search_narrows(lifecycle, clues, suspects, needed, found)
     suspects = found
@@ -211,6 +198,8 @@ fn first_to_clash(lifecycle: Lifecycle, clues: [Clue], suspects: Size, needed: [
   var low = 0, high = suspects
   while high - low > 1 {
     invariant 0 <= low < high <= suspects
+
+    // With the needed notices, the first `low` suspects fit a path, and the first `high` don't.
     invariant low == 0 or fit_a_path(lifecycle, clues[..low] + needed)
     invariant high == suspects or not fit_a_path(lifecycle, clues[..high] + needed)
 
@@ -229,24 +218,8 @@ fn newest_notices(lifecycle: Lifecycle, clues: [Clue], found: Ordering) -> List<
   }
 
   closing = closing_steps(lifecycle, found.outline.steps)
-  prove every group in found.endings {
-    every at in group { at < clues.size }
-  }
-
   groups = found.endings.filter(group => group.all(at => closing.has(step_of(clues[at].notice))))
-  prove every group in groups {
-    found.endings.has(group) and all_close(clues, closing, group)
-  }
-
-  prove every group in found.endings {
-    if all_close(clues, closing, group) { groups.has(group) }
-  }
-
   indexes = groups.flat_map(group => group)
-  prove every at in indexes {
-    any group in groups { has_index(group, at) }
-  }
-
   prove every group in groups {
     every at in group { has_index(indexes, at) }
   }
@@ -255,10 +228,6 @@ fn newest_notices(lifecycle: Lifecycle, clues: [Clue], found: Ordering) -> List<
   proof latest_are_newest(lifecycle, clues, found)
   notices = indexes.map(at => clues[at].notice)
   prove every notice in notices { can_be_newest(lifecycle, clues, notice) }
-  prove every at, clue in clues {
-    if has_index(indexes, at) { notices.has(clue.notice) }
-  }
-
   notices
 }
 

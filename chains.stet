@@ -54,9 +54,6 @@ fn reached(built: Graph, edges: ProofOnly<List<(Int, Int)>>, starts: [Int]) -> L
   // allow(slow-guard): checking the starts costs less than the search does.
   found = built.mark_reached(edit is_marked, starts, (_, _) => true)
   spec nodes = found.map(node => Int(node))
-  prove every node, is_reached in is_marked { is_reached == nodes.has(node) }
-  prove is_search(edges, starts, nodes)
-  prove is_closed(edges, is_marked)
   proof search_is_exact(edges, starts, nodes, is_marked)
   is_marked
 }
@@ -89,11 +86,7 @@ internal fn Chains.ties(self) -> List<Tie> {
   (labels, count) = components(@graph, @links.edges)
   has_exit = exits(@links.edges, labels, count)
   var ties = has_exit.map(can_leave => Tie { notices: [], is_ending: not can_leave })
-  for notice in 0..@links.notice_count {
-    invariant are_gathered(ties, labels, has_exit, notice)
-
-    ties[labels[notice]].notices.push(notice)
-  }
+  for notice in 0..@links.notice_count { ties[labels[notice]].notices.push(notice) }
 
   proof ties_are_true(@links, labels, has_exit, ties)
   ties
@@ -107,11 +100,7 @@ fn exits(edges: [(Int, Int)], labels: [Int], count: Size) -> List<Bool> {
   }
 
   var has_exit = List.filled(count, false)
-  for done, (from, to) in edges {
-    invariant every label, flag in has_exit {
-      flag == any at in 0..done { leaves(edges[at], labels, label) }
-    }
-
+  for (from, to) in edges {
     if labels[from] != labels[to] { has_exit[labels[from]] = true }
   }
 
@@ -159,16 +148,11 @@ fn reach_all(node_count: Size, edges: [(Int, Int)], roots: [Int]) -> Bool {
 
   // Most nodes are at most one edge from a root, and then there's no need to build a graph.
   var is_near = List.filled(node_count, false)
-  for root in roots {
-    invariant is_near.size == node_count, are_led_to(edges, roots, is_near)
-
-    is_near[root] = true
-  }
+  for root in roots { is_near[root] = true }
 
   for (from, to) in edges {
     invariant is_near.size == node_count, are_led_to(edges, roots, is_near)
 
-    prove leads(edges, from, to)
     if is_near[from] { is_near[to] = true }
   }
 

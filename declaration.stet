@@ -57,11 +57,7 @@ pub fn Lifecycle.new(
   if starts.is_empty() { fail DeclarationError.no_start }
 
   var successors = Map<Text, List<Text>>()
-  for state in starts {
-    invariant every _, states in successors { states.is_empty() }
-
-    successors[state] = []
-  }
+  for state in starts { successors[state] = [] }
 
   for done, (from, to) in transitions {
     invariant lists_just(successors, transitions[..done])

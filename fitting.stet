@@ -36,8 +36,6 @@ pub fn Routes.new(lifecycle: Lifecycle, steps: [Step], avoided: Text? = none) ->
 
   var onward = Map<Text, Set<Text>>()
   for step in steps {
-    invariant every state, reached in onward { terrain.is_onward_set(state, reached) }
-
     if not onward.has(step.state) {
       onward[step.state] = lifecycle.reached_from(lifecycle.next_states(step.state), avoided)
     }
@@ -93,11 +91,9 @@ pub fn fits(lifecycle: Lifecycle, outline: Outline, avoided: Text? = none) -> Bo
   routes = Routes.new(lifecycle, steps, avoided)
   proof routes_decide(terrain, routes, steps)
 
-  is_admitted = steps.all(step => routes.can_take(lifecycle, step))
+  steps.all(step => routes.can_take(lifecycle, step))
     and steps.all(a => steps.all(b => routes.can_follow(a, b) or routes.can_follow(b, a)))
     and outline.orders.all(((first, second)) => routes.can_follow(steps[first], steps[second]))
-  prove is_admitted == terrain.admits(outline)
-  is_admitted
 }
 
 // Whether the path takes this step at this position.

@@ -79,10 +79,6 @@ fn sample_path(lifecycle: Lifecycle, steps: [Step]) -> List<Text> {
 
   var path = List<Text>()
   for done, group in groups {
-    invariant if every step in steps { is_declared(lifecycle, step) } {
-      is_path_so_far(lifecycle, path)
-    }
-
     invariant every g in 0..done { goes_around(path, groups[g]) }
 
     spec before = path
@@ -120,7 +116,6 @@ fn grouped_by_loop(stops: [Stop]) -> List<List<Stop>> {
     groups.get(stop.states_ahead) is some(group) and group.has(stop)
   }
 
-  prove every stop in stops { sorted.has(stop) }
   groups.values()
 }
 
@@ -134,14 +129,9 @@ fn walk_around(edit path: List<Text>, lifecycle: Lifecycle, group: [Stop]) {
   claim if is_legal { is_path_so_far(lifecycle, path) }
 
   for done, stop in group {
-    invariant start.is_prefix_of(path), if is_legal { is_path_so_far(lifecycle, path) }
     invariant every i in 0..done { takes_from(path, 0, group[i].step) }
 
-    spec before = path
     walk_to(edit path, lifecycle, stop.step)
-    prove every i in 0..done { takes_from(path, 0, group[i].step) } by {
-      longer_takes(before, path, 0, group[i].step)
-    }
   }
 
   spec first_lap = path
@@ -151,16 +141,8 @@ fn walk_around(edit path: List<Text>, lifecycle: Lifecycle, group: [Stop]) {
       group[i].is_entrance or takes_from(path, first_lap.size - 1, group[i].step)
     }
 
-    spec before = path
     if not stop.is_entrance { walk_to(edit path, lifecycle, stop.step) }
-    prove every i in 0..done {
-      group[i].is_entrance or takes_from(path, first_lap.size - 1, group[i].step)
-    } by {
-      longer_takes(before, path, first_lap.size - 1, group[i].step)
-    }
   }
-
-  proof two_laps_go_around(first_lap, path, group)
 }
 
 type Stop {
@@ -190,7 +172,6 @@ fn walk_to(edit path: List<Text>, lifecycle: Lifecycle, step: Step) {
   goal = step.previous else step.state
   origins: List<Text> = if path.pop() is some(last) { [last] } else { lifecycle.starts }
   path.append(shortest_route(lifecycle, origins, goal))
-  prove if is_path_so_far(lifecycle, old path) { lifecycle.is_path(path) }
   if step.previous is not none { path.push(step.state) }
 }
 

@@ -72,21 +72,11 @@ fn ladder_edges(bottom: Size, rungs: [Size], footholds: [Foothold]) -> List<(Int
 
   var edges = List<(Int, Int)>()
   for height, notice in rungs {
-    invariant every edge in edges { is_ladder_edge(edge.0, edge.1, bottom, rungs, footholds) }
-    invariant every lower in 0..height { has_rung(edges, bottom, lower, rungs[lower]) }
-
     edges.push((bottom + height, notice))
     if height > 0 { edges.push((bottom + height - 1, bottom + height)) }
   }
 
-  for done, foothold in footholds {
-    invariant every edge in edges { is_ladder_edge(edge.0, edge.1, bottom, rungs, footholds) }
-    invariant every height, notice in rungs { has_rung(edges, bottom, height, notice) }
-    invariant every at in 0..done {
-      footholds[at].height >= rungs.size
-        or has_edge(edges, footholds[at].notice, bottom + footholds[at].height)
-    }
-
+  for foothold in footholds {
     if foothold.height < rungs.size { edges.push((foothold.notice, bottom + foothold.height)) }
   }
 

@@ -28,7 +28,6 @@ internal fn order(clues: [Clue], clock_skew: Duration) -> Ordering? {
   }
 
   chains = Chains.new(link(clues, clock_skew))
-  prove evidence.is_linked_by(chains.links)
 
   // Notices that are each no later than the other describe the same visit.
   ties = chains.ties()
@@ -36,14 +35,6 @@ internal fn order(clues: [Clue], clock_skew: Duration) -> Ordering? {
   if not ties.all(tie => is_one_visit(clues, tie.notices)) { return none }
   endings = ties.filter(tie => tie.is_ending).map(tie => tie.notices)
   prove evidence.has_endings(endings) by {
-    prove every group in endings {
-      any tie in ties { tie.is_ending and tie.notices == group }
-    }
-
-    prove every tie in ties {
-      if tie.is_ending { endings.has(tie.notices) }
-    }
-
     endings_are_exact(evidence, chains.links, ties, endings)
   }
 
@@ -56,9 +47,6 @@ fn is_one_visit(clues: [Clue], group: [Size]) -> Bool {
   if group.size < 2 { return true }
   steps = Set.of(group.map(at => step_of(clues[at].notice)))
   prove every at in group { steps.has(step_at(clues, at)) }
-  prove every step in steps {
-    any at in group { step == step_at(clues, at) }
-  }
 
   steps.all(a => steps.all(b => a.can_coincide(b)))
 }
@@ -74,11 +62,7 @@ fn outline(clues: [Clue], chains: Chains) -> Outline {
   (steps, groups) = grouped_by_step(clues)
   var orders = List<(Size, Size)>()
   for first, group in groups {
-    invariant every pair in orders { is_order(clues, chains.links, steps, pair.0, pair.1) }
-    invariant every done in 0..first { has_orders_from(clues, chains.links, steps, orders, done) }
-
     is_later = chains.from_any(group)
-    proof search_finds_orders(clues, chains.links, steps, groups, first, is_later)
     for second, others in groups {
       invariant every pair in orders { is_order(clues, chains.links, steps, pair.0, pair.1) }
       invariant every done in 0..first { has_orders_from(clues, chains.links, steps, orders, done) }
@@ -192,14 +176,6 @@ fn add_scale<T: Ordered + Plain>(
 
   prove every mark in rising {
     mark.notice < later.size and later[mark.notice] == mark.value
-  }
-
-  prove every at, value in later {
-    value is none or any mark in rising { mark.notice == at }
-  }
-
-  prove every numbering: Numbering {
-    numbering.climbs(rungs, footholds) == keeps_scale(numbering, earlier, later, precedes)
   }
 
   links.add_ladder(rungs, footholds)

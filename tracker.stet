@@ -176,8 +176,6 @@ fn announce(edit announced: Set<Text>, milestones: [Milestone]) -> List<Mileston
       any at in 0..done { milestones[at] == earlier }
     }
 
-    invariant is_in_order_of(fresh, milestones)
-
     if announced.add(milestone.state) { fresh.push(milestone) }
   }
 
@@ -237,7 +235,6 @@ fn Tracker.advise(self, lifecycle: Lifecycle, assessment: Assessment, now: Momen
   is_answered = assessment.status is :conflict(culprits) and @has_answer_after(culprits)
   last_news = arrivals.max() else @created
   prove every at, notice in assessment.newest { @heard_at(notice) == arrivals[at] }
-  prove @is_last_news(lifecycle, last_news)
   advise(lifecycle, assessment.status, last_news, is_answered, now)
 }
 

@@ -56,7 +56,6 @@ proof fn fitting_ties_agree(lifecycle: Lifecycle, clues: [Clue]) {
     if history.explains(lifecycle, clues) { evidence.ties_agree() }
   } by {
     history_keeps_chains(history, evidence)
-    history_takes_steps(history, lifecycle, clues)
   }
 }
 
@@ -68,18 +67,6 @@ proof fn history_follows(history: History, lifecycle: Lifecycle, clues: [Clue], 
   claim lifecycle.is_path(history.path) and follows(history.path, outline)
 
   history_keeps_chains(history, evidence)
-  history_takes_steps(history, lifecycle, clues)
-  prove every i in 0..clues.size {
-    every j in 0..clues.size {
-      if evidence.orders(i, j) {
-        takes_in_order(history.path, step_at(clues, i), step_at(clues, j))
-      }
-    }
-  }
-
-  prove every pair in outline.orders {
-    takes_in_order(history.path, outline.steps[pair.0], outline.steps[pair.1])
-  }
 }
 
 // Has a step for each notice.
@@ -113,12 +100,6 @@ proof fn ordered_notice_can_follow(
   require 0 <= i < evidence.clues.size, 0 <= j < evidence.clues.size
 
   claim if evidence.orders(i, j) { terrain.can_follow(first, second) }
-
-  if not evidence.orders(i, j) { return }
-  prove evidence.orders_steps(first, second)
-  if outline.steps.find(first) is some(a) and outline.steps.find(second) is some(b) {
-    prove a == b or has_pair(outline.orders, a, b)
-  }
 }
 
 proof fn notices_fit_in_pairs(terrain: Terrain, evidence: Evidence, outline: Outline) {
@@ -130,9 +111,6 @@ proof fn notices_fit_in_pairs(terrain: Terrain, evidence: Evidence, outline: Out
 
   all = puzzle.indexes()
   prove puzzle.is_transitive(all)
-  prove every i in all {
-    outline.steps.has(puzzle.step(i)) and puzzle.is_no_later(i, i)
-  }
 
   prove every i in all {
     every j in all { puzzle.pair_fits(i, j) }
@@ -161,23 +139,7 @@ proof fn layout_explains(terrain: Terrain, clues: [Clue], layout: Layout) {
 
   claim history.explains(terrain.lifecycle, clues) and avoids(history.path, terrain.avoided)
 
-  prove every i, clue in clues { history.shows(clue.notice) } by {
-    prove puzzle.indexes().has(i)
-    prove takes(layout.path, layout.positions[i], step_at(clues, i))
-  }
-
-  prove every i, first in clues {
-    every j, second in clues {
-      if is_no_later(first, second, evidence.clock_skew) {
-        layout.positions[i] <= layout.positions[j]
-      }
-    }
-  } by {
-    prove evidence.orders(i, j)
-    prove puzzle.indexes().has(i), puzzle.indexes().has(j), puzzle.is_no_later(i, j)
-  }
-
-  prove history.keeps_order(clues, evidence.clock_skew)
+  prove every i, clue in clues { history.shows(clue.notice) } by { prove puzzle.indexes().has(i) }
 }
 
 proof fn admitted_notices_have_history(terrain: Terrain, clues: [Clue], outline: Outline) {
@@ -198,7 +160,6 @@ proof fn admitted_notices_have_history(terrain: Terrain, clues: [Clue], outline:
     latest_can_be_last(puzzle, all, last)
   }
 
-  prove any layout: Layout { puzzle.is_solved_by(all, layout) }
   prove every layout: Layout {
     if puzzle.is_solved_by(all, layout) {
       any history: History {

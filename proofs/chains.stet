@@ -21,10 +21,6 @@ proof fn chains_are_routes(links: Links) {
   claim every a in 0..links.notice_count {
     every b in 0..links.notice_count { is_chained(links, a, b) == leads(links.edges, a, b) }
   }
-
-  prove every numbering: Numbering {
-    if numbering.keeps(links.edges) { links.allow(numbering) }
-  }
 }
 
 // Whether each node that was found is a start, or has an edge from one that was found earlier.
@@ -143,11 +139,6 @@ proof fn flipped_leads_back(edges: [(Int, Int)], flipped: [(Int, Int)], from: In
   }
 }
 
-proof fn more_edges_lead(edges: [(Int, Int)], fewer: [(Int, Int)], from: Int, to: Int) {
-  require every edge in fewer { edges.has(edge) }, leads(fewer, from, to)
-  claim leads(edges, from, to)
-}
-
 proof fn check_is_enough(
   edges: [(Int, Int)],
   inner: [(Int, Int)],
@@ -182,7 +173,6 @@ proof fn check_is_enough(
   } by {
     own_root_leads(inner, labels, roots, node)
     own_root_leads(flipped, labels, roots, node)
-    more_edges_lead(edges, inner, roots[label], node)
     flipped_leads_back(edges, flipped, node, roots[label])
   }
 
@@ -206,16 +196,10 @@ proof fn exit_leads_to_a_notice(links: Links, labels: [Int], count: Int, a: Int,
   require 0 <= a < links.notice_count, links.edges.has(edge), leaves(edge, labels, labels[a])
   claim any b in 0..links.notice_count { leads(links.edges, a, b) and not leads(links.edges, b, a) }
 
-  prove leads(links.edges, a, edge.0)
   prove leads(links.edges, a, edge.1)
-  prove not leads(links.edges, edge.1, a)
 
   if edge.1 < links.notice_count { return }
   prove has_edge_to_notice(links.edges, edge.1, links.notice_count)
-  if links.edges.first_where(next => next.0 == edge.1 and next.1 < links.notice_count)
-      is some(onward) {
-    prove leads(links.edges, a, onward.1) and not leads(links.edges, onward.1, a)
-  }
 }
 
 proof fn no_exit_leads_nowhere(edges: [(Int, Int)], labels: [Int], a: Int, b: Int) {

@@ -49,26 +49,6 @@ internal proof fn connections_join(
     }
   } by {
     routes_join(lifecycle, first.states, second.states, avoided)
-    route = first.states + second.states[1..]
-    route_connects(lifecycle, route, avoided, 0, route.size - 1)
-  }
-}
-
-// Once a route is among some closed states, it stays there.
-proof fn route_stays_inside(
-  lifecycle: Lifecycle,
-  states: Set<Text>,
-  avoided: Text?,
-  route: [Text],
-  at: Int,
-) {
-  require lifecycle.is_route(route, avoided), lifecycle.is_closed(states, avoided)
-  require 0 <= at < route.size, states.has(route[0])
-  claim states.has(route[at])
-  decreases at
-
-  if at > 0 {
-    route_stays_inside(lifecycle, states, avoided, route, at - 1)
   }
 }
 
@@ -122,13 +102,5 @@ proof fn search_is_exact(
     any from in origins { lifecycle.connects(from, to, avoided) }
   } by {
     found_is_connected(lifecycle, origins, avoided, reached.keys(), at)
-  }
-
-  prove every walk: Walk {
-    if lifecycle.is_route(walk.states, avoided) and origins.has(walk.states[0]) {
-      reached.has(walk.states[walk.states.size - 1])
-    }
-  } by {
-    route_stays_inside(lifecycle, reached, avoided, walk.states, walk.states.size - 1)
   }
 }

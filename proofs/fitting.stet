@@ -137,18 +137,13 @@ proof fn can_take_is_exact(terrain: Terrain, routes: Routes, step: Step) {
     }
   } by {
     last = walk.states.size - 1
-    route_connects(terrain.lifecycle, walk.states, terrain.avoided, 0, last)
     if last > 0 {
       route_connects(terrain.lifecycle, walk.states, terrain.avoided, 0, last - 1)
     }
   }
 
   if routes.can_take(terrain.lifecycle, step) {
-    prove step.state != terrain.avoided
     goal = step.previous else step.state
-    prove any start in terrain.lifecycle.starts {
-      terrain.lifecycle.connects(start, goal, terrain.avoided)
-    }
 
     prove every walk: Walk {
       if terrain.is_path(walk.states) and walk.states[walk.states.size - 1] == goal {
@@ -174,8 +169,6 @@ proof fn way_is_found(terrain: Terrain, from: Text, onward: Set<Text>, step: Ste
     if terrain.is_way(walk.states, from, step) { is_in_reach(from, onward, step) }
   } by {
     last = walk.states.size - 1
-    prove terrain.lifecycle.has_transition(from, walk.states[1])
-    prove terrain.lifecycle.next_states(from).has(walk.states[1])
     route_connects(terrain.lifecycle, walk.states, terrain.avoided, 1, last)
     if last > 1 {
       route_connects(terrain.lifecycle, walk.states, terrain.avoided, 1, last - 1)
@@ -188,21 +181,12 @@ proof fn found_way_exists(terrain: Terrain, from: Text, onward: Set<Text>, step:
   require from != terrain.avoided, terrain.can_take(step)
   claim terrain.leads_to(from, step)
 
-  prove step.state != terrain.avoided
-  prove if step.previous is some(previous) {
-    terrain.lifecycle.has_transition(previous, step.state)
-  }
-
   if step.previous == from {
     route_leads_to(terrain, [from, step.state], 0, 1, step)
     return
   }
 
   goal = step.previous else step.state
-  prove any next in terrain.lifecycle.next_states(from) {
-    terrain.lifecycle.has_transition(from, next)
-      and terrain.lifecycle.connects(next, goal, terrain.avoided)
-  }
 
   prove every walk: Walk {
     if terrain.is_route(walk.states)
@@ -212,7 +196,6 @@ proof fn found_way_exists(terrain: Terrain, from: Text, onward: Set<Text>, step:
     }
   } by {
     to_goal = [from] + walk.states
-    prove terrain.is_route(to_goal)
     route = if step.previous is none { to_goal } else { to_goal + [step.state] }
     route_leads_to(terrain, route, 0, route.size - 1, step)
   }

@@ -17,11 +17,6 @@ spec fn takes_from(path: [Text], from: Int, step: Step) -> Bool {
   any at in from..path.size { takes(path, at, step) }
 }
 
-proof fn longer_takes(path: [Text], longer: [Text], from: Int, step: Step) {
-  require path.is_prefix_of(longer), takes_from(path, from, step)
-  claim takes_from(longer, from, step)
-}
-
 spec fn goes_around(path: [Text], group: [Stop]) -> Bool {
   opaque
 
@@ -31,50 +26,9 @@ spec fn goes_around(path: [Text], group: [Stop]) -> Bool {
   }
 }
 
-proof fn longer_keeps_order(path: [Text], longer: [Text], first: Step, second: Step) {
-  require path.is_prefix_of(longer), takes_in_order(path, first, second)
-  claim takes_in_order(longer, first, second)
-}
-
 proof fn longer_goes_around(path: [Text], longer: [Text], group: [Stop]) {
   require path.is_prefix_of(longer), goes_around(path, group)
   claim goes_around(longer, group)
-
-  prove every a in group { takes_from(longer, 0, a.step) } by {
-    longer_takes(path, longer, 0, a.step)
-  }
-
-  prove every a in group {
-    every b in group { b.is_entrance or takes_in_order(longer, a.step, b.step) }
-  } by {
-    longer_keeps_order(path, longer, a.step, b.step)
-  }
-}
-
-proof fn second_lap_is_later(first_lap: [Text], path: [Text], first: Step, second: Step) {
-  require first_lap.is_prefix_of(path),
-    takes_from(first_lap, 0, first),
-    takes_from(path, first_lap.size - 1, second)
-  claim takes_in_order(path, first, second)
-}
-
-proof fn two_laps_go_around(first_lap: [Text], path: [Text], group: [Stop]) {
-  require first_lap.is_prefix_of(path), every stop in group { takes_from(first_lap, 0, stop.step) }
-  require every stop in group {
-    stop.is_entrance or takes_from(path, first_lap.size - 1, stop.step)
-  }
-
-  claim goes_around(path, group)
-
-  prove every a in group { takes_from(path, 0, a.step) } by {
-    longer_takes(first_lap, path, 0, a.step)
-  }
-
-  prove every a in group {
-    every b in group { b.is_entrance or takes_in_order(path, a.step, b.step) }
-  } by {
-    second_lap_is_later(first_lap, path, a.step, b.step)
-  }
 }
 
 spec fn can_be_repeated(lifecycle: Lifecycle, step: Step) -> Bool {
@@ -103,11 +57,7 @@ proof fn one_loop_is_one_group(lifecycle: Lifecycle, a: Stop, b: Stop) {
   prove every to: Text {
     lifecycle.connects(first, to, none) == lifecycle.connects(second, to, none)
   } by {
-    if lifecycle.connects(first, to, none) {
-      connections_join(lifecycle, second, first, to, none)
-    } else {
-      connections_join(lifecycle, first, second, to, none)
-    }
+    if lifecycle.connects(first, to, none) { connections_join(lifecycle, second, first, to, none) }
   }
 
   prove every one: Set<Text> {
@@ -116,8 +66,6 @@ proof fn one_loop_is_one_group(lifecycle: Lifecycle, a: Stop, b: Stop) {
         one.size == other.size
       }
     }
-  } by {
-    prove one == other
   }
 }
 
@@ -154,10 +102,6 @@ proof fn groups_make_a_tour(
 
   claim is_tour(lifecycle, path, steps)
 
-  prove every i, a in steps { takes_from(path, 0, a) } by {
-    prove any group in groups { group.has(stops[i]) }
-  }
-
   prove every i, a in steps {
     every j, b in steps {
       if share_a_loop(lifecycle, a, b) and can_be_repeated(lifecycle, b) {
@@ -166,7 +110,6 @@ proof fn groups_make_a_tour(
     }
   } by {
     one_loop_is_one_group(lifecycle, stops[i], stops[j])
-    prove any group in groups { group.has(stops[i]) and group.has(stops[j]) }
   }
 }
 
@@ -190,12 +133,9 @@ proof fn tour_keeps_order(lifecycle: Lifecycle, path: [Text], a: Step, b: Step) 
         and lifecycle.connects(a.state, b.previous else b.state, none)
     }
   } by {
-    route_connects(lifecycle, walk.states, none, 0, walk.states.size - 1)
     route_connects(lifecycle, walk.states, none, 0, walk.states.size - 2)
   }
 
-  prove lifecycle.connects(a.state, b.state, none),
-    lifecycle.connects(a.state, b.previous else b.state, none)
   prove every i in 0..path.size {
     every j in 0..i {
       if takes(path, i, a) and takes(path, j, b) { takes_in_order(path, a, b) }
@@ -218,9 +158,6 @@ proof fn tour_follows(lifecycle: Lifecycle, outline: Outline, path: [Text]) {
 
   claim lifecycle.is_path(path) and follows(path, outline)
 
-  prove every step in steps { is_declared(lifecycle, step) and takes_from(path, 0, step) }
-  prove takes_from(path, 0, steps[0])
-  prove lifecycle.is_path(path)
   prove every pair in outline.orders { takes_in_order(path, steps[pair.0], steps[pair.1]) } by {
     tour_keeps_order(lifecycle, path, steps[pair.0], steps[pair.1])
   }

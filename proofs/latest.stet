@@ -79,12 +79,6 @@ proof fn closing_groups_are_latest(
       last < clues.size and all_close(clues, closing, group) == is_latest(lifecycle, clues, last)
     }
   }
-
-  prove every last in 0..clues.size {
-    if is_latest(lifecycle, clues, last) {
-      any group in found.endings { has_index(group, last) }
-    }
-  }
 }
 
 proof fn latest_is_last(lifecycle: Lifecycle, clues: [Clue], found: Ordering, last: Int) {
@@ -103,8 +97,6 @@ proof fn latest_is_last(lifecycle: Lifecycle, clues: [Clue], found: Ordering, la
     }
   } by {
     layout_explains(terrain, clues, layout)
-    history = history_of(layout.path, clues, layout.positions)
-    prove history.position(clues[last].notice) == history.path.size - 1
   }
 }
 
@@ -118,8 +110,6 @@ proof fn last_ending_is_latest(history: History, lifecycle: Lifecycle, clues: [C
 
   terrain = Terrain { lifecycle, avoided: none }
   history_keeps_chains(history, evidence)
-  history_takes_steps(history, lifecycle, clues)
-  prove terrain.is_route(history.path)
   prove every k in 0..clues.size {
     every i in 0..clues.size {
       if evidence.orders(last, k) { terrain.can_follow(step_at(clues, i), step_at(clues, k)) }
@@ -171,12 +161,10 @@ proof fn latest_are_newest(lifecycle: Lifecycle, clues: [Clue], found: Ordering)
           == is_ordered(clues, evidence.clock_skew, clue.notice, other.notice)
     } by {
       orders_agree(evidence, at, last)
-      orders_agree(evidence, last, at)
     }
 
     if is_latest(lifecycle, clues, last) { latest_is_last(lifecycle, clues, found, last) }
     if can_be_newest(lifecycle, clues, clue.notice) {
-      prove evidence.is_ending(last)
       prove every history: History {
         if history.explains(lifecycle, clues)
             and history.position(clue.notice) == history.path.size - 1 {
@@ -213,7 +201,6 @@ proof fn last_has_a_latest(
     history_keeps_chains(history, evidence)
     history_takes_steps(history, lifecycle, clues)
     latest_in_puzzle(lifecycle, clues, last)
-    prove history.position(clues[last].notice) == history.path.size - 1
     last_ending_is_latest(history, lifecycle, clues, last)
   }
 }
@@ -254,10 +241,6 @@ proof fn newest_give_the_status(
     }
   } by {
     last_has_a_latest(history, lifecycle, clues, found, at)
-  }
-
-  prove every clue in clues {
-    if can_be_last(lifecycle, clues, clue.notice) { states.has(clue.notice.state) }
   }
 
   puzzle = whole_puzzle(lifecycle, clues)

@@ -63,12 +63,7 @@ proof fn rung_is_no_later(
   claim full.at(bottom + low) <= full.at(rungs[high])
   decreases high - low
 
-  prove has_rung(edges, bottom, high, rungs[high])
-
-  if low < high {
-    prove has_rung(edges, bottom, low + 1, rungs[low + 1])
-    rung_is_no_later(full, edges, bottom, rungs, low + 1, high)
-  }
+  if low < high { rung_is_no_later(full, edges, bottom, rungs, low + 1, high) }
 }
 
 // The number to give a rung: the least among the notices from there up.

@@ -20,8 +20,6 @@ proof fn forced_state_is_certain(
       if history.explains(lifecycle, clues) { history.path.has(state) }
     } by {
       history_follows(history, lifecycle, clues, outline)
-      walk = Walk { states: history.path }
-      prove lifecycle.is_path(walk.states) and follows(walk.states, outline)
     }
   }
 
@@ -51,16 +49,6 @@ proof fn follower_suits_in_pairs(
 
   claim suits_in_pairs(lifecycle, clues, path)
 
-  prove every i, clue in clues {
-    every at in 0..path.size {
-      is_visit(path, at, clue.notice) == takes(path, at, step_at(clues, i))
-    }
-  }
-
-  prove every i in 0..clues.size {
-    any at in 0..path.size { takes(path, at, step_at(clues, i)) }
-  }
-
   prove every i, first in clues {
     every j, second in clues {
       if is_no_later(first, second, evidence.clock_skew) {
@@ -69,7 +57,6 @@ proof fn follower_suits_in_pairs(
     }
   } by {
     prove evidence.orders(i, j)
-    prove evidence.orders_steps(step_at(clues, i), step_at(clues, j))
     if outline.steps.find(step_at(clues, i)) is some(a)
         and outline.steps.find(step_at(clues, j)) is some(b) {
       prove a == b or has_pair(outline.orders, a, b)
@@ -82,7 +69,7 @@ proof fn forced_states_are_certain(lifecycle: Lifecycle, clues: [Clue], found: O
 
   require are_distinct(clues), clues.size > 0, is_fitted(lifecycle, clues, found)
 
-  claim outline.steps.size > 0 by { prove outline.steps.has(step_at(clues, 0)) }
+  claim outline.steps.size > 0
   claim every state: Text {
     is_on_every_path(lifecycle, outline, state) == is_certain(lifecycle, clues, state)
   } by {
@@ -92,8 +79,6 @@ proof fn forced_states_are_certain(lifecycle: Lifecycle, clues: [Clue], found: O
   claim every state: Text {
     (any step in outline.steps { step.state == state })
       == any clue in clues { clue.notice.state == state }
-  } by {
-    prove every i, clue in clues { outline.steps.has(step_at(clues, i)) }
   }
 
   claim every walk: Walk {

@@ -132,10 +132,6 @@ proof fn endings_are_exact(evidence: Evidence, links: Links, ties: [Tie], ending
   }
 
   claim evidence.has_endings(endings)
-
-  prove every tie in ties {
-    every last in tie.notices { tie.is_ending == evidence.is_ending(last) }
-  }
 }
 
 spec fn are_grouped(clues: [Clue], steps: [Step], groups: [List<Int>]) -> Bool {
@@ -173,23 +169,5 @@ spec fn has_orders_from(
     second == first
       or has_pair(orders, first, second)
       or not is_order(clues, links, steps, first, second)
-  }
-}
-
-proof fn search_finds_orders(
-  clues: [Clue],
-  links: Links,
-  steps: [Step],
-  groups: [List<Int>],
-  first: Int,
-  is_later: [Bool],
-) {
-  require are_grouped(clues, steps, groups), 0 <= first < groups.size, is_later.size >= clues.size
-  require every later in 0..clues.size {
-    is_later[later] == any notice in groups[first] { is_chained(links, notice, later) }
-  }
-
-  claim every second, others in groups {
-    is_order(clues, links, steps, first, second) == any at in others { is_later[at] }
   }
 }

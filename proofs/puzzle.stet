@@ -86,8 +86,6 @@ proof fn ways_join(terrain: Terrain, from: Text, via: Step, to: Step) {
     }
   } by {
     routes_join(terrain.lifecycle, first.states, second.states, terrain.avoided)
-    route = first.states + second.states[1..]
-    route_leads_to(terrain, route, 0, route.size - 1, to)
   }
 }
 
@@ -101,9 +99,6 @@ proof fn predecessors_nest(terrain: Terrain, a: Step, b: Step, c: Step, d: Step)
   prove terrain.leads_to(a.state, b) and terrain.leads_to(c.state, d)
 
   ways_join(terrain, b.state, c, d)
-  ways_join(terrain, b.state, d, a)
-  ways_join(terrain, d.state, a, b)
-  ways_join(terrain, d.state, b, c)
 }
 
 // Whether every step that can follow this one can follow them all.
@@ -121,10 +116,7 @@ proof fn furthest_exists(puzzle: Puzzle, among: [Int], count: Int) {
   decreases count
 
   next = among[count - 1]
-  if count == 1 {
-    prove puzzle.is_furthest(among, next, among[..count])
-    return
-  }
+  if count == 1 { return }
 
   furthest_exists(puzzle, among, count - 1)
   if among.first_where(i => puzzle.is_furthest(among, i, among[..count - 1])) is some(top) {
@@ -133,7 +125,6 @@ proof fn furthest_exists(puzzle: Puzzle, among: [Int], count: Int) {
       prove every k in among {
         if not puzzle.can_follow(top, k) { not puzzle.can_follow(next, k) }
       } by {
-        prove puzzle.pair_fits(k, top), puzzle.pair_fits(passed, next), puzzle.pair_fits(k, passed)
         predecessors_nest(
           puzzle.terrain,
           puzzle.step(k),
@@ -144,8 +135,6 @@ proof fn furthest_exists(puzzle: Puzzle, among: [Int], count: Int) {
       }
 
       prove puzzle.is_furthest(among, next, among[..count])
-    } else {
-      prove puzzle.is_furthest(among, top, among[..count])
     }
   }
 }
@@ -162,14 +151,12 @@ internal proof fn ending_exists(puzzle: Puzzle, among: [Int], from: Int, count: 
 
   if count == 0 { return }
   ending_exists(puzzle, among, from, count - 1)
+
+  // The ending so far still is one, unless it's no later than the next step, which then takes over.
   next = among[count - 1]
   if among.first_where(i => puzzle.is_no_later(from, i) and puzzle.is_ending(among[..count - 1], i))
       is some(last) {
-    if puzzle.is_no_later(last, next) {
-      prove puzzle.is_no_later(from, next) and puzzle.is_ending(among[..count], next)
-    } else {
-      prove puzzle.is_ending(among[..count], last)
-    }
+    prove puzzle.is_ending(among[..count], if puzzle.is_no_later(last, next) { next } else { last })
   }
 }
 
@@ -235,20 +222,9 @@ proof fn only_visit_is_last(puzzle: Puzzle, among: [Int], once: Int, group: [Int
   }
 
   prove every k in group { puzzle.step(main).can_coincide(puzzle.step(k)) } by {
-    prove puzzle.step(k).can_coincide(puzzle.step(once)),
-      puzzle.step(main).can_coincide(puzzle.step(once))
-    prove puzzle.pair_fits(main, k)
     if puzzle.step(once).previous is none {
       prove not puzzle.leads_to(once, k), not puzzle.leads_to(once, main)
     }
-  }
-
-  prove every i in among {
-    every k in group {
-      group.has(i) or (puzzle.leads_to(i, k) and not puzzle.is_no_later(k, i))
-    }
-  } by {
-    prove puzzle.pair_fits(k, i), not puzzle.can_follow(k, i)
   }
 }
 
@@ -347,10 +323,8 @@ proof fn last_visit_exists(puzzle: Puzzle, among: [Int], last: Int) {
     prove puzzle.is_no_later(k, main), puzzle.is_no_later(main, k), puzzle.pair_fits(main, k)
   }
 
-  prove puzzle.step(main).state == puzzle.step(last).state
   prove every i in among { puzzle.can_follow(i, main) }
   if puzzle.leads_to(last, main) {
-    prove group == tied
     prove every i in among { puzzle.leads_to(i, main) }
     prove every i in among {
       every k in tied {
@@ -358,7 +332,6 @@ proof fn last_visit_exists(puzzle: Puzzle, among: [Int], last: Int) {
       }
     }
   } else {
-    prove group == among.filter(k => puzzle.step(k).state == puzzle.step(last).state)
     only_visit_is_last(puzzle, among, main, group)
   }
 }
@@ -434,9 +407,6 @@ proof fn outline_fits_in_pairs(terrain: Terrain, steps: [Step], firsts: [Step], 
       puzzle.is_no_later(i, j) == (i == j or (i >= steps.size and j == i + firsts.size))
     }
   }
-
-  prove every i in all { steps.has(puzzle.step(i)) }
-  prove puzzle.is_transitive(all)
 }
 
 proof fn admitted_outline_has_path(terrain: Terrain, outline: Outline) {
@@ -471,8 +441,6 @@ proof fn admitted_outline_has_path(terrain: Terrain, outline: Outline) {
       i = steps.size + at
       j = i + firsts.size
       prove all.has(i), all.has(j), puzzle.is_no_later(i, j)
-      prove takes(layout.path, layout.positions[i], steps[pair.0]),
-        takes(layout.path, layout.positions[j], steps[pair.1])
     }
 
     walk = Walk { states: layout.path }

@@ -37,10 +37,7 @@ proof fn same_histories(lifecycle: Lifecycle, a: [Clue], b: [Clue]) {
   require say_the_same(lifecycle, a, b)
 
   claim every notice: Notice { has_notice(a, notice) == has_notice(b, notice) }
-  claim a.is_empty() == b.is_empty() by {
-    if a.size > 0 { prove has_notice(b, a[0].notice) }
-    if b.size > 0 { prove has_notice(a, b[0].notice) }
-  }
+  claim a.is_empty() == b.is_empty()
 
   claim every history: History { history.keeps_order(a, skew) == history.keeps_order(b, skew) }
   claim every history: History {
@@ -60,7 +57,6 @@ proof fn same_parts_fit(lifecycle: Lifecycle, a: [Clue], b: [Clue], notices: [No
   claim fit_a_path(lifecycle, given_by(a, notices)) == fit_a_path(lifecycle, given_by(b, notices))
 
   part_is_covered(a, b, lifecycle.timing.clock_skew, notices)
-  part_is_covered(b, a, lifecycle.timing.clock_skew, notices)
   same_histories(lifecycle, given_by(a, notices), given_by(b, notices))
 }
 
@@ -78,11 +74,6 @@ proof fn same_last(lifecycle: Lifecycle, a: [Clue], b: [Clue]) {
   }
 
   same_histories(lifecycle, a, b)
-  prove every clue in a { has_notice(b, clue.notice) }
-  prove every clue in b { has_notice(a, clue.notice) }
-  prove every notice: Notice {
-    can_be_last(lifecycle, a, notice) == can_be_last(lifecycle, b, notice)
-  }
 
   prove every first: Notice {
     every second: Notice {
@@ -96,17 +87,7 @@ proof fn same_status(lifecycle: Lifecycle, a: [Clue], b: [Clue], status: Status)
   claim status.is_true_of(lifecycle, b)
 
   same_histories(lifecycle, a, b)
-  same_last(lifecycle, a, b)
-  if status is :conflict(notices) {
-    same_parts_fit(lifecycle, a, b, notices)
-    prove every spared in notices {
-      fit_a_path(lifecycle, given_by(b, notices.filter(notice => notice != spared)))
-    } by {
-      same_parts_fit(lifecycle, a, b, notices.filter(notice => notice != spared))
-    }
-
-    prove are_culprits(lifecycle, b, notices)
-  }
+  if status is :conflict(notices) { same_parts_fit(lifecycle, a, b, notices) }
 }
 
 proof fn covered_clues_suit(lifecycle: Lifecycle, a: [Clue], b: [Clue], path: [Text]) {
@@ -126,17 +107,10 @@ internal proof fn same_assessment(
   same_histories(lifecycle, a, b)
   same_last(lifecycle, a, b)
   same_status(lifecycle, a, b, assessment.status)
-  prove every state: Text {
-    is_certain(lifecycle, a, state) == is_certain(lifecycle, b, state)
-  }
 
   prove every walk: Walk {
     if suits_in_pairs(lifecycle, a, walk.states) { suits_in_pairs(lifecycle, b, walk.states) }
   } by {
     covered_clues_suit(lifecycle, a, b, walk.states)
   }
-
-  prove every clue in a { has_notice(b, clue.notice) }
-  prove every clue in b { has_notice(a, clue.notice) }
-  prove are_true_milestones(lifecycle, b, assessment.milestones)
 }

@@ -42,26 +42,6 @@ spec fn Tracker.has_clues(self, clues: [Clue]) -> Bool {
 proof fn clues_say_the_same(tracker: Tracker, lifecycle: Lifecycle, clues: [Clue]) {
   require tracker.has_clues(clues)
   claim say_the_same(lifecycle, clues, tracker.evidence())
-
-  (full, skew) = (tracker.evidence(), lifecycle.timing.clock_skew)
-  prove every clue in full { has_notice(clues, clue.notice) }
-  prove every clue in clues {
-    tracker.believes(clue.notice) and has_notice(full, clue.notice)
-  }
-
-  prove every a in clues {
-    every b in clues {
-      every c in full {
-        every d in full {
-          if a.notice == c.notice and b.notice == d.notice {
-            is_no_later(a, b, skew) == is_no_later(c, d, skew)
-          }
-        }
-      }
-    }
-  }
-
-  prove covers(clues, full, skew)
 }
 
 spec fn is_in_order_of(few: [Milestone], all: [Milestone]) -> Bool {
@@ -87,6 +67,4 @@ proof fn fewer_milestones_are_true(
   prove every walk: Walk {
     if are_in_order(walk.states, all) { are_in_order(walk.states, fewer) }
   }
-
-  if fewer.size > 0 { prove all.has(fewer[0]) }
 }
