@@ -81,26 +81,63 @@ The package reads no clock and does no input or output. A Tracker is plain data,
 crashes, save the tracker in the same transaction as what you do about it.
 
 A tracker keeps every distinct notice and answer, and each call fits them all again. A call takes
-under a millisecond with 1,000 notices, and about 0.1 s with 100,000, or 0.5 s if they conflict. So
+under a millisecond with 1,000 notices, and about 0.2 s with 100,000, or 1 s if they conflict. So
 pass a backlog to `receive_all`.
 
 ## What's proved
-These hold for every call that returns.
-- A tracker never announces the same milestone twice.
+These hold for every call that returns, with any lifecycle and any number of notices. "The notices"
+are those that you gave the tracker and haven't dismissed. They *fit* a legal path, of any length, if
+each can be put at a visit that it describes, in an order that their evidence allows. history.stet
+and promises.stet define these terms.
+
+**The status**
+- It's a conflict if the notices fit no path, and only then. The ones that it names are among yours,
+  fit no path together, and would without any one of them.
+- Otherwise it has just the states that a fitting path can be in at the last of its notices. So
+  `known` is the only state possible, and `one_of` has none too many or too few.
 - Two trackers that have received the same notices and dismissed the same ones give the same `status`
   and `milestones`, whatever the order and the repeats. This leaves out answers to questions, whose
   meaning depends on what had arrived.
-- A notice that isn't an answer is never refused, and a refused call changes nothing.
-- Given the steps and the orders that were read from the notices, the search infers a state only if
-  every legal path that has them passes through it, however long the path. It never rejects them if
-  there's such a path. Reading them from the notices, and putting the search's answers in an Update,
-  are only tested.
-- Given a status, the advice is `no_need` only in a final or resting state. It's never to wait when
-  the status is ambiguous or a conflict, or to wait for a moment that has passed.
+
+**The milestones**
+- Each one in an update is on every path that fits the notices at that time. There are none during
+  a conflict, or without notices.
+- Otherwise, once a call has returned an update, every state that's on all of those paths has been
+  announced. `milestones` returns just those states.
+- A tracker never announces the same one twice.
+- One is marked as inferred just when no notice is of its state.
+- They come in the order that some legal path first reaches them. That path has every notice, and
+  keeps each order that the evidence gives between two of them. That one path can keep all those
+  orders at once, and reach the milestones in this order too, is only tested.
+
+**The advice**
+- It's `no_need` just when the status is a known state that's final or resting.
+- In any other known state, it's to wait until the deadline, and from then on to ask. The deadline is
+  that state's patience after the last arrival of a notice that could be the latest. A repeat doesn't
+  count as an arrival. With no notices, it's `patience` after the tracker was made.
+- If the status is ambiguous or a conflict, it's to ask now. The one exception is `needs_review`,
+  which you get just when an answer that isn't dismissed was asked for after all the conflict's
+  other notices had arrived.
+
+**What goes in**
+- A lifecycle has just the starts, the transitions and the timing that you declared.
+- A question comes after just the notices that the tracker had when it was made.
+- A call is refused only for an answer whose question counts more notices than the tracker has, and a
+  refused call changes nothing.
+
+The proofs rely on the claims of Stet's own libraries. They don't show that a call ends, or that it
+never panics.
+
+## What's checked on every call
+The `graph` library's search for cycles, which finds the notices that are tied to one visit, has no
+proof. So a proved check goes over its answer, and the call would panic if that were wrong.
 
 ## What's only tested
-A model that follows every path (tests/model.tests) is compared with the package on random
-lifecycles and notices. That checks that the status is exact, that no forced step is missed, that
-notices which fit no path are a conflict and the right ones are named, and that answers and
-dismissals work. The deadlines, the order of the milestones, the declaration's errors and saving are
-tested by examples.
+- A model that follows every path (tests/model.tests) is compared with the package on random
+  lifecycles of up to nine states, with up to six notices. That covers the status, the milestones
+  and their order, the advice, answers and dismissals. It shares no code with the claims, so it's
+  also a check on what they say.
+- That calls return, and how long they take. test/large.stet runs 100,000 notices, and 200 states.
+- That a tracker carries on as before when it has been saved and read back. The proofs are about
+  one tracker in memory.
+- Which declarations `Lifecycle.new` accepts, the errors that it gives, and how values print.
