@@ -1,4 +1,5 @@
 import json
+import tasks
 import ./samples { jobs, second }
 
 const start = Moment.epoch()
@@ -85,6 +86,16 @@ test "a conflict names only the notices that clash" {
   notices = [timed("queued", 1), timed("finished", 3), bare("paused"), timed("started", 4)]
   expect status_after(notices) == :conflict([notices[1], notices[3]])
   expect status_after([bare("queued"), bare("exploded")]) == :conflict([bare("exploded")])
+}
+
+test "thousands of different undeclared states are a conflict, and don't use up the memory" {
+  notices = List.filled_by(4_000, at => numbered("started ({at} rows)", at))
+  status = tasks.isolated(limits: tasks.Limits { memory: 16 << 20 }, () => {
+    var tracker = Tracker.new(start)
+    tracker.receive_all(jobs(), notices, start).status
+  })
+
+  expect status == :conflict([notices[0]])
 }
 
 test "dismissing a notice ends its conflict, and releases the milestones that it held up" {
