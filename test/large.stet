@@ -2,6 +2,7 @@
 
 import lifecycle { Lifecycle, Notice, Tracker }
 import random
+import tasks
 
 const start = Moment.epoch()
 
@@ -44,6 +45,18 @@ fn with_a_conflict() -> Bool {
   status is :conflict(culprits) and culprits.size == 2 and culprits.has(false_notice)
 }
 
+// No two have the same state. The limits are far above what it takes, and far below what it would
+// take to compare every two of them.
+fn all_undeclared() -> Bool {
+  notices = List.filled_by(100_000, at => Notice { state: "started ({at} rows)", sequence: at })
+  status = tasks.isolated(limits: tasks.Limits { cpu: :total(10s), memory: 400 << 20 }, () => {
+    var tracker = Tracker.new(start)
+    tracker.receive_all(jobs(), notices, start).status
+  })
+
+  status == :conflict([notices[0]])
+}
+
 // The states form a ring, and there's a notice of every other one.
 fn many_states() -> Bool {
   count = 200
@@ -66,6 +79,7 @@ fn main() -> u8 {
     timed("1,000 notices, one at a time", () => one_at_a_time()),
     timed("100,000 notices in a batch", () => in_a_batch()),
     timed("a conflict among 100,000 notices", () => with_a_conflict()),
+    timed("100,000 undeclared states", () => all_undeclared()),
     timed("200 states", () => many_states()),
   ]
 
