@@ -4,9 +4,9 @@ part proofs/assessment, proofs/culprits, proofs/latest, proofs/milestones, proof
 
 import ./declaration { Lifecycle, Walk }
 import ./fitting {
-  Layout, Outline, Puzzle, Routes, Step, Terrain, avoids, ending_exists, fits, follows,
-  later_step_can_follow, latest_can_be_last, latest_exists, path_is_admitted, routes_decide, takes,
-  takes_in_order,
+  Layout, Outline, Puzzle, Routes, Step, Terrain, are_possible, avoids, ending_exists, fits,
+  follows, later_step_can_follow, latest_can_be_last, latest_exists, path_is_admitted,
+  routes_decide, taken_step_is_possible, takes, takes_in_order,
 }
 import ./history {
   History, are_culprits, can_be_last, can_be_newest, can_end_in, fit_a_path, given_by, is_certain,
@@ -156,6 +156,11 @@ fn sorted_states(notices: [Notice]) -> List<Text> {
 fn fit(lifecycle: Lifecycle, clues: [Clue]) -> Ordering? {
   claim if are_distinct(clues) { (result is not none) == fit_a_path(lifecycle, clues) }
   claim if result is some(ordering) { is_fitted(lifecycle, clues, ordering) }
+
+  // Ordering compares every two different steps. So this comes first, and leaves no more of them
+  // than the lifecycle has states and transitions.
+  proof fitting_steps_are_possible(lifecycle, clues)
+  if not are_possible(lifecycle, clues.map(clue => step_of(clue.notice))) { return none }
 
   proof fitting_ties_agree(lifecycle, clues)
   found = try order(clues, lifecycle.timing.clock_skew)

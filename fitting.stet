@@ -59,6 +59,20 @@ pub fn Routes.can_follow(self, first: Step, second: Step) -> Bool {
   previous == first.state or onward.has(previous)
 }
 
+// Whether each of these steps, taken alone, is on some legal path.
+internal fn are_possible(lifecycle: Lifecycle, steps: [Step]) -> Bool {
+  spec terrain = Terrain { lifecycle, avoided: none }
+
+  claim result == every step in steps { terrain.can_take(step) }
+
+  routes = Routes.new(lifecycle, steps: [])
+  prove every step in steps { routes.can_take(lifecycle, step) == terrain.can_take(step) } by {
+    can_take_is_exact(terrain, routes, step)
+  }
+
+  steps.all(step => routes.can_take(lifecycle, step))
+}
+
 // Whether some legal path does all that the outline says, without touching the avoided state.
 pub fn fits(lifecycle: Lifecycle, outline: Outline, avoided: Text? = none) -> Bool {
   spec terrain = Terrain { lifecycle, avoided }

@@ -47,6 +47,23 @@ proof fn history_takes_steps(history: History, lifecycle: Lifecycle, clues: [Clu
   }
 }
 
+proof fn fitting_steps_are_possible(lifecycle: Lifecycle, clues: [Clue]) {
+  spec terrain = Terrain { lifecycle, avoided: none }
+
+  claim if fit_a_path(lifecycle, clues) {
+    every clue in clues { terrain.can_take(step_of(clue.notice)) }
+  }
+
+  prove every history: History {
+    every clue in clues {
+      if history.explains(lifecycle, clues) { terrain.can_take(step_of(clue.notice)) }
+    }
+  } by {
+    step = step_of(clue.notice)
+    taken_step_is_possible(terrain, history.path, history.position(clue.notice), step)
+  }
+}
+
 proof fn fitting_ties_agree(lifecycle: Lifecycle, clues: [Clue]) {
   spec evidence = evidence_of(lifecycle, clues)
 

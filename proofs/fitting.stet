@@ -53,7 +53,7 @@ internal spec fn Terrain.admits(self, outline: Outline) -> Bool {
   }
 }
 
-proof fn taken_step_is_possible(terrain: Terrain, path: [Text], at: Int, step: Step) {
+internal proof fn taken_step_is_possible(terrain: Terrain, path: [Text], at: Int, step: Step) {
   require terrain.is_path(path), takes(path, at, step)
   claim terrain.can_take(step)
 
