@@ -204,8 +204,10 @@ fn first_to_clash(lifecycle: Lifecycle, clues: [Clue], suspects: Size, needed: [
   while high - low > 1 {
     invariant 0 <= low < high <= suspects
 
-    // With the needed notices, the first `low` suspects fit a path, and the first `high` don't.
+    // With the needed notices, the first `low` suspects fit a path.
     invariant low == 0 or fit_a_path(lifecycle, clues[..low] + needed)
+
+    // The first `high` don't.
     invariant high == suspects or not fit_a_path(lifecycle, clues[..high] + needed)
 
     middle = (low + high) / 2
@@ -225,9 +227,6 @@ fn newest_notices(lifecycle: Lifecycle, clues: [Clue], found: Ordering) -> List<
   closing = closing_steps(lifecycle, found.outline.steps)
   groups = found.endings.filter(group => group.all(at => closing.has(step_of(clues[at].notice))))
   indexes = groups.flat_map(group => group)
-  prove every group in groups {
-    every at in group { has_index(indexes, at) }
-  }
 
   proof closing_groups_are_latest(lifecycle, clues, found, closing, groups, indexes)
   proof latest_are_newest(lifecycle, clues, found)

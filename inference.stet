@@ -79,6 +79,7 @@ fn sample_path(lifecycle: Lifecycle, steps: [Step]) -> List<Text> {
 
   var path = List<Text>()
   for done, group in groups {
+    // The path has been around each of the loops so far.
     invariant every g in 0..done { goes_around(path, groups[g]) }
 
     spec before = path

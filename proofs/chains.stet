@@ -196,8 +196,6 @@ proof fn exit_leads_to_a_notice(links: Links, labels: [Int], count: Int, a: Int,
   require 0 <= a < links.notice_count, links.edges.has(edge), leaves(edge, labels, labels[a])
   claim any b in 0..links.notice_count { leads(links.edges, a, b) and not leads(links.edges, b, a) }
 
-  prove leads(links.edges, a, edge.1)
-
   if edge.1 < links.notice_count { return }
   prove has_edge_to_notice(links.edges, edge.1, links.notice_count)
 }
