@@ -29,3 +29,27 @@ test "the timing can only name declared states" {
   patience_in = Map<Text, Duration>.of_pairs([("b", 1s)])
   expect Lifecycle.new(["a"], [], Timing { patience_in }) fails :undeclared("b")
 }
+
+type Name = a | b | c | d
+
+test "a declaration is accepted just when it has a start that leads to each state" (
+  first: List<Name>,
+  moves: List<(Name, Name)>,
+) {
+  var reached = Set.of(first)
+  for _ in Name.all {
+    for (from, to) in moves {
+      if reached.has(from) { _ = reached.add(to) }
+    }
+  }
+
+  starts: List<Text> = first.map(state => "{state}")
+  transitions: List<(Text, Text)> = moves.map(((from, to)) => ("{from}", "{to}"))
+  if first.is_empty() {
+    expect Lifecycle.new(starts, transitions) fails :no_start
+  } else if moves.all(((from, _)) => reached.has(from)) {
+    expect Lifecycle.new(starts, transitions).starts == starts
+  } else {
+    expect Lifecycle.new(starts, transitions) fails :unreachable(_)
+  }
+}
