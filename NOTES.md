@@ -12,6 +12,23 @@
 - **Is the source's direct answer one of the notices that may come in any order?** Not quite. It
   counts as later than the notices that had arrived when the question was made, since otherwise
   asking could never settle anything. So it matters which side of a question a notice arrives on.
+- **Should milestones follow the order of the notices?** Taken as any order that a fitting path could
+  first reach them in. If "idle" leads to and from both "a" and "b", then a numbered notice of "b"
+  and a later answer of "a" are listed as idle, a, b, since an unreported "a" may have come first.
+  Following the evidence would list idle, b, a.
+- **Do two ids mean two visits?** Taken as no, since a source may send several events about one
+  visit. So two "paused" notices with different ids don't establish the "resumed" between them.
+- **Should a question belong to its tracker?** One from another tracker is only refused if that
+  tracker had more notices than this one has. Otherwise its answer can overrule a newer notice, with
+  no warning. Refusing them all would take a name for each tracker, saved with it.
+- **Should a batch be able to replay a log that has answers?** Taken as no. `receive_all` refuses an
+  answer whose question came after notices in the same batch, though `receive` takes the same log one
+  notice at a time. It could check each answer against the notices before it in the batch.
+- **Should the asking go on during a conflict?** Taken as no. Once the source has answered, the advice
+  stays `needs_review` however much time passes, and even one notice of an undeclared state holds up
+  the status and the milestones until it's dismissed.
+- **How large can a lifecycle or a conflict be?** Taken as a few hundred states, and a conflict that
+  names a few notices. Beyond that a call takes seconds (README.md has times), and nothing limits it.
 
 ## Rules that must always hold
 1. The same notices give me the same status, whatever order they arrive in and however often.
@@ -21,7 +38,7 @@
 5. I get a conflict when my notices fit no legal path, and only then.
 6. I'm never given one status when the notices allow another.
 7. If my object could still move and the notices stop, I'm told to ask the source, unless I declared
-   its state as resting.
+   its state as resting, or I'm told to review a conflict.
 
 ## Other rules
 - A notice of an undeclared state or transition fits no path, so it's a conflict and not a failure.
@@ -29,10 +46,10 @@
 - Before the first notice there are no milestones, not even the start.
 - A milestone isn't taken back if a later notice conflicts with it or its notice is dismissed. So
   with conflicting notices, which milestones were announced can depend on the order of arrival.
-- Milestones come in the order that one fitting path first reaches them.
 - A milestone is inferred if no notice has it as its `state`, even if one has it as its `previous`.
 - If there are several conflicts, one is named at a time.
 - The wait for news starts when the newest notice that could be the latest first arrived, or when
   the tracker was made. Repeats and stragglers don't restart it, and a notice's own `time` isn't used.
 - A state whose only transition leads to itself is final.
-- A question from another tracker is only refused if that tracker had more notices than this one has.
+- The caller's `now` is trusted. If it was too far ahead when the newest notice arrived, the deadline
+  is too.

@@ -42,7 +42,8 @@ Only `state` is required. Give whatever else the source sends.
 | `answers` | Marks the source's reply to your question (see below). |
 
 Notices that are equal in every field are one notice, delivered twice. So if a state can repeat and
-there's no `sequence` or `time`, give an `id`, or the second visit will be taken for a repeat.
+there's no `sequence` or `time`, give an `id`, or the second notice will be taken for a repeat.
+Two ids may still describe one visit, so nothing is inferred to have come between them.
 
 ## Updates
 | `status` | Meaning |
@@ -53,7 +54,8 @@ there's no `sequence` or `time`, give an `id`, or the second visit will be taken
 | `conflict(notices)` | These notices fit no path together, and would without any one of them. No milestones are announced until you `dismiss` the false one. |
 
 `milestones` has each state that the object is newly known to have reached, and says whether it was
-inferred. A state is announced once, however often the object returns to it.
+inferred. A state is announced once, however often the object returns to it. The list isn't a
+timeline: within a loop, its order can differ from that of the notices.
 
 | `advice` | Meaning |
 |-|-|
@@ -72,7 +74,7 @@ notices that you had, but not than one that arrived while you waited.
 | `Lifecycle.new(starts, transitions, timing)` | Fails if there's no start, a state can't be reached, or the timing has an undeclared state or a negative duration. |
 | `Timing { clock_skew, patience, patience_in, resting }` | Optional. How far the source's clocks can disagree (0s), how long to wait for news (15m), that wait for particular states, and the states in which silence is normal. |
 | `receive(lifecycle, notice, now)` | Returns an Update. It fails only for an answer to a question that this tracker can't have made. |
-| `receive_all(lifecycle, notices, now)` | The same, for a batch. |
+| `receive_all(lifecycle, notices, now)` | The same, for a batch. An answer can't be in the same batch as notices that came before its question. |
 | `dismiss(lifecycle, notice, now)` | Stops believing a notice, even if it's delivered again, and returns an Update. |
 | `status(lifecycle)`, `milestones(lifecycle)`, `advice(lifecycle, now)` | Read the tracker, and announce nothing. `milestones` returns all of them. |
 
@@ -80,9 +82,13 @@ The package reads no clock and does no input or output. A Tracker is plain data,
 `json.encode` saves and `json.decode<Tracker>` reads back. To act on each milestone once across
 crashes, save the tracker in the same transaction as what you do about it.
 
-A tracker keeps every distinct notice and answer, and each call fits them all again. A call takes
-under a millisecond with 1,000 notices, and about 0.2 s with 100,000, or 1 s if they conflict. So
-pass a backlog to `receive_all`.
+A tracker keeps every distinct notice and answer, and each call fits them all again, so pass a
+backlog to `receive_all`. With a few states, a call takes under a millisecond for 1,000 notices, and
+about 0.2 s for 100,000, or 1 s if they conflict. Two things make it slower:
+- **A large lifecycle.** With notices of half the states, a call takes 0.1 s for 200 states and 4 s
+  for 800. If 20 states all lead to each other, 1,000 notices that give `previous` take 30 ms.
+- **A conflict that names many notices.** It usually names one or two. It can name a long run whose
+  times keep contradicting their sequence numbers by more than `clock_skew`, and 1,000 take 3 s.
 
 ## What's proved
 These hold for every call that returns, with any lifecycle and any number of notices. "The notices"
@@ -137,7 +143,8 @@ proof. So a proved check goes over its answer, and the call would panic if that 
   lifecycles of up to nine states, with up to six notices. That covers the status, the milestones
   and their order, the advice, answers and dismissals. It shares no code with the claims, so it's
   also a check on what they say.
-- That calls return, and how long they take. test/large.stet runs 100,000 notices, and 200 states.
+- That calls return, and the time and memory that they take. test/large.stet runs 100,000 notices,
+  and 200 states. tests/cost.tests limits the memory for random mixes of true and impossible notices.
 - That a tracker carries on as before when it has been saved and read back. The proofs are about
   one tracker in memory.
 - Which declarations `Lifecycle.new` accepts, the errors that it gives, and how values print.
