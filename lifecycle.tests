@@ -1,6 +1,6 @@
 import json
 import tasks
-import ./samples { jobs, second }
+import ./samples { jobs, retried_jobs, second }
 
 const start = Moment.epoch()
 
@@ -149,6 +149,49 @@ test "an answer to a question about notices that haven't arrived is refused" {
   expect tracker.receive(jobs(), answer, start) fails UnknownQuestion {}
   expect tracker.receive_all(jobs(), [bare("started"), answer], start) fails UnknownQuestion {}
   expect tracker.status(jobs()) == :unheard
+}
+
+// An answer to a question that was made after this many different notices.
+fn answer_after(count: Size, state: Str) -> Notice {
+  var tracker = Tracker.new(start)
+  _ = tracker.receive_all(jobs(), List.filled_by(count, at => numbered("queued", at)), start)
+  Notice { state, answers: tracker.question() }
+}
+
+test "an answer can be in the same batch as the notice before its question" {
+  var tracker = Tracker.new(start)
+  log = [numbered("queued", 1), answer_after(1, "started")]
+  expect tracker.receive_all(retried_jobs(), log, start).status == :known("started")
+}
+
+test "a log of notices and answers can be replayed in one batch" {
+  log = [
+    numbered("queued", 1),
+    answer_after(1, "started"),
+    numbered("paused", 3),
+    answer_after(3, "finished"),
+  ]
+
+  var tracker = Tracker.new(start)
+  expect tracker.receive_all(retried_jobs(), log, start) == Update {
+    status: :known("finished"),
+    milestones: ["queued", "started", "paused", "finished"].map(state => reported(state)),
+    advice: :no_need,
+  }
+}
+
+test "a question in a batch can't count a repeat, a later notice or its own answer" {
+  queued = numbered("queued", 1)
+  logs: List<List<Notice>> = [
+    [queued, queued, answer_after(2, "started")],
+    [answer_after(1, "started"), queued],
+  ]
+
+  for log in logs {
+    var tracker = Tracker.new(start)
+    expect tracker.receive_all(retried_jobs(), log, start) fails UnknownQuestion {}
+    expect tracker.status(retried_jobs()) == :unheard
+  }
 }
 
 test "the source should be asked once the notices stop, or if they never start" {

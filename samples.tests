@@ -18,4 +18,19 @@ pub fn jobs(timing: Timing = Timing {}) -> Lifecycle {
   )
 }
 
+// A job can pause, and can fail and be queued again, so two loops meet at "started".
+pub fn retried_jobs() -> Lifecycle {
+  Lifecycle.new(
+    ["queued"],
+    [
+      ("queued", "started"),
+      ("started", "paused"),
+      ("paused", "started"),
+      ("started", "failed"),
+      ("failed", "queued"),
+      ("started", "finished"),
+    ],
+  )
+}
+
 pub fn second(n: Int) -> Moment { Moment.from_seconds(n) }

@@ -1,6 +1,7 @@
 // Runs a long history and a large lifecycle through the built package.
 
-import lifecycle { Lifecycle, Notice, Tracker }
+import json
+import lifecycle { Lifecycle, Milestone, Notice, Question, Tracker }
 import random
 import tasks
 
@@ -36,6 +37,25 @@ fn one_at_a_time() -> Bool {
 fn in_a_batch() -> Bool {
   var tracker = Tracker.new(start)
   tracker.receive_all(jobs(), pauses(50_000), start).status == :known("paused")
+}
+
+// Each question was made just after the answer before it, and is read back as a log would have it.
+fn replayed_polls() -> Bool {
+  log = List.filled_by(10_000, heard => Notice {
+    state: "started",
+    answers: json.decode<Question>("\{\"heard\":{heard}}"),
+  })
+
+  update = tasks.isolated(limits: tasks.Limits { cpu: :total(1s) }, () => {
+    var tracker = Tracker.new(start)
+    tracker.receive_all(jobs(), log, start)
+  })
+
+  update.status == :known("started")
+    and update.milestones == [
+      Milestone { state: "queued", is_inferred: true },
+      Milestone { state: "started", is_inferred: false },
+    ]
 }
 
 fn with_a_conflict() -> Bool {
@@ -78,6 +98,7 @@ fn main() -> u8 {
   results = [
     timed("1,000 notices, one at a time", () => one_at_a_time()),
     timed("100,000 notices in a batch", () => in_a_batch()),
+    timed("a log of 10,000 polls", () => replayed_polls()),
     timed("a conflict among 100,000 notices", () => with_a_conflict()),
     timed("100,000 undeclared states", () => all_undeclared()),
     timed("200 states", () => many_states()),
