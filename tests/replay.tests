@@ -1,0 +1,59 @@
+// A batch is accepted just when its notices would be one at a time, and has the same effect.
+
+import json
+import lifecycle { Notice, Question, Tracker, UnknownQuestion }
+import random { Rng }
+import ../samples { retried_jobs }
+
+const start = Moment.epoch()
+const states: List<Text> = ["queued", "started", "paused", "failed", "finished"]
+
+// Some are repeats. An answer's question may count all the tracker's notices, or fewer, or more.
+fn random_entry(edit rng: Rng, tracker: Tracker, earlier: [Notice]) -> Notice {
+  if rng.below(4) == 0 and rng.choice(earlier) is some(repeat) { return repeat }
+  var notice = Notice { state: states[rng.below(states.size)] }
+  if rng.below(3) == 0 { notice.sequence = rng.below(9) }
+  match rng.below(8) {
+    0 => notice.answers = json.decode<Question>("\{\"heard\":{rng.below(earlier.size + 3)}}")
+    1..=3 => notice.answers = tracker.question()
+    else => {}
+  }
+
+  notice
+}
+
+test "a batch does what its notices would one at a time, or else nothing" (seed: u64) {
+  var rng = random.new(seed)
+  rules = retried_jobs()
+  now = start + 1h
+  for _ in 0..10 {
+    var batched = Tracker.new(start), earlier = List<Notice>()
+    for _ in 0..rng.below(4) {
+      notice = random_entry(edit rng, batched, earlier)
+      earlier.push(notice)
+      if rng.below(3) == 0 { _ = batched.dismiss(rules, notice, start) }
+      _ = batched.receive(rules, notice, start) catch UnknownQuestion(_) { continue }
+    }
+
+    var singly = copy batched, log = List<Notice>(), is_refused = false
+    for _ in 0..rng.below(8) {
+      notice = random_entry(edit rng, singly, earlier + log)
+      log.push(notice)
+      _ = singly.receive(rules, notice, now) catch UnknownQuestion(_) { is_refused = true }
+    }
+
+    if is_refused {
+      before = json.encode(batched)
+      expect batched.receive_all(rules, log, now) fails UnknownQuestion {}
+      expect json.encode(batched) == before
+      continue
+    }
+
+    update = batched.receive_all(rules, log, now)
+    expect batched.status(rules) == singly.status(rules)
+    expect batched.milestones(rules) == singly.milestones(rules)
+    expect batched.advice(rules, now) == singly.advice(rules, now)
+    expect batched.question() == singly.question()
+    if update.status is :conflict(_) { expect update.milestones == [] }
+  }
+}
