@@ -21,9 +21,6 @@
 - **Should a question belong to its tracker?** One from another tracker is only refused if that
   tracker had more notices than this one has. Otherwise its answer can overrule a newer notice, with
   no warning. Refusing them all would take a name for each tracker, saved with it.
-- **Should a batch be able to replay a log that has answers?** Taken as no. `receive_all` refuses an
-  answer whose question came after notices in the same batch, though `receive` takes the same log one
-  notice at a time. It could check each answer against the notices before it in the batch.
 - **Should the asking go on during a conflict?** Taken as no. Once the source has answered, the advice
   stays `needs_review` however much time passes, and even one notice of an undeclared state holds up
   the status and the milestones until it's dismissed.
@@ -39,6 +36,9 @@
 6. I'm never given one status when the notices allow another.
 7. If my object could still move and the notices stop, I'm told to ask the source, unless I declared
    its state as resting, or I'm told to review a conflict.
+8. A log that I can replay one notice at a time can be replayed in one batch, and leaves the same
+   status, milestones and advice.
+9. A refused batch changes nothing.
 
 ## Other rules
 - A notice of an undeclared state or transition fits no path, so it's a conflict and not a failure.

@@ -74,7 +74,7 @@ notices that you had, but not than one that arrived while you waited.
 | `Lifecycle.new(starts, transitions, timing)` | Fails if there's no start, a state can't be reached, or the timing has an undeclared state or a negative duration. |
 | `Timing { clock_skew, patience, patience_in, resting }` | Optional. How far the source's clocks can disagree (0s), how long to wait for news (15m), that wait for particular states, and the states in which silence is normal. |
 | `receive(lifecycle, notice, now)` | Returns an Update. It fails only for an answer to a question that this tracker can't have made. |
-| `receive_all(lifecycle, notices, now)` | The same, for a batch. An answer can't be in the same batch as notices that came before its question. |
+| `receive_all(lifecycle, notices, now)` | The same, for a batch, such as a log that you're replaying. It's accepted just when `receive` would accept each notice in that order, and otherwise changes nothing. It gives one Update, so a batch that ends in a conflict announces nothing. |
 | `dismiss(lifecycle, notice, now)` | Stops believing a notice, even if it's delivered again, and returns an Update. |
 | `status(lifecycle)`, `milestones(lifecycle)`, `advice(lifecycle, now)` | Read the tracker, and announce nothing. `milestones` returns all of them. |
 
@@ -128,8 +128,10 @@ and promises.stet define these terms.
 **What goes in**
 - A lifecycle has just the starts, the transitions and the timing that you declared.
 - A question comes after just the notices that the tracker had when it was made.
-- A call is refused only for an answer whose question counts more notices than the tracker has, and a
-  refused call changes nothing.
+- `receive` refuses just the answers whose question counts more notices than the tracker has.
+- A batch is accepted just when `receive` would accept each of its notices in that order. It leaves
+  the `status`, `milestones` and `advice` that they would, given the same `now`.
+- A refused call changes nothing.
 
 The proofs rely on the claims of Stet's own libraries. They don't show that a call ends, or that it
 never panics.

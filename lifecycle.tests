@@ -147,7 +147,7 @@ test "an answer to a question about notices that haven't arrived is refused" {
   answer = Notice { state: "paused", answers: tracker_after([bare("started")]).question() }
   var tracker = Tracker.new(start)
   expect tracker.receive(jobs(), answer, start) fails UnknownQuestion {}
-  expect tracker.receive_all(jobs(), [bare("started"), answer], start) fails UnknownQuestion {}
+  expect tracker.receive_all(jobs(), [answer, bare("started")], start) fails UnknownQuestion {}
   expect tracker.status(jobs()) == :unheard
 }
 

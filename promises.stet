@@ -100,9 +100,23 @@ spec fn Tracker.heard_at(self, notice: Notice) -> Moment? {
   if @notices.get(notice) is some(:believed(since)) { since } else { none }
 }
 
-// Whether the notice is no answer, or answers a question that this tracker could have made.
-spec fn Tracker.can_take(self, notice: Notice) -> Bool {
-  if notice.answers is some(question) { question.heard <= @notices.size }
+// Those of these notices that it doesn't have, once each, in the order that they first come.
+spec fn Tracker.new_among(self, notices: [Notice]) -> List<Notice> {
+  claim every notice: Notice {
+    result.has(notice) == (notices.has(notice) and not @notices.has(notice))
+  }
+
+  claim has_no_repeats(result)
+
+  last = notices.last() else return []
+  earlier = @new_among(notices[..notices.size - 1])
+  if @notices.has(last) or earlier.has(last) { earlier } else { earlier + [last] }
+}
+
+// Whether the notice is no answer, or answers a question that this tracker could have made once it
+// had the earlier notices too.
+spec fn Tracker.can_take(self, notice: Notice, earlier: [Notice]) -> Bool {
+  if notice.answers is some(question) { question.heard <= @notices.size + @new_among(earlier).size }
 }
 
 // Whether earlier notices have kept their places and times, and any new ones come after them, now.
@@ -117,8 +131,9 @@ spec fn Tracker.remembers(self, before: Tracker, now: Moment) -> Bool {
 }
 
 // Whether it believes just what it did before and these notices, apart from any it had dismissed.
+// The new ones have to count as arriving in this order.
 spec fn Tracker.has_added(self, before: Tracker, notices: [Notice]) -> Bool {
-  every notice: Notice {
+  @notices.keys() == before.notices.keys() + before.new_among(notices) and every notice: Notice {
     @has_dismissed(notice) == before.has_dismissed(notice)
       and @believes(notice)
         == (before.believes(notice) or (notices.has(notice) and not before.has_dismissed(notice)))

@@ -64,13 +64,13 @@ pub fn Tracker.receive(edit self, lifecycle: Lifecycle, notice: Notice, now: Mom
 
   claim if fails { identical(self, old self) }
   claim if succeeds { @has_added(old self, [notice]) and @remembers(old self, now) }
-  claim succeeds == (old self).can_take(notice)
+  claim succeeds == (old self).can_take(notice, earlier: [])
 
   @receive_all(lifecycle, [notice], now)
 }
 
-// Takes in several notices, or none, and fits them to a path just once. If it fails, it has taken
-// in none of them.
+// Takes in several notices, or none, as `receive` would in this order, but fits them to a path just
+// once. If it fails, it has taken in none of them.
 pub fn Tracker.receive_all(
   edit self,
   lifecycle: Lifecycle,
@@ -84,18 +84,41 @@ pub fn Tracker.receive_all(
 
   claim if fails { identical(self, old self) }
   claim if succeeds { @has_added(old self, notices) and @remembers(old self, now) }
-  claim succeeds == every notice in notices { (old self).can_take(notice) }
+  claim succeeds == every at, notice in notices { (old self).can_take(notice, notices[..at]) }
 
-  // Such an answer would be put after notices that haven't arrived yet.
-  if notices.any(notice => notice.answers is some(question) and question.heard > @notices.size) {
-    fail UnknownQuestion {}
-  }
+  fresh = @check_batch(notices)
+  for done, notice in fresh {
+    invariant @notices.keys() == (old @notices).keys() + fresh[..done]
+    invariant every other: Notice {
+      @notices.get(other)
+        == if fresh[..done].has(other) { :believed(since: now) } else { (old @notices).get(other) }
+    }
 
-  for notice in notices {
-    if not @notices.has(notice) { @notices[notice] = :believed(since: now) }
+    @notices[notice] = :believed(since: now)
   }
 
   @update(lifecycle, now)
+}
+
+// Returns the notices that are new, in the order that they first come.
+fn Tracker.check_batch(self, notices: [Notice]) -> List<Notice> fails UnknownQuestion {
+  claim succeeds == every at, notice in notices { @can_take(notice, notices[..at]) }
+  claim if succeeds { result == @new_among(notices) }
+
+  var fresh = Set<Notice>()
+  for done, notice in notices {
+    invariant fresh.keys() == @new_among(notices[..done])
+    invariant every at in 0..done { @can_take(notices[at], notices[..at]) }
+
+    // Such an answer would be put after notices that haven't arrived yet.
+    if notice.answers is some(question) and question.heard > @notices.size + fresh.size {
+      fail UnknownQuestion {}
+    }
+
+    if not @notices.has(notice) { fresh.add(notice) }
+  }
+
+  fresh.into_list()
 }
 
 // Stops believing a notice, now and whenever it's delivered again. This is how a conflict ends. A

@@ -23,6 +23,37 @@ pub fn arrival_order_is_ignored(lifecycle: Lifecycle, a: Tracker, b: Tracker) ->
   a.status(lifecycle) == b.status(lifecycle) and a.milestones(lifecycle) == b.milestones(lifecycle)
 }
 
+// A batch is accepted just when its notices would be one at a time, and leaves the same reports.
+// This function is only here for its proof.
+pub fn batching_is_ignored(
+  lifecycle: Lifecycle,
+  before: Tracker,
+  log: [Notice],
+  now: Moment,
+) -> Bool {
+  claim result
+
+  proof maps_go_by_entries()
+  var batched = copy before, singly = copy before, is_refused = false
+  _ = batched.receive_all(lifecycle, log, now) catch UnknownQuestion(_) { is_refused = true }
+  for done, notice in log {
+    invariant singly.has_added(before, log[..done]), singly.remembers(before, now)
+    invariant every at in 0..done { before.can_take(log[at], log[..at]) }
+
+    _ = singly.receive(lifecycle, notice, now) catch UnknownQuestion(_) { return is_refused }
+  }
+
+  prove not is_refused
+  prove batched.notices.keys() == singly.notices.keys()
+  prove every notice: Notice { batched.notices.get(notice) == singly.notices.get(notice) }
+  prove identical(batched.notices, singly.notices)
+
+  not is_refused
+    and batched.status(lifecycle) == singly.status(lifecycle)
+    and batched.milestones(lifecycle) == singly.milestones(lifecycle)
+    and batched.advice(lifecycle, now) == singly.advice(lifecycle, now)
+}
+
 // Whether there's a clue for just the believed notices, with each arrival that an answer needs.
 spec fn Tracker.has_clues(self, clues: [Clue]) -> Bool {
   opaque
