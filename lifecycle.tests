@@ -77,6 +77,59 @@ test "the milestones before a long loop, in it and after it come in the order of
     == ["new", "ready", "wash", "rinse", "spin", "done"]
 }
 
+test "milestones come in the order of the source's answers" {
+  rules = retried_jobs()
+  var tracker = Tracker.new(start)
+  for state in ["paused", "failed"] {
+    _ = tracker.receive(rules, Notice { state, answers: tracker.question() }, start)
+  }
+
+  expect tracker.status(rules) == :known("failed")
+  expect tracker.milestones(rules)
+    == [inferred("queued"), inferred("started"), reported("paused"), reported("failed")]
+}
+
+test "a failure comes before a pause if the evidence shows a retry" {
+  rules = retried_jobs()
+  var tracker = Tracker.new(start)
+  _ = tracker.receive(rules, numbered("failed", 3), start)
+  _ = tracker.receive(rules, Notice { state: "paused", answers: tracker.question() }, start)
+  expect tracker.status(rules) == :known("paused")
+  expect tracker.milestones(rules)
+    == [inferred("queued"), inferred("started"), reported("failed"), reported("paused")]
+}
+
+test "an update's milestones follow a chain of sequence numbers and times" {
+  var notices: List<Notice> = [
+    numbered("paused", 3),
+    Notice { state: "started", sequence: 4, time: start + 10h + 1m },
+    Notice { state: "failed", time: start + 10h + 5m },
+  ]
+
+  // This gives each of the six orders.
+  notices.swap(0, each(0..3))
+  notices.swap(1, each(1..3))
+
+  var tracker = Tracker.new(start)
+  update = tracker.receive_all(retried_jobs(), notices, start)
+  expect update.status == :known("failed")
+  expect update.milestones
+    == [inferred("queued"), reported("started"), reported("paused"), reported("failed")]
+}
+
+test "an inferred previous state comes where its notice puts it" {
+  notices = [
+    Notice { state: "paused", sequence: 3, time: start + 10h },
+    Notice { state: "queued", previous: "failed", time: start + 10h + 5m },
+  ]
+
+  var tracker = Tracker.new(start)
+  update = tracker.receive_all(retried_jobs(), notices, start)
+  expect update.status == :known("queued")
+  expect update.milestones
+    == [reported("queued"), inferred("started"), reported("paused"), inferred("failed")]
+}
+
 test "nothing is announced during a conflict" {
   var tracker = tracker_after([bare("canceled")])
   expect tracker.receive(jobs(), bare("finished"), start).milestones == []
