@@ -3,7 +3,7 @@
 import json
 import lifecycle { Advice, Lifecycle, Milestone, Notice, Question, Status, Timing, Tracker }
 import random { Rng }
-import ./model { World, could_be_latest, histories }
+import ./model { World, could_be_latest, histories, is_direct_order }
 
 const start = Moment.epoch()
 const names: List<Text> = ["a", "b", "c", "d", "e", "f", "g", "h", "i"]
@@ -95,7 +95,7 @@ fn expect_as_modeled(world: World, notices: [Notice], tracker: Tracker) {
   })
 
   if not paths.is_empty() {
-    expect not histories(world, notices, milestones.map(milestone => milestone.state)).is_empty()
+    expect is_direct_order(world, notices, milestones.map(milestone => milestone.state))
   }
 }
 
@@ -124,6 +124,39 @@ test "it agrees with the model on larger lifecycles" (seed: u64) {
     var tracker = Tracker.new(start)
     _ = tracker.receive_all(declare(world), notices, start)
     expect_as_modeled(world, notices, tracker)
+  }
+}
+
+// The order of the milestones is only in doubt where there are several ways around a loop.
+test "it agrees with the model on loops, with any mix of evidence" (seed: u64) {
+  var rng = random.new(seed)
+  for _ in 0..10 {
+    var world = random_world(edit rng, most_states: 6)
+    ways_back = world.transitions.filter(_ => rng.below(2) == 0).map(((from, to)) => (to, from))
+    world.transitions.append(ways_back)
+    rules = declare(world)
+    path = random_path(edit rng, world, 12)
+    var tracker = Tracker.new(start), log = List<Notice>(), furthest = 0
+    for _ in 0..5 {
+      at = rng.below(path.size)
+      var notice = notice_of(edit rng, path, at)
+      if at >= furthest and rng.below(2) == 0 {
+        notice.answers = tracker.question()
+        world.asked_after[notice] = log
+      }
+
+      furthest = max(furthest, at)
+      _ = tracker.receive(rules, notice, start)
+      log.push_unique(notice)
+    }
+
+    expect_as_modeled(world, log, tracker)
+
+    // The notices before the first question are the same evidence in any order.
+    first_answer = log.find_where(notice => notice.answers is not none) else log.size
+    rng.shuffle(edit log[..first_answer])
+    var batched = Tracker.new(start)
+    expect batched.receive_all(rules, log, start).milestones == tracker.milestones(rules)
   }
 }
 

@@ -18,17 +18,14 @@ pub data History { last: Text, visited: List<Text>, at_end: Int }
 // All that matters about the path so far. `placed` has a bit for each notice that's accounted for.
 data Walk { previous: Text?, state: Text, visited: List<Text>, placed: Int }
 
-// Leaves out the paths that reach one of `in_order` before those that are listed ahead of it.
-pub fn histories(world: World, notices: [Notice], in_order: [Text] = []) -> List<History> {
+pub fn histories(world: World, notices: [Notice]) -> List<History> {
   everything = (1 << notices.size) - 1
   var found = List<History>(), seen = Set<Walk>()
   var pending =
     world.starts.map(state => Walk { previous: none, state, visited: [state], placed: 0 })
 
   while pending.pop() is some(walk) {
-    is_early = in_order.find(walk.state) is some(rank)
-      and in_order[..rank].any(state => not walk.visited.has(state))
-    if is_early or not seen.add(walk) { continue }
+    if not seen.add(walk) { continue }
     for placed in placements(world, notices, walk) {
       if placed == everything {
         found.push(History {
@@ -52,13 +49,83 @@ pub fn histories(world: World, notices: [Notice], in_order: [Text] = []) -> List
   found
 }
 
+// A path, with the positions on it where notices have been put, in order.
+data Journey { path: List<Text>, stops: List<Stop> = [] }
+
+// `placed` has a bit for each notice that's put here.
+data Stop { at: Int, placed: Int }
+
+// Whether a path that fits the notices, with no needless loop, first visits the states in order.
+pub fn is_direct_order(world: World, notices: [Notice], states: [Text]) -> Bool {
+  everything = (1 << notices.size) - 1
+  var pending = world.starts.map(state => Journey { path: [state] })
+  while pending.pop() is some(journey) {
+    path = journey.path
+    visited = Set.of(path).keys().filter(state => states.has(state))
+    if visited != states[..visited.size] { continue }
+
+    end = path.size - 1
+    before = journey.stops.sum(stop => stop.placed)
+    walk = Walk { previous: path.get(end - 1), state: path[end], visited, placed: before }
+    for placed in placements(world, notices, walk) {
+      var stops = copy journey.stops
+      if placed != before { stops.push(Stop { at: end, placed: placed - before }) }
+      if placed == everything {
+        if visited == states and not has_needless_loop(notices, path, stops) { return true }
+        continue
+      }
+
+      // A loop that has closed without reaching a notice is needless, whatever comes next.
+      if path[(stops.last()?.at else 0)..end].has(walk.state) { continue }
+      for (from, to) in Set.of(world.transitions) {
+        if from == walk.state { pending.push(Journey { path: path + [to], stops }) }
+      }
+    }
+  }
+
+  false
+}
+
+// Whether a loop on the way to one of the stops could be cut out.
+fn has_needless_loop(notices: [Notice], path: [Text], stops: [Stop]) -> Bool {
+  var from = 0
+  for stop in stops {
+    for j in from..=stop.at {
+      for i in from..j {
+        if path[i] == path[j] and fit_in_order(notices, path[..i] + path[j..], stops) { return true }
+      }
+    }
+
+    from = stop.at
+  }
+
+  false
+}
+
+// Whether the stops' notices fit this path in the same order, at any positions.
+fn fit_in_order(notices: [Notice], path: [Text], stops: [Stop]) -> Bool {
+  var done = 0
+  for at, state in path {
+    var fitting = 0
+    for i, notice in notices {
+      if describes(notice, path.get(at - 1), state) { fitting += 1 << i }
+    }
+
+    while done < stops.size and (stops[done].placed | fitting) == fitting { done += 1 }
+  }
+
+  done == stops.size
+}
+
+fn describes(notice: Notice, previous: Text?, state: Text) -> Bool {
+  notice.state == state and (notice.previous is none or notice.previous == previous)
+}
+
 // Each value that `placed` can have once some more notices, or none, are put at the walk's end.
 fn placements(world: World, notices: [Notice], walk: Walk) -> List<Int> {
   var choices: List<Int> = [walk.placed]
   for at, notice in notices {
-    describes_visit =
-      notice.state == walk.state and (notice.previous is none or notice.previous == walk.previous)
-    if describes_visit and not has_bit(walk.placed, at) {
+    if describes(notice, walk.previous, walk.state) and not has_bit(walk.placed, at) {
       choices.append(choices.map(placed => placed | (1 << at)))
     }
   }
