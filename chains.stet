@@ -5,14 +5,23 @@ part proofs/chains
 import graph { Graph }
 import ./links { Links, Numbering, has_edge_to_notice }
 
-internal type Chains { pub readonly links: Links, graph: Graph }
+internal type Chains {
+  pub readonly links: Links,
+  graph: Graph,
+  // Each node's strongly connected component.
+  labels: List<Int>,
+  label_count: Size,
+}
   claim holds(@graph, @links.node_count, @links.edges)
+  claim @labels.size == @links.node_count and are_components(@links.edges, @labels, @label_count)
+  claim never_rise(@links.edges, @labels)
 
 internal fn Chains.new(take links: Links) -> Chains {
   claim result.links == links
 
   built = build(links.node_count, links.edges)
-  Chains { links, graph: built }
+  (labels, label_count) = components(built, links.edges)
+  Chains { links, graph: built, labels, label_count }
 }
 
 // Whether a chain of links puts one notice no later than the other.
@@ -83,13 +92,41 @@ internal fn Chains.ties(self) -> List<Tie> {
     }
   }
 
-  (labels, count) = components(@graph, @links.edges)
-  has_exit = exits(@links.edges, labels, count)
+  has_exit = exits(@links.edges, @labels, @label_count)
   var ties = has_exit.map(can_leave => Tie { notices: [], is_ending: not can_leave })
-  for notice in 0..@links.notice_count { ties[labels[notice]].notices.push(notice) }
+  for notice in 0..@links.notice_count { ties[@labels[notice]].notices.push(notice) }
 
-  proof ties_are_true(@links, labels, has_exit, ties)
+  proof ties_are_true(@links, @labels, has_exit, ties)
   ties
+}
+
+// A key that sorts notices into an order which keeps to the chains. Only tied notices share one.
+internal type Place = (Int, Int)
+
+// Gives each notice a place. Those with low ranks come first, along with all that must precede
+// them.
+internal fn Chains.places(self, ranks: [Int]) -> List<Place> {
+  claim are_places(@links, result)
+
+  notice_labels = @labels[..@links.notice_count]
+  var lowest = List.filled(@label_count, Int.max_value())
+  for notice, label in notice_labels { lowest[label] = min(lowest[label], ranks[notice]) }
+
+  pass_back(edit lowest, @links.edges.map(((from, to)) => (@labels[from], @labels[to])))
+  notice_labels.map(label => (lowest[label], -label))
+}
+
+// Lowers each node's rank to the lowest that it leads to.
+fn pass_back(edit ranks: [Int], take edges: List<(Int, Int)>) {
+  proved require every edge in edges { 0 <= edge.1 <= edge.0 < ranks.size }
+  claim every edge in old edges { ranks[edge.0] <= ranks[edge.1] }
+
+  edges.sort_by_int(edge => edge.0)
+  for done, (from, to) in edges {
+    invariant every at in 0..done { ranks[edges[at].0] <= ranks[edges[at].1] }
+
+    ranks[from] = min(ranks[from], ranks[to])
+  }
 }
 
 // For each component, whether an edge leaves it.
@@ -110,6 +147,7 @@ fn exits(edges: [(Int, Int)], labels: [Int], count: Size) -> List<Bool> {
 // Labels each node with its strongly connected component, and counts the components.
 fn components(built: Graph, edges: [(Int, Int)]) -> (List<Int>, Size) {
   claim result.0.size == built.node_count and are_components(edges, result.0, result.1)
+  claim never_rise(edges, result.0)
 
   // The library doesn't prove this search, so its answer is checked.
   found = built.strongly_connected_components()
@@ -122,7 +160,9 @@ fn components(built: Graph, edges: [(Int, Int)]) -> (List<Int>, Size) {
 // Labels are right if no edge leads to a higher one, and if each node can get to and from its
 // label's root without meeting another label.
 fn check_components(edges: [(Int, Int)], labels: [Int], roots: [Int]) -> Bool {
-  claim if result { are_components(edges, labels, roots.size) }
+  claim if result {
+    are_components(edges, labels, roots.size) and never_rise(edges, labels)
+  }
 
   if edges.any(((from, to)) => labels[from] < labels[to]) { return false }
   for label, root in roots {

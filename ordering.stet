@@ -8,12 +8,14 @@ import ./history { is_no_later }
 import ./links { Foothold, Links, Numbering }
 import ./notice { Clue, Notice }
 
-pub data Ordering {
+internal data Ordering {
   // Has each step once, however many notices describe it.
   outline: Outline,
   // The groups of notices, by index, that no evidence puts before any other. The notices in a group
   // describe the same visit.
   endings: List<List<Size>>,
+  // Has the order of the notices themselves, which the outline forgets.
+  chains: Chains,
 }
 
 pub fn step_of(notice: Notice) -> Step { Step { previous: notice.previous, state: notice.state } }
@@ -38,7 +40,7 @@ internal fn order(clues: [Clue], clock_skew: Duration) -> Ordering? {
     endings_are_exact(evidence, chains.links, ties, endings)
   }
 
-  Ordering { outline: outline(clues, chains), endings }
+  Ordering { outline: outline(clues, chains), endings, chains }
 }
 
 fn is_one_visit(clues: [Clue], group: [Size]) -> Bool {

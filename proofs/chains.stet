@@ -77,6 +77,21 @@ spec fn are_components(edges: [(Int, Int)], labels: [Int], count: Int) -> Bool {
   }
 }
 
+spec fn never_rise(edges: [(Int, Int)], labels: [Int]) -> Bool {
+  every edge in edges {
+    is_inside(edge, labels.size) and labels[edge.0] >= labels[edge.1]
+  }
+}
+
+internal spec fn are_places(links: Links, places: [Place]) -> Bool {
+  places.size == links.notice_count and every a, first in places {
+    every b, second in places {
+      (if is_chained(links, a, b) { first <= second })
+        and if first == second { is_chained(links, a, b) }
+    }
+  }
+}
+
 spec fn are_led_to(edges: [(Int, Int)], roots: [Int], is_marked: [Bool]) -> Bool {
   every node, flag in is_marked {
     if flag {
@@ -86,11 +101,7 @@ spec fn are_led_to(edges: [(Int, Int)], roots: [Int], is_marked: [Bool]) -> Bool
 }
 
 proof fn labels_fall(edges: [(Int, Int)], labels: [Int], from: Int, to: Int) {
-  require every edge in edges {
-    is_inside(edge, labels.size) and labels[edge.0] >= labels[edge.1]
-  }
-
-  require is_inside((from, to), labels.size)
+  require never_rise(edges, labels), is_inside((from, to), labels.size)
   claim if leads(edges, from, to) { labels[from] >= labels[to] }
 
   numbering = Numbering { values: labels.map(label => -label) }
@@ -146,10 +157,7 @@ proof fn check_is_enough(
   labels: [Int],
   roots: [Int],
 ) {
-  require every edge in edges {
-    is_inside(edge, labels.size) and labels[edge.0] >= labels[edge.1]
-  }
-
+  require never_rise(edges, labels)
   require every label, root in roots { 0 <= root < labels.size and labels[root] == label }
   require every edge in inner { edges.has(edge) and labels[edge.0] == labels[edge.1] }
   require every edge in flipped {

@@ -92,7 +92,9 @@ fn has_needless_loop(notices: [Notice], path: [Text], stops: [Stop]) -> Bool {
   for stop in stops {
     for j in from..=stop.at {
       for i in from..j {
-        if path[i] == path[j] and fit_in_order(notices, path[..i] + path[j..], stops) { return true }
+        if path[i] == path[j] and fit_in_order(notices, path[..i] + path[j..], stops) {
+          return true
+        }
       }
     }
 
