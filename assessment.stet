@@ -13,6 +13,7 @@ import ./history {
   is_no_later, is_ordered, is_visit, suits_in_pairs,
 }
 import ./inference { forced_states, is_on_every_path, reaches_in_order }
+import ./itinerary { itinerary }
 import ./links { Numbering }
 import ./notice { Clue, Notice }
 import ./ordering {
@@ -116,16 +117,12 @@ internal fn assess(lifecycle: Lifecycle, clues: [Clue]) -> Assessment {
   newest = newest_notices(lifecycle, clues, found)
   states = sorted_states(newest)
   proof newest_give_the_status(lifecycle, clues, found, newest, states)
-  milestones = certain_milestones(lifecycle, proof_only(clues), found)
+  milestones = certain_milestones(lifecycle, clues, found)
   status: Status = if states is [state] { :known(state) } else { :one_of(states) }
   Assessment { status, milestones, newest }
 }
 
-fn certain_milestones(
-  lifecycle: Lifecycle,
-  clues: ProofOnly<List<Clue>>,
-  found: Ordering,
-) -> List<Milestone> {
+fn certain_milestones(lifecycle: Lifecycle, clues: [Clue], found: Ordering) -> List<Milestone> {
   proved require are_distinct(clues), clues.size > 0, is_fitted(lifecycle, clues, found)
   claim are_true_milestones(lifecycle, clues, result)
   claim every state: Text {
@@ -133,7 +130,7 @@ fn certain_milestones(
   }
 
   proof forced_states_are_certain(lifecycle, clues, found)
-  states = forced_states(lifecycle, found.outline)
+  states = forced_states(lifecycle, found.outline, itinerary(lifecycle, clues, found))
   milestones = states.map(state => Milestone {
     state,
     is_inferred: not found.outline.steps.any(step => step.state == state),

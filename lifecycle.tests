@@ -77,6 +77,13 @@ test "the milestones before a long loop, in it and after it come in the order of
     == ["new", "ready", "wash", "rinse", "spin", "done"]
 }
 
+test "the states of a loop are listed from where it was entered" {
+  rules = Lifecycle.new(["a", "door"], [("a", "b"), ("b", "c"), ("c", "a"), ("door", "c")])
+  var tracker = Tracker.new(start)
+  expect tracker.receive_all(rules, [bare("b"), bare("door")], start).milestones
+    == [reported("door"), inferred("c"), inferred("a"), reported("b")]
+}
+
 test "milestones come in the order of the source's answers" {
   rules = retried_jobs()
   var tracker = Tracker.new(start)

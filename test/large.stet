@@ -77,11 +77,27 @@ fn all_undeclared() -> Bool {
   status == :conflict([notices[0]])
 }
 
-// The states form a ring, and there's a notice of every other one.
+fn ring(count: Size) -> Lifecycle {
+  Lifecycle.new(["s0"], List.filled_by(count, at => ("s{at}", "s{(at + 1) % count}")))
+}
+
+// Each notice is nearly a lap after the one before, so the whole path wouldn't fit in this memory.
+fn many_laps() -> Bool {
+  count = 200
+  notices =
+    List.filled_by(100_000, at => Notice { state: "s{(-at).floor_mod(count)}", sequence: at })
+  update = tasks.isolated(limits: tasks.Limits { memory: 200 << 20 }, () => {
+    var tracker = Tracker.new(start)
+    tracker.receive_all(ring(count), notices, start)
+  })
+
+  update.milestones.map(milestone => milestone.state) == List.filled_by(count, at => "s{at}")
+}
+
+// There's a notice of every other state.
 fn many_states() -> Bool {
   count = 200
-  transitions = List.filled_by(count, at => ("s{at}", "s{(at + 1) % count}"))
-  rules = Lifecycle.new(["s0"], transitions)
+  rules = ring(count)
   notices = List.filled_by(count / 2, at => Notice { state: "s{2 * at + 1}", sequence: at })
   var tracker = Tracker.new(start)
   tracker.receive_all(rules, notices, start).milestones.size == count
@@ -102,6 +118,7 @@ fn main() -> u8 {
     timed("a conflict among 100,000 notices", () => with_a_conflict()),
     timed("100,000 undeclared states", () => all_undeclared()),
     timed("200 states", () => many_states()),
+    timed("100,000 laps of 200 states", () => many_laps()),
   ]
 
   if results.has(false) { 1 } else { 0 }
