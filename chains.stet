@@ -117,15 +117,17 @@ internal fn Chains.places(self, ranks: [Int]) -> List<Place> {
 }
 
 // Lowers each node's rank to the lowest that it leads to.
-fn pass_back(edit ranks: [Int], take edges: List<(Int, Int)>) {
+fn pass_back(edit ranks: [Int], edges: [(Int, Int)]) {
   proved require every edge in edges { 0 <= edge.1 <= edge.0 < ranks.size }
-  claim every edge in old edges { ranks[edge.0] <= ranks[edge.1] }
+  claim every edge in edges { ranks[edge.0] <= ranks[edge.1] }
 
-  edges.sort_by_int(edge => edge.0)
-  for done, (from, to) in edges {
-    invariant every at in 0..done { ranks[edges[at].0] <= ranks[edges[at].1] }
+  built = build(ranks.size, edges)
+  for from in 0..ranks.size {
+    invariant every edge in edges { edge.0 >= from or ranks[edge.0] <= ranks[edge.1] }
 
-    ranks[from] = min(ranks[from], ranks[to])
+    if built.successors(from).min_by(to => ranks[to]) is some(to) {
+      ranks[from] = min(ranks[from], ranks[to])
+    }
   }
 }
 

@@ -44,10 +44,13 @@ internal fn in_standard_order(notices: [Notice]) -> List<Notice> {
   notices.sorted_by(notice => sort_key(notice))
 }
 
-fn sort_key(notice: Notice) -> (List<Int>, List<Moment>, Text, List<Text>, List<Text>, List<Size>) {
+// The first two parts usually decide, so they're pairs, which compare much faster than lists.
+fn sort_key(
+  notice: Notice,
+) -> ((Bool, Int), (Bool, Moment), Text, List<Text>, List<Text>, List<Size>) {
   (
-    listed(notice.sequence),
-    listed(notice.time),
+    (notice.sequence is not none, notice.sequence else 0),
+    (notice.time is not none, notice.time else Moment.epoch()),
     notice.state,
     listed(notice.previous),
     listed(notice.id),

@@ -86,39 +86,23 @@ pub fn Tracker.receive_all(
   claim if succeeds { @has_added(old self, notices) and @remembers(old self, now) }
   claim succeeds == every at, notice in notices { (old self).can_take(notice, notices[..at]) }
 
-  fresh = @check_batch(notices)
-  for done, notice in fresh {
-    invariant @notices.keys() == (old @notices).keys() + fresh[..done]
-    invariant every other: Notice {
-      @notices.get(other)
-        == if fresh[..done].has(other) { :believed(since: now) } else { (old @notices).get(other) }
+  // This works on a copy, so that a refusal changes nothing.
+  var heard = copy @notices
+  for done, notice in notices {
+    invariant heard.keys() == @notices.keys() + @new_among(notices[..done])
+    invariant every other, standing in heard {
+      standing == (@notices.get(other) else :believed(since: now))
     }
 
-    @notices[notice] = :believed(since: now)
-  }
-
-  @update(lifecycle, now)
-}
-
-// Returns the notices that are new, in the order that they first come.
-fn Tracker.check_batch(self, notices: [Notice]) -> List<Notice> fails UnknownQuestion {
-  claim succeeds == every at, notice in notices { @can_take(notice, notices[..at]) }
-  claim if succeeds { result == @new_among(notices) }
-
-  var fresh = Set<Notice>()
-  for done, notice in notices {
-    invariant fresh.keys() == @new_among(notices[..done])
     invariant every at in 0..done { @can_take(notices[at], notices[..at]) }
 
     // Such an answer would be put after notices that haven't arrived yet.
-    if notice.answers is some(question) and question.heard > @notices.size + fresh.size {
-      fail UnknownQuestion {}
-    }
-
-    if not @notices.has(notice) { fresh.add(notice) }
+    if notice.answers is some(question) and question.heard > heard.size { fail UnknownQuestion {} }
+    if not heard.has(notice) { heard[notice] = :believed(since: now) }
   }
 
-  fresh.into_list()
+  @notices = heard
+  @update(lifecycle, now)
 }
 
 // Stops believing a notice, now and whenever it's delivered again. This is how a conflict ends. A
