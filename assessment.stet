@@ -10,15 +10,16 @@ import ./fitting {
 }
 import ./history {
   History, are_culprits, can_be_last, can_be_newest, can_end_in, fit_a_path, given_by, is_certain,
-  is_no_later, is_ordered, is_visit, suits_in_pairs,
+  is_no_later, is_ordered, is_visit,
 }
-import ./inference { forced_states, is_on_every_path, reaches_in_order }
-import ./itinerary { itinerary }
+import ./inference { forced_states, is_on_every_path }
+import ./itinerary { accounts_for, itinerary }
 import ./links { Numbering }
 import ./notice { Clue, Notice }
 import ./ordering {
   Evidence, Ordering, has_index, has_pair, keeps_evidence, order, step_at, step_of,
 }
+import ./tracing { are_declared, makes_visits, reaches_in_order }
 
 // The latest state that the notices show. The object may have moved on since.
 pub type Status =
@@ -59,7 +60,7 @@ internal spec fn Status.is_true_of(self, lifecycle: Lifecycle, clues: [Clue]) ->
 // A state that the object has certainly been in. It's inferred if no notice is of that state.
 pub data Milestone { state: Text, is_inferred: Bool }
 
-// Whether each is certain, and rightly marked, and they're in an order that a path reaches them in.
+// Whether each is certain and rightly marked, and a path that explains the notices has their order.
 internal spec fn are_true_milestones(
   lifecycle: Lifecycle,
   clues: [Clue],
@@ -71,8 +72,8 @@ internal spec fn are_true_milestones(
     is_certain(lifecycle, clues, milestone.state)
       and milestone.is_inferred == every clue in clues { clue.notice.state != milestone.state }
   })
-    and (milestones.is_empty() or any walk: Walk {
-      suits_in_pairs(lifecycle, clues, walk.states) and are_in_order(walk.states, milestones)
+    and (milestones.is_empty() or any history: History {
+      history.explains(lifecycle, clues) and are_in_order(history.path, milestones)
     })
 }
 
@@ -130,7 +131,9 @@ fn certain_milestones(lifecycle: Lifecycle, clues: [Clue], found: Ordering) -> L
   }
 
   proof forced_states_are_certain(lifecycle, clues, found)
-  states = forced_states(lifecycle, found.outline, itinerary(lifecycle, clues, found))
+  visits = itinerary(lifecycle, clues, found)
+  proof itinerary_explains(lifecycle, clues, found, visits)
+  states = forced_states(lifecycle, found.outline, visits)
   milestones = states.map(state => Milestone {
     state,
     is_inferred: not found.outline.steps.any(step => step.state == state),

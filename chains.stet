@@ -113,6 +113,7 @@ internal fn Chains.places(self, ranks: [Int]) -> List<Place> {
   for notice, label in notice_labels { lowest[label] = min(lowest[label], ranks[notice]) }
 
   pass_back(edit lowest, @links.edges.map(((from, to)) => (@labels[from], @labels[to])))
+  proof ranks_keep_chains(@links, @labels, lowest)
   notice_labels.map(label => (lowest[label], -label))
 }
 

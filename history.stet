@@ -137,19 +137,3 @@ internal spec fn is_certain(lifecycle: Lifecycle, clues: [Clue], state: Text) ->
     if history.explains(lifecycle, clues) { history.path.has(state) }
   }
 }
-
-// Whether this legal path has each notice, and has in order any two that the evidence orders. It
-// may need more laps of a loop to keep all those orders at once.
-internal spec fn suits_in_pairs(lifecycle: Lifecycle, clues: [Clue], path: [Text]) -> Bool {
-  opaque
-
-  lifecycle.is_path(path) and every first in clues {
-    (any at in 0..path.size { is_visit(path, at, first.notice) }) and every second in clues {
-      if is_no_later(first, second, lifecycle.timing.clock_skew) {
-        any j in 0..path.size {
-          is_visit(path, j, second.notice) and any i in 0..=j { is_visit(path, i, first.notice) }
-        }
-      }
-    }
-  }
-}

@@ -1,13 +1,31 @@
 // Finds the states that an object must have passed through.
 
 import ./declaration { Lifecycle, Walk }
-import ./fitting { Outline, Step, fits, follows }
-import ./tracing { first_visits }
+import ./fitting { Layout, Outline, Step, fits, follows }
+import ./tracing { are_declared, first_visits, makes_visits, reaches_in_order }
 
 // The states that are on every legal path that fits the outline. They come in the order that the
 // shortest path with these visits first reaches them, and that path has to fit the outline.
 pub fn forced_states(lifecycle: Lifecycle, outline: Outline, visits: [Step]) -> List<Text> {
+  spec visits_fit = outline.steps.size > 0
+    and visits.size > 0
+    and are_declared(lifecycle, visits)
+    and every layout: Layout {
+      if makes_visits(lifecycle, layout, visits) { follows(layout.path, outline) }
+    }
+
   claim every state in result { is_on_every_path(lifecycle, outline, state) }
+  claim if visits_fit {
+    every state: Text {
+      result.has(state) or not is_on_every_path(lifecycle, outline, state)
+    }
+  }
+
+  claim if visits_fit {
+    any layout: Layout {
+      makes_visits(lifecycle, layout, visits) and reaches_in_order(layout.path, result)
+    }
+  }
 
   // A state that's on every path is on this one, so no other needs to be tried.
   first_visits(lifecycle, visits).filter(state => is_forced(lifecycle, outline, state))
@@ -23,16 +41,5 @@ fn is_forced(lifecycle: Lifecycle, outline: Outline, state: Text) -> Bool {
 pub spec fn is_on_every_path(lifecycle: Lifecycle, outline: Outline, state: Text) -> Bool {
   every walk: Walk {
     if lifecycle.is_path(walk.states) and follows(walk.states, outline) { walk.states.has(state) }
-  }
-}
-
-// Whether the path's first visits to these states come in this order.
-pub spec fn reaches_in_order(path: [Text], states: [Text]) -> Bool {
-  every j in 0..states.size {
-    every i in 0..j {
-      path.find(states[i]) is some(first)
-        and path.find(states[j]) is some(second)
-        and first < second
-    }
   }
 }

@@ -1,20 +1,32 @@
 // Puts notices in one order that both their evidence and the transitions allow.
 
-import ./chains { Place }
+part proofs/itinerary
+
+import ./chains { Place, are_places }
 import ./declaration { Lifecycle }
-import ./fitting { Step }
+import ./fitting { Step, includes }
+import ./links { Links, Numbering }
 import ./notice { Clue }
-import ./ordering { Ordering, step_of }
+import ./ordering { Evidence, Ordering, has_just_steps, keeps_evidence, step_at, step_of }
 
 // Returns visits that account for all the notices if a path makes them in this order. The notices
 // have to fit a path.
 internal fn itinerary(lifecycle: Lifecycle, clues: [Clue], found: Ordering) -> List<Step> {
+  spec evidence = Evidence { clues, clock_skew: lifecycle.timing.clock_skew }
+
+  proved require evidence.ties_agree(), evidence.is_linked_by(found.chains.links)
+  proved require has_just_steps(clues, found.outline.steps)
+  claim every visit in result { found.outline.steps.has(visit) }
+  claim any visit_of: Numbering { accounts_for(result, evidence, visit_of) }
+
   steps = clues.map(clue => step_of(clue.notice))
   stages = Map.of(found.outline.steps, step => (step, stage(lifecycle, step)))
 
   // Where nothing else decides, the notices stay in the order that they're listed in.
   ranks = List.filled_by(steps.size, at => stages[steps[at]] * steps.size + at)
-  visits_by_place(steps, found.chains.places(ranks))
+  places = found.chains.places(ranks)
+  proof places_keep_evidence(evidence, found.chains.links, steps, places)
+  visits_by_place(steps, places)
 }
 
 // A number that never goes down along a path. Steps that share one can be taken in either order.
@@ -29,19 +41,40 @@ fn stage(lifecycle: Lifecycle, step: Step) -> Int {
 
 // Neighbors share a visit wherever they can, since a second visit would take a needless loop.
 fn visits_by_place(steps: [Step], places: [Place]) -> List<Step> {
+  proved require ties_coincide(steps, places)
+  claim every visit in result { steps.has(visit) }
+  claim any visit_of: Numbering {
+    assigns(visit_of, steps, result) and keeps_places(visit_of, places)
+  }
+
   // A tie begins with its most detailed step, so that the others join that one's visit.
   sorted =
     List.filled_by(steps.size, at => at).sorted_by(at => (places[at], steps[at].previous is none))
 
+  prove every at in 0..steps.size { sorted.has(at) }
+  prove is_sorted_by_place(sorted, steps, places)
+
   var visits = List<Step>()
-  for at in sorted {
+  spec var numbers: List<Int> = []
+  for done, at in sorted {
+    invariant numbers.size == done, are_assigned(numbers, sorted, steps, visits)
+    invariant are_rising(numbers, sorted, places)
+    invariant every visit in visits { steps.has(visit) }
+
     step = steps[at]
+    prove if done > 0 and places[sorted[done - 1]] == places[at] {
+      includes(steps[sorted[done - 1]], step) and visits[visits.size - 1].can_coincide(step)
+    }
+
     if visits.is_empty() or not visits[visits.size - 1].can_coincide(step) {
       visits.push(step)
     } else if step.previous is not none {
       visits[visits.size - 1] = step
     }
+
+    spec numbers = numbers + [visits.size - 1]
   }
 
+  proof numbers_keep_places(numbers, sorted, steps, places, visits)
   visits
 }

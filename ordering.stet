@@ -26,7 +26,9 @@ internal fn order(clues: [Clue], clock_skew: Duration) -> Ordering? {
 
   claim (result is not none) == evidence.ties_agree()
   claim if result is some(found) {
-    evidence.is_outlined_by(found.outline) and evidence.has_endings(found.endings)
+    evidence.is_outlined_by(found.outline)
+      and evidence.has_endings(found.endings)
+      and evidence.is_linked_by(found.chains.links)
   }
 
   chains = Chains.new(link(clues, clock_skew))

@@ -3,47 +3,110 @@
 // A long history goes over the same routes again and again. Only first visits matter, so the path
 // is never built, and no part of a route is followed twice from the same origin.
 
-import ./declaration { Lifecycle }
-import ./fitting { Step }
+part proofs/tracing
+
+import ./declaration { Lifecycle, Walk, routes_join }
+import ./fitting { Layout, Step, takes }
 
 // The states of that path, in the order that it first reaches them. There has to be such a path.
 internal fn first_visits(lifecycle: Lifecycle, visits: [Step]) -> List<Text> {
+  claim if visits.size > 0 and are_declared(lifecycle, visits) {
+    any layout: Layout {
+      makes_visits(lifecycle, layout, visits)
+        and reaches_in_order(layout.path, result)
+        and every state in layout.path { result.has(state) }
+    }
+  }
+
   var visited = Set<Text>(), trees = Map<List<Text>, RouteTree>()
   var origins = copy lifecycle.starts
-  for visit in visits {
-    edit tree = trees.get_or_insert_by(origins, () => shortest_routes(lifecycle, origins))
-    visited.extend(follow(edit tree, visit.previous else visit.state))
+  for done, visit in visits {
+    invariant origins == origins_after(lifecycle, visits[..done])
+    invariant every roots, tree in trees { is_tree(lifecycle, roots, tree, visited.keys()) }
+    invariant if are_declared(lifecycle, visits) {
+      is_traced(lifecycle, visits[..done], visited.keys())
+    }
+
+    spec before = visited.keys()
+    if not trees.has(origins) { trees[origins] = shortest_routes(lifecycle, origins) }
+    route = new_part_of_route(trees[origins], visit.previous else visit.state)
+    proof route_is_traced(lifecycle, visits, done, trees[origins], before, route)
+    proof trees_stay_true(
+      lifecycle,
+      origins,
+      before,
+      route,
+      with_new(before, route + [visit.state]),
+    )
+    follow(edit trees[origins], edit visited, route)
     visited.add(visit.state)
+    prove visited.keys() == with_new(before, route + [visit.state])
     origins = [visit.state]
   }
 
+  prove visits[..visits.size] == visits
+  proof trace_is_in_order(lifecycle, visits, visited.keys())
   visited.into_list()
 }
 
-// For each state that some origins lead to, the one before it on a shortest route from them. That's
-// none for an origin, and for a state whose route has been followed.
-type RouteTree = Map<Text, Text?>
+// Has each state that some origins lead to, and says how a shortest route from them gets there.
+type RouteTree = Map<Text, Approach>
+
+// `known` is for an origin, and for a state whose route has been followed.
+type Approach = by_way_of(Text) | known
 
 fn shortest_routes(lifecycle: Lifecycle, origins: [Text]) -> RouteTree {
+  claim every visited: Walk { is_tree(lifecycle, origins, result, visited.states) } by {
+    new_tree_is_true(lifecycle, origins, result, visited.states)
+  }
+
   var tree: RouteTree = Map()
-  for origin in origins { tree[origin] = none }
+  for origin in origins { tree[origin] = :known }
 
   nearest_first = lifecycle.reached_from(origins, avoided: none)
   for from in nearest_first {
+    invariant is_new_tree(lifecycle, origins, tree)
+
     for to in lifecycle.next_states(from) {
-      if not tree.has(to) { tree[to] = from }
+      invariant is_new_tree(lifecycle, origins, tree)
+
+      if not tree.has(to) { tree[to] = :by_way_of(from) }
     }
   }
 
   tree
 }
 
-// Returns the route to the goal, from where it leaves those that have been followed.
-fn follow(edit tree: RouteTree, goal: Text) -> List<Text> {
+// Returns the route to the goal, from the last state on it whose approach is known.
+fn new_part_of_route(tree: RouteTree, goal: Text) -> List<Text> {
+  claim is_branch(tree, result) and result[result.size - 1] == goal
+
   var backward: List<Text> = [goal]
-  loop {
-    edit before = tree.get(backward[backward.size - 1]) else panic("the visits fit a path")
-    state = before.take() else return backward.reversed()
-    backward.push(state)
+  for _ in 0..tree.size {
+    invariant backward.size > 0 and backward[0] == goal
+    invariant every i in 1..backward.size {
+      tree.get(backward[i - 1]) is some(:by_way_of(state)) and state == backward[i]
+    }
+
+    match tree.get(backward[backward.size - 1]) else panic("the visits fit a path") {
+      :by_way_of(state) => backward.push(state)
+      :known => return backward.reversed()
+    }
+  }
+
+  panic("a shortest route has no state twice")
+}
+
+fn follow(edit tree: RouteTree, edit visited: Set<Text>, route: [Text]) {
+  claim visited.keys() == with_new((old visited).keys(), route)
+  claim every state, approach in tree {
+    (old tree).get(state) == approach or (route.has(state) and approach is :known)
+  }
+
+  for done, state in route {
+    invariant visited.keys() == with_new((old visited).keys(), route[..done])
+
+    visited.add(state)
+    tree[state] = :known
   }
 }

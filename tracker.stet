@@ -8,8 +8,8 @@ import ./assessment {
   Assessment, Milestone, Status, are_distinct, are_in_order, are_true_milestones, assess, covers,
   has_notice, has_state, same_assessment, say_the_same,
 }
-import ./declaration { Lifecycle, Walk }
-import ./history { can_be_newest, can_end_in, fit_a_path, is_certain, is_no_later }
+import ./declaration { Lifecycle }
+import ./history { History, can_be_newest, can_end_in, fit_a_path, is_certain, is_no_later }
 import ./notice { Clue, Notice, Question, has_no_repeats, in_standard_order, one_standard_order }
 
 // Follows one object. It doesn't hold its lifecycle, so that many trackers can share one.

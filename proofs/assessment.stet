@@ -20,6 +20,7 @@ spec fn is_fitted(lifecycle: Lifecycle, clues: [Clue], found: Ordering) -> Bool 
   evidence.ties_agree()
     and evidence.is_outlined_by(found.outline)
     and evidence.has_endings(found.endings)
+    and evidence.is_linked_by(found.chains.links)
     and Terrain { lifecycle, avoided: none }.admits(found.outline)
 }
 

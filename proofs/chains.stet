@@ -261,3 +261,23 @@ proof fn ties_are_true(links: Links, labels: [Int], has_exit: [Bool], ties: [Tie
 
   chains_are_routes(links)
 }
+
+proof fn ranks_keep_chains(links: Links, labels: [Int], ranks: [Int]) {
+  require labels.size == links.node_count, are_components(links.edges, labels, ranks.size)
+  require never_rise(links.edges, labels)
+  require every edge in links.edges { ranks[labels[edge.0]] <= ranks[labels[edge.1]] }
+  claim every a in 0..links.notice_count {
+    every b in 0..links.notice_count {
+      if is_chained(links, a, b) {
+        ranks[labels[a]] <= ranks[labels[b]] and labels[a] >= labels[b]
+      } else {
+        labels[a] != labels[b]
+      }
+    }
+  } by {
+    labels_fall(links.edges, labels, a, b)
+  }
+
+  chains_are_routes(links)
+  prove Numbering { values: labels.map(label => ranks[label]) }.keeps(links.edges)
+}

@@ -37,31 +37,62 @@ proof fn forced_state_is_certain(
   }
 }
 
-proof fn follower_suits_in_pairs(
-  lifecycle: Lifecycle,
-  clues: [Clue],
-  outline: Outline,
-  path: [Text],
-) {
+// A path that makes the visits explains the notices, and so does all that their outline says.
+proof fn itinerary_explains(lifecycle: Lifecycle, clues: [Clue], found: Ordering, visits: [Step]) {
   spec evidence = evidence_of(lifecycle, clues)
 
-  require evidence.is_outlined_by(outline), lifecycle.is_path(path), follows(path, outline)
+  require are_distinct(clues), clues.size > 0, is_fitted(lifecycle, clues, found)
+  require every visit in visits { found.outline.steps.has(visit) }
+  require any visit_of: Numbering { accounts_for(visits, evidence, visit_of) }
 
-  claim suits_in_pairs(lifecycle, clues, path)
+  claim visits.size > 0 and are_declared(lifecycle, visits)
+  claim every layout: Layout {
+    if makes_visits(lifecycle, layout, visits) {
+      any history: History {
+        history.explains(lifecycle, clues) and history.path == layout.path
+      }
+    }
+  }
 
-  prove every i, first in clues {
-    every j, second in clues {
-      if is_no_later(first, second, evidence.clock_skew) {
-        takes_in_order(path, step_at(clues, i), step_at(clues, j))
+  claim every history: History {
+    if history.explains(lifecycle, clues) { follows(history.path, found.outline) }
+  } by {
+    history_follows(history, lifecycle, clues, found.outline)
+  }
+
+  prove every layout: Layout {
+    every visit_of: Numbering {
+      if makes_visits(lifecycle, layout, visits) and accounts_for(visits, evidence, visit_of) {
+        any history: History {
+          history.explains(lifecycle, clues) and history.path == layout.path
+        }
       }
     }
   } by {
-    prove evidence.orders(i, j)
-    if outline.steps.find(step_at(clues, i)) is some(a)
-        and outline.steps.find(step_at(clues, j)) is some(b) {
-      prove a == b or has_pair(outline.orders, a, b)
-    }
+    visits_explain(lifecycle, clues, visits, visit_of, layout)
   }
+}
+
+proof fn visits_explain(
+  lifecycle: Lifecycle,
+  clues: [Clue],
+  visits: [Step],
+  visit_of: Numbering,
+  layout: Layout,
+) {
+  require are_distinct(clues), makes_visits(lifecycle, layout, visits)
+  require accounts_for(visits, evidence_of(lifecycle, clues), visit_of)
+  claim any history: History {
+    history.explains(lifecycle, clues) and history.path == layout.path
+  }
+
+  positions = range_list(0, clues.size).map(i => layout.positions[visit_of.at(i)])
+  history = history_of(layout.path, clues, positions)
+  prove every i, clue in clues { history.shows(clue.notice) } by {
+    prove takes(layout.path, positions[i], step_at(clues, i))
+  }
+
+  prove history.explains(lifecycle, clues)
 }
 
 proof fn forced_states_are_certain(lifecycle: Lifecycle, clues: [Clue], found: Ordering) {
@@ -79,13 +110,5 @@ proof fn forced_states_are_certain(lifecycle: Lifecycle, clues: [Clue], found: O
   claim every state: Text {
     (any step in outline.steps { step.state == state })
       == any clue in clues { clue.notice.state == state }
-  }
-
-  claim every walk: Walk {
-    if lifecycle.is_path(walk.states) and follows(walk.states, outline) {
-      suits_in_pairs(lifecycle, clues, walk.states)
-    }
-  } by {
-    follower_suits_in_pairs(lifecycle, clues, outline, walk.states)
   }
 }

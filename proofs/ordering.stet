@@ -96,7 +96,9 @@ internal spec fn Evidence.has_endings(self, endings: [List<Size>]) -> Bool {
     }
 }
 
-spec fn Evidence.is_linked_by(self, links: Links) -> Bool {
+internal spec fn Evidence.is_linked_by(self, links: Links) -> Bool {
+  opaque
+
   links.notice_count == @clues.size and every i in 0..@clues.size {
     every j in 0..@clues.size { is_chained(links, i, j) == @orders(i, j) }
   }

@@ -179,7 +179,7 @@ internal proof fn latest_exists(puzzle: Puzzle, among: [Int]) {
 }
 
 // Whether a visit that takes `step` takes `other` too.
-spec fn includes(step: Step, other: Step) -> Bool {
+internal spec fn includes(step: Step, other: Step) -> Bool {
   step.state == other.state and (other.previous is none or other.previous == step.previous)
 }
 

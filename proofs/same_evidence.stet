@@ -90,11 +90,6 @@ proof fn same_status(lifecycle: Lifecycle, a: [Clue], b: [Clue], status: Status)
   if status is :conflict(notices) { same_parts_fit(lifecycle, a, b, notices) }
 }
 
-proof fn covered_clues_suit(lifecycle: Lifecycle, a: [Clue], b: [Clue], path: [Text]) {
-  require covers(a, b, lifecycle.timing.clock_skew), suits_in_pairs(lifecycle, a, path)
-  claim suits_in_pairs(lifecycle, b, path)
-}
-
 internal proof fn same_assessment(
   lifecycle: Lifecycle,
   a: [Clue],
@@ -107,10 +102,4 @@ internal proof fn same_assessment(
   same_histories(lifecycle, a, b)
   same_last(lifecycle, a, b)
   same_status(lifecycle, a, b, assessment.status)
-
-  prove every walk: Walk {
-    if suits_in_pairs(lifecycle, a, walk.states) { suits_in_pairs(lifecycle, b, walk.states) }
-  } by {
-    covered_clues_suit(lifecycle, a, b, walk.states)
-  }
 }

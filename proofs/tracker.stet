@@ -95,7 +95,7 @@ proof fn fewer_milestones_are_true(
   require every milestone in fewer { all.has(milestone) }, is_in_order_of(fewer, all)
   claim are_true_milestones(lifecycle, clues, fewer)
 
-  prove every walk: Walk {
-    if are_in_order(walk.states, all) { are_in_order(walk.states, fewer) }
+  prove every history: History {
+    if are_in_order(history.path, all) { are_in_order(history.path, fewer) }
   }
 }

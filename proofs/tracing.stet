@@ -1,0 +1,319 @@
+// Why the states are listed as a real path first reaches them, though that path is never built. The
+// part of a route that's skipped has only states that are listed already.
+
+part of tracing
+
+internal spec fn are_declared(lifecycle: Lifecycle, steps: [Step]) -> Bool {
+  every step in steps {
+    if step.previous is some(previous) { lifecycle.has_transition(previous, step.state) }
+  }
+}
+
+// Whether the layout's path is legal, and makes these visits in order at its positions.
+internal spec fn makes_visits(lifecycle: Lifecycle, layout: Layout, visits: [Step]) -> Bool {
+  opaque
+
+  lifecycle.is_path(layout.path)
+    and layout.positions.size == visits.size
+    and every j, at in layout.positions {
+      takes(layout.path, at, visits[j]) and every i in 0..j { layout.positions[i] <= at }
+    }
+}
+
+// Whether the path's first visits to these states come in this order.
+internal spec fn reaches_in_order(path: [Text], states: [Text]) -> Bool {
+  every j in 0..states.size {
+    every i in 0..j {
+      path.find(states[i]) is some(first)
+        and path.find(states[j]) is some(second)
+        and first < second
+    }
+  }
+}
+
+// The list, and then the route's other states, in the order that it first reaches them.
+spec fn with_new(listed: [Text], route: [Text]) -> List<Text> {
+  claim every state in result { listed.has(state) or route.has(state) }
+  claim every state in listed { result.has(state) }
+  claim every state in route { result.has(state) }
+
+  last = route.last() else return listed
+  earlier = with_new(listed, route[..route.size - 1])
+  if earlier.has(last) { earlier } else { earlier + [last] }
+}
+
+proof fn routes_add_up(listed: [Text], first: [Text], second: [Text]) {
+  claim with_new(listed, first + second) == with_new(with_new(listed, first), second)
+  decreases second.size
+
+  if second.is_empty() { return }
+  routes_add_up(listed, first, second[..second.size - 1])
+  prove (first + second)[..first.size + second.size - 1] == first + second[..second.size - 1]
+}
+
+proof fn listed_states_are_skipped(listed: [Text], route: [Text], count: Int) {
+  require 0 <= count <= route.size, every at in 0..count { listed.has(route[at]) }
+  claim with_new(listed, route) == with_new(listed, route[count..])
+  decreases route.size
+
+  if route.is_empty() { return }
+  listed_states_are_skipped(listed, route[..route.size - 1], min(count, route.size - 1))
+  if count < route.size {
+    prove route[count..][..route.size - count - 1] == route[..route.size - 1][count..]
+  }
+}
+
+proof fn new_states_are_in_order(path: [Text]) {
+  claim reaches_in_order(path, with_new([], path))
+  decreases path.size
+
+  last = path.last() else return
+  earlier = path[..path.size - 1]
+  listed = with_new([], earlier)
+  new_states_are_in_order(earlier)
+  prove every state in listed {
+    earlier.find(state) is some(at) and path.find(state) is some(same) and same == at
+  }
+
+  prove reaches_in_order(earlier, listed)
+  prove reaches_in_order(path, listed)
+  if listed.has(last) { return }
+  prove not earlier.has(last)
+  prove every at, state in earlier { state != last and path[at] == state }
+  prove path.find(last) is some(at) and at == earlier.size
+  prove reaches_in_order(path, listed + [last])
+}
+
+spec fn origins_after(lifecycle: Lifecycle, visits: [Step]) -> List<Text> {
+  if visits.last() is some(last) { [last.state] } else { lifecycle.starts }
+}
+
+spec fn is_trace(lifecycle: Lifecycle, layout: Layout, visits: [Step], listed: [Text]) -> Bool {
+  listed == with_new([], layout.path)
+    and if visits.last() is some(last) {
+      makes_visits(lifecycle, layout, visits) and layout.path.last() == last.state
+    } else {
+      layout.path.is_empty() and layout.positions.is_empty()
+    }
+}
+
+// Whether these are the states of a path that makes the visits, and stops at the last of them.
+spec fn is_traced(lifecycle: Lifecycle, visits: [Step], listed: [Text]) -> Bool {
+  opaque
+
+  if visits.is_empty() { return listed.is_empty() }
+  any layout: Layout { is_trace(lifecycle, layout, visits, listed) }
+}
+
+proof fn trace_is_in_order(lifecycle: Lifecycle, visits: [Step], listed: [Text]) {
+  claim if visits.size > 0 and is_traced(lifecycle, visits, listed) {
+    any layout: Layout {
+      makes_visits(lifecycle, layout, visits)
+        and reaches_in_order(layout.path, listed)
+        and every state in layout.path { listed.has(state) }
+    }
+  }
+
+  prove every layout: Layout {
+    if is_trace(lifecycle, layout, visits, listed) { reaches_in_order(layout.path, listed) }
+  } by {
+    new_states_are_in_order(layout.path)
+  }
+}
+
+spec fn is_leg(lifecycle: Lifecycle, origins: [Text], route: [Text], goal: Text) -> Bool {
+  lifecycle.is_route(route, none) and origins.has(route[0]) and route[route.size - 1] == goal
+}
+
+// Whether a route from one of the origins gets to the goal by way of listed states.
+spec fn is_known(lifecycle: Lifecycle, origins: [Text], goal: Text, listed: [Text]) -> Bool {
+  opaque
+
+  any walk: Walk {
+    is_leg(lifecycle, origins, walk.states, goal)
+      and every at in 0..walk.states.size - 1 { listed.has(walk.states[at]) }
+  }
+}
+
+spec fn is_tree(lifecycle: Lifecycle, origins: [Text], tree: RouteTree, listed: [Text]) -> Bool {
+  every state, approach in tree {
+    match approach {
+      :by_way_of(from) => lifecycle.has_transition(from, state)
+      :known => is_known(lifecycle, origins, state, listed)
+    }
+  }
+}
+
+spec fn is_new_tree(lifecycle: Lifecycle, origins: [Text], tree: RouteTree) -> Bool {
+  every state, approach in tree {
+    match approach {
+      :by_way_of(from) => lifecycle.has_transition(from, state)
+      :known => origins.has(state)
+    }
+  }
+}
+
+proof fn new_tree_is_true(lifecycle: Lifecycle, origins: [Text], tree: RouteTree, listed: [Text]) {
+  require is_new_tree(lifecycle, origins, tree)
+  claim is_tree(lifecycle, origins, tree, listed)
+
+  prove every origin in origins { is_known(lifecycle, origins, origin, listed) } by {
+    walk = Walk { states: [origin] }
+    prove is_leg(lifecycle, origins, walk.states, origin)
+  }
+}
+
+spec fn is_branch(tree: RouteTree, route: [Text]) -> Bool {
+  route.size > 0 and tree.get(route[0]) is some(:known) and every at in 1..route.size {
+    tree.get(route[at]) is some(:by_way_of(from)) and from == route[at - 1]
+  }
+}
+
+// Whether the route carries on from a state that's known.
+spec fn is_onward(lifecycle: Lifecycle, origins: [Text], route: [Text], listed: [Text]) -> Bool {
+  lifecycle.is_route(route, none) and is_known(lifecycle, origins, route[0], listed)
+}
+
+// Once a route's states are listed they're all known, as is any state that was known before.
+proof fn trees_stay_true(
+  lifecycle: Lifecycle,
+  origins: [Text],
+  before: [Text],
+  route: [Text],
+  after: [Text],
+) {
+  require is_onward(lifecycle, origins, route, before)
+  require every state in before { after.has(state) }, every state in route { after.has(state) }
+  claim every state in route { is_known(lifecycle, origins, state, after) }
+  claim every roots: List<Text> {
+    every state: Text {
+      if is_known(lifecycle, roots, state, before) { is_known(lifecycle, roots, state, after) }
+    }
+  }
+
+  prove every end, state in route {
+    every walk: Walk {
+      if is_leg(lifecycle, origins, walk.states, route[0])
+          and every at in 0..walk.states.size - 1 { before.has(walk.states[at]) } {
+        is_known(lifecycle, origins, state, after)
+      }
+    }
+  } by {
+    routes_join(lifecycle, walk.states, route[..end + 1], none)
+    longer = Walk { states: walk.states + route[..end + 1][1..] }
+    prove is_leg(lifecycle, origins, longer.states, state)
+    prove every passed in longer.states { after.has(passed) }
+  }
+}
+
+proof fn route_is_traced(
+  lifecycle: Lifecycle,
+  visits: [Step],
+  done: Int,
+  tree: RouteTree,
+  listed: [Text],
+  route: [Text],
+) {
+  require 0 <= done < visits.size
+
+  spec visit = visits[done]
+  spec origins = origins_after(lifecycle, visits[..done])
+  spec after = with_new(listed, route + [visit.state])
+
+  require is_tree(lifecycle, origins, tree, listed), is_branch(tree, route)
+  require route[route.size - 1] == (visit.previous else visit.state)
+
+  claim is_onward(lifecycle, origins, route, listed)
+  claim if are_declared(lifecycle, visits) and is_traced(lifecycle, visits[..done], listed) {
+    is_traced(lifecycle, visits[..done + 1], after)
+  }
+
+  prove is_onward(lifecycle, origins, route, listed)
+  if not are_declared(lifecycle, visits) or not is_traced(lifecycle, visits[..done], listed) {
+    return
+  }
+
+  whole_leg_exists(lifecycle, origins, listed, route)
+  prove visits[..done + 1] == visits[..done] + [visit]
+  prove done > 0 or is_trace(lifecycle, Layout { path: [], positions: [] }, visits[..done], listed)
+  prove every layout: Layout {
+    every leg: Walk {
+      if is_trace(lifecycle, layout, visits[..done], listed)
+          and is_leg(lifecycle, origins, leg.states, route[route.size - 1])
+          and with_new(listed, leg.states) == with_new(listed, route) {
+        is_traced(lifecycle, visits[..done + 1], after)
+      }
+    }
+  } by {
+    path = if done == 0 { leg.states } else { layout.path + leg.states[1..] }
+    leg_extends_path(lifecycle, layout, visits[..done], listed, leg.states, path)
+    visit_is_traced(lifecycle, layout, visits[..done], visit, path)
+    routes_add_up(listed, route, [visit.state])
+  }
+}
+
+proof fn whole_leg_exists(lifecycle: Lifecycle, origins: [Text], listed: [Text], route: [Text]) {
+  require is_onward(lifecycle, origins, route, listed)
+  claim any leg: Walk {
+    is_leg(lifecycle, origins, leg.states, route[route.size - 1])
+      and with_new(listed, leg.states) == with_new(listed, route)
+  }
+
+  prove every walk: Walk {
+    if is_leg(lifecycle, origins, walk.states, route[0])
+        and every at in 0..walk.states.size - 1 { listed.has(walk.states[at]) } {
+      any leg: Walk {
+        is_leg(lifecycle, origins, leg.states, route[route.size - 1])
+          and with_new(listed, leg.states) == with_new(listed, route)
+      }
+    }
+  } by {
+    routes_join(lifecycle, walk.states, route, none)
+    whole = Walk { states: walk.states + route[1..] }
+    listed_states_are_skipped(listed, whole.states, walk.states.size - 1)
+    prove whole.states[walk.states.size - 1..] == route
+    prove is_leg(lifecycle, origins, whole.states, route[route.size - 1])
+  }
+}
+
+proof fn leg_extends_path(
+  lifecycle: Lifecycle,
+  layout: Layout,
+  visits: [Step],
+  listed: [Text],
+  leg: [Text],
+  path: [Text],
+) {
+  require is_trace(lifecycle, layout, visits, listed)
+  require lifecycle.is_route(leg, none), origins_after(lifecycle, visits).has(leg[0])
+  require path == if visits.is_empty() { leg } else { layout.path + leg[1..] }
+  claim lifecycle.is_path(path) and layout.path.is_prefix_of(path) and path.last() == leg.last()
+  claim with_new([], path) == with_new(listed, leg)
+
+  if visits.is_empty() { return }
+  routes_join(lifecycle, layout.path, leg, none)
+  routes_add_up([], layout.path, leg[1..])
+  listed_states_are_skipped(listed, leg, 1)
+}
+
+// The path has gone on from the layout's, as far as the visit or its previous state.
+proof fn visit_is_traced(
+  lifecycle: Lifecycle,
+  layout: Layout,
+  visits: [Step],
+  visit: Step,
+  path: [Text],
+) {
+  require makes_visits(lifecycle, layout, visits)
+    or (visits.is_empty() and layout.positions.is_empty())
+  require lifecycle.is_path(path), layout.path.is_prefix_of(path)
+  require path.last() == (visit.previous else visit.state), are_declared(lifecycle, [visit])
+  claim is_traced(lifecycle, visits + [visit], with_new(with_new([], path), [visit.state]))
+
+  whole = if visit.previous is none { path } else { path + [visit.state] }
+  routes_add_up([], path, [visit.state])
+  prove with_new([], whole) == with_new(with_new([], path), [visit.state])
+  longer = Layout { path: whole, positions: layout.positions + [whole.size - 1] }
+  prove makes_visits(lifecycle, longer, visits + [visit])
+  prove is_trace(lifecycle, longer, visits + [visit], with_new([], whole))
+}
