@@ -124,6 +124,7 @@ fn pass_back(edit ranks: [Int], edges: [(Int, Int)]) {
 
   built = build(ranks.size, edges)
   for from in 0..ranks.size {
+    // No edge leads to a higher node, so the ranks that this one reads are settled.
     invariant every edge in edges { edge.0 >= from or ranks[edge.0] <= ranks[edge.1] }
 
     if built.successors(from).min_by(to => ranks[to]) is some(to) {

@@ -51,21 +51,14 @@ fn visits_by_place(steps: [Step], places: [Place]) -> List<Step> {
   sorted =
     List.filled_by(steps.size, at => at).sorted_by(at => (places[at], steps[at].previous is none))
 
-  prove every at in 0..steps.size { sorted.has(at) }
-  prove is_sorted_by_place(sorted, steps, places)
-
   var visits = List<Step>()
   spec var numbers: List<Int> = []
   for done, at in sorted {
+    // Each step so far has the number of its visit, and those keep the order of the places.
     invariant numbers.size == done, are_assigned(numbers, sorted, steps, visits)
     invariant are_rising(numbers, sorted, places)
-    invariant every visit in visits { steps.has(visit) }
 
     step = steps[at]
-    prove if done > 0 and places[sorted[done - 1]] == places[at] {
-      includes(steps[sorted[done - 1]], step) and visits[visits.size - 1].can_coincide(step)
-    }
-
     if visits.is_empty() or not visits[visits.size - 1].can_coincide(step) {
       visits.push(step)
     } else if step.previous is not none {

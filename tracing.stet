@@ -68,8 +68,6 @@ fn shortest_routes(lifecycle: Lifecycle, origins: [Text]) -> RouteTree {
     invariant is_new_tree(lifecycle, origins, tree)
 
     for to in lifecycle.next_states(from) {
-      invariant is_new_tree(lifecycle, origins, tree)
-
       if not tree.has(to) { tree[to] = :by_way_of(from) }
     }
   }
@@ -83,7 +81,6 @@ fn new_part_of_route(tree: RouteTree, goal: Text) -> List<Text> {
 
   var backward: List<Text> = [goal]
   for _ in 0..tree.size {
-    invariant backward.size > 0 and backward[0] == goal
     invariant every i in 1..backward.size {
       tree.get(backward[i - 1]) is some(:by_way_of(state)) and state == backward[i]
     }
@@ -103,9 +100,7 @@ fn follow(edit tree: RouteTree, edit visited: Set<Text>, route: [Text]) {
     (old tree).get(state) == approach or (route.has(state) and approach is :known)
   }
 
-  for done, state in route {
-    invariant visited.keys() == with_new((old visited).keys(), route[..done])
-
+  for state in route {
     visited.add(state)
     tree[state] = :known
   }

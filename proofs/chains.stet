@@ -180,7 +180,6 @@ proof fn check_is_enough(
       and leads(edges, node, roots[label])
   } by {
     own_root_leads(inner, labels, roots, node)
-    own_root_leads(flipped, labels, roots, node)
     flipped_leads_back(edges, flipped, node, roots[label])
   }
 
@@ -189,7 +188,6 @@ proof fn check_is_enough(
       (label == other) == (leads(edges, a, b) and leads(edges, b, a))
     }
   } by {
-    labels_fall(edges, labels, a, b)
     labels_fall(edges, labels, b, a)
   }
 }
@@ -278,6 +276,5 @@ proof fn ranks_keep_chains(links: Links, labels: [Int], ranks: [Int]) {
     labels_fall(links.edges, labels, a, b)
   }
 
-  chains_are_routes(links)
   prove Numbering { values: labels.map(label => ranks[label]) }.keeps(links.edges)
 }

@@ -41,12 +41,6 @@ proof fn places_keep_evidence(evidence: Evidence, links: Links, steps: [Step], p
       keeps_evidence(visit_of, evidence.clues, evidence.clock_skew)
     }
   }
-
-  prove every a, first in places {
-    every b, second in places {
-      if evidence.orders(a, b) { first <= second } else { first != second }
-    }
-  }
 }
 
 spec fn is_sorted_by_place(sorted: [Int], steps: [Step], places: [Place]) -> Bool {
@@ -103,7 +97,4 @@ proof fn numbers_keep_places(
   prove every at in 0..steps.size {
     any i in 0..sorted.size { sorted[i] == at and numbering.at(at) == numbers[i] }
   }
-
-  prove assigns(numbering, steps, visits)
-  prove keeps_places(numbering, places)
 }

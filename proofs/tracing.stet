@@ -42,15 +42,6 @@ spec fn with_new(listed: [Text], route: [Text]) -> List<Text> {
   if earlier.has(last) { earlier } else { earlier + [last] }
 }
 
-proof fn routes_add_up(listed: [Text], first: [Text], second: [Text]) {
-  claim with_new(listed, first + second) == with_new(with_new(listed, first), second)
-  decreases second.size
-
-  if second.is_empty() { return }
-  routes_add_up(listed, first, second[..second.size - 1])
-  prove (first + second)[..first.size + second.size - 1] == first + second[..second.size - 1]
-}
-
 proof fn listed_states_are_skipped(listed: [Text], route: [Text], count: Int) {
   require 0 <= count <= route.size, every at in 0..count { listed.has(route[at]) }
   claim with_new(listed, route) == with_new(listed, route[count..])
@@ -58,30 +49,14 @@ proof fn listed_states_are_skipped(listed: [Text], route: [Text], count: Int) {
 
   if route.is_empty() { return }
   listed_states_are_skipped(listed, route[..route.size - 1], min(count, route.size - 1))
-  if count < route.size {
-    prove route[count..][..route.size - count - 1] == route[..route.size - 1][count..]
-  }
 }
 
 proof fn new_states_are_in_order(path: [Text]) {
   claim reaches_in_order(path, with_new([], path))
   decreases path.size
 
-  last = path.last() else return
-  earlier = path[..path.size - 1]
-  listed = with_new([], earlier)
-  new_states_are_in_order(earlier)
-  prove every state in listed {
-    earlier.find(state) is some(at) and path.find(state) is some(same) and same == at
-  }
-
-  prove reaches_in_order(earlier, listed)
-  prove reaches_in_order(path, listed)
-  if listed.has(last) { return }
-  prove not earlier.has(last)
-  prove every at, state in earlier { state != last and path[at] == state }
-  prove path.find(last) is some(at) and at == earlier.size
-  prove reaches_in_order(path, listed + [last])
+  if path.is_empty() { return }
+  new_states_are_in_order(path[..path.size - 1])
 }
 
 spec fn origins_after(lifecycle: Lifecycle, visits: [Step]) -> List<Text> {
@@ -201,7 +176,6 @@ proof fn trees_stay_true(
   } by {
     routes_join(lifecycle, walk.states, route[..end + 1], none)
     longer = Walk { states: walk.states + route[..end + 1][1..] }
-    prove is_leg(lifecycle, origins, longer.states, state)
     prove every passed in longer.states { after.has(passed) }
   }
 }
@@ -228,14 +202,11 @@ proof fn route_is_traced(
     is_traced(lifecycle, visits[..done + 1], after)
   }
 
-  prove is_onward(lifecycle, origins, route, listed)
   if not are_declared(lifecycle, visits) or not is_traced(lifecycle, visits[..done], listed) {
     return
   }
 
   whole_leg_exists(lifecycle, origins, listed, route)
-  prove visits[..done + 1] == visits[..done] + [visit]
-  prove done > 0 or is_trace(lifecycle, Layout { path: [], positions: [] }, visits[..done], listed)
   prove every layout: Layout {
     every leg: Walk {
       if is_trace(lifecycle, layout, visits[..done], listed)
@@ -248,7 +219,6 @@ proof fn route_is_traced(
     path = if done == 0 { leg.states } else { layout.path + leg.states[1..] }
     leg_extends_path(lifecycle, layout, visits[..done], listed, leg.states, path)
     visit_is_traced(lifecycle, layout, visits[..done], visit, path)
-    routes_add_up(listed, route, [visit.state])
   }
 }
 
@@ -268,11 +238,8 @@ proof fn whole_leg_exists(lifecycle: Lifecycle, origins: [Text], listed: [Text],
       }
     }
   } by {
-    routes_join(lifecycle, walk.states, route, none)
     whole = Walk { states: walk.states + route[1..] }
     listed_states_are_skipped(listed, whole.states, walk.states.size - 1)
-    prove whole.states[walk.states.size - 1..] == route
-    prove is_leg(lifecycle, origins, whole.states, route[route.size - 1])
   }
 }
 
@@ -289,11 +256,6 @@ proof fn leg_extends_path(
   require path == if visits.is_empty() { leg } else { layout.path + leg[1..] }
   claim lifecycle.is_path(path) and layout.path.is_prefix_of(path) and path.last() == leg.last()
   claim with_new([], path) == with_new(listed, leg)
-
-  if visits.is_empty() { return }
-  routes_join(lifecycle, layout.path, leg, none)
-  routes_add_up([], layout.path, leg[1..])
-  listed_states_are_skipped(listed, leg, 1)
 }
 
 // The path has gone on from the layout's, as far as the visit or its previous state.
@@ -311,9 +273,6 @@ proof fn visit_is_traced(
   claim is_traced(lifecycle, visits + [visit], with_new(with_new([], path), [visit.state]))
 
   whole = if visit.previous is none { path } else { path + [visit.state] }
-  routes_add_up([], path, [visit.state])
-  prove with_new([], whole) == with_new(with_new([], path), [visit.state])
   longer = Layout { path: whole, positions: layout.positions + [whole.size - 1] }
   prove makes_visits(lifecycle, longer, visits + [visit])
-  prove is_trace(lifecycle, longer, visits + [visit], with_new([], whole))
 }
