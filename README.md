@@ -54,8 +54,13 @@ Two ids may still describe one visit, so nothing is inferred to have come betwee
 | `conflict(notices)` | These notices fit no path together, and would without any one of them. No milestones are announced until you `dismiss` the false one. |
 
 `milestones` has each state that the object is newly known to have reached, and says whether it was
-inferred. A state is announced once, however often the object returns to it. The list isn't a
-timeline: within a loop, its order can differ from that of the notices.
+inferred. A state is announced once, however often the object returns to it.
+
+The list is in the order of first visits on one path that keeps all your evidence at once, and makes
+no needless loop on its way to the first notice, or from one notice to the next. A loop is needless
+if the notices fit in the same order with it cut out. If several such paths give different lists, as
+when nothing orders two notices, you get one of them, and always the same one for the same notices.
+The list only follows what was reported, so an unreported visit may really have come earlier.
 
 | `advice` | Meaning |
 |-|-|
@@ -67,6 +72,10 @@ timeline: within a loop, its order can differ from that of the notices.
 To ask, call `question = job.question()` **before** you call the source, and then receive
 `Notice { state, answers: question }` on the same tracker. The answer counts as later than all the
 notices that you had, but not than one that arrived while you waited.
+
+**Keep each question with its own object.** An answer to another object's question usually isn't
+detected, and can overrule a newer notice. It's only refused if its question counts more notices
+than this tracker has.
 
 ## Calls
 | Call | What it does |
@@ -112,9 +121,8 @@ and promises.stet define these terms.
   announced. `milestones` returns just those states.
 - A tracker never announces the same one twice.
 - One is marked as inferred just when no notice is of its state.
-- They come in the order that some legal path first reaches them. That path has every notice, and
-  keeps each order that the evidence gives between two of them. That one path can keep all those
-  orders at once, and reach the milestones in this order too, is only tested.
+- They come in the order that one fitting path first reaches them. That it makes no needless loop is
+  only tested.
 
 **The advice**
 - It's `no_need` just when the status is a known state that's final or resting.
@@ -143,10 +151,12 @@ proof. So a proved check goes over its answer, and the call would panic if that 
 ## What's only tested
 - A model that follows every path (tests/model.tests) is compared with the package on random
   lifecycles of up to nine states, with up to six notices. That covers the status, the milestones
-  and their order, the advice, answers and dismissals. It shares no code with the claims, so it's
-  also a check on what they say.
+  and that their order takes no needless loop, the advice, answers and dismissals. It shares no code
+  with the claims, so it's also a check on what they say.
+- That the list of milestones is the same however the notices before a question were ordered.
 - That calls return, and the time and memory that they take. test/large.stet runs 100,000 notices,
-  and 200 states. tests/cost.tests limits the memory for random mixes of true and impossible notices.
+  a log of 10,000 answers, and 200 states. tests/cost.tests limits the memory for random mixes of
+  true and impossible notices.
 - That a tracker carries on as before when it has been saved and read back. The proofs are about
   one tracker in memory.
 - Which declarations `Lifecycle.new` accepts, the errors that it gives, and how values print.
