@@ -153,7 +153,7 @@ proof. So a proved check goes over its answer, and the call would panic if that 
   lifecycles of up to nine states, with up to six notices. That covers the status, the milestones
   and that their order takes no needless loop, the advice, answers and dismissals. It shares no code
   with the claims, so it's also a check on what they say.
-- That the list of milestones is the same however the notices before a question were ordered.
+- That with answers too, the milestones ignore the order of the notices before the first question.
 - That calls return, and the time and memory that they take. test/large.stet runs 100,000 notices,
   a log of 10,000 answers, and 200 states. tests/cost.tests limits the memory for random mixes of
   true and impossible notices.
