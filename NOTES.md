@@ -13,26 +13,34 @@ None.
 7. If my object could still move and the notices stop, I'm told to ask the source, unless I declared
    its state as resting, or I'm told to review a conflict.
 8. A log that I can replay one notice at a time can be replayed in one batch, and leaves the same
-   status, milestones and advice.
+   status, milestones, visits and advice.
 9. A refused batch changes nothing.
-10. My milestones come in the order of a path that fits all my evidence, with no loop that the
-    notices don't call for.
+10. My milestones and visits come in the order of a path that fits all my evidence, with no loop
+    that the notices don't call for.
+11. I'm never told of a visit that my object might not have made.
+12. When my notices have only one order, I'm told of every visit that it must have made.
+13. No visit is announced to me twice, even across dismissals and restarts.
 
 ## Other rules
 - A milestone is the first visit to a state, so a job that pauses twice has one "paused" milestone.
-  The status follows every pause.
+  The status follows every pause, and the visits count those that are certain.
+- If the notices' order is partly open, a state's count is at least what any subset with only one
+  order would give alone. It may be lower than the fewest visits that the object can have made.
+- A dismissal can lower a count, but no visit is taken back.
+- A tracker that was saved before there were visits has announced only its first ones, so its next
+  update outside a conflict has the later ones.
 - Sequence numbers only give an order, so a gap in them isn't a missed step.
 - Two ids don't mean two visits, so two "paused" notices don't establish a "resumed" between them.
 - An answer is later than the notices that had arrived when its question was made. So it matters
   which side of a question a notice arrives on.
 - Trackers have no names, so a question is only checked by how many notices it counts.
 - A conflict lasts until the caller dismisses a notice. Even one notice of an undeclared state holds
-  up the status and the milestones until then.
+  up the status, the milestones and the visits until then.
 - After `needs_review`, asking doesn't start again with time.
 - Very large lifecycles and conflicts may be slow, and nothing limits them.
 - A notice of an undeclared state or transition fits no path, so it's a conflict and not a failure.
 - Equal times give no order, and nor do times that differ by no more than the clock skew.
-- Before the first notice there are no milestones, not even the start.
+- Before the first notice there are no milestones or visits, not even the start.
 - A milestone isn't taken back if a later notice conflicts with it or its notice is dismissed. So
   with conflicting notices, which milestones were announced can depend on the order of arrival.
 - A milestone is inferred if no notice has it as its `state`, even if one has it as its `previous`.
