@@ -1,7 +1,7 @@
 // Follows the shortest legal path that makes some visits in order.
 //
-// A long history goes over the same routes again and again. Only first visits matter, so the path
-// is never built, and no part of a route is followed twice from the same origin.
+// A long history goes over the same routes again and again, so the path is never built. Where only
+// first visits matter, no part of a route is followed twice from the same origin.
 
 part proofs/tracing
 
@@ -47,6 +47,42 @@ internal fn first_visits(lifecycle: Lifecycle, visits: [Step]) -> List<Text> {
   prove visits[..visits.size] == visits
   proof trace_is_in_order(lifecycle, visits, visited.keys())
   visited.into_list()
+}
+
+// Says that the object has been in a state at least this many times. It names no notice.
+pub data Visit { state: Text, number: Int }
+
+// The visits on that same path, in order, as far as each state's limit. Other states are left out.
+internal fn numbered_visits(
+  lifecycle: Lifecycle,
+  stops: [Step],
+  limits: Map<Text, Int>,
+) -> List<Visit> {
+  var tally = Tally { counts: Map(), visits: [] }, trees = Map<List<Text>, RouteTree>()
+  var origins = copy lifecycle.starts
+  for done, stop in stops {
+    if not trees.has(origins) { trees[origins] = shortest_routes(lifecycle, origins) }
+    var route = new_part_of_route(trees[origins], stop.previous else stop.state)
+    if stop.previous is not none { route.push(stop.state) }
+
+    // Each route but the first begins with the visit that the one before it ended with.
+    tally.add(route[min(done, 1)..], limits)
+    origins = [stop.state]
+  }
+
+  tally.visits
+}
+
+type Tally { counts: Map<Text, Int>, visits: List<Visit> }
+
+fn Tally.add(edit self, states: [Text], limits: Map<Text, Int>) {
+  for state in states {
+    number = (@counts.get(state) else 0) + 1
+    @counts[state] = number
+    if limits.get(state) is some(limit) and number <= limit {
+      @visits.push(Visit { state, number })
+    }
+  }
 }
 
 // Has each state that some origins lead to, and says how a shortest route from them gets there.
