@@ -1,6 +1,6 @@
 // Follows chains of links, to find which notices are later than which, and which are tied.
 
-part proofs/chains
+part weighing, proofs/chains
 
 import graph { Graph }
 import ./links { Links, Numbering, has_edge_to_notice }
