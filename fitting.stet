@@ -44,7 +44,7 @@ pub fn Routes.new(lifecycle: Lifecycle, steps: [Step], avoided: Text? = none) ->
   Routes { from_start: lifecycle.reached_from(lifecycle.starts, avoided), onward }
 }
 
-fn Routes.can_take(self, lifecycle: Lifecycle, step: Step) -> Bool {
+internal fn Routes.can_take(self, lifecycle: Lifecycle, step: Step) -> Bool {
   if not @from_start.has(step.state) { return false }
   previous = step.previous else return true
   @from_start.has(previous) and lifecycle.allows(previous, step.state)

@@ -30,7 +30,7 @@ internal fn itinerary(lifecycle: Lifecycle, clues: [Clue], found: Ordering) -> L
 }
 
 // A number that never goes down along a path. Steps that share one can be taken in either order.
-fn stage(lifecycle: Lifecycle, step: Step) -> Int {
+internal fn stage(lifecycle: Lifecycle, step: Step) -> Int {
   // There are ever fewer states ahead, except that those on one loop all have the same.
   ahead = lifecycle.reached_from([step.state], avoided: none)
 

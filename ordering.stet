@@ -157,7 +157,7 @@ fn marks<T: Plain>(values: [T?]) -> List<Mark<T>> {
 
 // Makes one notice lead to another if its value in `earlier` precedes the other's in `later`. If it
 // precedes a value, it has to precede all higher ones.
-fn add_scale<T: Ordered + Plain>(
+internal fn add_scale<T: Ordered + Plain>(
   edit links: Links,
   earlier: [T?],
   later: [T?],

@@ -1,0 +1,59 @@
+// Counts the visits that an object must have made.
+//
+// If one notice has to be no later than another, every path makes some number of visits to a state
+// on the way between them. Those numbers add up along a chain of notices, and the state's count is
+// the sum for the heaviest chain. If the notices have only one order, some path makes no more.
+
+import ./chains { Chains, Descent, Weight, Weights }
+import ./declaration { Lifecycle }
+import ./fitting { Routes, Step }
+import ./itinerary { stage }
+import ./notice { Clue }
+import ./ordering { Ordering, add_scale, step_of }
+
+// Notices that fit a path, in the order that their evidence and the transitions force.
+internal type Counter {
+  steps: List<Step>,
+  // For each notice, the index of its step.
+  kinds: List<Size>,
+  descent: Descent,
+}
+
+internal fn Counter.new(lifecycle: Lifecycle, clues: [Clue], found: Ordering) -> Counter {
+  steps = found.outline.steps
+  indexes = Set.of(steps)
+  kinds: List<Size> = clues.map(clue => {
+    indexes.position(step_of(clue.notice)) else panic("an outline has every notice's step")
+  })
+
+  step_stages = steps.map(step => stage(lifecycle, step))
+  stages: List<Int?> = kinds.map(kind => step_stages[kind])
+  var links = copy found.chains.links
+  add_scale(edit links, stages, stages, (a, b) => a < b)
+  Counter { steps, kinds, descent: Chains.new(links).descent() }
+}
+
+// The most visits to the state that any one chain of the notices calls for.
+internal fn Counter.count(self, lifecycle: Lifecycle, state: Text) -> Int {
+  @descent.heaviest(@kinds, forced_visits(lifecycle, @steps, state)).max() else 0
+}
+
+// The fewest visits that a path makes to the state as it goes on to take each step, from its start
+// or from another step. That includes the step's own visit, unless the two steps can share one.
+fn forced_visits(lifecycle: Lifecycle, steps: [Step], state: Text) -> Weights {
+  detours = Routes.new(lifecycle, steps, avoided: state)
+
+  // A step with a previous state is taken by getting to that state, and then making one transition.
+  goals = steps.map(step => Step { state: step.previous else step.state })
+  last_moves = steps.map(step => Weight(step.previous is not none and step.state == state))
+
+  Weights {
+    at_start: List.filled_by(steps.size, to => {
+      Weight(not detours.can_take(lifecycle, goals[to])) + last_moves[to]
+    }),
+    after: steps.map(from => List.filled_by(steps.size, to => {
+      if from.can_coincide(steps[to]) { return 0 }
+      Weight(not detours.can_follow(from, goals[to])) + last_moves[to]
+    })),
+  }
+}
