@@ -2,6 +2,7 @@
 
 part proofs/assessment, proofs/culprits, proofs/latest, proofs/milestones, proofs/same_evidence
 
+import ./counting { certain_visits }
 import ./declaration { Lifecycle, Walk }
 import ./fitting {
   Layout, Outline, Puzzle, Routes, Step, Terrain, are_possible, avoids, ending_exists, fits,
@@ -19,7 +20,7 @@ import ./notice { Clue, Notice }
 import ./ordering {
   Evidence, Ordering, has_index, has_pair, keeps_evidence, order, step_at, step_of,
 }
-import ./tracing { are_declared, makes_visits, reaches_in_order }
+import ./tracing { Visit, are_declared, makes_visits, reaches_in_order }
 
 // The latest state that the notices show. The object may have moved on since.
 pub type Status =
@@ -88,6 +89,8 @@ internal spec fn has_state(milestones: [Milestone], state: Text) -> Bool {
 pub data Assessment {
   status: Status,
   milestones: List<Milestone> = [],
+  // Counting takes time, so this is empty unless it was asked for.
+  visits: List<Visit> = [],
   // The notices that the status comes from.
   newest: List<Notice> = [],
 }
@@ -104,7 +107,7 @@ internal spec fn Assessment.is_true_of(self, lifecycle: Lifecycle, clues: [Clue]
     }
 }
 
-internal fn assess(lifecycle: Lifecycle, clues: [Clue]) -> Assessment {
+internal fn assess(lifecycle: Lifecycle, clues: [Clue], with_visits: Bool) -> Assessment {
   proved require are_distinct(clues)
   claim result.is_true_of(lifecycle, clues)
 
@@ -118,12 +121,24 @@ internal fn assess(lifecycle: Lifecycle, clues: [Clue]) -> Assessment {
   newest = newest_notices(lifecycle, clues, found)
   states = sorted_states(newest)
   proof newest_give_the_status(lifecycle, clues, found, newest, states)
-  milestones = certain_milestones(lifecycle, clues, found)
+  stops = itinerary(lifecycle, clues, found)
+  milestones = certain_milestones(lifecycle, clues, found, stops)
+  visits: List<Visit> = if with_visits {
+    certain_visits(lifecycle, clues, found, stops, milestones.map(milestone => milestone.state))
+  } else {
+    []
+  }
+
   status: Status = if states is [state] { :known(state) } else { :one_of(states) }
-  Assessment { status, milestones, newest }
+  Assessment { status, milestones, visits, newest }
 }
 
-fn certain_milestones(lifecycle: Lifecycle, clues: [Clue], found: Ordering) -> List<Milestone> {
+fn certain_milestones(
+  lifecycle: Lifecycle,
+  clues: [Clue],
+  found: Ordering,
+  stops: [Step],
+) -> List<Milestone> {
   proved require are_distinct(clues), clues.size > 0, is_fitted(lifecycle, clues, found)
   claim are_true_milestones(lifecycle, clues, result)
   claim every state: Text {
@@ -131,9 +146,8 @@ fn certain_milestones(lifecycle: Lifecycle, clues: [Clue], found: Ordering) -> L
   }
 
   proof forced_states_are_certain(lifecycle, clues, found)
-  visits = itinerary(lifecycle, clues, found)
-  proof itinerary_explains(lifecycle, clues, found, visits)
-  states = forced_states(lifecycle, found.outline, visits)
+  proof itinerary_explains(lifecycle, clues, found, stops)
+  states = forced_states(lifecycle, found.outline, stops)
   milestones = states.map(state => Milestone {
     state,
     is_inferred: not found.outline.steps.any(step => step.state == state),

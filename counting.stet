@@ -10,16 +10,43 @@ import ./fitting { Routes, Step }
 import ./itinerary { stage }
 import ./notice { Clue }
 import ./ordering { Ordering, add_scale, step_of }
+import ./tracing { Visit, numbered_visits }
+
+// The visits that the notices establish, in the order of the shortest path through their itinerary.
+// `certain` has the states that are on every path.
+internal fn certain_visits(
+  lifecycle: Lifecycle,
+  clues: [Clue],
+  found: Ordering,
+  stops: [Step],
+  certain: [Text],
+) -> List<Visit> {
+  // That path fits, so only a state that it returns to can have a count above one.
+  early = numbered_visits(lifecycle, stops, Map.of(certain, state => (state, 2)))
+  if early.all(visit => visit.number == 1) { return early }
+
+  // A state may be certain though no one chain calls for it, if it's between two notices that could
+  // come in either order.
+  counter = Counter.new(lifecycle, clues, found)
+  var counts = Map.of(certain, state => (state, 1))
+  for visit in early {
+    if visit.number == 2 {
+      counts[visit.state] = max(1, counter.count(lifecycle, visit.state))
+    }
+  }
+
+  numbered_visits(lifecycle, stops, counts)
+}
 
 // Notices that fit a path, in the order that their evidence and the transitions force.
-internal type Counter {
+type Counter {
   steps: List<Step>,
   // For each notice, the index of its step.
   kinds: List<Size>,
   descent: Descent,
 }
 
-internal fn Counter.new(lifecycle: Lifecycle, clues: [Clue], found: Ordering) -> Counter {
+fn Counter.new(lifecycle: Lifecycle, clues: [Clue], found: Ordering) -> Counter {
   steps = found.outline.steps
   indexes = Set.of(steps)
   kinds: List<Size> = clues.map(clue => {
@@ -34,7 +61,7 @@ internal fn Counter.new(lifecycle: Lifecycle, clues: [Clue], found: Ordering) ->
 }
 
 // The most visits to the state that any one chain of the notices calls for.
-internal fn Counter.count(self, lifecycle: Lifecycle, state: Text) -> Int {
+fn Counter.count(self, lifecycle: Lifecycle, state: Text) -> Int {
   @descent.heaviest(@kinds, forced_visits(lifecycle, @steps, state)).max() else 0
 }
 

@@ -6,6 +6,7 @@ import ./advice
 import ./assessment
 import ./declaration
 import ./notice
+import ./tracing
 import ./tracker
 
 pub type Lifecycle = declaration.Lifecycle
@@ -20,5 +21,6 @@ pub type Update = tracker.Update
 pub type UnknownQuestion = tracker.UnknownQuestion
 pub type Status = assessment.Status
 pub type Milestone = assessment.Milestone
+pub type Visit = tracing.Visit
 pub type Advice = advice.Advice
 pub type Reason = advice.Reason

@@ -11,6 +11,7 @@ import ./assessment {
 import ./declaration { Lifecycle }
 import ./history { History, can_be_newest, can_end_in, fit_a_path, is_certain, is_no_later }
 import ./notice { Clue, Notice, Question, has_no_repeats, in_standard_order, one_standard_order }
+import ./tracing { Visit }
 
 // Follows one object. It doesn't hold its lifecycle, so that many trackers can share one.
 pub type Tracker {
@@ -146,6 +147,11 @@ pub fn Tracker.milestones(self, lifecycle: Lifecycle) -> List<Milestone> {
   @assess(lifecycle).milestones
 }
 
+// All the visits that the notices establish, announced or not. A conflict establishes none.
+pub fn Tracker.visits(self, lifecycle: Lifecycle) -> List<Visit> {
+  @assess(lifecycle, with_visits: true).visits
+}
+
 pub fn Tracker.advice(self, lifecycle: Lifecycle, now: Moment) -> Advice {
   claim if @status(lifecycle) returns status { @has_advice(result, lifecycle, status, now) }
 
@@ -189,11 +195,11 @@ fn announce(edit announced: Set<Text>, milestones: [Milestone]) -> List<Mileston
   fresh
 }
 
-fn Tracker.assess(self, lifecycle: Lifecycle) -> Assessment {
+fn Tracker.assess(self, lifecycle: Lifecycle, with_visits: Bool = false) -> Assessment {
   claim result.is_true_of(lifecycle, @evidence())
 
   clues = @clues()
-  assessment = assess(lifecycle, clues)
+  assessment = assess(lifecycle, clues, with_visits)
   proof clues_say_the_same(self, lifecycle, clues)
   proof same_assessment(lifecycle, clues, @evidence(), assessment)
   assessment

@@ -16,8 +16,8 @@ pub fn arrival_order_is_ignored(lifecycle: Lifecycle, a: Tracker, b: Tracker) ->
   first = a.clues()
   second = b.clues()
   prove identical(first, second)
-  from_first = assess(lifecycle, first)
-  from_second = assess(lifecycle, second)
+  from_first = assess(lifecycle, first, false)
+  from_second = assess(lifecycle, second, false)
   prove identical(from_first, from_second)
 
   a.status(lifecycle) == b.status(lifecycle) and a.milestones(lifecycle) == b.milestones(lifecycle)

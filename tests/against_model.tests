@@ -1,9 +1,12 @@
 // Compares the package with the model, on random lifecycles and notices.
 
 import json
-import lifecycle { Advice, Lifecycle, Milestone, Notice, Question, Status, Timing, Tracker }
+import lifecycle { Advice, Lifecycle, Milestone, Notice, Question, Status, Timing, Tracker, Visit }
 import random { Rng }
-import ./model { World, could_be_latest, histories, is_direct_order }
+import ./model {
+  World, could_be_latest, fewest_visits, has_one_order, histories, is_direct_order, subsets,
+  times_in,
+}
 
 const start = Moment.epoch()
 const names: List<Text> = ["a", "b", "c", "d", "e", "f", "g", "h", "i"]
@@ -94,8 +97,35 @@ fn expect_as_modeled(world: World, notices: [Notice], tracker: Tracker) {
     is_inferred: not notices.any(notice => notice.state == state),
   })
 
-  if not paths.is_empty() {
+  visits = tracker.visits(rules)
+  expect visits.filter(visit => visit.number == 1).map(visit => visit.state)
+    == milestones.map(milestone => milestone.state)
+
+  if paths.is_empty() {
+    expect visits == []
+  } else {
     expect is_direct_order(world, notices, milestones.map(milestone => milestone.state))
+    expect_counts_as_modeled(world, notices, visits)
+  }
+}
+
+fn expect_counts_as_modeled(world: World, notices: [Notice], visits: [Visit]) {
+  states = visits.map(visit => visit.state)
+  expect is_direct_order(world, notices, states)
+  for at, visit in visits {
+    expect visit.number == times_in(states[..at + 1], visit.state)
+  }
+
+  for state in Set.of(states) {
+    count = times_in(states, state)
+    fewest = fewest_visits(world, notices, state)
+    expect count <= fewest
+
+    // It can only be lower if no subset with one order, even the whole set, calls for more.
+    if count == fewest { continue }
+    for subset in subsets(notices) {
+      expect fewest_visits(world, subset, state) <= count or not has_one_order(world, subset)
+    }
   }
 }
 
@@ -127,13 +157,18 @@ test "it agrees with the model on larger lifecycles" (seed: u64) {
   }
 }
 
+fn looping_world(edit rng: Rng, most_states: Size) -> World {
+  var world = random_world(edit rng, most_states)
+  ways_back = world.transitions.filter(_ => rng.below(2) == 0).map(((from, to)) => (to, from))
+  world.transitions.append(ways_back)
+  world
+}
+
 // The order of the milestones is only in doubt where there are several ways around a loop.
 test "it agrees with the model on loops, with any mix of evidence" (seed: u64) {
   var rng = random.new(seed)
   for _ in 0..10 {
-    var world = random_world(edit rng, most_states: 6)
-    ways_back = world.transitions.filter(_ => rng.below(2) == 0).map(((from, to)) => (to, from))
-    world.transitions.append(ways_back)
+    var world = looping_world(edit rng, most_states: 6)
     rules = declare(world)
     path = random_path(edit rng, world, 12)
     var tracker = Tracker.new(start), log = List<Notice>(), furthest = 0
@@ -157,6 +192,26 @@ test "it agrees with the model on loops, with any mix of evidence" (seed: u64) {
     rng.shuffle(edit log[..first_answer])
     var batched = Tracker.new(start)
     expect batched.receive_all(rules, log, start).milestones == tracker.milestones(rules)
+    expect batched.visits(rules) == tracker.visits(rules)
+  }
+}
+
+// It takes a long chain of notices to establish many visits, and the other tests seldom draw one.
+test "it agrees with the model on a run of ordered notices, with some strays" (seed: u64) {
+  var rng = random.new(seed)
+  for _ in 0..5 {
+    world = looping_world(edit rng, most_states: 4)
+    path = random_path(edit rng, world, 10)
+    notices = List.filled_by(7, _ => {
+      at = rng.below(path.size)
+      var notice = notice_of(edit rng, path, at)
+      if rng.below(4) > 0 { notice.sequence = 2 * at + rng.below(2) }
+      notice
+    })
+
+    var tracker = Tracker.new(start)
+    _ = tracker.receive_all(declare(world), notices, start)
+    expect_as_modeled(world, notices, tracker)
   }
 }
 
@@ -177,6 +232,7 @@ test "shuffling and repeating the notices changes nothing" (seed: u64) {
     expect update.status == first.status(rules) and update.milestones == first.milestones(rules)
     expect first.status(rules) == second.status(rules)
     expect first.milestones(rules) == second.milestones(rules)
+    expect first.visits(rules) == second.visits(rules)
   }
 }
 
@@ -206,7 +262,7 @@ test "it agrees with the model when questions overlap and notices are dismissed"
 
       believed = received.filter(each_one => not dismissed.has(each_one))
       if believed.is_empty() {
-        expect tracker.status(rules) == :unheard
+        expect tracker.status(rules) == :unheard and tracker.visits(rules) == []
       } else {
         expect_as_modeled(world, believed, tracker)
       }

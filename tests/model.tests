@@ -49,19 +49,91 @@ pub fn histories(world: World, notices: [Notice]) -> List<History> {
   found
 }
 
+// The fewest visits to the state on any path that fits the notices, of which there has to be one.
+pub fn fewest_visits(world: World, notices: [Notice], state: Text) -> Int {
+  var seen = Set<Walk>(), visits = 0
+  var pending = first_walks(world).filter(walk => walk.state != state)
+  var one_more = first_walks(world).filter(walk => walk.state == state)
+  while not pending.is_empty() or not one_more.is_empty() {
+    while pending.pop() is some(walk) {
+      if not seen.add(walk) { continue }
+      if is_complete(world, notices, walk) { return visits }
+      for next in next_walks(world, notices, walk) {
+        if next.state == state { one_more.push(next) } else { pending.push(next) }
+      }
+    }
+
+    swap(edit pending, edit one_more)
+    visits += 1
+  }
+
+  panic("the notices fit a path")
+}
+
+// Whether there are no two notices that fitting paths can put each way round, at different visits.
+pub fn has_one_order(world: World, notices: [Notice]) -> Bool {
+  var walks = Set.of(first_walks(world)), moves = List<(Walk, Walk)>()
+  var pending = walks.keys()
+  while pending.pop() is some(walk) {
+    for next in next_walks(world, notices, walk) {
+      moves.push((walk, next))
+      if walks.add(next) { pending.push(next) }
+    }
+  }
+
+  var fitting = walks.filter(walk => is_complete(world, notices, walk)), size = 0
+  while size < fitting.size {
+    size = fitting.size
+    for (from, to) in reverse moves {
+      if fitting.has(to) { fitting.add(from) }
+    }
+  }
+
+  // Of any two sets of notices that can be placed ahead of the rest, one has to contain the other.
+  beginnings = Set.of(fitting.map(walk => walk.placed))
+  beginnings.all(a => beginnings.all(b => (a | b) == max(a, b)))
+}
+
+fn first_walks(world: World) -> List<Walk> {
+  world.starts.map(state => Walk { previous: none, state, visited: [], placed: 0 })
+}
+
+fn next_walks(world: World, notices: [Notice], walk: Walk) -> List<Walk> {
+  ways_on = world.transitions.filter(((from, _)) => from == walk.state)
+  placements(world, notices, walk).flat_map(placed => {
+    ways_on.map(((from, to)) => Walk { previous: from, state: to, visited: [], placed })
+  })
+}
+
+fn is_complete(world: World, notices: [Notice], walk: Walk) -> Bool {
+  placements(world, notices, walk).has((1 << notices.size) - 1)
+}
+
+// Every subset of the notices but the empty one.
+pub fn subsets(notices: [Notice]) -> List<List<Notice>> {
+  var found: List<List<Notice>> = [[]]
+  for notice in notices { found.append(found.map(subset => subset + [notice])) }
+  found.filter(subset => not subset.is_empty())
+}
+
 // A path, with the positions on it where notices have been put, in order.
 data Journey { path: List<Text>, stops: List<Stop> = [] }
 
 // `placed` has a bit for each notice that's put here.
 data Stop { at: Int, placed: Int }
 
-// Whether a path that fits the notices, with no needless loop, first visits the states in order.
+// Whether a path that fits the notices, with no needless loop, visits the states in order. A state
+// that's listed again stands for the path's next visit to it.
 pub fn is_direct_order(world: World, notices: [Notice], states: [Text]) -> Bool {
   everything = (1 << notices.size) - 1
   var pending = world.starts.map(state => Journey { path: [state] })
   while pending.pop() is some(journey) {
     path = journey.path
-    visited = Set.of(path).keys().filter(state => states.has(state))
+    var visited = List<Text>()
+    for state in path {
+      if times_in(visited, state) < times_in(states, state) { visited.push(state) }
+    }
+
     if visited != states[..visited.size] { continue }
 
     end = path.size - 1
@@ -85,6 +157,8 @@ pub fn is_direct_order(world: World, notices: [Notice], states: [Text]) -> Bool 
 
   false
 }
+
+pub fn times_in(states: [Text], state: Text) -> Int { states.count(other => other == state) }
 
 // Whether a loop on the way to one of the stops could be cut out.
 fn has_needless_loop(notices: [Notice], path: [Text], stops: [Stop]) -> Bool {

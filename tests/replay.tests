@@ -52,6 +52,7 @@ test "a batch does what its notices would one at a time, or else nothing" (seed:
     update = batched.receive_all(rules, log, now)
     expect batched.status(rules) == singly.status(rules)
     expect batched.milestones(rules) == singly.milestones(rules)
+    expect batched.visits(rules) == singly.visits(rules)
     expect batched.advice(rules, now) == singly.advice(rules, now)
     expect batched.question() == singly.question()
     if update.status is :conflict(_) { expect update.milestones == [] }
