@@ -236,6 +236,13 @@ test "a log of notices and answers can be replayed in one batch" {
   expect tracker.receive_all(retried_jobs(), log, start) == Update {
     status: :known("finished"),
     milestones: ["queued", "started", "paused", "finished"].map(state => reported(state)),
+    visits: [
+      Visit { state: "queued", number: 1 },
+      Visit { state: "started", number: 1 },
+      Visit { state: "paused", number: 1 },
+      Visit { state: "started", number: 2 },
+      Visit { state: "finished", number: 1 },
+    ],
     advice: :no_need,
   }
 }
@@ -355,8 +362,12 @@ test "a saved tracker carries on where it left off" {
 
   var after = json.decode<Tracker>(json.encode(before))
   expect after.receive(jobs(), bare("canceled"), start).status == :one_of(["paused", "started"])
-  expect after.receive(jobs(), Notice { state: "started", answers: question }, start)
-    == Update { status: :known("started"), milestones: [], advice: :wait_until(start + 15m) }
+  expect after.receive(jobs(), Notice { state: "started", answers: question }, start) == Update {
+    status: :known("started"),
+    milestones: [],
+    visits: [Visit { state: "started", number: 2 }],
+    advice: :wait_until(start + 15m),
+  }
 }
 
 test "any notice is still a repeat after its tracker is saved" (notice: Notice, now: Moment) {
@@ -365,7 +376,7 @@ test "any notice is still a repeat after its tracker is saved" (notice: Notice, 
   first = before.receive(jobs(), plain, now)
 
   var after = json.decode<Tracker>(json.encode(before))
-  expect after.receive(jobs(), plain, now) == Update { ..first, milestones: [] }
+  expect after.receive(jobs(), plain, now) == Update { ..first, milestones: [], visits: [] }
   expect after.question() == before.question()
 }
 

@@ -19,7 +19,7 @@ pub fn jobs(timing: Timing = Timing {}) -> Lifecycle {
 }
 
 // A job can pause, and can fail and be queued again, so two loops meet at "started".
-pub fn retried_jobs() -> Lifecycle {
+pub fn retried_jobs(also: [(Text, Text)] = []) -> Lifecycle {
   Lifecycle.new(
     ["queued"],
     [
@@ -29,7 +29,7 @@ pub fn retried_jobs() -> Lifecycle {
       ("started", "failed"),
       ("failed", "queued"),
       ("started", "finished"),
-    ],
+    ] + also,
   )
 }
 

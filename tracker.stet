@@ -18,7 +18,10 @@ pub type Tracker {
   created: Moment,
   // In the order that they first arrived. None is ever removed, since a Question counts them.
   notices: Map<Notice, Standing>,
+  // The states whose milestone, and so whose first visit, has been announced.
   announced: Set<Text>,
+  // The number of the last visit that has been announced, for each state where that's above one.
+  revisits: Map<Text, Int> = Map(),
 }
   // No method forgets what was announced, including any that's added later.
   claim every method {
@@ -35,6 +38,8 @@ pub data Update {
   status: Status,
   // The milestones that no earlier update had, in an order that they could have been reached in.
   milestones: List<Milestone>,
+  // Likewise, the visits that no earlier update had.
+  visits: List<Visit> = [],
   advice: Advice,
 }
 
@@ -107,7 +112,7 @@ pub fn Tracker.receive_all(
 }
 
 // Stops believing a notice, now and whenever it's delivered again. This is how a conflict ends. A
-// milestone that was announced on its word isn't announced a second time.
+// milestone or a visit that was announced on its word isn't announced a second time.
 pub fn Tracker.dismiss(edit self, lifecycle: Lifecycle, notice: Notice, now: Moment) -> Update {
   claim @is_reported_by(result, lifecycle, now)
   claim announces_once(result.milestones, old @announced, @announced)
@@ -169,11 +174,33 @@ fn Tracker.update(edit self, lifecycle: Lifecycle, now: Moment) -> Update {
   claim @is_reported_by(result, lifecycle, now)
   claim announces_once(result.milestones, old @announced, @announced)
 
-  assessment = @assess(lifecycle)
+  assessment = @assess(lifecycle, with_visits: true)
   advice = @advise(lifecycle, assessment, now)
-  milestones = announce(edit @announced, assessment.milestones)
-  proof fewer_milestones_are_true(lifecycle, @evidence(), assessment.milestones, milestones)
-  Update { status: assessment.status, milestones, advice }
+  Assessment { status, milestones: certain, visits: established, .. } = take assessment
+
+  visits = announce_visits(@announced, edit @revisits, established)
+  milestones = announce(edit @announced, certain)
+  proof fewer_milestones_are_true(lifecycle, @evidence(), certain, milestones)
+  Update { status, milestones, visits, advice }
+}
+
+// Returns the visits that haven't been announced, and records that the later ones now have. A first
+// visit is recorded with its milestone.
+fn announce_visits(
+  announced: Set<Text>,
+  edit revisits: Map<Text, Int>,
+  take visits: List<Visit>,
+) -> List<Visit> {
+  visits.retain(visit => {
+    if visit.number == 1 { return not announced.has(visit.state) }
+    visit.number > (revisits.get(visit.state) else 1)
+  })
+
+  for visit in visits {
+    if visit.number > 1 { revisits[visit.state] = visit.number }
+  }
+
+  visits
 }
 
 // Returns the milestones that haven't been announced, and records that they now have.

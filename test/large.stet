@@ -1,7 +1,7 @@
 // Runs a long history and a large lifecycle through the built package.
 
 import json
-import lifecycle { Lifecycle, Milestone, Notice, Question, Tracker }
+import lifecycle { Lifecycle, Milestone, Notice, Question, Tracker, Visit }
 import random
 import tasks
 
@@ -37,6 +37,26 @@ fn one_at_a_time() -> Bool {
 fn in_a_batch() -> Bool {
   var tracker = Tracker.new(start)
   tracker.receive_all(jobs(), pauses(50_000), start).status == :known("paused")
+}
+
+fn every_pause() -> Bool {
+  notices = List.filled_by(100_000, at => Notice {
+    state: if at % 2 == 0 { "started" } else { "paused" },
+    sequence: at + 1,
+  })
+
+  (update, filled) = tasks.isolated(limits: tasks.Limits { cpu: :total(1s) }, () => {
+    var fresh = Tracker.new(start)
+    first = fresh.receive_all(jobs(), notices, start)
+    (first, fresh)
+  })
+
+  var tracker = filled
+  expected =
+    List.filled_by(notices.size, at => Visit { state: notices[at].state, number: at / 2 + 1 })
+  update.visits == [Visit { state: "queued", number: 1 }] + expected
+    and tracker.receive(jobs(), Notice { state: "started", sequence: 100_001 }, start).visits
+      == [Visit { state: "started", number: 50_001 }]
 }
 
 // Each question was made just after the answer before it, and is read back as a log would have it.
@@ -81,17 +101,21 @@ fn ring(count: Size) -> Lifecycle {
   Lifecycle.new(["s0"], List.filled_by(count, at => ("s{at}", "s{(at + 1) % count}")))
 }
 
-// Each notice is nearly a lap after the one before, so the whole path wouldn't fit in this memory.
+// Each notice is nearly a lap after the one before. An update has to list the whole path, but that
+// wouldn't fit in the memory that's allowed for reading the milestones.
 fn many_laps() -> Bool {
   count = 200
   notices =
     List.filled_by(100_000, at => Notice { state: "s{(-at).floor_mod(count)}", sequence: at })
-  update = tasks.isolated(limits: tasks.Limits { memory: 200 << 20 }, () => {
-    var tracker = Tracker.new(start)
-    tracker.receive_all(ring(count), notices, start)
+  var tracker = Tracker.new(start)
+  update = tracker.receive_all(ring(count), notices, start)
+  milestones = tasks.isolated(limits: tasks.Limits { memory: 200 << 20 }, () => {
+    tracker.milestones(ring(count))
   })
 
-  update.milestones.map(milestone => milestone.state) == List.filled_by(count, at => "s{at}")
+  milestones == update.milestones
+    and milestones.map(milestone => milestone.state) == List.filled_by(count, at => "s{at}")
+    and update.visits.size == 1 + (notices.size - 1) * (count - 1)
 }
 
 // There's a notice of every other state.
@@ -114,6 +138,7 @@ fn main() -> u8 {
   results = [
     timed("1,000 notices, one at a time", () => one_at_a_time()),
     timed("100,000 notices in a batch", () => in_a_batch()),
+    timed("100,001 visits, and then one more", () => every_pause()),
     timed("a log of 10,000 polls", () => replayed_polls()),
     timed("a conflict among 100,000 notices", () => with_a_conflict()),
     timed("100,000 undeclared states", () => all_undeclared()),

@@ -1,7 +1,9 @@
 // Compares the package with the model, on random lifecycles and notices.
 
 import json
-import lifecycle { Advice, Lifecycle, Milestone, Notice, Question, Status, Timing, Tracker, Visit }
+import lifecycle {
+  Advice, Lifecycle, Milestone, Notice, Question, Status, Timing, Tracker, Update, Visit,
+}
 import random { Rng }
 import ./model {
   World, could_be_latest, fewest_visits, has_one_order, histories, is_direct_order, subsets,
@@ -129,19 +131,28 @@ fn expect_counts_as_modeled(world: World, notices: [Notice], visits: [Visit]) {
   }
 }
 
+// `told` has the visits of all the earlier updates, and gains this one's.
+fn expect_new_visits(update: Update, established: [Visit], edit told: List<Visit>) {
+  expect update.visits == established.filter(visit => not told.has(visit))
+  expect update.visits.filter(visit => visit.number == 1).map(visit => visit.state)
+    == update.milestones.map(milestone => milestone.state)
+  told.extend(update.visits)
+}
+
 test "after each notice, the tracker agrees with the model" (seed: u64) {
   var rng = random.new(seed)
   for _ in 0..10 {
     world = random_world(edit rng)
     rules = declare(world)
     notices = random_notices(edit rng, world)
-    var tracker = Tracker.new(start), announced = List<Text>()
+    var tracker = Tracker.new(start), announced = List<Text>(), told = List<Visit>()
     for at, notice in notices {
       update = tracker.receive(rules, notice, start)
       expect_as_modeled(world, notices[..at + 1], tracker)
       expect update.status == tracker.status(rules)
       expect update.milestones == tracker.milestones(rules).filter(m => not announced.has(m.state))
       announced.append(update.milestones.map(milestone => milestone.state))
+      expect_new_visits(update, tracker.visits(rules), edit told)
     }
   }
 }
@@ -386,6 +397,27 @@ test "a tracker that's saved after every call reports what one in memory does" (
   }
 }
 
+test "each visit is announced once, across dismissals and restarts" (seed: u64) {
+  var rng = random.new(seed)
+  world = looping_world(edit rng, most_states: 4)
+  rules = declare(world)
+  path = random_path(edit rng, world, 20)
+  var tracker = Tracker.new(start), believed = List<Notice>(), told = List<Visit>()
+  for call in 0..40 {
+    update = if not believed.is_empty() and rng.below(3) == 0 {
+      tracker.dismiss(rules, believed.swap_remove(rng.below(believed.size)), start)
+    } else {
+      var notice = Notice { ..notice_of(edit rng, path, rng.below(path.size)), id: "{call}" }
+      if rng.below(10) == 0 { notice.state = pick(edit rng, path) }
+      believed.push(notice)
+      tracker.receive(rules, notice, start)
+    }
+
+    expect_new_visits(update, tracker.visits(rules), edit told)
+    if rng.below(2) == 0 { tracker = json.decode<Tracker>(json.encode(tracker)) }
+  }
+}
+
 // This needs no model, so its histories can be much longer.
 test "true notices never lead to a false report, whichever are lost or repeated" (seed: u64) {
   var rng = random.new(seed)
@@ -398,6 +430,7 @@ test "true notices never lead to a false report, whichever are lost or repeated"
     furthest = max(furthest, at)
     update = tracker.receive(rules, notice_of(edit rng, path, at), start)
     expect update.milestones.all(milestone => path[..furthest + 1].has(milestone.state))
+    expect update.visits.all(visit => visit.number <= times_in(path[..furthest + 1], visit.state))
 
     state = path[furthest]
     expect update.status == :known(state)

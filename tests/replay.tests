@@ -55,6 +55,6 @@ test "a batch does what its notices would one at a time, or else nothing" (seed:
     expect batched.visits(rules) == singly.visits(rules)
     expect batched.advice(rules, now) == singly.advice(rules, now)
     expect batched.question() == singly.question()
-    if update.status is :conflict(_) { expect update.milestones == [] }
+    if update.status is :conflict(_) { expect update.milestones == [] and update.visits == [] }
   }
 }
