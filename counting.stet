@@ -21,7 +21,9 @@ internal fn certain_visits(
   stops: [Step],
   certain: [Text],
 ) -> List<Visit> {
-  // That path fits, so only a state that it returns to can have a count above one.
+  if not lifecycle.has_loop() { return certain.map(state => Visit { state, number: 1 }) }
+
+  // The shortest path fits, so only a state that it returns to can have a count above one.
   early = numbered_visits(lifecycle, stops, Map.of(certain, state => (state, 2)))
   if early.all(visit => visit.number == 1) { return early }
 

@@ -2,7 +2,7 @@
 
 part proofs/declaration
 
-import graph
+import graph { Graph }
 
 pub type Lifecycle {
   pub readonly starts: List<Text>,
@@ -108,6 +108,20 @@ pub fn Lifecycle.is_final(self, state: Str) -> Bool {
 // The states that can come directly after this one. An undeclared state has none.
 internal fn Lifecycle.next_states(self, state: Str) -> List<Text> {
   if @successors.get(state) is some(states) { states } else { [] }
+}
+
+// Whether an object can ever return to a state.
+internal fn Lifecycle.has_loop(self) -> Bool {
+  var edges = List<(Int, Int)>()
+  for from, next_states in @successors.values() {
+    for next in next_states {
+      edges.push((from, @successors.position(next) else panic("every state is declared")))
+    }
+  }
+
+  built = Graph.from_edges(@successors.size, edges) else panic("a graph holds 2^30 transitions")
+  _ = built.reverse_toposort() catch _ { return true }
+  false
 }
 
 // These states and all that they lead to, on routes that never touch the avoided state.

@@ -53,3 +53,9 @@ test "a declaration is accepted just when it has a start that leads to each stat
     expect Lifecycle.new(starts, transitions) fails :unreachable(_)
   }
 }
+
+test "a lifecycle has a loop if any state leads back to itself" {
+  forks: List<(Text, Text)> = [("a", "b"), ("a", "c"), ("b", "c")]
+  expect not Lifecycle.new(["a"], forks).has_loop()
+  expect Lifecycle.new(["a"], forks + [("c", each("a", "b", "c"))]).has_loop()
+}

@@ -31,7 +31,11 @@ internal fn Descent.heaviest(self, kinds: [Size], weights: Weights) -> List<Weig
   var passed = List.filled(@members.size, List<Weight>())
   for node in reverse 0..@members.size {
     var next = replace(edit passed[node], [])
-    if next.is_empty() { next = weights.at_start }
+    if next.is_empty() {
+      if @members[node].is_empty() { continue }
+      next = weights.at_start
+    }
+
     for notice in @members[node] {
       heaviest[notice] = next[kinds[notice]]
       raise(edit next, weights.after[kinds[notice]], heaviest[notice])
