@@ -3,6 +3,7 @@
 
 import ./declaration { Lifecycle }
 import ./notice { Clue, Notice }
+import ./tracing { Visit }
 
 // The states that an object went through, and for each notice, the position there of the visit that
 // it describes. There's no limit on a path's length.
@@ -135,5 +136,26 @@ internal spec fn is_certain(lifecycle: Lifecycle, clues: [Clue], state: Text) ->
 
   clues.size > 0 and fit_a_path(lifecycle, clues) and every history: History {
     if history.explains(lifecycle, clues) { history.path.has(state) }
+  }
+}
+
+internal spec fn times_in(path: [Text], state: Text) -> Int { path.count(other => other == state) }
+
+internal spec fn has_visit(path: [Text], visit: Visit) -> Bool {
+  1 <= visit.number <= times_in(path, visit.state)
+}
+
+// Whether some first part of the path has one visit, and doesn't have the other yet.
+internal spec fn is_made_before(path: [Text], first: Visit, second: Visit) -> Bool {
+  opaque
+
+  any size in 0..=path.size {
+    has_visit(path[..size], first) and times_in(path[..size], second.state) < second.number
+  }
+}
+
+internal spec fn are_made_in_order(path: [Text], visits: [Visit]) -> Bool {
+  every j in 0..visits.size {
+    every i in 0..j { is_made_before(path, visits[i], visits[j]) }
   }
 }

@@ -3,10 +3,11 @@
 // A long history goes over the same routes again and again, so the path is never built. Where only
 // first visits matter, no part of a route is followed twice from the same origin.
 
-part proofs/tracing
+part proofs/tally, proofs/tracing
 
 import ./declaration { Lifecycle, Walk, routes_join }
 import ./fitting { Layout, Step, takes }
+import ./history { are_made_in_order, has_visit, is_made_before, times_in }
 
 // The states of that path, in the order that it first reaches them. There has to be such a path.
 internal fn first_visits(lifecycle: Lifecycle, visits: [Step]) -> List<Text> {
@@ -58,31 +59,56 @@ internal fn numbered_visits(
   stops: [Step],
   limits: Map<Text, Int>,
 ) -> List<Visit> {
+  claim if stops.size > 0 and are_declared(lifecycle, stops) {
+    any layout: Layout {
+      makes_visits(lifecycle, layout, stops) and lists_visits(result, layout.path, limits)
+    }
+  }
+
   var tally = Tally { counts: Map(), visits: [] }, trees = Map<List<Text>, RouteTree>()
   var origins = copy lifecycle.starts
+  proof tally_begins(lifecycle, tally, limits)
   for done, stop in stops {
+    invariant origins == origins_after(lifecycle, stops[..done])
+    invariant every roots, tree in trees { is_new_tree(lifecycle, roots, tree) }
+    invariant if are_declared(lifecycle, stops) {
+      tally.has_followed(lifecycle, stops[..done], limits)
+    }
+
     if not trees.has(origins) { trees[origins] = shortest_routes(lifecycle, origins) }
     var route = new_part_of_route(trees[origins], stop.previous else stop.state)
     if stop.previous is not none { route.push(stop.state) }
 
     // Each route but the first begins with the visit that the one before it ended with.
+    spec before = tally
     tally.add(route[min(done, 1)..], limits)
+    proof tally_follows_route(lifecycle, stops, done, limits, before, route, tally)
     origins = [stop.state]
   }
 
+  prove stops[..stops.size] == stops
   tally.visits
 }
 
 type Tally { counts: Map<Text, Int>, visits: List<Visit> }
 
 fn Tally.add(edit self, states: [Text], limits: Map<Text, Int>) {
-  for state in states {
+  claim @has_added(old self, states, limits)
+
+  for done, state in states {
+    invariant @has_added(old self, states[..done], limits)
+
+    spec before = self
     number = (@counts.get(state) else 0) + 1
     @counts[state] = number
     if limits.get(state) is some(limit) and number <= limit {
       @visits.push(Visit { state, number })
     }
+
+    proof state_is_tallied(old self, states, done, limits, before, self, Visit { state, number })
   }
+
+  prove states[..states.size] == states
 }
 
 // Has each state that some origins lead to, and says how a shortest route from them gets there.
@@ -92,6 +118,7 @@ type RouteTree = Map<Text, Approach>
 type Approach = by_way_of(Text) | known
 
 fn shortest_routes(lifecycle: Lifecycle, origins: [Text]) -> RouteTree {
+  claim is_new_tree(lifecycle, origins, result)
   claim every visited: Walk { is_tree(lifecycle, origins, result, visited.states) } by {
     new_tree_is_true(lifecycle, origins, result, visited.states)
   }
