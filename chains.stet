@@ -1,6 +1,6 @@
 // Follows chains of links, to find which notices are later than which, and which are tied.
 
-part weighing, proofs/chains
+part weighing, proofs/chains, proofs/weighing
 
 import graph { Graph }
 import ./links { Links, Numbering, has_edge_to_notice }

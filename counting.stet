@@ -47,6 +47,7 @@ type Counter {
   kinds: List<Size>,
   descent: Descent,
 }
+  claim @kinds.size == @descent.notice_count(), every kind in @kinds { kind < @steps.size }
 
 fn Counter.new(lifecycle: Lifecycle, clues: [Clue], found: Ordering) -> Counter {
   steps = found.outline.steps
@@ -70,6 +71,8 @@ fn Counter.count(self, lifecycle: Lifecycle, state: Text) -> Int {
 // The fewest visits that a path makes to the state as it goes on to take each step, from its start
 // or from another step. That includes the step's own visit, unless the two steps can share one.
 fn forced_visits(lifecycle: Lifecycle, steps: [Step], state: Text) -> Weights {
+  claim result.has_kinds(steps.size)
+
   detours = Routes.new(lifecycle, steps, avoided: state)
 
   // A step with a previous state is taken by getting to that state, and then making one transition.
