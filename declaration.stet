@@ -112,15 +112,25 @@ internal fn Lifecycle.next_states(self, state: Str) -> List<Text> {
 
 // Whether an object can ever return to a state.
 internal fn Lifecycle.has_loop(self) -> Bool {
+  claim result or every walk: Walk {
+    if @is_path(walk.states) { walk.states.all_distinct(state => state) }
+  }
+
   var edges = List<(Int, Int)>()
   for from, next_states in @successors.values() {
-    for next in next_states {
+    invariant every done in 0..from { @has_edges(edges, done, @successors.values()[done]) }
+
+    for at, next in next_states {
+      invariant every done in 0..from { @has_edges(edges, done, @successors.values()[done]) }
+      invariant @has_edges(edges, from, next_states[..at])
+
       edges.push((from, @successors.position(next) else panic("every state is declared")))
     }
   }
 
   built = Graph.from_edges(@successors.size, edges) else panic("a graph holds 2^30 transitions")
-  _ = built.reverse_toposort() catch _ { return true }
+  sorted = built.reverse_toposort() catch _ { return true }
+  proof sorted_states_never_repeat(self, edges, sorted.map(node => Int(node)))
   false
 }
 

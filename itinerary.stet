@@ -1,10 +1,10 @@
 // Puts notices in one order that both their evidence and the transitions allow.
 
-part proofs/itinerary
+part proofs/itinerary, proofs/stages
 
 import ./chains { Place, are_places }
-import ./declaration { Lifecycle }
-import ./fitting { Step, includes }
+import ./declaration { Lifecycle, Walk, connections_join, route_connects }
+import ./fitting { Step, Terrain, includes, route_leads_to }
 import ./links { Links, Numbering }
 import ./notice { Clue }
 import ./ordering { Evidence, Ordering, has_just_steps, keeps_evidence, step_at, step_of }
@@ -31,6 +31,8 @@ internal fn itinerary(lifecycle: Lifecycle, clues: [Clue], found: Ordering) -> L
 
 // A number that never goes down along a path. Steps that share one can be taken in either order.
 internal fn stage(lifecycle: Lifecycle, step: Step) -> Int {
+  claim is_stage(lifecycle, step, result)
+
   // There are ever fewer states ahead, except that those on one loop all have the same.
   ahead = lifecycle.reached_from([step.state], avoided: none)
 

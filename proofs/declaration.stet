@@ -104,3 +104,63 @@ proof fn search_is_exact(
     found_is_connected(lifecycle, origins, avoided, reached.keys(), at)
   }
 }
+
+// Whether there's an edge from this node to each state's position.
+spec fn Lifecycle.has_edges(self, edges: [(Int, Int)], from: Int, states: [Text]) -> Bool {
+  every state in states {
+    @successors.position(state) is some(to)
+      and any edge in edges { edge.0 == from and edge.1 == to }
+  }
+}
+
+// Where the state first is among the sorted nodes.
+spec fn Lifecycle.height(self, sorted: [Int], state: Text) -> Int {
+  node = @successors.position(state) else return -1
+  sorted.find(node) else -1
+}
+
+proof fn heights_fall(lifecycle: Lifecycle, sorted: [Int], path: [Text], i: Int, j: Int) {
+  require every at in 1..path.size {
+    lifecycle.height(sorted, path[at - 1]) > lifecycle.height(sorted, path[at])
+  }
+
+  require 0 <= i < j < path.size
+  claim lifecycle.height(sorted, path[i]) > lifecycle.height(sorted, path[j])
+  decreases j
+
+  if i < j - 1 { heights_fall(lifecycle, sorted, path, i, j - 1) }
+}
+
+proof fn sorted_states_never_repeat(lifecycle: Lifecycle, edges: [(Int, Int)], sorted: [Int]) {
+  require every from, states in lifecycle.successors.values() {
+    sorted.has(from) and lifecycle.has_edges(edges, from, states)
+  }
+
+  require every at, node in sorted {
+    every edge in edges {
+      edge.0 != node or any earlier in 0..at { sorted[earlier] == edge.1 }
+    }
+  }
+
+  claim every walk: Walk {
+    if lifecycle.is_path(walk.states) { walk.states.all_distinct(state => state) }
+  }
+
+  prove every from: Text {
+    every to: Text {
+      if lifecycle.has_transition(from, to) {
+        lifecycle.height(sorted, from) > lifecycle.height(sorted, to)
+      }
+    }
+  }
+
+  prove every walk: Walk {
+    every j in 0..walk.states.size {
+      every i in 0..j {
+        if lifecycle.is_path(walk.states) { walk.states[i] != walk.states[j] }
+      }
+    }
+  } by {
+    heights_fall(lifecycle, sorted, walk.states, i, j)
+  }
+}

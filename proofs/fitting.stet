@@ -61,7 +61,7 @@ internal proof fn taken_step_is_possible(terrain: Terrain, path: [Text], at: Int
   prove terrain.is_path(walk.states) and ends_with(walk.states, step)
 }
 
-proof fn route_leads_to(terrain: Terrain, route: [Text], i: Int, j: Int, step: Step) {
+internal proof fn route_leads_to(terrain: Terrain, route: [Text], i: Int, j: Int, step: Step) {
   require terrain.is_route(route), 0 <= i < j, takes(route, j, step)
   claim terrain.leads_to(route[i], step)
 
@@ -109,10 +109,12 @@ internal proof fn path_is_admitted(terrain: Terrain, outline: Outline, path: [Te
   }
 }
 
+internal spec fn Terrain.reaches(self, origins: [Text], to: Text) -> Bool {
+  any from in origins { @lifecycle.connects(from, to, @avoided) }
+}
+
 spec fn Terrain.is_reached_set(self, origins: [Text], reached: Set<Text>) -> Bool {
-  every to: Text {
-    reached.has(to) == any from in origins { @lifecycle.connects(from, to, @avoided) }
-  }
+  every to: Text { reached.has(to) == @reaches(origins, to) }
 }
 
 spec fn Terrain.is_onward_set(self, state: Text, reached: Set<Text>) -> Bool {
@@ -230,5 +232,19 @@ internal proof fn routes_decide(terrain: Terrain, routes: Routes, steps: [Step])
     }
   } by {
     can_follow_is_exact(terrain, routes, a, b)
+  }
+}
+
+// What the routes say of a state that may be out of their reach.
+internal proof fn routes_reach(terrain: Terrain, routes: Routes, steps: [Step], goal: Step) {
+  spec lifecycle = terrain.lifecycle
+
+  require routes.are_exact(terrain, steps), goal.previous is none
+
+  claim routes.can_take(lifecycle, goal) == terrain.reaches(lifecycle.starts, goal.state)
+  claim every step in steps {
+    routes.can_follow(step, goal)
+      == (step.state == goal.state
+        or terrain.reaches(lifecycle.next_states(step.state), goal.state))
   }
 }
