@@ -4,9 +4,12 @@
 // on the way between them. Those numbers add up along a chain of notices, and the state's count is
 // the sum for the heaviest chain. If the notices have only one order, some path makes no more.
 
+part proofs/tolls
+
 import ./chains { Chains, Descent, Weight, Weights }
-import ./declaration { Lifecycle }
-import ./fitting { Routes, Step }
+import ./declaration { Lifecycle, Walk, route_connects }
+import ./fitting { Routes, Step, Terrain, routes_reach, takes }
+import ./history { times_in }
 import ./itinerary { stage }
 import ./notice { Clue }
 import ./ordering { Ordering, add_scale, step_of }
@@ -71,13 +74,16 @@ fn Counter.count(self, lifecycle: Lifecycle, state: Text) -> Int {
 // The fewest visits that a path makes to the state as it goes on to take each step, from its start
 // or from another step. That includes the step's own visit, unless the two steps can share one.
 fn forced_visits(lifecycle: Lifecycle, steps: [Step], state: Text) -> Weights {
-  claim result.has_kinds(steps.size)
+  spec terrain = Terrain { lifecycle, avoided: state }
+
+  claim are_tolls(terrain, steps, result)
 
   detours = Routes.new(lifecycle, steps, avoided: state)
 
   // A step with a previous state is taken by getting to that state, and then making one transition.
   goals = steps.map(step => Step { state: step.previous else step.state })
   last_moves = steps.map(step => Weight(step.previous is not none and step.state == state))
+  proof routes_reach(terrain, detours, steps, goals)
 
   Weights {
     at_start: List.filled_by(steps.size, to => {

@@ -235,16 +235,21 @@ internal proof fn routes_decide(terrain: Terrain, routes: Routes, steps: [Step])
   }
 }
 
-// What the routes say of a state that may be out of their reach.
-internal proof fn routes_reach(terrain: Terrain, routes: Routes, steps: [Step], goal: Step) {
+// What the routes say of visits to states that may be out of their reach.
+internal proof fn routes_reach(terrain: Terrain, routes: Routes, steps: [Step], goals: [Step]) {
   spec lifecycle = terrain.lifecycle
 
-  require routes.are_exact(terrain, steps), goal.previous is none
+  require routes.are_exact(terrain, steps), every goal in goals { goal.previous is none }
 
-  claim routes.can_take(lifecycle, goal) == terrain.reaches(lifecycle.starts, goal.state)
-  claim every step in steps {
-    routes.can_follow(step, goal)
-      == (step.state == goal.state
-        or terrain.reaches(lifecycle.next_states(step.state), goal.state))
+  claim every goal in goals {
+    routes.can_take(lifecycle, goal) == terrain.reaches(lifecycle.starts, goal.state)
+  }
+
+  claim every goal in goals {
+    every step in steps {
+      routes.can_follow(step, goal)
+        == (step.state == goal.state
+          or terrain.reaches(lifecycle.next_states(step.state), goal.state))
+    }
   }
 }
