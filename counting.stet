@@ -4,15 +4,23 @@
 // on the way between them. Those numbers add up along a chain of notices, and the state's count is
 // the sum for the heaviest chain. If the notices have only one order, some path makes no more.
 
-part proofs/tolls
+part proofs/forced_order, proofs/tolls
 
-import ./chains { Chains, Descent, Weight, Weights }
+import ./assessment {
+  are_distinct, evidence_of, history_takes_steps, is_fitted, layout_explains, notices_fit_in_pairs,
+  puzzle_of,
+}
+import ./chains { Chains, Descent, Weight, Weights, is_chained }
 import ./declaration { Lifecycle, Walk, route_connects }
-import ./fitting { Routes, Step, Terrain, routes_reach, takes }
-import ./history { times_in }
-import ./itinerary { stage }
+import ./fitting {
+  Layout, Puzzle, Routes, Step, Terrain, latest_can_be_last, latest_exists, route_leads_to,
+  routes_reach, takes,
+}
+import ./history { History, is_always_no_later, times_in }
+import ./itinerary { is_stage, stage, stages_rise }
+import ./links { Links, Numbering }
 import ./notice { Clue }
-import ./ordering { Ordering, add_scale, step_of }
+import ./ordering { Evidence, Ordering, add_scale, keeps_evidence, step_at, step_of }
 import ./tracing { Visit, numbered_visits }
 
 // The visits that the notices establish, in the order of the shortest path through their itinerary.
@@ -24,6 +32,8 @@ internal fn certain_visits(
   stops: [Step],
   certain: [Text],
 ) -> List<Visit> {
+  proved require are_distinct(clues), is_fitted(lifecycle, clues, found)
+
   if not lifecycle.has_loop() { return certain.map(state => Visit { state, number: 1 }) }
 
   // The shortest path fits, so only a state that it returns to can have a count above one.
@@ -53,16 +63,22 @@ type Counter {
   claim @kinds.size == @descent.notice_count(), every kind in @kinds { kind < @steps.size }
 
 fn Counter.new(lifecycle: Lifecycle, clues: [Clue], found: Ordering) -> Counter {
-  steps = found.outline.steps
-  indexes = Set.of(steps)
+  proved require are_distinct(clues), is_fitted(lifecycle, clues, found)
+  claim result.is_of(lifecycle, clues)
+
+  indexes = Set.of(found.outline.steps)
+  steps = indexes.keys()
   kinds: List<Size> = clues.map(clue => {
     indexes.position(step_of(clue.notice)) else panic("an outline has every notice's step")
   })
 
+  prove every i, kind in kinds { kind < steps.size and steps[kind] == step_at(clues, i) }
   step_stages = steps.map(step => stage(lifecycle, step))
+  prove every kind, step in steps { is_stage(lifecycle, step, step_stages[kind]) }
   stages: List<Int?> = kinds.map(kind => step_stages[kind])
   var links = copy found.chains.links
   add_scale(edit links, stages, stages, (a, b) => a < b)
+  proof staged_chains_are_exact(lifecycle, clues, found, stages, links)
   Counter { steps, kinds, descent: Chains.new(links).descent() }
 }
 

@@ -159,3 +159,17 @@ internal spec fn are_made_in_order(path: [Text], visits: [Visit]) -> Bool {
     every i in 0..j { is_made_before(path, visits[i], visits[j]) }
   }
 }
+
+// Whether every path that explains the notices has one of them no later than the other.
+internal spec fn is_always_no_later(
+  lifecycle: Lifecycle,
+  clues: [Clue],
+  first: Notice,
+  second: Notice,
+) -> Bool {
+  opaque
+
+  every history: History {
+    if history.explains(lifecycle, clues) { history.position(first) <= history.position(second) }
+  }
+}

@@ -11,11 +11,11 @@ internal spec fn are_distinct(clues: [Clue]) -> Bool {
   }
 }
 
-spec fn evidence_of(lifecycle: Lifecycle, clues: [Clue]) -> Evidence {
+internal spec fn evidence_of(lifecycle: Lifecycle, clues: [Clue]) -> Evidence {
   Evidence { clues, clock_skew: lifecycle.timing.clock_skew }
 }
 
-spec fn is_fitted(lifecycle: Lifecycle, clues: [Clue], found: Ordering) -> Bool {
+internal spec fn is_fitted(lifecycle: Lifecycle, clues: [Clue], found: Ordering) -> Bool {
   evidence = evidence_of(lifecycle, clues)
   evidence.ties_agree()
     and evidence.is_outlined_by(found.outline)
@@ -41,7 +41,7 @@ proof fn history_keeps_chains(history: History, evidence: Evidence) {
   prove keeps_evidence(numbering, clues, evidence.clock_skew)
 }
 
-proof fn history_takes_steps(history: History, lifecycle: Lifecycle, clues: [Clue]) {
+internal proof fn history_takes_steps(history: History, lifecycle: Lifecycle, clues: [Clue]) {
   require history.explains(lifecycle, clues)
   claim every i, clue in clues {
     takes(history.path, history.position(clue.notice), step_at(clues, i))
@@ -88,7 +88,7 @@ proof fn history_follows(history: History, lifecycle: Lifecycle, clues: [Clue], 
 }
 
 // Has a step for each notice.
-spec fn puzzle_of(terrain: Terrain, evidence: Evidence) -> Puzzle {
+internal spec fn puzzle_of(terrain: Terrain, evidence: Evidence) -> Puzzle {
   opaque
 
   spec count = evidence.clues.size
@@ -120,7 +120,7 @@ proof fn ordered_notice_can_follow(
   claim if evidence.orders(i, j) { terrain.can_follow(first, second) }
 }
 
-proof fn notices_fit_in_pairs(terrain: Terrain, evidence: Evidence, outline: Outline) {
+internal proof fn notices_fit_in_pairs(terrain: Terrain, evidence: Evidence, outline: Outline) {
   spec puzzle = puzzle_of(terrain, evidence)
 
   require terrain.admits(outline), evidence.is_outlined_by(outline), evidence.ties_agree()
@@ -137,7 +137,7 @@ proof fn notices_fit_in_pairs(terrain: Terrain, evidence: Evidence, outline: Out
   }
 }
 
-spec fn history_of(path: [Text], clues: [Clue], positions: [Int]) -> History {
+internal spec fn history_of(path: [Text], clues: [Clue], positions: [Int]) -> History {
   opaque
 
   claim result.path == path
@@ -148,7 +148,7 @@ spec fn history_of(path: [Text], clues: [Clue], positions: [Int]) -> History {
   History { path, notices: clues.map(clue => clue.notice), positions }
 }
 
-proof fn layout_explains(terrain: Terrain, clues: [Clue], layout: Layout) {
+internal proof fn layout_explains(terrain: Terrain, clues: [Clue], layout: Layout) {
   spec evidence = evidence_of(terrain.lifecycle, clues)
   spec puzzle = puzzle_of(terrain, evidence)
   spec history = history_of(layout.path, clues, layout.positions)

@@ -99,9 +99,13 @@ internal spec fn Evidence.has_endings(self, endings: [List<Size>]) -> Bool {
 internal spec fn Evidence.is_linked_by(self, links: Links) -> Bool {
   opaque
 
-  links.notice_count == @clues.size and every i in 0..@clues.size {
-    every j in 0..@clues.size { is_chained(links, i, j) == @orders(i, j) }
-  }
+  links.notice_count == @clues.size
+    and (every numbering: Numbering {
+      if keeps_evidence(numbering, @clues, @clock_skew) { links.allow(numbering) }
+    })
+    and every i in 0..@clues.size {
+      every j in 0..@clues.size { is_chained(links, i, j) == @orders(i, j) }
+    }
 }
 
 spec fn all_coincide(clues: [Clue], group: [Size]) -> Bool {
