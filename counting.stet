@@ -4,22 +4,24 @@
 // on the way between them. Those numbers add up along a chain of notices, and the state's count is
 // the sum for the heaviest chain. If the notices have only one order, some path makes no more.
 
-part proofs/forced_order, proofs/tolls
+part proofs/bounds, proofs/forced_order, proofs/tolls
 
 import ./assessment {
-  are_distinct, evidence_of, history_takes_steps, is_fitted, layout_explains, notices_fit_in_pairs,
-  puzzle_of,
+  are_distinct, evidence_of, history_of, history_takes_steps, is_fitted, layout_explains,
+  notices_fit_in_pairs, puzzle_of,
 }
 import ./chains { Chains, Descent, Weight, Weights, is_chained }
 import ./declaration { Lifecycle, Walk, route_connects }
 import ./fitting {
-  Layout, Puzzle, Routes, Step, Terrain, latest_can_be_last, latest_exists, route_leads_to,
-  routes_reach, takes,
+  Layout, Puzzle, Routes, Step, Terrain, includes, latest_can_be_last, latest_exists,
+  route_leads_to, routes_reach, takes,
 }
-import ./history { History, is_always_no_later, times_in }
+import ./history {
+  History, Subset, given_by, has_one_order, is_always_no_later, is_established, times_in,
+}
 import ./itinerary { is_stage, stage, stages_rise }
 import ./links { Links, Numbering }
-import ./notice { Clue }
+import ./notice { Clue, Notice }
 import ./ordering { Evidence, Ordering, add_scale, keeps_evidence, step_at, step_of }
 import ./tracing { Visit, numbered_visits }
 
@@ -46,7 +48,7 @@ internal fn certain_visits(
   var counts = Map.of(certain, state => (state, 1))
   for visit in early {
     if visit.number == 2 {
-      counts[visit.state] = max(1, counter.count(lifecycle, visit.state))
+      counts[visit.state] = max(1, counter.count(lifecycle, proof_only(clues), visit.state))
     }
   }
 
@@ -83,8 +85,15 @@ fn Counter.new(lifecycle: Lifecycle, clues: [Clue], found: Ordering) -> Counter 
 }
 
 // The most visits to the state that any one chain of the notices calls for.
-fn Counter.count(self, lifecycle: Lifecycle, state: Text) -> Int {
-  @descent.heaviest(@kinds, forced_visits(lifecycle, @steps, state)).max() else 0
+fn Counter.count(self, lifecycle: Lifecycle, clues: ProofOnly<List<Clue>>, state: Text) -> Int {
+  proved require are_distinct(clues), @is_of(lifecycle, clues)
+  claim is_count(lifecycle, clues, state, result)
+
+  weights = forced_visits(lifecycle, @steps, state)
+  heaviest = @descent.heaviest(@kinds, weights)
+  most = heaviest.max() else 0
+  proof heaviest_is_count(self, lifecycle, clues, state, weights, heaviest, most)
+  most
 }
 
 // The fewest visits that a path makes to the state as it goes on to take each step, from its start

@@ -5,7 +5,7 @@ import ./samples { retried_jobs, second }
 fn count(state: Str, notices: [Notice]) -> Int {
   clues = notices.map(notice => Clue { notice })
   found = order(clues, 0s) else panic("the notices fit a path")
-  Counter.new(retried_jobs(), clues, found).count(retried_jobs(), state)
+  Counter.new(retried_jobs(), clues, found).count(retried_jobs(), proof_only(clues), state)
 }
 
 fn numbered(states: [Text]) -> List<Notice> {

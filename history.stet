@@ -173,3 +173,37 @@ internal spec fn is_always_no_later(
     if history.explains(lifecycle, clues) { history.position(first) <= history.position(second) }
   }
 }
+
+// Whether those paths all have the notices in the same order, though some may share a visit.
+internal spec fn has_one_order(lifecycle: Lifecycle, clues: [Clue]) -> Bool {
+  opaque
+
+  every a in clues {
+    every b in clues {
+      is_always_no_later(lifecycle, clues, a.notice, b.notice)
+        or is_always_no_later(lifecycle, clues, b.notice, a.notice)
+    }
+  }
+}
+
+// Whether there are notices, and paths that explain them, and every one of those has this visit.
+internal spec fn is_certain_visit(lifecycle: Lifecycle, clues: [Clue], visit: Visit) -> Bool {
+  opaque
+
+  clues.size > 0 and fit_a_path(lifecycle, clues) and every history: History {
+    if history.explains(lifecycle, clues) { has_visit(history.path, visit) }
+  }
+}
+
+// Lets a claim speak of any number of notices.
+internal spec data Subset { notices: List<Notice> }
+
+// Whether the notices fit a path, and some with only one order make the visit certain on their own.
+internal spec fn is_established(lifecycle: Lifecycle, clues: [Clue], visit: Visit) -> Bool {
+  opaque
+
+  fit_a_path(lifecycle, clues) and any subset: Subset {
+    few = given_by(clues, subset.notices)
+    has_one_order(lifecycle, few) and is_certain_visit(lifecycle, few, visit)
+  }
+}
