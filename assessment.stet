@@ -2,7 +2,7 @@
 
 part proofs/assessment, proofs/culprits, proofs/latest, proofs/milestones, proofs/same_evidence
 
-import ./counting { certain_visits }
+import ./counting { are_all_visits, are_true_visits, certain_visits, none_are_visited }
 import ./declaration { Lifecycle, Walk }
 import ./fitting {
   Layout, Outline, Puzzle, Routes, Step, Terrain, are_possible, avoids, ending_exists, fits,
@@ -10,7 +10,8 @@ import ./fitting {
   routes_decide, taken_step_is_possible, takes, takes_in_order,
 }
 import ./history {
-  History, are_culprits, can_be_last, can_be_newest, can_end_in, fit_a_path, given_by, is_certain,
+  History, Subset, has_one_order, is_always_no_later, is_certain_visit, is_established,
+  are_culprits, can_be_last, can_be_newest, can_end_in, fit_a_path, given_by, is_certain,
   is_no_later, is_ordered, is_visit,
 }
 import ./inference { forced_states, is_on_every_path }
@@ -107,11 +108,17 @@ internal spec fn Assessment.is_true_of(self, lifecycle: Lifecycle, clues: [Clue]
     }
 }
 
+internal spec fn Assessment.has_visits_of(self, lifecycle: Lifecycle, clues: [Clue]) -> Bool {
+  are_true_visits(lifecycle, clues, @visits) and are_all_visits(lifecycle, clues, @visits)
+}
+
 internal fn assess(lifecycle: Lifecycle, clues: [Clue], with_visits: Bool) -> Assessment {
   proved require are_distinct(clues)
   claim result.is_true_of(lifecycle, clues)
+  claim if with_visits { result.has_visits_of(lifecycle, clues) }
 
   proof empty_or_conflicting(lifecycle, clues)
+  proof none_are_visited(lifecycle, clues)
   if clues.is_empty() { return Assessment { status: :unheard } }
 
   // With no path at all, every state would count as being on all of them.
@@ -122,6 +129,7 @@ internal fn assess(lifecycle: Lifecycle, clues: [Clue], with_visits: Bool) -> As
   states = sorted_states(newest)
   proof newest_give_the_status(lifecycle, clues, found, newest, states)
   stops = itinerary(lifecycle, clues, found)
+  proof itinerary_explains(lifecycle, clues, found, stops)
   milestones = certain_milestones(lifecycle, clues, found, stops)
   visits: List<Visit> = if with_visits {
     certain_visits(lifecycle, clues, found, stops, milestones.map(milestone => milestone.state))
@@ -140,13 +148,17 @@ fn certain_milestones(
   stops: [Step],
 ) -> List<Milestone> {
   proved require are_distinct(clues), clues.size > 0, is_fitted(lifecycle, clues, found)
+  proved require is_itinerary(lifecycle, clues, stops)
+  proved require every history: History {
+    if history.explains(lifecycle, clues) { follows(history.path, found.outline) }
+  }
+
   claim are_true_milestones(lifecycle, clues, result)
   claim every state: Text {
     has_state(result, state) == is_certain(lifecycle, clues, state)
   }
 
   proof forced_states_are_certain(lifecycle, clues, found)
-  proof itinerary_explains(lifecycle, clues, found, stops)
   states = forced_states(lifecycle, found.outline, stops)
   milestones = states.map(state => Milestone {
     state,

@@ -4,11 +4,11 @@
 // on the way between them. Those numbers add up along a chain of notices, and the state's count is
 // the sum for the heaviest chain. If the notices have only one order, some path makes no more.
 
-part proofs/bounds, proofs/forced_order, proofs/tolls
+part proofs/bounds, proofs/forced_order, proofs/tolls, proofs/visits
 
 import ./assessment {
-  are_distinct, evidence_of, history_of, history_takes_steps, is_fitted, layout_explains,
-  notices_fit_in_pairs, puzzle_of,
+  are_distinct, evidence_of, history_of, history_takes_steps, is_fitted, is_itinerary,
+  layout_explains, notices_fit_in_pairs, puzzle_of,
 }
 import ./chains { Chains, Descent, Weight, Weights, is_chained }
 import ./declaration { Lifecycle, Walk, route_connects }
@@ -17,13 +17,14 @@ import ./fitting {
   route_leads_to, routes_reach, takes,
 }
 import ./history {
-  History, Subset, given_by, has_one_order, is_always_no_later, is_established, times_in,
+  History, Subset, are_made_in_order, fit_a_path, has_visit, is_certain, is_certain_visit,
+  is_made_before, given_by, has_one_order, is_always_no_later, is_established, times_in,
 }
 import ./itinerary { is_stage, stage, stages_rise }
 import ./links { Links, Numbering }
 import ./notice { Clue, Notice }
 import ./ordering { Evidence, Ordering, add_scale, keeps_evidence, step_at, step_of }
-import ./tracing { Visit, numbered_visits }
+import ./tracing { Visit, lists_visits, numbered_visits, reaches_in_order }
 
 // The visits that the notices establish, in the order of the shortest path through their itinerary.
 // `certain` has the states that are on every path.
@@ -34,25 +35,42 @@ internal fn certain_visits(
   stops: [Step],
   certain: [Text],
 ) -> List<Visit> {
-  proved require are_distinct(clues), is_fitted(lifecycle, clues, found)
+  proved require are_distinct(clues), clues.size > 0, is_fitted(lifecycle, clues, found)
+  proved require is_itinerary(lifecycle, clues, stops), are_certain(lifecycle, clues, certain)
+  claim are_true_visits(lifecycle, clues, result) and are_all_visits(lifecycle, clues, result)
 
-  if not lifecycle.has_loop() { return certain.map(state => Visit { state, number: 1 }) }
-
-  // The shortest path fits, so only a state that it returns to can have a count above one.
-  early = numbered_visits(lifecycle, stops, Map.of(certain, state => (state, 2)))
-  if early.all(visit => visit.number == 1) { return early }
-
-  // A state may be certain though no one chain calls for it, if it's between two notices that could
-  // come in either order.
-  counter = Counter.new(lifecycle, clues, found)
   var counts = Map.of(certain, state => (state, 1))
-  for visit in early {
-    if visit.number == 2 {
-      counts[visit.state] = max(1, counter.count(lifecycle, proof_only(clues), visit.state))
-    }
+  if not lifecycle.has_loop() {
+    firsts = certain.map(state => Visit { state, number: 1 })
+    proof loopless_visits_are_right(lifecycle, clues, certain, counts, firsts)
+    return firsts
   }
 
-  numbered_visits(lifecycle, stops, counts)
+  // The shortest path fits, so only a state that it returns to can have a count above one.
+  twice = Map.of(certain, state => (state, 2))
+  early = numbered_visits(lifecycle, stops, twice)
+  proof single_visits_are_counted(lifecycle, clues, certain, twice, counts, early)
+  if early.all(visit => visit.number == 1) { return early }
+
+  counter = Counter.new(lifecycle, clues, found)
+  for done, visit in early {
+    invariant are_limits(certain, counts, 1)
+    invariant every state, count in counts {
+      is_count(lifecycle, clues, state, count) or is_revisited(early[done..], state)
+    }
+
+    if visit.number != 2 { continue }
+    count = counter.count(lifecycle, proof_only(clues), visit.state)
+
+    // A state may be certain though no one chain calls for it, as when it's between two notices
+    // that could come in either order.
+    proof certain_state_has_one(lifecycle, clues, visit.state, count)
+    counts[visit.state] = max(1, count)
+  }
+
+  visits = numbered_visits(lifecycle, stops, counts)
+  proof counted_visits_are_right(lifecycle, clues, certain, counts, visits)
+  visits
 }
 
 // Notices that fit a path, in the order that their evidence and the transitions force.

@@ -6,10 +6,14 @@ import json { Json }
 import ./advice { Advice, advise, may_rest_in }
 import ./assessment {
   Assessment, Milestone, Status, are_distinct, are_in_order, are_true_milestones, assess, covers,
-  has_notice, has_state, same_assessment, say_the_same,
+  has_notice, has_state, one_order_establishes, same_assessment, same_visits, say_the_same,
 }
+import ./counting { are_all_visits, are_true_visits }
 import ./declaration { Lifecycle }
-import ./history { History, can_be_newest, can_end_in, fit_a_path, is_certain, is_no_later }
+import ./history {
+  History, can_be_newest, can_end_in, fit_a_path, has_one_order, is_certain, is_certain_visit,
+  is_no_later,
+}
 import ./notice { Clue, Notice, Question, has_no_repeats, in_standard_order, one_standard_order }
 import ./tracing { Visit }
 
@@ -154,6 +158,15 @@ pub fn Tracker.milestones(self, lifecycle: Lifecycle) -> List<Milestone> {
 
 // All the visits that the notices establish, announced or not. A conflict establishes none.
 pub fn Tracker.visits(self, lifecycle: Lifecycle) -> List<Visit> {
+  claim are_true_visits(lifecycle, @evidence(), result)
+  claim are_all_visits(lifecycle, @evidence(), result)
+  claim if has_one_order(lifecycle, @evidence()) {
+    every visit: Visit {
+      result.has(visit) == is_certain_visit(lifecycle, @evidence(), visit)
+    }
+  }
+
+  proof one_order_establishes(lifecycle, @evidence())
   @assess(lifecycle, with_visits: true).visits
 }
 
@@ -224,11 +237,13 @@ fn announce(edit announced: Set<Text>, milestones: [Milestone]) -> List<Mileston
 
 fn Tracker.assess(self, lifecycle: Lifecycle, with_visits: Bool = false) -> Assessment {
   claim result.is_true_of(lifecycle, @evidence())
+  claim if with_visits { result.has_visits_of(lifecycle, @evidence()) }
 
   clues = @clues()
   assessment = assess(lifecycle, clues, with_visits)
   proof clues_say_the_same(self, lifecycle, clues)
   proof same_assessment(lifecycle, clues, @evidence(), assessment)
+  proof same_visits(lifecycle, clues, @evidence(), assessment)
   assessment
 }
 

@@ -37,6 +37,17 @@ proof fn forced_state_is_certain(
   }
 }
 
+// Whether any path that makes these stops explains the notices.
+internal spec fn is_itinerary(lifecycle: Lifecycle, clues: [Clue], stops: [Step]) -> Bool {
+  stops.size > 0 and are_declared(lifecycle, stops) and every layout: Layout {
+    if makes_visits(lifecycle, layout, stops) {
+      any history: History {
+        history.explains(lifecycle, clues) and history.path == layout.path
+      }
+    }
+  }
+}
+
 // A path that makes the visits explains the notices, and so does all that their outline says.
 proof fn itinerary_explains(lifecycle: Lifecycle, clues: [Clue], found: Ordering, visits: [Step]) {
   spec evidence = evidence_of(lifecycle, clues)
@@ -45,15 +56,7 @@ proof fn itinerary_explains(lifecycle: Lifecycle, clues: [Clue], found: Ordering
   require every visit in visits { found.outline.steps.has(visit) }
   require any visit_of: Numbering { accounts_for(visits, evidence, visit_of) }
 
-  claim visits.size > 0 and are_declared(lifecycle, visits)
-  claim every layout: Layout {
-    if makes_visits(lifecycle, layout, visits) {
-      any history: History {
-        history.explains(lifecycle, clues) and history.path == layout.path
-      }
-    }
-  }
-
+  claim is_itinerary(lifecycle, clues, visits)
   claim every history: History {
     if history.explains(lifecycle, clues) { follows(history.path, found.outline) }
   } by {

@@ -103,3 +103,61 @@ internal proof fn same_assessment(
   same_last(lifecycle, a, b)
   same_status(lifecycle, a, b, assessment.status)
 }
+
+proof fn same_order(lifecycle: Lifecycle, a: [Clue], b: [Clue]) {
+  require say_the_same(lifecycle, a, b)
+  claim if has_one_order(lifecycle, a) { has_one_order(lifecycle, b) }
+  claim every visit: Visit {
+    is_certain_visit(lifecycle, a, visit) == is_certain_visit(lifecycle, b, visit)
+  }
+
+  same_histories(lifecycle, a, b)
+  prove every first: Notice {
+    every second: Notice {
+      is_always_no_later(lifecycle, a, first, second)
+        == is_always_no_later(lifecycle, b, first, second)
+    }
+  }
+}
+
+internal proof fn same_visits(lifecycle: Lifecycle, a: [Clue], b: [Clue], assessment: Assessment) {
+  spec skew = lifecycle.timing.clock_skew
+
+  require say_the_same(lifecycle, a, b)
+
+  claim if assessment.has_visits_of(lifecycle, a) { assessment.has_visits_of(lifecycle, b) }
+
+  same_histories(lifecycle, a, b)
+  same_order(lifecycle, a, b)
+  prove every subset: Subset {
+    every visit: Visit {
+      few = given_by(b, subset.notices)
+      if fit_a_path(lifecycle, b)
+          and has_one_order(lifecycle, few)
+          and is_certain_visit(lifecycle, few, visit) {
+        is_established(lifecycle, a, visit)
+      }
+    }
+  } by {
+    part_is_covered(a, b, skew, subset.notices)
+    part_is_covered(b, a, skew, subset.notices)
+    same_order(lifecycle, given_by(b, subset.notices), given_by(a, subset.notices))
+  }
+
+  prove every visit: Visit {
+    if is_established(lifecycle, b, visit) { is_established(lifecycle, a, visit) }
+  }
+}
+
+// The notices are a subset of themselves.
+internal proof fn one_order_establishes(lifecycle: Lifecycle, clues: [Clue]) {
+  claim every visit: Visit {
+    if has_one_order(lifecycle, clues) and is_certain_visit(lifecycle, clues, visit) {
+      is_established(lifecycle, clues, visit)
+    }
+  }
+
+  all = Subset { notices: clues.map(clue => clue.notice) }
+  prove every clue in clues { given_by(clues, all.notices).has(clue) }
+  same_order(lifecycle, clues, given_by(clues, all.notices))
+}

@@ -19,8 +19,13 @@ pub fn arrival_order_is_ignored(lifecycle: Lifecycle, a: Tracker, b: Tracker) ->
   from_first = assess(lifecycle, first, false)
   from_second = assess(lifecycle, second, false)
   prove identical(from_first, from_second)
+  counted_first = assess(lifecycle, first, true)
+  counted_second = assess(lifecycle, second, true)
+  prove identical(counted_first, counted_second)
 
-  a.status(lifecycle) == b.status(lifecycle) and a.milestones(lifecycle) == b.milestones(lifecycle)
+  a.status(lifecycle) == b.status(lifecycle)
+    and a.milestones(lifecycle) == b.milestones(lifecycle)
+    and a.visits(lifecycle) == b.visits(lifecycle)
 }
 
 // A batch is accepted just when its notices would be one at a time, and leaves the same reports.
@@ -51,6 +56,7 @@ pub fn batching_is_ignored(
   not is_refused
     and batched.status(lifecycle) == singly.status(lifecycle)
     and batched.milestones(lifecycle) == singly.milestones(lifecycle)
+    and batched.visits(lifecycle) == singly.visits(lifecycle)
     and batched.advice(lifecycle, now) == singly.advice(lifecycle, now)
 }
 
