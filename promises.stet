@@ -10,6 +10,15 @@ pub spec fn Tracker.has_dismissed(self, notice: Notice) -> Bool {
   @notices.get(notice) is some(:dismissed)
 }
 
+pub spec fn Tracker.has_announced(self, visit: Visit) -> Bool {
+  is_recorded(@announced, @revisits, visit)
+}
+
+spec fn is_recorded(announced: Set<Text>, revisits: Map<Text, Int>, visit: Visit) -> Bool {
+  if visit.number == 1 { return announced.has(visit.state) }
+  revisits.get(visit.state) is some(last) and 1 < visit.number <= last
+}
+
 // The notices that it believes, each with the number of others that arrived before it.
 spec fn Tracker.evidence(self) -> List<Clue> { evidence_in(@notices) }
 
@@ -34,9 +43,28 @@ spec fn Tracker.is_reported_by(self, update: Update, lifecycle: Lifecycle, now: 
     and (update.status is :conflict(_)) == (not fit_a_path(lifecycle, evidence))
     and @has_advice(update.advice, lifecycle, update.status, now)
     and are_true_milestones(lifecycle, evidence, update.milestones)
-    and every state: Text {
+    and are_true_visits(lifecycle, evidence, update.visits)
+    and (every state: Text {
       @announced.has(state) or not is_certain(lifecycle, evidence, state)
+    })
+    and every visit: Visit {
+      is_due = is_established(lifecycle, evidence, visit)
+        or (has_one_order(lifecycle, evidence) and is_certain_visit(lifecycle, evidence, visit))
+      if is_due { @has_announced(visit) }
     }
+}
+
+// Whether the update's visits are all different and new, and are just what has been added to the
+// record. Its first visits have to be to the states of its milestones.
+spec fn Tracker.announces_visits_once(self, update: Update, before: Tracker) -> Bool {
+  visits = update.visits
+  visits.all_distinct(visit => visit) and every visit: Visit {
+    not (visits.has(visit) and before.has_announced(visit))
+      and @has_announced(visit) == (before.has_announced(visit) or visits.has(visit))
+      and if visit.number == 1 {
+        visits.has(visit) == has_state(update.milestones, visit.state)
+      }
+  }
 }
 
 // Whether the milestones are all different and new, and are just what has been added to the record.

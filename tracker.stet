@@ -8,11 +8,11 @@ import ./assessment {
   Assessment, Milestone, Status, are_distinct, are_in_order, are_true_milestones, assess, covers,
   has_notice, has_state, one_order_establishes, same_assessment, same_visits, say_the_same,
 }
-import ./counting { are_all_visits, are_true_visits }
+import ./counting { are_all_visits, are_true_visits, has_no_gaps }
 import ./declaration { Lifecycle }
 import ./history {
   History, can_be_newest, can_end_in, fit_a_path, has_one_order, is_certain, is_certain_visit,
-  is_no_later,
+  is_established, is_made_before, are_made_in_order, is_no_later,
 }
 import ./notice { Clue, Notice, Question, has_no_repeats, in_standard_order, one_standard_order }
 import ./tracing { Visit }
@@ -30,6 +30,12 @@ pub type Tracker {
   // No method forgets what was announced, including any that's added later.
   claim every method {
     every state in (old self).announced { @announced.has(state) }
+  }
+
+  claim every method {
+    every visit: Visit {
+      if (old self).has_announced(visit) { @has_announced(visit) }
+    }
   }
 
 // Save a tracker to keep its promises across restarts.
@@ -56,7 +62,7 @@ UnknownQuestion is Shown {
 
 // Wherever a tracker takes `now`, that's your own clock, and only the advice depends on it.
 pub fn Tracker.new(now: Moment) -> Tracker {
-  claim result.created == now and result.announced.is_empty()
+  claim result.created == now and result.announced.is_empty() and result.revisits.is_empty()
   claim every notice: Notice {
     not result.believes(notice) and not result.has_dismissed(notice)
   }
@@ -70,6 +76,7 @@ pub fn Tracker.receive(edit self, lifecycle: Lifecycle, notice: Notice, now: Mom
   claim if succeeds { @is_reported_by(result, lifecycle, now) }
   claim if succeeds {
     announces_once(result.milestones, old @announced, @announced)
+      and @announces_visits_once(result, old self)
   }
 
   claim if fails { identical(self, old self) }
@@ -90,6 +97,7 @@ pub fn Tracker.receive_all(
   claim if succeeds { @is_reported_by(result, lifecycle, now) }
   claim if succeeds {
     announces_once(result.milestones, old @announced, @announced)
+      and @announces_visits_once(result, old self)
   }
 
   claim if fails { identical(self, old self) }
@@ -120,6 +128,7 @@ pub fn Tracker.receive_all(
 pub fn Tracker.dismiss(edit self, lifecycle: Lifecycle, notice: Notice, now: Moment) -> Update {
   claim @is_reported_by(result, lifecycle, now)
   claim announces_once(result.milestones, old @announced, @announced)
+  claim @announces_visits_once(result, old self)
   claim @has_dismissed(notice) and @remembers(old self, now)
   claim every other: Notice {
     other == notice
@@ -186,12 +195,17 @@ pub fn Tracker.advice(self, lifecycle: Lifecycle, now: Moment) -> Advice {
 fn Tracker.update(edit self, lifecycle: Lifecycle, now: Moment) -> Update {
   claim @is_reported_by(result, lifecycle, now)
   claim announces_once(result.milestones, old @announced, @announced)
+  claim @announces_visits_once(result, old self)
 
   assessment = @assess(lifecycle, with_visits: true)
   advice = @advise(lifecycle, assessment, now)
   Assessment { status, milestones: certain, visits: established, .. } = take assessment
 
+  spec all = established
+  proof true_visits_rise(lifecycle, @evidence(), all)
+  proof one_order_establishes(lifecycle, @evidence())
   visits = announce_visits(@announced, edit @revisits, established)
+  proof fewer_visits_are_true(lifecycle, @evidence(), all, visits)
   milestones = announce(edit @announced, certain)
   proof fewer_milestones_are_true(lifecycle, @evidence(), certain, milestones)
   Update { status, milestones, visits, advice }
@@ -204,12 +218,27 @@ fn announce_visits(
   edit revisits: Map<Text, Int>,
   take visits: List<Visit>,
 ) -> List<Visit> {
+  spec all = old visits
+
+  proved require has_no_gaps(visits), are_rising(visits)
+  claim is_in_order_of(result, all), are_rising(result)
+  claim every visit: Visit {
+    result.has(visit) == (all.has(visit) and not is_recorded(announced, old revisits, visit))
+  }
+
+  claim every visit: Visit {
+    is_recorded(announced, revisits, visit)
+      == (is_recorded(announced, old revisits, visit) or (visit.number > 1 and all.has(visit)))
+  }
+
   visits.retain(visit => {
     if visit.number == 1 { return not announced.has(visit.state) }
     visit.number > (revisits.get(visit.state) else 1)
   })
 
-  for visit in visits {
+  for done, visit in visits {
+    invariant records_last(revisits, old revisits, visits[..done])
+
     if visit.number > 1 { revisits[visit.state] = visit.number }
   }
 
