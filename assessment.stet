@@ -2,7 +2,7 @@
 
 part proofs/assessment, proofs/culprits, proofs/latest, proofs/milestones, proofs/same_evidence
 
-import ./counting { are_all_visits, are_true_visits, certain_visits, none_are_visited }
+import ./counting { are_all_visits, are_true_visits, certain_visits }
 import ./declaration { Lifecycle, Walk }
 import ./fitting {
   Layout, Outline, Puzzle, Routes, Step, Terrain, are_possible, avoids, ending_exists, fits,
@@ -118,7 +118,6 @@ internal fn assess(lifecycle: Lifecycle, clues: [Clue], with_visits: Bool) -> As
   claim if with_visits { result.has_visits_of(lifecycle, clues) }
 
   proof empty_or_conflicting(lifecycle, clues)
-  proof none_are_visited(lifecycle, clues)
   if clues.is_empty() { return Assessment { status: :unheard } }
 
   // With no path at all, every state would count as being on all of them.

@@ -54,7 +54,6 @@ internal fn certain_visits(
 
   counter = Counter.new(lifecycle, clues, found)
   for done, visit in early {
-    invariant are_limits(certain, counts, 1)
     invariant every state, count in counts {
       is_count(lifecycle, clues, state, count) or is_revisited(early[done..], state)
     }
@@ -92,9 +91,7 @@ fn Counter.new(lifecycle: Lifecycle, clues: [Clue], found: Ordering) -> Counter 
     indexes.position(step_of(clue.notice)) else panic("an outline has every notice's step")
   })
 
-  prove every i, kind in kinds { kind < steps.size and steps[kind] == step_at(clues, i) }
   step_stages = steps.map(step => stage(lifecycle, step))
-  prove every kind, step in steps { is_stage(lifecycle, step, step_stages[kind]) }
   stages: List<Int?> = kinds.map(kind => step_stages[kind])
   var links = copy found.chains.links
   add_scale(edit links, stages, stages, (a, b) => a < b)

@@ -67,7 +67,6 @@ internal fn numbered_visits(
 
   var tally = Tally { counts: Map(), visits: [] }, trees = Map<List<Text>, RouteTree>()
   var origins = copy lifecycle.starts
-  proof tally_begins(lifecycle, tally, limits)
   for done, stop in stops {
     invariant origins == origins_after(lifecycle, stops[..done])
     invariant every roots, tree in trees { is_new_tree(lifecycle, roots, tree) }
@@ -86,7 +85,6 @@ internal fn numbered_visits(
     origins = [stop.state]
   }
 
-  prove stops[..stops.size] == stops
   tally.visits
 }
 
@@ -96,6 +94,7 @@ fn Tally.add(edit self, states: [Text], limits: Map<Text, Int>) {
   claim @has_added(old self, states, limits)
 
   for done, state in states {
+    // Whatever path the tally was of, it's now of that path and the states so far.
     invariant @has_added(old self, states[..done], limits)
 
     spec before = self
@@ -107,8 +106,6 @@ fn Tally.add(edit self, states: [Text], limits: Map<Text, Int>) {
 
     proof state_is_tallied(old self, states, done, limits, before, self, Visit { state, number })
   }
-
-  prove states[..states.size] == states
 }
 
 // Has each state that some origins lead to, and says how a shortest route from them gets there.

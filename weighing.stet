@@ -26,11 +26,7 @@ internal fn Chains.descent(self) -> Descent {
 
   nodes = copy @labels[..@links.notice_count]
   var members = List.filled(@label_count, List<Size>())
-  for notice, node in nodes {
-    invariant members.size == @label_count, are_members(members, nodes[..notice])
-
-    members[node].push(notice)
-  }
+  for notice, node in nodes { members[node].push(notice) }
 
   edges = @links.edges
     .map(((from, to)) => (@labels[from], @labels[to]))
@@ -53,21 +49,15 @@ internal fn Descent.heaviest(self, kinds: [Size], weights: Weights) -> List<Weig
   var passed = List.filled(@members.size, List<Weight>())
   proof weighing_begins(scales, @members.size, passed, heaviest)
   for node in reverse 0..@members.size {
-    invariant passed.size == @members.size, heaviest.size == @nodes.size
     invariant scales.is_done_from(node, passed, heaviest)
 
     spec before = Progress { passed, heaviest }
     var next = replace(edit passed[node], [])
-    if next.is_empty() and @members[node].is_empty() {
-      proof node_is_skipped(scales, node, before, passed)
-      continue
-    }
-
+    if next.is_empty() and @members[node].is_empty() { continue }
     if next.is_empty() { next = weights.at_start }
     spec incoming = next
-    proof incoming_is_needed(scales, node, before, incoming)
     for done, notice in @members[node] {
-      invariant heaviest.size == @nodes.size
+      // Each member so far has its weight, and has raised the list for the notices after it.
       invariant scales.has_weighed(
         node,
         @members[node][..done],
@@ -95,7 +85,6 @@ internal fn Descent.heaviest(self, kinds: [Size], weights: Weights) -> List<Weig
       )
     }
 
-    prove @members[node][..@members[node].size] == @members[node]
     pass_on(edit passed, @graph.successors(node), next)
     proof node_is_weighed(
       scales,
@@ -116,9 +105,7 @@ internal fn Descent.heaviest(self, kinds: [Size], weights: Weights) -> List<Weig
 fn pass_on(edit passed: [List<Weight>], targets: [u32], next: [Weight]) {
   claim is_passed_on(passed, old passed, targets, next)
 
-  for done, to in targets {
-    invariant is_passed_on(passed, old passed, targets[..done], next)
-
+  for to in targets {
     if passed[to].is_empty() { passed[to] = next } else { raise(edit passed[to], next, 0) }
   }
 }

@@ -119,11 +119,6 @@ proof fn main_step_exists(chain: Chain, one: Int) {
   claim any main in chain.chosen {
     chain.at(main) == chain.at(one) and chain.absorbs(main, chain.at(one))
   }
-
-  main = chain.chosen.first_where(
-    i => chain.at(i) == chain.at(one) and chain.step(i).previous is not none
-  ) else one
-  prove chain.absorbs(main, chain.at(one))
 }
 
 spec fn Chain.is_latest(self, latest: Int) -> Bool {
@@ -134,8 +129,6 @@ proof fn latest_step_exists(chain: Chain, size: Int) {
   require chain.chosen.size > 0, every i in chain.chosen { 0 <= chain.at(i) < size }
   claim any latest in chain.chosen { chain.is_latest(latest) }
   decreases size
-
-  prove chain.at(chain.chosen[0]) < size
 
   if every i in chain.chosen { chain.at(i) < size - 1 } { latest_step_exists(chain, size - 1) }
 }
@@ -303,7 +296,6 @@ proof fn one_order_is_weighed(
   claim chain.is_weighed()
 
   few = given_by(clues, notices)
-  history_takes_steps(history, lifecycle, clues)
   prove every other: History {
     if other.explains(lifecycle, clues) { other.explains(lifecycle, few) }
   } by {
@@ -355,8 +347,6 @@ proof fn short_path_explains(
   } by {
     prove chain.chosen.has(i), takes(layout.path, positions[i], step_at(clues, i))
   }
-
-  prove short.explains(lifecycle, given_by(clues, notices))
 }
 
 proof fn one_order_has_short_path(
@@ -378,7 +368,6 @@ proof fn one_order_has_short_path(
     short.explains(lifecycle, few) and times_in(short.path, state) <= most
   }
 
-  prove clues.has(few[0]), chain.chosen.size > 0
   latest_step_exists(chain, chain.path.size)
   if chain.chosen.first_where(i => chain.is_latest(i)) is some(latest) {
     size = chain.at(latest) + 1

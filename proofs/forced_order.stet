@@ -45,7 +45,6 @@ proof fn history_keeps_stages(
   claim keeps_evidence(numbering, clues, lifecycle.timing.clock_skew)
 
   terrain = Terrain { lifecycle, avoided: none }
-  history_takes_steps(history, lifecycle, clues)
   prove every i, first in stages {
     every j, second in stages {
       if numbering.at(i) < numbering.at(j) { (first else 0) <= (second else 0) }
@@ -112,8 +111,6 @@ proof fn numbered_notices_fit(
     prove plain.indexes().has(i), plain.indexes().has(j), plain.pair_fits(i, j)
     stages_rise(lifecycle, step_at(clues, j), step_at(clues, i), stages[j] else 0, stages[i] else 0)
   }
-
-  prove every i in all { plain.indexes().has(i) }
 }
 
 // Any order that the evidence and the stages allow is that of some path.
@@ -144,15 +141,11 @@ proof fn numbering_has_history(
     latest_can_be_last(puzzle, all, last)
   }
 
-  prove any layout: Layout { puzzle.is_solved_by(all, layout) }
   prove every layout: Layout {
     if puzzle.is_solved_by(all, layout) {
       not is_always_no_later(lifecycle, clues, clues[a].notice, clues[b].notice)
     }
   } by {
-    plain = puzzle_of(terrain, evidence)
-    prove every i in plain.indexes() { all.has(i) }
-    prove plain.is_solved_by(plain.indexes(), layout)
     layout_explains(terrain, clues, layout)
     prove all.has(a), all.has(b), layout.positions[b] < layout.positions[a]
   }
@@ -199,7 +192,6 @@ proof fn staged_chains_are_exact(
     }
   } by {
     history_keeps_stages(lifecycle, clues, stages, history)
-    prove links.allow(Numbering { values: clues.map(clue => history.position(clue.notice)) })
   }
 
   prove every numbering: Numbering {

@@ -112,12 +112,6 @@ proof fn same_order(lifecycle: Lifecycle, a: [Clue], b: [Clue]) {
   }
 
   same_histories(lifecycle, a, b)
-  prove every first: Notice {
-    every second: Notice {
-      is_always_no_later(lifecycle, a, first, second)
-        == is_always_no_later(lifecycle, b, first, second)
-    }
-  }
 }
 
 internal proof fn same_visits(lifecycle: Lifecycle, a: [Clue], b: [Clue], assessment: Assessment) {
@@ -128,7 +122,6 @@ internal proof fn same_visits(lifecycle: Lifecycle, a: [Clue], b: [Clue], assess
   claim if assessment.has_visits_of(lifecycle, a) { assessment.has_visits_of(lifecycle, b) }
 
   same_histories(lifecycle, a, b)
-  same_order(lifecycle, a, b)
   prove every subset: Subset {
     every visit: Visit {
       few = given_by(b, subset.notices)
@@ -140,12 +133,7 @@ internal proof fn same_visits(lifecycle: Lifecycle, a: [Clue], b: [Clue], assess
     }
   } by {
     part_is_covered(a, b, skew, subset.notices)
-    part_is_covered(b, a, skew, subset.notices)
     same_order(lifecycle, given_by(b, subset.notices), given_by(a, subset.notices))
-  }
-
-  prove every visit: Visit {
-    if is_established(lifecycle, b, visit) { is_established(lifecycle, a, visit) }
   }
 }
 
@@ -158,6 +146,5 @@ internal proof fn one_order_establishes(lifecycle: Lifecycle, clues: [Clue]) {
   }
 
   all = Subset { notices: clues.map(clue => clue.notice) }
-  prove every clue in clues { given_by(clues, all.notices).has(clue) }
   same_order(lifecycle, clues, given_by(clues, all.notices))
 }

@@ -32,7 +32,6 @@ proof fn way_connects(lifecycle: Lifecycle, from: Text, step: Step) {
         and lifecycle.connects(from, step.previous else step.state, none)
     }
   } by {
-    route_connects(lifecycle, walk.states, none, 0, walk.states.size - 1)
     route_connects(lifecycle, walk.states, none, 0, walk.states.size - 2)
   }
 }

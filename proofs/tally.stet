@@ -37,8 +37,6 @@ spec fn counts_one_more(before: Tally, after: Tally, visit: Visit, limits: Map<T
 proof fn order_is_kept(path: [Text], state: Text, first: Visit, second: Visit) {
   require is_made_before(path, first, second)
   claim is_made_before(path + [state], first, second)
-
-  prove every size in 0..=path.size { (path + [state])[..size] == path[..size] }
 }
 
 proof fn visit_is_tallied(
@@ -54,10 +52,6 @@ proof fn visit_is_tallied(
 
   claim after.is_of(longer, limits)
 
-  prove every state: Text {
-    times_in(longer, state) == times_in(path, state) + Int(state == visit.state)
-  }
-
   prove every j in 0..before.visits.size {
     every i in 0..j { is_made_before(longer, before.visits[i], before.visits[j]) }
   } by {
@@ -65,8 +59,6 @@ proof fn visit_is_tallied(
   }
 
   prove longer[..path.size] == path
-  prove every earlier in before.visits { is_made_before(longer, earlier, visit) }
-  prove are_made_in_order(longer, after.visits)
 }
 
 proof fn state_is_tallied(
@@ -87,7 +79,6 @@ proof fn state_is_tallied(
     if first.is_of(walk.states, limits) { after.is_of(walk.states + states[..done + 1], limits) }
   } by {
     visit_is_tallied(walk.states + states[..done], limits, before, after, visit)
-    prove walk.states + states[..done] + [visit.state] == walk.states + states[..done + 1]
   }
 }
 
@@ -110,14 +101,6 @@ spec fn Tally.has_followed(
   }
 }
 
-proof fn tally_begins(lifecycle: Lifecycle, tally: Tally, limits: Map<Text, Int>) {
-  require tally.counts.is_empty(), tally.visits.is_empty()
-  claim tally.has_followed(lifecycle, [], limits)
-
-  layout = Layout { path: [], positions: [] }
-  prove stops_at(lifecycle, layout, []) and tally.is_of(layout.path, limits)
-}
-
 spec fn is_way_to(lifecycle: Lifecycle, origins: [Text], route: [Text], stop: Step) -> Bool {
   lifecycle.is_route(route, none) and origins.has(route[0]) and takes(route, route.size - 1, stop)
 }
@@ -135,10 +118,6 @@ proof fn route_makes_stop(
   require longer.path == layout.path + route[min(stops.size, 1)..]
   require longer.positions == layout.positions + [longer.path.size - 1]
   claim stops_at(lifecycle, longer, stops + [stop])
-
-  if stops.size > 0 { routes_join(lifecycle, layout.path, route, none) }
-  prove lifecycle.is_path(longer.path), takes(longer.path, longer.path.size - 1, stop)
-  prove makes_visits(lifecycle, longer, stops + [stop])
 }
 
 proof fn tally_follows_route(
@@ -162,7 +141,6 @@ proof fn tally_follows_route(
   }
 
   if not are_declared(lifecycle, stops) { return }
-  prove stops[..done] + [stops[done]] == stops[..done + 1]
   prove every layout: Layout {
     if stops_at(lifecycle, layout, stops[..done]) and before.is_of(layout.path, limits) {
       after.has_followed(lifecycle, stops[..done + 1], limits)
@@ -172,6 +150,5 @@ proof fn tally_follows_route(
     path = walk.states + route[min(done, 1)..]
     longer = Layout { path, positions: layout.positions + [path.size - 1] }
     route_makes_stop(lifecycle, layout, stops[..done], stops[done], route, longer)
-    prove before.is_of(walk.states, limits), after.is_of(longer.path, limits)
   }
 }

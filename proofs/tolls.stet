@@ -27,8 +27,6 @@ proof fn times_add_up(path: [Text], size: Int, state: Text) {
   require 0 <= size <= path.size
   claim times_in(path, state) == times_in(path[..size], state) + times_in(path[size..], state)
   claim 0 <= times_in(path[..size], state) <= times_in(path, state)
-
-  prove path == path[..size] + path[size..]
 }
 
 // Whether the route can carry on a path that has got as far as `from`.
@@ -57,12 +55,7 @@ proof fn toll_is_paid(
   end = if step.previous is none { at + 1 } else { at }
   route = path[size..end]
   prove path[..at + 1] == path[..size] + route + path[end..at + 1]
-  prove times_in(path[..at + 1], state)
-    == times_in(path[..size], state)
-      + times_in(route, state)
-      + Int(end == at and step.state == state)
   if size < end and times_in(route, state) == 0 {
-    prove is_onward(lifecycle, path[..size].last(), route, step.previous else step.state)
     route_connects(lifecycle, route, state, 0, route.size - 1)
   }
 }
@@ -83,10 +76,6 @@ proof fn one_visit_is_enough(
   if route.find(state) is some(first)
       and route.find_last_where(other => other == state) is some(last) {
     walk = Walk { states: route[..first] + [state] + route[last + 1..] }
-    prove times_in(route[..first], state) == 0, times_in(route[last + 1..], state) == 0
-    prove is_onward(lifecycle, from, walk.states, goal) and times_in(walk.states, state) <= 1
-  } else {
-    walk = Walk { states: route }
     prove is_onward(lifecycle, from, walk.states, goal) and times_in(walk.states, state) <= 1
   }
 }
@@ -126,7 +115,6 @@ proof fn route_pays_toll(
   claim any longer: Walk { pays_toll(lifecycle, state, before, longer.states, step) }
 
   to_goal = before + route
-  prove lifecycle.is_path(to_goal) and to_goal.last() == goal
   longer = Walk { states: if step.previous is none { to_goal } else { to_goal + [step.state] } }
   prove pays_toll(lifecycle, state, before, longer.states, step)
 }

@@ -136,8 +136,4 @@ proof fn fewer_visits_are_true(lifecycle: Lifecycle, clues: [Clue], all: [Visit]
   require are_true_visits(lifecycle, clues, all)
   require every visit in fewer { all.has(visit) }, is_in_order_of(fewer, all)
   claim are_true_visits(lifecycle, clues, fewer)
-
-  prove every history: History {
-    if are_made_in_order(history.path, all) { are_made_in_order(history.path, fewer) }
-  }
 }

@@ -33,17 +33,6 @@ internal spec fn has_no_gaps(visits: [Visit]) -> Bool {
   }
 }
 
-internal proof fn none_are_visited(lifecycle: Lifecycle, clues: [Clue]) {
-  claim are_true_visits(lifecycle, clues, [])
-  claim if clues.is_empty() or not fit_a_path(lifecycle, clues) {
-    are_all_visits(lifecycle, clues, [])
-  }
-
-  prove every subset: Subset {
-    if clues.is_empty() { given_by(clues, subset.notices).is_empty() }
-  }
-}
-
 // Whether just the certain states are listed, in the order that one fitting path first reaches
 // them.
 spec fn are_certain(lifecycle: Lifecycle, clues: [Clue], states: [Text]) -> Bool {
@@ -90,12 +79,6 @@ proof fn path_gives_count(lifecycle: Lifecycle, clues: [Clue], state: Text, hist
         other.explains(lifecycle, given_by(clues, subset.notices))
       }
     }
-  } by {
-    part_is_explained(lifecycle, clues, subset.notices, other)
-  }
-
-  prove any other: History {
-    other.explains(lifecycle, clues) and times_in(other.path, state) <= count
   }
 }
 
@@ -122,32 +105,12 @@ proof fn counted_visits_are_right(
   }
 
   prove every state: Text { is_count(lifecycle, clues, state, counts.get(state) else 0) }
-  prove every visit: Visit {
-    visits.has(visit) == (1 <= visit.number <= (counts.get(visit.state) else 0))
-  } by {
-    prove is_count(lifecycle, clues, visit.state, counts.get(visit.state) else 0)
-  }
-
-  prove every visit in visits { is_certain_visit(lifecycle, clues, visit) } by {
-    prove is_count(lifecycle, clues, visit.state, counts.get(visit.state) else 0)
-  }
-
-  prove every visit: Visit {
-    if is_established(lifecycle, clues, visit) { visits.has(visit) }
-  } by {
-    prove is_count(lifecycle, clues, visit.state, counts.get(visit.state) else 0)
-  }
 }
 
 proof fn first_visits_are_in_order(path: [Text], first: Visit, second: Visit) {
   require first.number == 1, second.number == 1
   require path.find(first.state) is some(a) and path.find(second.state) is some(b) and a < b
   claim is_made_before(path, first, second)
-
-  if path.find(second.state) is some(size) {
-    prove path[..size].has(first.state), not path[..size].has(second.state)
-    prove has_visit(path[..size], first), times_in(path[..size], second.state) == 0
-  }
 }
 
 spec fn are_first_visits(visits: [Visit], states: [Text]) -> Bool {
@@ -176,7 +139,6 @@ proof fn loopless_visits_are_right(
         and every state in certain { is_count(lifecycle, clues, state, 1) }
     }
   } by {
-    prove lifecycle.is_path(Walk { states: history.path }.states)
     prove every state in certain { is_count(lifecycle, clues, state, 1) } by {
       path_gives_count(lifecycle, clues, state, history)
     }
@@ -229,10 +191,6 @@ proof fn single_visits_are_counted(
   }
 
   if every visit in early { visit.number == 1 } {
-    prove every history: History {
-      if lists_visits(early, history.path, twos) { lists_visits(early, history.path, ones) }
-    }
-
     counted_visits_are_right(lifecycle, clues, certain, ones, early)
   }
 }

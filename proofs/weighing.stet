@@ -115,7 +115,6 @@ proof fn components_keep_chains(links: Links, labels: [Int], count: Int, edges: 
     }
   }
 
-  chains_are_routes(links)
   prove every a in 0..links.notice_count {
     every b in 0..links.notice_count {
       every numbering: Numbering {
@@ -308,23 +307,6 @@ proof fn weighing_begins(scales: Scales, count: Int, passed: [List<Weight>], hea
   claim scales.is_done_from(count, passed, heaviest)
 }
 
-proof fn node_is_skipped(scales: Scales, node: Int, before: Progress, passed: [List<Weight>]) {
-  require scales.are_sound(passed.size), 0 <= node < passed.size, passed == before.passed
-  require scales.is_done_from(node + 1, passed, before.heaviest)
-  require passed[node].is_empty(), not scales.nodes.has(node)
-  claim scales.is_done_from(node, passed, before.heaviest)
-}
-
-proof fn incoming_is_needed(scales: Scales, node: Int, before: Progress, incoming: [Weight]) {
-  spec passed = before.passed
-
-  require scales.are_sound(passed.size), 0 <= node < passed.size
-  require scales.is_done_from(node + 1, passed, before.heaviest)
-  require incoming == if passed[node].is_empty() { scales.weights.at_start } else { passed[node] }
-
-  claim scales.is_fair(node, incoming)
-}
-
 proof fn member_is_weighed(
   scales: Scales,
   node: Int,
@@ -352,16 +334,6 @@ proof fn member_is_weighed(
   }
 
   claim scales.has_weighed(node, members[..done + 1], before, incoming, heaviest, next)
-
-  prove scales.reaches(node, notice), scales.needs(notice, heaviest[notice])
-  prove every b in 0..scales.nodes.size {
-    scales.offer(next, b) == max(
-      scales.offer(last, b),
-      heaviest[notice] + scales.weights.between(scales.kinds, notice, b),
-    )
-  }
-
-  prove scales.is_fair(node, next)
 }
 
 proof fn node_is_weighed(
@@ -390,23 +362,6 @@ proof fn node_is_weighed(
 
   claim scales.is_done_from(node, after.passed, after.heaviest)
 
-  prove every to in 0..node {
-    every b in 0..scales.nodes.size {
-      was = scales.offer(before.passed[to], b)
-      scales.offer(after.passed[to], b)
-        == if is_target(targets, to) { max(was, scales.offer(next, b)) } else { was }
-    }
-  }
-
-  prove every to in 0..node {
-    after.passed[to].is_empty() or scales.is_fair(to, after.passed[to])
-  } by {
-    prove before.passed[to].is_empty() or scales.is_fair(to, before.passed[to])
-    prove every b in 0..scales.nodes.size {
-      if is_target(targets, to) and scales.reaches(to, b) { scales.reaches(node, b) }
-    }
-  }
-
   // What the node had for the notices below it is now with a node on the way to each.
   prove every b, other in scales.nodes {
     if other != node and scales.reaches(node, b) {
@@ -427,10 +382,6 @@ proof fn node_is_weighed(
         }
       }
     }
-  } by {
-    prove every from in 0..node { other != node or not scales.reaches(from, b) } by {
-      nodes_fall(scales, count, from, other)
-    }
   }
 }
 
@@ -445,8 +396,4 @@ proof fn weighing_ends(
     scales.kinds.size == scales.nodes.size
   require scales.is_done_from(0, passed, heaviest)
   claim descent.is_weighed(scales.kinds, scales.weights, heaviest)
-
-  prove every bound: Numbering {
-    if descent.is_bounded_by(scales.kinds, scales.weights, bound) { scales.is_bound(bound) }
-  }
 }
