@@ -36,7 +36,8 @@ fn one_at_a_time() -> Bool {
 
 fn in_a_batch() -> Bool {
   var tracker = Tracker.new(start)
-  tracker.receive_all(jobs(), pauses(50_000), start).status == :known("paused")
+  update = tracker.receive_all(jobs(), pauses(50_000), start)
+  update.status == :known("paused") and update.visits.size == 100_001
 }
 
 fn every_pause() -> Bool {
@@ -57,6 +58,20 @@ fn every_pause() -> Bool {
   update.visits == [Visit { state: "queued", number: 1 }] + expected
     and tracker.receive(jobs(), Notice { state: "started", sequence: 100_001 }, start).visits
       == [Visit { state: "started", number: 50_001 }]
+}
+
+// Each second has 50 notices in no order, so the heaviest chain takes one from each second.
+fn partly_ordered() -> Bool {
+  notices = List.filled_by(100_000, at => Notice {
+    state: if at % 2 == 0 { "started" } else { "paused" },
+    time: start + 1s * (at / 50),
+    id: "{at}",
+  })
+
+  var tracker = Tracker.new(start)
+  visits = tracker.receive_all(jobs(), notices, start).visits
+  visits.count(visit => visit.state == "paused") == 1_000
+    and visits.count(visit => visit.state == "started") == 1_001
 }
 
 // Each question was made just after the answer before it, and is read back as a log would have it.
@@ -127,6 +142,14 @@ fn many_states() -> Bool {
   tracker.receive_all(rules, notices, start).milestones.size == count
 }
 
+fn no_loop() -> Bool {
+  count = 1_000
+  rules = Lifecycle.new(["s0"], List.filled_by(count - 1, at => ("s{at}", "s{at + 1}")))
+  var tracker = Tracker.new(start)
+  tracker.receive_all(rules, List.filled_by(count, at => Notice { state: "s{at}" }), start).visits
+    == List.filled_by(count, at => Visit { state: "s{at}", number: 1 })
+}
+
 fn timed<E>(name: Str, run: fn() -> Bool fails E) -> Bool fails E {
   began = Clock.monotonic()
   is_right = run()
@@ -139,10 +162,12 @@ fn main() -> u8 {
     timed("1,000 notices, one at a time", () => one_at_a_time()),
     timed("100,000 notices in a batch", () => in_a_batch()),
     timed("100,001 visits, and then one more", () => every_pause()),
+    timed("100,000 notices, partly ordered", () => partly_ordered()),
     timed("a log of 10,000 polls", () => replayed_polls()),
     timed("a conflict among 100,000 notices", () => with_a_conflict()),
     timed("100,000 undeclared states", () => all_undeclared()),
     timed("200 states", () => many_states()),
+    timed("1,000 states with no loop", () => no_loop()),
     timed("100,000 laps of 200 states", () => many_laps()),
   ]
 
