@@ -46,7 +46,8 @@ None.
 - A milestone is inferred if no notice has it as its `state`, even if one has it as its `previous`.
 - If there are several conflicts, one is named at a time.
 - The wait for news starts when the newest notice that could be the latest first arrived, or when
-  the tracker was made. Repeats and stragglers don't restart it, and a notice's own `time` isn't used.
+  the tracker was made. Repeats and stragglers don't restart it, and a notice's own `time` isn't
+  used.
 - A state whose only transition leads to itself is final.
-- The caller's `now` is trusted. If it was too far ahead when the newest notice arrived, the deadline
-  is too.
+- The caller's `now` is trusted. If it was too far ahead when the newest notice arrived, the
+  deadline is too.

@@ -1,7 +1,7 @@
 # lifecycle
 Works out an object's status from notices that arrive late, twice or never. You declare the legal
-transitions and pass in each notice. You get back the status, the milestones that have just been
-established, and advice on when to ask the source directly.
+transitions and pass in each notice. You get back the status, the milestones and visits that have
+just been established, and advice on when to ask the source directly.
 
 Add it to your program with `stet add DIR local/lifecycle`, where DIR is this folder.
 
@@ -51,10 +51,11 @@ Two ids may still describe one visit, so nothing is inferred to have come betwee
 | `unheard` | There are no notices. |
 | `known(state)` | This is the latest state that the notices show. The object may have moved on since. |
 | `one_of(states)` | Any of these could be the latest. |
-| `conflict(notices)` | These notices fit no path together, and would without any one of them. No milestones are announced until you `dismiss` the false one. |
+| `conflict(notices)` | These notices fit no path together, and would without any one of them. No milestones or visits are announced until you `dismiss` the false one. |
 
 `milestones` has each state that the object is newly known to have reached, and says whether it was
-inferred. A state is announced once, however often the object returns to it.
+inferred. A state is a milestone once, however often the object returns to it. `visits` has the
+returns too (see below).
 
 The list is in the order of first visits on one path that keeps all your evidence at once, and makes
 no needless loop on its way to the first notice, or from one notice to the next. A loop is needless
@@ -77,6 +78,53 @@ notices that you had, but not than one that arrived while you waited.
 detected, and can overrule a newer notice. It's only refused if its question counts more notices
 than this tracker has.
 
+## Visits
+A `Visit` is a state and a number. "failed 2" says that the object has certainly been in failed at
+least twice. The number is a count, and names no notice. A transition from a state to itself is a
+new visit. An update's `visits` has those that are established and that no earlier update had. This
+job is retried, and a late notice shows that it failed twice:
+
+```stet
+jobs = Lifecycle.new(["queued"], [
+  ("queued", "started"),
+  ("started", "failed"),
+  ("failed", "queued"),
+  ("started", "finished"),
+])
+
+var job = Tracker.new(Clock.now())
+for (state, sequence) in [("failed", 3), ("finished", 9), ("failed", 6), ("started", 5)] {
+  update = job.receive(jobs, Notice { state, sequence }, Clock.now())
+  Console.print("{update.status} {update.visits.map(v => "{v.state} {v.number}")}")
+}
+```
+```
+failed ["queued 1", "started 1", "failed 1"]
+finished ["queued 2", "started 2", "finished 1"]
+finished []
+finished ["failed 2", "queued 3", "started 3"]
+```
+The third notice adds nothing, since it may be of the first failure. Two notices of one state may be
+one visit, whatever their ids, times or sequence numbers, unless something has to have come between.
+
+**The rule.** A state's count is never more than the fewest visits to it on any path that fits the
+notices. If the evidence and the transitions leave the notices only one order, though some may share
+a visit, the count is exactly that fewest, unreported visits included.
+
+**Its limit.** If the order is partly open, the count may be lower than the fewest. It's still at
+least what any subset of the notices with only one order would give alone, so a stray notice doesn't
+hide the rest. For example, if the job can also pause, then "paused" and "failed" with no evidence
+need two visits to "started" whichever came first, but only one is announced.
+
+A state has visit 1 just when it's a milestone, and both come in the same update. Visits are listed
+along the same path as the milestones. There are none during a conflict, and the dismissal that ends
+it announces what was held back. A dismissal can lower a count, but nothing is taken back, and a
+visit that's established again isn't announced again.
+
+A tracker that was saved before there were visits has announced only its first ones, so its next
+update outside a conflict has the later ones. If that older version of the package saves a newer
+tracker, the later visits are forgotten, and so are announced again.
+
 ## Calls
 | Call | What it does |
 |-|-|
@@ -85,34 +133,38 @@ than this tracker has.
 | `receive(lifecycle, notice, now)` | Returns an Update. It fails only for an answer to a question that this tracker can't have made. |
 | `receive_all(lifecycle, notices, now)` | The same, for a batch, such as a log that you're replaying. It's accepted just when `receive` would accept each notice in that order, and otherwise changes nothing. It gives one Update, so a batch that ends in a conflict announces nothing. |
 | `dismiss(lifecycle, notice, now)` | Stops believing a notice, even if it's delivered again, and returns an Update. |
-| `status(lifecycle)`, `milestones(lifecycle)`, `advice(lifecycle, now)` | Read the tracker, and announce nothing. `milestones` returns all of them. |
+| `status(lifecycle)`, `milestones(lifecycle)`, `visits(lifecycle)`, `advice(lifecycle, now)` | Read the tracker, and announce nothing. `milestones` and `visits` return all that the notices establish now. |
 
 The package reads no clock and does no input or output. A Tracker is plain data, which
-`json.encode` saves and `json.decode<Tracker>` reads back. To act on each milestone once across
-crashes, save the tracker in the same transaction as what you do about it.
+`json.encode` saves and `json.decode<Tracker>` reads back. To act on each milestone or visit once
+across crashes, save the tracker in the same transaction as what you do about it.
 
 A tracker keeps every distinct notice and answer, and each call fits them all again, so pass a
-backlog to `receive_all`. With a few states, a call takes under a millisecond for 1,000 notices, and
-about 0.2 s for 100,000, or 1 s if they conflict. Two things make it slower:
+backlog to `receive_all`. With a few states, a call takes about a millisecond for 1,000 notices, and
+0.2 to 0.5 s for 100,000, or 1.5 s if they conflict. Three things make it slower:
 - **A large lifecycle.** With notices of half the states, a call takes 0.1 s for 200 states and 4 s
   for 800. If 20 states all lead to each other, 1,000 notices that give `previous` take 30 ms.
+- **Returns to many states.** An update or `visits` goes over the notices once more for each such
+  state, so the 1,000 notices above take 0.15 s. 100,000 notices around a loop of 50 states take
+  0.7 s, and around one of 200 they take 3.5 s. If each is nearly a lap after the last, that's 20
+  million visits, which take 9 s and 1 GB. The other reads don't count visits.
 - **A conflict that names many notices.** It usually names one or two. It can name a long run whose
   times keep contradicting their sequence numbers by more than `clock_skew`, and 1,000 take 3 s.
 
 ## What's proved
 These hold for every call that returns, with any lifecycle and any number of notices. "The notices"
-are those that you gave the tracker and haven't dismissed. They *fit* a legal path, of any length, if
-each can be put at a visit that it describes, in an order that their evidence allows. history.stet
-and promises.stet define these terms.
+are those that you gave the tracker and haven't dismissed. They *fit* a legal path, of any length,
+if each can be put at a visit that it describes, in an order that their evidence allows.
+history.stet and promises.stet define these terms.
 
 **The status**
 - It's a conflict if the notices fit no path, and only then. The ones that it names are among yours,
   fit no path together, and would without any one of them.
 - Otherwise it has just the states that a fitting path can be in at the last of its notices. So
   `known` is the only state possible, and `one_of` has none too many or too few.
-- Two trackers that have received the same notices and dismissed the same ones give the same `status`
-  and `milestones`, whatever the order and the repeats. This leaves out answers to questions, whose
-  meaning depends on what had arrived.
+- Two trackers that have received the same notices and dismissed the same ones give the same
+  `status` and `milestones`, and the same `visits`, whatever the order and the repeats. This leaves
+  out answers to questions, whose meaning depends on what had arrived.
 
 **The milestones**
 - Each one in an update is on every path that fits the notices at that time. There are none during
@@ -124,11 +176,23 @@ and promises.stet define these terms.
 - They come in the order that one fitting path first reaches them. That it makes no needless loop is
   only tested.
 
+**The visits**
+- Each one, in an update or from `visits`, is on every path that fits the notices at that time.
+  There are none during a conflict, or without notices.
+- Otherwise, if all those paths have the notices in one order, `visits` returns every visit that's
+  on all of them. In any case, it has every visit that a subset with only one order makes certain
+  alone, and it skips no number. Once a call has returned an update, those visits have been
+  announced.
+- A tracker never announces the same one twice, whatever is dismissed.
+- A state has visit 1 just when it's a milestone, in each update and in the two full lists.
+- Each list is in the order that one fitting path makes its visits. That it's the milestones' path,
+  and so makes no needless loop, is only tested.
+
 **The advice**
 - It's `no_need` just when the status is a known state that's final or resting.
-- In any other known state, it's to wait until the deadline, and from then on to ask. The deadline is
-  that state's patience after the last arrival of a notice that could be the latest. A repeat doesn't
-  count as an arrival. With no notices, it's `patience` after the tracker was made.
+- In any other known state, it's to wait until the deadline, and from then on to ask. The deadline
+  is that state's patience after the last arrival of a notice that could be the latest. A repeat
+  doesn't count as an arrival. With no notices, it's `patience` after the tracker was made.
 - If the status is ambiguous or a conflict, it's to ask now. The one exception is `needs_review`,
   which you get just when an answer that isn't dismissed was asked for after all the conflict's
   other notices had arrived.
@@ -138,7 +202,7 @@ and promises.stet define these terms.
 - A question comes after just the notices that the tracker had when it was made.
 - `receive` refuses just the answers whose question counts more notices than the tracker has.
 - A batch is accepted just when `receive` would accept each of its notices in that order. It leaves
-  the `status`, `milestones` and `advice` that they would, given the same `now`.
+  the `status`, `milestones`, `visits` and `advice` that they would, given the same `now`.
 - A refused call changes nothing.
 
 The proofs rely on the claims of Stet's own libraries. They don't show that a call ends, or that it
@@ -150,13 +214,15 @@ proof. So a proved check goes over its answer, and the call would panic if that 
 
 ## What's only tested
 - A model that follows every path (tests/model.tests) is compared with the package on random
-  lifecycles of up to nine states, with up to six notices. That covers the status, the milestones
-  and that their order takes no needless loop, the advice, answers and dismissals. It shares no code
-  with the claims, so it's also a check on what they say.
-- That with answers too, the milestones ignore the order of the notices before the first question.
-- That calls return, and the time and memory that they take. test/large.stet runs 100,000 notices,
-  a log of 10,000 answers, and 200 states. tests/cost.tests limits the memory for random mixes of
-  true and impossible notices.
-- That a tracker carries on as before when it has been saved and read back. The proofs are about
-  one tracker in memory.
+  lifecycles of up to nine states, with up to seven notices. That covers the status, the milestones
+  and visits and that their order takes no needless loop, the advice, answers and dismissals. It
+  shares no code with the claims, so it's also a check on what they say.
+- That with answers too, the milestones and visits ignore the order of the notices before the first
+  question.
+- That calls return, and the time and memory that they take. test/large.stet runs 100,000 notices, a
+  log of 10,000 answers, and large lifecycles. tests/cost.tests limits the memory for random mixes
+  of true and impossible notices.
+- That a tracker carries on as before when it has been saved and read back, and so repeats no visit
+  after a restart, and that an older saved tracker opens. The proofs are about one tracker in
+  memory.
 - Which declarations `Lifecycle.new` accepts, the errors that it gives, and how values print.

@@ -102,6 +102,11 @@ test "a state between two notices that could come in either order has its first 
   expect first_told([Notice { state: "a" }, Notice { state: "b" }], rules) == "a 1, hub 1, b 1"
 }
 
+test "a count can be lower than the fewest if the order is open" {
+  expect first_told([Notice { state: "failed" }, Notice { state: "paused" }])
+    == "queued 1, started 1, failed 1, paused 1"
+}
+
 test "a conflict holds visits back, and none is announced again after a dismissal or a restart" {
   rules = retried_jobs()
   var job = Tracker.new(start)
