@@ -20,6 +20,8 @@ None.
 11. I'm never told of a visit that my object might not have made.
 12. When my notices have only one order, I'm told of every visit that it must have made.
 13. No visit is announced to me twice, even across dismissals and restarts.
+14. An event that's sent again never counts as a second event.
+15. An event that I dismissed stays dismissed, whatever time it comes back with.
 
 ## Other rules
 - A milestone is the first visit to a state, so a job that pauses twice has one "paused" milestone.
@@ -29,6 +31,14 @@ None.
 - A dismissal can lower a count, but no visit is taken back.
 - A tracker that was saved before there were visits has announced only its first ones, so its next
   update outside a conflict has the later ones.
+- Notices that have an id and a time, and differ only in the time, are deliveries of one event. Its
+  time is the earliest of theirs, whichever came first, as rule 1 needs. It arrived when the first
+  of them did.
+- So a resend's time is believed until an earlier delivery comes, and rules 2, 5, 6 and 11 take that
+  time as true. The earlier delivery can then change the status, and start or end a conflict.
+- If an older tracker has one delivery of an event dismissed, the whole event is now dismissed.
+- A resend doesn't change the question that a tracker makes. But it keeps a place among the notices
+  that later questions count, so that older questions and logs mean what they did.
 - Sequence numbers only give an order, so a gap in them isn't a missed step.
 - Two ids don't mean two visits, so two "paused" notices don't establish a "resumed" between them.
 - An answer is later than the notices that had arrived when its question was made. So it matters
@@ -46,8 +56,8 @@ None.
 - A milestone is inferred if no notice has it as its `state`, even if one has it as its `previous`.
 - If there are several conflicts, one is named at a time.
 - The wait for news starts when the newest notice that could be the latest first arrived, or when
-  the tracker was made. Repeats and stragglers don't restart it, and a notice's own `time` isn't
-  used.
+  the tracker was made. Repeats, resends and stragglers don't restart it, and a notice's own `time`
+  isn't used.
 - A state whose only transition leads to itself is final.
 - The caller's `now` is trusted. If it was too far ahead when the newest notice arrived, the
   deadline is too.
