@@ -1,6 +1,6 @@
 // What has been heard about one object, and what has been announced about it.
 
-part promises, proofs/tracker
+part events, promises, proofs/tracker
 
 import json { Json }
 import ./advice { Advice, advise, may_rest_in }
@@ -20,7 +20,8 @@ import ./tracing { Visit }
 // Follows one object. It doesn't hold its lifecycle, so that many trackers can share one.
 pub type Tracker {
   created: Moment,
-  // In the order that they first arrived. None is ever removed, since a Question counts them.
+  // In the order that they first arrived. None is ever removed, since a Question counts them. That
+  // includes resends, which older trackers' questions have counted too.
   notices: Map<Notice, Standing>,
   // The states whose milestone, and so whose first visit, has been announced.
   announced: Set<Text>,
@@ -152,7 +153,7 @@ pub fn Tracker.status(self, lifecycle: Lifecycle) -> Status {
   claim result.is_true_of(lifecycle, @evidence())
   claim (result is :conflict(_)) == not fit_a_path(lifecycle, @evidence())
 
-  @assess(lifecycle).status
+  @assess(lifecycle, @arrivals()).status
 }
 
 // All the milestones that the notices establish, announced or not. A conflict establishes none.
@@ -162,7 +163,7 @@ pub fn Tracker.milestones(self, lifecycle: Lifecycle) -> List<Milestone> {
     has_state(result, state) == is_certain(lifecycle, @evidence(), state)
   }
 
-  @assess(lifecycle).milestones
+  @assess(lifecycle, @arrivals()).milestones
 }
 
 // All the visits that the notices establish, announced or not. A conflict establishes none.
@@ -176,7 +177,7 @@ pub fn Tracker.visits(self, lifecycle: Lifecycle) -> List<Visit> {
   }
 
   proof one_order_establishes(lifecycle, @evidence())
-  @assess(lifecycle, with_visits: true).visits
+  @assess(lifecycle, @arrivals(), with_visits: true).visits
 }
 
 pub fn Tracker.advice(self, lifecycle: Lifecycle, now: Moment) -> Advice {
@@ -189,7 +190,8 @@ pub fn Tracker.advice(self, lifecycle: Lifecycle, now: Moment) -> Advice {
     }
   }
 
-  @advise(lifecycle, @assess(lifecycle), now)
+  arrivals = @arrivals()
+  @advise(lifecycle, arrivals, @assess(lifecycle, arrivals), now)
 }
 
 fn Tracker.update(edit self, lifecycle: Lifecycle, now: Moment) -> Update {
@@ -197,8 +199,9 @@ fn Tracker.update(edit self, lifecycle: Lifecycle, now: Moment) -> Update {
   claim announces_once(result.milestones, old @announced, @announced)
   claim @announces_visits_once(result, old self)
 
-  assessment = @assess(lifecycle, with_visits: true)
-  advice = @advise(lifecycle, assessment, now)
+  arrivals = @arrivals()
+  assessment = @assess(lifecycle, arrivals, with_visits: true)
+  advice = @advise(lifecycle, arrivals, assessment, now)
   Assessment { status, milestones: certain, visits: established, .. } = take assessment
 
   spec all = established
@@ -264,11 +267,16 @@ fn announce(edit announced: Set<Text>, milestones: [Milestone]) -> List<Mileston
   fresh
 }
 
-fn Tracker.assess(self, lifecycle: Lifecycle, with_visits: Bool = false) -> Assessment {
+fn Tracker.assess(
+  self,
+  lifecycle: Lifecycle,
+  arrivals: [Size],
+  with_visits: Bool = false,
+) -> Assessment {
   claim result.is_true_of(lifecycle, @evidence())
   claim if with_visits { result.has_visits_of(lifecycle, @evidence()) }
 
-  clues = @clues()
+  clues = @clues(arrivals)
   assessment = assess(lifecycle, clues, with_visits)
   proof clues_say_the_same(self, lifecycle, clues)
   proof same_assessment(lifecycle, clues, @evidence(), assessment)
@@ -276,58 +284,53 @@ fn Tracker.assess(self, lifecycle: Lifecycle, with_visits: Bool = false) -> Asse
   assessment
 }
 
-fn Tracker.believed(self) -> List<Notice> {
-  claim every notice: Notice { result.has(notice) == @believes(notice) }
-  claim has_no_repeats(result)
-
-  @notices.filter_map((notice, standing) => if standing is :believed(_) { notice } else { none })
-}
-
-fn Tracker.clues(self) -> List<Clue> {
+fn Tracker.clues(self, arrivals: [Size]) -> List<Clue> {
   claim are_distinct(result) and @has_clues(result)
-  claim if every notice in @believed() { notice.answers is none } {
-    result == without_arrivals(in_standard_order(@believed()))
+  claim if every notice in @believed(arrivals) { notice.answers is none } {
+    result == without_arrivals(in_standard_order(@believed(arrivals)))
   }
 
-  believed = in_standard_order(@believed())
+  believed = in_standard_order(@believed(arrivals))
   prove has_no_repeats(believed)
   most_heard = believed.filter_map(notice => notice.answers?.heard).max()
     else return without_arrivals(believed)
   believed.map(notice => {
-    arrival = @arrival(notice)
+    arrival = @arrival(arrivals, notice)
     Clue { notice, arrival: if arrival < most_heard { arrival } else { none } }
   })
 }
 
 fn without_arrivals(notices: [Notice]) -> List<Clue> { notices.map(notice => Clue { notice }) }
 
-// How many notices arrived before this one.
-fn Tracker.arrival(self, notice: Notice) -> Size {
-  @notices.position(notice) else panic("the notice is one of this tracker's")
-}
-
-fn Tracker.advise(self, lifecycle: Lifecycle, assessment: Assessment, now: Moment) -> Advice {
+fn Tracker.advise(
+  self,
+  lifecycle: Lifecycle,
+  arrivals: [Size],
+  assessment: Assessment,
+  now: Moment,
+) -> Advice {
   proved require assessment.is_true_of(lifecycle, @evidence())
   claim @has_advice(result, lifecycle, assessment.status, now)
 
   // A repeat or a straggler says nothing about the present, so it doesn't put off asking.
-  arrivals = assessment.newest.map(notice => {
-    :believed(since) = @notices[notice] else panic("a status comes from believed notices")
+  moments = assessment.newest.map(notice => {
+    :believed(since) = @notices.value_at(@arrival(arrivals, notice))
+      else panic("a status comes from believed notices")
     since
   })
 
-  is_answered = assessment.status is :conflict(culprits) and @has_answer_after(culprits)
-  last_news = arrivals.max() else @created
-  prove every at, notice in assessment.newest { @heard_at(notice) == arrivals[at] }
+  is_answered = assessment.status is :conflict(culprits) and @has_answer_after(arrivals, culprits)
+  last_news = moments.max() else @created
+  prove every at, notice in assessment.newest { @heard_at(notice) == moments[at] }
   advise(lifecycle, assessment.status, last_news, is_answered, now)
 }
 
 // Whether there's an answer whose question came after all of these notices, apart from itself.
-fn Tracker.has_answer_after(self, notices: [Notice]) -> Bool {
+fn Tracker.has_answer_after(self, arrivals: [Size], notices: [Notice]) -> Bool {
   claim result == @has_answered(notices)
 
-  @believed().any(answer => {
+  @believed(arrivals).any(answer => {
     answer.answers is some(question)
-      and notices.all(notice => notice == answer or @arrival(notice) < question.heard)
+      and notices.all(notice => notice == answer or @arrival(arrivals, notice) < question.heard)
   })
 }

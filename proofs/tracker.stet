@@ -12,9 +12,9 @@ pub fn arrival_order_is_ignored(lifecycle: Lifecycle, a: Tracker, b: Tracker) ->
 
   claim result
 
-  proof one_standard_order(a.believed(), b.believed())
-  first = a.clues()
-  second = b.clues()
+  proof one_standard_order(a.believed(a.arrivals()), b.believed(b.arrivals()))
+  first = a.clues(a.arrivals())
+  second = b.clues(b.arrivals())
   prove identical(first, second)
   from_first = assess(lifecycle, first, false)
   from_second = assess(lifecycle, second, false)

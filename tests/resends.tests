@@ -1,0 +1,144 @@
+// Examples of events that are sent again with a new time.
+
+import json
+import lifecycle { Notice, Question, Tracker, Update, Visit }
+import ../samples { retried_jobs }
+
+// This many minutes after 10:00 UTC on 2027-01-07.
+fn minute(count: Int) -> Moment { Moment.from_seconds(1_799_316_000) + 1m * count }
+
+fn sent(state: Str, id: Str, minutes: Int) -> Notice { Notice { state, id, time: minute(minutes) } }
+
+fn listed(visits: [Visit]) -> Text {
+  visits.map(visit => "{visit.state} {visit.number}").join(", ")
+}
+
+// Receives the notice at its own time.
+fn tell(edit job: Tracker, notice: Notice) -> Update {
+  job.receive(retried_jobs(), notice, notice.time else minute(0))
+}
+
+fn job_after(notices: [Notice]) -> Tracker {
+  var job = Tracker.new(minute(0))
+  for notice in notices { _ = tell(edit job, notice) }
+  job
+}
+
+test "a resent start doesn't resume a paused job, and a new start does" {
+  var job = job_after([sent("started", "a", 0), sent("paused", "b", 1)])
+  resent = tell(edit job, sent("started", "a", 5))
+  expect resent.status == :known("paused") and resent.milestones == [] and resent.visits == []
+
+  resumed = tell(edit job, sent("started", "c", 6))
+  expect resumed.status == :known("started") and listed(resumed.visits) == "started 2"
+}
+
+test "a resent start doesn't put a finished job in conflict, in any order" {
+  // This gives each of the six orders.
+  var notices: List<Notice> = [
+    sent("started", "a", 0),
+    sent("finished", "b", 1),
+    sent("started", "a", 5),
+  ]
+  notices.swap(0, each(0..3))
+  notices.swap(1, each(1..3))
+
+  var job = job_after(notices[..2])
+  last = tell(edit job, notices[2])
+  expect last.status == :known("finished") and last.advice == :no_need
+
+  var batched = Tracker.new(minute(0))
+  update = batched.receive_all(retried_jobs(), notices, minute(5))
+  expect update.status == :known("finished")
+  expect listed(update.visits) == "queued 1, started 1, finished 1"
+}
+
+test "a resend's time is believed until an earlier delivery comes" {
+  var job = job_after([sent("paused", "b", 1)])
+  resent = tell(edit job, sent("started", "a", 5))
+  expect resent.status == :known("started") and listed(resent.visits) == "started 2"
+
+  original = tell(edit job, sent("started", "a", 0))
+  expect original.status == :known("paused") and original.visits == []
+  expect listed(job.visits(retried_jobs())) == "queued 1, started 1, paused 1"
+}
+
+test "a second delivery doesn't restart the wait for news, whichever has the earlier time" {
+  (first, second) = each((0, 10), (10, 0))
+  rules = retried_jobs()
+  var job = Tracker.new(minute(0))
+  expect job.receive(rules, sent("started", "a", first), minute(0)).advice
+    == :wait_until(minute(15))
+  expect job.receive(rules, sent("started", "a", second), minute(10)).advice
+    == :wait_until(minute(15))
+  expect job.advice(rules, minute(15)) == :ask_now(:overdue)
+}
+
+test "a second delivery casts no doubt on an answer, whichever has the earlier time" {
+  (first, second) = each((0, 5), (5, 0))
+  var job = job_after([sent("started", "a", first)])
+  question = job.question()
+  _ = tell(edit job, sent("started", "a", second))
+  expect tell(edit job, Notice { state: "paused", answers: question }).status == :known("paused")
+}
+
+test "notices with no id, or that differ in another field, aren't resends" {
+  (first, second) = each(
+    (Notice { state: "started" }, Notice { state: "started" }),
+    (
+      Notice { state: "started", id: "a", sequence: 1 },
+      Notice { state: "started", id: "a", sequence: 3 },
+    ),
+    (
+      Notice { state: "started", id: "a" },
+      Notice { state: "started", id: "a", previous: "paused" },
+    ),
+  )
+
+  var job = job_after([Notice { ..first, time: minute(0) }, sent("paused", "b", 1)])
+  update = tell(edit job, Notice { ..second, time: minute(5) })
+  expect update.status == :known("started") and listed(update.visits) == "started 2"
+}
+
+test "two states can share an id" {
+  job = job_after([sent("started", "a", 0), sent("paused", "a", 1)])
+  expect job.status(retried_jobs()) == :known("paused")
+}
+
+test "a notice with no time isn't a delivery of an event that has one" {
+  job = job_after([
+    sent("started", "a", 0),
+    sent("paused", "b", 1),
+    Notice { state: "started", id: "a" },
+  ])
+  expect job.status(retried_jobs()) == :one_of(["paused", "started"])
+}
+
+test "an older tracker that a resend put in conflict opens without it" {
+  var job = json.decode<Tracker>(
+    `{"created":"2027-01-07T10:00:00.000Z","notices":[[{"state":"started","time":"2027-01-07T10:00:00.000Z","id":"a"},{"believed":"2027-01-07T10:00:00.000Z"}],[{"state":"finished","time":"2027-01-07T10:01:00.000Z","id":"b"},{"believed":"2027-01-07T10:01:00.000Z"}],[{"state":"started","time":"2027-01-07T10:05:00.000Z","id":"a"},{"believed":"2027-01-07T10:05:00.000Z"}]],"announced":["queued","started","finished"],"revisits":{}}`
+  )
+
+  expect job.status(retried_jobs()) == :known("finished")
+  expect job.receive_all(retried_jobs(), [], minute(6))
+    == Update { status: :known("finished"), milestones: [], visits: [], advice: :no_need }
+}
+
+test "an older tracker keeps the visit that a resend caused, and the questions that counted it" {
+  var job = json.decode<Tracker>(
+    `{"created":"2027-01-07T10:00:00.000Z","notices":[[{"state":"started","time":"2027-01-07T10:00:00.000Z","id":"a"},{"believed":"2027-01-07T10:00:00.000Z"}],[{"state":"started","time":"2027-01-07T10:05:00.000Z","id":"a"},{"believed":"2027-01-07T10:05:00.000Z"}],[{"state":"paused","time":"2027-01-07T10:01:00.000Z","id":"b"},{"believed":"2027-01-07T10:06:00.000Z"}]],"announced":["queued","started","paused"],"revisits":{"started":2}}`
+  )
+
+  expect job.status(retried_jobs()) == :known("paused")
+
+  update =
+    tell(edit job, Notice { state: "started", answers: json.decode<Question>(`{"heard":3}`) })
+  expect update.status == :known("started") and update.visits == []
+}
+
+test "an older log whose question counted a resend can still be replayed" {
+  answer = Notice { state: "started", answers: json.decode<Question>(`{"heard":3}`) }
+  log = [sent("started", "a", 0), sent("started", "a", 5), sent("paused", "b", 6), answer]
+  var job = Tracker.new(minute(0))
+  expect job.receive_all(retried_jobs(), log, minute(7)).status == :known("started")
+}
