@@ -26,16 +26,18 @@ fn Tracker.arrival(self, arrivals: [Size], notice: Notice) -> Size {
 // One delivery of each event that it believes. That's the one with the earliest time, and not the
 // first to arrive, since a resend can overtake the original.
 fn Tracker.believed(self, arrivals: [Size]) -> List<Notice> {
-  // The position of each event's earliest delivery so far, kept at the position of its first.
+  // The position of each event's earliest delivery so far, kept at the position of its first. It's
+  // none once any of them is found to be dismissed.
   var earliest = List<Size?>.filled(arrivals.size, none)
   for at, first in arrivals {
-    if @notices.value_at(at) is :dismissed { continue }
-    if earliest[first] is some(best)
-        and not is_earlier(@notices.key_at(at), @notices.key_at(best)) {
-      continue
+    if @notices.value_at(at) is :dismissed {
+      earliest[first] = none
+    } else if at == first {
+      earliest[first] = at
+    } else if earliest[first] is some(best)
+        and is_earlier(@notices.key_at(at), @notices.key_at(best)) {
+      earliest[first] = at
     }
-
-    earliest[first] = at
   }
 
   earliest.filter_map(place => place.map(at => @notices.key_at(at)))

@@ -42,7 +42,8 @@ pub type Tracker {
 // Save a tracker to keep its promises across restarts.
 pub Tracker is Json { is_saved = true }
 
-// A dismissed notice is kept, so that delivering it again doesn't bring it back.
+// A dismissed notice is kept, so that delivering it again doesn't bring it back. It overrules the
+// standing of its event's other deliveries.
 type Standing = believed(since: Moment) | dismissed
 
 pub data Update {
@@ -124,8 +125,9 @@ pub fn Tracker.receive_all(
   @update(lifecycle, now)
 }
 
-// Stops believing a notice, now and whenever it's delivered again. This is how a conflict ends. A
-// milestone or a visit that was announced on its word isn't announced a second time.
+// Stops believing a notice, now and whenever it's delivered again, even as a resend with another
+// time. This is how a conflict ends. A milestone or a visit that was announced on its word isn't
+// announced a second time.
 pub fn Tracker.dismiss(edit self, lifecycle: Lifecycle, notice: Notice, now: Moment) -> Update {
   claim @is_reported_by(result, lifecycle, now)
   claim announces_once(result.milestones, old @announced, @announced)

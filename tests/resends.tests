@@ -142,3 +142,35 @@ test "an older log whose question counted a resend can still be replayed" {
   var job = Tracker.new(minute(0))
   expect job.receive_all(retried_jobs(), log, minute(7)).status == :known("started")
 }
+
+test "a conflict names an event once, and dismissing any delivery dismisses them all" {
+  rules = retried_jobs()
+  var job = job_after([sent("finished", "a", 0), sent("started", "b", 1)])
+  expect tell(edit job, sent("finished", "a", 2)).status
+    == :conflict([sent("finished", "a", 0), sent("started", "b", 1)])
+
+  // The last of these has never arrived.
+  unwanted = sent("finished", "a", each(2, 0, 7))
+  expect job.dismiss(rules, unwanted, minute(3)).status == :known("started")
+
+  job = json.decode<Tracker>(json.encode(job))
+  for minutes in [9, 2, 0, -1] {
+    expect tell(edit job, sent("finished", "a", minutes)).status == :known("started")
+  }
+}
+
+test "an event can be dismissed before it arrives, and that leaves other events alone" {
+  var job = Tracker.new(minute(0))
+  _ = job.dismiss(retried_jobs(), sent("started", "a", 5), minute(0))
+  expect tell(edit job, sent("started", "a", each(0, 9))).status == :unheard
+  expect tell(edit job, each(sent("started", "b", 5), Notice { state: "started", id: "a" })).status
+    == :known("started")
+}
+
+test "an older tracker's dismissal of a resend dismisses the original too" {
+  job = json.decode<Tracker>(
+    `{"created":"2027-01-07T10:00:00.000Z","notices":[[{"state":"paused","time":"2027-01-07T10:00:00.000Z","id":"a"},{"believed":"2027-01-07T10:00:00.000Z"}],[{"state":"paused","time":"2027-01-07T10:05:00.000Z","id":"a"},"dismissed"]],"announced":["queued","started","paused"],"revisits":{}}`
+  )
+
+  expect job.status(retried_jobs()) == :unheard
+}
