@@ -5,7 +5,8 @@ part proofs/notice
 import json { Json }
 
 // Says that the object was in a state. The other fields are optional evidence of when. Two notices
-// that are equal in every field are the same notice, delivered twice.
+// that are equal in every field are the same notice, delivered twice. Two that have an id and a
+// time, and differ only in the time, are deliveries of one event, and the earlier time is used.
 pub data Notice is Json {
   state: Text,
   // The state that came directly before.
@@ -24,7 +25,7 @@ pub data Notice is Json {
 }
 
 // Stands for the moment just before the source was asked. It counts the notices that the tracker
-// had then, and so doesn't depend on any clock.
+// had then, up to the last new event, and so doesn't depend on any clock.
 pub type Question { internal heard: Size }
 
 Question is Equal

@@ -146,9 +146,10 @@ pub fn Tracker.dismiss(edit self, lifecycle: Lifecycle, notice: Notice, now: Mom
 // Call this just before you ask the source, and put the result in its reply's `answers`.
 pub fn Tracker.question(self) -> Question {
   claim every notice: Notice { @had_before(notice, result) == @notices.has(notice) }
-  claim result.heard == @notices.size
+  claim result.heard <= @notices.size
 
-  Question { heard: @notices.size }
+  // It stops at the last new event, so that a resend leaves it the same, as any repeat does.
+  Question { heard: if @arrivals().max() is some(last) { last + 1 } else { 0 } }
 }
 
 pub fn Tracker.status(self, lifecycle: Lifecycle) -> Status {

@@ -174,3 +174,16 @@ test "an older tracker's dismissal of a resend dismisses the original too" {
 
   expect job.status(retried_jobs()) == :unheard
 }
+
+test "a resend doesn't change the question, so a second answer to it is still a repeat" {
+  rules = retried_jobs()
+  var job = job_after([sent("started", "a", 0)])
+  before = job.question()
+  _ = tell(edit job, sent("started", "a", 5))
+  after = job.question()
+  expect after == before
+
+  _ = job.receive(rules, Notice { state: "paused", answers: before }, minute(6))
+  expect job.receive(rules, Notice { state: "paused", answers: after }, minute(9)).advice
+    == :wait_until(minute(21))
+}
