@@ -6,8 +6,8 @@ import lifecycle {
 }
 import random { Rng }
 import ./model {
-  World, could_be_latest, fewest_visits, has_one_order, histories, is_direct_order, subsets,
-  times_in,
+  World, are_one_event, could_be_latest, fewest_visits, first_sent, has_one_order, histories,
+  is_direct_order, subsets, times_in,
 }
 
 const start = Moment.epoch()
@@ -369,6 +369,107 @@ test "after each call, the advice agrees with the model" (seed: u64) {
         expect tracker.advice(rules, deadline) == :ask_now(:overdue)
       }
     }
+  }
+}
+
+// Most have an id, which they may share.
+fn with_ids(edit rng: Rng, notices: [Notice]) -> List<Notice> {
+  notices.map(notice => if rng.below(5) == 0 {
+    notice
+  } else {
+    Notice { ..notice, id: "{rng.below(3)}" }
+  })
+}
+
+fn retimed(edit rng: Rng, notice: Notice) -> Notice {
+  Notice { ..notice, time: Moment.from_seconds(rng.below(12)) }
+}
+
+// The same diary, with each event in place of its deliveries.
+fn Diary.of_events(self) -> Diary {
+  deliveries = @first_heard.keys()
+  var events = Diary { created: @created }
+  for notice, moment in @first_heard {
+    event = first_sent(deliveries, notice)
+    if not events.first_heard.has(event) { events.first_heard[event] = moment }
+    if @dismissed.any(other => are_one_event(other, notice)) { events.dismissed.push(event) }
+  }
+
+  events
+}
+
+test "it agrees with the model when events are resent, dismissed, asked about and saved" (
+  seed: u64,
+) {
+  var rng = random.new(seed)
+  for _ in 0..5 {
+    var world = random_world(edit rng), now = start
+    timing = random_timing(edit rng, world)
+    rules = Lifecycle.new(world.starts, world.transitions, timing)
+    var tracker = Tracker.new(now), diary = Diary { created: now }, told = List<Visit>()
+    var asked = List<(Question, List<Notice>)>(), answered = Map<Notice, List<Notice>>()
+    notices = with_ids(edit rng, random_notices(edit rng, world))
+    for _ in 0..7 {
+      now += 1m * (rng.below(10) - 2)
+      asked.push((tracker.question(), diary.first_heard.keys()))
+      var notice = pick(edit rng, notices)
+      if rng.below(2) == 0 and rng.choice(diary.first_heard.keys()) is some(earlier) {
+        notice = retimed(edit rng, earlier)
+        if answered.get(earlier) is some(in_hand) { answered[notice] = copy in_hand }
+      } else if rng.below(4) == 0 {
+        (question, in_hand) = pick(edit rng, asked)
+        notice.answers = question
+        answered[notice] = in_hand
+      }
+
+      update = if rng.below(8) == 0 {
+        diary.dismissed.push(notice)
+        tracker.dismiss(rules, notice, now)
+      } else {
+        if not diary.first_heard.has(notice) { diary.first_heard[notice] = now }
+        tracker.receive(rules, notice, now)
+      }
+
+      tracker = json.decode<Tracker>(json.encode(tracker))
+      events = diary.of_events()
+      for answer, in_hand in answered {
+        world.asked_after[answer] =
+          in_hand.map(other => first_sent(diary.first_heard.keys(), other))
+      }
+
+      believed = events.first_heard.keys().filter(event => not events.dismissed.has(event))
+      if believed.is_empty() {
+        expect update.status == :unheard
+      } else {
+        expect_as_modeled(world, believed, tracker)
+      }
+
+      expect update.status == tracker.status(rules)
+      expect update.advice == modeled_advice(world, timing, events, update.status, now)
+      expect_new_visits(update, tracker.visits(rules), edit told)
+    }
+  }
+}
+
+test "resends change nothing, wherever they come among the originals" (seed: u64) {
+  var rng = random.new(seed)
+  for _ in 0..10 {
+    world = random_world(edit rng)
+    rules = declare(world)
+    originals = with_ids(edit rng, random_notices(edit rng, world))
+    var deliveries = copy originals
+    for original in originals {
+      if original.id is none { continue }
+      sent = original.time else continue
+      for _ in 0..rng.below(3) {
+        deliveries.push(Notice { ..original, time: sent + 1s * rng.below(12) })
+      }
+    }
+
+    rng.shuffle(edit deliveries)
+    var plain = Tracker.new(start), resent = Tracker.new(start)
+    expect resent.receive_all(rules, deliveries, start)
+      == plain.receive_all(rules, originals, start)
   }
 }
 

@@ -11,6 +11,27 @@ pub data World {
   asked_after: Map<Notice, List<Notice>> = Map(),
 }
 
+pub fn are_one_event(a: Notice, b: Notice) -> Bool {
+  a == b
+    or (a.id is not none
+      and a.time is not none
+      and b.time is not none
+      and (a.state, a.previous, a.sequence, a.id, a.answers)
+        == (b.state, b.previous, b.sequence, b.id, b.answers))
+}
+
+// The delivery of this notice's event that was sent first, of those that there are.
+pub fn first_sent(deliveries: [Notice], notice: Notice) -> Notice {
+  var first = copy notice
+  for other in deliveries {
+    if are_one_event(other, first) and other.time is some(a) and first.time is some(b) and a < b {
+      first = other
+    }
+  }
+
+  first
+}
+
 // A path that accounts for all the notices, and stops at the last of them. `at_end` has a bit for
 // each notice that's placed there.
 pub data History { last: Text, visited: List<Text>, at_end: Int }
