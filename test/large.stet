@@ -1,7 +1,7 @@
 // Runs a long history and a large lifecycle through the built package.
 
 import json
-import lifecycle { Lifecycle, Milestone, Notice, Question, Tracker, Visit }
+import lifecycle { Lifecycle, Milestone, Notice, Question, Tracker, Update, Visit }
 import random
 import tasks
 
@@ -72,6 +72,36 @@ fn partly_ordered() -> Bool {
   visits = tracker.receive_all(jobs(), notices, start).visits
   visits.count(visit => visit.state == "paused") == 1_000
     and visits.count(visit => visit.state == "started") == 1_001
+}
+
+fn sent(state: Str, id: Str, seconds: Int) -> Notice {
+  Notice { state, id, time: start + 1s * seconds }
+}
+
+fn update_within_a_second(notices: [Notice]) -> Update {
+  tasks.isolated(limits: tasks.Limits { cpu: :total(1s) }, () => {
+    var tracker = Tracker.new(start)
+    tracker.receive_all(jobs(), notices, start)
+  })
+}
+
+fn one_event_resent() -> Bool {
+  resends = List.filled_by(99_998, at => sent("started", "a", 120 + at))
+  update = update_within_a_second([sent("started", "a", 0), sent("paused", "b", 60)] + resends)
+  update.status == :known("paused")
+    and update.visits == ["queued", "started", "paused"].map(state => Visit { state, number: 1 })
+}
+
+// There are 100,000 deliveries of this even number of events, shuffled.
+fn many_events_resent(events: Int) -> Bool {
+  var notices = List.filled_by(100_000, at => {
+    sent(if at % 2 == 0 { "started" } else { "paused" }, "event {at % events}", at)
+  })
+
+  var rng = random.new(1)
+  rng.shuffle(edit notices)
+  update = update_within_a_second(notices)
+  update.status == :known("paused") and update.visits.size == events + 1
 }
 
 // Each question was made just after the answer before it, and is read back as a log would have it.
@@ -163,6 +193,9 @@ fn main() -> u8 {
     timed("100,000 notices in a batch", () => in_a_batch()),
     timed("100,001 visits, and then one more", () => every_pause()),
     timed("100,000 notices, partly ordered", () => partly_ordered()),
+    timed("99,998 resends of one event", () => one_event_resent()),
+    timed("50,000 events, each sent twice", () => many_events_resent(50_000)),
+    timed("100,000 events, none resent", () => many_events_resent(100_000)),
     timed("a log of 10,000 polls", () => replayed_polls()),
     timed("a conflict among 100,000 notices", () => with_a_conflict()),
     timed("100,000 undeclared states", () => all_undeclared()),
