@@ -5,8 +5,17 @@ part of tracker
 
 // For each notice, in order, how many notices arrived before the first delivery of its event.
 fn Tracker.arrivals(self) -> List<Size> {
+  claim @has_arrivals(result)
+
   var arrivals = List<Size>(), firsts = Map<Notice, Size>()
   for at in 0..@notices.size {
+    invariant arrivals.size == at
+    invariant every done in 0..at {
+      arrival_in(@notices, @notices.key_at(done)) == arrivals[done]
+    }
+
+    invariant @has_firsts(firsts, at)
+
     notice = @notices.key_at(at)
     if notice.id is none or notice.time is none {
       arrivals.push(at)
@@ -26,10 +35,19 @@ fn Tracker.arrival(self, arrivals: [Size], notice: Notice) -> Size {
 // One delivery of each event that it believes. That's the one with the earliest time, and not the
 // first to arrive, since a resend can overtake the original.
 fn Tracker.believed(self, arrivals: [Size]) -> List<Notice> {
+  proved require @has_arrivals(arrivals)
+  claim every notice: Notice { result.has(notice) == @goes_by(notice) }
+  claim has_no_repeats(result)
+
+  proof arrivals_tell_events_apart(self, arrivals)
+
   // The position of each event's earliest delivery so far, kept at the position of its first. It's
   // none once any of them is found to be dismissed.
   var earliest = List<Size?>.filled(arrivals.size, none)
   for at, first in arrivals {
+    invariant earliest.size == arrivals.size
+    invariant every place, found in earliest { @is_earliest(arrivals, at, place, found) }
+
     if @notices.value_at(at) is :dismissed {
       earliest[first] = none
     } else if at == first {
@@ -40,6 +58,7 @@ fn Tracker.believed(self, arrivals: [Size]) -> List<Notice> {
     }
   }
 
+  proof earliest_are_evidence(self, arrivals, earliest)
   earliest.filter_map(place => place.map(at => @notices.key_at(at)))
 }
 

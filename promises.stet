@@ -2,12 +2,63 @@
 
 part of tracker
 
-pub spec fn Tracker.believes(self, notice: Notice) -> Bool {
-  @notices.get(notice) is some(:believed(_))
+// Whether they're equal, or have an id and a time and are equal in every field but the time.
+pub spec fn are_one_event(a: Notice, b: Notice) -> Bool {
+  (a.time == b.time or (a.id is not none and a.time is not none and b.time is not none))
+    and a.state == b.state
+    and a.previous == b.previous
+    and a.sequence == b.sequence
+    and a.id == b.id
+    and a.answers == b.answers
 }
 
+// Whether it's a delivery of the original's event, with a later time.
+pub spec fn is_resend_of(notice: Notice, original: Notice) -> Bool {
+  are_one_event(notice, original)
+    and notice.time is some(resent)
+    and original.time is some(sent)
+    and sent < resent
+}
+
+pub spec fn Tracker.believes(self, notice: Notice) -> Bool {
+  @notices.has(notice) and not @has_dismissed(notice)
+}
+
+// Whether any delivery of its event has been dismissed.
 pub spec fn Tracker.has_dismissed(self, notice: Notice) -> Bool {
-  @notices.get(notice) is some(:dismissed)
+  is_dismissed_in(@notices, notice)
+}
+
+spec fn is_dismissed_in(notices: Map<Notice, Standing>, notice: Notice) -> Bool {
+  any other: Notice {
+    are_one_event(notice, other) and notices.get(other) is some(:dismissed)
+  }
+}
+
+// Whether it believes the notice, and has no delivery of that event with an earlier time.
+pub spec fn Tracker.goes_by(self, notice: Notice) -> Bool { is_evidence_in(@notices, notice) }
+
+spec fn is_evidence_in(notices: Map<Notice, Standing>, notice: Notice) -> Bool {
+  notices.has(notice) and not is_dismissed_in(notices, notice) and every other: Notice {
+    if notices.has(other) { not is_resend_of(notice, other) }
+  }
+}
+
+// How many notices arrived before the first delivery of this one's event.
+spec fn arrival_in(notices: Map<Notice, Standing>, notice: Notice) -> Size? {
+  opaque
+
+  claim if result is some(at) {
+    at < notices.size and are_one_event(notice, notices.key_at(at))
+  }
+
+  claim every other: Notice {
+    if notices.position(other) is some(at) and are_one_event(notice, other) {
+      result is some(first) and first <= at
+    }
+  }
+
+  notices.keys().find_where(other => are_one_event(notice, other))
 }
 
 pub spec fn Tracker.has_announced(self, visit: Visit) -> Bool {
@@ -19,21 +70,23 @@ spec fn is_recorded(announced: Set<Text>, revisits: Map<Text, Int>, visit: Visit
   revisits.get(visit.state) is some(last) and 1 < visit.number <= last
 }
 
-// The notices that it believes, each with the number of others that arrived before it.
+// The notices that it goes by, each with the number of others that arrived before its event.
 spec fn Tracker.evidence(self) -> List<Clue> { evidence_in(@notices) }
 
 spec fn evidence_in(notices: Map<Notice, Standing>) -> List<Clue> {
   opaque
 
   claim every clue in result {
-    notices.get(clue.notice) is some(:believed(_)) and clue.arrival == notices.position(clue.notice)
+    is_evidence_in(notices, clue.notice) and clue.arrival == arrival_in(notices, clue.notice)
   }
 
-  claim every notice, standing in notices { standing is :dismissed or has_notice(result, notice) }
+  claim every notice: Notice {
+    if is_evidence_in(notices, notice) { has_notice(result, notice) }
+  }
 
-  notices.entry_list()
-    .filter(entry => entry.value is :believed(_))
-    .map(entry => Clue { notice: entry.key, arrival: notices.position(entry.key) })
+  notices.keys()
+    .filter(notice => is_evidence_in(notices, notice))
+    .map(notice => Clue { notice, arrival: arrival_in(notices, notice) })
 }
 
 // Whether the update is true of the notices that it believes, and has left nothing unannounced.
@@ -113,18 +166,23 @@ spec fn Tracker.is_last_news(self, lifecycle: Lifecycle, moment: Moment) -> Bool
 // Whether it believes an answer that was asked for once all the others of these had arrived.
 spec fn Tracker.has_answered(self, notices: [Notice]) -> Bool {
   any answer: Notice {
-    @believes(answer)
+    @goes_by(answer)
       and answer.answers is some(question)
       and every notice in notices { notice == answer or @had_before(notice, question) }
   }
 }
 
 spec fn Tracker.had_before(self, notice: Notice, question: Question) -> Bool {
-  @notices.position(notice) is some(at) and at < question.heard
+  arrival_in(@notices, notice) is some(at) and at < question.heard
 }
 
-// When a notice that it believes first arrived.
+// When the first delivery of a notice's event arrived, if it believes that.
 spec fn Tracker.heard_at(self, notice: Notice) -> Moment? {
+  if arrival_in(@notices, notice) is some(at) { @delivered_at(@notices.key_at(at)) } else { none }
+}
+
+// When this very delivery first arrived, unless it has itself been dismissed.
+spec fn Tracker.delivered_at(self, notice: Notice) -> Moment? {
   if @notices.get(notice) is some(:believed(since)) { since } else { none }
 }
 
@@ -154,7 +212,10 @@ spec fn Tracker.remembers(self, before: Tracker, now: Moment) -> Bool {
       @notices.position(notice) == before.notices.position(notice)
     } else {
       if @notices.position(notice) is some(at) { at >= before.notices.size }
-    }) and if @believes(notice) { @heard_at(notice) == (before.heard_at(notice) else now) }
+    })
+      and if @delivered_at(notice) is some(since) {
+        since == (before.delivered_at(notice) else now)
+      }
   }
 }
 
@@ -162,7 +223,8 @@ spec fn Tracker.remembers(self, before: Tracker, now: Moment) -> Bool {
 // The new ones have to count as arriving in this order.
 spec fn Tracker.has_added(self, before: Tracker, notices: [Notice]) -> Bool {
   @notices.keys() == before.notices.keys() + before.new_among(notices) and every notice: Notice {
-    @has_dismissed(notice) == before.has_dismissed(notice)
+    (@notices.get(notice) is some(:dismissed)) == (before.notices.get(notice) is some(:dismissed))
+      and @has_dismissed(notice) == before.has_dismissed(notice)
       and @believes(notice)
         == (before.believes(notice) or (notices.has(notice) and not before.has_dismissed(notice)))
   }

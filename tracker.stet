@@ -1,6 +1,6 @@
 // What has been heard about one object, and what has been announced about it.
 
-part events, promises, proofs/tracker
+part events, promises, proofs/events, proofs/tracker
 
 import json { Json }
 import ./advice { Advice, advise, may_rest_in }
@@ -36,6 +36,13 @@ pub type Tracker {
   claim every method {
     every visit: Visit {
       if (old self).has_announced(visit) { @has_announced(visit) }
+    }
+  }
+
+  // Nor does one bring back a dismissed event, at any time.
+  claim every method {
+    every notice: Notice {
+      if (old self).has_dismissed(notice) { @has_dismissed(notice) }
     }
   }
 
@@ -134,9 +141,12 @@ pub fn Tracker.dismiss(edit self, lifecycle: Lifecycle, notice: Notice, now: Mom
   claim @announces_visits_once(result, old self)
   claim @has_dismissed(notice) and @remembers(old self, now)
   claim every other: Notice {
-    other == notice
-      or (@believes(other) == (old self).believes(other)
-        and @has_dismissed(other) == (old self).has_dismissed(other))
+    if are_one_event(other, notice) {
+      @has_dismissed(other)
+    } else {
+      @believes(other) == (old self).believes(other)
+        and @has_dismissed(other) == (old self).has_dismissed(other)
+    }
   }
 
   @notices[notice] = :dismissed
@@ -145,7 +155,11 @@ pub fn Tracker.dismiss(edit self, lifecycle: Lifecycle, notice: Notice, now: Mom
 
 // Call this just before you ask the source, and put the result in its reply's `answers`.
 pub fn Tracker.question(self) -> Question {
-  claim every notice: Notice { @had_before(notice, result) == @notices.has(notice) }
+  claim every notice: Notice {
+    @had_before(notice, result)
+      == any other: Notice { @notices.has(other) and are_one_event(notice, other) }
+  }
+
   claim result.heard <= @notices.size
 
   // It stops at the last new event, so that a resend leaves it the same, as any repeat does.
@@ -276,6 +290,7 @@ fn Tracker.assess(
   arrivals: [Size],
   with_visits: Bool = false,
 ) -> Assessment {
+  proved require @has_arrivals(arrivals)
   claim result.is_true_of(lifecycle, @evidence())
   claim if with_visits { result.has_visits_of(lifecycle, @evidence()) }
 
@@ -288,6 +303,7 @@ fn Tracker.assess(
 }
 
 fn Tracker.clues(self, arrivals: [Size]) -> List<Clue> {
+  proved require @has_arrivals(arrivals)
   claim are_distinct(result) and @has_clues(result)
   claim if every notice in @believed(arrivals) { notice.answers is none } {
     result == without_arrivals(in_standard_order(@believed(arrivals)))
@@ -312,7 +328,7 @@ fn Tracker.advise(
   assessment: Assessment,
   now: Moment,
 ) -> Advice {
-  proved require assessment.is_true_of(lifecycle, @evidence())
+  proved require @has_arrivals(arrivals), assessment.is_true_of(lifecycle, @evidence())
   claim @has_advice(result, lifecycle, assessment.status, now)
 
   // A repeat or a straggler says nothing about the present, so it doesn't put off asking.
@@ -330,6 +346,7 @@ fn Tracker.advise(
 
 // Whether there's an answer whose question came after all of these notices, apart from itself.
 fn Tracker.has_answer_after(self, arrivals: [Size], notices: [Notice]) -> Bool {
+  proved require @has_arrivals(arrivals)
   claim result == @has_answered(notices)
 
   @believed(arrivals).any(answer => {

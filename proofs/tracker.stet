@@ -60,20 +60,17 @@ pub fn batching_is_ignored(
     and batched.advice(lifecycle, now) == singly.advice(lifecycle, now)
 }
 
-// Whether there's a clue for just the believed notices, with each arrival that an answer needs.
+// Whether there's a clue for just the notices it goes by, with each arrival that an answer needs.
 spec fn Tracker.has_clues(self, clues: [Clue]) -> Bool {
   opaque
 
-  (every notice: Notice { has_notice(clues, notice) == @believes(notice) })
-    and every clue in clues {
-      position = @notices.position(clue.notice)
-      clue.arrival == position
-        or (clue.arrival is none and every other in clues {
-          if position is some(at) and other.notice.answers is some(question) {
-            at >= question.heard
-          }
-        })
-    }
+  (every notice: Notice { has_notice(clues, notice) == @goes_by(notice) }) and every clue in clues {
+    position = arrival_in(@notices, clue.notice)
+    clue.arrival == position
+      or (clue.arrival is none and every other in clues {
+        if position is some(at) and other.notice.answers is some(question) { at >= question.heard }
+      })
+  }
 }
 
 proof fn clues_say_the_same(tracker: Tracker, lifecycle: Lifecycle, clues: [Clue]) {
