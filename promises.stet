@@ -44,6 +44,16 @@ spec fn is_evidence_in(notices: Map<Notice, Standing>, notice: Notice) -> Bool {
   }
 }
 
+// Whether it believes each notice that the other does, or an earlier delivery of the same event.
+pub spec fn Tracker.has_originals_of(self, other: Tracker) -> Bool {
+  every notice: Notice {
+    if other.believes(notice) {
+      @believes(notice)
+        or any original: Notice { @believes(original) and is_resend_of(notice, original) }
+    }
+  }
+}
+
 // How many notices arrived before the first delivery of this one's event.
 spec fn arrival_in(notices: Map<Notice, Standing>, notice: Notice) -> Size? {
   opaque

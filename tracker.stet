@@ -6,7 +6,8 @@ import json { Json }
 import ./advice { Advice, advise, may_rest_in }
 import ./assessment {
   Assessment, Milestone, Status, are_distinct, are_in_order, are_true_milestones, assess, covers,
-  has_notice, has_state, one_order_establishes, same_assessment, same_visits, say_the_same,
+  has_notice, has_state, one_order_establishes, same_assessment, same_last, same_visits,
+  say_the_same,
 }
 import ./counting { are_all_visits, are_true_visits, has_no_gaps }
 import ./declaration { Lifecycle }
@@ -161,6 +162,7 @@ pub fn Tracker.question(self) -> Question {
   }
 
   claim result.heard <= @notices.size
+  claim result.heard == 0 or any notice: Notice { arrival_in(@notices, notice) == result.heard - 1 }
 
   // It stops at the last new event, so that a resend leaves it the same, as any repeat does.
   Question { heard: if @arrivals().max() is some(last) { last + 1 } else { 0 } }
@@ -305,6 +307,7 @@ fn Tracker.assess(
 fn Tracker.clues(self, arrivals: [Size]) -> List<Clue> {
   proved require @has_arrivals(arrivals)
   claim are_distinct(result) and @has_clues(result)
+  claim @are_clues_of(result, in_standard_order(@believed(arrivals)))
   claim if every notice in @believed(arrivals) { notice.answers is none } {
     result == without_arrivals(in_standard_order(@believed(arrivals)))
   }

@@ -73,3 +73,28 @@ proof fn earliest_are_evidence(tracker: Tracker, arrivals: [Size], earliest: [Si
     if earliest[first] == at { tracker.goes_by(notices.key_at(at)) }
   }
 }
+
+proof fn resend_adds_no_event(
+  before: Tracker,
+  after: Tracker,
+  original: Notice,
+  resend: Notice,
+  now: Moment,
+) {
+  require before.believes(original) or before.has_dismissed(original)
+  require is_resend_of(resend, original)
+  require after.has_added(before, [resend]), after.remembers(before, now)
+  claim every notice: Notice { after.goes_by(notice) == before.goes_by(notice) }
+  claim every notice: Notice {
+    arrival_in(after.notices, notice) == arrival_in(before.notices, notice)
+  }
+
+  claim every notice: Notice { after.heard_at(notice) == before.heard_at(notice) }
+}
+
+proof fn same_originals(a: Tracker, b: Tracker) {
+  require a.has_originals_of(b), b.has_originals_of(a)
+  claim every notice: Notice {
+    if a.goes_by(notice) { b.goes_by(notice) }
+  }
+}

@@ -60,7 +60,7 @@ proof fn same_parts_fit(lifecycle: Lifecycle, a: [Clue], b: [Clue], notices: [No
   same_histories(lifecycle, given_by(a, notices), given_by(b, notices))
 }
 
-proof fn same_last(lifecycle: Lifecycle, a: [Clue], b: [Clue]) {
+internal proof fn same_last(lifecycle: Lifecycle, a: [Clue], b: [Clue]) {
   spec skew = lifecycle.timing.clock_skew
 
   require say_the_same(lifecycle, a, b)

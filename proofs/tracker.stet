@@ -2,16 +2,19 @@
 
 part of tracker
 
-// Trackers that believe the same notices agree, however those arrived. Answers are left out, since
-// an answer says which notices came before its question. This function is only here for its proof.
+// Trackers that believe the same notices, apart from resends of those, agree however they arrived.
+// Answers are left out, since an answer says which notices came before its question. This function
+// is only here for its proof.
 pub fn arrival_order_is_ignored(lifecycle: Lifecycle, a: Tracker, b: Tracker) -> Bool {
-  proved require every notice: Notice { a.believes(notice) == b.believes(notice) }
+  proved require a.has_originals_of(b), b.has_originals_of(a)
   proved require every notice: Notice {
     if a.believes(notice) { notice.answers is none }
   }
 
   claim result
 
+  proof same_originals(a, b)
+  proof same_originals(b, a)
   proof one_standard_order(a.believed(a.arrivals()), b.believed(b.arrivals()))
   first = a.clues(a.arrivals())
   second = b.clues(b.arrivals())
@@ -60,6 +63,47 @@ pub fn batching_is_ignored(
     and batched.advice(lifecycle, now) == singly.advice(lifecycle, now)
 }
 
+// A resend of an event that has arrived, or has been dismissed, changes nothing that the tracker
+// reports. This function is only here for its proof.
+pub fn resends_are_ignored(
+  lifecycle: Lifecycle,
+  before: Tracker,
+  original: Notice,
+  resend: Notice,
+  received: Moment,
+  now: Moment,
+) -> Bool {
+  proved require before.believes(original) or before.has_dismissed(original)
+  proved require is_resend_of(resend, original)
+  claim result
+
+  var after = copy before
+  _ = after.receive(lifecycle, resend, received) catch UnknownQuestion(_) { return true }
+  proof resend_adds_no_event(before, after, original, resend, received)
+  proof one_standard_order(before.believed(before.arrivals()), after.believed(after.arrivals()))
+  first = before.clues(before.arrivals())
+  second = after.clues(after.arrivals())
+  prove identical(first, second)
+  from_first = assess(lifecycle, first, false)
+  from_second = assess(lifecycle, second, false)
+  prove identical(from_first, from_second)
+  counted_first = assess(lifecycle, first, true)
+  counted_second = assess(lifecycle, second, true)
+  prove identical(counted_first, counted_second)
+  proof same_advice(lifecycle, before, after, first, now)
+  prove after.question() == before.question()
+  prove after.status(lifecycle) == before.status(lifecycle)
+  prove after.milestones(lifecycle) == before.milestones(lifecycle)
+  prove after.visits(lifecycle) == before.visits(lifecycle)
+  prove after.advice(lifecycle, now) == before.advice(lifecycle, now)
+
+  after.status(lifecycle) == before.status(lifecycle)
+    and after.milestones(lifecycle) == before.milestones(lifecycle)
+    and after.visits(lifecycle) == before.visits(lifecycle)
+    and after.advice(lifecycle, now) == before.advice(lifecycle, now)
+    and after.question() == before.question()
+}
+
 // Whether there's a clue for just the notices it goes by, with each arrival that an answer needs.
 spec fn Tracker.has_clues(self, clues: [Clue]) -> Bool {
   opaque
@@ -73,9 +117,55 @@ spec fn Tracker.has_clues(self, clues: [Clue]) -> Bool {
   }
 }
 
+// Whether they're these notices, in order, with just the arrivals that come before some answer.
+spec fn Tracker.are_clues_of(self, clues: [Clue], notices: [Notice]) -> Bool {
+  clues.size == notices.size and every at, notice in notices {
+    is_needed = any answer in notices {
+      answer.answers is some(question) and @had_before(notice, question)
+    }
+
+    clues[at].notice == notice
+      and clues[at].arrival == if is_needed { arrival_in(@notices, notice) } else { none }
+  }
+}
+
 proof fn clues_say_the_same(tracker: Tracker, lifecycle: Lifecycle, clues: [Clue]) {
   require tracker.has_clues(clues)
   claim say_the_same(lifecycle, clues, tracker.evidence())
+}
+
+proof fn same_advice(lifecycle: Lifecycle, a: Tracker, b: Tracker, clues: [Clue], now: Moment) {
+  require a.has_clues(clues), b.has_clues(clues), a.created == b.created
+  require every notice: Notice {
+    a.goes_by(notice) == b.goes_by(notice)
+      and a.heard_at(notice) == b.heard_at(notice)
+      and arrival_in(a.notices, notice) == arrival_in(b.notices, notice)
+  }
+
+  claim every status: Status {
+    every first: Advice {
+      every second: Advice {
+        if a.has_advice(first, lifecycle, status, now)
+            and b.has_advice(second, lifecycle, status, now) {
+          first == second
+        }
+      }
+    }
+  }
+
+  clues_say_the_same(a, lifecycle, clues)
+  clues_say_the_same(b, lifecycle, clues)
+  same_last(lifecycle, clues, a.evidence())
+  same_last(lifecycle, clues, b.evidence())
+  prove every first: Moment {
+    every second: Moment {
+      if a.is_last_news(lifecycle, first) and b.is_last_news(lifecycle, second) { first == second }
+    }
+  }
+
+  prove every status: Status {
+    if status is :conflict(culprits) { a.has_answered(culprits) == b.has_answered(culprits) }
+  }
 }
 
 spec fn is_in_order_of<T: Exact + Equal>(few: [T], all: [T]) -> Bool {
