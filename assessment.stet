@@ -17,7 +17,7 @@ import ./history {
 import ./inference { forced_states, is_on_every_path }
 import ./itinerary { accounts_for, itinerary }
 import ./links { Numbering }
-import ./notice { Clue, Notice }
+import ./notice { Clue, Notice, has_no_repeats }
 import ./ordering {
   Evidence, Ordering, has_index, has_pair, keeps_evidence, order, step_at, step_of,
 }

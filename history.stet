@@ -2,7 +2,7 @@
 // its milestones are stated in these terms, so they share nothing with the code that they judge.
 
 import ./declaration { Lifecycle }
-import ./notice { Clue, Notice }
+import ./notice { Clue, Notice, has_no_repeats }
 import ./tracing { Visit }
 
 // The states that an object went through, and for each notice, the position there of the visit that
@@ -71,13 +71,15 @@ internal spec fn given_by(clues: [Clue], notices: [Notice]) -> List<Clue> {
   clues.filter(clue => notices.has(clue.notice))
 }
 
-// Whether these are among the notices, and fit no path together, but would without any one of them.
+// Whether these are among the notices, once each, and fit no path together, but would without any
+// one of them.
 internal spec fn are_culprits(lifecycle: Lifecycle, clues: [Clue], notices: [Notice]) -> Bool {
   opaque
 
   (every notice in notices {
     any clue in clues { clue.notice == notice }
   })
+    and has_no_repeats(notices)
     and not fit_a_path(lifecycle, given_by(clues, notices))
     and every spared in notices {
       fit_a_path(lifecycle, given_by(clues, notices.filter(notice => notice != spared)))

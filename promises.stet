@@ -104,6 +104,7 @@ spec fn Tracker.is_reported_by(self, update: Update, lifecycle: Lifecycle, now: 
   evidence = @evidence()
   update.status.is_true_of(lifecycle, evidence)
     and (update.status is :conflict(_)) == (not fit_a_path(lifecycle, evidence))
+    and names_events_once(update.status)
     and @has_advice(update.advice, lifecycle, update.status, now)
     and are_true_milestones(lifecycle, evidence, update.milestones)
     and are_true_visits(lifecycle, evidence, update.visits)
@@ -115,6 +116,14 @@ spec fn Tracker.is_reported_by(self, update: Update, lifecycle: Lifecycle, now: 
         or (has_one_order(lifecycle, evidence) and is_certain_visit(lifecycle, evidence, visit))
       if is_due { @has_announced(visit) }
     }
+}
+
+spec fn names_events_once(status: Status) -> Bool {
+  if status is :conflict(notices) {
+    every j, notice in notices {
+      every i in 0..j { not are_one_event(notices[i], notice) }
+    }
+  }
 }
 
 // Whether the update's visits are all different and new, and are just what has been added to the

@@ -12,8 +12,8 @@ import ./assessment {
 import ./counting { are_all_visits, are_true_visits, has_no_gaps }
 import ./declaration { Lifecycle }
 import ./history {
-  History, can_be_newest, can_end_in, fit_a_path, has_one_order, is_certain, is_certain_visit,
-  is_established, is_made_before, are_made_in_order, is_no_later,
+  History, are_culprits, can_be_newest, can_end_in, fit_a_path, has_one_order, is_certain,
+  is_certain_visit, is_established, is_made_before, are_made_in_order, is_no_later,
 }
 import ./notice { Clue, Notice, Question, has_no_repeats, in_standard_order, one_standard_order }
 import ./tracing { Visit }
@@ -169,7 +169,7 @@ pub fn Tracker.question(self) -> Question {
 }
 
 pub fn Tracker.status(self, lifecycle: Lifecycle) -> Status {
-  claim result.is_true_of(lifecycle, @evidence())
+  claim result.is_true_of(lifecycle, @evidence()), names_events_once(result)
   claim (result is :conflict(_)) == not fit_a_path(lifecycle, @evidence())
 
   @assess(lifecycle, @arrivals()).status
@@ -293,7 +293,7 @@ fn Tracker.assess(
   with_visits: Bool = false,
 ) -> Assessment {
   proved require @has_arrivals(arrivals)
-  claim result.is_true_of(lifecycle, @evidence())
+  claim result.is_true_of(lifecycle, @evidence()), names_events_once(result.status)
   claim if with_visits { result.has_visits_of(lifecycle, @evidence()) }
 
   clues = @clues(arrivals)
@@ -301,6 +301,7 @@ fn Tracker.assess(
   proof clues_say_the_same(self, lifecycle, clues)
   proof same_assessment(lifecycle, clues, @evidence(), assessment)
   proof same_visits(lifecycle, clues, @evidence(), assessment)
+  proof culprits_are_different_events(self, lifecycle, assessment.status)
   assessment
 }
 

@@ -56,7 +56,7 @@ proof fn search_ends(
   notices: [Notice],
 ) {
   require are_distinct(clues), is_narrowed(lifecycle, clues, suspects, needed)
-  require not fit_a_path(lifecycle, needed)
+  require not fit_a_path(lifecycle, needed), has_no_repeats(notices)
   require every clue in needed { notices.has(clue.notice) }
   require every notice in notices {
     any clue in needed { clue.notice == notice }

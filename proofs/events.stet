@@ -98,3 +98,13 @@ proof fn same_originals(a: Tracker, b: Tracker) {
     if a.goes_by(notice) { b.goes_by(notice) }
   }
 }
+
+proof fn culprits_are_different_events(tracker: Tracker, lifecycle: Lifecycle, status: Status) {
+  require status.is_true_of(lifecycle, tracker.evidence())
+  claim names_events_once(status)
+
+  if status is :conflict(notices) {
+    prove are_culprits(lifecycle, tracker.evidence(), notices)
+    prove every notice in notices { tracker.goes_by(notice) }
+  }
+}
