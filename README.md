@@ -37,13 +37,33 @@ Only `state` is required. Give whatever else the source sends.
 |-|-|
 | `previous` | The state that came directly before. |
 | `sequence` | A number that never goes down. Equal numbers are the same visit to a state, and gaps mean nothing. |
-| `time` | A moment when the object was in the state, by the source's clock. Give the event's time, and not the delivery's. |
-| `id` | The event's name, which tells apart notices that are otherwise alike. |
+| `time` | A moment when the object was in the state, by the source's clock. Give the event's time if the source has it. If it only has the time of sending, give an `id` too (see Resends). |
+| `id` | The event's name, which tells apart notices that are otherwise alike, and shows a resend. |
 | `answers` | Marks the source's reply to your question (see below). |
 
 Notices that are equal in every field are one notice, delivered twice. So if a state can repeat and
 there's no `sequence` or `time`, give an `id`, or the second notice will be taken for a repeat.
 Two ids may still describe one visit, so nothing is inferred to have come between them.
+
+## Resends
+Notices that have an `id` and a `time`, and are equal in every field but the time, are deliveries of
+one event. Its time is the earliest of theirs, whichever came first, and it arrived when the first of
+them did. Notices with no id or no time, or that differ in any other field, are separate. So if your
+source uses an id again for a later visit to the same state, give a `sequence` or leave the id out.
+
+- A resend is a repeat like any other. It makes no new visit and no conflict, doesn't restart the
+  wait for news, and casts no doubt on an answer that was asked for after the event had arrived.
+- Dismissing any delivery dismisses the whole event, including deliveries still to come.
+- A conflict names an event at most once, by its delivery with the earliest time.
+
+**The limit.** If the only delivery that you have of an event is a resend, nothing shows that, so its
+time is believed. That can give a wrong status, a conflict, or a visit that never happened. If the
+original comes later, the tracker goes by that from then on, but nothing announced is taken back.
+
+The rule also applies to the deliveries in a tracker that was saved before there was one. So a
+conflict that a resend caused is gone when it's opened, and if you had dismissed a resend, its whole
+event is now dismissed. A visit that was announced because of a resend isn't taken back, and isn't
+announced again if it then really happens.
 
 ## Updates
 | `status` | Meaning |
@@ -132,16 +152,17 @@ tracker, the later visits are forgotten, and so are announced again.
 | `Timing { clock_skew, patience, patience_in, resting }` | Optional. How far the source's clocks can disagree (0s), how long to wait for news (15m), that wait for particular states, and the states in which silence is normal. |
 | `receive(lifecycle, notice, now)` | Returns an Update. It fails only for an answer to a question that this tracker can't have made. |
 | `receive_all(lifecycle, notices, now)` | The same, for a batch, such as a log that you're replaying. It's accepted just when `receive` would accept each notice in that order, and otherwise changes nothing. It gives one Update, so a batch that ends in a conflict announces nothing. |
-| `dismiss(lifecycle, notice, now)` | Stops believing a notice, even if it's delivered again, and returns an Update. |
+| `dismiss(lifecycle, notice, now)` | Stops believing a notice, even if it's delivered again or resent, and returns an Update. |
 | `status(lifecycle)`, `milestones(lifecycle)`, `visits(lifecycle)`, `advice(lifecycle, now)` | Read the tracker, and announce nothing. `milestones` and `visits` return all that the notices establish now. |
 
 The package reads no clock and does no input or output. A Tracker is plain data, which
 `json.encode` saves and `json.decode<Tracker>` reads back. To act on each milestone or visit once
 across crashes, save the tracker in the same transaction as what you do about it.
 
-A tracker keeps every distinct notice and answer, and each call fits them all again, so pass a
-backlog to `receive_all`. With a few states, a call takes about a millisecond for 1,000 notices, and
-0.2 to 0.5 s for 100,000, or 1.5 s if they conflict. Three things make it slower:
+A tracker keeps every distinct notice, resend and answer, and each call goes over them all again, so
+pass a backlog to `receive_all`. With a few states, a call takes about a millisecond for 1,000
+notices, and 0.2 to 0.5 s for 100,000, or 1.5 s if they conflict. Resends take less time than new
+events. Three things make it slower:
 - **A large lifecycle.** With notices of half the states, a call takes 0.1 s for 200 states and 4 s
   for 800. If 20 states all lead to each other, 1,000 notices that give `previous` take 30 ms.
 - **Returns to many states.** An update or `visits` goes over the notices once more for each such
@@ -153,18 +174,18 @@ backlog to `receive_all`. With a few states, a call takes about a millisecond fo
 
 ## What's proved
 These hold for every call that returns, with any lifecycle and any number of notices. "The notices"
-are those that you gave the tracker and haven't dismissed. They *fit* a legal path, of any length,
-if each can be put at a visit that it describes, in an order that their evidence allows.
-history.stet and promises.stet define these terms.
+are the events that you gave the tracker and haven't dismissed, each as its delivery with the
+earliest time. They *fit* a legal path, of any length, if each can be put at a visit that it
+describes, in an order that their evidence allows. history.stet and promises.stet define these terms.
 
 **The status**
 - It's a conflict if the notices fit no path, and only then. The ones that it names are among yours,
-  fit no path together, and would without any one of them.
+  fit no path together, and would without any one of them. No two are of the same event.
 - Otherwise it has just the states that a fitting path can be in at the last of its notices. So
   `known` is the only state possible, and `one_of` has none too many or too few.
 - Two trackers that have received the same notices and dismissed the same ones give the same
-  `status` and `milestones`, and the same `visits`, whatever the order and the repeats. This leaves
-  out answers to questions, whose meaning depends on what had arrived.
+  `status` and `milestones`, and the same `visits`, whatever the order, the repeats and the resends
+  of those notices. This leaves out answers to questions, whose meaning depends on what had arrived.
 
 **The milestones**
 - Each one in an update is on every path that fits the notices at that time. There are none during
@@ -191,16 +212,24 @@ history.stet and promises.stet define these terms.
 **The advice**
 - It's `no_need` just when the status is a known state that's final or resting.
 - In any other known state, it's to wait until the deadline, and from then on to ask. The deadline
-  is that state's patience after the last arrival of a notice that could be the latest. A repeat
-  doesn't count as an arrival. With no notices, it's `patience` after the tracker was made.
+  is that state's patience after the last arrival of a notice that could be the latest. Only an
+  event's first delivery counts as an arrival. With no notices, it's `patience` after the tracker
+  was made.
 - If the status is ambiguous or a conflict, it's to ask now. The one exception is `needs_review`,
   which you get just when an answer that isn't dismissed was asked for after all the conflict's
   other notices had arrived.
 
+**Resends**
+- Once a tracker has a delivery of an event, one with a later time leaves its `status`, `milestones`,
+  `visits`, `advice` and `question` as they were. That holds with answers too.
+- Dismissing a delivery dismisses every delivery of that event, at any time, and no other notice. No
+  call brings it back.
+
 **What goes in**
 - A lifecycle has just the starts, the transitions and the timing that you declared.
-- A question comes after just the notices that the tracker had when it was made.
-- `receive` refuses just the answers whose question counts more notices than the tracker has.
+- A question comes after just the events that the tracker had a delivery of when it was made.
+- `receive` refuses just the answers whose question counts more notices than the tracker has,
+  resends included.
 - A batch is accepted just when `receive` would accept each of its notices in that order. It leaves
   the `status`, `milestones`, `visits` and `advice` that they would, given the same `now`.
 - A refused call changes nothing.
@@ -215,13 +244,13 @@ proof. So a proved check goes over its answer, and the call would panic if that 
 ## What's only tested
 - A model that follows every path (tests/model.tests) is compared with the package on random
   lifecycles of up to nine states, with up to seven notices. That covers the status, the milestones
-  and visits and that their order takes no needless loop, the advice, answers and dismissals. It
-  shares no code with the claims, so it's also a check on what they say.
+  and visits and that their order takes no needless loop, the advice, answers, resends and
+  dismissals. It shares no code with the claims, so it's also a check on what they say.
 - That with answers too, the milestones and visits ignore the order of the notices before the first
   question.
-- That calls return, and the time and memory that they take. test/large.stet runs 100,000 notices, a
-  log of 10,000 answers, and large lifecycles. tests/cost.tests limits the memory for random mixes
-  of true and impossible notices.
+- That calls return, and the time and memory that they take. test/large.stet runs 100,000 notices,
+  with and without resends, a log of 10,000 answers, and large lifecycles. tests/cost.tests limits
+  the memory for random mixes of true and impossible notices.
 - That a tracker carries on as before when it has been saved and read back, and so repeats no visit
   after a restart, and that an older saved tracker opens. The proofs are about one tracker in
   memory.
