@@ -68,10 +68,6 @@ proof fn earliest_are_evidence(tracker: Tracker, arrivals: [Size], earliest: [Si
       arrivals[other] == first and notices.value_at(other) is :dismissed
     }
   }
-
-  prove every at, first in arrivals {
-    if earliest[first] == at { tracker.goes_by(notices.key_at(at)) }
-  }
 }
 
 proof fn resend_adds_no_event(
@@ -102,9 +98,4 @@ proof fn same_originals(a: Tracker, b: Tracker) {
 proof fn culprits_are_different_events(tracker: Tracker, lifecycle: Lifecycle, status: Status) {
   require status.is_true_of(lifecycle, tracker.evidence())
   claim names_events_once(status)
-
-  if status is :conflict(notices) {
-    prove are_culprits(lifecycle, tracker.evidence(), notices)
-    prove every notice in notices { tracker.goes_by(notice) }
-  }
 }

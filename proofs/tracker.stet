@@ -18,6 +18,11 @@ pub fn arrival_order_is_ignored(lifecycle: Lifecycle, a: Tracker, b: Tracker) ->
   proof one_standard_order(a.believed(a.arrivals()), b.believed(b.arrivals()))
   first = a.clues(a.arrivals())
   second = b.clues(b.arrivals())
+
+  // With no answers, the clues are only the notices in their standard order.
+  prove every notice in a.believed(a.arrivals()) { notice.answers is none }
+  prove every notice in b.believed(b.arrivals()) { notice.answers is none }
+  prove in_standard_order(a.believed(a.arrivals())) == in_standard_order(b.believed(b.arrivals()))
   prove identical(first, second)
   from_first = assess(lifecycle, first, false)
   from_second = assess(lifecycle, second, false)
@@ -48,7 +53,9 @@ pub fn batching_is_ignored(
     invariant singly.has_added(before, log[..done]), singly.remembers(before, now)
     invariant every at in 0..done { before.can_take(log[at], log[..at]) }
 
+    spec so_far = singly
     _ = singly.receive(lifecycle, notice, now) catch UnknownQuestion(_) { return is_refused }
+    proof one_more_is_added(before, so_far, singly, log, done)
   }
 
   prove not is_refused
@@ -61,6 +68,18 @@ pub fn batching_is_ignored(
     and batched.milestones(lifecycle) == singly.milestones(lifecycle)
     and batched.visits(lifecycle) == singly.visits(lifecycle)
     and batched.advice(lifecycle, now) == singly.advice(lifecycle, now)
+}
+
+proof fn one_more_is_added(
+  before: Tracker,
+  so_far: Tracker,
+  after: Tracker,
+  log: [Notice],
+  done: Int,
+) {
+  require 0 <= done < log.size
+  require so_far.has_added(before, log[..done]), after.has_added(so_far, [log[done]])
+  claim after.has_added(before, log[..done + 1])
 }
 
 // A resend of an event that has arrived, or has been dismissed, changes nothing that the tracker
@@ -153,15 +172,11 @@ proof fn same_advice(lifecycle: Lifecycle, a: Tracker, b: Tracker, clues: [Clue]
     }
   }
 
+  // The same clues stand for both trackers' evidence, so the same notices can be the newest.
   clues_say_the_same(a, lifecycle, clues)
   clues_say_the_same(b, lifecycle, clues)
   same_last(lifecycle, clues, a.evidence())
   same_last(lifecycle, clues, b.evidence())
-  prove every first: Moment {
-    every second: Moment {
-      if a.is_last_news(lifecycle, first) and b.is_last_news(lifecycle, second) { first == second }
-    }
-  }
 
   prove every status: Status {
     if status is :conflict(culprits) { a.has_answered(culprits) == b.has_answered(culprits) }
