@@ -47,18 +47,20 @@ Two ids may still describe one visit, so nothing is inferred to have come betwee
 
 ## Resends
 Notices that have an `id` and a `time`, and are equal in every field but the time, are deliveries of
-one event. Its time is the earliest of theirs, whichever came first, and it arrived when the first of
-them did. Notices with no id or no time, or that differ in any other field, are separate. So if your
-source uses an id again for a later visit to the same state, give a `sequence` or leave the id out.
+one event. Its time is the earliest of theirs, whichever came first, and it arrived when the first
+of them did. Notices with no id or no time, or that differ in any other field, are separate. So if
+your source uses an id again for a later visit to the same state, give a `sequence` or leave the id
+out.
 
 - A resend is a repeat like any other. It makes no new visit and no conflict, doesn't restart the
   wait for news, and casts no doubt on an answer that was asked for after the event had arrived.
 - Dismissing any delivery dismisses the whole event, including deliveries still to come.
 - A conflict names an event at most once, by its delivery with the earliest time.
 
-**The limit.** If the only delivery that you have of an event is a resend, nothing shows that, so its
-time is believed. That can give a wrong status, a conflict, or a visit that never happened. If the
-original comes later, the tracker goes by that from then on, but nothing announced is taken back.
+**The limit.** If the only delivery that you have of an event is a resend, nothing shows that, so
+its time is believed. That can give a wrong status, a conflict, or a visit that never happened. If
+the original comes later, the tracker goes by that from then on, but nothing announced is taken
+back.
 
 The rule also applies to the deliveries in a tracker that was saved before there was one. So a
 conflict that a resend caused is gone when it's opened, and if you had dismissed a resend, its whole
@@ -176,7 +178,8 @@ events. Three things make it slower:
 These hold for every call that returns, with any lifecycle and any number of notices. "The notices"
 are the events that you gave the tracker and haven't dismissed, each as its delivery with the
 earliest time. They *fit* a legal path, of any length, if each can be put at a visit that it
-describes, in an order that their evidence allows. history.stet and promises.stet define these terms.
+describes, in an order that their evidence allows. history.stet and promises.stet define these
+terms.
 
 **The status**
 - It's a conflict if the notices fit no path, and only then. The ones that it names are among yours,
@@ -220,8 +223,8 @@ describes, in an order that their evidence allows. history.stet and promises.ste
   other notices had arrived.
 
 **Resends**
-- Once a tracker has a delivery of an event, one with a later time leaves its `status`, `milestones`,
-  `visits`, `advice` and `question` as they were. That holds with answers too.
+- Once a tracker has a delivery of an event, one with a later time leaves its `status`,
+  `milestones`, `visits`, `advice` and `question` as they were. That holds with answers too.
 - Dismissing a delivery dismisses every delivery of that event, at any time, and no other notice. No
   call brings it back.
 

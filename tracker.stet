@@ -12,8 +12,8 @@ import ./assessment {
 import ./counting { are_all_visits, are_true_visits, has_no_gaps }
 import ./declaration { Lifecycle }
 import ./history {
-  History, are_culprits, can_be_newest, can_end_in, fit_a_path, has_one_order, is_certain,
-  is_certain_visit, is_established, is_made_before, are_made_in_order, is_no_later,
+  History, can_be_newest, can_end_in, fit_a_path, has_one_order, is_certain, is_certain_visit,
+  is_established, is_made_before, are_made_in_order, is_no_later,
 }
 import ./notice { Clue, Notice, Question, has_no_repeats, in_standard_order, one_standard_order }
 import ./tracing { Visit }
