@@ -176,19 +176,24 @@ events. Three things make it slower:
 
 ## What's proved
 These hold for every call that returns, with any lifecycle and any number of notices. "The notices"
-are the events that you gave the tracker and haven't dismissed, each as its delivery with the
-earliest time. They *fit* a legal path, of any length, if each can be put at a visit that it
-describes, in an order that their evidence allows. history.stet and promises.stet define these
-terms.
+are the events that you gave the tracker and haven't dismissed. Each has the earliest time of its
+deliveries so far, and *arrived* when the first of them did. They *fit* a legal path, of any length,
+if each can be put at a visit that it describes, in an order that their evidence allows.
+history.stet and promises.stet define these terms.
+
+The proofs take the notices as true. So a false notice, or a resend whose original hasn't come yet,
+can still give a wrong status or announce something that never happened. If that later does happen,
+it isn't announced again.
 
 **The status**
 - It's a conflict if the notices fit no path, and only then. The ones that it names are among yours,
   fit no path together, and would without any one of them. No two are of the same event.
 - Otherwise it has just the states that a fitting path can be in at the last of its notices. So
-  `known` is the only state possible, and `one_of` has none too many or too few.
-- Two trackers that have received the same notices and dismissed the same ones give the same
-  `status` and `milestones`, and the same `visits`, whatever the order, the repeats and the resends
-  of those notices. This leaves out answers to questions, whose meaning depends on what had arrived.
+  `known` is the only state possible at that point, and `one_of` has none too many or too few.
+- Two trackers with the same notices give the same `status`, `milestones` and `visits`, whatever
+  order those came in, and however often they were repeated or resent. This is proved only if none
+  of them is an answer, since an answer's meaning depends on what had arrived. What the two have
+  announced along the way can differ.
 
 **The milestones**
 - Each one in an update is on every path that fits the notices at that time. There are none during
@@ -203,10 +208,10 @@ terms.
 **The visits**
 - Each one, in an update or from `visits`, is on every path that fits the notices at that time.
   There are none during a conflict, or without notices.
-- Otherwise, if all those paths have the notices in one order, `visits` returns every visit that's
-  on all of them. In any case, it has every visit that a subset with only one order makes certain
-  alone, and it skips no number. Once a call has returned an update, those visits have been
-  announced.
+- If the notices fit in only one order, `visits` returns every visit that's on all of those paths.
+  If they fit in several, it returns at least what any subset with only one order would give alone.
+  Either way, those visits have been announced once a call has returned an update.
+- `visits` skips no number.
 - A tracker never announces the same one twice, whatever is dismissed.
 - A state has visit 1 just when it's a milestone, in each update and in the two full lists.
 - Each list is in the order that one fitting path makes its visits. That it's the milestones' path,
@@ -215,12 +220,11 @@ terms.
 **The advice**
 - It's `no_need` just when the status is a known state that's final or resting.
 - In any other known state, it's to wait until the deadline, and from then on to ask. The deadline
-  is that state's patience after the last arrival of a notice that could be the latest. Only an
-  event's first delivery counts as an arrival. With no notices, it's `patience` after the tracker
-  was made.
-- If the status is ambiguous or a conflict, it's to ask now. The one exception is `needs_review`,
-  which you get just when an answer that isn't dismissed was asked for after all the conflict's
-  other notices had arrived.
+  is that state's patience after the last arrival of a notice that could be the latest. With no
+  notices, it's `patience` after the tracker was made.
+- If the status is ambiguous or a conflict, it's to ask now. The one exception is `needs_review`.
+  You get that just when you asked after the conflict's notices had arrived, and haven't dismissed
+  the answer that came. If the answer is itself in the conflict, only the others need have arrived.
 
 **Resends**
 - Once a tracker has a delivery of an event, one with a later time leaves its `status`,
@@ -230,9 +234,10 @@ terms.
 
 **What goes in**
 - A lifecycle has just the starts, the transitions and the timing that you declared.
-- A question comes after just the events that the tracker had a delivery of when it was made.
+- An answer counts as later than the events that had arrived when its question was made. The
+  question says nothing about any others.
 - `receive` refuses just the answers whose question counts more notices than the tracker has,
-  resends included.
+  resends and dismissed ones included.
 - A batch is accepted just when `receive` would accept each of its notices in that order. It leaves
   the `status`, `milestones`, `visits` and `advice` that they would, given the same `now`.
 - A refused call changes nothing.
