@@ -49,3 +49,54 @@ lifecycle and the notation are the ticket's.
 
 Two limits that the owner has already accepted are as README.md says: an answer to another object's
 question can overrule a newer notice, and a count can be too low if the order is open.
+
+## 2027-01-07, a second look (d288034)
+**No bug found.** This looked where the review above didn't, whose six cases are still open.
+
+### What was tried
+It went through programs that install the package with `stet add`.
+- The order of the milestones and visits, against a new search for one fitting path that has both
+  lists and no needless loop. There were 418,000 random histories, with up to 12 states, several
+  starts, 12 notices and every kind of evidence. None was wrong. The search gave up on 33 more.
+- A caller that follows the advice, for 3,000 jobs whose notices are lost, late or repeated, and
+  whose answers can be slow. Every job ended as finished, with no conflict and no false or repeated
+  visit. But see 1 below.
+- 70,000 saved trackers with arbitrary content, with the lifecycle changing between calls. None
+  panicked or repeated a visit, and dismissing what was named ended every conflict.
+- Batches of 100,000 that mix all the fields with answers and resends. With five states and no
+  conflict, they took at most 0.44 s. A million took 4.4 s, and were saved and read back.
+- Notices read from JSON, with nanoseconds, offsets, nulls and bad values. Odd declarations and
+  timings. A tracker inside the caller's own JSON, copied to eight tasks, and run as JavaScript.
+  The demo, and `stet release`, which passes.
+
+### For the owner to decide
+Each of these follows from a written rule, but could hurt a user. The lifecycle and the notation are
+the ticket's. An answer has only its state, as in README.md, unless more is given.
+
+1. **After one answer, ordinary news is ambiguous.** Receive started a 10:00, ask at 10:15, and
+   receive the answer "started". Then receive paused b 12:00. The status is paused or started, and
+   the advice is to ask, since nothing puts the answer before that notice. The next answer does the
+   same to started c 13:00. In the trial above, that made 8,509 more calls to the source, on top of
+   8,185 for overdue news. When the answers had the source's `time`, it made none. README.md doesn't
+   suggest giving one.
+2. **A stale answer announces a visit that never happened.** Receive started a 10:00 and paused b
+   10:01. Ask, and receive "started" from a cache that's behind. The status is started, and
+   started 2 is announced, with no conflict. README.md doesn't say that the source's answers have to
+   be at least as fresh as its notices. With sequence numbers on all three, it's a conflict.
+3. **A log that leaves out resends doesn't replay,** though a resend is "a repeat like any other".
+   Receive started a 10:00, started a 10:05 and paused b 10:06, and make a question. Receive
+   started c 10:07, and then the answer "paused". The status is paused or started. Replay that
+   without the resend: the status is paused alone, with a false paused 2. Without started c too,
+   the batch is refused as "from another tracker".
+4. **Dismissing a notice that has only a state also dismisses the true one to come.** Declare paused
+   as resting. Receive a false "finished", ask, receive the answer "paused", and dismiss "finished".
+   The real "finished" is then ignored, and the job stays paused, with `no_need`.
+5. **One wrong `now` stops the asking.** Receive started with sequence 1, and then the answer
+   "started" while the caller's clock is a year ahead. With the clock put right, the advice is still
+   to wait until 2028-01-07, even after a new notice, started with sequence 3.
+6. **A change of lifecycle applies to the past.** Put a state "checked" between queued and started,
+   and a job that had already finished announces "checked" in its next update. Rename paused, and a
+   job that ever paused is in conflict. README.md says nothing about changing a lifecycle.
+
+Saving a tracker with the version from before visits (63b491d) is as README.md says: its later
+visits are announced again.
