@@ -19,7 +19,7 @@ pub fn jobs(timing: Timing = Timing {}) -> Lifecycle {
 }
 
 // A job can pause, and can fail and be queued again, so two loops meet at "started".
-pub fn retried_jobs(also: [(Text, Text)] = []) -> Lifecycle {
+pub fn retried_jobs(also: [(Text, Text)] = [], timing: Timing = Timing {}) -> Lifecycle {
   Lifecycle.new(
     ["queued"],
     [
@@ -30,6 +30,7 @@ pub fn retried_jobs(also: [(Text, Text)] = []) -> Lifecycle {
       ("failed", "queued"),
       ("started", "finished"),
     ] + also,
+    timing,
   )
 }
 

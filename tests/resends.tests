@@ -1,7 +1,7 @@
 // Examples of events that are sent again with a new time.
 
 import json
-import lifecycle { Notice, Question, Tracker, Update, Visit }
+import lifecycle { Notice, Question, Timing, Tracker, Update, Visit }
 import ../samples { retried_jobs }
 
 // This many minutes after 10:00 UTC on 2027-01-07.
@@ -186,4 +186,31 @@ test "a resend doesn't change the question, so a second answer to it is still a 
   _ = job.receive(rules, Notice { state: "paused", answers: before }, minute(6))
   expect job.receive(rules, Notice { state: "paused", answers: after }, minute(9)).advice
     == :wait_until(minute(21))
+}
+
+test "an empty id shows no resend" {
+  rules = retried_jobs(timing: Timing { resting: ["paused"] })
+  var job = job_after([sent("started", "", 0), sent("paused", "", 1)])
+  resumed = job.receive(rules, sent("started", "", 2), minute(2))
+  expect resumed.status == :known("started") and listed(resumed.visits) == "started 2"
+  expect resumed.advice == :wait_until(minute(17))
+  expect job.receive(rules, sent("started", "", 2), minute(5))
+    == Update { ..resumed, milestones: [], visits: [] }
+}
+
+test "an older tracker opens with the event that an empty id hid" {
+  var job = json.decode<Tracker>(
+    `{"created":"2027-01-07T10:00:00.000Z","notices":[[{"state":"started","time":"2027-01-07T10:00:00.000Z","id":""},{"believed":"2027-01-07T10:00:00.000Z"}],[{"state":"paused","time":"2027-01-07T10:01:00.000Z","id":""},{"believed":"2027-01-07T10:01:00.000Z"}],[{"state":"started","time":"2027-01-07T10:02:00.000Z","id":""},{"believed":"2027-01-07T10:02:00.000Z"}]],"announced":["queued","started","paused"],"revisits":{}}`
+  )
+
+  update = job.receive_all(retried_jobs(), [], minute(3))
+  expect update.status == :known("started") and listed(update.visits) == "started 2"
+  expect update.advice == :wait_until(minute(17))
+}
+
+test "dismissing a notice with an empty id leaves those of other times alone" {
+  var job = job_after([sent("finished", "", 0)])
+  _ = job.dismiss(retried_jobs(), sent("finished", "", 0), minute(1))
+  expect tell(edit job, sent("finished", "", 0)).status == :unheard
+  expect tell(edit job, sent("finished", "", 5)).status == :known("finished")
 }
