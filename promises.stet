@@ -2,9 +2,11 @@
 
 part of tracker
 
-// Whether they're equal, or have an id and a time and are equal in every field but the time.
+spec fn is_named(notice: Notice) -> Bool { notice.id is some(id) and id != "" }
+
+// Whether they're equal, or are named and have a time and are equal in every field but the time.
 pub spec fn are_one_event(a: Notice, b: Notice) -> Bool {
-  (a.time == b.time or (a.id is not none and a.time is not none and b.time is not none))
+  (a.time == b.time or (is_named(a) and a.time is not none and b.time is not none))
     and a.state == b.state
     and a.previous == b.previous
     and a.sequence == b.sequence

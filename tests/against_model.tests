@@ -6,8 +6,8 @@ import lifecycle {
 }
 import random { Rng }
 import ./model {
-  World, are_one_event, could_be_latest, fewest_visits, first_sent, has_one_order, histories,
-  is_direct_order, subsets, times_in,
+  World, are_one_event, could_be_latest, fewest_visits, first_sent, has_id, has_one_order,
+  histories, is_direct_order, subsets, times_in,
 }
 
 const start = Moment.epoch()
@@ -372,12 +372,12 @@ test "after each call, the advice agrees with the model" (seed: u64) {
   }
 }
 
-// Most have an id, which they may share.
+// Most have an id, which they may share, and which may be empty.
 fn with_ids(edit rng: Rng, notices: [Notice]) -> List<Notice> {
   notices.map(notice => if rng.below(5) == 0 {
     notice
   } else {
-    Notice { ..notice, id: "{rng.below(3)}" }
+    Notice { ..notice, id: pick<Text>(edit rng, ["0", "1", "2", ""]) }
   })
 }
 
@@ -459,7 +459,7 @@ test "resends change nothing, wherever they come among the originals" (seed: u64
     originals = with_ids(edit rng, random_notices(edit rng, world))
     var deliveries = copy originals
     for original in originals {
-      if original.id is none { continue }
+      if not has_id(original) { continue }
       sent = original.time else continue
       for _ in 0..rng.below(3) {
         deliveries.push(Notice { ..original, time: sent + 1s * rng.below(12) })
@@ -470,6 +470,35 @@ test "resends change nothing, wherever they come among the originals" (seed: u64
     var plain = Tracker.new(start), resent = Tracker.new(start)
     expect resent.receive_all(rules, deliveries, start)
       == plain.receive_all(rules, originals, start)
+  }
+}
+
+test "a source that leaves its ids empty gets the same reports as one with no ids" (seed: u64) {
+  var rng = random.new(seed)
+  for _ in 0..10 {
+    world = looping_world(edit rng, most_states: 4)
+    rules = declare(world)
+    notices = random_notices(edit rng, world)
+    var without = Tracker.new(start), empty = Tracker.new(start)
+    for minutes in 0..8 {
+      now = start + 1m * minutes
+      var notice = pick(edit rng, notices)
+      if rng.below(2) == 0 { notice = retimed(edit rng, notice) }
+      blank = Notice { ..notice, id: "" }
+      (expected, update) = if rng.below(6) == 0 {
+        (without.dismiss(rules, notice, now), empty.dismiss(rules, blank, now))
+      } else {
+        (without.receive(rules, notice, now), empty.receive(rules, blank, now))
+      }
+
+      status: Status = if expected.status is :conflict(culprits) {
+        :conflict(culprits.map(culprit => Notice { ..culprit, id: "" }))
+      } else {
+        expected.status
+      }
+
+      expect update == Update { ..expected, status }
+    }
   }
 }
 

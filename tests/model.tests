@@ -11,9 +11,11 @@ pub data World {
   asked_after: Map<Notice, List<Notice>> = Map(),
 }
 
+pub fn has_id(notice: Notice) -> Bool { (notice.id else "") != "" }
+
 pub fn are_one_event(a: Notice, b: Notice) -> Bool {
   a == b
-    or (a.id is not none
+    or (has_id(a)
       and a.time is not none
       and b.time is not none
       and (a.state, a.previous, a.sequence, a.id, a.answers)
