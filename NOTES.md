@@ -34,7 +34,9 @@ None.
 - Notices that have an id and a time, and differ only in the time, are deliveries of one event. Its
   time is the earliest of theirs, whichever came first, as rule 1 needs. It arrived when the first
   of them did.
-- So a resend's time is believed until an earlier delivery comes, and rules 2, 5, 6 and 11 take that
+- An empty id shows no resend, even in an older tracker. A notice that has one is still a different
+  notice from one with no id.
+- A resend's time is believed until an earlier delivery comes, and rules 2, 5, 6 and 11 take that
   time as true. The earlier delivery can then change the status, and start or end a conflict.
 - If an older tracker has one delivery of an event dismissed, the whole event is now dismissed.
 - A resend doesn't change the question that a tracker makes. But it keeps a place among the notices

@@ -48,9 +48,9 @@ Two ids may still describe one visit, so nothing is inferred to have come betwee
 ## Resends
 Notices that have an `id` and a `time`, and are equal in every field but the time, are deliveries of
 one event. Its time is the earliest of theirs, whichever came first, and it arrived when the first
-of them did. Notices with no id or no time, or that differ in any other field, are separate. So if
-your source uses an id again for a later visit to the same state, give a `sequence` or leave the id
-out.
+of them did. Notices with no id, an empty id or no time, or that differ in any other field, are
+separate. So if your source uses an id again for a later visit to the same state, give a `sequence`
+or leave the id out.
 
 - A resend is a repeat like any other. It makes no new visit and no conflict, doesn't restart the
   wait for news, and casts no doubt on an answer that was asked for after the event had arrived.
@@ -65,7 +65,8 @@ back.
 The rule also applies to the deliveries in a tracker that was saved before there was one. So a
 conflict that a resend caused is gone when it's opened, and if you had dismissed a resend, its whole
 event is now dismissed. A visit that was announced because of a resend isn't taken back, and isn't
-announced again if it then really happens.
+announced again if it then really happens. An empty id shows no resend in a saved tracker either,
+so its notices with one are separate, and only those that you dismissed yourself are dismissed.
 
 ## Updates
 | `status` | Meaning |

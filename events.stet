@@ -17,7 +17,7 @@ fn Tracker.arrivals(self) -> List<Size> {
     invariant @has_firsts(firsts, at)
 
     notice = @notices.key_at(at)
-    if notice.id is none or notice.time is none {
+    if not notice.has_id() or notice.time is none {
       arrivals.push(at)
     } else {
       arrivals.push(firsts.get_or_insert(Notice { ..notice, time: none }, at))

@@ -17,12 +17,15 @@ pub data Notice is Json {
   // A moment when the object was in this state, by the source's clock. Equal times give no order.
   time: Moment? = none,
   // The source's name for the event. It gives no order, but tells apart notices that are otherwise
-  // alike, such as those of two pauses.
+  // alike, such as those of two pauses. An empty one shows no resend.
   id: Text? = none,
   // Set this if the notice is the source's reply to a direct question. It then comes after every
   // notice that the tracker had when the question was made.
   answers: Question? = none,
 }
+
+// Some sources send an empty id with every notice, so that names no event.
+internal fn Notice.has_id(self) -> Bool { @id is some(id) and not id.is_empty() }
 
 // Stands for the moment just before the source was asked. It counts the notices that the tracker
 // had then, up to the last new event, and so doesn't depend on any clock.

@@ -12,9 +12,7 @@ spec fn Tracker.has_arrivals(self, arrivals: [Size]) -> Bool {
 spec fn Tracker.has_firsts(self, firsts: Map<Notice, Size>, done: Int) -> Bool {
   (every at in 0..done {
     notice = @notices.key_at(at)
-    if is_named(notice) and notice.time is not none {
-      firsts.has(Notice { ..notice, time: none })
-    }
+    if is_named(notice) and notice.time is not none { firsts.has(Notice { ..notice, time: none }) }
   })
     and every event, first in firsts {
       first < done
