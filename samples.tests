@@ -35,3 +35,6 @@ pub fn retried_jobs(also: [(Text, Text)] = [], timing: Timing = Timing {}) -> Li
 }
 
 pub fn second(n: Int) -> Moment { Moment.from_seconds(n) }
+
+// This many minutes after 10:00 UTC on 2027-01-07.
+pub fn minute(count: Int) -> Moment { Moment.from_seconds(1_799_316_000) + 1m * count }

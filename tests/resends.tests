@@ -2,10 +2,7 @@
 
 import json
 import lifecycle { Notice, Question, Timing, Tracker, Update, Visit }
-import ../samples { retried_jobs }
-
-// This many minutes after 10:00 UTC on 2027-01-07.
-fn minute(count: Int) -> Moment { Moment.from_seconds(1_799_316_000) + 1m * count }
+import ../samples { minute, retried_jobs }
 
 fn sent(state: Str, id: Str, minutes: Int) -> Notice { Notice { state, id, time: minute(minutes) } }
 
