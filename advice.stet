@@ -34,6 +34,7 @@ pub fn advise(
   }
 
   claim if result is :wait_until(deadline) { now < deadline }
+  claim result.is_prompt(lifecycle, status, now)
   claim (result is :needs_review) == (status is :conflict(_) and is_answered)
   claim if status is :one_of(_) | :conflict(_) { result is :ask_now(_) | :needs_review }
 
@@ -73,6 +74,17 @@ internal spec fn Advice.suits(
 
 spec fn Advice.keeps_deadline(self, deadline: Moment, now: Moment) -> Bool {
   if now >= deadline { self is :ask_now(:overdue) } else { self == :wait_until(deadline) }
+}
+
+// Whether any wait is at most twice the patience, whatever the caller's clock has read before.
+internal spec fn Advice.is_prompt(self, lifecycle: Lifecycle, status: Status, now: Moment) -> Bool {
+  if self is :wait_until(deadline) { deadline - now <= patience_for(lifecycle, status) * 2 }
+}
+
+spec fn patience_for(lifecycle: Lifecycle, status: Status) -> Duration {
+  timing = lifecycle.timing
+  if status is :known(state) and timing.patience_in.has(state) { return timing.patience_in[state] }
+  timing.patience
 }
 
 internal spec fn may_rest_in(lifecycle: Lifecycle, state: Text) -> Bool {

@@ -160,7 +160,7 @@ spec fn Tracker.has_advice(
   now: Moment,
 ) -> Bool {
   is_answered = status is :conflict(culprits) and @has_answered(culprits)
-  any last_news: Moment {
+  advice.is_prompt(lifecycle, status, now) and any last_news: Moment {
     @is_last_news(lifecycle, last_news)
       and advice.suits(lifecycle, status, last_news, is_answered, now)
   }
