@@ -22,6 +22,7 @@ None.
 13. No visit is announced to me twice, even across dismissals and restarts.
 14. An event that's sent again never counts as a second event.
 15. An event that I dismissed stays dismissed, whatever time it comes back with.
+16. I'm never told to wait for longer than twice the patience that applies.
 
 ## Other rules
 - A milestone is the first visit to a state, so a job that pauses twice has one "paused" milestone.
@@ -61,5 +62,5 @@ None.
   the tracker was made. Repeats, resends and stragglers don't restart it, and a notice's own `time`
   isn't used.
 - A state whose only transition leads to itself is final.
-- The caller's `now` is trusted. If it was too far ahead when the newest notice arrived, the
-  deadline is too.
+- An arrival that's too far ahead of `now` is only left out of the deadline, and only until `now`
+  comes within the patience of it. So the advice at a deadline can be to wait again.

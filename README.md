@@ -93,6 +93,11 @@ The list only follows what was reported, so an unreported visit may really have 
 | `ask_now(reason)` | News is `overdue`, or the status is `ambiguous` or a `conflict`. |
 | `needs_review` | The source has answered since the conflict arose. Choose a notice to dismiss. |
 
+The wait for news starts at the last arrival of a notice that could be the latest, or with no
+notices, when the tracker was made. Your clock may have been wrong then, so a moment that's more
+than the state's patience ahead of the `now` that you give is left out. If that leaves none, news is
+overdue. So you're never told to wait for more than twice the patience.
+
 To ask, call `question = job.question()` **before** you call the source, and then receive
 `Notice { state, answers: question }` on the same tracker. The answer counts as later than all the
 notices that you had, but not than one that arrived while you waited.
@@ -222,7 +227,9 @@ it isn't announced again.
 - It's `no_need` just when the status is a known state that's final or resting.
 - In any other known state, it's to wait until the deadline, and from then on to ask. The deadline
   is that state's patience after the last arrival of a notice that could be the latest. With no
-  notices, it's `patience` after the tracker was made.
+  notices, it's `patience` after the tracker was made. A moment that's more than that patience ahead
+  of `now` is left out, and if none is left, it's to ask.
+- No wait is longer than twice that patience, whatever your clock has read before.
 - If the status is ambiguous or a conflict, it's to ask now. The one exception is `needs_review`.
   You get that just when you asked after the conflict's notices had arrived, and haven't dismissed
   the answer that came. If the answer is itself in the conflict, only the others need have arrived.

@@ -14,16 +14,16 @@ pub type Advice =
 
 pub type Reason = overdue | ambiguous | conflict
 
-// `last_news` is when the status was last confirmed. `is_answered` says, of a conflict, that the
+// `news` has each moment when the status was confirmed. `is_answered` says, of a conflict, that the
 // source has answered a question that was made after its notices arrived.
 pub fn advise(
   lifecycle: Lifecycle,
   status: Status,
-  last_news: Moment,
+  news: [Moment],
   is_answered: Bool,
   now: Moment,
 ) -> Advice {
-  claim result.suits(lifecycle, status, last_news, is_answered, now)
+  claim result.suits(lifecycle, status, news, is_answered, now)
 
   // An object that could still move is never left alone, unless its state was declared as resting.
   claim if result is :no_need {
@@ -47,6 +47,8 @@ pub fn advise(
     :conflict(_) => return if is_answered { :needs_review } else { :ask_now(:conflict) }
   }
 
+  // A moment further ahead than this came from a wrong clock, and could put off asking for years.
+  last_news = news.filter(moment => moment - now <= patience).max() else return :ask_now(:overdue)
   deadline = last_news + patience
   if now < deadline { :wait_until(deadline) } else { :ask_now(:overdue) }
 }
@@ -55,25 +57,31 @@ internal spec fn Advice.suits(
   self,
   lifecycle: Lifecycle,
   status: Status,
-  last_news: Moment,
+  news: [Moment],
   is_answered: Bool,
   now: Moment,
 ) -> Bool {
-  timing = lifecycle.timing
   match status {
-    :unheard => @keeps_deadline(last_news + timing.patience, now)
     :known(state) if may_rest_in(lifecycle, state) => self is :no_need
-    :known(state) if timing.patience_in.has(state) =>
-      @keeps_deadline(last_news + timing.patience_in[state], now)
-    :known(_) => @keeps_deadline(last_news + timing.patience, now)
+    :unheard | :known(_) => @keeps_deadline(news, patience_for(lifecycle, status), now)
     :one_of(_) => self is :ask_now(:ambiguous)
     :conflict(_) if is_answered => self is :needs_review
     :conflict(_) => self is :ask_now(:conflict)
   }
 }
 
-spec fn Advice.keeps_deadline(self, deadline: Moment, now: Moment) -> Bool {
-  if now >= deadline { self is :ask_now(:overdue) } else { self == :wait_until(deadline) }
+// Whether it's to wait for the last deadline still to come, of the news that isn't too far ahead.
+spec fn Advice.keeps_deadline(self, news: [Moment], patience: Duration, now: Moment) -> Bool {
+  until = match self {
+    :wait_until(deadline) => deadline
+    :ask_now(:overdue) => now
+    else => return false
+  }
+
+  (every moment in news { moment - now > patience or moment + patience <= until })
+    and if self is :wait_until(_) {
+      now < until and any moment in news { moment - now <= patience and moment + patience == until }
+    }
 }
 
 // Whether any wait is at most twice the patience, whatever the caller's clock has read before.

@@ -160,28 +160,31 @@ spec fn Tracker.has_advice(
   now: Moment,
 ) -> Bool {
   is_answered = status is :conflict(culprits) and @has_answered(culprits)
-  advice.is_prompt(lifecycle, status, now) and any last_news: Moment {
-    @is_last_news(lifecycle, last_news)
-      and advice.suits(lifecycle, status, last_news, is_answered, now)
+  advice.is_prompt(lifecycle, status, now) and any news: News {
+    @has_news(lifecycle, news) and advice.suits(lifecycle, status, news.moments, is_answered, now)
   }
 }
 
-// Whether this is the latest arrival among the notices that can be the newest. If there are none,
-// it has to be when the tracker was made.
-spec fn Tracker.is_last_news(self, lifecycle: Lifecycle, moment: Moment) -> Bool {
+// Lets a claim speak of any number of moments.
+spec data News { moments: List<Moment> }
+
+spec fn Tracker.has_news(self, lifecycle: Lifecycle, news: News) -> Bool {
+  every moment: Moment { news.moments.has(moment) == @had_news_at(lifecycle, moment) }
+}
+
+// Whether a notice that can be the newest arrived then. If there are none, it has to be when the
+// tracker was made.
+spec fn Tracker.had_news_at(self, lifecycle: Lifecycle, moment: Moment) -> Bool {
+  opaque
+
   evidence = @evidence()
   if every notice: Notice { not can_be_newest(lifecycle, evidence, notice) } {
     return moment == @created
   }
 
-  (any notice: Notice {
+  any notice: Notice {
     can_be_newest(lifecycle, evidence, notice) and @heard_at(notice) == moment
-  })
-    and every notice: Notice {
-      if can_be_newest(lifecycle, evidence, notice) {
-        @heard_at(notice) is some(since) and since <= moment
-      }
-    }
+  }
 }
 
 // Whether it believes an answer that was asked for once all the others of these had arrived.

@@ -343,9 +343,10 @@ fn Tracker.advise(
   })
 
   is_answered = assessment.status is :conflict(culprits) and @has_answer_after(arrivals, culprits)
-  last_news = moments.max() else @created
   prove every at, notice in assessment.newest { @heard_at(notice) == moments[at] }
-  advise(lifecycle, assessment.status, last_news, is_answered, now)
+  news: List<Moment> = if moments.is_empty() { [@created] } else { moments }
+  prove @has_news(lifecycle, News { moments: news })
+  advise(lifecycle, assessment.status, news, is_answered, now)
 }
 
 // Whether there's an answer whose question came after all of these notices, apart from itself.

@@ -181,6 +181,10 @@ proof fn same_advice(lifecycle: Lifecycle, a: Tracker, b: Tracker, clues: [Clue]
   prove every status: Status {
     if status is :conflict(culprits) { a.has_answered(culprits) == b.has_answered(culprits) }
   }
+
+  prove every moment: Moment {
+    a.had_news_at(lifecycle, moment) == b.had_news_at(lifecycle, moment)
+  }
 }
 
 spec fn is_in_order_of<T: Exact + Equal>(few: [T], all: [T]) -> Bool {

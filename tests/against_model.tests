@@ -296,13 +296,14 @@ fn modeled_advice(
   now: Moment,
 ) -> Advice {
   believed = diary.first_heard.keys().filter(notice => not diary.dismissed.has(notice))
-  deadlines: List<Moment> = match status {
-    :unheard => [diary.created + timing.patience]
+  var patience = timing.patience
+  arrivals: List<Moment> = match status {
+    :unheard => [diary.created]
     :known(state) => {
       can_move = world.transitions.any(((from, to)) => from == state and to != state)
       if timing.resting.has(state) or not can_move { return :no_need }
       patience = timing.patience_in.get(state) else timing.patience
-      could_be_latest(world, believed).map(notice => diary.first_heard[notice] + patience)
+      could_be_latest(world, believed).map(notice => diary.first_heard[notice])
     }
     :one_of(_) => return :ask_now(:ambiguous)
     :conflict(culprits) => {
@@ -317,6 +318,8 @@ fn modeled_advice(
     }
   }
 
+  deadlines =
+    arrivals.filter(arrival => arrival <= now + patience).map(arrival => arrival + patience)
   if deadlines.sorted().last() is some(last) and now < last { return :wait_until(last) }
   :ask_now(:overdue)
 }
@@ -344,7 +347,8 @@ test "after each call, the advice agrees with the model" (seed: u64) {
 
     notices = random_notices(edit rng, world)
     for _ in notices {
-      now += 1m * (rng.below(10) - 2)  // The caller's clock can be set back.
+      // The caller's clock can be set back, and is sometimes far out.
+      now += 1m * if rng.below(4) == 0 { rng.below(120) - 60 } else { rng.below(10) - 2 }
       var notice = pick(edit rng, notices)
       asked.push((tracker.question(), diary.first_heard.keys()))
       if rng.below(3) == 0 {
@@ -365,8 +369,16 @@ test "after each call, the advice agrees with the model" (seed: u64) {
 
       expect tracker.advice(rules, now) == update.advice
       if update.advice is :wait_until(deadline) {
-        expect tracker.advice(rules, deadline - 1us) == update.advice
-        expect tracker.advice(rules, deadline) == :ask_now(:overdue)
+        for later in [deadline - 1us, deadline] {
+          expect tracker.advice(rules, later)
+            == modeled_advice(world, timing, diary, update.status, later)
+        }
+
+        // Only an arrival that was too far ahead to count can move the deadline.
+        if diary.first_heard.all((_, arrival) => arrival <= now) {
+          expect tracker.advice(rules, deadline - 1us) == update.advice
+          expect tracker.advice(rules, deadline) == :ask_now(:overdue)
+        }
       }
     }
   }
