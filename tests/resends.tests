@@ -211,3 +211,41 @@ test "dismissing a notice with an empty id leaves those of other times alone" {
   expect tell(edit job, sent("finished", "", 0)).status == :unheard
   expect tell(edit job, sent("finished", "", 5)).status == :known("finished")
 }
+
+test "a log without its resend doesn't put an answer after a notice that overtook it" {
+  log = [sent("started", "a", 0), sent("started", "a", 5), sent("paused", "b", 6)]
+  var live = job_after(log)
+  answer = Notice { state: "paused", answers: live.question() }
+  _ = tell(edit live, sent("started", "c", 7))
+  expect tell(edit live, answer).status == :one_of(["paused", "started"])
+
+  var job = Tracker.new(minute(0))
+  update =
+    job.receive_all(retried_jobs(), [log[0], log[2], sent("started", "c", 7), answer], minute(8))
+  expect update.status == :one_of(["paused", "started"])
+  expect listed(update.visits) == "queued 1, started 1, paused 1, started 2"
+}
+
+test "a log without its resend isn't refused" {
+  log = [sent("started", "a", 0), sent("started", "a", 5), sent("paused", "b", 6)]
+  question = json.decode<Question>(json.encode(job_after(log).question()))
+  answer = Notice { state: "paused", answers: question }
+  var job = Tracker.new(minute(0))
+  expect job.receive_all(retried_jobs(), [log[0], log[2], answer], minute(8)).status
+    == :known("paused")
+}
+
+test "an older question that counted a resend isn't after the notice that came next" {
+  log = [
+    sent("started", "a", 0),
+    sent("started", "a", 5),
+    sent("paused", "b", 6),
+    sent("started", "c", 7),
+    Notice { state: "paused", answers: json.decode<Question>(`{"heard":3}`) },
+  ]
+
+  var job = Tracker.new(minute(0))
+  expect job.receive_all(retried_jobs(), log, minute(8)).status == :one_of(["paused", "started"])
+  expect json.decode<Tracker>(json.encode(job)).status(retried_jobs())
+    == :one_of(["paused", "started"])
+}
