@@ -1,12 +1,15 @@
 // A batch is accepted just when its notices would be one at a time, and has the same effect.
+// So is a log that leaves out resends.
 
 import json
 import lifecycle { Notice, Question, Tracker, UnknownQuestion }
 import random { Rng }
 import ../samples { retried_jobs }
+import ./model { first_sent }
 
 const start = Moment.epoch()
 const states: List<Text> = ["queued", "started", "paused", "failed", "finished"]
+const ids: List<Text> = ["a", "b", "c", ""]
 
 // Some are repeats. An answer's question may count all the tracker's notices, or fewer, or more.
 fn random_entry(edit rng: Rng, tracker: Tracker, earlier: [Notice]) -> Notice {
@@ -56,5 +59,46 @@ test "a batch does what its notices would one at a time, or else nothing" (seed:
     expect batched.advice(rules, now) == singly.advice(rules, now)
     expect batched.question() == singly.question()
     if update.status is :conflict(_) { expect update.milestones == [] and update.visits == [] }
+  }
+}
+
+// It may be a delivery of an earlier event, with any time, or an answer to any question so far.
+fn random_delivery(edit rng: Rng, log: [Notice], asked: [Question]) -> Notice {
+  if rng.below(2) == 0 and rng.choice(log) is some(earlier) {
+    return Notice { ..earlier, time: start + 1m * rng.below(20) }
+  }
+
+  // The last state is left out, since most logs that had it would be in conflict.
+  var notice = Notice { state: states[rng.below(states.size - 1)] }
+  if rng.below(4) > 0 { notice.id = ids[rng.below(ids.size)] }
+  if rng.below(4) > 0 { notice.time = start + 1m * log.size }
+  if rng.below(3) == 0 { notice.answers = rng.choice(asked) }
+  notice
+}
+
+test "a log replays the same, whichever of its resends it leaves out" (seed: u64) {
+  var rng = random.new(seed)
+  rules = retried_jobs()
+  for _ in 0..10 {
+    var live = Tracker.new(start), replayed = Tracker.new(start), now = start
+    var log = List<Notice>(), shorter = List<Notice>(), asked = List<Question>()
+    for _ in 0..12 {
+      now += 1m
+      asked.push(json.decode<Question>(json.encode(live.question())))
+      notice = random_delivery(edit rng, log, asked)
+      update = live.receive(rules, notice, now)
+      if first_sent(log, notice) == notice or rng.below(4) == 0 {
+        expect replayed.receive(rules, notice, now) == update
+        shorter.push(notice)
+      }
+
+      log.push(notice)
+      expect replayed.question() == live.question()
+    }
+
+    var whole = Tracker.new(start), batched = Tracker.new(start)
+    expect batched.receive_all(rules, shorter, now) == whole.receive_all(rules, log, now)
+    expect batched.status(rules) == live.status(rules)
+    expect batched.visits(rules) == live.visits(rules)
   }
 }
