@@ -23,6 +23,8 @@ None.
 14. An event that's sent again never counts as a second event.
 15. An event that I dismissed stays dismissed, whatever time it comes back with.
 16. I'm never told to wait for longer than twice the patience that applies.
+17. A log replays the same with or without its resends, unless it has a question that was saved when
+    questions counted them.
 
 ## Other rules
 - A milestone is the first visit to a state, so a job that pauses twice has one "paused" milestone.
@@ -40,13 +42,13 @@ None.
 - A resend's time is believed until an earlier delivery comes, and rules 2, 5, 6 and 11 take that
   time as true. The earlier delivery can then change the status, and start or end a conflict.
 - If an older tracker has one delivery of an event dismissed, the whole event is now dismissed.
-- A resend doesn't change the question that a tracker makes. But it keeps a place among the notices
-  that later questions count, so that older questions and logs mean what they did.
+- A question counts events, so a resend doesn't change it. An older question counts deliveries, and
+  is never equal to a new one, so an answer to each makes two notices.
 - Sequence numbers only give an order, so a gap in them isn't a missed step.
 - Two ids don't mean two visits, so two "paused" notices don't establish a "resumed" between them.
 - An answer is later than the notices that had arrived when its question was made. So it matters
   which side of a question a notice arrives on.
-- Trackers have no names, so a question is only checked by how many notices it counts.
+- Trackers have no names, so a question is only checked by how much it counts.
 - A conflict lasts until the caller dismisses a notice. Even one notice of an undeclared state holds
   up the status, the milestones and the visits until then.
 - After `needs_review`, asking doesn't start again with time.

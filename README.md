@@ -56,6 +56,13 @@ or leave the id out.
   wait for news, and casts no doubt on an answer that was asked for after the event had arrived.
 - Dismissing any delivery dismisses the whole event, including deliveries still to come.
 - A conflict names an event at most once, by its delivery with the earliest time.
+- A log may leave out any delivery that came after one of the same event with an earlier time. It's
+  accepted just the same, and gives the same status, milestones, visits and advice.
+
+**An older log may still need its resends.** A question now counts events, and is saved as
+`{"heard":2,"counts":"events"}`. One that was saved as `{"heard":3}` counts deliveries, and goes on
+doing so. If you leave out a resend that it counted, the log can be refused, or can give a wrong
+status or a visit that never happened.
 
 **The limit.** If the only delivery that you have of an event is a resend, nothing shows that, so
 its time is believed. That can give a wrong status, a conflict, or a visit that never happened. If
@@ -103,7 +110,7 @@ To ask, call `question = job.question()` **before** you call the source, and the
 notices that you had, but not than one that arrived while you waited.
 
 **Keep each question with its own object.** An answer to another object's question usually isn't
-detected, and can overrule a newer notice. It's only refused if its question counts more notices
+detected, and can overrule a newer notice. It's only refused if its question counts more events
 than this tracker has.
 
 ## Visits
@@ -244,8 +251,8 @@ it isn't announced again.
 - A lifecycle has just the starts, the transitions and the timing that you declared.
 - An answer counts as later than the events that had arrived when its question was made. The
   question says nothing about any others.
-- `receive` refuses just the answers whose question counts more notices than the tracker has,
-  resends and dismissed ones included.
+- `receive` refuses just the answers whose question counts more events than the tracker has,
+  dismissed ones included. For an older question, it's more deliveries.
 - A batch is accepted just when `receive` would accept each of its notices in that order. It leaves
   the `status`, `milestones`, `visits` and `advice` that they would, given the same `now`.
 - A refused call changes nothing.

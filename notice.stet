@@ -27,9 +27,12 @@ pub data Notice is Json {
 // Some sources send an empty id with every notice, so that names no event.
 internal fn Notice.has_id(self) -> Bool { @id is some(id) and not id.is_empty() }
 
-// Stands for the moment just before the source was asked. It counts the notices that the tracker
-// had then, up to the last new event, and so doesn't depend on any clock.
-pub type Question { internal heard: Size }
+// Stands for the moment just before the source was asked. It counts the events that the tracker had
+// then, and so doesn't depend on any clock, or on how often they were resent.
+pub type Question { internal heard: Size, internal counts: Unit = :deliveries }
+
+// Only older questions count each delivery of an event. They were saved without a unit.
+internal type Unit = events | deliveries
 
 Question is Equal
 pub Question is Json
@@ -38,9 +41,14 @@ Question is Shown {
   fn text(self) -> Text { "question after {@heard.with_noun("notice", "notices")}" }
 }
 
-// A notice, with the number of others that arrived before it. That's only given if it puts the
-// notice before some answer, since the order of arrival is no evidence of anything else.
-internal data Clue { notice: Notice, arrival: Size? = none }
+internal data Clue {
+  notice: Notice,
+  // How many events arrived before its own. That's only given if it puts the notice before some
+  // answer, since the order of arrival is no evidence of anything else.
+  arrival: Size? = none,
+  // For an answer, how many events had arrived when its question was made.
+  heard: Size? = none,
+}
 
 // Sorts notices by what they say, so that nothing worked out from the list depends on the order
 // that they arrived in.
@@ -51,14 +59,14 @@ internal fn in_standard_order(notices: [Notice]) -> List<Notice> {
 // The first two parts usually decide, so they're pairs, which compare much faster than lists.
 fn sort_key(
   notice: Notice,
-) -> ((Bool, Int), (Bool, Moment), Text, List<Text>, List<Text>, List<Size>) {
+) -> ((Bool, Int), (Bool, Moment), Text, List<Text>, List<Text>, List<(Size, Bool)>) {
   (
     (notice.sequence is not none, notice.sequence else 0),
     (notice.time is not none, notice.time else Moment.epoch()),
     notice.state,
     listed(notice.previous),
     listed(notice.id),
-    listed(notice.answers?.heard),
+    listed(notice.answers.map(question => (question.heard, question.counts is :events))),
   )
 }
 

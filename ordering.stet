@@ -129,7 +129,7 @@ fn link(clues: [Clue], clock_skew: Duration) -> Links {
   add_scale(edit links, times, times, (a, b) => a + clock_skew < b)
 
   arrivals = clues.map(clue => clue.arrival)
-  questions = clues.map(clue => clue.notice.answers?.heard)
+  questions = clues.map(clue => clue.heard)
   add_scale(edit links, arrivals, questions, (arrival, heard) => arrival < heard)
 
   links

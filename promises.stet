@@ -56,21 +56,64 @@ pub spec fn Tracker.has_originals_of(self, other: Tracker) -> Bool {
   }
 }
 
-// How many notices arrived before the first delivery of this one's event.
+spec fn has_event(notices: [Notice], notice: Notice) -> Bool {
+  any other in notices { are_one_event(notice, other) }
+}
+
+// The first delivery of each event, in the order that they came.
+spec fn events_among(notices: [Notice]) -> List<Notice> {
+  opaque
+
+  claim result.size <= notices.size
+  claim every first in result { notices.has(first) }
+  claim every notice in notices { has_event(result, notice) }
+  claim every j, first in result {
+    every i in 0..j { not are_one_event(result[i], first) }
+  }
+
+  last = notices.last() else return []
+  earlier = events_among(notices[..notices.size - 1])
+  if has_event(earlier, last) { earlier } else { earlier + [last] }
+}
+
+spec fn Tracker.events(self) -> List<Notice> { events_among(@notices.keys()) }
+
+// How many events arrived before this notice's.
 spec fn arrival_in(notices: Map<Notice, Standing>, notice: Notice) -> Size? {
   opaque
 
-  claim if result is some(at) {
-    at < notices.size and are_one_event(notice, notices.key_at(at))
+  spec events = events_among(notices.keys())
+
+  claim if result is some(at) { at < events.size and are_one_event(notice, events[at]) }
+  claim every at, first in events {
+    if are_one_event(notice, first) { result == at }
   }
 
-  claim every other: Notice {
-    if notices.position(other) is some(at) and are_one_event(notice, other) {
-      result is some(first) and first <= at
-    }
-  }
+  events_among(notices.keys()).find_where(first => are_one_event(notice, first))
+}
 
-  notices.keys().find_where(other => are_one_event(notice, other))
+// How many of these notices' events had arrived when the question was made.
+spec fn events_before(notices: [Notice], question: Question) -> Size {
+  opaque
+
+  match question.counts {
+    :events => question.heard
+    :deliveries => events_among(notices[..min(question.heard, notices.size)]).size
+  }
+}
+
+// Whether there are as many of these notices, or of their events, as the question counts.
+spec fn could_ask(notices: [Notice], question: Question) -> Bool {
+  opaque
+
+  match question.counts {
+    :events => question.heard <= events_among(notices).size
+    :deliveries => question.heard <= notices.size
+  }
+}
+
+spec fn heard_in(notices: [Notice], notice: Notice) -> Size? {
+  if notice.answers is some(question) { events_before(notices, question) } else { none }
 }
 
 pub spec fn Tracker.has_announced(self, visit: Visit) -> Bool {
@@ -82,23 +125,27 @@ spec fn is_recorded(announced: Set<Text>, revisits: Map<Text, Int>, visit: Visit
   revisits.get(visit.state) is some(last) and 1 < visit.number <= last
 }
 
-// The notices that it goes by, each with the number of others that arrived before its event.
+// The notices that it goes by, each with how many events came before it and before its question.
 spec fn Tracker.evidence(self) -> List<Clue> { evidence_in(@notices) }
 
 spec fn evidence_in(notices: Map<Notice, Standing>) -> List<Clue> {
   opaque
 
   claim every clue in result {
-    is_evidence_in(notices, clue.notice) and clue.arrival == arrival_in(notices, clue.notice)
+    is_evidence_in(notices, clue.notice)
+      and clue.arrival == arrival_in(notices, clue.notice)
+      and clue.heard == heard_in(notices.keys(), clue.notice)
   }
 
   claim every notice: Notice {
     if is_evidence_in(notices, notice) { has_notice(result, notice) }
   }
 
-  notices.keys()
-    .filter(notice => is_evidence_in(notices, notice))
-    .map(notice => Clue { notice, arrival: arrival_in(notices, notice) })
+  notices.keys().filter(notice => is_evidence_in(notices, notice)).map(notice => Clue {
+    notice,
+    arrival: arrival_in(notices, notice),
+    heard: heard_in(notices.keys(), notice),
+  })
 }
 
 // Whether the update is true of the notices that it believes, and has left nothing unannounced.
@@ -197,12 +244,14 @@ spec fn Tracker.has_answered(self, notices: [Notice]) -> Bool {
 }
 
 spec fn Tracker.had_before(self, notice: Notice, question: Question) -> Bool {
-  arrival_in(@notices, notice) is some(at) and at < question.heard
+  arrival_in(@notices, notice) is some(at) and at < events_before(@notices.keys(), question)
 }
 
 // When the first delivery of a notice's event arrived, if it believes that.
 spec fn Tracker.heard_at(self, notice: Notice) -> Moment? {
-  if arrival_in(@notices, notice) is some(at) { @delivered_at(@notices.key_at(at)) } else { none }
+  opaque
+
+  if arrival_in(@notices, notice) is some(at) { @delivered_at(@events()[at]) } else { none }
 }
 
 // When this very delivery first arrived, unless it has itself been dismissed.
@@ -226,7 +275,7 @@ spec fn Tracker.new_among(self, notices: [Notice]) -> List<Notice> {
 // Whether the notice is no answer, or answers a question that this tracker could have made once it
 // had the earlier notices too.
 spec fn Tracker.can_take(self, notice: Notice, earlier: [Notice]) -> Bool {
-  if notice.answers is some(question) { question.heard <= @notices.size + @new_among(earlier).size }
+  if notice.answers is some(question) { could_ask(@notices.keys() + @new_among(earlier), question) }
 }
 
 // Whether earlier notices have kept their places and times, and any new ones come after them, now.

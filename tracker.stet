@@ -21,8 +21,8 @@ import ./tracing { Visit }
 // Follows one object. It doesn't hold its lifecycle, so that many trackers can share one.
 pub type Tracker {
   created: Moment,
-  // In the order that they first arrived. None is ever removed, since a Question counts them. That
-  // includes resends, which older trackers' questions have counted too.
+  // In the order that they first arrived. None is ever removed, since a Question counts their
+  // events, and an older one counts their resends too.
   notices: Map<Notice, Standing>,
   // The states whose milestone, and so whose first visit, has been announced.
   announced: Set<Text>,
@@ -115,9 +115,10 @@ pub fn Tracker.receive_all(
   claim succeeds == every at, notice in notices { (old self).can_take(notice, notices[..at]) }
 
   // This works on a copy, so that a refusal changes nothing.
-  var heard = copy @notices
+  var heard = copy @notices, arrivals = @arrivals()
   for done, notice in notices {
     invariant heard.keys() == @notices.keys() + @new_among(notices[..done])
+    invariant arrivals.is_valid(), arrivals.notices == heard.keys()
     invariant every other, standing in heard {
       standing == (@notices.get(other) else :believed(since: now))
     }
@@ -125,12 +126,15 @@ pub fn Tracker.receive_all(
     invariant every at in 0..done { @can_take(notices[at], notices[..at]) }
 
     // Such an answer would be put after notices that haven't arrived yet.
-    if notice.answers is some(question) and question.heard > heard.size { fail UnknownQuestion {} }
-    if not heard.has(notice) { heard[notice] = :believed(since: now) }
+    if notice.answers is some(question) and not arrivals.allow(question) { fail UnknownQuestion {} }
+    if not heard.has(notice) {
+      heard[notice] = :believed(since: now)
+      arrivals.add(notice)
+    }
   }
 
   @notices = heard
-  @update(lifecycle, now)
+  @update(lifecycle, arrivals, now)
 }
 
 // Stops believing a notice, now and whenever it's delivered again, even as a resend with another
@@ -151,7 +155,7 @@ pub fn Tracker.dismiss(edit self, lifecycle: Lifecycle, notice: Notice, now: Mom
   }
 
   @notices[notice] = :dismissed
-  @update(lifecycle, now)
+  @update(lifecycle, @arrivals(), now)
 }
 
 // Call this just before you ask the source, and put the result in its reply's `answers`.
@@ -161,11 +165,9 @@ pub fn Tracker.question(self) -> Question {
       == any other: Notice { @notices.has(other) and are_one_event(notice, other) }
   }
 
-  claim result.heard <= @notices.size
-  claim result.heard == 0 or any notice: Notice { arrival_in(@notices, notice) == result.heard - 1 }
+  claim result.counts is :events and result.heard == @events().size
 
-  // It stops at the last new event, so that a resend leaves it the same, as any repeat does.
-  Question { heard: if @arrivals().max() is some(last) { last + 1 } else { 0 } }
+  Question { heard: @arrivals().firsts.size, counts: :events }
 }
 
 pub fn Tracker.status(self, lifecycle: Lifecycle) -> Status {
@@ -213,12 +215,12 @@ pub fn Tracker.advice(self, lifecycle: Lifecycle, now: Moment) -> Advice {
   @advise(lifecycle, arrivals, @assess(lifecycle, arrivals), now)
 }
 
-fn Tracker.update(edit self, lifecycle: Lifecycle, now: Moment) -> Update {
+fn Tracker.update(edit self, lifecycle: Lifecycle, arrivals: Arrivals, now: Moment) -> Update {
+  proved require @has_arrivals(arrivals)
   claim @is_reported_by(result, lifecycle, now)
   claim announces_once(result.milestones, old @announced, @announced)
   claim @announces_visits_once(result, old self)
 
-  arrivals = @arrivals()
   assessment = @assess(lifecycle, arrivals, with_visits: true)
   advice = @advise(lifecycle, arrivals, assessment, now)
   Assessment { status, milestones: certain, visits: established, .. } = take assessment
@@ -289,7 +291,7 @@ fn announce(edit announced: Set<Text>, milestones: [Milestone]) -> List<Mileston
 fn Tracker.assess(
   self,
   lifecycle: Lifecycle,
-  arrivals: [Size],
+  arrivals: Arrivals,
   with_visits: Bool = false,
 ) -> Assessment {
   proved require @has_arrivals(arrivals)
@@ -305,30 +307,45 @@ fn Tracker.assess(
   assessment
 }
 
-fn Tracker.clues(self, arrivals: [Size]) -> List<Clue> {
+fn Tracker.clues(self, arrivals: Arrivals) -> List<Clue> {
   proved require @has_arrivals(arrivals)
-  claim are_distinct(result) and @has_clues(result)
   claim @are_clues_of(result, in_standard_order(@believed(arrivals)))
+  claim are_distinct(result) and @has_clues(result) by {
+    clues_are_complete(self, result, in_standard_order(@believed(arrivals)))
+  }
+
   claim if every notice in @believed(arrivals) { notice.answers is none } {
     result == without_arrivals(in_standard_order(@believed(arrivals)))
   }
 
   believed = in_standard_order(@believed(arrivals))
   prove has_no_repeats(believed)
-  most_heard = believed.filter_map(notice => notice.answers?.heard).max()
-    else return without_arrivals(believed)
-  believed.map(notice => {
-    arrival = @arrival(arrivals, notice)
-    Clue { notice, arrival: if arrival < most_heard { arrival } else { none } }
-  })
-}
+  var clues = believed.map(notice => Clue { notice, heard: arrivals.heard_by(notice) })
+  prove every at, notice in believed { clues[at].heard == heard_in(@notices.keys(), notice) }
+  most_heard = clues.filter_map(clue => clue.heard).max() else return clues
+  prove every answer in believed {
+    if heard_in(@notices.keys(), answer) is some(heard) { heard <= most_heard }
+  }
 
-fn without_arrivals(notices: [Notice]) -> List<Clue> { notices.map(notice => Clue { notice }) }
+  prove any answer in believed { heard_in(@notices.keys(), answer) == most_heard }
+  prove every notice in believed {
+    @had_before_any(notice, believed)
+      == (arrival_in(@notices, notice) is some(at) and at < most_heard)
+  }
+
+  for edit clue in clues {
+    arrival = @arrival(arrivals, clue.notice)
+    if arrival < most_heard { clue.arrival = arrival }
+  }
+
+  prove @are_clues_of(clues, believed)
+  clues
+}
 
 fn Tracker.advise(
   self,
   lifecycle: Lifecycle,
-  arrivals: [Size],
+  arrivals: Arrivals,
   assessment: Assessment,
   now: Moment,
 ) -> Advice {
@@ -336,12 +353,7 @@ fn Tracker.advise(
   claim @has_advice(result, lifecycle, assessment.status, now)
 
   // A repeat or a straggler says nothing about the present, so it doesn't put off asking.
-  moments = assessment.newest.map(notice => {
-    :believed(since) = @notices.value_at(@arrival(arrivals, notice))
-      else panic("a status comes from believed notices")
-    since
-  })
-
+  moments = assessment.newest.map(notice => @first_heard(arrivals, notice))
   is_answered = assessment.status is :conflict(culprits) and @has_answer_after(arrivals, culprits)
   prove every at, notice in assessment.newest { @heard_at(notice) == moments[at] }
   news: List<Moment> = if moments.is_empty() { [@created] } else { moments }
@@ -350,12 +362,22 @@ fn Tracker.advise(
 }
 
 // Whether there's an answer whose question came after all of these notices, apart from itself.
-fn Tracker.has_answer_after(self, arrivals: [Size], notices: [Notice]) -> Bool {
+fn Tracker.has_answer_after(self, arrivals: Arrivals, notices: [Notice]) -> Bool {
   proved require @has_arrivals(arrivals)
   claim result == @has_answered(notices)
 
-  @believed(arrivals).any(answer => {
-    answer.answers is some(question)
-      and notices.all(notice => notice == answer or @arrival(arrivals, notice) < question.heard)
+  believed = @believed(arrivals)
+  is_answered = believed.any(answer => {
+    arrivals.heard_by(answer) is some(heard)
+      and notices.all(notice => notice == answer or @arrival(arrivals, notice) < heard)
   })
+
+  prove every answer in believed {
+    if answer.answers is some(question)
+        and every notice in notices { notice == answer or @had_before(notice, question) } {
+      is_answered
+    }
+  }
+
+  is_answered
 }

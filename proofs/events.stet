@@ -2,68 +2,148 @@
 
 part of tracker
 
-spec fn Tracker.has_arrivals(self, arrivals: [Size]) -> Bool {
-  arrivals.size == @notices.size
-    and every at, first in arrivals { arrival_in(@notices, @notices.key_at(at)) == first }
+spec fn Tracker.has_arrivals(self, arrivals: Arrivals) -> Bool {
+  arrivals.is_valid() and arrivals.notices == @notices.keys()
 }
 
-// Whether it has the arrival of just those events among the first `done` notices that can be
-// resent.
-spec fn Tracker.has_firsts(self, firsts: Map<Notice, Size>, done: Int) -> Bool {
-  (every at in 0..done {
-    notice = @notices.key_at(at)
-    if is_named(notice) and notice.time is not none { firsts.has(Notice { ..notice, time: none }) }
+spec fn Arrivals.is_valid(self) -> Bool {
+  opaque
+
+  @has_numbers() and @has_firsts() and @has_names()
+}
+
+spec fn Arrivals.has_numbers(self) -> Bool {
+  events = events_among(@notices)
+  @numbers.size == @notices.size and every at, number in @numbers {
+    number < events.size and are_one_event(@notices[at], events[number])
+  }
+}
+
+spec fn Arrivals.has_firsts(self) -> Bool {
+  events = events_among(@notices)
+  @firsts.size == events.size and every number, first in @firsts {
+    first < @notices.size
+      and @notices[first] == events[number]
+      and every size in 0..=@notices.size {
+        (first < size) == (number < events_among(@notices[..size]).size)
+      }
+  }
+}
+
+// Whether it has the numbers of just the events that can be resent.
+spec fn Arrivals.has_names(self) -> Bool {
+  events = events_among(@notices)
+  (every number, first in events {
+    if is_named(first) and first.time is not none {
+      @named.get(Notice { ..first, time: none }) == number
+    }
   })
-    and every event, first in firsts {
-      first < done
-        and @notices.key_at(first).time is not none
-        and Notice { ..@notices.key_at(first), time: none } == event
-        and arrival_in(@notices, @notices.key_at(first)) == first
+    and every name, number in @named {
+      number < events.size
+        and events[number].time is not none
+        and Notice { ..events[number], time: none } == name
     }
 }
 
-// Whether, of the first `done` notices, this is the earliest delivery of the event that arrived at
-// `first`. It has to be none if there's no such event, or one of those deliveries is dismissed.
-spec fn Tracker.is_earliest(self, arrivals: [Size], done: Int, first: Int, found: Size?) -> Bool {
-  is_dismissed = any at in 0..done {
-    arrivals[at] == first and @notices.value_at(at) is :dismissed
-  }
+// Whether, of the first `done` notices, this is the event's earliest delivery. It has to be none if
+// the event hasn't arrived, or one of those deliveries is dismissed.
+spec fn Tracker.is_earliest(self, arrivals: Arrivals, done: Int, event: Int, found: Size?) -> Bool {
+  numbers = arrivals.numbers
+  is_dismissed = any at in 0..done { numbers[at] == event and @notices.value_at(at) is :dismissed }
 
-  best = found else return is_dismissed or first >= done or arrivals[first] != first
-  not is_dismissed and best < done and arrivals[best] == first and every at in 0..done {
-    if arrivals[at] == first { not is_resend_of(@notices.key_at(best), @notices.key_at(at)) }
+  best = found else return is_dismissed or arrivals.firsts[event] >= done
+  not is_dismissed and best < done and numbers[best] == event and every at in 0..done {
+    if numbers[at] == event { not is_resend_of(@notices.key_at(best), @notices.key_at(at)) }
   }
 }
 
-proof fn arrivals_tell_events_apart(tracker: Tracker, arrivals: [Size]) {
+proof fn one_more_delivery(notices: [Notice], notice: Notice) {
+  spec events = events_among(notices)
+
+  claim events_among(notices + [notice])
+    == if has_event(events, notice) { events } else { events + [notice] }
+  claim every size in 0..=notices.size {
+    events_among((notices + [notice])[..size]) == events_among(notices[..size])
+      and events_among(notices[..size]).size <= events.size
+  } by {
+    prove (notices + [notice])[..size] == notices[..size]
+    fewer_events(notices, size)
+  }
+
+  claim events_among((notices + [notice])[..notices.size + 1]) == events_among(notices + [notice])
+
+  prove (notices + [notice])[..notices.size] == notices
+  prove (notices + [notice])[..notices.size + 1] == notices + [notice]
+}
+
+// The events of some first notices are the first events of them all.
+proof fn fewer_events(notices: [Notice], size: Int) {
+  spec early = events_among(notices[..size])
+
+  require 0 <= size <= notices.size
+
+  claim early.size <= events_among(notices).size and early == events_among(notices)[..early.size]
+
+  if size < notices.size {
+    fewer_events(notices[..notices.size - 1], size)
+    prove notices[..notices.size - 1][..size] == notices[..size]
+  } else {
+    prove notices[..size] == notices
+  }
+}
+
+proof fn firsts_count_events(arrivals: Arrivals, size: Size) {
+  spec count = events_among(arrivals.notices[..min(size, arrivals.notices.size)]).size
+
+  require arrivals.is_valid()
+
+  claim count <= arrivals.firsts.size
+  claim every number, first in arrivals.firsts { (first < size) == (number < count) }
+
+  fewer_events(arrivals.notices, min(size, arrivals.notices.size))
+}
+
+proof fn arrivals_tell_events_apart(tracker: Tracker, arrivals: Arrivals) {
   spec notices = tracker.notices
+  spec numbers = arrivals.numbers
+  spec firsts = arrivals.firsts
 
   require tracker.has_arrivals(arrivals)
 
-  claim every at, first in arrivals { first <= at and arrivals[first] == first }
-  claim every i in 0..arrivals.size {
-    every j in 0..arrivals.size {
-      (arrivals[i] == arrivals[j]) == are_one_event(notices.key_at(i), notices.key_at(j))
+  claim numbers.size == notices.size
+  claim every at, event in numbers { event < firsts.size and firsts[event] <= at }
+  claim every event, first in firsts { first < numbers.size and numbers[first] == event }
+  claim every i in 0..numbers.size {
+    every j in 0..numbers.size {
+      (numbers[i] == numbers[j]) == are_one_event(notices.key_at(i), notices.key_at(j))
     }
+  }
+
+  prove every at, event in numbers { event < firsts.size and firsts[event] <= at } by {
+    early = notices.keys()[..at + 1]
+    fewer_events(notices.keys(), at + 1)
+    prove has_event(events_among(early), early[at])
+    prove event < events_among(early).size
   }
 }
 
-proof fn earliest_are_evidence(tracker: Tracker, arrivals: [Size], earliest: [Size?]) {
+proof fn earliest_are_evidence(tracker: Tracker, arrivals: Arrivals, earliest: [Size?]) {
   spec notices = tracker.notices
+  spec numbers = arrivals.numbers
 
-  require tracker.has_arrivals(arrivals), earliest.size == arrivals.size
-  require every place, found in earliest {
-    tracker.is_earliest(arrivals, arrivals.size, place, found)
+  require tracker.has_arrivals(arrivals), earliest.size == arrivals.firsts.size
+  require every event, found in earliest {
+    tracker.is_earliest(arrivals, numbers.size, event, found)
   }
 
-  claim every at, first in arrivals {
-    (earliest[first] == at) == tracker.goes_by(notices.key_at(at))
+  claim every at, event in numbers {
+    (earliest[event] == at) == tracker.goes_by(notices.key_at(at))
   }
 
   arrivals_tell_events_apart(tracker, arrivals)
-  prove every at, first in arrivals {
-    tracker.has_dismissed(notices.key_at(at)) == any other in 0..arrivals.size {
-      arrivals[other] == first and notices.value_at(other) is :dismissed
+  prove every at, event in numbers {
+    tracker.has_dismissed(notices.key_at(at)) == any other in 0..numbers.size {
+      numbers[other] == event and notices.value_at(other) is :dismissed
     }
   }
 }
@@ -81,6 +161,11 @@ proof fn resend_adds_no_event(
   claim every notice: Notice { after.goes_by(notice) == before.goes_by(notice) }
   claim every notice: Notice {
     arrival_in(after.notices, notice) == arrival_in(before.notices, notice)
+  }
+
+  claim after.events() == before.events()
+  claim every notice: Notice {
+    heard_in(after.notices.keys(), notice) == heard_in(before.notices.keys(), notice)
   }
 
   claim every notice: Notice { after.heard_at(notice) == before.heard_at(notice) }

@@ -46,7 +46,6 @@ pub fn batching_is_ignored(
 ) -> Bool {
   claim result
 
-  proof maps_go_by_entries()
   var batched = copy before, singly = copy before, is_refused = false
   _ = batched.receive_all(lifecycle, log, now) catch UnknownQuestion(_) { is_refused = true }
   for done, notice in log {
@@ -61,13 +60,15 @@ pub fn batching_is_ignored(
   prove not is_refused
   prove batched.notices.keys() == singly.notices.keys()
   prove every notice: Notice { batched.notices.get(notice) == singly.notices.get(notice) }
-  prove identical(batched.notices, singly.notices)
+  proof same_entries(batched, singly)
 
-  not is_refused
-    and batched.status(lifecycle) == singly.status(lifecycle)
-    and batched.milestones(lifecycle) == singly.milestones(lifecycle)
-    and batched.visits(lifecycle) == singly.visits(lifecycle)
-    and batched.advice(lifecycle, now) == singly.advice(lifecycle, now)
+  not is_refused and report_the_same(lifecycle, batched, singly, now)
+}
+
+proof fn same_entries(a: Tracker, b: Tracker) {
+  require a.created == b.created, a.notices.keys() == b.notices.keys()
+  require every notice: Notice { a.notices.get(notice) == b.notices.get(notice) }
+  claim a.is_like(b)
 }
 
 proof fn one_more_is_added(
@@ -99,28 +100,46 @@ pub fn resends_are_ignored(
   var after = copy before
   _ = after.receive(lifecycle, resend, received) catch UnknownQuestion(_) { return true }
   proof resend_adds_no_event(before, after, original, resend, received)
-  proof one_standard_order(before.believed(before.arrivals()), after.believed(after.arrivals()))
-  first = before.clues(before.arrivals())
-  second = after.clues(after.arrivals())
-  prove identical(first, second)
+  report_the_same(lifecycle, before, after, now)
+}
+
+// Whether they have the same events, in the same places among each other and the questions.
+spec fn Tracker.is_like(self, other: Tracker) -> Bool {
+  @created == other.created and @events() == other.events() and every notice: Notice {
+    @goes_by(notice) == other.goes_by(notice)
+      and @heard_at(notice) == other.heard_at(notice)
+      and arrival_in(@notices, notice) == arrival_in(other.notices, notice)
+      and if @goes_by(notice) {
+        heard_in(@notices.keys(), notice) == heard_in(other.notices.keys(), notice)
+      }
+  }
+}
+
+fn report_the_same(lifecycle: Lifecycle, a: Tracker, b: Tracker, now: Moment) -> Bool {
+  proved require a.is_like(b)
+  claim result
+
+  proof one_standard_order(a.believed(a.arrivals()), b.believed(b.arrivals()))
+  first = a.clues(a.arrivals())
+  second = b.clues(b.arrivals())
+  proof same_clues(a, b, first, second, in_standard_order(a.believed(a.arrivals())))
   from_first = assess(lifecycle, first, false)
   from_second = assess(lifecycle, second, false)
   prove identical(from_first, from_second)
   counted_first = assess(lifecycle, first, true)
   counted_second = assess(lifecycle, second, true)
   prove identical(counted_first, counted_second)
-  proof same_advice(lifecycle, before, after, first, now)
-  prove after.question() == before.question()
-  prove after.status(lifecycle) == before.status(lifecycle)
-  prove after.milestones(lifecycle) == before.milestones(lifecycle)
-  prove after.visits(lifecycle) == before.visits(lifecycle)
-  prove after.advice(lifecycle, now) == before.advice(lifecycle, now)
+  proof same_advice(lifecycle, a, b, first, now)
+  prove a.question() == b.question()
+  prove a.status(lifecycle) == b.status(lifecycle)
+  prove a.milestones(lifecycle) == b.milestones(lifecycle)
+  prove a.visits(lifecycle) == b.visits(lifecycle)
 
-  after.status(lifecycle) == before.status(lifecycle)
-    and after.milestones(lifecycle) == before.milestones(lifecycle)
-    and after.visits(lifecycle) == before.visits(lifecycle)
-    and after.advice(lifecycle, now) == before.advice(lifecycle, now)
-    and after.question() == before.question()
+  a.status(lifecycle) == b.status(lifecycle)
+    and a.milestones(lifecycle) == b.milestones(lifecycle)
+    and a.visits(lifecycle) == b.visits(lifecycle)
+    and a.advice(lifecycle, now) == b.advice(lifecycle, now)
+    and a.question() == b.question()
 }
 
 // Whether there's a clue for just the notices it goes by, with each arrival that an answer needs.
@@ -129,22 +148,50 @@ spec fn Tracker.has_clues(self, clues: [Clue]) -> Bool {
 
   (every notice: Notice { has_notice(clues, notice) == @goes_by(notice) }) and every clue in clues {
     position = arrival_in(@notices, clue.notice)
-    clue.arrival == position
-      or (clue.arrival is none and every other in clues {
-        if position is some(at) and other.notice.answers is some(question) { at >= question.heard }
-      })
+    clue.heard == heard_in(@notices.keys(), clue.notice)
+      and (clue.arrival == position
+        or (clue.arrival is none and every other in clues {
+          if position is some(at) and other.heard is some(heard) { at >= heard }
+        }))
   }
 }
 
 // Whether they're these notices, in order, with just the arrivals that come before some answer.
 spec fn Tracker.are_clues_of(self, clues: [Clue], notices: [Notice]) -> Bool {
   clues.size == notices.size and every at, notice in notices {
-    is_needed = any answer in notices {
-      answer.answers is some(question) and @had_before(notice, question)
-    }
-
     clues[at].notice == notice
-      and clues[at].arrival == if is_needed { arrival_in(@notices, notice) } else { none }
+      and clues[at].heard == heard_in(@notices.keys(), notice)
+      and clues[at].arrival
+        == if @had_before_any(notice, notices) { arrival_in(@notices, notice) } else { none }
+  }
+}
+
+spec fn without_arrivals(notices: [Notice]) -> List<Clue> { notices.map(notice => Clue { notice }) }
+
+// Whether the notice had arrived when the question of one of these was made.
+spec fn Tracker.had_before_any(self, notice: Notice, notices: [Notice]) -> Bool {
+  opaque
+
+  any answer in notices {
+    heard_in(@notices.keys(), answer) is some(heard)
+      and arrival_in(@notices, notice) is some(at)
+      and at < heard
+  }
+}
+
+proof fn clues_are_complete(tracker: Tracker, clues: [Clue], notices: [Notice]) {
+  require tracker.are_clues_of(clues, notices)
+  require every notice: Notice { notices.has(notice) == tracker.goes_by(notice) }
+  claim tracker.has_clues(clues)
+}
+
+proof fn same_clues(a: Tracker, b: Tracker, first: [Clue], second: [Clue], notices: [Notice]) {
+  require a.is_like(b), a.are_clues_of(first, notices), b.are_clues_of(second, notices)
+  require every notice in notices { a.goes_by(notice) }
+  claim first == second
+
+  prove every notice in notices {
+    a.had_before_any(notice, notices) == b.had_before_any(notice, notices)
   }
 }
 
@@ -154,12 +201,7 @@ proof fn clues_say_the_same(tracker: Tracker, lifecycle: Lifecycle, clues: [Clue
 }
 
 proof fn same_advice(lifecycle: Lifecycle, a: Tracker, b: Tracker, clues: [Clue], now: Moment) {
-  require a.has_clues(clues), b.has_clues(clues), a.created == b.created
-  require every notice: Notice {
-    a.goes_by(notice) == b.goes_by(notice)
-      and a.heard_at(notice) == b.heard_at(notice)
-      and arrival_in(a.notices, notice) == arrival_in(b.notices, notice)
-  }
+  require a.has_clues(clues), b.has_clues(clues), a.is_like(b)
 
   claim every status: Status {
     every first: Advice {

@@ -123,6 +123,21 @@ fn replayed_polls() -> Bool {
     ]
 }
 
+// Each event is sent twice and then asked about. Every other question is an older one, which counts
+// deliveries.
+fn polls_among_resends() -> Bool {
+  var log = List<Notice>()
+  for at in 0..33_334 {
+    state = if at % 2 == 0 { "started" } else { "paused" }
+    log.extend([sent(state, "{at}", at), sent(state, "{at}", at + 60)])
+    count = if at % 2 == 0 { "{log.size}" } else { "{2 * at + 1},\"counts\":\"events\"" }
+    log.push(Notice { state, answers: json.decode<Question>("\{\"heard\":{count}}") })
+  }
+
+  update = update_within_a_second(log)
+  update.status == :known("paused") and update.visits.size == 33_335
+}
+
 fn with_a_conflict() -> Bool {
   var tracker = Tracker.new(start)
   false_notice = Notice { state: "queued", sequence: 90_000 }
@@ -197,6 +212,7 @@ fn main() -> u8 {
     timed("50,000 events, each sent twice", () => many_events_resent(50_000)),
     timed("100,000 events, none resent", () => many_events_resent(100_000)),
     timed("a log of 10,000 polls", () => replayed_polls()),
+    timed("33,334 polls among resends", () => polls_among_resends()),
     timed("a conflict among 100,000 notices", () => with_a_conflict()),
     timed("100,000 undeclared states", () => all_undeclared()),
     timed("200 states", () => many_states()),

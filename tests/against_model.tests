@@ -410,6 +410,11 @@ fn Diary.of_events(self) -> Diary {
   events
 }
 
+// A question as it would have been saved when questions counted every delivery.
+fn Diary.older_question(self) -> Question {
+  json.decode<Question>("\{\"heard\":{Set.of(@first_heard.keys() + @dismissed).size}}")
+}
+
 test "it agrees with the model when events are resent, dismissed, asked about and saved" (
   seed: u64,
 ) {
@@ -424,6 +429,7 @@ test "it agrees with the model when events are resent, dismissed, asked about an
     for _ in 0..7 {
       now += 1m * (rng.below(10) - 2)
       asked.push((tracker.question(), diary.first_heard.keys()))
+      asked.push((diary.older_question(), diary.first_heard.keys()))
       var notice = pick(edit rng, notices)
       if rng.below(2) == 0 and rng.choice(diary.first_heard.keys()) is some(earlier) {
         notice = retimed(edit rng, earlier)

@@ -17,7 +17,10 @@ fn random_entry(edit rng: Rng, tracker: Tracker, earlier: [Notice]) -> Notice {
   var notice = Notice { state: states[rng.below(states.size)] }
   if rng.below(3) == 0 { notice.sequence = rng.below(9) }
   match rng.below(8) {
-    0 => notice.answers = json.decode<Question>("\{\"heard\":{rng.below(earlier.size + 3)}}")
+    0 => {
+      unit = if rng.below(2) == 0 { `,"counts":"events"` } else { "" }
+      notice.answers = json.decode<Question>("\{\"heard\":{rng.below(earlier.size + 3)}{unit}}")
+    }
     1..=3 => notice.answers = tracker.question()
     else => {}
   }

@@ -1,7 +1,7 @@
 // Examples of events that are sent again with a new time.
 
 import json
-import lifecycle { Notice, Question, Timing, Tracker, Update, Visit }
+import lifecycle { Notice, Question, Timing, Tracker, UnknownQuestion, Update, Visit }
 import ../samples { minute, retried_jobs }
 
 fn sent(state: Str, id: Str, minutes: Int) -> Notice { Notice { state, id, time: minute(minutes) } }
@@ -248,4 +248,10 @@ test "an older question that counted a resend isn't after the notice that came n
   expect job.receive_all(retried_jobs(), log, minute(8)).status == :one_of(["paused", "started"])
   expect json.decode<Tracker>(json.encode(job)).status(retried_jobs())
     == :one_of(["paused", "started"])
+}
+
+test "resends don't make up for an event that a question counts" {
+  question = job_after([sent("started", "a", 0), sent("paused", "b", 1)]).question()
+  var job = job_after([sent("started", "a", 0), sent("started", "a", 5)])
+  expect tell(edit job, Notice { state: "paused", answers: question }) fails UnknownQuestion {}
 }
