@@ -244,13 +244,17 @@ it isn't announced again.
 **Resends**
 - Once a tracker has a delivery of an event, one with a later time leaves its `status`,
   `milestones`, `visits`, `advice` and `question` as they were. That holds with answers too.
+- On a new tracker, a log is accepted just when it is with any of its resends left out, and leaves
+  the same `status`, `milestones`, `visits`, `advice` and `question`. This is for a log of notices
+  and answers that has no older question. That the updates along the way agree is only tested.
 - Dismissing a delivery dismisses every delivery of that event, at any time, and no other notice. No
   call brings it back.
 
 **What goes in**
 - A lifecycle has just the starts, the transitions and the timing that you declared.
 - An answer counts as later than the events that had arrived when its question was made. The
-  question says nothing about any others.
+  question says nothing about any others. For an older question, those are the events of the
+  deliveries that it counts.
 - `receive` refuses just the answers whose question counts more events than the tracker has,
   dismissed ones included. For an older question, it's more deliveries.
 - A batch is accepted just when `receive` would accept each of its notices in that order. It leaves

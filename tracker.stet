@@ -1,6 +1,6 @@
 // What has been heard about one object, and what has been announced about it.
 
-part events, promises, proofs/events, proofs/tracker
+part events, promises, proofs/events, proofs/replay, proofs/tracker
 
 import json { Json }
 import ./advice { Advice, advise, may_rest_in }

@@ -1,0 +1,197 @@
+// Why a log replays the same without its resends, and an older question means what it did.
+
+part of tracker
+
+// A log's entry, with when it was received, and whether a shorter log leaves it out.
+pub data Entry { notice: Notice, received: Moment, is_left_out: Bool }
+
+// A log is accepted just when it is with any of its resends left out, and leaves the same reports.
+// This function is only here for its proof.
+pub fn resends_can_be_left_out(
+  lifecycle: Lifecycle,
+  log: [Entry],
+  created: Moment,
+  now: Moment,
+) -> Bool {
+  proved require every entry in log { not has_older_question(entry.notice) }
+  proved require every at, entry in log {
+    if entry.is_left_out {
+      any earlier in 0..at { is_resend_of(entry.notice, log[earlier].notice) }
+    }
+  }
+
+  claim result
+
+  var whole = Tracker.new(created), shorter = Tracker.new(created)
+  for done, entry in log {
+    invariant whole.is_replayed_by(shorter)
+    invariant every at in 0..done { whole.notices.has(log[at].notice) }
+
+    spec (whole_before, shorter_before) = (whole, shorter)
+    is_taken = takes(edit whole, lifecycle, entry)
+    if entry.is_left_out {
+      proof resend_is_left_out(whole_before, whole, shorter, entry, is_taken)
+      if not is_taken { return false }
+      continue
+    }
+
+    is_also_taken = takes(edit shorter, lifecycle, entry)
+    proof both_can_take(whole_before, shorter_before, entry.notice)
+    if not is_taken or not is_also_taken { return is_taken == is_also_taken }
+    proof entry_is_kept(whole_before, whole, shorter_before, shorter, entry)
+  }
+
+  proof replay_is_alike(whole, shorter)
+  report_the_same(lifecycle, whole, shorter, now)
+}
+
+fn takes(edit tracker: Tracker, lifecycle: Lifecycle, entry: Entry) -> Bool {
+  claim result == (old tracker).can_take(entry.notice, earlier: [])
+  claim if result { tracker.has_taken(old tracker, entry) }
+
+  _ = tracker.receive(lifecycle, entry.notice, entry.received) catch UnknownQuestion(_) {
+    return false
+  }
+
+  true
+}
+
+spec fn Tracker.has_taken(self, before: Tracker, entry: Entry) -> Bool {
+  before.can_take(entry.notice, earlier: [])
+    and @has_added(before, [entry.notice])
+    and @remembers(before, entry.received)
+}
+
+spec fn has_older_question(notice: Notice) -> Bool { notice.answers?.counts is some(:deliveries) }
+
+// Whether the other has had the same log, without some resends.
+spec fn Tracker.is_replayed_by(self, shorter: Tracker) -> Bool {
+  opaque
+
+  @created == shorter.created
+    and @events() == shorter.events()
+    and (every first in @events() { @delivered_at(first) == shorter.delivered_at(first) })
+    and every notice: Notice {
+      @notices.get(notice) is not some(:dismissed)
+        and shorter.notices.get(notice) is not some(:dismissed)
+        and (if shorter.notices.has(notice) { @notices.has(notice) })
+        and if @notices.has(notice) {
+          (if notice.answers is some(question) {
+            question.counts is :events and question.heard <= @events().size
+          })
+            and (shorter.notices.has(notice) or any original: Notice {
+              shorter.notices.has(original) and is_resend_of(notice, original)
+            })
+        }
+    }
+}
+
+proof fn one_more_event(before: Tracker, after: Tracker, entry: Entry) {
+  spec notice = entry.notice
+  spec events = before.events()
+
+  require after.has_taken(before, entry)
+
+  claim after.events() == if has_event(events, notice) { events } else { events + [notice] }
+  claim after.created == before.created
+  claim every other: Notice {
+    after.notices.get(other)
+      == if other == notice and not before.notices.has(notice) {
+        :believed(since: entry.received)
+      } else {
+        before.notices.get(other)
+      }
+  }
+
+  one_more_delivery(before.notices.keys(), notice)
+  prove after.notices.keys()
+    == if before.notices.has(notice) {
+      before.notices.keys()
+    } else {
+      before.notices.keys() + [notice]
+    }
+}
+
+proof fn can_take_by_events(tracker: Tracker, notice: Notice) {
+  require not has_older_question(notice)
+  claim tracker.can_take(notice, earlier: [])
+    == if notice.answers is some(question) { question.heard <= tracker.events().size }
+
+  prove tracker.notices.keys() + tracker.new_among([]) == tracker.notices.keys()
+}
+
+proof fn both_can_take(whole: Tracker, shorter: Tracker, notice: Notice) {
+  require whole.is_replayed_by(shorter), not has_older_question(notice)
+  claim whole.can_take(notice, earlier: []) == shorter.can_take(notice, earlier: [])
+
+  can_take_by_events(whole, notice)
+  can_take_by_events(shorter, notice)
+}
+
+proof fn resend_is_left_out(
+  before: Tracker,
+  after: Tracker,
+  shorter: Tracker,
+  entry: Entry,
+  is_taken: Bool,
+) {
+  require before.is_replayed_by(shorter), not has_older_question(entry.notice)
+  require any original: Notice {
+    before.notices.has(original) and is_resend_of(entry.notice, original)
+  }
+
+  require is_taken == before.can_take(entry.notice, earlier: []),
+    if is_taken { after.has_taken(before, entry) }
+  claim is_taken and after.is_replayed_by(shorter)
+
+  can_take_by_events(before, entry.notice)
+  prove is_taken
+  one_more_event(before, after, entry)
+  prove has_event(before.events(), entry.notice)
+}
+
+proof fn entry_is_kept(
+  whole_before: Tracker,
+  whole: Tracker,
+  shorter_before: Tracker,
+  shorter: Tracker,
+  entry: Entry,
+) {
+  require whole_before.is_replayed_by(shorter_before), not has_older_question(entry.notice)
+  require whole.has_taken(whole_before, entry), shorter.has_taken(shorter_before, entry)
+  claim whole.is_replayed_by(shorter)
+
+  can_take_by_events(whole_before, entry.notice)
+  one_more_event(whole_before, whole, entry)
+  one_more_event(shorter_before, shorter, entry)
+  prove every first in whole.events() { whole.delivered_at(first) == shorter.delivered_at(first) }
+}
+
+proof fn replay_is_alike(whole: Tracker, shorter: Tracker) {
+  require whole.is_replayed_by(shorter)
+  claim whole.is_like(shorter)
+
+  same_originals(whole, shorter)
+  same_originals(shorter, whole)
+  prove every notice: Notice {
+    arrival_in(whole.notices, notice) == arrival_in(shorter.notices, notice)
+  }
+}
+
+// An older question is after just the events that had a delivery among those that it counts.
+pub proof fn older_questions_count_deliveries(
+  tracker: Tracker,
+  question: Question,
+  notice: Notice,
+) {
+  require question.counts is :deliveries
+  claim tracker.had_before(notice, question) == any at, other in tracker.notices.keys() {
+    at < question.heard and are_one_event(notice, other)
+  }
+
+  all = tracker.notices.keys()
+  early = all[..min(question.heard, all.size)]
+  fewer_events(all, early.size)
+  prove tracker.had_before(notice, question) == has_event(events_among(early), notice)
+  prove has_event(events_among(early), notice) == has_event(early, notice)
+}
