@@ -1,6 +1,7 @@
 // Examples of when to ask the source, and of what its answer does.
 
-import lifecycle { Notice, Timing, Tracker }
+import json
+import lifecycle { Lifecycle, Notice, Timing, Tracker, Update }
 import ../samples { minute, retried_jobs }
 
 const year = 365 * 24h
@@ -33,4 +34,52 @@ test "how far ahead an arrival may be goes by its state's own patience" {
   _ = job.receive(rules, Notice { state: "started" }, minute(60))
   expect job.advice(rules, minute(0)) == :wait_until(minute(120))
   expect job.advice(rules, minute(0) - 1us) == :ask_now(:overdue)
+}
+
+fn resting_when_paused() -> Lifecycle { retried_jobs(timing: Timing { resting: ["paused"] }) }
+
+// A job whose source says that it's paused, after a false notice that has been dismissed.
+fn paused_despite(false_notice: Notice) -> (Tracker, Update) {
+  rules = resting_when_paused()
+  var job = Tracker.new(minute(0))
+  _ = job.receive(rules, false_notice, minute(0))
+  _ = job.receive(rules, Notice { state: "paused", answers: job.question() }, minute(1))
+  update = job.dismiss(rules, false_notice, minute(2))
+  (job, update)
+}
+
+test "a job is still watched if a dismissal could hide its true notice" {
+  rules = resting_when_paused()
+  finished = Notice { state: "finished", id: each(none, ""), previous: each(none, "started") }
+  (before, dismissal) = paused_despite(finished)
+  expect dismissal.status == :known("paused") and dismissal.advice == :wait_until(minute(16))
+
+  var job = json.decode<Tracker>(json.encode(before))
+  ignored = job.receive(rules, finished, minute(60))
+  expect ignored.status == :known("paused") and ignored.advice == :ask_now(:overdue)
+
+  answered = job.receive(rules, Notice { state: "finished", answers: job.question() }, minute(61))
+  expect answered.status == :known("finished") and answered.advice == :no_need
+}
+
+test "a job may still rest if the dismissed notice can be told from any true one" {
+  (_, dismissal) = paused_despite(
+    each(
+      Notice { state: "finished", id: "x" },
+      Notice { state: "finished", sequence: 9 },
+      Notice { state: "finished", time: minute(0) },
+      Notice { state: "finished", answers: Tracker.new(minute(0)).question() },
+      Notice { state: "lost" },
+    )
+  )
+
+  expect dismissal.status == :known("paused") and dismissal.advice == :no_need
+}
+
+test "an older tracker's dismissal keeps its job watched too" {
+  job = json.decode<Tracker>(
+    `{"created":"2027-01-07T10:00:00.000Z","notices":[[{"state":"finished"},"dismissed"],[{"state":"paused","answers":{"heard":1}},{"believed":"2027-01-07T10:01:00.000Z"}]],"announced":["queued","started","finished","paused"],"revisits":{}}`
+  )
+
+  expect job.advice(resting_when_paused(), minute(2)) == :wait_until(minute(16))
 }
