@@ -96,6 +96,9 @@ spec fn patience_for(lifecycle: Lifecycle, status: Status) -> Duration {
 }
 
 internal spec fn may_rest_in(lifecycle: Lifecycle, state: Text) -> Bool {
-  lifecycle.timing.resting.has(state)
-    or every next: Text { next == state or not lifecycle.has_transition(state, next) }
+  lifecycle.timing.resting.has(state) or never_leaves(lifecycle, state)
+}
+
+internal spec fn never_leaves(lifecycle: Lifecycle, state: Text) -> Bool {
+  every next: Text { next == state or not lifecycle.has_transition(state, next) }
 }

@@ -54,6 +54,12 @@ pub fn Lifecycle.new(
     }
   }
 
+  claim if succeeds {
+    every state: Text {
+      result.has_state(state) == (starts.has(state) or is_named_in(transitions, state))
+    }
+  }
+
   if starts.is_empty() { fail DeclarationError.no_start }
 
   var successors = Map<Text, List<Text>>()
@@ -61,6 +67,9 @@ pub fn Lifecycle.new(
 
   for done, (from, to) in transitions {
     invariant lists_just(successors, transitions[..done])
+    invariant every state: Text {
+      successors.has(state) == (starts.has(state) or is_named_in(transitions[..done], state))
+    }
 
     successors.get_or_insert(from, []).push_unique(to)
     if not successors.has(to) { successors[to] = [] }
@@ -95,6 +104,8 @@ pub spec fn Lifecycle.has_transition(self, from: Text, to: Text) -> Bool {
 
   @successors.get(from) is some(states) and states.has(to)
 }
+
+pub spec fn Lifecycle.has_state(self, state: Text) -> Bool { @successors.has(state) }
 
 // Whether no transition leads from this state to another.
 pub fn Lifecycle.is_final(self, state: Str) -> Bool {

@@ -37,6 +37,20 @@ spec fn is_dismissed_in(notices: Map<Notice, Standing>, notice: Notice) -> Bool 
   }
 }
 
+// Whether it has dismissed a notice that a true one still to come could be equal to.
+pub spec fn Tracker.may_ignore_news(self, lifecycle: Lifecycle) -> Bool {
+  opaque
+
+  any notice: Notice {
+    @has_dismissed(notice)
+      and lifecycle.has_state(notice.state)
+      and not is_named(notice)
+      and notice.sequence is none
+      and notice.time is none
+      and notice.answers is none
+  }
+}
+
 // Whether it believes the notice, and has no delivery of that event with an earlier time.
 pub spec fn Tracker.goes_by(self, notice: Notice) -> Bool { is_evidence_in(@notices, notice) }
 

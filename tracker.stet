@@ -3,7 +3,7 @@
 part events, promises, proofs/events, proofs/replay, proofs/tracker
 
 import json { Json }
-import ./advice { Advice, advise, may_rest_in }
+import ./advice { Advice, advise, may_rest_in, never_leaves }
 import ./assessment {
   Assessment, Milestone, Status, are_distinct, are_in_order, are_true_milestones, assess, covers,
   has_notice, has_state, one_order_establishes, same_assessment, same_last, same_visits,
@@ -208,6 +208,13 @@ pub fn Tracker.advice(self, lifecycle: Lifecycle, now: Moment) -> Advice {
   claim if result is :no_need {
     fit_a_path(lifecycle, @evidence()) and every state: Text {
       if can_end_in(lifecycle, @evidence(), state) { may_rest_in(lifecycle, state) }
+    }
+  }
+
+  // If its next notice could be ignored, it's only left alone once it can't move.
+  claim if result is :no_need and @may_ignore_news(lifecycle) {
+    every state: Text {
+      if can_end_in(lifecycle, @evidence(), state) { never_leaves(lifecycle, state) }
     }
   }
 

@@ -10,6 +10,10 @@ spec fn lists_just(successors: Map<Text, List<Text>>, transitions: [(Text, Text)
   }
 }
 
+spec fn is_named_in(transitions: [(Text, Text)], state: Text) -> Bool {
+  any transition in transitions { transition.0 == state or transition.1 == state }
+}
+
 internal proof fn route_connects(
   lifecycle: Lifecycle,
   route: [Text],

@@ -288,6 +288,13 @@ data Diary {
   dismissed: List<Notice> = [],
 }
 
+fn has_only_a_state(world: World, notice: Notice) -> Bool {
+  declared = world.starts + world.transitions.map(((_, to)) => to)
+  declared.has(notice.state)
+    and not has_id(notice)
+    and (notice.sequence, notice.time, notice.answers) == (none, none, none)
+}
+
 fn modeled_advice(
   world: World,
   timing: Timing,
@@ -301,7 +308,8 @@ fn modeled_advice(
     :unheard => [diary.created]
     :known(state) => {
       can_move = world.transitions.any(((from, to)) => from == state and to != state)
-      if timing.resting.has(state) or not can_move { return :no_need }
+      may_rest = not diary.dismissed.any(notice => has_only_a_state(world, notice))
+      if (may_rest and timing.resting.has(state)) or not can_move { return :no_need }
       patience = timing.patience_in.get(state) else timing.patience
       could_be_latest(world, believed).map(notice => diary.first_heard[notice])
     }
@@ -563,6 +571,24 @@ test "each visit is announced once, across dismissals and restarts" (seed: u64) 
 
     expect_new_visits(update, tracker.visits(rules), edit told)
     if rng.below(2) == 0 { tracker = json.decode<Tracker>(json.encode(tracker)) }
+  }
+}
+
+test "a dismissal never leaves a job that has moved on unwatched" (seed: u64) {
+  var rng = random.new(seed)
+  for _ in 0..10 {
+    world = random_world(edit rng)
+    path = random_path(edit rng, world, 4)
+    rules = Lifecycle.new(world.starts, world.transitions, Timing { resting: path })
+    var tracker = Tracker.new(start), notices = path.map(state => Notice { state })
+    if rng.below(2) == 0 { notices = path.map(state => Notice { state, id: "" }) }
+    _ = tracker.dismiss(rules, pick(edit rng, notices), start)
+    for at, notice in notices {
+      _ = tracker.receive(rules, notice, start)
+      if tracker.advice(rules, start + 15m) is :no_need {
+        expect tracker.status(rules) == :known(path[at])
+      }
+    }
   }
 }
 
