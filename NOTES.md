@@ -11,7 +11,7 @@ None.
 5. I get a conflict when my notices fit no legal path, and only then.
 6. I'm never given one status when the notices allow another.
 7. If my object could still move and the notices stop, I'm told to ask the source, unless I declared
-   its state as resting, or I'm told to review a conflict.
+   its state as resting and rule 18 doesn't apply, or I'm told to review a conflict.
 8. A log that I can replay one notice at a time can be replayed in one batch, and leaves the same
    status, milestones, visits and advice.
 9. A refused batch changes nothing.
@@ -25,6 +25,8 @@ None.
 16. I'm never told to wait for longer than twice the patience that applies.
 17. A log replays the same with or without its resends, unless it has a question that was saved when
     questions counted them.
+18. After I dismiss a notice that has only a declared state, a job that can still move is never left
+    unwatched.
 
 ## Other rules
 - A milestone is the first visit to a state, so a job that pauses twice has one "paused" milestone.
@@ -51,6 +53,8 @@ None.
 - Trackers have no names, so a question is only checked by how much it counts.
 - A conflict lasts until the caller dismisses a notice. Even one notice of an undeclared state holds
   up the status, the milestones and the visits until then.
+- Rule 18 also applies if the dismissed notice has a `previous` or an empty id, if it hadn't arrived
+  yet, or if an older tracker holds the dismissal. It never wears off.
 - After `needs_review`, asking doesn't start again with time.
 - Very large lifecycles and conflicts may be slow, and nothing limits them.
 - A notice of an undeclared state or transition fits no path, so it's a conflict and not a failure.

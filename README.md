@@ -95,7 +95,7 @@ The list only follows what was reported, so an unreported visit may really have 
 
 | `advice` | Meaning |
 |-|-|
-| `no_need` | The state is final, or is one that you declared as resting. |
+| `no_need` | The state is final, or is one that you declared as resting (but see below). |
 | `wait_until(moment)` | Call `advice` again then. |
 | `ask_now(reason)` | News is `overdue`, or the status is `ambiguous` or a `conflict`. |
 | `needs_review` | The source has answered since the conflict arose. Choose a notice to dismiss. |
@@ -104,6 +104,12 @@ The wait for news starts at the last arrival of a notice that could be the lates
 notices, when the tracker was made. Your clock may have been wrong then, so a moment that's more
 than the state's patience ahead of the `now` that you give is left out. If that leaves none, news is
 overdue. So you're never told to wait for more than twice the patience.
+
+**A dismissal can end resting.** Once you've dismissed a notice of a declared state that has no id
+(or an empty one), no sequence and no time, and isn't an answer, no state is resting for that
+tracker. It waits for news and then asks, as in any other state, though a final state still needs no
+asking. That's because nothing tells that notice from a true one of the same state. If a true one
+comes, it's ignored too, and only asking can show that the object has moved on.
 
 To ask, call `question = job.question()` **before** you call the source, and then receive
 `Notice { state, answers: question }` on the same tracker. The answer counts as later than all the
@@ -231,7 +237,9 @@ it isn't announced again.
   and so makes no needless loop, is only tested.
 
 **The advice**
-- It's `no_need` just when the status is a known state that's final or resting.
+- It's `no_need` just when the status is a known state that's final or resting. No state is resting
+  once you've dismissed a notice of a declared state with no id (or an empty one), sequence, time or
+  question.
 - In any other known state, it's to wait until the deadline, and from then on to ask. The deadline
   is that state's patience after the last arrival of a notice that could be the latest. With no
   notices, it's `patience` after the tracker was made. A moment that's more than that patience ahead
@@ -251,7 +259,7 @@ it isn't announced again.
   call brings it back.
 
 **What goes in**
-- A lifecycle has just the starts, the transitions and the timing that you declared.
+- A lifecycle has just the states, the starts, the transitions and the timing that you declared.
 - An answer counts as later than the events that had arrived when its question was made. The
   question says nothing about any others. For an older question, those are the events of the
   deliveries that it counts.

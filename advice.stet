@@ -15,15 +15,17 @@ pub type Advice =
 pub type Reason = overdue | ambiguous | conflict
 
 // `news` has each moment when the status was confirmed. `is_answered` says, of a conflict, that the
-// source has answered a question that was made after its notices arrived.
+// source has answered a question that was made after its notices arrived. `may_ignore_news` says
+// that a true notice could be ignored, and then silence doesn't show that the object is at rest.
 pub fn advise(
   lifecycle: Lifecycle,
   status: Status,
   news: [Moment],
   is_answered: Bool,
+  may_ignore_news: Bool,
   now: Moment,
 ) -> Advice {
-  claim result.suits(lifecycle, status, news, is_answered, now)
+  claim result.suits(lifecycle, status, news, is_answered, may_ignore_news, now)
 
   // An object that could still move is never left alone, unless its state was declared as resting.
   claim if result is :no_need {
@@ -41,7 +43,8 @@ pub fn advise(
   timing = lifecycle.timing
   patience = match status {
     :unheard => timing.patience
-    :known(state) if lifecycle.is_final(state) or timing.resting.has(state) => return :no_need
+    :known(state) if lifecycle.is_final(state) => return :no_need
+    :known(state) if timing.resting.has(state) and not may_ignore_news => return :no_need
     :known(state) => timing.patience_in.get(state) else timing.patience
     :one_of(_) => return :ask_now(:ambiguous)
     :conflict(_) => return if is_answered { :needs_review } else { :ask_now(:conflict) }
@@ -59,10 +62,12 @@ internal spec fn Advice.suits(
   status: Status,
   news: [Moment],
   is_answered: Bool,
+  may_ignore_news: Bool,
   now: Moment,
 ) -> Bool {
   match status {
-    :known(state) if may_rest_in(lifecycle, state) => self is :no_need
+    :known(state) if never_leaves(lifecycle, state) => self is :no_need
+    :known(state) if may_rest_in(lifecycle, state) and not may_ignore_news => self is :no_need
     :unheard | :known(_) => @keeps_deadline(news, patience_for(lifecycle, status), now)
     :one_of(_) => self is :ask_now(:ambiguous)
     :conflict(_) if is_answered => self is :needs_review

@@ -105,6 +105,13 @@ pub spec fn Lifecycle.has_transition(self, from: Text, to: Text) -> Bool {
   @successors.get(from) is some(states) and states.has(to)
 }
 
+internal fn Lifecycle.declares(self, state: Str) -> Bool {
+  claim result == @has_state(state)
+
+  @successors.has(state)
+}
+
+// The same, for claims.
 pub spec fn Lifecycle.has_state(self, state: Text) -> Bool { @successors.has(state) }
 
 // Whether no transition leads from this state to another.

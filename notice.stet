@@ -27,6 +27,11 @@ pub data Notice is Json {
 // Some sources send an empty id with every notice, so that names no event.
 internal fn Notice.has_id(self) -> Bool { @id is some(id) and not id.is_empty() }
 
+// Whether it would be the same for another visit to its state. `previous` can repeat too.
+internal fn Notice.is_bare(self) -> Bool {
+  not @has_id() and @sequence is none and @time is none and @answers is none
+}
+
 // Stands for the moment just before the source was asked. It counts the events that the tracker had
 // then, and so doesn't depend on any clock, or on how often they were resent.
 pub type Question { internal heard: Size, internal counts: Unit = :deliveries }

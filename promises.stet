@@ -222,7 +222,15 @@ spec fn Tracker.has_advice(
 ) -> Bool {
   is_answered = status is :conflict(culprits) and @has_answered(culprits)
   advice.is_prompt(lifecycle, status, now) and any news: News {
-    @has_news(lifecycle, news) and advice.suits(lifecycle, status, news.moments, is_answered, now)
+    @has_news(lifecycle, news)
+      and advice.suits(
+        lifecycle,
+        status,
+        news.moments,
+        is_answered,
+        @may_ignore_news(lifecycle),
+        now,
+      )
   }
 }
 

@@ -139,7 +139,8 @@ pub fn Tracker.receive_all(
 
 // Stops believing a notice, now and whenever it's delivered again, even as a resend with another
 // time. This is how a conflict ends. A milestone or a visit that was announced on its word isn't
-// announced a second time.
+// announced a second time. If the notice is of a declared state, and has no id, sequence, time or
+// question, a true one could be ignored in its place, so from then on no state is resting.
 pub fn Tracker.dismiss(edit self, lifecycle: Lifecycle, notice: Notice, now: Moment) -> Update {
   claim @is_reported_by(result, lifecycle, now)
   claim announces_once(result.milestones, old @announced, @announced)
@@ -365,7 +366,16 @@ fn Tracker.advise(
   prove every at, notice in assessment.newest { @heard_at(notice) == moments[at] }
   news: List<Moment> = if moments.is_empty() { [@created] } else { moments }
   prove @has_news(lifecycle, News { moments: news })
-  advise(lifecycle, assessment.status, news, is_answered, now)
+  advise(lifecycle, assessment.status, news, is_answered, @has_dismissed_state(lifecycle), now)
+}
+
+// Whether it has dismissed a notice with nothing to tell it from a later, true one of its state.
+fn Tracker.has_dismissed_state(self, lifecycle: Lifecycle) -> Bool {
+  claim result == @may_ignore_news(lifecycle)
+
+  @notices.any((notice, standing) => {
+    standing is :dismissed and notice.is_bare() and lifecycle.declares(notice.state)
+  })
 }
 
 // Whether there's an answer whose question came after all of these notices, apart from itself.

@@ -107,6 +107,7 @@ pub fn resends_are_ignored(
 spec fn Tracker.is_like(self, other: Tracker) -> Bool {
   @created == other.created and @events() == other.events() and every notice: Notice {
     @goes_by(notice) == other.goes_by(notice)
+      and @has_dismissed(notice) == other.has_dismissed(notice)
       and @heard_at(notice) == other.heard_at(notice)
       and arrival_in(@notices, notice) == arrival_in(other.notices, notice)
       and if @goes_by(notice) {
@@ -224,6 +225,7 @@ proof fn same_advice(lifecycle: Lifecycle, a: Tracker, b: Tracker, clues: [Clue]
     if status is :conflict(culprits) { a.has_answered(culprits) == b.has_answered(culprits) }
   }
 
+  prove a.may_ignore_news(lifecycle) == b.may_ignore_news(lifecycle)
   prove every moment: Moment {
     a.had_news_at(lifecycle, moment) == b.had_news_at(lifecycle, moment)
   }
