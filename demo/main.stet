@@ -10,7 +10,7 @@ fn declare_jobs() -> Lifecycle {
 }
 
 // A real program would call the service here.
-fn ask_source() -> Text { "finished" }
+fn ask_source() -> Text { "paused" }
 
 fn show(event: Str, update: Update, now: Moment) {
   advice = match update.advice {
@@ -33,17 +33,22 @@ fn main() {
   var now = Clock.now()
   var job = Tracker.new(now)
 
-  // The job was queued (1), started (2), paused (3), started again (4) and then finished (5).
+  // The job was queued (1), started (2), paused (3) and started again (4).
   for (state, sequence) in [("paused", 3), ("started", 4), ("paused", 3), ("queued", 1)] {
     now += 1m
     show("notice {sequence}, {state}", job.receive(jobs, Notice { state, sequence }, now), now)
   }
 
-  // The last notice never comes.
+  // It pauses again (5), and that notice never comes.
   now += 1h
   if job.advice(jobs, now) is :ask_now(reason) {
     question = job.question()
     answer = Notice { state: ask_source(), answers: question }
     show("asked ({reason})", job.receive(jobs, answer, now), now)
+  }
+
+  for (state, sequence) in [("started", 6), ("finished", 7)] {
+    now += 1m
+    show("notice {sequence}, {state}", job.receive(jobs, Notice { state, sequence }, now), now)
   }
 }
