@@ -592,6 +592,30 @@ test "a dismissal never leaves a job that has moved on unwatched" (seed: u64) {
   }
 }
 
+test "answers with the same evidence as the notices never make the status ambiguous" (
+  seed: u64,
+  has_times: Bool,
+) {
+  var rng = random.new(seed)
+  world = looping_world(edit rng, most_states: 4)
+  rules = declare(world)
+  var tracker = Tracker.new(start), now = start
+  for at, state in random_path(edit rng, world, 12) {
+    // A visit has no news, or some notices and answers.
+    for _ in 0..rng.below(3) {
+      now += 1m
+      var notice = if has_times {
+        Notice { state, time: now }
+      } else {
+        Notice { state, sequence: at }
+      }
+
+      if rng.below(2) == 0 { notice.answers = tracker.question() }
+      expect tracker.receive(rules, notice, now).status == :known(state)
+    }
+  }
+}
+
 // This needs no model, so its histories can be much longer.
 test "true notices never lead to a false report, whichever are lost or repeated" (seed: u64) {
   var rng = random.new(seed)

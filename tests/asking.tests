@@ -1,7 +1,7 @@
 // Examples of when to ask the source, and of what its answer does.
 
 import json
-import lifecycle { Lifecycle, Notice, Timing, Tracker, Update }
+import lifecycle { Advice, Lifecycle, Notice, Status, Timing, Tracker, Update }
 import ../samples { minute, retried_jobs }
 
 const year = 365 * 24h
@@ -82,4 +82,18 @@ test "an older tracker's dismissal keeps its job watched too" {
   )
 
   expect job.advice(resting_when_paused(), minute(2)) == :wait_until(minute(16))
+}
+
+test "an answer with the source's time comes before later news, and one without may not" {
+  (time, status, advice): (Moment?, Status, Advice) = each(
+    (minute(15), :known("paused"), :wait_until(minute(135))),
+    (none, :one_of(["paused", "started"]), :ask_now(:ambiguous)),
+  )
+
+  rules = retried_jobs()
+  var job = Tracker.new(minute(0))
+  _ = job.receive(rules, Notice { state: "started", id: "a", time: minute(0) }, minute(0))
+  _ = job.receive(rules, Notice { state: "started", time, answers: job.question() }, minute(15))
+  update = job.receive(rules, Notice { state: "paused", id: "b", time: minute(120) }, minute(120))
+  expect update.status == status and update.advice == advice
 }
