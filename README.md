@@ -111,9 +111,23 @@ tracker. It waits for news and then asks, as in any other state, though a final 
 asking. That's because nothing tells that notice from a true one of the same state. If a true one
 comes, it's ignored too, and only asking can show that the object has moved on.
 
-To ask, call `question = job.question()` **before** you call the source, and then receive
-`Notice { state, answers: question }` on the same tracker. The answer counts as later than all the
-notices that you had, but not than one that arrived while you waited.
+## Asking the source
+Make a question **before** you call the source, and receive the reply on the same tracker. Give it
+the source's `time` or `sequence`, whichever your notices have.
+
+```stet
+question = job.question()
+(state, time) = ask_source()  // The time is by the source's clock, and not yours.
+update = job.receive(jobs, Notice { state, time, answers: question }, Clock.now())
+```
+The question puts the answer after all the notices that you had, but not after one that arrived
+while you waited. It's the time or the sequence that puts it before the notices still to come.
+
+**An answer with only a state costs more calls to the source.** Nothing orders it against a later
+notice, which could be a straggler. So if the answer is "started" and "paused" comes two hours later,
+the status is paused or started, and you have to ask again. That answer does the same to the next
+notice, for as long as the transitions allow either order. So does an answer with a time if your
+notices only have sequence numbers, or the other way round.
 
 **Keep each question with its own object.** An answer to another object's question usually isn't
 detected, and can overrule a newer notice. It's only refused if its question counts more events
@@ -281,10 +295,12 @@ proof. So a proved check goes over its answer, and the call would panic if that 
   lifecycles of up to nine states, with up to seven notices. That covers the status, the milestones
   and visits and that their order takes no needless loop, the advice, answers, resends and
   dismissals. It shares no code with the claims, so it's also a check on what they say.
+- That answers don't make the status ambiguous if they and the notices all have a `sequence`, or all
+  have times that are further apart than `clock_skew`.
 - That with answers too, the milestones and visits ignore the order of the notices before the first
   question.
 - That calls return, and the time and memory that they take. test/large.stet runs 100,000 notices,
-  with and without resends, a log of 10,000 answers, and large lifecycles. tests/cost.tests limits
+  with and without resends, logs with up to 33,334 answers, and large lifecycles. tests/cost.tests limits
   the memory for random mixes of true and impossible notices.
 - That a tracker carries on as before when it has been saved and read back, and so repeats no visit
   after a restart, and that an older saved tracker opens. The proofs are about one tracker in

@@ -20,7 +20,8 @@ pub data Notice is Json {
   // alike, such as those of two pauses. An empty one shows no resend.
   id: Text? = none,
   // Set this if the notice is the source's reply to a direct question. It then comes after every
-  // notice that the tracker had when the question was made.
+  // notice that the tracker had when the question was made. Give the source's time or sequence too,
+  // or nothing puts it before later notices, and they can make the status ambiguous.
   answers: Question? = none,
 }
 

@@ -9,8 +9,8 @@ fn declare_jobs() -> Lifecycle {
   )
 }
 
-// A real program would call the service here.
-fn ask_source() -> Text { "paused" }
+// A real program would call the service here, for the job's state and its sequence number.
+fn ask_source() -> (Text, Int) { ("paused", 5) }
 
 fn show(event: Str, update: Update, now: Moment) {
   advice = match update.advice {
@@ -43,7 +43,10 @@ fn main() {
   now += 1h
   if job.advice(jobs, now) is :ask_now(reason) {
     question = job.question()
-    answer = Notice { state: ask_source(), answers: question }
+    (state, sequence) = ask_source()
+
+    // Without the source's sequence or time, nothing would put this before the notices to come.
+    answer = Notice { state, sequence, answers: question }
     show("asked ({reason})", job.receive(jobs, answer, now), now)
   }
 
