@@ -65,15 +65,9 @@ proof fn one_more_delivery(notices: [Notice], notice: Notice) {
   claim every size in 0..=notices.size {
     events_among((notices + [notice])[..size]) == events_among(notices[..size])
       and events_among(notices[..size]).size <= events.size
-  } by {
-    prove (notices + [notice])[..size] == notices[..size]
-    fewer_events(notices, size)
   }
 
   claim events_among((notices + [notice])[..notices.size + 1]) == events_among(notices + [notice])
-
-  prove (notices + [notice])[..notices.size] == notices
-  prove (notices + [notice])[..notices.size + 1] == notices + [notice]
 }
 
 // The events of some first notices are the first events of them all.
@@ -84,12 +78,7 @@ proof fn fewer_events(notices: [Notice], size: Int) {
 
   claim early.size <= events_among(notices).size and early == events_among(notices)[..early.size]
 
-  if size < notices.size {
-    fewer_events(notices[..notices.size - 1], size)
-    prove notices[..notices.size - 1][..size] == notices[..size]
-  } else {
-    prove notices[..size] == notices
-  }
+  if size < notices.size { fewer_events(notices[..notices.size - 1], size) }
 }
 
 proof fn firsts_count_events(arrivals: Arrivals, size: Size) {
@@ -99,8 +88,6 @@ proof fn firsts_count_events(arrivals: Arrivals, size: Size) {
 
   claim count <= arrivals.firsts.size
   claim every number, first in arrivals.firsts { (first < size) == (number < count) }
-
-  fewer_events(arrivals.notices, min(size, arrivals.notices.size))
 }
 
 proof fn arrivals_tell_events_apart(tracker: Tracker, arrivals: Arrivals) {
@@ -141,11 +128,6 @@ proof fn earliest_are_evidence(tracker: Tracker, arrivals: Arrivals, earliest: [
   }
 
   arrivals_tell_events_apart(tracker, arrivals)
-  prove every at, event in numbers {
-    tracker.has_dismissed(notices.key_at(at)) == any other in 0..numbers.size {
-      numbers[other] == event and notices.value_at(other) is :dismissed
-    }
-  }
 }
 
 proof fn resend_adds_no_event(

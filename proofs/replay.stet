@@ -103,7 +103,6 @@ proof fn one_more_event(before: Tracker, after: Tracker, entry: Entry) {
       }
   }
 
-  one_more_delivery(before.notices.keys(), notice)
   prove after.notices.keys()
     == if before.notices.has(notice) {
       before.notices.keys()
@@ -116,16 +115,11 @@ proof fn can_take_by_events(tracker: Tracker, notice: Notice) {
   require not has_older_question(notice)
   claim tracker.can_take(notice, earlier: [])
     == if notice.answers is some(question) { question.heard <= tracker.events().size }
-
-  prove tracker.notices.keys() + tracker.new_among([]) == tracker.notices.keys()
 }
 
 proof fn both_can_take(whole: Tracker, shorter: Tracker, notice: Notice) {
   require whole.is_replayed_by(shorter), not has_older_question(notice)
   claim whole.can_take(notice, earlier: []) == shorter.can_take(notice, earlier: [])
-
-  can_take_by_events(whole, notice)
-  can_take_by_events(shorter, notice)
 }
 
 proof fn resend_is_left_out(
@@ -170,12 +164,6 @@ proof fn entry_is_kept(
 proof fn replay_is_alike(whole: Tracker, shorter: Tracker) {
   require whole.is_replayed_by(shorter)
   claim whole.is_like(shorter)
-
-  same_originals(whole, shorter)
-  same_originals(shorter, whole)
-  prove every notice: Notice {
-    arrival_in(whole.notices, notice) == arrival_in(shorter.notices, notice)
-  }
 }
 
 // An older question is after just the events that had a delivery among those that it counts.
@@ -192,6 +180,4 @@ pub proof fn older_questions_count_deliveries(
   all = tracker.notices.keys()
   early = all[..min(question.heard, all.size)]
   fewer_events(all, early.size)
-  prove tracker.had_before(notice, question) == has_event(events_among(early), notice)
-  prove has_event(events_among(early), notice) == has_event(early, notice)
 }

@@ -13,7 +13,7 @@ pub fn arrival_order_is_ignored(lifecycle: Lifecycle, a: Tracker, b: Tracker) ->
 
   claim result
 
-  proof same_originals(a, b)
+  proof same_originals(a, b)  // The prover can find this half by itself.
   proof same_originals(b, a)
   proof one_standard_order(a.believed(a.arrivals()), b.believed(b.arrivals()))
   first = a.clues(a.arrivals())
@@ -59,7 +59,6 @@ pub fn batching_is_ignored(
 
   prove not is_refused
   prove batched.notices.keys() == singly.notices.keys()
-  prove every notice: Notice { batched.notices.get(notice) == singly.notices.get(notice) }
   proof same_entries(batched, singly)
 
   not is_refused and report_the_same(lifecycle, batched, singly, now)
@@ -131,7 +130,6 @@ fn report_the_same(lifecycle: Lifecycle, a: Tracker, b: Tracker, now: Moment) ->
   counted_second = assess(lifecycle, second, true)
   prove identical(counted_first, counted_second)
   proof same_advice(lifecycle, a, b, first, now)
-  prove a.question() == b.question()
   prove a.status(lifecycle) == b.status(lifecycle)
   prove a.milestones(lifecycle) == b.milestones(lifecycle)
   prove a.visits(lifecycle) == b.visits(lifecycle)
