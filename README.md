@@ -38,8 +38,8 @@ Only `state` is required. Give whatever else the source sends.
 | `previous` | The state that came directly before. |
 | `sequence` | A number that never goes down. Equal numbers are the same visit to a state, and gaps mean nothing. |
 | `time` | A moment when the object was in the state, by the source's clock. Give the event's time if the source has it. If it only has the time of sending, give an `id` too (see Resends). |
-| `id` | The event's name, which tells apart notices that are otherwise alike, and shows a resend. |
-| `answers` | Marks the source's reply to your question (see below). |
+| `id` | The event's name, which tells apart notices that are otherwise alike, and shows a resend unless it's empty. |
+| `answers` | Marks the source's reply to your question (see Asking the source). |
 
 Notices that are equal in every field are one notice, delivered twice. So if a state can repeat and
 there's no `sequence` or `time`, give an `id`, or the second notice will be taken for a repeat.
@@ -62,7 +62,8 @@ or leave the id out.
 **An older log may still need its resends.** A question now counts events, and is saved as
 `{"heard":2,"counts":"events"}`. One that was saved as `{"heard":3}` counts deliveries, and goes on
 doing so. If you leave out a resend that it counted, the log can be refused, or can give a wrong
-status or a visit that never happened.
+status or a visit that never happened. An older version of the package takes a new question as
+counting deliveries too, so its answer may come after fewer notices than it should.
 
 **The limit.** If the only delivery that you have of an event is a resend, nothing shows that, so
 its time is believed. That can give a wrong status, a conflict, or a visit that never happened. If
@@ -124,10 +125,10 @@ The question puts the answer after all the notices that you had, but not after o
 while you waited. It's the time or the sequence that puts it before the notices still to come.
 
 **An answer with only a state costs more calls to the source.** Nothing orders it against a later
-notice, which could be a straggler. So if the answer is "started" and "paused" comes two hours later,
-the status is paused or started, and you have to ask again. That answer does the same to the next
-notice, for as long as the transitions allow either order. So does an answer with a time if your
-notices only have sequence numbers, or the other way round.
+notice, which could be a straggler. So if the answer is "started" and "paused" comes hours later, the
+status is paused or started, and you have to ask again. The new answer does the same to the next
+notice, wherever the transitions allow either order. So does an answer with a time if your notices
+only have sequence numbers, or the other way round.
 
 **Keep each question with its own object.** An answer to another object's question usually isn't
 detected, and can overrule a newer notice. It's only refused if its question counts more events
@@ -293,8 +294,8 @@ proof. So a proved check goes over its answer, and the call would panic if that 
 ## What's only tested
 - A model that follows every path (tests/model.tests) is compared with the package on random
   lifecycles of up to nine states, with up to seven notices. That covers the status, the milestones
-  and visits and that their order takes no needless loop, the advice, answers, resends and
-  dismissals. It shares no code with the claims, so it's also a check on what they say.
+  and visits and that their order takes no needless loop, the advice, answers, older questions,
+  resends and dismissals. It shares no code with the claims, so it's also a check on what they say.
 - That answers don't make the status ambiguous if they and the notices all have a `sequence`, or all
   have times that are further apart than `clock_skew`.
 - That with answers too, the milestones and visits ignore the order of the notices before the first
