@@ -408,7 +408,7 @@ fn retimed(edit rng: Rng, notice: Notice) -> Notice {
 // The same diary, with each event in place of its deliveries.
 fn Diary.of_events(self) -> Diary {
   deliveries = @first_heard.keys()
-  var events = Diary { created: @created }
+  var events = Diary { created: @created, dismissed: @dismissed }  // Some may never have arrived.
   for notice, moment in @first_heard {
     event = first_sent(deliveries, notice)
     if not events.first_heard.has(event) { events.first_heard[event] = moment }

@@ -76,6 +76,14 @@ test "a job may still rest if the dismissed notice can be told from any true one
   expect dismissal.status == :known("paused") and dismissal.advice == :no_need
 }
 
+test "a job is still watched if the dismissed notice never arrived" {
+  rules = resting_when_paused()
+  var job = Tracker.new(minute(0))
+  _ = job.dismiss(rules, Notice { state: "paused", previous: "started", id: "" }, minute(0))
+  expect job.receive(rules, Notice { state: "paused", id: "a" }, minute(1)).advice
+    == :wait_until(minute(16))
+}
+
 test "an older tracker's dismissal keeps its job watched too" {
   job = json.decode<Tracker>(
     `{"created":"2027-01-07T10:00:00.000Z","notices":[[{"state":"finished"},"dismissed"],[{"state":"paused","answers":{"heard":1}},{"believed":"2027-01-07T10:01:00.000Z"}]],"announced":["queued","started","finished","paused"],"revisits":{}}`
