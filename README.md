@@ -125,8 +125,8 @@ The question puts the answer after all the notices that you had, but not after o
 while you waited. It's the time or the sequence that puts it before the notices still to come.
 
 **An answer with only a state costs more calls to the source.** Nothing orders it against a later
-notice, which could be a straggler. So if the answer is "started" and "paused" comes hours later, the
-status is paused or started, and you have to ask again. The new answer does the same to the next
+notice, which could be a straggler. So if the answer is "started" and "paused" comes hours later,
+the status is paused or started, and you have to ask again. The new answer does the same to the next
 notice, wherever the transitions allow either order. So does an answer with a time if your notices
 only have sequence numbers, or the other way round.
 
@@ -301,8 +301,8 @@ proof. So a proved check goes over its answer, and the call would panic if that 
 - That with answers too, the milestones and visits ignore the order of the notices before the first
   question.
 - That calls return, and the time and memory that they take. test/large.stet runs 100,000 notices,
-  with and without resends, logs with up to 33,334 answers, and large lifecycles. tests/cost.tests limits
-  the memory for random mixes of true and impossible notices.
+  with and without resends, logs with up to 33,334 answers, and large lifecycles. tests/cost.tests
+  limits the memory for random mixes of true and impossible notices.
 - That a tracker carries on as before when it has been saved and read back, and so repeats no visit
   after a restart, and that an older saved tracker opens. The proofs are about one tracker in
   memory.
