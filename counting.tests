@@ -8,17 +8,17 @@ fn count(state: Str, notices: [Notice]) -> Int {
   Counter.new(retried_jobs(), clues, found).count(retried_jobs(), proof_only(clues), state)
 }
 
-fn numbered(states: [Text]) -> List<Notice> {
+fn in_sequence(states: [Text]) -> List<Notice> {
   List.filled_by(states.size, at => Notice { state: states[at], sequence: at })
 }
 
 test "two notices of a state are two visits only if something came between them" {
-  expect count("failed", numbered(["failed", "failed"])) == 1
-  expect count("failed", numbered(["failed", "started", "failed"])) == 2
+  expect count("failed", in_sequence(["failed", "failed"])) == 1
+  expect count("failed", in_sequence(["failed", "started", "failed"])) == 2
 }
 
 test "an unreported visit counts if there's no way around it" {
-  notices = numbered(["failed", "paused", "failed", "finished"])
+  notices = in_sequence(["failed", "paused", "failed", "finished"])
   expect count("queued", notices) == 3
   expect count("started", notices) == 4
 }
@@ -28,7 +28,7 @@ test "the transitions order notices that have no evidence" {
 }
 
 test "a notice can't share a visit with both of two that came from different states" {
-  var notices = numbered(["started", "started", "started"])
+  var notices = in_sequence(["started", "started", "started"])
   notices[0].previous = "paused"
   expect count("started", notices) == 2
   notices[2].previous = "queued"
@@ -36,7 +36,7 @@ test "a notice can't share a visit with both of two that came from different sta
 }
 
 test "each state is counted along its own chain" {
-  pauses = numbered(["paused", "started", "paused"])
+  pauses = in_sequence(["paused", "started", "paused"])
   failures = [
     Notice { state: "failed", time: second(1) },
     Notice { state: "queued", time: second(2) },

@@ -1,17 +1,15 @@
-import ./samples { jobs }
-
-fn visits(states: [Text]) -> List<Step> { states.map(state => Step { state }) }
+import ./samples { jobs, steps_to }
 
 test "steps fit if one path can take them all" {
-  expect fits(jobs(), Outline { steps: visits(["finished", "paused", "queued"]) })
-  expect not fits(jobs(), Outline { steps: visits(["finished", "canceled"]) })
-  expect not fits(jobs(), Outline { steps: visits(["exploded"]) })
+  expect fits(jobs(), Outline { steps: steps_to(["finished", "paused", "queued"]) })
+  expect not fits(jobs(), Outline { steps: steps_to(["finished", "canceled"]) })
+  expect not fits(jobs(), Outline { steps: steps_to(["exploded"]) })
 }
 
 test "a loop allows either order, and a one-way transition doesn't" {
-  expect fits(jobs(), Outline { steps: visits(["started", "paused"]), orders: [(0, 1), (1, 0)] })
-  expect fits(jobs(), Outline { steps: visits(["queued", "paused"]), orders: [(0, 1)] })
-  expect not fits(jobs(), Outline { steps: visits(["queued", "paused"]), orders: [(1, 0)] })
+  expect fits(jobs(), Outline { steps: steps_to(["started", "paused"]), orders: [(0, 1), (1, 0)] })
+  expect fits(jobs(), Outline { steps: steps_to(["queued", "paused"]), orders: [(0, 1)] })
+  expect not fits(jobs(), Outline { steps: steps_to(["queued", "paused"]), orders: [(1, 0)] })
 }
 
 test "a step has to be a declared transition" {
@@ -26,7 +24,7 @@ test "a loop is entered only once" {
 }
 
 test "a path can avoid only the states that it has a way around" {
-  expect fits(jobs(), Outline { steps: visits(["canceled"]) }, avoided: "started")
-  expect not fits(jobs(), Outline { steps: visits(["canceled"]) }, avoided: "queued")
-  expect not fits(jobs(), Outline { steps: visits(["finished"]) }, avoided: "started")
+  expect fits(jobs(), Outline { steps: steps_to(["canceled"]) }, avoided: "started")
+  expect not fits(jobs(), Outline { steps: steps_to(["canceled"]) }, avoided: "queued")
+  expect not fits(jobs(), Outline { steps: steps_to(["finished"]) }, avoided: "started")
 }

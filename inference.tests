@@ -1,6 +1,4 @@
-import ./samples { jobs }
-
-fn visits(states: [Text]) -> List<Step> { states.map(state => Step { state }) }
+import ./samples { jobs, steps_to }
 
 // Visits the outline's steps in the order that they're listed.
 fn forced(lifecycle: Lifecycle, outline: Outline) -> List<Text> {
@@ -8,9 +6,9 @@ fn forced(lifecycle: Lifecycle, outline: Outline) -> List<Text> {
 }
 
 test "a skipped state is inferred if there's no way around it" {
-  finished = Outline { steps: visits(["finished"]) }
+  finished = Outline { steps: steps_to(["finished"]) }
   expect forced(jobs(), finished) == ["queued", "started", "finished"]
-  expect forced(jobs(), Outline { steps: visits(["canceled"]) }) == ["queued", "canceled"]
+  expect forced(jobs(), Outline { steps: steps_to(["canceled"]) }) == ["queued", "canceled"]
 }
 
 test "a previous state forces all that it needs too" {
@@ -20,7 +18,7 @@ test "a previous state forces all that it needs too" {
 
 test "an order can force a way back around a loop" {
   rules = Lifecycle.new(["on"], [("on", "off"), ("off", "warming"), ("warming", "on")])
-  steps = visits(["off", "on"])
+  steps = steps_to(["off", "on"])
   expect forced(rules, Outline { steps }) == ["on", "off"]
   expect forced(rules, Outline { steps, orders: [(0, 1)] }) == ["on", "off", "warming"]
 }

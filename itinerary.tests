@@ -2,8 +2,8 @@ import ./notice { Notice }
 import ./ordering { order }
 import ./samples { jobs, retried_jobs, second }
 
-// Lists each visit as its state, or as "previous>state".
-fn visits(lifecycle: Lifecycle, notices: [Notice]) -> List<Text> {
+// Lists each stop as its state, or as "previous>state".
+fn stops(lifecycle: Lifecycle, notices: [Notice]) -> List<Text> {
   clues = notices.map(notice => Clue { notice })
   found = order(clues, 0s) else panic("the notices fit a path")
   itinerary(lifecycle, clues, found).map(visit => {
@@ -13,7 +13,7 @@ fn visits(lifecycle: Lifecycle, notices: [Notice]) -> List<Text> {
 
 test "the transitions order notices, and on a loop they stay as they're listed" {
   notices = ["finished", "paused", "started", "queued"].map(state => Notice { state })
-  expect visits(jobs(), notices) == ["queued", "paused", "started", "finished"]
+  expect stops(jobs(), notices) == ["queued", "paused", "started", "finished"]
 }
 
 test "the evidence orders notices on a loop, and can call for a second visit" {
@@ -23,7 +23,7 @@ test "the evidence orders notices on a loop, and can call for a second visit" {
     Notice { state: "paused", sequence: 1 },
   ]
 
-  expect visits(retried_jobs(), notices) == ["paused", "failed", "paused"]
+  expect stops(retried_jobs(), notices) == ["paused", "failed", "paused"]
 }
 
 test "a loop's entrance comes first, with whatever is no later than it" {
@@ -33,7 +33,7 @@ test "a loop's entrance comes first, with whatever is no later than it" {
     Notice { state: "started", previous: "queued", sequence: 2 },
   ]
 
-  expect visits(jobs(), notices) == ["queued>started", "paused"]
+  expect stops(jobs(), notices) == ["queued>started", "paused"]
 }
 
 test "neighbors share a visit unless they came from different states" {
@@ -44,5 +44,5 @@ test "neighbors share a visit unless they came from different states" {
     Notice { state: "started", previous: "paused", sequence: 4 },
   ]
 
-  expect visits(jobs(), notices) == ["queued>started", "paused>started"]
+  expect stops(jobs(), notices) == ["queued>started", "paused>started"]
 }

@@ -1,20 +1,7 @@
 import json
 import tasks
-import ./samples { jobs, retried_jobs, second }
-
-const start = Moment.epoch()
-
-fn bare(state: Str) -> Notice { Notice { state } }
-fn numbered(state: Str, sequence: Int) -> Notice { Notice { state, sequence } }
-fn timed(state: Str, seconds: Int) -> Notice { Notice { state, time: second(seconds) } }
-
-fn tracker_after(notices: [Notice]) -> Tracker {
-  var tracker = Tracker.new(start)
-  for notice in notices { _ = tracker.receive(jobs(), notice, start) }
-  tracker
-}
-
-fn status_after(notices: [Notice]) -> Status { tracker_after(notices).status(jobs()) }
+import ./samples { bare, inferred, jobs, numbered, reported, retried_jobs, second, start, timed }
+import ./tests/trackers { status_after, tracker_after }
 
 test "a late notice doesn't move the status back" {
   expect status_after([]) == :unheard
@@ -44,9 +31,6 @@ test "notices that fit no path are a conflict" {
   expect status_after([numbered("started", 1), numbered("paused", 1)]) is :conflict(_)
   expect status_after([bare("exploded")]) is :conflict(_)
 }
-
-fn reported(state: Str) -> Milestone { Milestone { state, is_inferred: false } }
-fn inferred(state: Str) -> Milestone { Milestone { state, is_inferred: true } }
 
 test "each milestone is announced once, even when its own notice comes later" {
   var tracker = Tracker.new(start)

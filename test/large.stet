@@ -104,11 +104,17 @@ fn many_events_resent(events: Int) -> Bool {
   update.status == :known("paused") and update.visits.size == events + 1
 }
 
-// Each question was made just after the answer before it, and is read back as a log would have it.
+// Reads a question back as a log would have it. A script can't import the tests' helpers for this.
+fn saved_question(count: Int, is_older: Bool) -> Question {
+  unit = if is_older { "" } else { `,"counts":"events"` }
+  json.decode<Question>("\{\"heard\":{count}{unit}}")
+}
+
+// Each question was made just after the answer before it.
 fn replayed_polls() -> Bool {
-  log = List.filled_by(10_000, heard => Notice {
+  log = List.filled_by(10_000, at => Notice {
     state: "started",
-    answers: json.decode<Question>("\{\"heard\":{heard}}"),
+    answers: saved_question(at, is_older: true),
   })
 
   update = tasks.isolated(limits: tasks.Limits { cpu: :total(1s) }, () => {
@@ -130,8 +136,9 @@ fn polls_among_resends() -> Bool {
   for at in 0..33_334 {
     state = if at % 2 == 0 { "started" } else { "paused" }
     log.extend([sent(state, "{at}", at), sent(state, "{at}", at + 60)])
-    count = if at % 2 == 0 { "{log.size}" } else { "{2 * at + 1},\"counts\":\"events\"" }
-    log.push(Notice { state, answers: json.decode<Question>("\{\"heard\":{count}}") })
+    is_older = at % 2 == 0
+    count = if is_older { log.size } else { 2 * at + 1 }
+    log.push(Notice { state, answers: saved_question(count, is_older) })
   }
 
   update = update_within_a_second(log)

@@ -5,12 +5,12 @@ import lifecycle {
   Advice, Lifecycle, Milestone, Notice, Question, Status, Timing, Tracker, Update, Visit,
 }
 import random { Rng }
+import ../samples { older_question_after, start }
 import ./model {
   World, are_one_event, could_be_latest, fewest_visits, first_sent, has_id, has_one_order,
   histories, is_direct_order, subsets, times_in,
 }
 
-const start = Moment.epoch()
 const names: List<Text> = ["a", "b", "c", "d", "e", "f", "g", "h", "i"]
 const usual_states = 5
 
@@ -420,7 +420,7 @@ fn Diary.of_events(self) -> Diary {
 
 // A question as it would have been saved when questions counted every delivery.
 fn Diary.older_question(self) -> Question {
-  json.decode<Question>("\{\"heard\":{Set.of(@first_heard.keys() + @dismissed).size}}")
+  older_question_after(Set.of(@first_heard.keys() + @dismissed).size)
 }
 
 test "it agrees with the model when events are resent, dismissed, asked about and saved" (

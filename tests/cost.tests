@@ -3,8 +3,8 @@
 import lifecycle { Lifecycle, Notice, Tracker }
 import random { Rng }
 import tasks
+import ../samples { start }
 
-const start = Moment.epoch()
 const state_count = 50
 const notice_count = 1_500
 const bytes_per_notice = 4_000

@@ -4,10 +4,9 @@
 import json
 import lifecycle { Notice, Question, Tracker, UnknownQuestion }
 import random { Rng }
-import ../samples { retried_jobs }
+import ../samples { older_question_after, question_after, retried_jobs, start }
 import ./model { first_sent }
 
-const start = Moment.epoch()
 const states: List<Text> = ["queued", "started", "paused", "failed", "finished"]
 const ids: List<Text> = ["a", "b", "c", ""]
 
@@ -18,8 +17,9 @@ fn random_entry(edit rng: Rng, tracker: Tracker, earlier: [Notice]) -> Notice {
   if rng.below(3) == 0 { notice.sequence = rng.below(9) }
   match rng.below(8) {
     0 => {
-      unit = if rng.below(2) == 0 { `,"counts":"events"` } else { "" }
-      notice.answers = json.decode<Question>("\{\"heard\":{rng.below(earlier.size + 3)}{unit}}")
+      is_older = rng.below(2) == 1
+      count = rng.below(earlier.size + 3)
+      notice.answers = if is_older { older_question_after(count) } else { question_after(count) }
     }
     1..=3 => notice.answers = tracker.question()
     else => {}

@@ -2,31 +2,15 @@
 
 import json
 import lifecycle { Notice, Question, Timing, Tracker, UnknownQuestion, Update, Visit }
-import ../samples { minute, retried_jobs }
-
-fn sent(state: Str, id: Str, minutes: Int) -> Notice { Notice { state, id, time: minute(minutes) } }
-
-fn listed(visits: [Visit]) -> Text {
-  visits.map(visit => "{visit.state} {visit.number}").join(", ")
-}
-
-// Receives the notice at its own time.
-fn tell(edit job: Tracker, notice: Notice) -> Update {
-  job.receive(retried_jobs(), notice, notice.time else minute(0))
-}
-
-fn job_after(notices: [Notice]) -> Tracker {
-  var job = Tracker.new(minute(0))
-  for notice in notices { _ = tell(edit job, notice) }
-  job
-}
+import ../samples { listed, minute, older_question_after, retried_jobs, sent }
+import ./trackers { after_delivering, deliver }
 
 test "a resent start doesn't resume a paused job, and a new start does" {
-  var job = job_after([sent("started", "a", 0), sent("paused", "b", 1)])
-  resent = tell(edit job, sent("started", "a", 5))
+  var job = after_delivering([sent("started", "a", 0), sent("paused", "b", 1)])
+  resent = deliver(edit job, sent("started", "a", 5))
   expect resent.status == :known("paused") and resent.milestones == [] and resent.visits == []
 
-  resumed = tell(edit job, sent("started", "c", 6))
+  resumed = deliver(edit job, sent("started", "c", 6))
   expect resumed.status == :known("started") and listed(resumed.visits) == "started 2"
 }
 
@@ -40,8 +24,8 @@ test "a resent start doesn't put a finished job in conflict, in any order" {
   notices.swap(0, each(0..3))
   notices.swap(1, each(1..3))
 
-  var job = job_after(notices[..2])
-  last = tell(edit job, notices[2])
+  var job = after_delivering(notices[..2])
+  last = deliver(edit job, notices[2])
   expect last.status == :known("finished") and last.advice == :no_need
 
   var batched = Tracker.new(minute(0))
@@ -51,11 +35,11 @@ test "a resent start doesn't put a finished job in conflict, in any order" {
 }
 
 test "a resend's time is believed until an earlier delivery comes" {
-  var job = job_after([sent("paused", "b", 1)])
-  resent = tell(edit job, sent("started", "a", 5))
+  var job = after_delivering([sent("paused", "b", 1)])
+  resent = deliver(edit job, sent("started", "a", 5))
   expect resent.status == :known("started") and listed(resent.visits) == "started 2"
 
-  original = tell(edit job, sent("started", "a", 0))
+  original = deliver(edit job, sent("started", "a", 0))
   expect original.status == :known("paused") and original.visits == []
   expect listed(job.visits(retried_jobs())) == "queued 1, started 1, paused 1"
 }
@@ -73,10 +57,10 @@ test "a second delivery doesn't restart the wait for news, whichever has the ear
 
 test "a second delivery casts no doubt on an answer, whichever has the earlier time" {
   (first, second) = each((0, 5), (5, 0))
-  var job = job_after([sent("started", "a", first)])
+  var job = after_delivering([sent("started", "a", first)])
   question = job.question()
-  _ = tell(edit job, sent("started", "a", second))
-  expect tell(edit job, Notice { state: "paused", answers: question }).status == :known("paused")
+  _ = deliver(edit job, sent("started", "a", second))
+  expect deliver(edit job, Notice { state: "paused", answers: question }).status == :known("paused")
 }
 
 test "notices with no id, or that differ in another field, aren't resends" {
@@ -92,18 +76,18 @@ test "notices with no id, or that differ in another field, aren't resends" {
     ),
   )
 
-  var job = job_after([Notice { ..first, time: minute(0) }, sent("paused", "b", 1)])
-  update = tell(edit job, Notice { ..second, time: minute(5) })
+  var job = after_delivering([Notice { ..first, time: minute(0) }, sent("paused", "b", 1)])
+  update = deliver(edit job, Notice { ..second, time: minute(5) })
   expect update.status == :known("started") and listed(update.visits) == "started 2"
 }
 
 test "two states can share an id" {
-  job = job_after([sent("started", "a", 0), sent("paused", "a", 1)])
+  job = after_delivering([sent("started", "a", 0), sent("paused", "a", 1)])
   expect job.status(retried_jobs()) == :known("paused")
 }
 
 test "a notice with no time isn't a delivery of an event that has one" {
-  job = job_after([
+  job = after_delivering([
     sent("started", "a", 0),
     sent("paused", "b", 1),
     Notice { state: "started", id: "a" },
@@ -128,13 +112,12 @@ test "an older tracker keeps the visit that a resend caused, and the questions t
 
   expect job.status(retried_jobs()) == :known("paused")
 
-  update =
-    tell(edit job, Notice { state: "started", answers: json.decode<Question>(`{"heard":3}`) })
+  update = deliver(edit job, Notice { state: "started", answers: older_question_after(3) })
   expect update.status == :known("started") and update.visits == []
 }
 
 test "an older log whose question counted a resend can still be replayed" {
-  answer = Notice { state: "started", answers: json.decode<Question>(`{"heard":3}`) }
+  answer = Notice { state: "started", answers: older_question_after(3) }
   log = [sent("started", "a", 0), sent("started", "a", 5), sent("paused", "b", 6), answer]
   var job = Tracker.new(minute(0))
   expect job.receive_all(retried_jobs(), log, minute(7)).status == :known("started")
@@ -142,8 +125,8 @@ test "an older log whose question counted a resend can still be replayed" {
 
 test "a conflict names an event once, and dismissing any delivery dismisses them all" {
   rules = retried_jobs()
-  var job = job_after([sent("finished", "a", 0), sent("started", "b", 1)])
-  expect tell(edit job, sent("finished", "a", 2)).status
+  var job = after_delivering([sent("finished", "a", 0), sent("started", "b", 1)])
+  expect deliver(edit job, sent("finished", "a", 2)).status
     == :conflict([sent("finished", "a", 0), sent("started", "b", 1)])
 
   // The last of these has never arrived.
@@ -152,16 +135,18 @@ test "a conflict names an event once, and dismissing any delivery dismisses them
 
   job = json.decode<Tracker>(json.encode(job))
   for minutes in [9, 2, 0, -1] {
-    expect tell(edit job, sent("finished", "a", minutes)).status == :known("started")
+    expect deliver(edit job, sent("finished", "a", minutes)).status == :known("started")
   }
 }
 
 test "an event can be dismissed before it arrives, and that leaves other events alone" {
   var job = Tracker.new(minute(0))
   _ = job.dismiss(retried_jobs(), sent("started", "a", 5), minute(0))
-  expect tell(edit job, sent("started", "a", each(0, 9))).status == :unheard
-  expect tell(edit job, each(sent("started", "b", 5), Notice { state: "started", id: "a" })).status
-    == :known("started")
+  expect deliver(edit job, sent("started", "a", each(0, 9))).status == :unheard
+  expect deliver(edit job, each(sent("started", "b", 5), Notice {
+    state: "started",
+    id: "a",
+  })).status == :known("started")
 }
 
 test "an older tracker's dismissal of a resend dismisses the original too" {
@@ -174,9 +159,9 @@ test "an older tracker's dismissal of a resend dismisses the original too" {
 
 test "a resend doesn't change the question, so a second answer to it is still a repeat" {
   rules = retried_jobs()
-  var job = job_after([sent("started", "a", 0)])
+  var job = after_delivering([sent("started", "a", 0)])
   before = job.question()
-  _ = tell(edit job, sent("started", "a", 5))
+  _ = deliver(edit job, sent("started", "a", 5))
   after = job.question()
   expect after == before
 
@@ -187,7 +172,7 @@ test "a resend doesn't change the question, so a second answer to it is still a 
 
 test "an empty id shows no resend" {
   rules = retried_jobs(timing: Timing { resting: ["paused"] })
-  var job = job_after([sent("started", "", 0), sent("paused", "", 1)])
+  var job = after_delivering([sent("started", "", 0), sent("paused", "", 1)])
   resumed = job.receive(rules, sent("started", "", 2), minute(2))
   expect resumed.status == :known("started") and listed(resumed.visits) == "started 2"
   expect resumed.advice == :wait_until(minute(17))
@@ -206,18 +191,18 @@ test "an older tracker opens with the event that an empty id hid" {
 }
 
 test "dismissing a notice with an empty id leaves those of other times alone" {
-  var job = job_after([sent("finished", "", 0)])
+  var job = after_delivering([sent("finished", "", 0)])
   _ = job.dismiss(retried_jobs(), sent("finished", "", 0), minute(1))
-  expect tell(edit job, sent("finished", "", 0)).status == :unheard
-  expect tell(edit job, sent("finished", "", 5)).status == :known("finished")
+  expect deliver(edit job, sent("finished", "", 0)).status == :unheard
+  expect deliver(edit job, sent("finished", "", 5)).status == :known("finished")
 }
 
 test "a log without its resend doesn't put an answer after a notice that overtook it" {
   log = [sent("started", "a", 0), sent("started", "a", 5), sent("paused", "b", 6)]
-  var live = job_after(log)
+  var live = after_delivering(log)
   answer = Notice { state: "paused", answers: live.question() }
-  _ = tell(edit live, sent("started", "c", 7))
-  expect tell(edit live, answer).status == :one_of(["paused", "started"])
+  _ = deliver(edit live, sent("started", "c", 7))
+  expect deliver(edit live, answer).status == :one_of(["paused", "started"])
 
   var job = Tracker.new(minute(0))
   update =
@@ -228,7 +213,7 @@ test "a log without its resend doesn't put an answer after a notice that overtoo
 
 test "a log without its resend isn't refused" {
   log = [sent("started", "a", 0), sent("started", "a", 5), sent("paused", "b", 6)]
-  question = json.decode<Question>(json.encode(job_after(log).question()))
+  question = json.decode<Question>(json.encode(after_delivering(log).question()))
   answer = Notice { state: "paused", answers: question }
   var job = Tracker.new(minute(0))
   expect job.receive_all(retried_jobs(), [log[0], log[2], answer], minute(8)).status
@@ -241,7 +226,7 @@ test "an older question that counted a resend isn't after the notice that came n
     sent("started", "a", 5),
     sent("paused", "b", 6),
     sent("started", "c", 7),
-    Notice { state: "paused", answers: json.decode<Question>(`{"heard":3}`) },
+    Notice { state: "paused", answers: older_question_after(3) },
   ]
 
   var job = Tracker.new(minute(0))
@@ -251,7 +236,7 @@ test "an older question that counted a resend isn't after the notice that came n
 }
 
 test "resends don't make up for an event that a question counts" {
-  question = job_after([sent("started", "a", 0), sent("paused", "b", 1)]).question()
-  var job = job_after([sent("started", "a", 0), sent("started", "a", 5)])
-  expect tell(edit job, Notice { state: "paused", answers: question }) fails UnknownQuestion {}
+  question = after_delivering([sent("started", "a", 0), sent("paused", "b", 1)]).question()
+  var job = after_delivering([sent("started", "a", 0), sent("started", "a", 5)])
+  expect deliver(edit job, Notice { state: "paused", answers: question }) fails UnknownQuestion {}
 }

@@ -2,24 +2,16 @@
 
 import json
 import lifecycle { Lifecycle, Notice, Tracker, Visit }
-import ../samples { retried_jobs }
-
-const start = Moment.epoch()
-
-fn numbered(state: Str, sequence: Int) -> Notice { Notice { state, sequence } }
-
-fn listed(visits: [Visit]) -> Text {
-  visits.map(visit => "{visit.state} {visit.number}").join(", ")
-}
+import ../samples { listed, numbered, retried_jobs, start }
 
 // Receives the notices as one batch, and lists the update's visits.
-fn tell(edit job: Tracker, notices: [Notice], rules: Lifecycle = retried_jobs()) -> Text {
+fn new_visits(edit job: Tracker, notices: [Notice], rules: Lifecycle = retried_jobs()) -> Text {
   listed(job.receive_all(rules, notices, start).visits)
 }
 
-fn first_told(notices: [Notice], rules: Lifecycle = retried_jobs()) -> Text {
+fn visits_from(notices: [Notice], rules: Lifecycle = retried_jobs()) -> Text {
   var job = Tracker.new(start)
-  tell(edit job, notices, rules)
+  new_visits(edit job, notices, rules)
 }
 
 fn established(job: Tracker) -> Text { listed(job.visits(retried_jobs())) }
@@ -29,7 +21,7 @@ fn two_failures() -> List<Notice> {
 }
 
 test "there are no visits before the first notice" {
-  expect first_told([]) == "" and established(Tracker.new(start)) == ""
+  expect visits_from([]) == "" and established(Tracker.new(start)) == ""
 }
 
 test "a second failure is announced once a late notice shows that it's not the first" {
@@ -59,59 +51,59 @@ test "a batch has all its visits, in any order" {
   all =
     "queued 1, started 1, failed 1, queued 2, started 2, failed 2, queued 3, started 3, finished 1"
   var job = Tracker.new(start)
-  expect tell(edit job, notices) == all
+  expect new_visits(edit job, notices) == all
   expect established(job) == all
 }
 
 test "a retry is inferred from the transitions alone, as far as they force it" {
   notices = [Notice { state: "failed" }, Notice { state: "finished" }]
-  expect first_told(notices) == "queued 1, started 1, failed 1, queued 2, started 2, finished 1"
-  expect first_told(notices, retried_jobs(also: [("failed", "started")]))
+  expect visits_from(notices) == "queued 1, started 1, failed 1, queued 2, started 2, finished 1"
+  expect visits_from(notices, retried_jobs(also: [("failed", "started")]))
     == "queued 1, started 1, failed 1, started 2, finished 1"
 }
 
 test "visits follow a chain of sequence numbers, times and answers, which a stray doesn't hide" {
   var job = Tracker.new(start)
-  expect tell(edit job, [numbered("paused", 3)]) == "queued 1, started 1, paused 1"
-  expect tell(edit job, [Notice { state: "started", sequence: 4, time: start + 10h + 1m }])
+  expect new_visits(edit job, [numbered("paused", 3)]) == "queued 1, started 1, paused 1"
+  expect new_visits(edit job, [Notice { state: "started", sequence: 4, time: start + 10h + 1m }])
     == "started 2"
-  expect tell(edit job, [Notice { state: "paused", time: start + 10h + 5m }]) == "paused 2"
+  expect new_visits(edit job, [Notice { state: "paused", time: start + 10h + 5m }]) == "paused 2"
 
   question = job.question()
-  expect tell(edit job, [Notice { state: "started", answers: question }]) == "started 3"
-  expect tell(edit job, [Notice { state: "failed" }]) == "failed 1"
+  expect new_visits(edit job, [Notice { state: "started", answers: question }]) == "started 3"
+  expect new_visits(edit job, [Notice { state: "failed" }]) == "failed 1"
   expect job.status(retried_jobs()) == :one_of(["failed", "started"])
   expect listed(job.visits(retried_jobs()).sorted_by(visit => (visit.state, visit.number)))
     == "failed 1, paused 1, paused 2, queued 1, started 1, started 2, started 3"
 }
 
 test "a previous state can show a second visit, and a second id can't" {
-  expect first_told([Notice { state: "started", previous: "paused" }])
+  expect visits_from([Notice { state: "started", previous: "paused" }])
     == "queued 1, started 1, paused 1, started 2"
 
   rules = retried_jobs(also: [("started", "started")])
-  expect first_told([Notice { state: "started", previous: "started" }], rules)
+  expect visits_from([Notice { state: "started", previous: "started" }], rules)
     == "queued 1, started 1, started 2"
 
   pauses = [Notice { state: "paused", id: "a" }, Notice { state: "paused", id: "b" }]
-  expect first_told(pauses, each(rules, retried_jobs())) == "queued 1, started 1, paused 1"
+  expect visits_from(pauses, each(rules, retried_jobs())) == "queued 1, started 1, paused 1"
 }
 
 test "a state between two notices that could come in either order has its first visit" {
   rules = Lifecycle.new(["a", "b"], [("a", "hub"), ("hub", "a"), ("b", "hub"), ("hub", "b")])
-  expect first_told([Notice { state: "a" }, Notice { state: "b" }], rules) == "a 1, hub 1, b 1"
+  expect visits_from([Notice { state: "a" }, Notice { state: "b" }], rules) == "a 1, hub 1, b 1"
 }
 
 test "a count can be lower than the fewest if the order is open" {
-  expect first_told([Notice { state: "failed" }, Notice { state: "paused" }])
+  expect visits_from([Notice { state: "failed" }, Notice { state: "paused" }])
     == "queued 1, started 1, failed 1, paused 1"
 }
 
 test "a conflict holds visits back, and none is announced again after a dismissal or a restart" {
   rules = retried_jobs()
   var job = Tracker.new(start)
-  expect tell(edit job, [numbered("paused", 3)]) == "queued 1, started 1, paused 1"
-  expect tell(edit job, [numbered("started", 4)]) == "started 2"
+  expect new_visits(edit job, [numbered("paused", 3)]) == "queued 1, started 1, paused 1"
+  expect new_visits(edit job, [numbered("started", 4)]) == "started 2"
   for notice in [numbered("finished", 1), numbered("paused", 5)] {
     update = job.receive(rules, notice, start)
     expect update.status is :conflict(_) and update.visits == [] and established(job) == ""
@@ -122,9 +114,9 @@ test "a conflict holds visits back, and none is announced again after a dismissa
   expect established(job) == "queued 1, started 1, paused 1"
 
   job = json.decode<Tracker>(json.encode(job))
-  expect tell(edit job, [Notice { state: "started", sequence: 4, id: "x" }]) == ""
+  expect new_visits(edit job, [Notice { state: "started", sequence: 4, id: "x" }]) == ""
   expect established(job) == "queued 1, started 1, paused 1, started 2, paused 2"
-  expect tell(edit job, [numbered("started", 6)]) == "started 3"
+  expect new_visits(edit job, [numbered("started", 6)]) == "started 3"
 }
 
 test "a tracker that was saved before there were visits has announced only its first ones" {
