@@ -1,79 +1,19 @@
 // Compares the package with the model, on random lifecycles and notices.
 
 import json
-import lifecycle {
-  Advice, Lifecycle, Milestone, Notice, Question, Status, Timing, Tracker, Update, Visit,
-}
-import random { Rng }
+import lifecycle { Lifecycle, Milestone, Notice, Question, Status, Timing, Tracker, Update, Visit }
+import random
 import ../samples { older_question_after, start }
+import ./generators {
+  declare, looping_world, names, notice_of, pick, random_notices, random_path, random_timing,
+  random_world, retimed, with_ids,
+}
 import ./model {
-  World, are_one_event, could_be_latest, fewest_visits, first_sent, has_id, has_one_order,
-  histories, is_direct_order, subsets, times_in,
+  World, fewest_visits, first_sent, has_id, has_one_order, histories, is_direct_order, subsets,
+  times_in,
 }
-
-const names: List<Text> = ["a", "b", "c", "d", "e", "f", "g", "h", "i"]
-const usual_states = 5
-
-fn pick<T: Copy + Owned>(edit rng: Rng, items: [T]) -> T { items[rng.below(items.size)] }
-
-// Every state can be reached, and the extra transitions make forks, loops and self-loops.
-fn random_world(edit rng: Rng, most_states: Size = usual_states) -> World {
-  var states = copy names[..2 + rng.below(most_states - 1)]
-  rng.shuffle(edit states)
-  var starts: List<Text> = [states[0]], transitions = List<(Text, Text)>()
-  if rng.below(4) == 0 { starts.push(pick(edit rng, states)) }
-  for at in 1..states.size { transitions.push((pick(edit rng, states[..at]), states[at])) }
-  for _ in 0..rng.below(most_states + 1) {
-    transitions.push((pick(edit rng, states), pick(edit rng, states)))
-  }
-
-  World { starts, transitions, clock_skew: 1s * rng.below(2) }
-}
-
-fn declare(world: World) -> Lifecycle {
-  Lifecycle.new(world.starts, world.transitions, Timing { clock_skew: world.clock_skew })
-}
-
-fn random_path(edit rng: Rng, world: World, longest: Int) -> List<Text> {
-  var path: List<Text> = [pick(edit rng, world.starts)]
-  while path.size < longest {
-    ways_on = world.transitions.filter(((from, _)) => from == path[path.size - 1])
-    if ways_on.is_empty() { break }
-    path.push(pick(edit rng, ways_on).1)
-  }
-
-  path
-}
-
-// A true notice of one visit, with some of the evidence.
-fn notice_of(edit rng: Rng, path: [Text], at: Int) -> Notice {
-  var notice = Notice { state: path[at] }
-  if at > 0 and rng.below(3) == 0 { notice.previous = path[at - 1] }
-  if rng.below(2) == 0 { notice.sequence = 2 * at + rng.below(2) }
-  if rng.below(2) == 0 { notice.time = Moment.from_seconds(at + rng.below(2)) }
-  notice
-}
-
-// Most are true of one path, so that they often fit, but any field may be false.
-fn random_notices(edit rng: Rng, world: World) -> List<Notice> {
-  path = random_path(edit rng, world, 8)
-  List.filled_by(1 + rng.below(6), _ => {
-    var notice = notice_of(edit rng, path, rng.below(path.size))
-    match rng.below(20) {
-      0 => notice.state = pick(edit rng, names[..usual_states])
-      1 => notice.previous = pick(edit rng, names[..usual_states])
-      2 => notice.sequence = rng.below(8)
-      3 => notice.time = Moment.from_seconds(rng.below(8))
-      4 | 5 => {
-        other = random_path(edit rng, world, 8)
-        notice = notice_of(edit rng, other, rng.below(other.size))
-      }
-      else => {}
-    }
-
-    notice
-  })
-}
+import ./model_advice { Diary, modeled_advice }
+import ./trackers { expect_new_visits }
 
 fn expect_as_modeled(world: World, notices: [Notice], tracker: Tracker) {
   rules = declare(world)
@@ -131,14 +71,6 @@ fn expect_counts_as_modeled(world: World, notices: [Notice], visits: [Visit]) {
   }
 }
 
-// `told` has the visits of all the earlier updates, and gains this one's.
-fn expect_new_visits(update: Update, established: [Visit], edit told: List<Visit>) {
-  expect update.visits == established.filter(visit => not told.has(visit))
-  expect update.visits.filter(visit => visit.number == 1).map(visit => visit.state)
-    == update.milestones.map(milestone => milestone.state)
-  told.extend(update.visits)
-}
-
 test "after each notice, the tracker agrees with the model" (seed: u64) {
   var rng = random.new(seed)
   for _ in 0..10 {
@@ -166,13 +98,6 @@ test "it agrees with the model on larger lifecycles" (seed: u64) {
     _ = tracker.receive_all(declare(world), notices, start)
     expect_as_modeled(world, notices, tracker)
   }
-}
-
-fn looping_world(edit rng: Rng, most_states: Size) -> World {
-  var world = random_world(edit rng, most_states)
-  ways_back = world.transitions.filter(_ => rng.below(2) == 0).map(((from, to)) => (to, from))
-  world.transitions.append(ways_back)
-  world
 }
 
 // The order of the milestones is only in doubt where there are several ways around a loop.
@@ -281,67 +206,6 @@ test "it agrees with the model when questions overlap and notices are dismissed"
   }
 }
 
-// What a caller could have written down about its own calls.
-data Diary {
-  created: Moment,
-  first_heard: Map<Notice, Moment> = Map(),
-  dismissed: List<Notice> = [],
-}
-
-fn has_only_a_state(world: World, notice: Notice) -> Bool {
-  declared = world.starts + world.transitions.map(((_, to)) => to)
-  declared.has(notice.state)
-    and not has_id(notice)
-    and (notice.sequence, notice.time, notice.answers) == (none, none, none)
-}
-
-fn modeled_advice(
-  world: World,
-  timing: Timing,
-  diary: Diary,
-  status: Status,
-  now: Moment,
-) -> Advice {
-  believed = diary.first_heard.keys().filter(notice => not diary.dismissed.has(notice))
-  var patience = timing.patience
-  arrivals: List<Moment> = match status {
-    :unheard => [diary.created]
-    :known(state) => {
-      can_move = world.transitions.any(((from, to)) => from == state and to != state)
-      may_rest = not diary.dismissed.any(notice => has_only_a_state(world, notice))
-      if (may_rest and timing.resting.has(state)) or not can_move { return :no_need }
-      patience = timing.patience_in.get(state) else timing.patience
-      could_be_latest(world, believed).map(notice => diary.first_heard[notice])
-    }
-    :one_of(_) => return :ask_now(:ambiguous)
-    :conflict(culprits) => {
-      for answer, in_hand in world.asked_after {
-        known_by_then = Set.of(in_hand + [answer])
-        if believed.has(answer) and culprits.all(notice => known_by_then.has(notice)) {
-          return :needs_review
-        }
-      }
-
-      return :ask_now(:conflict)
-    }
-  }
-
-  deadlines =
-    arrivals.filter(arrival => arrival <= now + patience).map(arrival => arrival + patience)
-  if deadlines.sorted().last() is some(last) and now < last { return :wait_until(last) }
-  :ask_now(:overdue)
-}
-
-fn random_timing(edit rng: Rng, world: World) -> Timing {
-  var timing = Timing { clock_skew: world.clock_skew, patience: 1m * rng.below(30) }
-  for (_, state) in world.transitions {
-    if rng.below(4) == 0 { timing.patience_in[state] = 1m * rng.below(30) }
-    if rng.below(12) == 0 { timing.resting.push(state) }
-  }
-
-  timing
-}
-
 test "after each call, the advice agrees with the model" (seed: u64) {
   var rng = random.new(seed)
   for _ in 0..10 {
@@ -392,35 +256,9 @@ test "after each call, the advice agrees with the model" (seed: u64) {
   }
 }
 
-// Most have an id, which they may share, and which may be empty.
-fn with_ids(edit rng: Rng, notices: [Notice]) -> List<Notice> {
-  notices.map(notice => if rng.below(5) == 0 {
-    notice
-  } else {
-    Notice { ..notice, id: pick<Text>(edit rng, ["0", "1", "2", ""]) }
-  })
-}
-
-fn retimed(edit rng: Rng, notice: Notice) -> Notice {
-  Notice { ..notice, time: Moment.from_seconds(rng.below(12)) }
-}
-
-// The same diary, with each event in place of its deliveries.
-fn Diary.of_events(self) -> Diary {
-  deliveries = @first_heard.keys()
-  var events = Diary { created: @created, dismissed: @dismissed }  // Some may never have arrived.
-  for notice, moment in @first_heard {
-    event = first_sent(deliveries, notice)
-    if not events.first_heard.has(event) { events.first_heard[event] = moment }
-    if @dismissed.any(other => are_one_event(other, notice)) { events.dismissed.push(event) }
-  }
-
-  events
-}
-
 // A question as it would have been saved when questions counted every delivery.
-fn Diary.older_question(self) -> Question {
-  older_question_after(Set.of(@first_heard.keys() + @dismissed).size)
+fn older_question(diary: Diary) -> Question {
+  older_question_after(Set.of(diary.first_heard.keys() + diary.dismissed).size)
 }
 
 test "it agrees with the model when events are resent, dismissed, asked about and saved" (
@@ -437,7 +275,7 @@ test "it agrees with the model when events are resent, dismissed, asked about an
     for _ in 0..7 {
       now += 1m * (rng.below(10) - 2)
       asked.push((tracker.question(), diary.first_heard.keys()))
-      asked.push((diary.older_question(), diary.first_heard.keys()))
+      asked.push((older_question(diary), diary.first_heard.keys()))
       var notice = pick(edit rng, notices)
       if rng.below(2) == 0 and rng.choice(diary.first_heard.keys()) is some(earlier) {
         notice = retimed(edit rng, earlier)

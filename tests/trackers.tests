@@ -1,6 +1,6 @@
-// Short ways to give a tracker its notices.
+// Short ways to give a tracker its notices, and to check its updates.
 
-import lifecycle { Notice, Status, Tracker, Update }
+import lifecycle { Notice, Status, Tracker, Update, Visit }
 import ../samples { jobs, minute, retried_jobs, start }
 
 // A tracker of one of the `jobs`, which was made at `start` and received the notices then.
@@ -22,4 +22,12 @@ pub fn after_delivering(notices: [Notice]) -> Tracker {
   var job = Tracker.new(minute(0))
   for notice in notices { _ = deliver(edit job, notice) }
   job
+}
+
+// `told` has the visits of all the earlier updates, and gains this one's.
+pub fn expect_new_visits(update: Update, established: [Visit], edit told: List<Visit>) {
+  expect update.visits == established.filter(visit => not told.has(visit))
+  expect update.visits.filter(visit => visit.number == 1).map(visit => visit.state)
+    == update.milestones.map(milestone => milestone.state)
+  told.extend(update.visits)
 }
