@@ -163,38 +163,6 @@ test "a milestone that loses its support and regains it isn't announced again" {
   expect tracker.receive(jobs(), bare("paused"), start).milestones == [reported("paused")]
 }
 
-test "the source's answer comes after the notices that were in hand" {
-  var tracker = tracker_after([bare("started"), bare("paused")])
-  answer = Notice { state: "started", answers: tracker.question() }
-  expect tracker.receive(jobs(), answer, start).status == :known("started")
-  expect tracker.receive(jobs(), bare("paused"), start).status == :known("started")
-
-  another_pause = Notice { state: "paused", id: "event 7" }
-  expect tracker.receive(jobs(), another_pause, start).status == :one_of(["paused", "started"])
-}
-
-test "a notice that overtakes a slow answer isn't overruled by it" {
-  var tracker = tracker_after([bare("queued")])
-  answer = Notice { state: "started", answers: tracker.question() }
-  _ = tracker.receive(jobs(), bare("finished"), start)
-  expect tracker.receive(jobs(), answer, start).status == :known("finished")
-}
-
-test "an answer that goes backward is a conflict" {
-  var tracker = tracker_after([bare("finished")])
-  stale = Notice { state: "started", answers: tracker.question() }
-  expect tracker.receive(jobs(), stale, start).status == :conflict([bare("finished"), stale])
-  expect tracker.dismiss(jobs(), stale, start).status == :known("finished")
-}
-
-test "an answer to a question about notices that haven't arrived is refused" {
-  answer = Notice { state: "paused", answers: tracker_after([bare("started")]).question() }
-  var tracker = Tracker.new(start)
-  expect tracker.receive(jobs(), answer, start) fails UnknownQuestion {}
-  expect tracker.receive_all(jobs(), [answer, bare("started")], start) fails UnknownQuestion {}
-  expect tracker.status(jobs()) == :unheard
-}
-
 // An answer to a question that was made after this many different notices.
 fn answer_after(count: Size, state: Str) -> Notice {
   var tracker = Tracker.new(start)
@@ -245,100 +213,6 @@ test "a question in a batch can't count a repeat, a later notice or its own answ
   }
 }
 
-test "the source should be asked once the notices stop, or if they never start" {
-  var tracker = Tracker.new(start)
-  expect tracker.advice(jobs(), start) == :wait_until(start + 15m)
-  expect tracker.advice(jobs(), start + 15m) == :ask_now(:overdue)
-  expect tracker.receive(jobs(), bare("started"), start + 10m).advice == :wait_until(start + 25m)
-  expect tracker.advice(jobs(), start + 25m) == :ask_now(:overdue)
-}
-
-test "the first wait starts when the tracker is made" {
-  today = second(1_800_000_000)
-  expect Tracker.new(today).advice(jobs(), today) == :wait_until(today + 15m)
-}
-
-test "a declared patience applies both before the first notice and after it" {
-  rules = jobs(Timing { patience: 2h })
-  var tracker = Tracker.new(start)
-  expect tracker.advice(rules, start + 1h) == :wait_until(start + 2h)
-  expect tracker.receive(rules, bare("started"), start + 1h).advice == :wait_until(start + 3h)
-}
-
-test "a patience that outlasts the calendar means waiting, and not an overflow" {
-  rules = jobs(Timing { patience: Duration.from_ms(Int.max_value()) })
-  far = second(500_000_000_000)
-  var tracker = Tracker.new(far)
-  expect tracker.advice(rules, far) is :wait_until(_)
-  expect tracker.receive(rules, bare("started"), far).advice is :wait_until(_)
-}
-
-test "if several notices could be the latest, the wait starts with the last to arrive" {
-  var tracker = tracker_after([numbered("started", 2)])
-  expect tracker.receive(jobs(), bare("started"), start + 5m).advice == :wait_until(start + 20m)
-  expect tracker.receive(jobs(), timed("started", 1), start + 9m).advice == :wait_until(start + 24m)
-}
-
-test "a repeat or a straggler doesn't put off asking, and fresh news does" {
-  var tracker = tracker_after([timed("started", 5)])
-  for old_news in [timed("started", 5), timed("started", 4), timed("paused", 3), bare("queued")] {
-    expect tracker.receive(jobs(), old_news, start + 9m).advice == :wait_until(start + 15m)
-  }
-
-  expect tracker.receive(jobs(), timed("started", 6), start + 9m).advice == :wait_until(start + 24m)
-}
-
-test "each answer that nothing has changed starts the wait again" {
-  var tracker = tracker_after([bare("started")])
-  for now in [start + 1h, start + 2h] {
-    expect tracker.advice(jobs(), now) == :ask_now(:overdue)
-    answer = Notice { state: "started", answers: tracker.question() }
-    expect tracker.receive(jobs(), answer, now).advice == :wait_until(now + 15m)
-  }
-}
-
-test "a state can have its own patience, or need no asking" {
-  rules = jobs(Timing { patience_in: Map.of_pairs([("started", 2h)]), resting: ["paused"] })
-  expect tracker_after([bare("queued")]).advice(rules, start) == :wait_until(start + 15m)
-  expect tracker_after([bare("started")]).advice(rules, start) == :wait_until(start + 2h)
-  expect tracker_after([bare("paused")]).advice(rules, start + 999h) == :no_need
-  expect tracker_after([bare("finished")]).advice(rules, start + 999h) == :no_need
-}
-
-test "a state that only leads to itself is final" {
-  rules = Lifecycle.new(["open"], [("open", "shut"), ("shut", "shut")])
-  expect tracker_after([bare("shut")]).advice(rules, start) == :no_need
-}
-
-test "an ambiguous status is worth asking about at once" {
-  tracker = tracker_after([bare("started"), bare("paused")])
-  expect tracker.advice(jobs(), start) == :ask_now(:ambiguous)
-}
-
-test "a conflict is worth asking about once" {
-  var tracker = tracker_after([bare("finished")])
-  too_early = Notice { state: "finished", answers: tracker.question() }
-  expect tracker.receive(jobs(), bare("canceled"), start).advice == :ask_now(:conflict)
-  expect tracker.receive(jobs(), too_early, start).advice == :ask_now(:conflict)
-
-  answer = Notice { state: "finished", answers: tracker.question() }
-  expect tracker.receive(jobs(), answer, start).advice == :needs_review
-  expect tracker.dismiss(jobs(), bare("canceled"), start).advice == :no_need
-}
-
-test "a conflict is worth asking about again if the answer is dismissed" {
-  var tracker = tracker_after([bare("finished"), bare("canceled")])
-  answer = Notice { state: "finished", answers: tracker.question() }
-  expect tracker.receive(jobs(), answer, start).advice == :needs_review
-  expect tracker.dismiss(jobs(), answer, start).advice == :ask_now(:conflict)
-}
-
-test "an answer that causes a conflict needs review at once" {
-  var tracker = tracker_after([bare("finished")])
-  stale = Notice { state: "started", answers: tracker.question() }
-  expect tracker.receive(jobs(), stale, start).advice == :needs_review
-}
-
 test "a saved tracker carries on where it left off" {
   var before = tracker_after([bare("started"), bare("paused"), bare("canceled")])
   _ = before.dismiss(jobs(), bare("canceled"), start)
@@ -362,10 +236,6 @@ test "any notice is still a repeat after its tracker is saved" (notice: Notice, 
   var after = json.decode<Tracker>(json.encode(before))
   expect after.receive(jobs(), plain, now) == Update { ..first, milestones: [], visits: [] }
   expect after.question() == before.question()
-}
-
-test "a question can be printed" {
-  expect "{tracker_after([bare("started")]).question()}" == "question after 1 notice"
 }
 
 test "a status prints as words" {

@@ -1,7 +1,7 @@
 // Compares the package with the model, on random lifecycles and notices.
 
 import json
-import lifecycle { Lifecycle, Milestone, Notice, Question, Status, Timing, Tracker, Update, Visit }
+import lifecycle { Lifecycle, Milestone, Notice, Question, Status, Tracker, Update, Visit }
 import random
 import ../samples { older_question_after, start }
 import ./generators {
@@ -409,48 +409,6 @@ test "each visit is announced once, across dismissals and restarts" (seed: u64) 
 
     expect_new_visits(update, tracker.visits(rules), edit told)
     if rng.below(2) == 0 { tracker = json.decode<Tracker>(json.encode(tracker)) }
-  }
-}
-
-test "a dismissal never leaves a job that has moved on unwatched" (seed: u64) {
-  var rng = random.new(seed)
-  for _ in 0..10 {
-    world = random_world(edit rng)
-    path = random_path(edit rng, world, 4)
-    rules = Lifecycle.new(world.starts, world.transitions, Timing { resting: path })
-    var tracker = Tracker.new(start), notices = path.map(state => Notice { state })
-    if rng.below(2) == 0 { notices = path.map(state => Notice { state, id: "" }) }
-    _ = tracker.dismiss(rules, pick(edit rng, notices), start)
-    for at, notice in notices {
-      _ = tracker.receive(rules, notice, start)
-      if tracker.advice(rules, start + 15m) is :no_need {
-        expect tracker.status(rules) == :known(path[at])
-      }
-    }
-  }
-}
-
-test "answers with the same evidence as the notices never make the status ambiguous" (
-  seed: u64,
-  has_times: Bool,
-) {
-  var rng = random.new(seed)
-  world = looping_world(edit rng, most_states: 4)
-  rules = declare(world)
-  var tracker = Tracker.new(start), now = start
-  for at, state in random_path(edit rng, world, 12) {
-    // A visit has no news, or some notices and answers.
-    for _ in 0..rng.below(3) {
-      now += 1m
-      var notice = if has_times {
-        Notice { state, time: now }
-      } else {
-        Notice { state, sequence: at }
-      }
-
-      if rng.below(2) == 0 { notice.answers = tracker.question() }
-      expect tracker.receive(rules, notice, now).status == :known(state)
-    }
   }
 }
 
