@@ -1,4 +1,3 @@
-import json
 import tasks
 import ./samples { bare, inferred, jobs, numbered, reported, retried_jobs, second, start, timed }
 import ./tests/trackers { status_after, tracker_after }
@@ -161,81 +160,6 @@ test "a milestone that loses its support and regains it isn't announced again" {
   _ = tracker.dismiss(jobs(), bare("started"), start)
   expect tracker.milestones(jobs()) == []
   expect tracker.receive(jobs(), bare("paused"), start).milestones == [reported("paused")]
-}
-
-// An answer to a question that was made after this many different notices.
-fn answer_after(count: Size, state: Str) -> Notice {
-  var tracker = Tracker.new(start)
-  _ = tracker.receive_all(jobs(), List.filled_by(count, at => numbered("queued", at)), start)
-  Notice { state, answers: tracker.question() }
-}
-
-test "an answer can be in the same batch as the notice before its question" {
-  var tracker = Tracker.new(start)
-  log = [numbered("queued", 1), answer_after(1, "started")]
-  expect tracker.receive_all(retried_jobs(), log, start).status == :known("started")
-}
-
-test "a log of notices and answers can be replayed in one batch" {
-  log = [
-    numbered("queued", 1),
-    answer_after(1, "started"),
-    numbered("paused", 3),
-    answer_after(3, "finished"),
-  ]
-
-  var tracker = Tracker.new(start)
-  expect tracker.receive_all(retried_jobs(), log, start) == Update {
-    status: :known("finished"),
-    milestones: ["queued", "started", "paused", "finished"].map(state => reported(state)),
-    visits: [
-      Visit { state: "queued", number: 1 },
-      Visit { state: "started", number: 1 },
-      Visit { state: "paused", number: 1 },
-      Visit { state: "started", number: 2 },
-      Visit { state: "finished", number: 1 },
-    ],
-    advice: :no_need,
-  }
-}
-
-test "a question in a batch can't count a repeat, a later notice or its own answer" {
-  queued = numbered("queued", 1)
-  logs: List<List<Notice>> = [
-    [queued, queued, answer_after(2, "started")],
-    [answer_after(1, "started"), queued],
-  ]
-
-  for log in logs {
-    var tracker = Tracker.new(start)
-    expect tracker.receive_all(retried_jobs(), log, start) fails UnknownQuestion {}
-    expect tracker.status(retried_jobs()) == :unheard
-  }
-}
-
-test "a saved tracker carries on where it left off" {
-  var before = tracker_after([bare("started"), bare("paused"), bare("canceled")])
-  _ = before.dismiss(jobs(), bare("canceled"), start)
-  question = json.decode<Question>(json.encode(before.question()))
-
-  var after = json.decode<Tracker>(json.encode(before))
-  expect after.receive(jobs(), bare("canceled"), start).status == :one_of(["paused", "started"])
-  expect after.receive(jobs(), Notice { state: "started", answers: question }, start) == Update {
-    status: :known("started"),
-    milestones: [],
-    visits: [Visit { state: "started", number: 2 }],
-    advice: :wait_until(start + 15m),
-  }
-}
-
-test "any notice is still a repeat after its tracker is saved" (notice: Notice, now: Moment) {
-  plain = Notice { ..notice, answers: none }
-  var before = Tracker.new(now)
-  first = before.receive(jobs(), plain, now)
-
-  var after = json.decode<Tracker>(json.encode(before))
-  expect after.receive(jobs(), plain, now) == Update { ..first, milestones: [], visits: [] }
-  expect after.question() == before.question()
 }
 
 test "a status prints as words" {

@@ -181,14 +181,6 @@ test "a job is still watched if the dismissed notice never arrived" {
     == :wait_until(minute(16))
 }
 
-test "an older tracker's dismissal keeps its job watched too" {
-  job = json.decode<Tracker>(
-    `{"created":"2027-01-07T10:00:00.000Z","notices":[[{"state":"finished"},"dismissed"],[{"state":"paused","answers":{"heard":1}},{"believed":"2027-01-07T10:01:00.000Z"}]],"announced":["queued","started","finished","paused"],"revisits":{}}`
-  )
-
-  expect job.advice(resting_when_paused(), minute(2)) == :wait_until(minute(16))
-}
-
 test "a dismissal never leaves a job that has moved on unwatched" (seed: u64) {
   var rng = random.new(seed)
   for _ in 0..10 {

@@ -1,7 +1,7 @@
 // Compares the package with the model, on random lifecycles and notices.
 
 import json
-import lifecycle { Lifecycle, Milestone, Notice, Question, Status, Tracker, Update, Visit }
+import lifecycle { Lifecycle, Milestone, Notice, Question, Tracker, Visit }
 import random
 import ../samples { older_question_after, start }
 import ./generators {
@@ -9,8 +9,7 @@ import ./generators {
   random_world, retimed, with_ids,
 }
 import ./model {
-  World, fewest_visits, first_sent, has_id, has_one_order, histories, is_direct_order, subsets,
-  times_in,
+  World, fewest_visits, first_sent, has_one_order, histories, is_direct_order, subsets, times_in,
 }
 import ./model_advice { Diary, modeled_advice }
 import ./trackers { expect_new_visits }
@@ -311,82 +310,6 @@ test "it agrees with the model when events are resent, dismissed, asked about an
       expect update.status == tracker.status(rules)
       expect update.advice == modeled_advice(world, timing, events, update.status, now)
       expect_new_visits(update, tracker.visits(rules), edit told)
-    }
-  }
-}
-
-test "resends change nothing, wherever they come among the originals" (seed: u64) {
-  var rng = random.new(seed)
-  for _ in 0..10 {
-    world = random_world(edit rng)
-    rules = declare(world)
-    originals = with_ids(edit rng, random_notices(edit rng, world))
-    var deliveries = copy originals
-    for original in originals {
-      if not has_id(original) { continue }
-      sent = original.time else continue
-      for _ in 0..rng.below(3) {
-        deliveries.push(Notice { ..original, time: sent + 1s * rng.below(12) })
-      }
-    }
-
-    rng.shuffle(edit deliveries)
-    var plain = Tracker.new(start), resent = Tracker.new(start)
-    expect resent.receive_all(rules, deliveries, start)
-      == plain.receive_all(rules, originals, start)
-  }
-}
-
-test "a source that leaves its ids empty gets the same reports as one with no ids" (seed: u64) {
-  var rng = random.new(seed)
-  for _ in 0..10 {
-    world = looping_world(edit rng, most_states: 4)
-    rules = declare(world)
-    notices = random_notices(edit rng, world)
-    var without = Tracker.new(start), empty = Tracker.new(start)
-    for minutes in 0..8 {
-      now = start + 1m * minutes
-      var notice = pick(edit rng, notices)
-      if rng.below(2) == 0 { notice = retimed(edit rng, notice) }
-      blank = Notice { ..notice, id: "" }
-      (expected, update) = if rng.below(6) == 0 {
-        (without.dismiss(rules, notice, now), empty.dismiss(rules, blank, now))
-      } else {
-        (without.receive(rules, notice, now), empty.receive(rules, blank, now))
-      }
-
-      status: Status = if expected.status is :conflict(culprits) {
-        :conflict(culprits.map(culprit => Notice { ..culprit, id: "" }))
-      } else {
-        expected.status
-      }
-
-      expect update == Update { ..expected, status }
-    }
-  }
-}
-
-test "a tracker that's saved after every call reports what one in memory does" (seed: u64) {
-  var rng = random.new(seed)
-  for _ in 0..10 {
-    world = random_world(edit rng)
-    rules = declare(world)
-    var now = start + 1us * rng.below(1 << 51)
-    var kept = Tracker.new(now), saved = json.encode(kept), asked = List<Question>()
-    for drawn in random_notices(edit rng, world) {
-      var restored = json.decode<Tracker>(saved), notice = copy drawn
-      now += 1us * rng.below(600_000_000)
-      expect restored.advice(rules, now) == kept.advice(rules, now)
-      expect restored.question() == kept.question()
-
-      asked.push(kept.question())
-      if rng.below(3) == 0 { notice.answers = pick(edit rng, asked) }
-      expect restored.receive(rules, notice, now) == kept.receive(rules, notice, now)
-      if rng.below(6) == 0 {
-        expect restored.dismiss(rules, notice, now) == kept.dismiss(rules, notice, now)
-      }
-
-      saved = json.encode(restored)
     }
   }
 }

@@ -2,13 +2,67 @@
 // So is a log that leaves out resends.
 
 import json
-import lifecycle { Notice, Question, Tracker, UnknownQuestion }
+import lifecycle { Notice, Question, Tracker, UnknownQuestion, Update, Visit }
 import random { Rng }
-import ../samples { older_question_after, question_after, retried_jobs, start }
+import ../samples {
+  jobs, listed, minute, numbered, older_question_after, question_after, reported, retried_jobs,
+  sent, start,
+}
 import ./model { first_sent }
+import ./trackers { after_delivering, deliver }
 
 const states: List<Text> = ["queued", "started", "paused", "failed", "finished"]
 const ids: List<Text> = ["a", "b", "c", ""]
+
+// An answer to a question that was made after this many different notices.
+fn answer_after(count: Size, state: Str) -> Notice {
+  var tracker = Tracker.new(start)
+  _ = tracker.receive_all(jobs(), List.filled_by(count, at => numbered("queued", at)), start)
+  Notice { state, answers: tracker.question() }
+}
+
+test "an answer can be in the same batch as the notice before its question" {
+  var tracker = Tracker.new(start)
+  log = [numbered("queued", 1), answer_after(1, "started")]
+  expect tracker.receive_all(retried_jobs(), log, start).status == :known("started")
+}
+
+test "a log of notices and answers can be replayed in one batch" {
+  log = [
+    numbered("queued", 1),
+    answer_after(1, "started"),
+    numbered("paused", 3),
+    answer_after(3, "finished"),
+  ]
+
+  var tracker = Tracker.new(start)
+  expect tracker.receive_all(retried_jobs(), log, start) == Update {
+    status: :known("finished"),
+    milestones: ["queued", "started", "paused", "finished"].map(state => reported(state)),
+    visits: [
+      Visit { state: "queued", number: 1 },
+      Visit { state: "started", number: 1 },
+      Visit { state: "paused", number: 1 },
+      Visit { state: "started", number: 2 },
+      Visit { state: "finished", number: 1 },
+    ],
+    advice: :no_need,
+  }
+}
+
+test "a question in a batch can't count a repeat, a later notice or its own answer" {
+  queued = numbered("queued", 1)
+  logs: List<List<Notice>> = [
+    [queued, queued, answer_after(2, "started")],
+    [answer_after(1, "started"), queued],
+  ]
+
+  for log in logs {
+    var tracker = Tracker.new(start)
+    expect tracker.receive_all(retried_jobs(), log, start) fails UnknownQuestion {}
+    expect tracker.status(retried_jobs()) == :unheard
+  }
+}
 
 // Some are repeats. An answer's question may count all the tracker's notices, or fewer, or more.
 fn random_entry(edit rng: Rng, tracker: Tracker, earlier: [Notice]) -> Notice {
@@ -63,6 +117,29 @@ test "a batch does what its notices would one at a time, or else nothing" (seed:
     expect batched.question() == singly.question()
     if update.status is :conflict(_) { expect update.milestones == [] and update.visits == [] }
   }
+}
+
+test "a log without its resend doesn't put an answer after a notice that overtook it" {
+  log = [sent("started", "a", 0), sent("started", "a", 5), sent("paused", "b", 6)]
+  var live = after_delivering(log)
+  answer = Notice { state: "paused", answers: live.question() }
+  _ = deliver(edit live, sent("started", "c", 7))
+  expect deliver(edit live, answer).status == :one_of(["paused", "started"])
+
+  var job = Tracker.new(minute(0))
+  update =
+    job.receive_all(retried_jobs(), [log[0], log[2], sent("started", "c", 7), answer], minute(8))
+  expect update.status == :one_of(["paused", "started"])
+  expect listed(update.visits) == "queued 1, started 1, paused 1, started 2"
+}
+
+test "a log without its resend isn't refused" {
+  log = [sent("started", "a", 0), sent("started", "a", 5), sent("paused", "b", 6)]
+  question = json.decode<Question>(json.encode(after_delivering(log).question()))
+  answer = Notice { state: "paused", answers: question }
+  var job = Tracker.new(minute(0))
+  expect job.receive_all(retried_jobs(), [log[0], log[2], answer], minute(8)).status
+    == :known("paused")
 }
 
 // It may be a delivery of an earlier event, with any time, or an answer to any question so far.

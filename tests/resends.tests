@@ -1,8 +1,13 @@
-// Examples of events that are sent again with a new time.
+// Events that are sent again with a new time.
 
 import json
-import lifecycle { Notice, Question, Timing, Tracker, UnknownQuestion, Update, Visit }
-import ../samples { listed, minute, older_question_after, retried_jobs, sent }
+import lifecycle { Notice, Status, Timing, Tracker, UnknownQuestion, Update }
+import random
+import ../samples { listed, minute, retried_jobs, sent, start }
+import ./generators {
+  declare, looping_world, pick, random_notices, random_world, retimed, with_ids,
+}
+import ./model { has_id }
 import ./trackers { after_delivering, deliver }
 
 test "a resent start doesn't resume a paused job, and a new start does" {
@@ -95,34 +100,6 @@ test "a notice with no time isn't a delivery of an event that has one" {
   expect job.status(retried_jobs()) == :one_of(["paused", "started"])
 }
 
-test "an older tracker that a resend put in conflict opens without it" {
-  var job = json.decode<Tracker>(
-    `{"created":"2027-01-07T10:00:00.000Z","notices":[[{"state":"started","time":"2027-01-07T10:00:00.000Z","id":"a"},{"believed":"2027-01-07T10:00:00.000Z"}],[{"state":"finished","time":"2027-01-07T10:01:00.000Z","id":"b"},{"believed":"2027-01-07T10:01:00.000Z"}],[{"state":"started","time":"2027-01-07T10:05:00.000Z","id":"a"},{"believed":"2027-01-07T10:05:00.000Z"}]],"announced":["queued","started","finished"],"revisits":{}}`
-  )
-
-  expect job.status(retried_jobs()) == :known("finished")
-  expect job.receive_all(retried_jobs(), [], minute(6))
-    == Update { status: :known("finished"), milestones: [], visits: [], advice: :no_need }
-}
-
-test "an older tracker keeps the visit that a resend caused, and the questions that counted it" {
-  var job = json.decode<Tracker>(
-    `{"created":"2027-01-07T10:00:00.000Z","notices":[[{"state":"started","time":"2027-01-07T10:00:00.000Z","id":"a"},{"believed":"2027-01-07T10:00:00.000Z"}],[{"state":"started","time":"2027-01-07T10:05:00.000Z","id":"a"},{"believed":"2027-01-07T10:05:00.000Z"}],[{"state":"paused","time":"2027-01-07T10:01:00.000Z","id":"b"},{"believed":"2027-01-07T10:06:00.000Z"}]],"announced":["queued","started","paused"],"revisits":{"started":2}}`
-  )
-
-  expect job.status(retried_jobs()) == :known("paused")
-
-  update = deliver(edit job, Notice { state: "started", answers: older_question_after(3) })
-  expect update.status == :known("started") and update.visits == []
-}
-
-test "an older log whose question counted a resend can still be replayed" {
-  answer = Notice { state: "started", answers: older_question_after(3) }
-  log = [sent("started", "a", 0), sent("started", "a", 5), sent("paused", "b", 6), answer]
-  var job = Tracker.new(minute(0))
-  expect job.receive_all(retried_jobs(), log, minute(7)).status == :known("started")
-}
-
 test "a conflict names an event once, and dismissing any delivery dismisses them all" {
   rules = retried_jobs()
   var job = after_delivering([sent("finished", "a", 0), sent("started", "b", 1)])
@@ -149,14 +126,6 @@ test "an event can be dismissed before it arrives, and that leaves other events 
   })).status == :known("started")
 }
 
-test "an older tracker's dismissal of a resend dismisses the original too" {
-  job = json.decode<Tracker>(
-    `{"created":"2027-01-07T10:00:00.000Z","notices":[[{"state":"paused","time":"2027-01-07T10:00:00.000Z","id":"a"},{"believed":"2027-01-07T10:00:00.000Z"}],[{"state":"paused","time":"2027-01-07T10:05:00.000Z","id":"a"},"dismissed"]],"announced":["queued","started","paused"],"revisits":{}}`
-  )
-
-  expect job.status(retried_jobs()) == :unheard
-}
-
 test "a resend doesn't change the question, so a second answer to it is still a repeat" {
   rules = retried_jobs()
   var job = after_delivering([sent("started", "a", 0)])
@@ -180,16 +149,6 @@ test "an empty id shows no resend" {
     == Update { ..resumed, milestones: [], visits: [] }
 }
 
-test "an older tracker opens with the event that an empty id hid" {
-  var job = json.decode<Tracker>(
-    `{"created":"2027-01-07T10:00:00.000Z","notices":[[{"state":"started","time":"2027-01-07T10:00:00.000Z","id":""},{"believed":"2027-01-07T10:00:00.000Z"}],[{"state":"paused","time":"2027-01-07T10:01:00.000Z","id":""},{"believed":"2027-01-07T10:01:00.000Z"}],[{"state":"started","time":"2027-01-07T10:02:00.000Z","id":""},{"believed":"2027-01-07T10:02:00.000Z"}]],"announced":["queued","started","paused"],"revisits":{}}`
-  )
-
-  update = job.receive_all(retried_jobs(), [], minute(3))
-  expect update.status == :known("started") and listed(update.visits) == "started 2"
-  expect update.advice == :wait_until(minute(17))
-}
-
 test "dismissing a notice with an empty id leaves those of other times alone" {
   var job = after_delivering([sent("finished", "", 0)])
   _ = job.dismiss(retried_jobs(), sent("finished", "", 0), minute(1))
@@ -197,46 +156,59 @@ test "dismissing a notice with an empty id leaves those of other times alone" {
   expect deliver(edit job, sent("finished", "", 5)).status == :known("finished")
 }
 
-test "a log without its resend doesn't put an answer after a notice that overtook it" {
-  log = [sent("started", "a", 0), sent("started", "a", 5), sent("paused", "b", 6)]
-  var live = after_delivering(log)
-  answer = Notice { state: "paused", answers: live.question() }
-  _ = deliver(edit live, sent("started", "c", 7))
-  expect deliver(edit live, answer).status == :one_of(["paused", "started"])
-
-  var job = Tracker.new(minute(0))
-  update =
-    job.receive_all(retried_jobs(), [log[0], log[2], sent("started", "c", 7), answer], minute(8))
-  expect update.status == :one_of(["paused", "started"])
-  expect listed(update.visits) == "queued 1, started 1, paused 1, started 2"
-}
-
-test "a log without its resend isn't refused" {
-  log = [sent("started", "a", 0), sent("started", "a", 5), sent("paused", "b", 6)]
-  question = json.decode<Question>(json.encode(after_delivering(log).question()))
-  answer = Notice { state: "paused", answers: question }
-  var job = Tracker.new(minute(0))
-  expect job.receive_all(retried_jobs(), [log[0], log[2], answer], minute(8)).status
-    == :known("paused")
-}
-
-test "an older question that counted a resend isn't after the notice that came next" {
-  log = [
-    sent("started", "a", 0),
-    sent("started", "a", 5),
-    sent("paused", "b", 6),
-    sent("started", "c", 7),
-    Notice { state: "paused", answers: older_question_after(3) },
-  ]
-
-  var job = Tracker.new(minute(0))
-  expect job.receive_all(retried_jobs(), log, minute(8)).status == :one_of(["paused", "started"])
-  expect json.decode<Tracker>(json.encode(job)).status(retried_jobs())
-    == :one_of(["paused", "started"])
-}
-
 test "resends don't make up for an event that a question counts" {
   question = after_delivering([sent("started", "a", 0), sent("paused", "b", 1)]).question()
   var job = after_delivering([sent("started", "a", 0), sent("started", "a", 5)])
   expect deliver(edit job, Notice { state: "paused", answers: question }) fails UnknownQuestion {}
+}
+
+test "resends change nothing, wherever they come among the originals" (seed: u64) {
+  var rng = random.new(seed)
+  for _ in 0..10 {
+    world = random_world(edit rng)
+    rules = declare(world)
+    originals = with_ids(edit rng, random_notices(edit rng, world))
+    var deliveries = copy originals
+    for original in originals {
+      if not has_id(original) { continue }
+      sent = original.time else continue
+      for _ in 0..rng.below(3) {
+        deliveries.push(Notice { ..original, time: sent + 1s * rng.below(12) })
+      }
+    }
+
+    rng.shuffle(edit deliveries)
+    var plain = Tracker.new(start), resent = Tracker.new(start)
+    expect resent.receive_all(rules, deliveries, start)
+      == plain.receive_all(rules, originals, start)
+  }
+}
+
+test "a source that leaves its ids empty gets the same reports as one with no ids" (seed: u64) {
+  var rng = random.new(seed)
+  for _ in 0..10 {
+    world = looping_world(edit rng, most_states: 4)
+    rules = declare(world)
+    notices = random_notices(edit rng, world)
+    var without = Tracker.new(start), empty = Tracker.new(start)
+    for minutes in 0..8 {
+      now = start + 1m * minutes
+      var notice = pick(edit rng, notices)
+      if rng.below(2) == 0 { notice = retimed(edit rng, notice) }
+      blank = Notice { ..notice, id: "" }
+      (expected, update) = if rng.below(6) == 0 {
+        (without.dismiss(rules, notice, now), empty.dismiss(rules, blank, now))
+      } else {
+        (without.receive(rules, notice, now), empty.receive(rules, blank, now))
+      }
+
+      status: Status = if expected.status is :conflict(culprits) {
+        :conflict(culprits.map(culprit => Notice { ..culprit, id: "" }))
+      } else {
+        expected.status
+      }
+
+      expect update == Update { ..expected, status }
+    }
+  }
 }

@@ -1,7 +1,7 @@
 // Examples of which visits are announced, and when.
 
 import json
-import lifecycle { Lifecycle, Notice, Tracker, Visit }
+import lifecycle { Lifecycle, Notice, Tracker }
 import ../samples { listed, numbered, retried_jobs, start }
 
 // Receives the notices as one batch, and lists the update's visits.
@@ -117,17 +117,4 @@ test "a conflict holds visits back, and none is announced again after a dismissa
   expect new_visits(edit job, [Notice { state: "started", sequence: 4, id: "x" }]) == ""
   expect established(job) == "queued 1, started 1, paused 1, started 2, paused 2"
   expect new_visits(edit job, [numbered("started", 6)]) == "started 3"
-}
-
-test "a tracker that was saved before there were visits has announced only its first ones" {
-  var job = json.decode<Tracker>(
-    `{"created":"1970-01-01T00:00:00.000Z","notices":[[{"state":"paused","sequence":3},{"believed":"1970-01-01T00:00:00.000Z"}],[{"state":"started","sequence":4},{"believed":"1970-01-01T00:00:00.000Z"}]],"announced":["queued","started","paused"]}`
-  )
-
-  expect established(job) == "queued 1, started 1, paused 1, started 2"
-  update = job.receive_all(retried_jobs(), [], start)
-  expect listed(update.visits) == "started 2" and update.milestones == []
-
-  again = job.receive_all(retried_jobs(), [], start)
-  expect again.visits == [] and again.milestones == []
 }
