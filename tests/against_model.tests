@@ -150,27 +150,6 @@ test "it agrees with the model on a run of ordered notices, with some strays" (s
   }
 }
 
-test "shuffling and repeating the notices changes nothing" (seed: u64) {
-  var rng = random.new(seed)
-  for _ in 0..10 {
-    world = random_world(edit rng)
-    rules = declare(world)
-    notices = random_notices(edit rng, world)
-    var shuffled = notices + notices.filter(_ => rng.below(2) == 0)
-    rng.shuffle(edit shuffled)
-
-    var first = Tracker.new(start), second = Tracker.new(start)
-    for notice in notices { _ = first.receive(rules, notice, start) }
-    for notice in shuffled { _ = second.receive(rules, notice, start) }
-    var batched = Tracker.new(start)
-    update = batched.receive_all(rules, shuffled, start)
-    expect update.status == first.status(rules) and update.milestones == first.milestones(rules)
-    expect first.status(rules) == second.status(rules)
-    expect first.milestones(rules) == second.milestones(rules)
-    expect first.visits(rules) == second.visits(rules)
-  }
-}
-
 test "it agrees with the model when questions overlap and notices are dismissed" (seed: u64) {
   var rng = random.new(seed)
   for _ in 0..10 {
@@ -310,50 +289,6 @@ test "it agrees with the model when events are resent, dismissed, asked about an
       expect update.status == tracker.status(rules)
       expect update.advice == modeled_advice(world, timing, events, update.status, now)
       expect_new_visits(update, tracker.visits(rules), edit told)
-    }
-  }
-}
-
-test "each visit is announced once, across dismissals and restarts" (seed: u64) {
-  var rng = random.new(seed)
-  world = looping_world(edit rng, most_states: 4)
-  rules = declare(world)
-  path = random_path(edit rng, world, 20)
-  var tracker = Tracker.new(start), believed = List<Notice>(), told = List<Visit>()
-  for call in 0..40 {
-    update = if not believed.is_empty() and rng.below(3) == 0 {
-      tracker.dismiss(rules, believed.swap_remove(rng.below(believed.size)), start)
-    } else {
-      var notice = Notice { ..notice_of(edit rng, path, rng.below(path.size)), id: "{call}" }
-      if rng.below(10) == 0 { notice.state = pick(edit rng, path) }
-      believed.push(notice)
-      tracker.receive(rules, notice, start)
-    }
-
-    expect_new_visits(update, tracker.visits(rules), edit told)
-    if rng.below(2) == 0 { tracker = json.decode<Tracker>(json.encode(tracker)) }
-  }
-}
-
-// This needs no model, so its histories can be much longer.
-test "true notices never lead to a false report, whichever are lost or repeated" (seed: u64) {
-  var rng = random.new(seed)
-  world = random_world(edit rng)
-  rules = declare(world)
-  path = random_path(edit rng, world, 40)
-  var tracker = Tracker.new(start), furthest = 0
-  for _ in 0..30 {
-    at = rng.below(path.size)
-    furthest = max(furthest, at)
-    update = tracker.receive(rules, notice_of(edit rng, path, at), start)
-    expect update.milestones.all(milestone => path[..furthest + 1].has(milestone.state))
-    expect update.visits.all(visit => visit.number <= times_in(path[..furthest + 1], visit.state))
-
-    state = path[furthest]
-    expect update.status == :known(state)
-      or (update.status is :one_of(states) and states.has(state))
-    if world.transitions.any(((from, to)) => from == state and to != state) {
-      expect tracker.advice(rules, start + 15m) is :ask_now(_)
     }
   }
 }

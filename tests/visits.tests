@@ -1,8 +1,11 @@
-// Examples of which visits are announced, and when.
+// Which visits are announced, and when.
 
 import json
-import lifecycle { Lifecycle, Notice, Tracker }
+import lifecycle { Lifecycle, Notice, Tracker, Visit }
+import random
 import ../samples { listed, numbered, retried_jobs, start }
+import ./generators { declare, looping_world, notice_of, pick, random_path }
+import ./trackers { expect_new_visits }
 
 // Receives the notices as one batch, and lists the update's visits.
 fn new_visits(edit job: Tracker, notices: [Notice], rules: Lifecycle = retried_jobs()) -> Text {
@@ -117,4 +120,25 @@ test "a conflict holds visits back, and none is announced again after a dismissa
   expect new_visits(edit job, [Notice { state: "started", sequence: 4, id: "x" }]) == ""
   expect established(job) == "queued 1, started 1, paused 1, started 2, paused 2"
   expect new_visits(edit job, [numbered("started", 6)]) == "started 3"
+}
+
+test "each visit is announced once, across dismissals and restarts" (seed: u64) {
+  var rng = random.new(seed)
+  world = looping_world(edit rng, most_states: 4)
+  rules = declare(world)
+  path = random_path(edit rng, world, 20)
+  var tracker = Tracker.new(start), believed = List<Notice>(), told = List<Visit>()
+  for call in 0..40 {
+    update = if not believed.is_empty() and rng.below(3) == 0 {
+      tracker.dismiss(rules, believed.swap_remove(rng.below(believed.size)), start)
+    } else {
+      var notice = Notice { ..notice_of(edit rng, path, rng.below(path.size)), id: "{call}" }
+      if rng.below(10) == 0 { notice.state = pick(edit rng, path) }
+      believed.push(notice)
+      tracker.receive(rules, notice, start)
+    }
+
+    expect_new_visits(update, tracker.visits(rules), edit told)
+    if rng.below(2) == 0 { tracker = json.decode<Tracker>(json.encode(tracker)) }
+  }
 }

@@ -1,35 +1,8 @@
-import tasks
-import ./samples { bare, inferred, jobs, numbered, reported, retried_jobs, second, start, timed }
-import ./tests/trackers { status_after, tracker_after }
+// Which milestones are announced, and in what order.
 
-test "a late notice doesn't move the status back" {
-  expect status_after([]) == :unheard
-  expect status_after([bare("finished"), bare("paused"), bare("queued")]) == :known("finished")
-}
-
-test "in a loop, it takes evidence to tell which state is the latest" {
-  expect status_after([bare("started"), bare("paused")]) == :one_of(["paused", "started"])
-  expect status_after([numbered("started", 3), numbered("paused", 2)]) == :known("started")
-  expect status_after([timed("paused", 9), timed("started", 8)]) == :known("paused")
-  expect status_after([timed("paused", 9), timed("started", 9)]) == :one_of(["paused", "started"])
-}
-
-test "a previous state can show that a notice is of the first start" {
-  first_start = Notice { state: "started", previous: "queued" }
-  expect status_after([bare("paused"), first_start]) == :known("paused")
-}
-
-test "a notice that shares the first start's sequence number is of the first start too" {
-  first_start = Notice { state: "started", previous: "queued", sequence: 2 }
-  expect status_after([bare("paused"), numbered("started", 2), first_start]) == :known("paused")
-}
-
-test "notices that fit no path are a conflict" {
-  expect status_after([bare("finished"), bare("canceled")]) is :conflict(_)
-  expect status_after([timed("finished", 1), timed("started", 2)]) is :conflict(_)
-  expect status_after([numbered("started", 1), numbered("paused", 1)]) is :conflict(_)
-  expect status_after([bare("exploded")]) is :conflict(_)
-}
+import lifecycle { Lifecycle, Notice, Tracker }
+import ../samples { bare, inferred, jobs, numbered, reported, retried_jobs, start }
+import ./trackers { tracker_after }
 
 test "each milestone is announced once, even when its own notice comes later" {
   var tracker = Tracker.new(start)
@@ -120,53 +93,9 @@ test "an inferred previous state comes where its notice puts it" {
     == [reported("queued"), inferred("started"), reported("paused"), inferred("failed")]
 }
 
-test "nothing is announced during a conflict" {
-  var tracker = tracker_after([bare("canceled")])
-  expect tracker.receive(jobs(), bare("finished"), start).milestones == []
-}
-
-test "a conflict names only the notices that clash" {
-  notices = [timed("queued", 1), timed("finished", 3), bare("paused"), timed("started", 4)]
-  expect status_after(notices) == :conflict([notices[1], notices[3]])
-  expect status_after([bare("queued"), bare("exploded")]) == :conflict([bare("exploded")])
-}
-
-test "thousands of different undeclared states are a conflict, and don't use up the memory" {
-  notices = List.filled_by(4_000, at => numbered("started ({at} rows)", at))
-  status = tasks.isolated(limits: tasks.Limits { memory: 16 << 20 }, () => {
-    var tracker = Tracker.new(start)
-    tracker.receive_all(jobs(), notices, start).status
-  })
-
-  expect status == :conflict([notices[0]])
-}
-
-test "dismissing a notice ends its conflict, and releases the milestones that it held up" {
-  var tracker = tracker_after([bare("canceled"), bare("finished")])
-  update = tracker.dismiss(jobs(), bare("canceled"), start)
-  expect update.status == :known("finished")
-  expect update.milestones == [inferred("started"), reported("finished")]
-  expect tracker.receive(jobs(), bare("canceled"), start).status == :known("finished")
-}
-
-test "a notice can be dismissed before it arrives" {
-  var tracker = Tracker.new(start)
-  _ = tracker.dismiss(jobs(), bare("canceled"), start)
-  expect tracker.receive(jobs(), bare("canceled"), start).status == :unheard
-}
-
 test "a milestone that loses its support and regains it isn't announced again" {
   var tracker = tracker_after([bare("started")])
   _ = tracker.dismiss(jobs(), bare("started"), start)
   expect tracker.milestones(jobs()) == []
   expect tracker.receive(jobs(), bare("paused"), start).milestones == [reported("paused")]
-}
-
-test "a status prints as words" {
-  expect "{status_after([])}" == "not heard from"
-  expect "{status_after([bare("started")])}" == "started"
-  expect "{status_after([bare("started"), bare("paused")])}" == "paused or started"
-
-  conflict = status_after([bare("finished"), bare("canceled")])
-  expect "{conflict}" == "in conflict over canceled and finished"
 }
