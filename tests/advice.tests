@@ -3,9 +3,9 @@
 import json
 import lifecycle { Lifecycle, Notice, Timing, Tracker, Update }
 import random
-import ../samples { bare, jobs, minute, numbered, retried_jobs, second, start, timed }
+import ../samples { bare, jobs, minute, numbered, retried_jobs, second, sent, start, timed }
 import ./generators { pick, random_path, random_world }
-import ./trackers { tracker_after }
+import ./trackers { after_delivering, tracker_after }
 
 test "the source should be asked once the notices stop, or if they never start" {
   var tracker = Tracker.new(start)
@@ -101,6 +101,17 @@ test "an answer that causes a conflict needs review at once" {
   expect tracker.receive(jobs(), stale, start).advice == :needs_review
 }
 
+test "a conflict needs review if its events were asked about, even before it arose" {
+  rules = retried_jobs()
+  var job = after_delivering([sent("started", "b", 2), sent("finished", "a", 5)])
+  answer = Notice { state: "finished", answers: job.question() }
+  expect job.receive(rules, answer, minute(6)).advice == :no_need
+
+  update = job.receive(rules, sent("finished", "a", 0), minute(7))
+  expect update.status == :conflict([sent("finished", "a", 0), sent("started", "b", 2)])
+  expect update.advice == :needs_review
+}
+
 const year = 365 * 24h
 
 test "an answer that arrived while the clock was a year ahead doesn't stop the asking" {
@@ -131,6 +142,16 @@ test "how far ahead an arrival may be goes by its state's own patience" {
   _ = job.receive(rules, Notice { state: "started" }, minute(60))
   expect job.advice(rules, minute(0)) == :wait_until(minute(120))
   expect job.advice(rules, minute(0) - 1us) == :ask_now(:overdue)
+}
+
+test "an arrival that was too far ahead counts once it's within the patience" {
+  rules = retried_jobs()
+  var job = Tracker.new(minute(0))
+  _ = job.receive(rules, Notice { state: "started", id: "a" }, minute(0))
+  _ = job.receive(rules, Notice { state: "started", id: "b" }, minute(25))
+  expect job.advice(rules, minute(9)) == :wait_until(minute(15))
+  expect job.advice(rules, minute(each(10, 15))) == :wait_until(minute(40))
+  expect job.advice(rules, minute(40)) == :ask_now(:overdue)
 }
 
 fn resting_when_paused() -> Lifecycle { retried_jobs(timing: Timing { resting: ["paused"] }) }

@@ -2,9 +2,9 @@
 
 import lifecycle { Advice, Notice, Status, Tracker, UnknownQuestion }
 import random
-import ../samples { bare, jobs, minute, retried_jobs, start }
+import ../samples { bare, jobs, listed, minute, retried_jobs, sent, start }
 import ./generators { declare, looping_world, random_path }
-import ./trackers { tracker_after }
+import ./trackers { after_delivering, tracker_after }
 
 test "the source's answer comes after the notices that were in hand" {
   var tracker = tracker_after([bare("started"), bare("paused")])
@@ -28,6 +28,18 @@ test "an answer that goes backward is a conflict" {
   stale = Notice { state: "started", answers: tracker.question() }
   expect tracker.receive(jobs(), stale, start).status == :conflict([bare("finished"), stale])
   expect tracker.dismiss(jobs(), stale, start).status == :known("finished")
+}
+
+test "a stale answer announces a visit that never happened, unless its time shows that it's stale" {
+  rules = retried_jobs()
+  var job = after_delivering([sent("started", "a", 0), sent("paused", "b", 1)])
+  var twin = copy job
+  stale = Notice { state: "started", answers: job.question() }
+  believed = job.receive(rules, stale, minute(16))
+  expect believed.status == :known("started") and listed(believed.visits) == "started 2"
+
+  caught = twin.receive(rules, Notice { ..stale, time: minute(0) }, minute(16))
+  expect caught.status is :conflict(_) and caught.visits == [] and caught.advice == :needs_review
 }
 
 test "an answer to a question about notices that haven't arrived is refused" {

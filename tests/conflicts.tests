@@ -1,9 +1,11 @@
 // Notices that fit no path, and dismissing the false one.
 
-import lifecycle { Tracker }
+import lifecycle { Notice, Tracker }
 import tasks
-import ../samples { bare, inferred, jobs, numbered, reported, start, timed }
-import ./trackers { status_after, tracker_after }
+import ../samples {
+  bare, inferred, jobs, listed, minute, numbered, reported, retried_jobs, start, timed,
+}
+import ./trackers { deliver, status_after, tracker_after }
 
 test "notices that fit no path are a conflict" {
   expect status_after([bare("finished"), bare("canceled")]) is :conflict(_)
@@ -45,4 +47,15 @@ test "a notice can be dismissed before it arrives" {
   var tracker = Tracker.new(start)
   _ = tracker.dismiss(jobs(), bare("canceled"), start)
   expect tracker.receive(jobs(), bare("canceled"), start).status == :unheard
+}
+
+test "dismissing a notice with an empty id doesn't dismiss one with no id" {
+  var job = Tracker.new(minute(0))
+  blank = Notice { state: "finished", id: "" }
+  _ = job.dismiss(retried_jobs(), blank, minute(0))
+  expect deliver(edit job, blank).status == :unheard
+
+  update = deliver(edit job, bare("finished"))
+  expect update.status == :known("finished")
+  expect listed(update.visits) == "queued 1, started 1, finished 1"
 }

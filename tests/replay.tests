@@ -5,8 +5,8 @@ import json
 import lifecycle { Notice, Question, Tracker, UnknownQuestion, Update, Visit }
 import random { Rng }
 import ../samples {
-  jobs, listed, minute, numbered, older_question_after, question_after, reported, retried_jobs,
-  sent, start,
+  bare, jobs, listed, minute, numbered, older_question_after, question_after, reported,
+  retried_jobs, sent, start,
 }
 import ./model { first_sent }
 import ./trackers { after_delivering, deliver }
@@ -62,6 +62,27 @@ test "a question in a batch can't count a repeat, a later notice or its own answ
     expect tracker.receive_all(retried_jobs(), log, start) fails UnknownQuestion {}
     expect tracker.status(retried_jobs()) == :unheard
   }
+}
+
+test "a dismissal that came before its notice has to be replayed in its place" {
+  rules = retried_jobs()
+  var live = Tracker.new(minute(0))
+  _ = live.dismiss(rules, bare("failed"), minute(0))
+  _ = deliver(edit live, bare("started"))
+  answer = Notice { state: "started", answers: live.question() }
+  pause = Notice { state: "paused", previous: "started" }
+  _ = deliver(edit live, pause)
+  expect deliver(edit live, answer).status == :one_of(["paused", "started"])
+
+  log = [bare("started"), pause, answer]
+  var in_place = Tracker.new(minute(0))
+  _ = in_place.dismiss(rules, bare("failed"), minute(0))
+  expect in_place.receive_all(rules, log, minute(0)).status == :one_of(["paused", "started"])
+
+  var too_late = Tracker.new(minute(0))
+  expect listed(too_late.receive_all(rules, log, minute(0)).visits)
+    == "queued 1, started 1, paused 1, started 2"
+  expect too_late.dismiss(rules, bare("failed"), minute(0)).status == :known("started")
 }
 
 // Some are repeats. An answer's question may count all the tracker's notices, or fewer, or more.

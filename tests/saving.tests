@@ -3,9 +3,19 @@
 import json
 import lifecycle { Notice, Question, Tracker, Update, Visit }
 import random
-import ../samples { bare, jobs, start }
+import ../samples { bare, jobs, minute, retried_jobs, sent, start }
 import ./generators { declare, pick, random_notices, random_world }
-import ./trackers { tracker_after }
+import ./trackers { after_delivering, tracker_after }
+
+test "a tracker is saved with every delivery, dismissal and question, and what it has announced" {
+  rules = retried_jobs()
+  var job =
+    after_delivering([sent("started", "a", 0), sent("started", "a", 5), sent("paused", "b", 6)])
+  _ = job.dismiss(rules, bare("lost"), minute(7))
+  _ = job.receive(rules, Notice { state: "started", answers: job.question() }, minute(8))
+  expect json.encode(job)
+    == `{"created":"2027-01-07T10:00:00.000Z","notices":[[{"state":"started","time":"2027-01-07T10:00:00.000Z","id":"a"},{"believed":"2027-01-07T10:00:00.000Z"}],[{"state":"started","time":"2027-01-07T10:05:00.000Z","id":"a"},{"believed":"2027-01-07T10:05:00.000Z"}],[{"state":"paused","time":"2027-01-07T10:06:00.000Z","id":"b"},{"believed":"2027-01-07T10:06:00.000Z"}],[{"state":"lost"},"dismissed"],[{"state":"started","answers":{"heard":3,"counts":"events"}},{"believed":"2027-01-07T10:08:00.000Z"}]],"announced":["queued","started","paused"],"revisits":{"started":2}}`
+}
 
 test "a saved tracker carries on where it left off" {
   var before = tracker_after([bare("started"), bare("paused"), bare("canceled")])
