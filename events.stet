@@ -1,10 +1,18 @@
 // Works out which of a tracker's notices are deliveries of one event, and which of those to go by.
 // None of this is saved, so it applies to whatever deliveries an older tracker holds.
+//
+// The code and the claims use these words in the same way:
+// - A *delivery* is one of the tracker's notices. An *event* has several if it was resent.
+// - An event's *arrival* is the moment when its first delivery was received, by the caller's clock.
+// - An event's *number* is how many events arrived before it.
+// - An answer was *asked after* as many events as had arrived when its question was made.
+// - A tracker *believes* every delivery of an event that hasn't been dismissed, but it *goes by*
+//   only the one with the earliest time.
 
 part of tracker
 
 // Numbers the events of some notices, in the order that their first deliveries came.
-type Arrivals {
+type EventIndex {
   notices: ProofOnly<List<Notice>> = proof_only([]),
   // For each notice, the number of its event.
   numbers: List<Size> = [],
@@ -14,7 +22,7 @@ type Arrivals {
   named: Map<Notice, Size> = Map(),
 }
 
-fn Arrivals.add(edit self, notice: Notice) {
+fn EventIndex.add(edit self, notice: Notice) {
   proved require @is_valid(), not @notices.has(notice)
   claim @is_valid(), @notices == old @notices + [notice]
 
@@ -36,7 +44,7 @@ fn Arrivals.add(edit self, notice: Notice) {
 }
 
 // Whether a question that counts this much could have been made by now.
-fn Arrivals.allow(self, question: Question) -> Bool {
+fn EventIndex.allow(self, question: Question) -> Bool {
   proved require @is_valid()
   claim result == could_ask(@notices, question)
 
@@ -47,9 +55,9 @@ fn Arrivals.allow(self, question: Question) -> Bool {
 }
 
 // If the notice is an answer, how many events had arrived when its question was made.
-fn Arrivals.heard_by(self, notice: Notice) -> Size? {
+fn EventIndex.asked_after(self, notice: Notice) -> Size? {
   proved require @is_valid()
-  claim result == heard_in(@notices, notice)
+  claim result == asked_after_in(@notices, notice)
 
   question = try notice.answers
   proof firsts_count_events(self, question.heard)
@@ -59,56 +67,56 @@ fn Arrivals.heard_by(self, notice: Notice) -> Size? {
   }
 }
 
-fn Tracker.arrivals(self) -> Arrivals {
-  claim @has_arrivals(result)
+fn Tracker.event_index(self) -> EventIndex {
+  claim @is_indexed_by(result)
 
-  var arrivals = Arrivals {}
+  var index = EventIndex {}
   for at in 0..@notices.size {
-    invariant arrivals.is_valid(), arrivals.notices == @notices.keys()[..at]
+    invariant index.is_valid(), index.notices == @notices.keys()[..at]
 
-    arrivals.add(@notices.key_at(at))
+    index.add(@notices.key_at(at))
   }
 
-  arrivals
+  index
 }
 
 // How many events arrived before this notice's.
-fn Tracker.arrival(self, arrivals: Arrivals, notice: Notice) -> Size {
-  proved require @has_arrivals(arrivals)
-  claim arrival_in(@notices, notice) == result
+fn Tracker.event_number(self, index: EventIndex, notice: Notice) -> Size {
+  proved require @is_indexed_by(index)
+  claim event_number_in(@notices, notice) == result
 
-  arrivals.numbers[@notices.position(notice) else panic("the notice is one of this tracker's")]
+  index.numbers[@notices.position(notice) else panic("the notice is one of this tracker's")]
 }
 
-// When the first delivery of a believed notice's event arrived.
-fn Tracker.first_heard(self, arrivals: Arrivals, notice: Notice) -> Moment {
-  proved require @has_arrivals(arrivals)
-  claim @heard_at(notice) == result
+// When a believed notice's event arrived.
+fn Tracker.arrival_of(self, index: EventIndex, notice: Notice) -> Moment {
+  proved require @is_indexed_by(index)
+  claim @arrived_at(notice) == result
 
-  :believed(since) = @notices.value_at(arrivals.firsts[@arrival(arrivals, notice)])
+  :believed(since) = @notices.value_at(index.firsts[@event_number(index, notice)])
     else panic("the notice is believed")
   since
 }
 
 // One delivery of each event that it believes. That's the one with the earliest time, and not the
 // first to arrive, since a resend can overtake the original.
-fn Tracker.believed(self, arrivals: Arrivals) -> List<Notice> {
-  proved require @has_arrivals(arrivals)
+fn Tracker.notices_to_go_by(self, index: EventIndex) -> List<Notice> {
+  proved require @is_indexed_by(index)
   claim every notice: Notice { result.has(notice) == @goes_by(notice) }
   claim has_no_repeats(result)
 
-  proof arrivals_tell_events_apart(self, arrivals)
+  proof index_tells_events_apart(self, index)
 
   // The position of each event's earliest delivery so far. It's none once any of them is found to
   // be dismissed.
-  var earliest = List<Size?>.filled(arrivals.firsts.size, none)
-  for at, event in arrivals.numbers {
-    invariant earliest.size == arrivals.firsts.size
-    invariant every other, found in earliest { @is_earliest(arrivals, at, other, found) }
+  var earliest = List<Size?>.filled(index.firsts.size, none)
+  for at, event in index.numbers {
+    invariant earliest.size == index.firsts.size
+    invariant every other, found in earliest { @is_earliest(index, at, other, found) }
 
     if @notices.value_at(at) is :dismissed {
       earliest[event] = none
-    } else if at == arrivals.firsts[event] {
+    } else if at == index.firsts[event] {
       earliest[event] = at
     } else if earliest[event] is some(best)
         and is_earlier(@notices.key_at(at), @notices.key_at(best)) {
@@ -116,7 +124,7 @@ fn Tracker.believed(self, arrivals: Arrivals) -> List<Notice> {
     }
   }
 
-  proof earliest_are_evidence(self, arrivals, earliest)
+  proof earliest_are_evidence(self, index, earliest)
   earliest.filter_map(place => place.map(at => @notices.key_at(at)))
 }
 

@@ -33,7 +33,7 @@ internal spec fn is_no_later(first: Clue, second: Clue, clock_skew: Duration) ->
 
   (first.notice.sequence is some(a) and second.notice.sequence is some(b) and a <= b)
     or (first.notice.time is some(a) and second.notice.time is some(b) and a + clock_skew < b)
-    or (first.arrival is some(a) and second.heard is some(b) and a < b)
+    or (first.event_number is some(a) and second.asked_after is some(b) and a < b)
 }
 
 internal spec fn History.keeps_order(self, clues: [Clue], clock_skew: Duration) -> Bool {

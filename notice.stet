@@ -34,7 +34,8 @@ internal fn Notice.is_bare(self) -> Bool {
 }
 
 // Stands for the moment just before the source was asked. It counts the events that the tracker had
-// then, and so doesn't depend on any clock, or on how often they were resent.
+// then, and so doesn't depend on any clock, or on how often they were resent. That count is
+// called `heard` in the saved form.
 pub type Question { internal heard: Size, internal counts: Unit = :deliveries }
 
 // Only older questions count each delivery of an event. They were saved without a unit.
@@ -51,9 +52,9 @@ internal data Clue {
   notice: Notice,
   // How many events arrived before its own. That's only given if it puts the notice before some
   // answer, since the order of arrival is no evidence of anything else.
-  arrival: Size? = none,
+  event_number: Size? = none,
   // For an answer, how many events had arrived when its question was made.
-  heard: Size? = none,
+  asked_after: Size? = none,
 }
 
 // Sorts notices by what they say, so that nothing worked out from the list depends on the order

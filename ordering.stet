@@ -128,9 +128,9 @@ fn link(clues: [Clue], clock_skew: Duration) -> Links {
   times = clues.map(clue => clue.notice.time)
   add_scale(edit links, times, times, (a, b) => a + clock_skew < b)
 
-  arrivals = clues.map(clue => clue.arrival)
-  questions = clues.map(clue => clue.heard)
-  add_scale(edit links, arrivals, questions, (arrival, heard) => arrival < heard)
+  numbers = clues.map(clue => clue.event_number)
+  questions = clues.map(clue => clue.asked_after)
+  add_scale(edit links, numbers, questions, (number, asked_after) => number < asked_after)
 
   links
 }

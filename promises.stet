@@ -93,7 +93,7 @@ spec fn events_among(notices: [Notice]) -> List<Notice> {
 spec fn Tracker.events(self) -> List<Notice> { events_among(@notices.keys()) }
 
 // How many events arrived before this notice's.
-spec fn arrival_in(notices: Map<Notice, Standing>, notice: Notice) -> Size? {
+spec fn event_number_in(notices: Map<Notice, Standing>, notice: Notice) -> Size? {
   opaque
 
   spec events = events_among(notices.keys())
@@ -126,7 +126,7 @@ spec fn could_ask(notices: [Notice], question: Question) -> Bool {
   }
 }
 
-spec fn heard_in(notices: [Notice], notice: Notice) -> Size? {
+spec fn asked_after_in(notices: [Notice], notice: Notice) -> Size? {
   if notice.answers is some(question) { events_before(notices, question) } else { none }
 }
 
@@ -147,8 +147,8 @@ spec fn evidence_in(notices: Map<Notice, Standing>) -> List<Clue> {
 
   claim every clue in result {
     is_evidence_in(notices, clue.notice)
-      and clue.arrival == arrival_in(notices, clue.notice)
-      and clue.heard == heard_in(notices.keys(), clue.notice)
+      and clue.event_number == event_number_in(notices, clue.notice)
+      and clue.asked_after == asked_after_in(notices.keys(), clue.notice)
   }
 
   claim every notice: Notice {
@@ -157,8 +157,8 @@ spec fn evidence_in(notices: Map<Notice, Standing>) -> List<Clue> {
 
   notices.keys().filter(notice => is_evidence_in(notices, notice)).map(notice => Clue {
     notice,
-    arrival: arrival_in(notices, notice),
-    heard: heard_in(notices.keys(), notice),
+    event_number: event_number_in(notices, notice),
+    asked_after: asked_after_in(notices.keys(), notice),
   })
 }
 
@@ -252,7 +252,7 @@ spec fn Tracker.had_news_at(self, lifecycle: Lifecycle, moment: Moment) -> Bool 
   }
 
   any notice: Notice {
-    can_be_newest(lifecycle, evidence, notice) and @heard_at(notice) == moment
+    can_be_newest(lifecycle, evidence, notice) and @arrived_at(notice) == moment
   }
 }
 
@@ -266,14 +266,14 @@ spec fn Tracker.has_answered(self, notices: [Notice]) -> Bool {
 }
 
 spec fn Tracker.had_before(self, notice: Notice, question: Question) -> Bool {
-  arrival_in(@notices, notice) is some(at) and at < events_before(@notices.keys(), question)
+  event_number_in(@notices, notice) is some(at) and at < events_before(@notices.keys(), question)
 }
 
 // When the first delivery of a notice's event arrived, if it believes that.
-spec fn Tracker.heard_at(self, notice: Notice) -> Moment? {
+spec fn Tracker.arrived_at(self, notice: Notice) -> Moment? {
   opaque
 
-  if arrival_in(@notices, notice) is some(at) { @delivered_at(@events()[at]) } else { none }
+  if event_number_in(@notices, notice) is some(at) { @delivered_at(@events()[at]) } else { none }
 }
 
 // When this very delivery first arrived, unless it has itself been dismissed.

@@ -1,4 +1,4 @@
-// What has been heard about one object, and what has been announced about it.
+// What has been received about one object, and what has been announced about it.
 
 part events, promises, proofs/events, proofs/replay, proofs/tracker
 
@@ -115,26 +115,26 @@ pub fn Tracker.receive_all(
   claim succeeds == every at, notice in notices { (old self).can_take(notice, notices[..at]) }
 
   // This works on a copy, so that a refusal changes nothing.
-  var heard = copy @notices, arrivals = @arrivals()
+  var deliveries = copy @notices, index = @event_index()
   for done, notice in notices {
-    invariant heard.keys() == @notices.keys() + @new_among(notices[..done])
-    invariant arrivals.is_valid(), arrivals.notices == heard.keys()
-    invariant every other, standing in heard {
+    invariant deliveries.keys() == @notices.keys() + @new_among(notices[..done])
+    invariant index.is_valid(), index.notices == deliveries.keys()
+    invariant every other, standing in deliveries {
       standing == (@notices.get(other) else :believed(since: now))
     }
 
     invariant every at in 0..done { @can_take(notices[at], notices[..at]) }
 
-    // Such an answer would be put after notices that haven't arrived yet.
-    if notice.answers is some(question) and not arrivals.allow(question) { fail UnknownQuestion {} }
-    if not heard.has(notice) {
-      heard[notice] = :believed(since: now)
-      arrivals.add(notice)
+    // If its question counts too much, an answer would be put after events that haven't arrived.
+    if notice.answers is some(question) and not index.allow(question) { fail UnknownQuestion {} }
+    if not deliveries.has(notice) {
+      deliveries[notice] = :believed(since: now)
+      index.add(notice)
     }
   }
 
-  @notices = heard
-  @update(lifecycle, arrivals, now)
+  @notices = deliveries
+  @update(lifecycle, index, now)
 }
 
 // Stops believing a notice, now and whenever it's delivered again, even as a resend with another
@@ -156,7 +156,7 @@ pub fn Tracker.dismiss(edit self, lifecycle: Lifecycle, notice: Notice, now: Mom
   }
 
   @notices[notice] = :dismissed
-  @update(lifecycle, @arrivals(), now)
+  @update(lifecycle, @event_index(), now)
 }
 
 // Call this just before you ask the source, and put the result in its reply's `answers`.
@@ -168,14 +168,14 @@ pub fn Tracker.question(self) -> Question {
 
   claim result.counts is :events and result.heard == @events().size
 
-  Question { heard: @arrivals().firsts.size, counts: :events }
+  Question { heard: @event_index().firsts.size, counts: :events }
 }
 
 pub fn Tracker.status(self, lifecycle: Lifecycle) -> Status {
   claim result.is_true_of(lifecycle, @evidence()), names_events_once(result)
   claim (result is :conflict(_)) == not fit_a_path(lifecycle, @evidence())
 
-  @assess(lifecycle, @arrivals()).status
+  @assess(lifecycle, @event_index()).status
 }
 
 // All the milestones that the notices establish, announced or not. A conflict establishes none.
@@ -185,7 +185,7 @@ pub fn Tracker.milestones(self, lifecycle: Lifecycle) -> List<Milestone> {
     has_state(result, state) == is_certain(lifecycle, @evidence(), state)
   }
 
-  @assess(lifecycle, @arrivals()).milestones
+  @assess(lifecycle, @event_index()).milestones
 }
 
 // All the visits that the notices establish, announced or not. A conflict establishes none.
@@ -199,7 +199,7 @@ pub fn Tracker.visits(self, lifecycle: Lifecycle) -> List<Visit> {
   }
 
   proof one_order_establishes(lifecycle, @evidence())
-  @assess(lifecycle, @arrivals(), with_visits: true).visits
+  @assess(lifecycle, @event_index(), with_visits: true).visits
 }
 
 pub fn Tracker.advice(self, lifecycle: Lifecycle, now: Moment) -> Advice {
@@ -219,18 +219,18 @@ pub fn Tracker.advice(self, lifecycle: Lifecycle, now: Moment) -> Advice {
     }
   }
 
-  arrivals = @arrivals()
-  @advise(lifecycle, arrivals, @assess(lifecycle, arrivals), now)
+  index = @event_index()
+  @advise(lifecycle, index, @assess(lifecycle, index), now)
 }
 
-fn Tracker.update(edit self, lifecycle: Lifecycle, arrivals: Arrivals, now: Moment) -> Update {
-  proved require @has_arrivals(arrivals)
+fn Tracker.update(edit self, lifecycle: Lifecycle, index: EventIndex, now: Moment) -> Update {
+  proved require @is_indexed_by(index)
   claim @is_reported_by(result, lifecycle, now)
   claim announces_once(result.milestones, old @announced, @announced)
   claim @announces_visits_once(result, old self)
 
-  assessment = @assess(lifecycle, arrivals, with_visits: true)
-  advice = @advise(lifecycle, arrivals, assessment, now)
+  assessment = @assess(lifecycle, index, with_visits: true)
+  advice = @advise(lifecycle, index, assessment, now)
   Assessment { status, milestones: certain, visits: established, .. } = take assessment
 
   spec all = established
@@ -299,14 +299,14 @@ fn announce(edit announced: Set<Text>, milestones: [Milestone]) -> List<Mileston
 fn Tracker.assess(
   self,
   lifecycle: Lifecycle,
-  arrivals: Arrivals,
+  index: EventIndex,
   with_visits: Bool = false,
 ) -> Assessment {
-  proved require @has_arrivals(arrivals)
+  proved require @is_indexed_by(index)
   claim result.is_true_of(lifecycle, @evidence()), names_events_once(result.status)
   claim if with_visits { result.has_visits_of(lifecycle, @evidence()) }
 
-  clues = @clues(arrivals)
+  clues = @clues(index)
   assessment = assess(lifecycle, clues, with_visits)
   proof clues_say_the_same(self, lifecycle, clues)
   proof same_assessment(lifecycle, clues, @evidence(), assessment)
@@ -315,55 +315,58 @@ fn Tracker.assess(
   assessment
 }
 
-fn Tracker.clues(self, arrivals: Arrivals) -> List<Clue> {
-  proved require @has_arrivals(arrivals)
-  claim @are_clues_of(result, in_standard_order(@believed(arrivals)))
+fn Tracker.clues(self, index: EventIndex) -> List<Clue> {
+  proved require @is_indexed_by(index)
+  claim @are_clues_of(result, in_standard_order(@notices_to_go_by(index)))
   claim are_distinct(result) and @has_clues(result) by {
-    clues_are_complete(self, result, in_standard_order(@believed(arrivals)))
+    clues_are_complete(self, result, in_standard_order(@notices_to_go_by(index)))
   }
 
-  claim if every notice in @believed(arrivals) { notice.answers is none } {
-    result == without_arrivals(in_standard_order(@believed(arrivals)))
+  claim if every notice in @notices_to_go_by(index) { notice.answers is none } {
+    result == without_event_numbers(in_standard_order(@notices_to_go_by(index)))
   }
 
-  believed = in_standard_order(@believed(arrivals))
-  prove has_no_repeats(believed)
-  var clues = believed.map(notice => Clue { notice, heard: arrivals.heard_by(notice) })
-  prove every at, notice in believed { clues[at].heard == heard_in(@notices.keys(), notice) }
-  most_heard = clues.filter_map(clue => clue.heard).max() else return clues
-  prove every answer in believed {
-    if heard_in(@notices.keys(), answer) is some(heard) { heard <= most_heard }
+  gone_by = in_standard_order(@notices_to_go_by(index))
+  prove has_no_repeats(gone_by)
+  var clues = gone_by.map(notice => Clue { notice, asked_after: index.asked_after(notice) })
+  prove every at, notice in gone_by {
+    clues[at].asked_after == asked_after_in(@notices.keys(), notice)
   }
 
-  prove any answer in believed { heard_in(@notices.keys(), answer) == most_heard }
-  prove every notice in believed {
-    @had_before_any(notice, believed)
-      == (arrival_in(@notices, notice) is some(at) and at < most_heard)
+  last_asked_after = clues.filter_map(clue => clue.asked_after).max() else return clues
+  prove every answer in gone_by {
+    if asked_after_in(@notices.keys(), answer) is some(count) { count <= last_asked_after }
+  }
+
+  prove any answer in gone_by { asked_after_in(@notices.keys(), answer) == last_asked_after }
+  prove every notice in gone_by {
+    @had_before_any(notice, gone_by)
+      == (event_number_in(@notices, notice) is some(at) and at < last_asked_after)
   }
 
   for edit clue in clues {
-    arrival = @arrival(arrivals, clue.notice)
-    if arrival < most_heard { clue.arrival = arrival }
+    number = @event_number(index, clue.notice)
+    if number < last_asked_after { clue.event_number = number }
   }
 
-  prove @are_clues_of(clues, believed)
+  prove @are_clues_of(clues, gone_by)
   clues
 }
 
 fn Tracker.advise(
   self,
   lifecycle: Lifecycle,
-  arrivals: Arrivals,
+  index: EventIndex,
   assessment: Assessment,
   now: Moment,
 ) -> Advice {
-  proved require @has_arrivals(arrivals), assessment.is_true_of(lifecycle, @evidence())
+  proved require @is_indexed_by(index), assessment.is_true_of(lifecycle, @evidence())
   claim @has_advice(result, lifecycle, assessment.status, now)
 
   // A repeat or a straggler says nothing about the present, so it doesn't put off asking.
-  moments = assessment.newest.map(notice => @first_heard(arrivals, notice))
-  is_answered = assessment.status is :conflict(culprits) and @has_answer_after(arrivals, culprits)
-  prove every at, notice in assessment.newest { @heard_at(notice) == moments[at] }
+  moments = assessment.newest.map(notice => @arrival_of(index, notice))
+  is_answered = assessment.status is :conflict(culprits) and @has_answer_after(index, culprits)
+  prove every at, notice in assessment.newest { @arrived_at(notice) == moments[at] }
   news: List<Moment> = if moments.is_empty() { [@created] } else { moments }
   prove @has_news(lifecycle, News { moments: news })
   advise(lifecycle, assessment.status, news, is_answered, @has_dismissed_state(lifecycle), now)
@@ -379,17 +382,17 @@ fn Tracker.has_dismissed_state(self, lifecycle: Lifecycle) -> Bool {
 }
 
 // Whether there's an answer whose question came after all of these notices, apart from itself.
-fn Tracker.has_answer_after(self, arrivals: Arrivals, notices: [Notice]) -> Bool {
-  proved require @has_arrivals(arrivals)
+fn Tracker.has_answer_after(self, index: EventIndex, notices: [Notice]) -> Bool {
+  proved require @is_indexed_by(index)
   claim result == @has_answered(notices)
 
-  believed = @believed(arrivals)
-  is_answered = believed.any(answer => {
-    arrivals.heard_by(answer) is some(heard)
-      and notices.all(notice => notice == answer or @arrival(arrivals, notice) < heard)
+  gone_by = @notices_to_go_by(index)
+  is_answered = gone_by.any(answer => {
+    index.asked_after(answer) is some(count)
+      and notices.all(notice => notice == answer or @event_number(index, notice) < count)
   })
 
-  prove every answer in believed {
+  prove every answer in gone_by {
     if answer.answers is some(question)
         and every notice in notices { notice == answer or @had_before(notice, question) } {
       is_answered

@@ -2,24 +2,24 @@
 
 part of tracker
 
-spec fn Tracker.has_arrivals(self, arrivals: Arrivals) -> Bool {
-  arrivals.is_valid() and arrivals.notices == @notices.keys()
+spec fn Tracker.is_indexed_by(self, index: EventIndex) -> Bool {
+  index.is_valid() and index.notices == @notices.keys()
 }
 
-spec fn Arrivals.is_valid(self) -> Bool {
+spec fn EventIndex.is_valid(self) -> Bool {
   opaque
 
   @has_numbers() and @has_firsts() and @has_names()
 }
 
-spec fn Arrivals.has_numbers(self) -> Bool {
+spec fn EventIndex.has_numbers(self) -> Bool {
   events = events_among(@notices)
   @numbers.size == @notices.size and every at, number in @numbers {
     number < events.size and are_one_event(@notices[at], events[number])
   }
 }
 
-spec fn Arrivals.has_firsts(self) -> Bool {
+spec fn EventIndex.has_firsts(self) -> Bool {
   events = events_among(@notices)
   @firsts.size == events.size and every number, first in @firsts {
     first < @notices.size
@@ -31,7 +31,7 @@ spec fn Arrivals.has_firsts(self) -> Bool {
 }
 
 // Whether it has the numbers of just the events that can be resent.
-spec fn Arrivals.has_names(self) -> Bool {
+spec fn EventIndex.has_names(self) -> Bool {
   events = events_among(@notices)
   (every number, first in events {
     if is_named(first) and first.time is not none {
@@ -47,11 +47,11 @@ spec fn Arrivals.has_names(self) -> Bool {
 
 // Whether, of the first `done` notices, this is the event's earliest delivery. It has to be none if
 // the event hasn't arrived, or one of those deliveries is dismissed.
-spec fn Tracker.is_earliest(self, arrivals: Arrivals, done: Int, event: Int, found: Size?) -> Bool {
-  numbers = arrivals.numbers
+spec fn Tracker.is_earliest(self, index: EventIndex, done: Int, event: Int, found: Size?) -> Bool {
+  numbers = index.numbers
   is_dismissed = any at in 0..done { numbers[at] == event and @notices.value_at(at) is :dismissed }
 
-  best = found else return is_dismissed or arrivals.firsts[event] >= done
+  best = found else return is_dismissed or index.firsts[event] >= done
   not is_dismissed and best < done and numbers[best] == event and every at in 0..done {
     if numbers[at] == event { not is_resend_of(@notices.key_at(best), @notices.key_at(at)) }
   }
@@ -81,21 +81,21 @@ proof fn fewer_events(notices: [Notice], size: Int) {
   if size < notices.size { fewer_events(notices[..notices.size - 1], size) }
 }
 
-proof fn firsts_count_events(arrivals: Arrivals, size: Size) {
-  spec count = events_among(arrivals.notices[..min(size, arrivals.notices.size)]).size
+proof fn firsts_count_events(index: EventIndex, size: Size) {
+  spec count = events_among(index.notices[..min(size, index.notices.size)]).size
 
-  require arrivals.is_valid()
+  require index.is_valid()
 
-  claim count <= arrivals.firsts.size
-  claim every number, first in arrivals.firsts { (first < size) == (number < count) }
+  claim count <= index.firsts.size
+  claim every number, first in index.firsts { (first < size) == (number < count) }
 }
 
-proof fn arrivals_tell_events_apart(tracker: Tracker, arrivals: Arrivals) {
+proof fn index_tells_events_apart(tracker: Tracker, index: EventIndex) {
   spec notices = tracker.notices
-  spec numbers = arrivals.numbers
-  spec firsts = arrivals.firsts
+  spec numbers = index.numbers
+  spec firsts = index.firsts
 
-  require tracker.has_arrivals(arrivals)
+  require tracker.is_indexed_by(index)
 
   claim numbers.size == notices.size
   claim every at, event in numbers { event < firsts.size and firsts[event] <= at }
@@ -114,20 +114,18 @@ proof fn arrivals_tell_events_apart(tracker: Tracker, arrivals: Arrivals) {
   }
 }
 
-proof fn earliest_are_evidence(tracker: Tracker, arrivals: Arrivals, earliest: [Size?]) {
+proof fn earliest_are_evidence(tracker: Tracker, index: EventIndex, earliest: [Size?]) {
   spec notices = tracker.notices
-  spec numbers = arrivals.numbers
+  spec numbers = index.numbers
 
-  require tracker.has_arrivals(arrivals), earliest.size == arrivals.firsts.size
-  require every event, found in earliest {
-    tracker.is_earliest(arrivals, numbers.size, event, found)
-  }
+  require tracker.is_indexed_by(index), earliest.size == index.firsts.size
+  require every event, found in earliest { tracker.is_earliest(index, numbers.size, event, found) }
 
   claim every at, event in numbers {
     (earliest[event] == at) == tracker.goes_by(notices.key_at(at))
   }
 
-  arrivals_tell_events_apart(tracker, arrivals)
+  index_tells_events_apart(tracker, index)
 }
 
 proof fn resend_adds_no_event(
@@ -142,15 +140,15 @@ proof fn resend_adds_no_event(
   require after.has_added(before, [resend]), after.remembers(before, now)
   claim every notice: Notice { after.goes_by(notice) == before.goes_by(notice) }
   claim every notice: Notice {
-    arrival_in(after.notices, notice) == arrival_in(before.notices, notice)
+    event_number_in(after.notices, notice) == event_number_in(before.notices, notice)
   }
 
   claim after.events() == before.events()
   claim every notice: Notice {
-    heard_in(after.notices.keys(), notice) == heard_in(before.notices.keys(), notice)
+    asked_after_in(after.notices.keys(), notice) == asked_after_in(before.notices.keys(), notice)
   }
 
-  claim every notice: Notice { after.heard_at(notice) == before.heard_at(notice) }
+  claim every notice: Notice { after.arrived_at(notice) == before.arrived_at(notice) }
 }
 
 proof fn same_originals(a: Tracker, b: Tracker) {

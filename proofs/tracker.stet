@@ -15,14 +15,15 @@ pub fn arrival_order_is_ignored(lifecycle: Lifecycle, a: Tracker, b: Tracker) ->
 
   proof same_originals(a, b)  // The prover can find this half by itself.
   proof same_originals(b, a)
-  proof one_standard_order(a.believed(a.arrivals()), b.believed(b.arrivals()))
-  first = a.clues(a.arrivals())
-  second = b.clues(b.arrivals())
+  proof one_standard_order(a.notices_to_go_by(a.event_index()), b.notices_to_go_by(b.event_index()))
+  first = a.clues(a.event_index())
+  second = b.clues(b.event_index())
 
   // With no answers, the clues are only the notices in their standard order.
-  prove every notice in a.believed(a.arrivals()) { notice.answers is none }
-  prove every notice in b.believed(b.arrivals()) { notice.answers is none }
-  prove in_standard_order(a.believed(a.arrivals())) == in_standard_order(b.believed(b.arrivals()))
+  prove every notice in a.notices_to_go_by(a.event_index()) { notice.answers is none }
+  prove every notice in b.notices_to_go_by(b.event_index()) { notice.answers is none }
+  prove in_standard_order(a.notices_to_go_by(a.event_index()))
+    == in_standard_order(b.notices_to_go_by(b.event_index()))
   prove identical(first, second)
   from_first = assess(lifecycle, first, false)
   from_second = assess(lifecycle, second, false)
@@ -107,10 +108,10 @@ spec fn Tracker.is_like(self, other: Tracker) -> Bool {
   @created == other.created and @events() == other.events() and every notice: Notice {
     @goes_by(notice) == other.goes_by(notice)
       and @has_dismissed(notice) == other.has_dismissed(notice)
-      and @heard_at(notice) == other.heard_at(notice)
-      and arrival_in(@notices, notice) == arrival_in(other.notices, notice)
+      and @arrived_at(notice) == other.arrived_at(notice)
+      and event_number_in(@notices, notice) == event_number_in(other.notices, notice)
       and if @goes_by(notice) {
-        heard_in(@notices.keys(), notice) == heard_in(other.notices.keys(), notice)
+        asked_after_in(@notices.keys(), notice) == asked_after_in(other.notices.keys(), notice)
       }
   }
 }
@@ -119,10 +120,10 @@ fn report_the_same(lifecycle: Lifecycle, a: Tracker, b: Tracker, now: Moment) ->
   proved require a.is_like(b)
   claim result
 
-  proof one_standard_order(a.believed(a.arrivals()), b.believed(b.arrivals()))
-  first = a.clues(a.arrivals())
-  second = b.clues(b.arrivals())
-  proof same_clues(a, b, first, second, in_standard_order(a.believed(a.arrivals())))
+  proof one_standard_order(a.notices_to_go_by(a.event_index()), b.notices_to_go_by(b.event_index()))
+  first = a.clues(a.event_index())
+  second = b.clues(b.event_index())
+  proof same_clues(a, b, first, second, in_standard_order(a.notices_to_go_by(a.event_index())))
   from_first = assess(lifecycle, first, false)
   from_second = assess(lifecycle, second, false)
   prove identical(from_first, from_second)
@@ -141,40 +142,42 @@ fn report_the_same(lifecycle: Lifecycle, a: Tracker, b: Tracker, now: Moment) ->
     and a.question() == b.question()
 }
 
-// Whether there's a clue for just the notices it goes by, with each arrival that an answer needs.
+// Whether there's a clue for just the notices it goes by, with each number that an answer needs.
 spec fn Tracker.has_clues(self, clues: [Clue]) -> Bool {
   opaque
 
   (every notice: Notice { has_notice(clues, notice) == @goes_by(notice) }) and every clue in clues {
-    position = arrival_in(@notices, clue.notice)
-    clue.heard == heard_in(@notices.keys(), clue.notice)
-      and (clue.arrival == position
-        or (clue.arrival is none and every other in clues {
-          if position is some(at) and other.heard is some(heard) { at >= heard }
+    number = event_number_in(@notices, clue.notice)
+    clue.asked_after == asked_after_in(@notices.keys(), clue.notice)
+      and (clue.event_number == number
+        or (clue.event_number is none and every other in clues {
+          if number is some(at) and other.asked_after is some(count) { at >= count }
         }))
   }
 }
 
-// Whether they're these notices, in order, with just the arrivals that come before some answer.
+// Whether they're these notices, in order, numbered just if they come before some answer.
 spec fn Tracker.are_clues_of(self, clues: [Clue], notices: [Notice]) -> Bool {
   clues.size == notices.size and every at, notice in notices {
     clues[at].notice == notice
-      and clues[at].heard == heard_in(@notices.keys(), notice)
-      and clues[at].arrival
-        == if @had_before_any(notice, notices) { arrival_in(@notices, notice) } else { none }
+      and clues[at].asked_after == asked_after_in(@notices.keys(), notice)
+      and clues[at].event_number
+        == if @had_before_any(notice, notices) { event_number_in(@notices, notice) } else { none }
   }
 }
 
-spec fn without_arrivals(notices: [Notice]) -> List<Clue> { notices.map(notice => Clue { notice }) }
+spec fn without_event_numbers(notices: [Notice]) -> List<Clue> {
+  notices.map(notice => Clue { notice })
+}
 
 // Whether the notice had arrived when the question of one of these was made.
 spec fn Tracker.had_before_any(self, notice: Notice, notices: [Notice]) -> Bool {
   opaque
 
   any answer in notices {
-    heard_in(@notices.keys(), answer) is some(heard)
-      and arrival_in(@notices, notice) is some(at)
-      and at < heard
+    asked_after_in(@notices.keys(), answer) is some(count)
+      and event_number_in(@notices, notice) is some(at)
+      and at < count
   }
 }
 

@@ -200,7 +200,7 @@ test "after each call, the advice agrees with the model" (seed: u64) {
       // The caller's clock can be set back, and is sometimes far out.
       now += 1m * if rng.below(4) == 0 { rng.below(120) - 60 } else { rng.below(10) - 2 }
       var notice = pick(edit rng, notices)
-      asked.push((tracker.question(), diary.first_heard.keys()))
+      asked.push((tracker.question(), diary.arrivals.keys()))
       if rng.below(3) == 0 {
         (question, in_hand) = pick(edit rng, asked)
         notice.answers = question
@@ -208,10 +208,10 @@ test "after each call, the advice agrees with the model" (seed: u64) {
       }
 
       var update = tracker.receive(rules, notice, now)
-      if not diary.first_heard.has(notice) { diary.first_heard[notice] = now }
+      if not diary.arrivals.has(notice) { diary.arrivals[notice] = now }
       expect update.advice == modeled_advice(world, timing, diary, update.status, now)
       if rng.below(4) == 0 {
-        unwanted = pick(edit rng, diary.first_heard.keys())
+        unwanted = pick(edit rng, diary.arrivals.keys())
         update = tracker.dismiss(rules, unwanted, now)
         diary.dismissed.push(unwanted)
         expect update.advice == modeled_advice(world, timing, diary, update.status, now)
@@ -225,7 +225,7 @@ test "after each call, the advice agrees with the model" (seed: u64) {
         }
 
         // Only an arrival that was too far ahead to count can move the deadline.
-        if diary.first_heard.all((_, arrival) => arrival <= now) {
+        if diary.arrivals.all((_, arrival) => arrival <= now) {
           expect tracker.advice(rules, deadline - 1us) == update.advice
           expect tracker.advice(rules, deadline) == :ask_now(:overdue)
         }
@@ -236,7 +236,7 @@ test "after each call, the advice agrees with the model" (seed: u64) {
 
 // A question as it would have been saved when questions counted every delivery.
 fn older_question(diary: Diary) -> Question {
-  older_question_after(Set.of(diary.first_heard.keys() + diary.dismissed).size)
+  older_question_after(Set.of(diary.arrivals.keys() + diary.dismissed).size)
 }
 
 test "it agrees with the model when events are resent, dismissed, asked about and saved" (
@@ -252,10 +252,10 @@ test "it agrees with the model when events are resent, dismissed, asked about an
     notices = with_ids(edit rng, random_notices(edit rng, world))
     for _ in 0..7 {
       now += 1m * (rng.below(10) - 2)
-      asked.push((tracker.question(), diary.first_heard.keys()))
-      asked.push((older_question(diary), diary.first_heard.keys()))
+      asked.push((tracker.question(), diary.arrivals.keys()))
+      asked.push((older_question(diary), diary.arrivals.keys()))
       var notice = pick(edit rng, notices)
-      if rng.below(2) == 0 and rng.choice(diary.first_heard.keys()) is some(earlier) {
+      if rng.below(2) == 0 and rng.choice(diary.arrivals.keys()) is some(earlier) {
         notice = retimed(edit rng, earlier)
         if answered.get(earlier) is some(in_hand) { answered[notice] = copy in_hand }
       } else if rng.below(4) == 0 {
@@ -268,18 +268,17 @@ test "it agrees with the model when events are resent, dismissed, asked about an
         diary.dismissed.push(notice)
         tracker.dismiss(rules, notice, now)
       } else {
-        if not diary.first_heard.has(notice) { diary.first_heard[notice] = now }
+        if not diary.arrivals.has(notice) { diary.arrivals[notice] = now }
         tracker.receive(rules, notice, now)
       }
 
       tracker = json.decode<Tracker>(json.encode(tracker))
       events = diary.of_events()
       for answer, in_hand in answered {
-        world.asked_after[answer] =
-          in_hand.map(other => first_sent(diary.first_heard.keys(), other))
+        world.asked_after[answer] = in_hand.map(other => first_sent(diary.arrivals.keys(), other))
       }
 
-      believed = events.first_heard.keys().filter(event => not events.dismissed.has(event))
+      believed = events.arrivals.keys().filter(event => not events.dismissed.has(event))
       if believed.is_empty() {
         expect update.status == :unheard
       } else {

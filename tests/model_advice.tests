@@ -6,17 +6,17 @@ import ./model { World, are_one_event, could_be_latest, first_sent, has_id }
 // What a caller could have written down about its own calls.
 pub data Diary {
   created: Moment,
-  first_heard: Map<Notice, Moment> = Map(),
+  arrivals: Map<Notice, Moment> = Map(),
   dismissed: List<Notice> = [],
 }
 
 // The same diary, with each event in place of its deliveries.
 pub fn Diary.of_events(self) -> Diary {
-  deliveries = @first_heard.keys()
+  deliveries = @arrivals.keys()
   var events = Diary { created: @created, dismissed: @dismissed }  // Some may never have arrived.
-  for notice, moment in @first_heard {
+  for notice, moment in @arrivals {
     event = first_sent(deliveries, notice)
-    if not events.first_heard.has(event) { events.first_heard[event] = moment }
+    if not events.arrivals.has(event) { events.arrivals[event] = moment }
     if @dismissed.any(other => are_one_event(other, notice)) { events.dismissed.push(event) }
   }
 
@@ -30,16 +30,16 @@ pub fn modeled_advice(
   status: Status,
   now: Moment,
 ) -> Advice {
-  believed = diary.first_heard.keys().filter(notice => not diary.dismissed.has(notice))
+  believed = diary.arrivals.keys().filter(notice => not diary.dismissed.has(notice))
   var patience = timing.patience
-  arrivals: List<Moment> = match status {
+  news: List<Moment> = match status {
     :unheard => [diary.created]
     :known(state) => {
       can_move = world.transitions.any(((from, to)) => from == state and to != state)
       may_rest = not diary.dismissed.any(notice => has_only_a_state(world, notice))
       if (may_rest and timing.resting.has(state)) or not can_move { return :no_need }
       patience = timing.patience_in.get(state) else timing.patience
-      could_be_latest(world, believed).map(notice => diary.first_heard[notice])
+      could_be_latest(world, believed).map(notice => diary.arrivals[notice])
     }
     :one_of(_) => return :ask_now(:ambiguous)
     :conflict(culprits) => {
@@ -54,8 +54,7 @@ pub fn modeled_advice(
     }
   }
 
-  deadlines =
-    arrivals.filter(arrival => arrival <= now + patience).map(arrival => arrival + patience)
+  deadlines = news.filter(arrival => arrival <= now + patience).map(arrival => arrival + patience)
   if deadlines.sorted().last() is some(last) and now < last { return :wait_until(last) }
   :ask_now(:overdue)
 }
