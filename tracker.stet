@@ -1,6 +1,7 @@
 // What has been received about one object, and what has been announced about it.
 
-part events, promises, proofs/events, proofs/replay, proofs/tracker
+part announcing, events, promises
+part proofs/announcing, proofs/events, proofs/replay, proofs/tracker
 
 import json { Json }
 import ./advice { Advice, advise, may_rest_in, never_leaves }
@@ -134,7 +135,7 @@ pub fn Tracker.receive_all(
   }
 
   @notices = deliveries
-  @update(lifecycle, index, now)
+  @announce(@report(lifecycle, index, now))
 }
 
 // Stops believing a notice, now and whenever it's delivered again, even as a resend with another
@@ -156,7 +157,7 @@ pub fn Tracker.dismiss(edit self, lifecycle: Lifecycle, notice: Notice, now: Mom
   }
 
   @notices[notice] = :dismissed
-  @update(lifecycle, @event_index(), now)
+  @announce(@report(lifecycle, @event_index(), now))
 }
 
 // Call this just before you ask the source, and put the result in its reply's `answers`.
@@ -223,77 +224,16 @@ pub fn Tracker.advice(self, lifecycle: Lifecycle, now: Moment) -> Advice {
   @advise(lifecycle, index, @assess(lifecycle, index), now)
 }
 
-fn Tracker.update(edit self, lifecycle: Lifecycle, index: EventIndex, now: Moment) -> Update {
+// The update that it would give if it had announced nothing yet.
+fn Tracker.report(self, lifecycle: Lifecycle, index: EventIndex, now: Moment) -> Update {
   proved require @is_indexed_by(index)
-  claim @is_reported_by(result, lifecycle, now)
-  claim announces_once(result.milestones, old @announced, @announced)
-  claim @announces_visits_once(result, old self)
+  claim @is_summed_up_by(result, lifecycle, now), can_be_announced(result)
 
   assessment = @assess(lifecycle, index, with_visits: true)
   advice = @advise(lifecycle, index, assessment, now)
-  Assessment { status, milestones: certain, visits: established, .. } = take assessment
-
-  spec all = established
-  proof true_visits_rise(lifecycle, @evidence(), all)
-  proof one_order_establishes(lifecycle, @evidence())
-  visits = announce_visits(@announced, edit @revisits, established)
-  proof fewer_visits_are_true(lifecycle, @evidence(), all, visits)
-  milestones = announce(edit @announced, certain)
-  proof fewer_milestones_are_true(lifecycle, @evidence(), certain, milestones)
+  Assessment { status, milestones, visits, .. } = take assessment
+  proof true_visits_count_upward(lifecycle, @evidence(), visits)
   Update { status, milestones, visits, advice }
-}
-
-// Returns the visits that haven't been announced, and records that the later ones now have. A first
-// visit is recorded with its milestone.
-fn announce_visits(
-  announced: Set<Text>,
-  edit revisits: Map<Text, Int>,
-  take visits: List<Visit>,
-) -> List<Visit> {
-  spec all = old visits
-
-  proved require has_no_gaps(visits), are_rising(visits)
-  claim is_in_order_of(result, all), are_rising(result)
-  claim every visit: Visit {
-    result.has(visit) == (all.has(visit) and not is_recorded(announced, old revisits, visit))
-  }
-
-  claim every visit: Visit {
-    is_recorded(announced, revisits, visit)
-      == (is_recorded(announced, old revisits, visit) or (visit.number > 1 and all.has(visit)))
-  }
-
-  visits.retain(visit => {
-    if visit.number == 1 { return not announced.has(visit.state) }
-    visit.number > (revisits.get(visit.state) else 1)
-  })
-
-  for done, visit in visits {
-    invariant records_last(revisits, old revisits, visits[..done])
-
-    if visit.number > 1 { revisits[visit.state] = visit.number }
-  }
-
-  visits
-}
-
-// Returns the milestones that haven't been announced, and records that they now have.
-fn announce(edit announced: Set<Text>, milestones: [Milestone]) -> List<Milestone> {
-  claim announces_once(result, old announced, announced)
-  claim every milestone in result { milestones.has(milestone) }
-  claim is_in_order_of(result, milestones)
-  claim every milestone in milestones { announced.has(milestone.state) }
-
-  var fresh = List<Milestone>()
-  for done, milestone in milestones {
-    invariant every earlier in fresh {
-      any at in 0..done { milestones[at] == earlier }
-    }
-
-    if announced.add(milestone.state) { fresh.push(milestone) }
-  }
-
-  fresh
 }
 
 fn Tracker.assess(

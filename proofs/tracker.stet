@@ -231,60 +231,3 @@ proof fn same_advice(lifecycle: Lifecycle, a: Tracker, b: Tracker, clues: [Clue]
     a.had_news_at(lifecycle, moment) == b.had_news_at(lifecycle, moment)
   }
 }
-
-spec fn is_in_order_of<T: Exact + Equal>(few: [T], all: [T]) -> Bool {
-  every j in 0..few.size {
-    every i in 0..j {
-      any b in 0..all.size {
-        all[b] == few[j] and any a in 0..b { all[a] == few[i] }
-      }
-    }
-  }
-}
-
-proof fn fewer_milestones_are_true(
-  lifecycle: Lifecycle,
-  clues: [Clue],
-  all: [Milestone],
-  fewer: [Milestone],
-) {
-  require are_true_milestones(lifecycle, clues, all)
-  require every milestone in fewer { all.has(milestone) }, is_in_order_of(fewer, all)
-  claim are_true_milestones(lifecycle, clues, fewer)
-
-  prove every history: History {
-    if are_in_order(history.path, all) { are_in_order(history.path, fewer) }
-  }
-}
-
-// Whether each state's visits come in the order of their numbers.
-spec fn are_rising(visits: [Visit]) -> Bool {
-  every j, second in visits {
-    every i in 0..j {
-      visits[i].state != second.state or visits[i].number < second.number
-    }
-  }
-}
-
-// Whether each state has the highest of its old number and those of these later visits.
-spec fn records_last(revisits: Map<Text, Int>, before: Map<Text, Int>, visits: [Visit]) -> Bool {
-  (every visit in visits {
-    visit.number <= (revisits.get(visit.state) else 1) or visit.number <= 1
-  })
-    and every state: Text {
-      revisits.get(state) == before.get(state) or any visit in visits {
-        visit.state == state and visit.number > 1 and revisits.get(state) == visit.number
-      }
-    }
-}
-
-proof fn true_visits_rise(lifecycle: Lifecycle, clues: [Clue], visits: [Visit]) {
-  require are_true_visits(lifecycle, clues, visits)
-  claim are_rising(visits)
-}
-
-proof fn fewer_visits_are_true(lifecycle: Lifecycle, clues: [Clue], all: [Visit], fewer: [Visit]) {
-  require are_true_visits(lifecycle, clues, all)
-  require every visit in fewer { all.has(visit) }, is_in_order_of(fewer, all)
-  claim are_true_visits(lifecycle, clues, fewer)
-}
