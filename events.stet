@@ -67,65 +67,69 @@ fn EventIndex.asked_after(self, notice: Notice) -> Size? {
   }
 }
 
-fn Tracker.event_index(self) -> EventIndex {
-  claim @is_indexed_by(result)
+// A tracker, with the index of its events. Whatever needs both is a method of this, so that it
+// can't be given an index that doesn't match.
+type Events { tracker: read Tracker, index: EventIndex }
+  claim @tracker.is_indexed_by(@index)
+
+fn Events.of(tracker: Tracker) -> Events {
+  claim identical(result.tracker, tracker)
 
   var index = EventIndex {}
-  for at in 0..@notices.size {
-    invariant index.is_valid(), index.notices == @notices.keys()[..at]
+  for at in 0..tracker.notices.size {
+    invariant index.is_valid(), index.notices == tracker.notices.keys()[..at]
 
-    index.add(@notices.key_at(at))
+    index.add(tracker.notices.key_at(at))
   }
 
-  index
+  Events { tracker, index }
 }
 
 // How many events arrived before this notice's.
-fn Tracker.event_number(self, index: EventIndex, notice: Notice) -> Size {
-  proved require @is_indexed_by(index)
-  claim event_number_in(@notices, notice) == result
+fn Events.event_number(self, notice: Notice) -> Size {
+  claim event_number_in(@tracker.notices, notice) == result
 
-  index.numbers[@notices.position(notice) else panic("the notice is one of this tracker's")]
+  @index.numbers[
+    @tracker.notices.position(notice) else panic("the notice is one of this tracker's")
+  ]
 }
 
 // When a believed notice's event arrived.
-fn Tracker.arrival_of(self, index: EventIndex, notice: Notice) -> Moment {
-  proved require @is_indexed_by(index)
-  claim @arrived_at(notice) == result
+fn Events.arrival_of(self, notice: Notice) -> Moment {
+  claim @tracker.arrived_at(notice) == result
 
-  :believed(since) = @notices.value_at(index.firsts[@event_number(index, notice)])
+  :believed(since) = @tracker.notices.value_at(@index.firsts[@event_number(notice)])
     else panic("the notice is believed")
   since
 }
 
-// One delivery of each event that it believes. That's the one with the earliest time, and not the
-// first to arrive, since a resend can overtake the original.
-fn Tracker.notices_to_go_by(self, index: EventIndex) -> List<Notice> {
-  proved require @is_indexed_by(index)
-  claim every notice: Notice { result.has(notice) == @goes_by(notice) }
+// One delivery of each event that the tracker believes. That's the one with the earliest time, and
+// not the first to arrive, since a resend can overtake the original.
+fn Events.notices_to_go_by(self) -> List<Notice> {
+  claim every notice: Notice { result.has(notice) == @tracker.goes_by(notice) }
   claim has_no_repeats(result)
 
-  proof index_tells_events_apart(self, index)
+  proof index_tells_events_apart(@tracker, @index)
 
   // The position of each event's earliest delivery so far. It's none once any of them is found to
   // be dismissed.
-  var earliest = List<Size?>.filled(index.firsts.size, none)
-  for at, event in index.numbers {
-    invariant earliest.size == index.firsts.size
-    invariant every other, found in earliest { @is_earliest(index, at, other, found) }
+  var earliest = List<Size?>.filled(@index.firsts.size, none)
+  for at, event in @index.numbers {
+    invariant earliest.size == @index.firsts.size
+    invariant every other, found in earliest { @tracker.is_earliest(@index, at, other, found) }
 
-    if @notices.value_at(at) is :dismissed {
+    if @tracker.notices.value_at(at) is :dismissed {
       earliest[event] = none
-    } else if at == index.firsts[event] {
+    } else if at == @index.firsts[event] {
       earliest[event] = at
     } else if earliest[event] is some(best)
-        and is_earlier(@notices.key_at(at), @notices.key_at(best)) {
+        and is_earlier(@tracker.notices.key_at(at), @tracker.notices.key_at(best)) {
       earliest[event] = at
     }
   }
 
-  proof earliest_are_evidence(self, index, earliest)
-  earliest.filter_map(place => place.map(at => @notices.key_at(at)))
+  proof earliest_are_evidence(@tracker, @index, earliest)
+  earliest.filter_map(place => place.map(at => @tracker.notices.key_at(at)))
 }
 
 fn is_earlier(first: Notice, second: Notice) -> Bool {

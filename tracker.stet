@@ -1,6 +1,6 @@
 // What has been received about one object, and what has been announced about it.
 
-part announcing, events, promises
+part announcing, clues, events, promises, reporting
 part proofs/announcing, proofs/events, proofs/replay, proofs/tracker
 
 import json { Json }
@@ -116,7 +116,7 @@ pub fn Tracker.receive_all(
   claim succeeds == every at, notice in notices { (old self).can_take(notice, notices[..at]) }
 
   // This works on a copy, so that a refusal changes nothing.
-  var deliveries = copy @notices, index = @event_index()
+  var deliveries = copy @notices, index = Events.of(self).index
   for done, notice in notices {
     invariant deliveries.keys() == @notices.keys() + @new_among(notices[..done])
     invariant index.is_valid(), index.notices == deliveries.keys()
@@ -135,7 +135,8 @@ pub fn Tracker.receive_all(
   }
 
   @notices = deliveries
-  @announce(@report(lifecycle, index, now))
+  report = Events { tracker: self, index }.report(lifecycle, now)
+  @announce(report)
 }
 
 // Stops believing a notice, now and whenever it's delivered again, even as a resend with another
@@ -157,7 +158,8 @@ pub fn Tracker.dismiss(edit self, lifecycle: Lifecycle, notice: Notice, now: Mom
   }
 
   @notices[notice] = :dismissed
-  @announce(@report(lifecycle, @event_index(), now))
+  report = Events.of(self).report(lifecycle, now)
+  @announce(report)
 }
 
 // Call this just before you ask the source, and put the result in its reply's `answers`.
@@ -169,14 +171,14 @@ pub fn Tracker.question(self) -> Question {
 
   claim result.counts is :events and result.heard == @events().size
 
-  Question { heard: @event_index().firsts.size, counts: :events }
+  Question { heard: Events.of(self).index.firsts.size, counts: :events }
 }
 
 pub fn Tracker.status(self, lifecycle: Lifecycle) -> Status {
   claim result.is_true_of(lifecycle, @evidence()), names_events_once(result)
   claim (result is :conflict(_)) == not fit_a_path(lifecycle, @evidence())
 
-  @assess(lifecycle, @event_index()).status
+  Events.of(self).assess(lifecycle).status
 }
 
 // All the milestones that the notices establish, announced or not. A conflict establishes none.
@@ -186,7 +188,7 @@ pub fn Tracker.milestones(self, lifecycle: Lifecycle) -> List<Milestone> {
     has_state(result, state) == is_certain(lifecycle, @evidence(), state)
   }
 
-  @assess(lifecycle, @event_index()).milestones
+  Events.of(self).assess(lifecycle).milestones
 }
 
 // All the visits that the notices establish, announced or not. A conflict establishes none.
@@ -200,7 +202,7 @@ pub fn Tracker.visits(self, lifecycle: Lifecycle) -> List<Visit> {
   }
 
   proof one_order_establishes(lifecycle, @evidence())
-  @assess(lifecycle, @event_index(), with_visits: true).visits
+  Events.of(self).assess(lifecycle, with_visits: true).visits
 }
 
 pub fn Tracker.advice(self, lifecycle: Lifecycle, now: Moment) -> Advice {
@@ -220,124 +222,6 @@ pub fn Tracker.advice(self, lifecycle: Lifecycle, now: Moment) -> Advice {
     }
   }
 
-  index = @event_index()
-  @advise(lifecycle, index, @assess(lifecycle, index), now)
-}
-
-// The update that it would give if it had announced nothing yet.
-fn Tracker.report(self, lifecycle: Lifecycle, index: EventIndex, now: Moment) -> Update {
-  proved require @is_indexed_by(index)
-  claim @is_summed_up_by(result, lifecycle, now), can_be_announced(result)
-
-  assessment = @assess(lifecycle, index, with_visits: true)
-  advice = @advise(lifecycle, index, assessment, now)
-  Assessment { status, milestones, visits, .. } = take assessment
-  proof true_visits_count_upward(lifecycle, @evidence(), visits)
-  Update { status, milestones, visits, advice }
-}
-
-fn Tracker.assess(
-  self,
-  lifecycle: Lifecycle,
-  index: EventIndex,
-  with_visits: Bool = false,
-) -> Assessment {
-  proved require @is_indexed_by(index)
-  claim result.is_true_of(lifecycle, @evidence()), names_events_once(result.status)
-  claim if with_visits { result.has_visits_of(lifecycle, @evidence()) }
-
-  clues = @clues(index)
-  assessment = assess(lifecycle, clues, with_visits)
-  proof clues_say_the_same(self, lifecycle, clues)
-  proof same_assessment(lifecycle, clues, @evidence(), assessment)
-  proof same_visits(lifecycle, clues, @evidence(), assessment)
-  proof culprits_are_different_events(self, lifecycle, assessment.status)
-  assessment
-}
-
-fn Tracker.clues(self, index: EventIndex) -> List<Clue> {
-  proved require @is_indexed_by(index)
-  claim @are_clues_of(result, in_standard_order(@notices_to_go_by(index)))
-  claim are_distinct(result) and @has_clues(result) by {
-    clues_are_complete(self, result, in_standard_order(@notices_to_go_by(index)))
-  }
-
-  claim if every notice in @notices_to_go_by(index) { notice.answers is none } {
-    result == without_event_numbers(in_standard_order(@notices_to_go_by(index)))
-  }
-
-  gone_by = in_standard_order(@notices_to_go_by(index))
-  prove has_no_repeats(gone_by)
-  var clues = gone_by.map(notice => Clue { notice, asked_after: index.asked_after(notice) })
-  prove every at, notice in gone_by {
-    clues[at].asked_after == asked_after_in(@notices.keys(), notice)
-  }
-
-  last_asked_after = clues.filter_map(clue => clue.asked_after).max() else return clues
-  prove every answer in gone_by {
-    if asked_after_in(@notices.keys(), answer) is some(count) { count <= last_asked_after }
-  }
-
-  prove any answer in gone_by { asked_after_in(@notices.keys(), answer) == last_asked_after }
-  prove every notice in gone_by {
-    @had_before_any(notice, gone_by)
-      == (event_number_in(@notices, notice) is some(at) and at < last_asked_after)
-  }
-
-  for edit clue in clues {
-    number = @event_number(index, clue.notice)
-    if number < last_asked_after { clue.event_number = number }
-  }
-
-  prove @are_clues_of(clues, gone_by)
-  clues
-}
-
-fn Tracker.advise(
-  self,
-  lifecycle: Lifecycle,
-  index: EventIndex,
-  assessment: Assessment,
-  now: Moment,
-) -> Advice {
-  proved require @is_indexed_by(index), assessment.is_true_of(lifecycle, @evidence())
-  claim @has_advice(result, lifecycle, assessment.status, now)
-
-  // A repeat or a straggler says nothing about the present, so it doesn't put off asking.
-  moments = assessment.newest.map(notice => @arrival_of(index, notice))
-  is_answered = assessment.status is :conflict(culprits) and @has_answer_after(index, culprits)
-  prove every at, notice in assessment.newest { @arrived_at(notice) == moments[at] }
-  news: List<Moment> = if moments.is_empty() { [@created] } else { moments }
-  prove @has_news(lifecycle, News { moments: news })
-  advise(lifecycle, assessment.status, news, is_answered, @has_dismissed_state(lifecycle), now)
-}
-
-// Whether it has dismissed a notice with nothing to tell it from a later, true one of its state.
-fn Tracker.has_dismissed_state(self, lifecycle: Lifecycle) -> Bool {
-  claim result == @may_ignore_news(lifecycle)
-
-  @notices.any((notice, standing) => {
-    standing is :dismissed and notice.is_bare() and lifecycle.declares(notice.state)
-  })
-}
-
-// Whether there's an answer whose question came after all of these notices, apart from itself.
-fn Tracker.has_answer_after(self, index: EventIndex, notices: [Notice]) -> Bool {
-  proved require @is_indexed_by(index)
-  claim result == @has_answered(notices)
-
-  gone_by = @notices_to_go_by(index)
-  is_answered = gone_by.any(answer => {
-    index.asked_after(answer) is some(count)
-      and notices.all(notice => notice == answer or @event_number(index, notice) < count)
-  })
-
-  prove every answer in gone_by {
-    if answer.answers is some(question)
-        and every notice in notices { notice == answer or @had_before(notice, question) } {
-      is_answered
-    }
-  }
-
-  is_answered
+  events = Events.of(self)
+  events.advise(lifecycle, events.assess(lifecycle), now)
 }

@@ -15,15 +15,15 @@ pub fn arrival_order_is_ignored(lifecycle: Lifecycle, a: Tracker, b: Tracker) ->
 
   proof same_originals(a, b)  // The prover can find this half by itself.
   proof same_originals(b, a)
-  proof one_standard_order(a.notices_to_go_by(a.event_index()), b.notices_to_go_by(b.event_index()))
-  first = a.clues(a.event_index())
-  second = b.clues(b.event_index())
+  proof one_standard_order(Events.of(a).notices_to_go_by(), Events.of(b).notices_to_go_by())
+  first = Events.of(a).clues()
+  second = Events.of(b).clues()
 
   // With no answers, the clues are only the notices in their standard order.
-  prove every notice in a.notices_to_go_by(a.event_index()) { notice.answers is none }
-  prove every notice in b.notices_to_go_by(b.event_index()) { notice.answers is none }
-  prove in_standard_order(a.notices_to_go_by(a.event_index()))
-    == in_standard_order(b.notices_to_go_by(b.event_index()))
+  prove every notice in Events.of(a).notices_to_go_by() { notice.answers is none }
+  prove every notice in Events.of(b).notices_to_go_by() { notice.answers is none }
+  prove in_standard_order(Events.of(a).notices_to_go_by())
+    == in_standard_order(Events.of(b).notices_to_go_by())
   prove identical(first, second)
   from_first = assess(lifecycle, first, false)
   from_second = assess(lifecycle, second, false)
@@ -120,10 +120,10 @@ fn report_the_same(lifecycle: Lifecycle, a: Tracker, b: Tracker, now: Moment) ->
   proved require a.is_like(b)
   claim result
 
-  proof one_standard_order(a.notices_to_go_by(a.event_index()), b.notices_to_go_by(b.event_index()))
-  first = a.clues(a.event_index())
-  second = b.clues(b.event_index())
-  proof same_clues(a, b, first, second, in_standard_order(a.notices_to_go_by(a.event_index())))
+  proof one_standard_order(Events.of(a).notices_to_go_by(), Events.of(b).notices_to_go_by())
+  first = Events.of(a).clues()
+  second = Events.of(b).clues()
+  proof same_clues(a, b, first, second, in_standard_order(Events.of(a).notices_to_go_by()))
   from_first = assess(lifecycle, first, false)
   from_second = assess(lifecycle, second, false)
   prove identical(from_first, from_second)
