@@ -21,7 +21,8 @@ pub data Timing {
   // The same, for states that need a different time.
   patience_in: Map<Text, Duration> = Map(),
   // States that an object could leave, but in which silence is normal, as "paid" is if it can only
-  // lead to "refunded".
+  // lead to "refunded". This stops applying to a tracker that dismisses a notice with only a
+  // declared state (see `Tracker.dismiss`).
   resting: List<Text> = [],
 }
 

@@ -220,25 +220,22 @@ spec fn Tracker.has_advice(
   status: Status,
   now: Moment,
 ) -> Bool {
-  is_answered = status is :conflict(culprits) and @has_answered(culprits)
-  advice.is_prompt(lifecycle, status, now) and any news: News {
-    @has_news(lifecycle, news)
-      and advice.suits(
-        lifecycle,
-        status,
-        news.moments,
-        is_answered,
-        @may_ignore_news(lifecycle),
-        now,
-      )
+  advice.is_prompt(lifecycle, status, now) and any situation: Situation {
+    @has_situation(situation, lifecycle, status) and advice.suits(lifecycle, status, situation, now)
   }
 }
 
-// Lets a claim speak of any number of moments.
-spec data News { moments: List<Moment> }
-
-spec fn Tracker.has_news(self, lifecycle: Lifecycle, news: News) -> Bool {
-  every moment: Moment { news.moments.has(moment) == @had_news_at(lifecycle, moment) }
+spec fn Tracker.has_situation(
+  self,
+  situation: Situation,
+  lifecycle: Lifecycle,
+  status: Status,
+) -> Bool {
+  situation.is_answered == (status is :conflict(culprits) and @has_answered(culprits))
+    and situation.may_ignore_news == @may_ignore_news(lifecycle)
+    and every moment: Moment {
+      situation.news.has(moment) == @had_news_at(lifecycle, moment)
+    }
 }
 
 // Whether a notice that can be the newest arrived then. If there are none, it has to be when the

@@ -17,13 +17,21 @@ fn Events.advise(self, lifecycle: Lifecycle, assessment: Assessment, now: Moment
   proved require assessment.is_true_of(lifecycle, @tracker.evidence())
   claim @tracker.has_advice(result, lifecycle, assessment.status, now)
 
+  advise(lifecycle, assessment.status, @situation(lifecycle, assessment), now)
+}
+
+fn Events.situation(self, lifecycle: Lifecycle, assessment: Assessment) -> Situation {
+  proved require assessment.is_true_of(lifecycle, @tracker.evidence())
+  claim @tracker.has_situation(result, lifecycle, assessment.status)
+
   // A repeat or a straggler says nothing about the present, so it doesn't put off asking.
-  moments = assessment.newest.map(notice => @arrival_of(notice))
-  is_answered = assessment.status is :conflict(culprits) and @has_answer_after(culprits)
-  prove every at, notice in assessment.newest { @tracker.arrived_at(notice) == moments[at] }
-  news: List<Moment> = if moments.is_empty() { [@tracker.created] } else { moments }
-  prove @tracker.has_news(lifecycle, News { moments: news })
-  advise(lifecycle, assessment.status, news, is_answered, @may_ignore_news(lifecycle), now)
+  arrivals = assessment.newest.map(notice => @arrival_of(notice))
+  prove every at, notice in assessment.newest { @tracker.arrived_at(notice) == arrivals[at] }
+  Situation {
+    news: if arrivals.is_empty() { [@tracker.created] } else { arrivals },
+    is_answered: assessment.status is :conflict(culprits) and @has_answer_after(culprits),
+    may_ignore_news: @may_ignore_news(lifecycle),
+  }
 }
 
 // Whether a notice has been dismissed with nothing to tell it from a later, true one of its state.

@@ -4,7 +4,7 @@ part announcing, clues, events, promises, reporting
 part proofs/announcing, proofs/events, proofs/replay, proofs/tracker
 
 import json { Json }
-import ./advice { Advice, advise, may_rest_in, never_leaves }
+import ./advice { Advice, Situation, advise, may_rest_in, never_leaves }
 import ./assessment {
   Assessment, Milestone, Status, are_distinct, are_in_order, are_true_milestones, assess, covers,
   has_notice, has_state, one_order_establishes, same_assessment, same_last, same_visits,
@@ -211,7 +211,9 @@ pub fn Tracker.advice(self, lifecycle: Lifecycle, now: Moment) -> Advice {
   // An object is only left alone if it may rest wherever the notices could have left it.
   claim if result is :no_need {
     fit_a_path(lifecycle, @evidence()) and every state: Text {
-      if can_end_in(lifecycle, @evidence(), state) { may_rest_in(lifecycle, state) }
+      if can_end_in(lifecycle, @evidence(), state) {
+        may_rest_in(lifecycle, state, @may_ignore_news(lifecycle))
+      }
     }
   }
 
