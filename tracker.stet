@@ -1,7 +1,7 @@
 // What has been received about one object, and what has been announced about it.
 
-part announcing, clues, events, promises, reporting
-part proofs/announcing, proofs/events, proofs/replay, proofs/tracker
+part announcing, clues, events, laws, promises, reporting
+part proofs/announcing, proofs/clues, proofs/events, proofs/laws, proofs/replay
 
 import json { Json }
 import ./advice { Advice, Situation, advise, may_rest_in, never_leaves }

@@ -127,38 +127,3 @@ proof fn earliest_are_evidence(tracker: Tracker, index: EventIndex, earliest: [S
 
   index_tells_events_apart(tracker, index)
 }
-
-proof fn resend_adds_no_event(
-  before: Tracker,
-  after: Tracker,
-  original: Notice,
-  resend: Notice,
-  now: Moment,
-) {
-  require before.believes(original) or before.has_dismissed(original)
-  require is_resend_of(resend, original)
-  require after.has_added(before, [resend]), after.remembers(before, now)
-  claim every notice: Notice { after.goes_by(notice) == before.goes_by(notice) }
-  claim every notice: Notice {
-    event_number_in(after.notices, notice) == event_number_in(before.notices, notice)
-  }
-
-  claim after.events() == before.events()
-  claim every notice: Notice {
-    asked_after_in(after.notices.keys(), notice) == asked_after_in(before.notices.keys(), notice)
-  }
-
-  claim every notice: Notice { after.arrived_at(notice) == before.arrived_at(notice) }
-}
-
-proof fn same_originals(a: Tracker, b: Tracker) {
-  require a.has_originals_of(b), b.has_originals_of(a)
-  claim every notice: Notice {
-    if a.goes_by(notice) { b.goes_by(notice) }
-  }
-}
-
-proof fn culprits_are_different_events(tracker: Tracker, lifecycle: Lifecycle, status: Status) {
-  require status.is_true_of(lifecycle, tracker.evidence())
-  claim names_events_once(status)
-}

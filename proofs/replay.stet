@@ -1,60 +1,6 @@
-// Why a log replays the same without its resends, and an older question means what it did.
+// Why a log replays the same without its resends.
 
 part of tracker
-
-// A log's entry, with when it was received, and whether a shorter log leaves it out.
-pub data Entry { notice: Notice, received: Moment, is_left_out: Bool }
-
-// A log is accepted just when it is with any of its resends left out, and leaves the same reports.
-// This function is only here for its proof.
-pub fn resends_can_be_left_out(
-  lifecycle: Lifecycle,
-  log: [Entry],
-  created: Moment,
-  now: Moment,
-) -> Bool {
-  proved require every entry in log { not has_older_question(entry.notice) }
-  proved require every at, entry in log {
-    if entry.is_left_out {
-      any earlier in 0..at { is_resend_of(entry.notice, log[earlier].notice) }
-    }
-  }
-
-  claim result
-
-  var whole = Tracker.new(created), shorter = Tracker.new(created)
-  for done, entry in log {
-    invariant whole.is_replayed_by(shorter)
-    invariant every at in 0..done { whole.notices.has(log[at].notice) }
-
-    spec (whole_before, shorter_before) = (whole, shorter)
-    is_taken = takes(edit whole, lifecycle, entry)
-    if entry.is_left_out {
-      proof resend_is_left_out(whole_before, whole, shorter, entry, is_taken)
-      if not is_taken { return false }
-      continue
-    }
-
-    is_also_taken = takes(edit shorter, lifecycle, entry)
-    proof both_can_take(whole_before, shorter_before, entry.notice)
-    if not is_taken or not is_also_taken { return is_taken == is_also_taken }
-    proof entry_is_kept(whole_before, whole, shorter_before, shorter, entry)
-  }
-
-  proof replay_is_alike(whole, shorter)
-  report_the_same(lifecycle, whole, shorter, now)
-}
-
-fn takes(edit tracker: Tracker, lifecycle: Lifecycle, entry: Entry) -> Bool {
-  claim result == (old tracker).can_take(entry.notice, earlier: [])
-  claim if result { tracker.has_taken(old tracker, entry) }
-
-  _ = tracker.receive(lifecycle, entry.notice, entry.received) catch UnknownQuestion(_) {
-    return false
-  }
-
-  true
-}
 
 spec fn Tracker.has_taken(self, before: Tracker, entry: Entry) -> Bool {
   before.can_take(entry.notice, earlier: [])
@@ -127,19 +73,19 @@ proof fn resend_is_left_out(
   after: Tracker,
   shorter: Tracker,
   entry: Entry,
-  is_taken: Bool,
+  is_accepted: Bool,
 ) {
   require before.is_replayed_by(shorter), not has_older_question(entry.notice)
   require any original: Notice {
     before.notices.has(original) and is_resend_of(entry.notice, original)
   }
 
-  require is_taken == before.can_take(entry.notice, earlier: []),
-    if is_taken { after.has_taken(before, entry) }
-  claim is_taken and after.is_replayed_by(shorter)
+  require is_accepted == before.can_take(entry.notice, earlier: []),
+    if is_accepted { after.has_taken(before, entry) }
+  claim is_accepted and after.is_replayed_by(shorter)
 
   can_take_by_events(before, entry.notice)
-  prove is_taken
+  prove is_accepted
   one_more_event(before, after, entry)
   prove has_event(before.events(), entry.notice)
 }
@@ -164,20 +110,4 @@ proof fn entry_is_kept(
 proof fn replay_is_alike(whole: Tracker, shorter: Tracker) {
   require whole.is_replayed_by(shorter)
   claim whole.is_like(shorter)
-}
-
-// An older question is after just the events that had a delivery among those that it counts.
-pub proof fn older_questions_count_deliveries(
-  tracker: Tracker,
-  question: Question,
-  notice: Notice,
-) {
-  require question.counts is :deliveries
-  claim tracker.had_before(notice, question) == any at, other in tracker.notices.keys() {
-    at < question.heard and are_one_event(notice, other)
-  }
-
-  all = tracker.notices.keys()
-  early = all[..min(question.heard, all.size)]
-  fewer_events(all, early.size)
 }
