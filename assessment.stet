@@ -21,7 +21,7 @@ import ./notice { Clue, Notice, has_no_repeats }
 import ./ordering {
   Evidence, Ordering, has_index, has_pair, keeps_evidence, order, step_at, step_of,
 }
-import ./tracing { Visit, are_declared, makes_visits, reaches_in_order }
+import ./tracing { Visit, are_declared, makes_stops, reaches_in_order }
 
 // The latest state that the notices show. The object may have moved on since.
 pub type Status =

@@ -2,33 +2,33 @@
 
 import ./declaration { Lifecycle, Walk }
 import ./fitting { Layout, Outline, Step, fits, follows }
-import ./tracing { are_declared, first_visits, makes_visits, reaches_in_order }
+import ./tracing { are_declared, states_on_path, makes_stops, reaches_in_order }
 
 // The states that are on every legal path that fits the outline. They come in the order that the
-// shortest path with these visits first reaches them, and that path has to fit the outline.
-pub fn forced_states(lifecycle: Lifecycle, outline: Outline, visits: [Step]) -> List<Text> {
-  spec visits_fit = outline.steps.size > 0
-    and visits.size > 0
-    and are_declared(lifecycle, visits)
+// shortest path with these stops first reaches them, and that path has to fit the outline.
+pub fn forced_states(lifecycle: Lifecycle, outline: Outline, stops: [Step]) -> List<Text> {
+  spec stops_fit = outline.steps.size > 0
+    and stops.size > 0
+    and are_declared(lifecycle, stops)
     and every layout: Layout {
-      if makes_visits(lifecycle, layout, visits) { follows(layout.path, outline) }
+      if makes_stops(lifecycle, layout, stops) { follows(layout.path, outline) }
     }
 
   claim every state in result { is_on_every_path(lifecycle, outline, state) }
-  claim if visits_fit {
+  claim if stops_fit {
     every state: Text {
       result.has(state) or not is_on_every_path(lifecycle, outline, state)
     }
   }
 
-  claim if visits_fit {
+  claim if stops_fit {
     any layout: Layout {
-      makes_visits(lifecycle, layout, visits) and reaches_in_order(layout.path, result)
+      makes_stops(lifecycle, layout, stops) and reaches_in_order(layout.path, result)
     }
   }
 
   // A state that's on every path is on this one, so no other needs to be tried.
-  first_visits(lifecycle, visits).filter(state => is_forced(lifecycle, outline, state))
+  states_on_path(lifecycle, stops).filter(state => is_forced(lifecycle, outline, state))
 }
 
 fn is_forced(lifecycle: Lifecycle, outline: Outline, state: Text) -> Bool {

@@ -1,6 +1,6 @@
 import ./samples { jobs, steps_to }
 
-// Visits the outline's steps in the order that they're listed.
+// Stops at the outline's steps in the order that they're listed.
 fn forced(lifecycle: Lifecycle, outline: Outline) -> List<Text> {
   forced_states(lifecycle, outline, outline.steps)
 }

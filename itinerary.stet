@@ -1,4 +1,7 @@
 // Puts notices in one order that both their evidence and the transitions allow.
+//
+// The result is a list of *stops*, which are the steps that a path has to take, in order. The path
+// may visit other states between them.
 
 part proofs/itinerary, proofs/stages
 
@@ -9,15 +12,15 @@ import ./links { Links, Numbering }
 import ./notice { Clue }
 import ./ordering { Evidence, Ordering, has_just_steps, keeps_evidence, step_at, step_of }
 
-// Returns visits that account for all the notices if a path makes them in this order. The notices
+// Returns stops that account for all the notices if a path makes them in this order. The notices
 // have to fit a path.
 internal fn itinerary(lifecycle: Lifecycle, clues: [Clue], found: Ordering) -> List<Step> {
   spec evidence = Evidence { clues, clock_skew: lifecycle.timing.clock_skew }
 
   proved require evidence.ties_agree(), evidence.is_linked_by(found.chains.links)
   proved require has_just_steps(clues, found.outline.steps)
-  claim every visit in result { found.outline.steps.has(visit) }
-  claim any visit_of: Numbering { accounts_for(result, evidence, visit_of) }
+  claim every stop in result { found.outline.steps.has(stop) }
+  claim any stop_of: Numbering { accounts_for(result, evidence, stop_of) }
 
   steps = clues.map(clue => step_of(clue.notice))
   stages = Map.of(found.outline.steps, step => (step, stage(lifecycle, step)))
@@ -26,7 +29,7 @@ internal fn itinerary(lifecycle: Lifecycle, clues: [Clue], found: Ordering) -> L
   ranks = List.filled_by(steps.size, at => stages[steps[at]] * steps.size + at)
   places = found.chains.places(ranks)
   proof places_keep_evidence(evidence, found.chains.links, steps, places)
-  visits_by_place(steps, places)
+  stops_by_place(steps, places)
 }
 
 // A number that never goes down along a path. Steps that share one can be taken in either order.
@@ -41,35 +44,35 @@ internal fn stage(lifecycle: Lifecycle, step: Step) -> Int {
   -2 * ahead.size + if is_entrance { 0 } else { 1 }
 }
 
-// Neighbors share a visit wherever they can, since a second visit would take a needless loop.
-fn visits_by_place(steps: [Step], places: [Place]) -> List<Step> {
+// Neighbors share a stop wherever they can, since a second one would take a needless loop.
+fn stops_by_place(steps: [Step], places: [Place]) -> List<Step> {
   proved require ties_coincide(steps, places)
-  claim every visit in result { steps.has(visit) }
-  claim any visit_of: Numbering {
-    assigns(visit_of, steps, result) and keeps_places(visit_of, places)
+  claim every stop in result { steps.has(stop) }
+  claim any stop_of: Numbering {
+    assigns(stop_of, steps, result) and keeps_places(stop_of, places)
   }
 
-  // A tie begins with its most detailed step, so that the others join that one's visit.
+  // A tie begins with its most detailed step, so that the others join that one's stop.
   sorted =
     List.filled_by(steps.size, at => at).sorted_by(at => (places[at], steps[at].previous is none))
 
-  var visits = List<Step>()
+  var stops = List<Step>()
   spec var numbers: List<Int> = []
   for done, at in sorted {
-    // Each step so far has the number of its visit, and those keep the order of the places.
-    invariant numbers.size == done, are_assigned(numbers, sorted, steps, visits)
+    // Each step so far has the number of its stop, and those keep the order of the places.
+    invariant numbers.size == done, are_assigned(numbers, sorted, steps, stops)
     invariant are_rising(numbers, sorted, places)
 
     step = steps[at]
-    if visits.is_empty() or not visits[visits.size - 1].can_coincide(step) {
-      visits.push(step)
+    if stops.is_empty() or not stops[stops.size - 1].can_coincide(step) {
+      stops.push(step)
     } else if step.previous is not none {
-      visits[visits.size - 1] = step
+      stops[stops.size - 1] = step
     }
 
-    spec numbers = numbers + [visits.size - 1]
+    spec numbers = numbers + [stops.size - 1]
   }
 
-  proof numbers_keep_places(numbers, sorted, steps, places, visits)
-  visits
+  proof numbers_keep_places(numbers, sorted, steps, places, stops)
+  stops
 }

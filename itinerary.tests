@@ -16,7 +16,7 @@ test "the transitions order notices, and on a loop they stay as they're listed" 
   expect stops(jobs(), notices) == ["queued", "paused", "started", "finished"]
 }
 
-test "the evidence orders notices on a loop, and can call for a second visit" {
+test "the evidence orders notices on a loop, and can call for a second stop" {
   notices = [
     Notice { state: "paused", time: second(2) },
     Notice { state: "failed", sequence: 2, time: second(1) },
@@ -36,7 +36,7 @@ test "a loop's entrance comes first, with whatever is no later than it" {
   expect stops(jobs(), notices) == ["queued>started", "paused"]
 }
 
-test "neighbors share a visit unless they came from different states" {
+test "neighbors share a stop unless they came from different states" {
   notices = [
     Notice { state: "started", previous: "queued", sequence: 1 },
     Notice { state: "started", sequence: 2 },

@@ -1,4 +1,4 @@
-// Follows the shortest legal path that makes some visits in order.
+// Follows the shortest legal path that makes some stops in order.
 //
 // A long history goes over the same routes again and again, so the path is never built. Where only
 // first visits matter, no part of a route is followed twice from the same origin.
@@ -10,10 +10,10 @@ import ./fitting { Layout, Step, takes }
 import ./history { are_made_in_order, has_visit, is_made_before, times_in }
 
 // The states of that path, in the order that it first reaches them. There has to be such a path.
-internal fn first_visits(lifecycle: Lifecycle, visits: [Step]) -> List<Text> {
-  claim if visits.size > 0 and are_declared(lifecycle, visits) {
+internal fn states_on_path(lifecycle: Lifecycle, stops: [Step]) -> List<Text> {
+  claim if stops.size > 0 and are_declared(lifecycle, stops) {
     any layout: Layout {
-      makes_visits(lifecycle, layout, visits)
+      makes_stops(lifecycle, layout, stops)
         and reaches_in_order(layout.path, result)
         and every state in layout.path { result.has(state) }
     }
@@ -21,32 +21,26 @@ internal fn first_visits(lifecycle: Lifecycle, visits: [Step]) -> List<Text> {
 
   var visited = Set<Text>(), trees = Map<List<Text>, RouteTree>()
   var origins = copy lifecycle.starts
-  for done, visit in visits {
-    invariant origins == origins_after(lifecycle, visits[..done])
+  for done, stop in stops {
+    invariant origins == origins_after(lifecycle, stops[..done])
     invariant every roots, tree in trees { is_tree(lifecycle, roots, tree, visited.keys()) }
-    invariant if are_declared(lifecycle, visits) {
-      is_traced(lifecycle, visits[..done], visited.keys())
+    invariant if are_declared(lifecycle, stops) {
+      is_traced(lifecycle, stops[..done], visited.keys())
     }
 
     spec before = visited.keys()
     if not trees.has(origins) { trees[origins] = shortest_routes(lifecycle, origins) }
-    route = new_part_of_route(trees[origins], visit.previous else visit.state)
-    proof route_is_traced(lifecycle, visits, done, trees[origins], before, route)
-    proof trees_stay_true(
-      lifecycle,
-      origins,
-      before,
-      route,
-      with_new(before, route + [visit.state]),
-    )
+    route = new_part_of_route(trees[origins], stop.previous else stop.state)
+    proof route_is_traced(lifecycle, stops, done, trees[origins], before, route)
+    proof trees_stay_true(lifecycle, origins, before, route, with_new(before, route + [stop.state]))
     follow(edit trees[origins], edit visited, route)
-    visited.add(visit.state)
-    prove visited.keys() == with_new(before, route + [visit.state])
-    origins = [visit.state]
+    visited.add(stop.state)
+    prove visited.keys() == with_new(before, route + [stop.state])
+    origins = [stop.state]
   }
 
-  prove visits[..visits.size] == visits
-  proof trace_is_in_order(lifecycle, visits, visited.keys())
+  prove stops[..stops.size] == stops
+  proof trace_is_in_order(lifecycle, stops, visited.keys())
   visited.into_list()
 }
 
@@ -61,7 +55,7 @@ internal fn numbered_visits(
 ) -> List<Visit> {
   claim if stops.size > 0 and are_declared(lifecycle, stops) {
     any layout: Layout {
-      makes_visits(lifecycle, layout, stops) and lists_visits(result, layout.path, limits)
+      makes_stops(lifecycle, layout, stops) and lists_visits(result, layout.path, limits)
     }
   }
 
@@ -145,7 +139,7 @@ fn new_part_of_route(tree: RouteTree, goal: Text) -> List<Text> {
       tree.get(backward[i - 1]) is some(:by_way_of(state)) and state == backward[i]
     }
 
-    match tree.get(backward[backward.size - 1]) else panic("the visits fit a path") {
+    match tree.get(backward[backward.size - 1]) else panic("the stops fit a path") {
       :by_way_of(state) => backward.push(state)
       :known => return backward.reversed()
     }

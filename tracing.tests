@@ -1,14 +1,14 @@
 import ./samples { listed, retried_jobs, steps_to }
 
 test "a route that branches off an earlier one adds just its own states" {
-  expect first_visits(retried_jobs(), steps_to(["paused", "failed", "paused", "finished"]))
+  expect states_on_path(retried_jobs(), steps_to(["paused", "failed", "paused", "finished"]))
     == ["queued", "started", "paused", "failed", "finished"]
 }
 
 test "the path takes the shortest way, unless a previous state rules that out" {
   rules = Lifecycle.new(["a"], [("a", "b"), ("b", "c"), ("c", "d"), ("a", "e"), ("e", "d")])
-  expect first_visits(rules, steps_to(["d"])) == ["a", "e", "d"]
-  expect first_visits(rules, [Step { previous: "c", state: "d" }]) == ["a", "b", "c", "d"]
+  expect states_on_path(rules, steps_to(["d"])) == ["a", "e", "d"]
+  expect states_on_path(rules, [Step { previous: "c", state: "d" }]) == ["a", "b", "c", "d"]
 }
 
 fn visits_within(stops: [Step], limits: [(Text, Int)]) -> Text {

@@ -1,25 +1,25 @@
-// Why an itinerary has a visit for each notice, in an order that keeps all the evidence.
+// Why an itinerary has a stop for each notice, in an order that keeps all the evidence.
 
 part of itinerary
 
-// Whether each notice is true of the visit that it's given, and those are in the evidence's order.
-internal spec fn accounts_for(visits: [Step], evidence: Evidence, visit_of: Numbering) -> Bool {
-  keeps_evidence(visit_of, evidence.clues, evidence.clock_skew)
-    and assigns(visit_of, evidence.clues.map(clue => step_of(clue.notice)), visits)
+// Whether each notice is true of the stop that it's given, and those are in the evidence's order.
+internal spec fn accounts_for(stops: [Step], evidence: Evidence, stop_of: Numbering) -> Bool {
+  keeps_evidence(stop_of, evidence.clues, evidence.clock_skew)
+    and assigns(stop_of, evidence.clues.map(clue => step_of(clue.notice)), stops)
 }
 
-spec fn assigns(visit_of: Numbering, steps: [Step], visits: [Step]) -> Bool {
+spec fn assigns(stop_of: Numbering, steps: [Step], stops: [Step]) -> Bool {
   every at, step in steps {
-    0 <= visit_of.at(at) < visits.size and includes(visits[visit_of.at(at)], step)
+    0 <= stop_of.at(at) < stops.size and includes(stops[stop_of.at(at)], step)
   }
 }
 
-spec fn keeps_places(visit_of: Numbering, places: [Place]) -> Bool {
+spec fn keeps_places(stop_of: Numbering, places: [Place]) -> Bool {
   opaque
 
   every a, first in places {
     every b, second in places {
-      if first <= second { visit_of.at(a) <= visit_of.at(b) }
+      if first <= second { stop_of.at(a) <= stop_of.at(b) }
     }
   }
 }
@@ -36,9 +36,9 @@ proof fn places_keep_evidence(evidence: Evidence, links: Links, steps: [Step], p
   require evidence.ties_agree(), evidence.is_linked_by(links), are_places(links, places)
   require steps == evidence.clues.map(clue => step_of(clue.notice))
   claim ties_coincide(steps, places)
-  claim every visit_of: Numbering {
-    if keeps_places(visit_of, places) {
-      keeps_evidence(visit_of, evidence.clues, evidence.clock_skew)
+  claim every stop_of: Numbering {
+    if keeps_places(stop_of, places) {
+      keeps_evidence(stop_of, evidence.clues, evidence.clock_skew)
     }
   }
 }
@@ -54,14 +54,14 @@ spec fn is_sorted_by_place(sorted: [Int], steps: [Step], places: [Place]) -> Boo
     }
 }
 
-// `numbers` has a visit for each of the first few sorted steps, and ends with the last visit.
-spec fn are_assigned(numbers: [Int], sorted: [Int], steps: [Step], visits: [Step]) -> Bool {
+// `numbers` has a stop for each of the first few sorted steps, and ends with the last stop.
+spec fn are_assigned(numbers: [Int], sorted: [Int], steps: [Step], stops: [Step]) -> Bool {
   numbers.size <= sorted.size
-    and (numbers.last() else -1) == visits.size - 1
+    and (numbers.last() else -1) == stops.size - 1
     and every i, number in numbers {
-      0 <= number < visits.size
+      0 <= number < stops.size
         and 0 <= sorted[i] < steps.size
-        and includes(visits[number], steps[sorted[i]])
+        and includes(stops[number], steps[sorted[i]])
     }
 }
 
@@ -81,13 +81,13 @@ proof fn numbers_keep_places(
   sorted: [Int],
   steps: [Step],
   places: [Place],
-  visits: [Step],
+  stops: [Step],
 ) {
   require is_sorted_by_place(sorted, steps, places), every at in 0..steps.size { sorted.has(at) }
-  require numbers.size == sorted.size, are_assigned(numbers, sorted, steps, visits)
+  require numbers.size == sorted.size, are_assigned(numbers, sorted, steps, stops)
   require are_rising(numbers, sorted, places)
-  claim any visit_of: Numbering {
-    assigns(visit_of, steps, visits) and keeps_places(visit_of, places)
+  claim any stop_of: Numbering {
+    assigns(stop_of, steps, stops) and keeps_places(stop_of, places)
   }
 
   numbering = Numbering {

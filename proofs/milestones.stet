@@ -40,7 +40,7 @@ proof fn forced_state_is_certain(
 // Whether any path that makes these stops explains the notices.
 internal spec fn is_itinerary(lifecycle: Lifecycle, clues: [Clue], stops: [Step]) -> Bool {
   stops.size > 0 and are_declared(lifecycle, stops) and every layout: Layout {
-    if makes_visits(lifecycle, layout, stops) {
+    if makes_stops(lifecycle, layout, stops) {
       any history: History {
         history.explains(lifecycle, clues) and history.path == layout.path
       }
@@ -48,15 +48,15 @@ internal spec fn is_itinerary(lifecycle: Lifecycle, clues: [Clue], stops: [Step]
   }
 }
 
-// A path that makes the visits explains the notices, and so does all that their outline says.
-proof fn itinerary_explains(lifecycle: Lifecycle, clues: [Clue], found: Ordering, visits: [Step]) {
+// A path that makes the stops explains the notices, and so does all that their outline says.
+proof fn itinerary_explains(lifecycle: Lifecycle, clues: [Clue], found: Ordering, stops: [Step]) {
   spec evidence = evidence_of(lifecycle, clues)
 
   require are_distinct(clues), clues.size > 0, is_fitted(lifecycle, clues, found)
-  require every visit in visits { found.outline.steps.has(visit) }
-  require any visit_of: Numbering { accounts_for(visits, evidence, visit_of) }
+  require every stop in stops { found.outline.steps.has(stop) }
+  require any stop_of: Numbering { accounts_for(stops, evidence, stop_of) }
 
-  claim is_itinerary(lifecycle, clues, visits)
+  claim is_itinerary(lifecycle, clues, stops)
   claim every history: History {
     if history.explains(lifecycle, clues) { follows(history.path, found.outline) }
   } by {
@@ -64,32 +64,32 @@ proof fn itinerary_explains(lifecycle: Lifecycle, clues: [Clue], found: Ordering
   }
 
   prove every layout: Layout {
-    every visit_of: Numbering {
-      if makes_visits(lifecycle, layout, visits) and accounts_for(visits, evidence, visit_of) {
+    every stop_of: Numbering {
+      if makes_stops(lifecycle, layout, stops) and accounts_for(stops, evidence, stop_of) {
         any history: History {
           history.explains(lifecycle, clues) and history.path == layout.path
         }
       }
     }
   } by {
-    visits_explain(lifecycle, clues, visits, visit_of, layout)
+    stops_explain(lifecycle, clues, stops, stop_of, layout)
   }
 }
 
-proof fn visits_explain(
+proof fn stops_explain(
   lifecycle: Lifecycle,
   clues: [Clue],
-  visits: [Step],
-  visit_of: Numbering,
+  stops: [Step],
+  stop_of: Numbering,
   layout: Layout,
 ) {
-  require are_distinct(clues), makes_visits(lifecycle, layout, visits)
-  require accounts_for(visits, evidence_of(lifecycle, clues), visit_of)
+  require are_distinct(clues), makes_stops(lifecycle, layout, stops)
+  require accounts_for(stops, evidence_of(lifecycle, clues), stop_of)
   claim any history: History {
     history.explains(lifecycle, clues) and history.path == layout.path
   }
 
-  positions = range_list(0, clues.size).map(i => layout.positions[visit_of.at(i)])
+  positions = range_list(0, clues.size).map(i => layout.positions[stop_of.at(i)])
   history = history_of(layout.path, clues, positions)
   prove every i, clue in clues { history.shows(clue.notice) } by {
     prove takes(layout.path, positions[i], step_at(clues, i))

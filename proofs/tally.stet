@@ -85,7 +85,7 @@ proof fn state_is_tallied(
 // Whether the layout's path makes these stops, and ends at the last of them.
 spec fn stops_at(lifecycle: Lifecycle, layout: Layout, stops: [Step]) -> Bool {
   last = stops.last() else return layout.path.is_empty() and layout.positions.is_empty()
-  makes_visits(lifecycle, layout, stops) and layout.path.last() == last.state
+  makes_stops(lifecycle, layout, stops) and layout.path.last() == last.state
 }
 
 spec fn Tally.has_followed(

@@ -9,14 +9,14 @@ internal spec fn are_declared(lifecycle: Lifecycle, steps: [Step]) -> Bool {
   }
 }
 
-// Whether the layout's path is legal, and makes these visits in order at its positions.
-internal spec fn makes_visits(lifecycle: Lifecycle, layout: Layout, visits: [Step]) -> Bool {
+// Whether the layout's path is legal, and makes these stops in order at its positions.
+internal spec fn makes_stops(lifecycle: Lifecycle, layout: Layout, stops: [Step]) -> Bool {
   opaque
 
   lifecycle.is_path(layout.path)
-    and layout.positions.size == visits.size
+    and layout.positions.size == stops.size
     and every j, at in layout.positions {
-      takes(layout.path, at, visits[j]) and every i in 0..j { layout.positions[i] <= at }
+      takes(layout.path, at, stops[j]) and every i in 0..j { layout.positions[i] <= at }
     }
 }
 
@@ -59,38 +59,38 @@ proof fn new_states_are_in_order(path: [Text]) {
   new_states_are_in_order(path[..path.size - 1])
 }
 
-spec fn origins_after(lifecycle: Lifecycle, visits: [Step]) -> List<Text> {
-  if visits.last() is some(last) { [last.state] } else { lifecycle.starts }
+spec fn origins_after(lifecycle: Lifecycle, stops: [Step]) -> List<Text> {
+  if stops.last() is some(last) { [last.state] } else { lifecycle.starts }
 }
 
-spec fn is_trace(lifecycle: Lifecycle, layout: Layout, visits: [Step], listed: [Text]) -> Bool {
+spec fn is_trace(lifecycle: Lifecycle, layout: Layout, stops: [Step], listed: [Text]) -> Bool {
   listed == with_new([], layout.path)
-    and if visits.last() is some(last) {
-      makes_visits(lifecycle, layout, visits) and layout.path.last() == last.state
+    and if stops.last() is some(last) {
+      makes_stops(lifecycle, layout, stops) and layout.path.last() == last.state
     } else {
       layout.path.is_empty() and layout.positions.is_empty()
     }
 }
 
-// Whether these are the states of a path that makes the visits, and stops at the last of them.
-spec fn is_traced(lifecycle: Lifecycle, visits: [Step], listed: [Text]) -> Bool {
+// Whether these are the states of a path that makes the stops, and ends at the last of them.
+spec fn is_traced(lifecycle: Lifecycle, stops: [Step], listed: [Text]) -> Bool {
   opaque
 
-  if visits.is_empty() { return listed.is_empty() }
-  any layout: Layout { is_trace(lifecycle, layout, visits, listed) }
+  if stops.is_empty() { return listed.is_empty() }
+  any layout: Layout { is_trace(lifecycle, layout, stops, listed) }
 }
 
-proof fn trace_is_in_order(lifecycle: Lifecycle, visits: [Step], listed: [Text]) {
-  claim if visits.size > 0 and is_traced(lifecycle, visits, listed) {
+proof fn trace_is_in_order(lifecycle: Lifecycle, stops: [Step], listed: [Text]) {
+  claim if stops.size > 0 and is_traced(lifecycle, stops, listed) {
     any layout: Layout {
-      makes_visits(lifecycle, layout, visits)
+      makes_stops(lifecycle, layout, stops)
         and reaches_in_order(layout.path, listed)
         and every state in layout.path { listed.has(state) }
     }
   }
 
   prove every layout: Layout {
-    if is_trace(lifecycle, layout, visits, listed) { reaches_in_order(layout.path, listed) }
+    if is_trace(lifecycle, layout, stops, listed) { reaches_in_order(layout.path, listed) }
   } by {
     new_states_are_in_order(layout.path)
   }
@@ -182,43 +182,43 @@ proof fn trees_stay_true(
 
 proof fn route_is_traced(
   lifecycle: Lifecycle,
-  visits: [Step],
+  stops: [Step],
   done: Int,
   tree: RouteTree,
   listed: [Text],
   route: [Text],
 ) {
-  require 0 <= done < visits.size
+  require 0 <= done < stops.size
 
-  spec visit = visits[done]
-  spec origins = origins_after(lifecycle, visits[..done])
-  spec after = with_new(listed, route + [visit.state])
+  spec stop = stops[done]
+  spec origins = origins_after(lifecycle, stops[..done])
+  spec after = with_new(listed, route + [stop.state])
 
   require is_tree(lifecycle, origins, tree, listed), is_branch(tree, route)
-  require route[route.size - 1] == (visit.previous else visit.state)
+  require route[route.size - 1] == (stop.previous else stop.state)
 
   claim is_onward(lifecycle, origins, route, listed)
-  claim if are_declared(lifecycle, visits) and is_traced(lifecycle, visits[..done], listed) {
-    is_traced(lifecycle, visits[..done + 1], after)
+  claim if are_declared(lifecycle, stops) and is_traced(lifecycle, stops[..done], listed) {
+    is_traced(lifecycle, stops[..done + 1], after)
   }
 
-  if not are_declared(lifecycle, visits) or not is_traced(lifecycle, visits[..done], listed) {
+  if not are_declared(lifecycle, stops) or not is_traced(lifecycle, stops[..done], listed) {
     return
   }
 
   whole_leg_exists(lifecycle, origins, listed, route)
   prove every layout: Layout {
     every leg: Walk {
-      if is_trace(lifecycle, layout, visits[..done], listed)
+      if is_trace(lifecycle, layout, stops[..done], listed)
           and is_leg(lifecycle, origins, leg.states, route[route.size - 1])
           and with_new(listed, leg.states) == with_new(listed, route) {
-        is_traced(lifecycle, visits[..done + 1], after)
+        is_traced(lifecycle, stops[..done + 1], after)
       }
     }
   } by {
     path = if done == 0 { leg.states } else { layout.path + leg.states[1..] }
-    leg_extends_path(lifecycle, layout, visits[..done], listed, leg.states, path)
-    visit_is_traced(lifecycle, layout, visits[..done], visit, path)
+    leg_extends_path(lifecycle, layout, stops[..done], listed, leg.states, path)
+    stop_is_traced(lifecycle, layout, stops[..done], stop, path)
   }
 }
 
@@ -246,33 +246,33 @@ proof fn whole_leg_exists(lifecycle: Lifecycle, origins: [Text], listed: [Text],
 proof fn leg_extends_path(
   lifecycle: Lifecycle,
   layout: Layout,
-  visits: [Step],
+  stops: [Step],
   listed: [Text],
   leg: [Text],
   path: [Text],
 ) {
-  require is_trace(lifecycle, layout, visits, listed)
-  require lifecycle.is_route(leg, none), origins_after(lifecycle, visits).has(leg[0])
-  require path == if visits.is_empty() { leg } else { layout.path + leg[1..] }
+  require is_trace(lifecycle, layout, stops, listed)
+  require lifecycle.is_route(leg, none), origins_after(lifecycle, stops).has(leg[0])
+  require path == if stops.is_empty() { leg } else { layout.path + leg[1..] }
   claim lifecycle.is_path(path) and layout.path.is_prefix_of(path) and path.last() == leg.last()
   claim with_new([], path) == with_new(listed, leg)
 }
 
-// The path has gone on from the layout's, as far as the visit or its previous state.
-proof fn visit_is_traced(
+// The path has gone on from the layout's, as far as the stop or its previous state.
+proof fn stop_is_traced(
   lifecycle: Lifecycle,
   layout: Layout,
-  visits: [Step],
-  visit: Step,
+  stops: [Step],
+  stop: Step,
   path: [Text],
 ) {
-  require makes_visits(lifecycle, layout, visits)
-    or (visits.is_empty() and layout.positions.is_empty())
+  require makes_stops(lifecycle, layout, stops)
+    or (stops.is_empty() and layout.positions.is_empty())
   require lifecycle.is_path(path), layout.path.is_prefix_of(path)
-  require path.last() == (visit.previous else visit.state), are_declared(lifecycle, [visit])
-  claim is_traced(lifecycle, visits + [visit], with_new(with_new([], path), [visit.state]))
+  require path.last() == (stop.previous else stop.state), are_declared(lifecycle, [stop])
+  claim is_traced(lifecycle, stops + [stop], with_new(with_new([], path), [stop.state]))
 
-  whole = if visit.previous is none { path } else { path + [visit.state] }
+  whole = if stop.previous is none { path } else { path + [stop.state] }
   longer = Layout { path: whole, positions: layout.positions + [whole.size - 1] }
-  prove makes_visits(lifecycle, longer, visits + [visit])
+  prove makes_stops(lifecycle, longer, stops + [stop])
 }
