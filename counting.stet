@@ -24,7 +24,7 @@ import ./itinerary { is_stage, stage, stages_rise }
 import ./links { Links, Numbering }
 import ./notice { Clue, Notice }
 import ./ordering { Evidence, Ordering, add_scale, keeps_evidence, step_at, step_of }
-import ./tracing { Visit, lists_visits, numbered_visits, reaches_in_order }
+import ./tracing { Limits, Visit, lists_visits, numbered_visits, reaches_in_order }
 
 // The visits that the notices establish, in the order of the shortest path through their itinerary.
 // `certain` has the states that are on every path.
@@ -47,9 +47,9 @@ internal fn certain_visits(
   }
 
   // The shortest path fits, so only a state that it returns to can have a count above one.
-  twice = Map.of(certain, state => (state, 2))
+  twice = Limits { by_state: Map.of(certain, state => (state, 2)) }
   early = numbered_visits(lifecycle, stops, twice)
-  proof single_visits_are_counted(lifecycle, clues, certain, twice, counts, early)
+  proof single_visits_are_counted(lifecycle, clues, certain, twice.by_state, counts, early)
   if early.all(visit => visit.number == 1) { return early }
 
   counter = Counter.new(lifecycle, clues, found)
@@ -67,8 +67,9 @@ internal fn certain_visits(
     counts[visit.state] = max(1, count)
   }
 
-  visits = numbered_visits(lifecycle, stops, counts)
-  proof counted_visits_are_right(lifecycle, clues, certain, counts, visits)
+  limits = Limits { by_state: counts }
+  visits = numbered_visits(lifecycle, stops, limits)
+  proof counted_visits_are_right(lifecycle, clues, certain, limits.by_state, visits)
   visits
 }
 

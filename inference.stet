@@ -2,7 +2,7 @@
 
 import ./declaration { Lifecycle, Walk }
 import ./fitting { Layout, Outline, Step, fits, follows }
-import ./tracing { are_declared, states_on_path, makes_stops, reaches_in_order }
+import ./tracing { are_declared, makes_stops, reaches_in_order, states_on_path }
 
 // The states that are on every legal path that fits the outline. They come in the order that the
 // shortest path with these stops first reaches them, and that path has to fit the outline.

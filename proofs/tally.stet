@@ -1,51 +1,61 @@
-// Why the numbered visits are those of a real path, though that path is never built.
+// Why a tally has just the visits of a path that are within the limits.
 
 part of tracing
 
+spec fn limit_for(state: Text, limits: Limits) -> Int {
+  limits.by_state.get(state) else limits.others
+}
+
 // Whether these are just the path's visits that are within the limits, in its order.
-internal spec fn lists_visits(visits: [Visit], path: [Text], limits: Map<Text, Int>) -> Bool {
+internal spec fn lists_visits(visits: [Visit], path: [Text], limits: Limits) -> Bool {
   are_made_in_order(path, visits) and every visit: Visit {
-    visits.has(visit)
-      == (has_visit(path, visit) and visit.number <= (limits.get(visit.state) else 0))
+    visits.has(visit) == (has_visit(path, visit) and visit.number <= limit_for(visit.state, limits))
   }
 }
 
-spec fn Tally.is_of(self, path: [Text], limits: Map<Text, Int>) -> Bool {
+spec fn Tally.is_of(self, path: [Text], limits: Limits) -> Bool {
   opaque
 
-  lists_visits(@visits, path, limits)
-    and every state: Text { (@counts.get(state) else 0) == times_in(path, state) }
+  lists_visits(@visits, path, limits) and every state: Text {
+    (@counts.get(state) else 0) == min(times_in(path, state), max(0, limit_for(state, limits)))
+  }
 }
 
-spec fn Tally.has_added(self, before: Tally, states: [Text], limits: Map<Text, Int>) -> Bool {
+spec fn is_full(state: Text, counts: Map<Text, Int>, limits: Limits) -> Bool {
+  (counts.get(state) else 0) >= limit_for(state, limits)
+}
+
+spec fn are_full(states: [Text], counts: Map<Text, Int>, limits: Limits) -> Bool {
+  every state in states { is_full(state, counts, limits) }
+}
+
+spec fn never_fall(before: Map<Text, Int>, after: Map<Text, Int>) -> Bool {
+  every state: Text { (before.get(state) else 0) <= (after.get(state) else 0) }
+}
+
+spec fn Tally.has_added(self, before: Tally, states: [Text], limits: Limits) -> Bool {
   every walk: Walk {
     if before.is_of(walk.states, limits) { @is_of(walk.states + states, limits) }
   }
 }
 
-// Whether `after` has counted this visit, which is the next one to its state.
-spec fn counts_one_more(before: Tally, after: Tally, visit: Visit, limits: Map<Text, Int>) -> Bool {
-  is_listed = limits.get(visit.state) is some(limit) and visit.number <= limit
+// Whether `after` has counted this visit, which is the next one to its state, unless that's full.
+spec fn counts_one_more(before: Tally, after: Tally, visit: Visit, limits: Limits) -> Bool {
+  is_listed = not is_full(visit.state, before.counts, limits)
   visit.number == (before.counts.get(visit.state) else 0) + 1
     and after.visits == (if is_listed { before.visits + [visit] } else { before.visits })
     and every state: Text {
       after.counts.get(state)
-        == if state == visit.state { visit.number } else { before.counts.get(state) }
+        == if is_listed and state == visit.state { visit.number } else { before.counts.get(state) }
     }
 }
 
-proof fn order_is_kept(path: [Text], state: Text, first: Visit, second: Visit) {
+proof fn order_is_kept(path: [Text], more: [Text], first: Visit, second: Visit) {
   require is_made_before(path, first, second)
-  claim is_made_before(path + [state], first, second)
+  claim is_made_before(path + more, first, second)
 }
 
-proof fn visit_is_tallied(
-  path: [Text],
-  limits: Map<Text, Int>,
-  before: Tally,
-  after: Tally,
-  visit: Visit,
-) {
+proof fn visit_is_tallied(path: [Text], limits: Limits, before: Tally, after: Tally, visit: Visit) {
   spec longer = path + [visit.state]
 
   require before.is_of(path, limits), counts_one_more(before, after, visit, limits)
@@ -55,7 +65,7 @@ proof fn visit_is_tallied(
   prove every j in 0..before.visits.size {
     every i in 0..j { is_made_before(longer, before.visits[i], before.visits[j]) }
   } by {
-    order_is_kept(path, visit.state, before.visits[i], before.visits[j])
+    order_is_kept(path, [visit.state], before.visits[i], before.visits[j])
   }
 
   prove longer[..path.size] == path
@@ -65,7 +75,7 @@ proof fn state_is_tallied(
   first: Tally,
   states: [Text],
   done: Int,
-  limits: Map<Text, Int>,
+  limits: Limits,
   before: Tally,
   after: Tally,
   visit: Visit,
@@ -82,73 +92,38 @@ proof fn state_is_tallied(
   }
 }
 
-// Whether the layout's path makes these stops, and ends at the last of them.
-spec fn stops_at(lifecycle: Lifecycle, layout: Layout, stops: [Step]) -> Bool {
-  last = stops.last() else return layout.path.is_empty() and layout.positions.is_empty()
-  makes_stops(lifecycle, layout, stops) and layout.path.last() == last.state
-}
+proof fn full_states_add_nothing(tally: Tally, path: [Text], states: [Text], limits: Limits) {
+  require tally.is_of(path, limits), are_full(states, tally.counts, limits)
+  claim tally.is_of(path + states, limits)
 
-spec fn Tally.has_followed(
-  self,
-  lifecycle: Lifecycle,
-  stops: [Step],
-  limits: Map<Text, Int>,
-) -> Bool {
-  opaque
-
-  any layout: Layout {
-    stops_at(lifecycle, layout, stops) and @is_of(layout.path, limits)
-  }
-}
-
-spec fn is_way_to(lifecycle: Lifecycle, origins: [Text], route: [Text], stop: Step) -> Bool {
-  lifecycle.is_route(route, none) and origins.has(route[0]) and takes(route, route.size - 1, stop)
-}
-
-proof fn route_makes_stop(
-  lifecycle: Lifecycle,
-  layout: Layout,
-  stops: [Step],
-  stop: Step,
-  route: [Text],
-  longer: Layout,
-) {
-  require stops_at(lifecycle, layout, stops)
-  require is_way_to(lifecycle, origins_after(lifecycle, stops), route, stop)
-  require longer.path == layout.path + route[min(stops.size, 1)..]
-  require longer.positions == layout.positions + [longer.path.size - 1]
-  claim stops_at(lifecycle, longer, stops + [stop])
-}
-
-proof fn tally_follows_route(
-  lifecycle: Lifecycle,
-  stops: [Step],
-  done: Int,
-  limits: Map<Text, Int>,
-  before: Tally,
-  route: [Text],
-  after: Tally,
-) {
-  require 0 <= done < stops.size, route.size > 0
-  require after.has_added(before, route[min(done, 1)..], limits)
-  require if are_declared(lifecycle, stops) {
-    before.has_followed(lifecycle, stops[..done], limits)
-      and is_way_to(lifecycle, origins_after(lifecycle, stops[..done]), route, stops[done])
-  }
-
-  claim if are_declared(lifecycle, stops) {
-    after.has_followed(lifecycle, stops[..done + 1], limits)
-  }
-
-  if not are_declared(lifecycle, stops) { return }
-  prove every layout: Layout {
-    if stops_at(lifecycle, layout, stops[..done]) and before.is_of(layout.path, limits) {
-      after.has_followed(lifecycle, stops[..done + 1], limits)
-    }
+  visits = tally.visits
+  prove every j in 0..visits.size {
+    every i in 0..j { is_made_before(path + states, visits[i], visits[j]) }
   } by {
-    walk = Walk { states: layout.path }
-    path = walk.states + route[min(done, 1)..]
-    longer = Layout { path, positions: layout.positions + [path.size - 1] }
-    route_makes_stop(lifecycle, layout, stops[..done], stops[done], route, longer)
+    order_is_kept(path, states, visits[i], visits[j])
+  }
+
+  prove every state: Text {
+    times_in(path + states, state) == times_in(path, state) + times_in(states, state)
+      and (times_in(states, state) == 0 or is_full(state, tally.counts, limits))
+  }
+}
+
+proof fn additions_join(
+  a: Tally,
+  b: Tally,
+  c: Tally,
+  first: [Text],
+  second: [Text],
+  limits: Limits,
+) {
+  require b.has_added(a, first, limits), c.has_added(b, second, limits)
+  claim c.has_added(a, first + second, limits)
+
+  prove every walk: Walk {
+    if a.is_of(walk.states, limits) { c.is_of(walk.states + (first + second), limits) }
+  } by {
+    longer = Walk { states: walk.states + first }
+    prove c.is_of(longer.states + second, limits)
   }
 }

@@ -1,5 +1,5 @@
-// Why the states are listed as a real path first reaches them, though that path is never built. The
-// part of a route that's skipped has only states that are listed already.
+// Why the listed visits are those of a real path, though that path is never built. The part of a
+// route that's skipped has only full states, which add nothing to the list.
 
 part of tracing
 
@@ -31,90 +31,41 @@ internal spec fn reaches_in_order(path: [Text], states: [Text]) -> Bool {
   }
 }
 
-// The list, and then the route's other states, in the order that it first reaches them.
-spec fn with_new(listed: [Text], route: [Text]) -> List<Text> {
-  claim every state in result { listed.has(state) or route.has(state) }
-  claim every state in listed { result.has(state) }
-  claim every state in route { result.has(state) }
-
-  last = route.last() else return listed
-  earlier = with_new(listed, route[..route.size - 1])
-  if earlier.has(last) { earlier } else { earlier + [last] }
-}
-
-proof fn listed_states_are_skipped(listed: [Text], route: [Text], count: Int) {
-  require 0 <= count <= route.size, every at in 0..count { listed.has(route[at]) }
-  claim with_new(listed, route) == with_new(listed, route[count..])
-  decreases route.size
-
-  if route.is_empty() { return }
-  listed_states_are_skipped(listed, route[..route.size - 1], min(count, route.size - 1))
-}
-
-proof fn new_states_are_in_order(path: [Text]) {
-  claim reaches_in_order(path, with_new([], path))
-  decreases path.size
-
-  if path.is_empty() { return }
-  new_states_are_in_order(path[..path.size - 1])
-}
-
 spec fn origins_after(lifecycle: Lifecycle, stops: [Step]) -> List<Text> {
   if stops.last() is some(last) { [last.state] } else { lifecycle.starts }
-}
-
-spec fn is_trace(lifecycle: Lifecycle, layout: Layout, stops: [Step], listed: [Text]) -> Bool {
-  listed == with_new([], layout.path)
-    and if stops.last() is some(last) {
-      makes_stops(lifecycle, layout, stops) and layout.path.last() == last.state
-    } else {
-      layout.path.is_empty() and layout.positions.is_empty()
-    }
-}
-
-// Whether these are the states of a path that makes the stops, and ends at the last of them.
-spec fn is_traced(lifecycle: Lifecycle, stops: [Step], listed: [Text]) -> Bool {
-  opaque
-
-  if stops.is_empty() { return listed.is_empty() }
-  any layout: Layout { is_trace(lifecycle, layout, stops, listed) }
-}
-
-proof fn trace_is_in_order(lifecycle: Lifecycle, stops: [Step], listed: [Text]) {
-  claim if stops.size > 0 and is_traced(lifecycle, stops, listed) {
-    any layout: Layout {
-      makes_stops(lifecycle, layout, stops)
-        and reaches_in_order(layout.path, listed)
-        and every state in layout.path { listed.has(state) }
-    }
-  }
-
-  prove every layout: Layout {
-    if is_trace(lifecycle, layout, stops, listed) { reaches_in_order(layout.path, listed) }
-  } by {
-    new_states_are_in_order(layout.path)
-  }
 }
 
 spec fn is_leg(lifecycle: Lifecycle, origins: [Text], route: [Text], goal: Text) -> Bool {
   lifecycle.is_route(route, none) and origins.has(route[0]) and route[route.size - 1] == goal
 }
 
-// Whether a route from one of the origins gets to the goal by way of listed states.
-spec fn is_known(lifecycle: Lifecycle, origins: [Text], goal: Text, listed: [Text]) -> Bool {
+// Whether a route from one of the origins gets to the goal, with only full states after that
+// origin.
+spec fn can_skip_to(
+  lifecycle: Lifecycle,
+  origins: [Text],
+  goal: Text,
+  counts: Map<Text, Int>,
+  limits: Limits,
+) -> Bool {
   opaque
 
   any walk: Walk {
-    is_leg(lifecycle, origins, walk.states, goal)
-      and every at in 0..walk.states.size - 1 { listed.has(walk.states[at]) }
+    is_leg(lifecycle, origins, walk.states, goal) and are_full(walk.states[1..], counts, limits)
   }
 }
 
-spec fn is_tree(lifecycle: Lifecycle, origins: [Text], tree: RouteTree, listed: [Text]) -> Bool {
+spec fn is_tree(
+  lifecycle: Lifecycle,
+  origins: [Text],
+  tree: RouteTree,
+  counts: Map<Text, Int>,
+  limits: Limits,
+) -> Bool {
   every state, approach in tree {
     match approach {
       :by_way_of(from) => lifecycle.has_transition(from, state)
-      :known => is_known(lifecycle, origins, state, listed)
+      :skipped => can_skip_to(lifecycle, origins, state, counts, limits)
     }
   }
 }
@@ -123,156 +74,245 @@ spec fn is_new_tree(lifecycle: Lifecycle, origins: [Text], tree: RouteTree) -> B
   every state, approach in tree {
     match approach {
       :by_way_of(from) => lifecycle.has_transition(from, state)
-      :known => origins.has(state)
+      :skipped => origins.has(state)
     }
   }
 }
 
-proof fn new_tree_is_true(lifecycle: Lifecycle, origins: [Text], tree: RouteTree, listed: [Text]) {
-  require is_new_tree(lifecycle, origins, tree)
-  claim is_tree(lifecycle, origins, tree, listed)
+spec fn is_branch(tree: RouteTree, route: [Text]) -> Bool {
+  route.size > 0 and tree.get(route[0]) is some(:skipped) and every at in 1..route.size {
+    tree.get(route[at]) is some(:by_way_of(from)) and from == route[at - 1]
+  }
+}
 
-  prove every origin in origins { is_known(lifecycle, origins, origin, listed) } by {
+// Whether the tree only differs by skipping to states that the route reaches through full ones.
+spec fn skips_only_full_states(
+  tree: RouteTree,
+  before: RouteTree,
+  route: [Text],
+  counts: Map<Text, Int>,
+  limits: Limits,
+) -> Bool {
+  every state, approach in tree {
+    before.get(state) == approach
+      or (approach is :skipped and any end in 1..route.size {
+        route[end] == state and are_full(route[1..end + 1], counts, limits)
+      })
+  }
+}
+
+proof fn new_tree_is_true(
+  lifecycle: Lifecycle,
+  origins: [Text],
+  tree: RouteTree,
+  counts: Map<Text, Int>,
+  limits: Limits,
+) {
+  claim if is_new_tree(lifecycle, origins, tree) {
+    is_tree(lifecycle, origins, tree, counts, limits)
+  }
+
+  prove every origin in origins { can_skip_to(lifecycle, origins, origin, counts, limits) } by {
     walk = Walk { states: [origin] }
     prove is_leg(lifecycle, origins, walk.states, origin)
   }
 }
 
-spec fn is_branch(tree: RouteTree, route: [Text]) -> Bool {
-  route.size > 0 and tree.get(route[0]) is some(:known) and every at in 1..route.size {
-    tree.get(route[at]) is some(:by_way_of(from)) and from == route[at - 1]
+// A full state stays full, so what could be skipped still can.
+proof fn trees_stay_true(
+  lifecycle: Lifecycle,
+  limits: Limits,
+  before: Map<Text, Int>,
+  after: Map<Text, Int>,
+) {
+  require never_fall(before, after)
+  claim every origins: List<Text> {
+    every state: Text {
+      if can_skip_to(lifecycle, origins, state, before, limits) {
+        can_skip_to(lifecycle, origins, state, after, limits)
+      }
+    }
   }
 }
 
-// Whether the route carries on from a state that's known.
-spec fn is_onward(lifecycle: Lifecycle, origins: [Text], route: [Text], listed: [Text]) -> Bool {
-  lifecycle.is_route(route, none) and is_known(lifecycle, origins, route[0], listed)
-}
-
-// Once a route's states are listed they're all known, as is any state that was known before.
-proof fn trees_stay_true(
+proof fn full_states_can_be_skipped(
   lifecycle: Lifecycle,
   origins: [Text],
-  before: [Text],
   route: [Text],
-  after: [Text],
+  counts: Map<Text, Int>,
+  limits: Limits,
 ) {
-  require is_onward(lifecycle, origins, route, before)
-  require every state in before { after.has(state) }, every state in route { after.has(state) }
-  claim every state in route { is_known(lifecycle, origins, state, after) }
-  claim every roots: List<Text> {
-    every state: Text {
-      if is_known(lifecycle, roots, state, before) { is_known(lifecycle, roots, state, after) }
+  require lifecycle.is_route(route, none), can_skip_to(lifecycle, origins, route[0], counts, limits)
+  claim every end in 1..route.size {
+    if are_full(route[1..end + 1], counts, limits) {
+      can_skip_to(lifecycle, origins, route[end], counts, limits)
     }
   }
 
-  prove every end, state in route {
+  prove every end in 1..route.size {
     every walk: Walk {
       if is_leg(lifecycle, origins, walk.states, route[0])
-          and every at in 0..walk.states.size - 1 { before.has(walk.states[at]) } {
-        is_known(lifecycle, origins, state, after)
+          and are_full(walk.states[1..], counts, limits)
+          and are_full(route[1..end + 1], counts, limits) {
+        can_skip_to(lifecycle, origins, route[end], counts, limits)
       }
     }
   } by {
     routes_join(lifecycle, walk.states, route[..end + 1], none)
     longer = Walk { states: walk.states + route[..end + 1][1..] }
-    prove every passed in longer.states { after.has(passed) }
+    prove is_leg(lifecycle, origins, longer.states, route[end])
+    prove are_full(longer.states[1..], counts, limits)
   }
 }
 
-proof fn route_is_traced(
+// Whether the layout's path makes these stops, and ends at the last of them.
+spec fn stops_at(lifecycle: Lifecycle, layout: Layout, stops: [Step]) -> Bool {
+  last = stops.last() else return layout.path.is_empty() and layout.positions.is_empty()
+  makes_stops(lifecycle, layout, stops) and layout.path.last() == last.state
+}
+
+spec fn Tally.has_followed(self, lifecycle: Lifecycle, stops: [Step], limits: Limits) -> Bool {
+  opaque
+
+  any layout: Layout {
+    stops_at(lifecycle, layout, stops) and @is_of(layout.path, limits)
+  }
+}
+
+spec fn is_way_to(lifecycle: Lifecycle, origins: [Text], route: [Text], stop: Step) -> Bool {
+  lifecycle.is_route(route, none) and origins.has(route[0]) and takes(route, route.size - 1, stop)
+}
+
+proof fn route_makes_stop(
+  lifecycle: Lifecycle,
+  layout: Layout,
+  stops: [Step],
+  stop: Step,
+  route: [Text],
+  longer: Layout,
+) {
+  require stops_at(lifecycle, layout, stops)
+  require is_way_to(lifecycle, origins_after(lifecycle, stops), route, stop)
+  require longer.path == layout.path + route[min(stops.size, 1)..]
+  require longer.positions == layout.positions + [longer.path.size - 1]
+  claim stops_at(lifecycle, longer, stops + [stop])
+}
+
+// A stop's route ends at its previous state, if it has one, and then this is still to come.
+spec fn last_move(stop: Step) -> List<Text> {
+  if stop.previous is none { [] } else { [stop.state] }
+}
+
+proof fn tally_follows_route(
   lifecycle: Lifecycle,
   stops: [Step],
   done: Int,
-  tree: RouteTree,
-  listed: [Text],
+  limits: Limits,
   route: [Text],
+  before: Tally,
+  after: Tally,
 ) {
   require 0 <= done < stops.size
 
   spec stop = stops[done]
   spec origins = origins_after(lifecycle, stops[..done])
-  spec after = with_new(listed, route + [stop.state])
 
-  require is_tree(lifecycle, origins, tree, listed), is_branch(tree, route)
-  require route[route.size - 1] == (stop.previous else stop.state)
-
-  claim is_onward(lifecycle, origins, route, listed)
-  claim if are_declared(lifecycle, stops) and is_traced(lifecycle, stops[..done], listed) {
-    is_traced(lifecycle, stops[..done + 1], after)
+  require lifecycle.is_route(route, none), route[route.size - 1] == (stop.previous else stop.state)
+  require can_skip_to(lifecycle, origins, route[0], before.counts, limits)
+  require done > 0 or origins.has(route[0])
+  require after.has_added(before, route[min(done, 1)..] + last_move(stop), limits)
+  require if are_declared(lifecycle, stops) {
+    before.has_followed(lifecycle, stops[..done], limits)
   }
 
-  if not are_declared(lifecycle, stops) or not is_traced(lifecycle, stops[..done], listed) {
-    return
+  claim if are_declared(lifecycle, stops) {
+    after.has_followed(lifecycle, stops[..done + 1], limits)
   }
 
-  whole_leg_exists(lifecycle, origins, listed, route)
+  if not are_declared(lifecycle, stops) { return }
+  prove stops[..done] + [stop] == stops[..done + 1]
   prove every layout: Layout {
     every leg: Walk {
-      if is_trace(lifecycle, layout, stops[..done], listed)
-          and is_leg(lifecycle, origins, leg.states, route[route.size - 1])
-          and with_new(listed, leg.states) == with_new(listed, route) {
-        is_traced(lifecycle, stops[..done + 1], after)
+      if stops_at(lifecycle, layout, stops[..done])
+          and before.is_of(layout.path, limits)
+          and is_leg(lifecycle, origins, leg.states, route[0])
+          and are_full(leg.states[1..], before.counts, limits) {
+        after.has_followed(lifecycle, stops[..done] + [stop], limits)
       }
     }
   } by {
-    path = if done == 0 { leg.states } else { layout.path + leg.states[1..] }
-    leg_extends_path(lifecycle, layout, stops[..done], listed, leg.states, path)
-    stop_is_traced(lifecycle, layout, stops[..done], stop, path)
+    skipped = if done == 0 { route[..1] } else { leg.states[..] }
+    tally_makes_stop(lifecycle, layout, stops[..done], stop, limits, skipped, route, before, after)
   }
 }
 
-proof fn whole_leg_exists(lifecycle: Lifecycle, origins: [Text], listed: [Text], route: [Text]) {
-  require is_onward(lifecycle, origins, route, listed)
-  claim any leg: Walk {
-    is_leg(lifecycle, origins, leg.states, route[route.size - 1])
-      and with_new(listed, leg.states) == with_new(listed, route)
-  }
-
-  prove every walk: Walk {
-    if is_leg(lifecycle, origins, walk.states, route[0])
-        and every at in 0..walk.states.size - 1 { listed.has(walk.states[at]) } {
-      any leg: Walk {
-        is_leg(lifecycle, origins, leg.states, route[route.size - 1])
-          and with_new(listed, leg.states) == with_new(listed, route)
-      }
-    }
-  } by {
-    whole = Walk { states: walk.states + route[1..] }
-    listed_states_are_skipped(listed, whole.states, walk.states.size - 1)
-  }
-}
-
-proof fn leg_extends_path(
-  lifecycle: Lifecycle,
-  layout: Layout,
-  stops: [Step],
-  listed: [Text],
-  leg: [Text],
-  path: [Text],
-) {
-  require is_trace(lifecycle, layout, stops, listed)
-  require lifecycle.is_route(leg, none), origins_after(lifecycle, stops).has(leg[0])
-  require path == if stops.is_empty() { leg } else { layout.path + leg[1..] }
-  claim lifecycle.is_path(path) and layout.path.is_prefix_of(path) and path.last() == leg.last()
-  claim with_new([], path) == with_new(listed, leg)
-}
-
-// The path has gone on from the layout's, as far as the stop or its previous state.
-proof fn stop_is_traced(
+// The path goes on from the layout's, along the part that was skipped and then along the route.
+proof fn tally_makes_stop(
   lifecycle: Lifecycle,
   layout: Layout,
   stops: [Step],
   stop: Step,
-  path: [Text],
+  limits: Limits,
+  skipped: [Text],
+  route: [Text],
+  before: Tally,
+  after: Tally,
 ) {
-  require makes_stops(lifecycle, layout, stops)
-    or (stops.is_empty() and layout.positions.is_empty())
-  require lifecycle.is_path(path), layout.path.is_prefix_of(path)
-  require path.last() == (stop.previous else stop.state), are_declared(lifecycle, [stop])
-  claim is_traced(lifecycle, stops + [stop], with_new(with_new([], path), [stop.state]))
+  require stops_at(lifecycle, layout, stops), before.is_of(layout.path, limits)
+  require lifecycle.is_route(route, none), route[route.size - 1] == (stop.previous else stop.state)
+  require is_leg(lifecycle, origins_after(lifecycle, stops), skipped, route[0])
+  require are_full(skipped[1..], before.counts, limits), stops.size > 0 or skipped.size == 1
+  require after.has_added(before, route[min(stops.size, 1)..] + last_move(stop), limits)
+  require are_declared(lifecycle, [stop])
+  claim after.has_followed(lifecycle, stops + [stop], limits)
 
-  whole = if stop.previous is none { path } else { path + [stop.state] }
-  longer = Layout { path: whole, positions: layout.positions + [whole.size - 1] }
-  prove makes_stops(lifecycle, longer, stops + [stop])
+  routes_join(lifecycle, skipped, route, none)
+  whole = skipped + route[1..] + last_move(stop)
+  prove is_way_to(lifecycle, origins_after(lifecycle, stops), whole, stop)
+
+  full_states_add_nothing(before, layout.path, skipped[1..], limits)
+  so_far = Walk { states: layout.path + skipped[1..] }
+  path = so_far.states + (route[min(stops.size, 1)..] + last_move(stop))
+  prove after.is_of(path, limits)
+  prove path == layout.path + whole[min(stops.size, 1)..]
+
+  longer = Layout { path, positions: layout.positions + [path.size - 1] }
+  route_makes_stop(lifecycle, layout, stops, stop, whole, longer)
+}
+
+proof fn first_visits_give_states(
+  lifecycle: Lifecycle,
+  once: Limits,
+  visits: [Visit],
+  states: [Text],
+) {
+  require every state: Text { limit_for(state, once) == 1 }
+  require states == visits.map(visit => visit.state)
+  claim every layout: Layout {
+    if lifecycle.is_path(layout.path) and lists_visits(visits, layout.path, once) {
+      reaches_in_order(layout.path, states) and every state in layout.path { states.has(state) }
+    }
+  } by {
+    path = layout.path
+    path_has_real_names(lifecycle, path)
+    prove every state in path { states.has(state) } by {
+      prove visits.has(Visit { state, number: 1 })
+    }
+
+    prove every visit in visits { path.has(visit.state) and visit.number == 1 }
+    prove every j in 0..visits.size {
+      every i in 0..j {
+        path.find(states[i]) is some(first)
+          and path.find(states[j]) is some(second)
+          and first < second
+      }
+    } by {
+      first_visit_is_found_first(path, visits[i], visits[j])
+    }
+  }
+}
+
+proof fn first_visit_is_found_first(path: [Text], first: Visit, second: Visit) {
+  require is_made_before(path, first, second), second.number == 1, path.has(second.state)
+  claim path.find(first.state) is some(a) and path.find(second.state) is some(b) and a < b
 }

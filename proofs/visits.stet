@@ -60,7 +60,8 @@ spec fn are_listed(
   visits: [Visit],
 ) -> Bool {
   any history: History {
-    history.explains(lifecycle, clues) and lists_visits(visits, history.path, limits)
+    history.explains(lifecycle, clues)
+      and lists_visits(visits, history.path, Limits { by_state: limits })
   }
 }
 
@@ -135,7 +136,7 @@ proof fn loopless_visits_are_right(
 
   prove every history: History {
     if history.explains(lifecycle, clues) and reaches_in_order(history.path, certain) {
-      lists_visits(visits, history.path, ones)
+      lists_visits(visits, history.path, Limits { by_state: ones })
         and every state in certain { is_count(lifecycle, clues, state, 1) }
     }
   } by {
@@ -180,7 +181,7 @@ proof fn single_visits_are_counted(
   prove every history: History {
     every state in certain {
       if history.explains(lifecycle, clues)
-          and lists_visits(early, history.path, twos)
+          and lists_visits(early, history.path, Limits { by_state: twos })
           and not is_revisited(early, state) {
         is_count(lifecycle, clues, state, 1)
       }
