@@ -34,11 +34,3 @@ None.
 - After `needs_review`, asking doesn't start again with time.
 - A state whose only transition leads to itself is final.
 - A milestone is inferred even if a notice has it as its `previous`.
-- A dismissal ends resting if an older tracker holds it, too.
-- An older question is never equal to a new one, so an answer to each makes two notices.
-- An original that comes after its resend can start or end a conflict.
-- A notice of an undeclared state or transition fits no path, so it's a conflict and not a failure.
-- If there are several conflicts, one is named at a time.
-- Equal times give no order, and nor do times that differ by no more than the clock skew.
-- A straggler doesn't restart the wait for news, and a notice's own `time` isn't used for that.
-- Very large lifecycles and conflicts may be slow, and nothing limits them.
