@@ -57,9 +57,7 @@ fn record_revisits(edit revisits: Map<Text, Int>, visits: [Visit]) {
 
   claim records_last(revisits, old revisits, visits)
 
-  for done, visit in visits {
-    invariant records_last(revisits, old revisits, visits[..done])
-
+  for visit in visits {
     if visit.number > 1 { revisits[visit.state] = visit.number }
   }
 }

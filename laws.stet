@@ -16,8 +16,8 @@ pub fn arrival_order_is_ignored(lifecycle: Lifecycle, a: Tracker, b: Tracker) ->
 
   claim result
 
-  proof same_originals(a, b)  // The prover can find this half by itself.
-  proof same_originals(b, a)
+  proof same_originals(a, b)  // Each goes by the notices that the other does.
+  proof same_originals(b, a)  // The prover can find this half by itself.
   assess_the_same(lifecycle, a, b)
 }
 

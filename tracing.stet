@@ -6,7 +6,7 @@
 
 part proofs/tally, proofs/tracing
 
-import ./declaration { Lifecycle, Walk, path_has_real_names, routes_join }
+import ./declaration { Lifecycle, Walk, routes_join }
 import ./fitting { Layout, Step, takes }
 import ./history { are_made_in_order, has_visit, is_made_before, times_in }
 

@@ -168,13 +168,3 @@ proof fn sorted_states_never_repeat(lifecycle: Lifecycle, edges: [(Int, Int)], s
     heights_fall(lifecycle, sorted, walk.states, i, j)
   }
 }
-
-// A claim's texts have no limit on their size, but a path's were declared, so code can hold them.
-internal proof fn path_has_real_names(lifecycle: Lifecycle, path: [Text]) {
-  require lifecycle.is_path(path)
-  claim every state in path { state.size <= Size.max_items() }
-
-  prove every at in 1..path.size { path[at].size <= Size.max_items() } by {
-    prove lifecycle.has_transition(path[at - 1], path[at])
-  }
-}

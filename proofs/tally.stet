@@ -103,6 +103,7 @@ proof fn full_states_add_nothing(tally: Tally, path: [Text], states: [Text], lim
     order_is_kept(path, states, visits[i], visits[j])
   }
 
+  // Only full states gain visits, and those are past their limits.
   prove every state: Text {
     times_in(path + states, state) == times_in(path, state) + times_in(states, state)
       and (times_in(states, state) == 0 or is_full(state, tally.counts, limits))
@@ -119,11 +120,4 @@ proof fn additions_join(
 ) {
   require b.has_added(a, first, limits), c.has_added(b, second, limits)
   claim c.has_added(a, first + second, limits)
-
-  prove every walk: Walk {
-    if a.is_of(walk.states, limits) { c.is_of(walk.states + (first + second), limits) }
-  } by {
-    longer = Walk { states: walk.states + first }
-    prove c.is_of(longer.states + second, limits)
-  }
 }

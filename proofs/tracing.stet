@@ -159,9 +159,6 @@ proof fn full_states_can_be_skipped(
     }
   } by {
     routes_join(lifecycle, walk.states, route[..end + 1], none)
-    longer = Walk { states: walk.states + route[..end + 1][1..] }
-    prove is_leg(lifecycle, origins, longer.states, route[end])
-    prove are_full(longer.states[1..], counts, limits)
   }
 }
 
@@ -230,7 +227,6 @@ proof fn tally_follows_route(
   }
 
   if not are_declared(lifecycle, stops) { return }
-  prove stops[..done] + [stop] == stops[..done + 1]
   prove every layout: Layout {
     every leg: Walk {
       if stops_at(lifecycle, layout, stops[..done])
@@ -266,15 +262,10 @@ proof fn tally_makes_stop(
   require are_declared(lifecycle, [stop])
   claim after.has_followed(lifecycle, stops + [stop], limits)
 
-  routes_join(lifecycle, skipped, route, none)
   whole = skipped + route[1..] + last_move(stop)
-  prove is_way_to(lifecycle, origins_after(lifecycle, stops), whole, stop)
-
   full_states_add_nothing(before, layout.path, skipped[1..], limits)
   so_far = Walk { states: layout.path + skipped[1..] }
   path = so_far.states + (route[min(stops.size, 1)..] + last_move(stop))
-  prove after.is_of(path, limits)
-  prove path == layout.path + whole[min(stops.size, 1)..]
 
   longer = Layout { path, positions: layout.positions + [path.size - 1] }
   route_makes_stop(lifecycle, layout, stops, stop, whole, longer)
@@ -294,12 +285,10 @@ proof fn first_visits_give_states(
     }
   } by {
     path = layout.path
-    path_has_real_names(lifecycle, path)
     prove every state in path { states.has(state) } by {
       prove visits.has(Visit { state, number: 1 })
     }
 
-    prove every visit in visits { path.has(visit.state) and visit.number == 1 }
     prove every j in 0..visits.size {
       every i in 0..j {
         path.find(states[i]) is some(first)
