@@ -162,7 +162,7 @@ spec fn evidence_in(notices: Map<Notice, Standing>) -> List<Clue> {
   })
 }
 
-// Whether the update is true of the notices that it believes, and has left nothing unannounced.
+// Whether the update is true of the notices that it goes by, and has left nothing unannounced.
 spec fn Tracker.is_reported_by(self, update: Update, lifecycle: Lifecycle, now: Moment) -> Bool {
   evidence = @evidence()
   update.status.is_true_of(lifecycle, evidence)
@@ -253,7 +253,7 @@ spec fn Tracker.had_news_at(self, lifecycle: Lifecycle, moment: Moment) -> Bool 
   }
 }
 
-// Whether it believes an answer that was asked for once all the others of these had arrived.
+// Whether it goes by an answer that was asked for once all the others of these had arrived.
 spec fn Tracker.has_answered(self, notices: [Notice]) -> Bool {
   any answer: Notice {
     @goes_by(answer)
@@ -266,7 +266,7 @@ spec fn Tracker.had_before(self, notice: Notice, question: Question) -> Bool {
   event_number_in(@notices, notice) is some(at) and at < events_before(@notices.keys(), question)
 }
 
-// When the first delivery of a notice's event arrived, if it believes that.
+// When a notice's event arrived, if it believes that.
 spec fn Tracker.arrived_at(self, notice: Notice) -> Moment? {
   opaque
 
